@@ -1,0 +1,16 @@
+# Notes
+
+## Open questions
+SPEC.md is a brief. Where it's silent, the package follows CSS.
+
+- **What makes a rule more specific?** More classes, and then more kinds, counted over the whole selector. One class beats any number of kinds.
+- **Does an element inherit its ancestors' properties?** No. It gets only the properties of the rules that match it. Which properties inherit is the caller's business.
+
+## Rules that must always hold
+1. An element looks exactly as it would if every rule were tested separately.
+2. The more specific rule wins a property, and the later rule wins a tie.
+3. A rule that asks for a direct parent never matches through a more distant ancestor.
+4. Each property comes with the rule that really supplied it.
+5. Rules that have nothing to do with an element don't slow it down.
+6. An element's appearance doesn't depend on what was resolved before it.
+7. A selector that can't be understood, or a damaged sheet, is refused. Neither crashes my program.
