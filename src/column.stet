@@ -1,0 +1,68 @@
+// A packed list of numbers that's read in place. Each takes as many bytes as the largest needs.
+//
+//   4 bytes   how many numbers there are
+//   1 byte    the width of each in bytes, from 1 to 4
+//   the rest  the numbers, and then three zeros, so that any of them can be read by one 4-byte load
+//
+// Everything is little-endian.
+
+must not panic
+
+import cursor { Cursor }
+
+const padding = 3
+
+type Width = Int where 1 <= it <= 4
+
+pub type Column { pub readonly size: u32, width: Width, mask: u32, bytes: [u8] }
+  where bytes.size == Int(size) * width + padding
+
+// A number, or the count of them, doesn't fit in 32 bits.
+pub data TooLarge {}
+
+pub fn write(numbers: [Int], edit out: List<u8>) fails TooLarge {
+  size = u32.of(numbers.size) else fail TooLarge {}
+  width = width_of(u32.of(numbers.max() else 0) else fail TooLarge {})
+  out.put_le32(size)
+  out.push(u8(width))
+  for number in numbers {
+    out.extend((u32.of(number) else fail TooLarge {}).le_bytes()[..width])
+  }
+
+  out.grow_by(padding, 0)
+}
+
+// Returns none if the input is cut short, or has an impossible width.
+pub fn Column.read(edit input: Cursor) -> Column? {
+  size = input.le32() catch _ { return none }
+  width = try Width.of(input.u8() catch _ { return none })
+  bytes = input.bytes(Int(size) * width + padding) catch _ { return none }
+  Column { size, width, mask: mask_of(width), bytes }
+}
+
+pub inline fn Column.at(self, index: Int) -> u32 {
+  require 0 <= index < @size
+
+  @bytes.load_le32(index * @width) & @mask
+}
+
+fn width_of(largest: u32) -> Width {
+  // No number loses a bit by being stored at this width.
+  claim every number: u32 {
+    if number <= largest { number & mask_of(result) == number }
+  }
+
+  match largest {
+    0..=0xff => 1
+    0x100..=0xffff => 2
+    0x1_0000..=0xff_ffff => 3
+    else => 4
+  }
+}
+
+table mask_of(width: Width) -> u32 {
+  1    => 0xff
+  2    => 0xffff
+  3    => 0xff_ffff
+  else => 0xffff_ffff
+}
