@@ -46,6 +46,13 @@ pub inline fn Column.at(self, index: Int) -> u32 {
   @bytes.load_le32(index * @width) & @mask
 }
 
+// Reads items `index` and `index + 1`, for a column that says where each run of something starts.
+pub inline fn Column.range(self, index: Int) -> (Int, Int) {
+  require 0 <= index < Int(@size) - 1
+
+  (Int(@at(index)), Int(@at(index + 1)))
+}
+
 fn width_of(largest: u32) -> Width {
   // No number loses a bit by being stored at this width.
   claim every number: u32 {

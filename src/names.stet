@@ -1,0 +1,57 @@
+// Numbers the kinds and classes that selectors mention, so that matching never compares text.
+//
+//   words  each distinct word, as strings. Word 0 is "*"
+//   index  a hash index of the words
+//
+// Word n is name 2n when it's a kind, and name 2n + 1 when it's a class.
+
+import cursor { Cursor }
+import ./hash_index { HashIndex }
+import ./strings { Strings }
+
+// Every element has this name, which "*" asks for.
+pub const universal = 0
+
+pub type Role = kind | class
+
+// Gives out numbers while a sheet is compiled.
+pub type Numbering { words: Map<Text, Int> }
+
+pub fn Numbering.new() -> Numbering { Numbering { words: Map.of_pairs([("*", 0)]) } }
+
+pub fn Numbering.name(edit self, role: Role, word: Str) -> Int {
+  name_of(role, @words.get_or_insert(word, @words.size))
+}
+
+pub fn Numbering.write(self, edit out: List<u8>) {
+  strings.write(@words.keys(), edit out)
+  hash_index.write(@words.map((word, number) => (hash(word), number)), edit out)
+}
+
+// Finds those numbers again in the packed bytes.
+pub type Names { words: Strings, index: HashIndex }
+
+pub fn Names.read(edit input: Cursor) -> Names? {
+  Names { words: try Strings.read(edit input), index: try HashIndex.read(edit input) }
+}
+
+// Every name is less than this.
+pub fn Names.count(self) -> Int { 2 * @words.count() }
+
+// Returns none for a word that no selector mentions.
+pub fn Names.find(self, role: Role, word: Str) -> Int? {
+  name_of(role, try @index.find(hash(word), number => @words.at(number) == word))
+}
+
+inline fn name_of(role: Role, word_number: Int) -> Int { 2 * word_number + Int(role) }
+
+// Most words are short, so this takes eight bytes at a step and has no setup.
+inline fn hash(word: [u8]) -> u64 {
+  var state = hash_index.mix(u64(word.size)), offset = 0
+  while word.size - offset > 8 {
+    state = hash_index.mix(state ^ word.load_le64(offset))
+    offset += 8
+  }
+
+  hash_index.mix(state ^ word[offset..].load_le64_padded())
+}

@@ -1,0 +1,33 @@
+// A packed list of strings that's read in place.
+//
+//   starts  a column with the offset of each string in the text, and then the text's size
+//   text    a length, and the strings end to end
+
+import cursor { Cursor }
+import ./column { Column }
+
+pub type Strings { starts: Column, text: Str } where starts.size >= 1
+
+pub fn write(strings: [Text], edit out: List<u8>) {
+  var text = "", starts: List<Int> = [0]
+  for string in strings {
+    text.add(string)
+    starts.push(text.size)
+  }
+
+  column.write(starts, edit out)
+  cursor.put_length_prefixed(edit out, text)
+}
+
+pub fn Strings.read(edit input: Cursor) -> Strings? {
+  starts = try Column.read(edit input)
+  text = try (input.length_prefixed() catch _ { return none }).utf8()
+  if starts.size >= 1 { Strings { starts, text } } else { none }
+}
+
+pub fn Strings.count(self) -> Size { Int(@starts.size) - 1 }
+
+pub inline fn Strings.at(self, number: Int) -> Str {
+  (start, end) = @starts.range(number)
+  @text[start..end]
+}
