@@ -1,0 +1,94 @@
+// The tree that all the selectors share. It runs from right to left: the root stands at the element
+// being styled, and each branch asks for one name, on the same element, its parent or an ancestor.
+// So "ul > li.done" is the route (same, .done), (same, li), (parent, ul).
+//
+// Nodes are numbered breadth first, which puts a node's children side by side, so there are no
+// pointers. Each selector is an entry of the node where its route ends.
+//
+//   labels          a column with the branch that leads to each node, as 4 * name + relation
+//   first_children  a column with each node's first child, and then the number of nodes
+//   first_entries   a column with each node's first entry, and then the number of entries
+
+import cursor { Cursor }
+import ./column { Column }
+import ./names { Numbering }
+import ./selector { Relation, Selector }
+
+pub const root = 0
+
+pub data Branch { relation: Relation, name: Int }
+
+// Returns the branches that lead from the root to a selector's node.
+pub fn route_of(selector: Selector, edit numbering: Numbering) -> List<Branch> {
+  var route = List<Branch>()
+  for compound in reverse selector.compounds {
+    // Sorting lets ".a.b" and ".b.a" share a node. The kind goes last, since it rules out least.
+    var wanted = compound.classes.map(class => numbering.name(:class, class)).sorted()
+    wanted.dedup()
+    if compound.kind is some(kind) { wanted.push(numbering.name(:kind, kind)) }
+    if wanted.is_empty() { wanted.push(names.universal) }
+    for i, name in wanted {
+      route.push(Branch { relation: if i == 0 { compound.relation } else { :same }, name })
+    }
+  }
+
+  route
+}
+
+// The routes that pass through one node, which are those that share their first `length` branches.
+data Bundle { start: Int, end: Int, length: Int }
+
+// Merges the routes into a tree, and returns the index in `routes` of each of its entries.
+pub fn write(routes: [List<Branch>], edit out: List<u8>) -> List<Int> {
+  keys = routes.map(route => route.map(branch => (Int(branch.relation), branch.name)))
+  order = keys.sorted_indexes((a, b) => a < b)
+  var nodes: List<Bundle> = [Bundle { start: 0, end: routes.size, length: 0 }]
+  var labels: List<Int> = [0], first_children = List<Int>(), first_entries = List<Int>()
+  var entries = List<Int>()
+  while nodes.get(first_children.size) is some(next) {
+    Bundle { start, end, length } = next
+    first_children.push(nodes.size)
+    first_entries.push(entries.size)
+
+    // The routes that end here are the shortest, so they were sorted to the front.
+    var at = start + order[start..end].partition_point(i => routes[i].size == length)
+    entries.extend(order[start..at])
+    while at < end {
+      branch = routes[order[at]][length]
+      sharing = order[at..end].partition_point(i => routes[i][length] == branch)
+      nodes.push(Bundle { start: at, end: at + sharing, length: length + 1 })
+      labels.push(branch.label())
+      at += sharing
+    }
+  }
+
+  column.write(labels, edit out)
+  column.write(first_children + [nodes.size], edit out)
+  column.write(first_entries + [entries.size], edit out)
+  entries
+}
+
+inline fn Branch.label(self) -> Int { 4 * @name + Int(@relation) }
+
+pub type Tree { labels: Column, first_children: Column, first_entries: Column }
+
+pub fn Tree.read(edit input: Cursor) -> Tree? {
+  Tree {
+    labels: try Column.read(edit input),
+    first_children: try Column.read(edit input),
+    first_entries: try Column.read(edit input),
+  }
+}
+
+pub fn Tree.node_count(self) -> Int { @labels.size }
+
+// Returns a node's first child, and the one after its last. They're sorted by relation.
+pub inline fn Tree.children(self, node: Int) -> (Int, Int) { @first_children.range(node) }
+
+// Returns a node's first entry, and the one after its last.
+pub inline fn Tree.entries(self, node: Int) -> (Int, Int) { @first_entries.range(node) }
+
+pub inline fn Tree.branch_to(self, node: Int) -> Branch {
+  label = Int(@labels.at(node))
+  Branch { relation: Relation.all[label % 4], name: label / 4 }
+}
