@@ -1,0 +1,57 @@
+// Picks each property's winner from the entries that match an element, in whatever order they come.
+
+import ./styles { Styles }
+
+// A property of an element, and the index of the rule that supplied it.
+pub data Winner { property: Str, value: Str, rule: Int }
+
+// For each property, `best` has the highest bid so far, and `is_set` a bit that says there was one.
+pub type Cascade { best: List<u64>, is_set: List<u64> }
+
+pub fn Cascade.new(styles: Styles) -> Cascade {
+  count = styles.properties.count()
+  Cascade { best: List.filled(count, 0), is_set: List.filled(count.ceil_div(64), 0) }
+}
+
+pub inline fn Cascade.add(edit self, styles: Styles, entry: Int) {
+  rank = styles.rank(entry)
+  styles.each_setting(entry, (property, value) => {
+    @best[property] = max(@best[property], bid(rank, value))
+    @is_set[property / 64] |= u64(1) << (property % 64)
+  })
+}
+
+// Returns the winners in the order of their properties, and starts again with none.
+pub fn Cascade.take_winners(edit self, styles: Styles) -> List<Winner> {
+  from styles
+
+  var winners = List<Winner>()
+  winners.reserve(@is_set.sum(word => word.count_ones()))
+  for i, edit word in @is_set {
+    while word != 0 {
+      property = 64 * i + word.trailing_zeros()
+      word &= word - 1
+      best = replace(edit @best[property], 0)
+      winners.push(Winner {
+        property: styles.properties.at(property),
+        value: styles.values.at(value_of(best)),
+        rule: styles.rule_with(rank_of(best)),
+      })
+    }
+  }
+
+  winners
+}
+
+// Joins a rank and a value in one number, so that `max` picks a winner without a branch.
+inline fn bid(rank: u32, value: u32) -> u64 { (u64(rank) << 32) | u64(value) }
+
+inline fn rank_of(best: u64) -> u32 { u32(best >> 32) }
+
+inline fn value_of(best: u64) -> u32 { u32.wrap(best) }
+
+// The higher rank wins whatever the values are, and a value never ends up with another rule's rank.
+claim every high: u32, low: u32, kept: u32, lost: u32 {
+  best = max(bid(high, kept), bid(low, lost))
+  if high > low { rank_of(best) == high and value_of(best) == kept }
+}

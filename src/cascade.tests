@@ -1,0 +1,55 @@
+import cursor
+import ./selector { Specificity }
+import ./styles { Entry, Rule }
+
+// Gives each rule one entry, with that many classes and kinds.
+fn packed(rows: [(Int, Int, List<(Text, Text)>)]) -> List<u8> {
+  var rules = List<Rule>(), entries = List<Entry>(), bytes = List<u8>()
+  for i, (classes, kinds, properties) in rows {
+    rules.push(Rule { selector: "", properties })
+    entries.push(Entry { specificity: Specificity { classes, kinds }, rule: i })
+  }
+
+  styles.write(rules, entries, edit bytes)
+  bytes
+}
+
+fn winners_among(bytes: [u8], entries: [Int]) -> List<Winner> {
+  from bytes
+
+  var input = cursor.new(bytes)
+  packed_styles = Styles.read(edit input) else panic("it was just written")
+  var cascade = Cascade.new(packed_styles)
+  for entry in entries { cascade.add(packed_styles, entry) }
+  winners = cascade.take_winners(packed_styles)
+  expect cascade.take_winners(packed_styles).is_empty()
+  winners
+}
+
+test "the more specific rule wins each property, whichever is found first" {
+  bytes = packed([(1, 0, [("color", "red")]), (0, 9, [("width", "1"), ("color", "blue")])])
+  expect winners_among(bytes, each([0, 1], [1, 0])) == [
+    Winner { property: "color", value: "red", rule: 0 },
+    Winner { property: "width", value: "1", rule: 1 },
+  ]
+}
+
+test "the later rule wins a tie, even though both share a list" {
+  bytes = packed([(1, 1, [("color", "red")]), (1, 1, [("color", "red")])])
+  expect winners_among(bytes, each([0, 1], [1, 0]))
+    == [Winner { property: "color", value: "red", rule: 1 }]
+}
+
+test "a rule that sets a property twice keeps the later value" {
+  bytes = packed([(0, 0, [("top", "1"), ("top", "2"), ("top", "1")])])
+  expect winners_among(bytes, [0]) == [Winner { property: "top", value: "1", rule: 0 }]
+}
+
+test "rules that set the same things share a list, in any order" {
+  settings = List.filled_by(200, i => ("property-{i}", "value-{i}"))
+  one = packed([(0, 0, settings)])
+  two = packed([(0, 0, settings), (0, 0, settings.reversed())])
+  expect two.size == one.size + 3
+  expect winners_among(two, [1]).map(winner => copy winner.property)
+    == settings.map(s => s.0).sorted()
+}

@@ -1,0 +1,107 @@
+// What each entry of the tree sets, and which entry wins. Precedence is settled when the sheet is
+// compiled, as a rank, and rules that set the same things share one property list.
+//
+//   properties, values   each distinct one, as strings. Properties are in byte order
+//   list_starts          a column with each list's first setting, and then the number of settings
+//   setting_properties,  a column each, with the two numbers of every setting
+//   setting_values
+//   entry_lists,         a column each, with every entry's list and rank. The higher rank wins
+//   entry_ranks
+//   ranked_rules         a column with the rule that has each rank
+
+import cursor { Cursor }
+import ./column { Column }
+import ./selector { Specificity }
+import ./strings { Strings }
+
+// A selector, and the pairs of property and value that it gives to the elements that it matches.
+pub data Rule { selector: Text, properties: List<(Text, Text)> }
+
+// One selector, and the index of the rule that it belongs to.
+pub data Entry { specificity: Specificity, rule: Int }
+
+fn Entry.loses_to(self, other: Entry) -> Bool {
+  (@specificity, @rule) < (other.specificity, other.rule)
+}
+
+pub fn write(rules: [Rule], entries: [Entry], edit out: List<u8>) {
+  var distinct = Set<Text>()
+  for rule in rules {
+    for (property, _) in rule.properties { distinct.add(property) }
+  }
+
+  properties = distinct.keys().sorted()
+  property_numbers = Map.of_pairs(List.filled_by(properties.size, i => (properties[i], i)))
+  var values = Map<Text, Int>(), lists = Map<List<(Int, Int)>, Int>()
+  rule_lists = rules.map(rule => {
+    // If a rule sets a property twice, the later value replaces the earlier.
+    var numbered = Map<Int, Int>()
+    for (property, value) in rule.properties {
+      numbered[property_numbers[property]] = values.get_or_insert(value, values.size)
+    }
+
+    lists.get_or_insert(numbered.into_list().sorted(), lists.size)
+  })
+
+  strings.write(properties, edit out)
+  strings.write(values.keys(), edit out)
+  write_lists(lists.keys(), edit out)
+  column.write(entries.map(entry => rule_lists[entry.rule]), edit out)
+  write_ranks(entries, edit out)
+}
+
+fn write_lists(lists: [List<(Int, Int)>], edit out: List<u8>) {
+  var starts: List<Int> = [0], settings = List<(Int, Int)>()
+  for list in lists {
+    settings.extend(list)
+    starts.push(settings.size)
+  }
+
+  column.write(starts, edit out)
+  column.write(settings.map(((property, _)) => property), edit out)
+  column.write(settings.map(((_, value)) => value), edit out)
+}
+
+fn write_ranks(entries: [Entry], edit out: List<u8>) {
+  weakest_first = entries.sorted_indexes((a, b) => a.loses_to(b))
+  var ranks = List.filled(entries.size, 0)
+  for rank, entry in weakest_first { ranks[entry] = rank }
+  column.write(ranks, edit out)
+  column.write(weakest_first.map(entry => entries[entry].rule), edit out)
+}
+
+pub type Styles {
+  pub readonly properties: Strings,
+  pub readonly values: Strings,
+  list_starts: Column,
+  setting_properties: Column,
+  setting_values: Column,
+  entry_lists: Column,
+  entry_ranks: Column,
+  ranked_rules: Column,
+}
+
+pub fn Styles.read(edit input: Cursor) -> Styles? {
+  Styles {
+    properties: try Strings.read(edit input),
+    values: try Strings.read(edit input),
+    list_starts: try Column.read(edit input),
+    setting_properties: try Column.read(edit input),
+    setting_values: try Column.read(edit input),
+    entry_lists: try Column.read(edit input),
+    entry_ranks: try Column.read(edit input),
+    ranked_rules: try Column.read(edit input),
+  }
+}
+
+pub inline fn Styles.rank(self, entry: Int) -> u32 { @entry_ranks.at(entry) }
+
+pub inline fn Styles.rule_with(self, rank: u32) -> Int { @ranked_rules.at(rank) }
+
+// Calls visit with the number of each property that an entry sets, and that of its value.
+pub inline fn Styles.each_setting(self, entry: Int, visit: fn(u32, u32)) {
+  (first, end) = @list_starts.range(@entry_lists.at(entry))
+  for setting in first..end {
+    visit(@setting_properties.at(setting), @setting_values.at(setting))
+  }
+}
