@@ -1,0 +1,45 @@
+// Sets of elements along one path through a document, as bits. The outermost element has depth 0,
+// and depth d is bit d % 64 of word d / 64.
+//
+// Matching keeps every depth at which a part of a selector fits, and not just the nearest, so it
+// never has to go back and try another ancestor.
+
+pub inline fn words_for(depth_count: Size) -> Size { depth_count.ceil_div(64) }
+
+pub inline fn add(edit set: [u64], depth: Size) { set[depth / 64] |= u64(1) << (depth % 64) }
+
+pub inline fn remove(edit set: [u64], depth: Size) { set[depth / 64] &= ~(u64(1) << (depth % 64)) }
+
+pub inline fn has(set: [u64], depth: Size) -> Bool { has_bit(set[depth / 64], depth % 64) }
+
+pub inline fn deepest(set: [u64]) -> Size? {
+  index = try set.find_last_where(word => word != 0)
+  64 * index + set[index].bit_width() - 1
+}
+
+// Returns one word of the set of these elements' parents.
+pub inline fn parents(set: [u64], index: Size) -> u64 {
+  require index < set.size
+
+  // A depth is in it exactly when the very next one is in the set, even across two words.
+  claim every bit in 0..63 { has_bit(result, bit) == has_bit(set[index], bit + 1) }
+  claim has_bit(result, 63) == (index + 1 < set.size and has_bit(set[index + 1], 0))
+
+  next = if index + 1 < set.size { set[index + 1] } else { 0 }
+  (set[index] >> 1) | (next <<% 63)
+}
+
+// Returns one word of the set of an element's ancestors.
+pub inline fn ancestors(depth: Size, index: Size) -> u64 {
+  // It has every depth above the element's, and not the element's own.
+  claim every bit in 0..64 { has_bit(result, bit) == (64 * index + bit < depth) }
+
+  count = depth - 64 * index
+  if count >= 64 { u64.max_value() } else if count <= 0 { 0 } else { (u64(1) << count) - 1 }
+}
+
+inline fn has_bit(word: u64, bit: Int) -> Bool {
+  require 0 <= bit < 64
+
+  (word >> bit) & 1 == 1
+}
