@@ -1,0 +1,132 @@
+// The tree gives the same answers as testing every rule separately.
+
+import random { Rng }
+import styletree { Element, Resolver, Rule, Sheet }
+import ./plain { PlainSheet }
+
+// Kinds and classes are drawn from the same few words, so that rules often match and often tie.
+fn word(edit rng: Rng, words: Int) -> Text { "w{rng.below(words)}" }
+
+fn random_selector(edit rng: Rng, words: Int) -> Text {
+  var text = ""
+  for step in 0..rng.between(1, 4) {
+    if step > 0 {
+      text.add(if rng.chance(0.5) { " > " } else { " " })
+    }
+
+    text.add(if rng.chance(0.5) { "*" } else { word(edit rng, words) })
+    while rng.chance(0.35) { text.add(".{word(edit rng, words)}") }
+  }
+
+  text
+}
+
+// Each rule also sets a property of its own, so that a wrong match can't hide behind another rule.
+fn random_rules(edit rng: Rng, count: Int, words: Int) -> List<Rule> {
+  List.filled_by(count, index => {
+    var properties = List.filled_by(rng.below(4), _ => ("p{rng.below(5)}", "v{rng.below(3)}"))
+    if rng.chance(0.7) { properties.push(("only-{index}", "yes")) }
+    Rule { selector: random_selector(edit rng, words), properties }
+  })
+}
+
+data Node { kind: Text, classes: Text }
+
+// One word more than the rules use, which the sheet has never heard of.
+fn random_node(edit rng: Rng, words: Int) -> Node {
+  Node {
+    kind: word(edit rng, words + 1),
+    classes: List.filled_by(rng.below(4), _ => word(edit rng, words + 1)).join(" "),
+  }
+}
+
+fn elements(nodes: [Node]) -> List<Element> {
+  var path = List<Element>()
+  for node in nodes {
+    path.push(Element { kind: node.kind, classes: node.classes })
+  }
+
+  path
+}
+
+// Wanders up and down a random document with one resolver, starting `depth` elements down.
+fn compare_on_a_walk(seed: u64, rule_count: Int, words: Int, depth: Int, steps: Int) {
+  var rng = random.new(seed)
+  rules = random_rules(edit rng, rule_count, words)
+  sheet = Sheet.compile(rules)
+  plain_sheet = PlainSheet.new(rules)
+  var resolver = Resolver.new(sheet)
+  var nodes = List.filled_by(depth, _ => random_node(edit rng, words))
+  expect resolver.resolve(elements(nodes)) == plain_sheet.resolve(elements(nodes))
+  for _ in 0..steps {
+    if nodes.size > 0 and rng.chance(0.45) {
+      nodes.pop()
+      resolver.leave()
+    } else {
+      node = random_node(edit rng, words)
+      resolver.enter(Element { kind: node.kind, classes: node.classes })
+      nodes.push(node)
+    }
+
+    expect resolver.appearance() == plain_sheet.resolve(elements(nodes))
+  }
+}
+
+test "a few rules that overlap heavily" (seed: u64) {
+  compare_on_a_walk(seed, rule_count: 30, words: 2, depth: 0, steps: 30)
+}
+
+test "enough rules and names to give nodes many children" (seed: u64) {
+  compare_on_a_walk(seed, rule_count: 600, words: 20, depth: 5, steps: 6)
+}
+
+test "paths about 64 and 128 deep, where a set of depths gains a word" (
+  seed: u64,
+  is_deeper: Bool,
+) {
+  compare_on_a_walk(
+    seed,
+    rule_count: 15,
+    words: 5,
+    depth: if is_deeper { 128 } else { 64 },
+    steps: 8,
+  )
+}
+
+// Every sequence of up to `most` of the items.
+fn sequences<T: Copy + Owned>(items: [T], most: Int) -> List<List<T>> {
+  var all: List<List<T>> = [[]], done = 0
+  while all[done].size < most {
+    for item in items { all.push(all[done] + [item]) }
+    done += 1
+  }
+
+  all
+}
+
+test "every small selector on every small path" {
+  set_time_limit(120s)
+  steps: List<Text> = ["a ", "* ", ".x ", "a > ", "* > ", ".x > "]
+  var rules = List<Rule>()
+  for outer in sequences(steps, 3) {
+    for last in ["a", "*", ".x"] {
+      selector = outer.join("") + last
+      rules.push(Rule {
+        selector,
+        properties: [(selector, "yes"), ("p{rules.size % 7}", selector)],
+      })
+    }
+  }
+
+  sheet = Sheet.compile(rules)
+  plain_sheet = PlainSheet.new(rules)
+  var resolver = Resolver.new(sheet)
+  nodes = [
+    Node { kind: "a", classes: "" },
+    Node { kind: "a", classes: "x" },
+    Node { kind: "b", classes: "" },
+  ]
+  for path in sequences(nodes, 5) {
+    expect resolver.resolve(elements(path)) == plain_sheet.resolve(elements(path))
+  }
+}
