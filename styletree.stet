@@ -14,6 +14,7 @@ import ./src/styles
 pub type Rule = styles.Rule
 pub type Sheet = sheet.Sheet
 pub type CompileError = sheet.CompileError
+pub type LoadError = sheet.LoadError
 pub type Element = resolver.Element
 pub type Resolver = resolver.Resolver
 pub type Winner = cascade.Winner

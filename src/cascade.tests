@@ -19,6 +19,7 @@ fn winners_among(bytes: [u8], entries: [Int]) -> List<Winner> {
 
   var input = cursor.new(bytes)
   packed_styles = Styles.read(edit input) else panic("it was just written")
+  if not packed_styles.is_sound() { panic("it was just written") }
   var cascade = Cascade.new(packed_styles)
   for entry in entries { cascade.add(packed_styles, entry) }
   winners = cascade.take_winners(packed_styles)

@@ -53,6 +53,24 @@ pub inline fn Column.range(self, index: Int) -> (Int, Int) {
   (Int(@at(index)), Int(@at(index + 1)))
 }
 
+pub fn Column.is_below(self, limit: Int) -> Bool {
+  for index in 0..@size {
+    if @at(index) >= limit { return false }
+  }
+
+  true
+}
+
+// Whether this can say where each of `count` runs starts, in something that has `total` items.
+pub fn Column.is_partition(self, count: Size, total: Int) -> Bool {
+  if @size != count + 1 or @at(count) != total { return false }
+  for index in 0..count {
+    if @at(index) > @at(index + 1) { return false }
+  }
+
+  true
+}
+
 fn width_of(largest: u32) -> Width {
   // No number loses a bit by being stored at this width.
   claim every number: u32 {

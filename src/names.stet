@@ -35,6 +35,10 @@ pub fn Names.read(edit input: Cursor) -> Names? {
   Names { words: try Strings.read(edit input), index: try HashIndex.read(edit input) }
 }
 
+pub fn Names.is_sound(self) -> Bool {
+  @count() > universal and @words.is_sound() and @index.items.is_below(@words.count())
+}
+
 // Every name is less than this.
 pub fn Names.count(self) -> Int { 2 * @words.count() }
 

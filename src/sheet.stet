@@ -1,10 +1,13 @@
 // A whole compiled sheet. Its bytes are the same on every machine:
 //
-//   signature  "STYL" and the format's version
+//   signature  "STYL"
+//   version    1 byte
 //   names      see names.stet
 //   tree       see tree.stet
 //   styles     see styles.stet
+//   checksum   4 bytes, the CRC-32C of all the rest
 
+import crc
 import cursor
 import ./column { TooLarge }
 import ./names { Names, Numbering }
@@ -12,9 +15,13 @@ import ./selector
 import ./styles { Entry, Rule, Styles }
 import ./tree { Branch, Tree }
 
-const signature = "STYL\u{1}"
+const signature = "STYL"
+const version = 1
+const header_size = 5
+const checksum_size = 4
 
-pub type Sheet { pub readonly bytes: List<u8> }
+// Its bytes have either just been compiled, or been checked by `load`.
+pub type Sheet { pub readonly bytes: List<u8> } where bytes.size >= header_size + checksum_size
 
 pub type CompileError =
   // The rule's index, and the offset in its selector of the first byte that can't be understood.
@@ -31,6 +38,18 @@ CompileError is Shown {
   }
 }
 
+pub type LoadError = not_a_sheet | unknown_version(Int) | damaged
+
+LoadError is Shown {
+  fn text(self) -> Text {
+    match self {
+      :not_a_sheet => "these bytes aren't a compiled sheet"
+      :unknown_version(found) => "the sheet has format {found}, and only {version} can be read"
+      :damaged => "the sheet is damaged"
+    }
+  }
+}
+
 // Compiles rules, which are numbered from 0 in the order given.
 pub fn Sheet.compile(rules: [Rule]) -> Sheet fails CompileError {
   var numbering = Numbering.new(), routes = List<List<Branch>>(), entries = List<Entry>()
@@ -41,6 +60,7 @@ pub fn Sheet.compile(rules: [Rule]) -> Sheet fails CompileError {
   }
 
   var bytes = copy signature.bytes
+  bytes.push(version)
   {
     numbering.write(edit bytes)
     tree_order = tree.write(routes, edit bytes)
@@ -49,6 +69,23 @@ pub fn Sheet.compile(rules: [Rule]) -> Sheet fails CompileError {
     fail :too_large
   }
 
+  bytes.put_le32(crc.crc32c(0, bytes))
+  Sheet { bytes }
+}
+
+// Takes the bytes of a sheet that was compiled earlier. The checksum catches accidents. Bytes that
+// were forged to pass it may give any styles, but are checked so that they can't crash a resolver.
+pub fn Sheet.load(take bytes: List<u8>) -> Sheet fails LoadError {
+  claim never panics
+
+  if not bytes.starts_with(signature) { fail :not_a_sheet }
+  if bytes.size < header_size + checksum_size { fail :damaged }
+  if bytes[header_size - 1] != version { fail :unknown_version(bytes[header_size - 1]) }
+
+  end = bytes.size - checksum_size
+  if bytes.load_le32(end) != crc.crc32c(0, bytes[..end]) { fail :damaged }
+  parts = Parts.read(bytes) else fail :damaged
+  if not parts.is_sound() { fail :damaged }
   Sheet { bytes }
 }
 
@@ -56,11 +93,13 @@ pub fn Sheet.compile(rules: [Rule]) -> Sheet fails CompileError {
 pub data Parts { names: Names, tree: Tree, styles: Styles }
 
 pub fn parts_of(sheet: Sheet) -> Parts {
-  Parts.read(sheet.bytes[signature.size..]) else panic("a Sheet always has all of its parts")
+  Parts.read(sheet.bytes) else panic("a Sheet always has all of its parts")
 }
 
 fn Parts.read(bytes: [u8]) -> Parts? {
-  var input = cursor.new(bytes)
+  require bytes.size >= header_size + checksum_size
+
+  var input = cursor.new(bytes[header_size..bytes.size - checksum_size])
   parts = Parts {
     names: try Names.read(edit input),
     tree: try Tree.read(edit input),
@@ -68,4 +107,8 @@ fn Parts.read(bytes: [u8]) -> Parts? {
   }
 
   if input.is_at_end() { parts } else { none }
+}
+
+fn Parts.is_sound(self) -> Bool {
+  @names.is_sound() and @styles.is_sound() and @tree.is_sound(@names.count(), @styles.entry_count())
 }

@@ -25,6 +25,16 @@ pub fn Strings.read(edit input: Cursor) -> Strings? {
   if starts.size >= 1 { Strings { starts, text } } else { none }
 }
 
+// Whether `at` works for every number below the count.
+pub fn Strings.is_sound(self) -> Bool {
+  for number in 0..@count() {
+    (start, end) = @starts.range(number)
+    if @text.slice(start, end) is none { return false }
+  }
+
+  true
+}
+
 pub fn Strings.count(self) -> Size { Int(@starts.size) - 1 }
 
 pub inline fn Strings.at(self, number: Int) -> Str {

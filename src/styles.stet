@@ -94,6 +94,22 @@ pub fn Styles.read(edit input: Cursor) -> Styles? {
   }
 }
 
+// Whether every number in it refers to something that's there.
+pub fn Styles.is_sound(self) -> Bool {
+  list_count = Size.of(Int(@list_starts.size) - 1) else return false
+  @properties.is_sound()
+    and @values.is_sound()
+    and @list_starts.is_partition(list_count, @setting_properties.size)
+    and @setting_values.size == @setting_properties.size
+    and @setting_properties.is_below(@properties.count())
+    and @setting_values.is_below(@values.count())
+    and @entry_ranks.size == @entry_lists.size
+    and @entry_lists.is_below(list_count)
+    and @entry_ranks.is_below(@ranked_rules.size)
+}
+
+pub fn Styles.entry_count(self) -> Size { @entry_lists.size }
+
 pub inline fn Styles.rank(self, entry: Int) -> u32 { @entry_ranks.at(entry) }
 
 pub inline fn Styles.rule_with(self, rank: u32) -> Int { @ranked_rules.at(rank) }

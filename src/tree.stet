@@ -80,7 +80,22 @@ pub fn Tree.read(edit input: Cursor) -> Tree? {
   }
 }
 
-pub fn Tree.node_count(self) -> Int { @labels.size }
+// Whether a walk from the root stays in bounds, and reaches no node twice.
+pub fn Tree.is_sound(self, name_count: Int, entry_count: Int) -> Bool {
+  count = @node_count()
+  if count == 0 or not @first_children.is_partition(count, count) { return false }
+  for node in 0..count {
+    if @first_children.at(node) <= node or @labels.at(node) % 4 >= Relation.all.size {
+      return false
+    }
+
+    if @branch_to(node).name >= name_count { return false }
+  }
+
+  @first_entries.is_partition(count, entry_count)
+}
+
+pub fn Tree.node_count(self) -> Size { @labels.size }
 
 // Returns a node's first child, and the one after its last. They're sorted by relation.
 pub inline fn Tree.children(self, node: Int) -> (Int, Int) { @first_children.range(node) }

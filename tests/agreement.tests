@@ -53,7 +53,7 @@ fn elements(nodes: [Node]) -> List<Element> {
 fn compare_on_a_walk(seed: u64, rule_count: Int, words: Int, depth: Int, steps: Int) {
   var rng = random.new(seed)
   rules = random_rules(edit rng, rule_count, words)
-  sheet = Sheet.compile(rules)
+  sheet = Sheet.load(Sheet.compile(rules).bytes)
   plain_sheet = PlainSheet.new(rules)
   var resolver = Resolver.new(sheet)
   var nodes = List.filled_by(depth, _ => random_node(edit rng, words))

@@ -66,6 +66,8 @@ fn steps_of(selector: Str) -> List<Step> {
 
 // Whether the last step fits the last element, and the other steps fit above it.
 fn matches(steps: [Step], path: [Element]) -> Bool {
+  claim terminates
+
   step = steps.last() else return true
   element = path.last() else return false
   if step.kind is some(kind) and kind != element.kind { return false }

@@ -1,0 +1,84 @@
+// Saved bytes come back as the same sheet, and no other bytes can do harm.
+
+import crc
+import styletree { Element, Resolver, Rule, Sheet, Winner }
+
+fn sample() -> List<u8> {
+  Sheet.compile([
+    Rule { selector: "ul > li.größe", properties: [("color", "grün"), ("top", "0")] },
+    Rule { selector: "ul *", properties: [("color", "red")] },
+    Rule { selector: "li", properties: [] },
+  ]).bytes
+}
+
+const path = [Element { kind: "ul" }, Element { kind: "li", classes: "größe" }]
+
+test "saved bytes are loaded and used" {
+  sheet = Sheet.load(sample())
+  var resolver = Resolver.new(sheet)
+  expect resolver.resolve(path)[0] == Winner { property: "color", value: "grün", rule: 0 }
+  expect Sheet.load(Sheet.compile([]).bytes) succeeds
+}
+
+test "other files and other versions are named as such" {
+  expect Sheet.load([]) fails :not_a_sheet
+  expect Sheet.load(copy "a \{ color: red }".bytes) fails :not_a_sheet
+  var bytes = sample()
+  bytes[4] = 9
+  expect Sheet.load(bytes) fails :unknown_version(9)
+}
+
+test "a sheet that's cut short, has grown or has a flipped bit is refused" {
+  bytes = sample()
+  for size in 4..bytes.size { expect Sheet.load(bytes[..size]) fails :damaged }
+  expect Sheet.load(bytes + [0]) fails :damaged
+  for bit in 5 * 8..bytes.size * 8 {
+    var flipped = copy bytes
+    flipped[bit / 8] ^= u8(1) << (bit % 8)
+    expect Sheet.load(flipped) fails :damaged
+  }
+}
+
+// Mends the checksum, and uses the sheet if it's then accepted. Returns whether it was.
+fn try_forgery(take bytes: List<u8>) -> Bool {
+  end = bytes.size - 4
+  bytes.store_le32(end, crc.crc32c(0, bytes[..end]))
+  sheet = Sheet.load(bytes) catch _ { return false }
+  var resolver = Resolver.new(sheet)
+  for _ in 0..3 {
+    for element in path {
+      resolver.enter(element)
+      _ = resolver.appearance()
+    }
+  }
+
+  true
+}
+
+test "no value of any one byte can crash a resolver, even with a forged checksum" {
+  bytes = sample()
+  var accepted = 0
+  for at in 0..bytes.size {
+    for byte in 0..256 {
+      var forged = copy bytes
+      forged[at] = u8(byte)
+      if try_forgery(forged) { accepted += 1 }
+    }
+  }
+
+  expect bytes.size < accepted < 256 * bytes.size
+}
+
+// Small numbers are the likeliest to get past the checks.
+test "nor can several forged bytes" (changes: List<(u16, u8)>) {
+  var bytes = sample()
+  for (at, byte) in changes {
+    spot = at % bytes.size
+    before = replace(edit bytes[spot], byte % 16)
+
+    // Only the changes that are accepted are kept, so that they pile up.
+    if not try_forgery(bytes) { bytes[spot] = before }
+  }
+
+  expect try_forgery(bytes)
+}
