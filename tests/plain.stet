@@ -74,6 +74,8 @@ fn matches(steps: [Step], path: [Element]) -> Bool {
   if not step.classes.all(class => element.classes.words().has(class)) { return false }
 
   outer_steps = steps[..steps.size - 1]
+
+  // allow(deep-input): it goes one level deeper for each step, and the tests' selectors are short.
   if step.needs_direct_parent { return matches(outer_steps, path[..path.size - 1]) }
   for size in 0..path.size {
     if matches(outer_steps, path[..size]) { return true }
