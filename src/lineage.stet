@@ -33,9 +33,12 @@ pub fn Lineage.new(name_count: Int) -> Lineage {
 // How many elements have been entered and not left.
 pub inline fn Lineage.size(self) -> Size { @levels.size }
 
+// How many distinct names those elements have.
+pub inline fn Lineage.name_count(self) -> Size { @distinct_names.size }
+
 // Adds a child of the current element, with no names yet but "*".
 pub fn Lineage.enter(edit self) {
-  @levels.push(Level { element_names: @element_names.size, distinct_names: @distinct_names.size })
+  @levels.push(@next_level())
   if depths.words_for(@levels.size) > @stride { @double_stride() }
   @add_name(names.universal)
 }
@@ -75,6 +78,23 @@ pub inline fn Lineage.has_name(self, name: Int) -> Bool { @row_of[name] != 0 }
 pub inline fn Lineage.depths_with(self, name: Int, words: Size) -> [u64] {
   start = @row_start(name)
   @rows[start..start + words]
+}
+
+// Returns, once each, names that include all those of the elements in a set of depths.
+pub inline fn Lineage.names_covering(self, set: [u64]) -> [Int] {
+  from self
+
+  deepest = depths.deepest(set) else return []
+  after = @levels.get(deepest + 1) else @next_level()
+  if set.sum(word => word.count_ones()) == 1 {
+    @element_names[@levels[deepest].element_names..after.element_names]
+  } else {
+    @distinct_names[..after.distinct_names]
+  }
+}
+
+inline fn Lineage.next_level(self) -> Level {
+  Level { element_names: @element_names.size, distinct_names: @distinct_names.size }
 }
 
 inline fn Lineage.row_start(self, name: Int) -> Int { Int(@row_of[name]) * @stride }

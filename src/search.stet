@@ -7,7 +7,7 @@
 import ./depths
 import ./lineage { Lineage }
 import ./selector { Relation }
-import ./tree { Tree }
+import ./tree { Branch, Tree }
 
 // The lists are kept from one search to the next, to save allocating them.
 pub type Search {
@@ -16,6 +16,8 @@ pub type Search {
   found_depths: List<u64> = [],
   // For each relation, the set of depths that it leads to from the node being visited.
   reach: List<u64> = [],
+  // How many branches the latest search read or looked up.
+  pub readonly branches_tried: Int = 0,
 }
 
 pub fn Search.new() -> Search { Search {} }
@@ -23,6 +25,7 @@ pub fn Search.new() -> Search { Search {} }
 pub fn Search.run(edit self, selectors: Tree, lineage: Lineage) {
   @found.clear()
   @found_depths.clear()
+  @branches_tried = 0
   words = depths.words_for(lineage.size())
 
   // The copy for one word has no loops over sets, and nearly every document only needs that one.
@@ -41,10 +44,18 @@ inline fn Search.walk(edit self, selectors: Tree, lineage: Lineage, words: Size)
 
   var visited = 0
   while visited < @found.size {
-    (first, end) = selectors.children(@found[visited])
+    node = @found[visited]
+    (first, end) = selectors.children(node)
     if first < end {
       @set_reach(visited, words)
-      for child in first..end { @try_branch(selectors, lineage, child, words) }
+      if tree.is_wide(end - first) and end - first > lineage.name_count() {
+        @look_up_children(selectors, lineage, node, words)
+      } else {
+        @branches_tried += end - first
+        for child in first..end {
+          @try_branch(lineage, child, selectors.branch_to(child), words)
+        }
+      }
     }
 
     visited += 1
@@ -63,8 +74,28 @@ inline fn Search.set_reach(edit self, index: Int, words: Size) {
   }
 }
 
-inline fn Search.try_branch(edit self, selectors: Tree, lineage: Lineage, child: Int, words: Size) {
-  branch = selectors.branch_to(child)
+// A wide node may have thousands of children, so this starts from the few names that are in reach.
+inline fn Search.look_up_children(
+  edit self,
+  selectors: Tree,
+  lineage: Lineage,
+  node: Int,
+  words: Size,
+) {
+  (first, end) = selectors.children(node)
+  for i in Int(selectors.branch_to(first).relation)..=Int(selectors.branch_to(end - 1).relation) {
+    in_reach = lineage.names_covering(@reach[i * words..(i + 1) * words])
+    @branches_tried += in_reach.size
+    for name in in_reach {
+      branch = Branch { relation: Relation.all[i], name }
+      if selectors.wide_child(node, branch) is some(child) {
+        @try_branch(lineage, child, branch, words)
+      }
+    }
+  }
+}
+
+inline fn Search.try_branch(edit self, lineage: Lineage, child: Int, branch: Branch, words: Size) {
   if not lineage.has_name(branch.name) { return }
 
   named = lineage.depths_with(branch.name, words)

@@ -8,13 +8,18 @@
 //   labels          a column with the branch that leads to each node, as 4 * name + relation
 //   first_children  a column with each node's first child, and then the number of nodes
 //   first_entries   a column with each node's first entry, and then the number of entries
+//   wide_children   a hash index of the children of wide nodes, by parent and label
 
 import cursor { Cursor }
 import ./column { Column }
+import ./hash_index { HashIndex }
 import ./names { Numbering }
 import ./selector { Relation, Selector }
 
 pub const root = 0
+
+// A node with more children than this is wide. Reading fewer is as quick as looking them up.
+const most_narrow_children = 24
 
 pub data Branch { relation: Relation, name: Int }
 
@@ -62,21 +67,48 @@ pub fn write(routes: [List<Branch>], edit out: List<u8>) -> List<Int> {
     }
   }
 
+  first_children.push(nodes.size)
+  first_entries.push(entries.size)
   column.write(labels, edit out)
-  column.write(first_children + [nodes.size], edit out)
-  column.write(first_entries + [entries.size], edit out)
+  column.write(first_children, edit out)
+  column.write(first_entries, edit out)
+  write_wide_children(labels, first_children, edit out)
   entries
+}
+
+fn write_wide_children(labels: [Int], first_children: [Int], edit out: List<u8>) {
+  var indexed = List<(u64, Int)>()
+  for node in 0..labels.size {
+    (first, end) = (first_children[node], first_children[node + 1])
+    if is_wide(end - first) {
+      for child in first..end { indexed.push((child_hash(node, labels[child]), child)) }
+    }
+  }
+
+  hash_index.write(indexed, edit out)
+}
+
+pub inline fn is_wide(child_count: Int) -> Bool { child_count > most_narrow_children }
+
+inline fn child_hash(parent: Int, label: Int) -> u64 {
+  hash_index.mix((u64(parent) << 32) ^ u64(label))
 }
 
 inline fn Branch.label(self) -> Int { 4 * @name + Int(@relation) }
 
-pub type Tree { labels: Column, first_children: Column, first_entries: Column }
+pub type Tree {
+  labels: Column,
+  first_children: Column,
+  first_entries: Column,
+  wide_children: HashIndex,
+}
 
 pub fn Tree.read(edit input: Cursor) -> Tree? {
   Tree {
     labels: try Column.read(edit input),
     first_children: try Column.read(edit input),
     first_entries: try Column.read(edit input),
+    wide_children: try HashIndex.read(edit input),
   }
 }
 
@@ -106,4 +138,13 @@ pub inline fn Tree.entries(self, node: Int) -> (Int, Int) { @first_entries.range
 pub inline fn Tree.branch_to(self, node: Int) -> Branch {
   label = Int(@labels.at(node))
   Branch { relation: Relation.all[label % 4], name: label / 4 }
+}
+
+// Looks up a wide node's child, in a time that doesn't depend on how many it has.
+pub inline fn Tree.wide_child(self, node: Int, branch: Branch) -> u32? {
+  label = branch.label()
+  @wide_children.find(child_hash(node, label), child => {
+    (first, end) = @children(node)
+    first <= child < end and @labels.at(child) == label
+  })
 }

@@ -50,9 +50,7 @@ fn elements(nodes: [Node]) -> List<Element> {
 }
 
 // Wanders up and down a random document with one resolver, starting `depth` elements down.
-fn compare_on_a_walk(seed: u64, rule_count: Int, words: Int, depth: Int, steps: Int) {
-  var rng = random.new(seed)
-  rules = random_rules(edit rng, rule_count, words)
+fn compare_on_a_walk(edit rng: Rng, rules: [Rule], words: Int, depth: Int, steps: Int) {
   sheet = Sheet.load(Sheet.compile(rules).bytes)
   plain_sheet = PlainSheet.new(rules)
   var resolver = Resolver.new(sheet)
@@ -73,24 +71,42 @@ fn compare_on_a_walk(seed: u64, rule_count: Int, words: Int, depth: Int, steps: 
 }
 
 test "a few rules that overlap heavily" (seed: u64) {
-  compare_on_a_walk(seed, rule_count: 30, words: 2, depth: 0, steps: 30)
+  var rng = random.new(seed)
+  rules = random_rules(edit rng, 30, words: 2)
+  compare_on_a_walk(edit rng, rules, words: 2, depth: 0, steps: 30)
 }
 
 test "enough rules and names to give nodes many children" (seed: u64) {
-  compare_on_a_walk(seed, rule_count: 600, words: 20, depth: 5, steps: 6)
+  var rng = random.new(seed)
+  rules = random_rules(edit rng, 600, words: 20)
+  compare_on_a_walk(edit rng, rules, words: 20, depth: 5, steps: 6)
 }
 
 test "paths about 64 and 128 deep, where a set of depths gains a word" (
   seed: u64,
   is_deeper: Bool,
 ) {
-  compare_on_a_walk(
-    seed,
-    rule_count: 15,
-    words: 5,
-    depth: if is_deeper { 128 } else { 64 },
-    steps: 8,
-  )
+  var rng = random.new(seed)
+  rules = random_rules(edit rng, 15, words: 5)
+  compare_on_a_walk(edit rng, rules, words: 5, depth: if is_deeper { 128 } else { 64 }, steps: 8)
+}
+
+// Each ending gets so many rules that its node's children are looked up, and not read in turn.
+test "wide nodes, reached at one depth or several, on short paths and long" (seed: u64) {
+  var rng = random.new(seed), rules = List<Rule>()
+  for ending in ["*", "w0 *", "w1 > *", "* .w2"] {
+    for i in 0..10 {
+      for selector in [".w{i} {ending}", ".w{i} > {ending}", ".w{i}.w0 {ending}", "w{i} {ending}"] {
+        rules.push(Rule { selector, properties: [(selector, "yes")] })
+      }
+    }
+  }
+
+  for i in 0..30 {
+    rules.push(Rule { selector: ".w0.w{i} w1", properties: [("pair-{i}", "yes")] })
+  }
+
+  compare_on_a_walk(edit rng, rules, words: 4, depth: [0, 6, 64][rng.below(3)], steps: 8)
 }
 
 // Every sequence of up to `most` of the items.

@@ -3,12 +3,16 @@
 import crc
 import styletree { Element, Resolver, Rule, Sheet, Winner }
 
+// It has every part of the format, including a wide node.
 fn sample() -> List<u8> {
-  Sheet.compile([
+  var rules: List<Rule> = [
     Rule { selector: "ul > li.größe", properties: [("color", "grün"), ("top", "0")] },
     Rule { selector: "ul *", properties: [("color", "red")] },
     Rule { selector: "li", properties: [] },
-  ]).bytes
+  ]
+
+  for i in 0..25 { rules.push(Rule { selector: "c{i} li", properties: [] }) }
+  Sheet.compile(rules).bytes
 }
 
 const path = [Element { kind: "ul" }, Element { kind: "li", classes: "größe" }]
