@@ -21,19 +21,12 @@ pub data SyntaxError { offset: Size }
 
 const spaces = ascii_set(" \t\n\r\u{c}")
 
-pub fn parse(text: Str) -> Selector fails SyntaxError {
-  claim if succeeds {
-    result.compounds.last() is some(last) and last.relation == :same
-  }
-
-  var reader = Reader { text, offset: 0 }, compounds = List<Compound>()
-  _ = reader.skip_spaces()
-  loop {
-    compound = reader.compound()
-    relation = compound.relation
-    compounds.push(compound)
-    if relation == :same { return Selector { compounds } }
-  }
+// Reads one selector, or several with commas between them.
+pub fn parse(text: Str) -> List<Selector> fails SyntaxError {
+  var reader = Reader { text, offset: 0 }
+  var selectors: List<Selector> = [reader.selector()]
+  while reader.eat(',') { selectors.push(reader.selector()) }
+  selectors
 }
 
 pub fn Selector.specificity(self) -> Specificity {
@@ -44,6 +37,22 @@ pub fn Selector.specificity(self) -> Specificity {
 }
 
 type Reader { text: Str, offset: Size } where offset <= text.size
+
+// Reads as far as a comma or the end of the text.
+fn Reader.selector(edit self) -> Selector fails SyntaxError {
+  claim if succeeds {
+    result.compounds.last() is some(last) and last.relation == :same
+  }
+
+  var compounds = List<Compound>()
+  _ = @skip_spaces()
+  loop {
+    compound = @compound()
+    relation = compound.relation
+    compounds.push(compound)
+    if relation == :same { return Selector { compounds } }
+  }
+}
 
 // Reads a compound, and the combinator after it.
 fn Reader.compound(edit self) -> Compound fails SyntaxError {
@@ -63,7 +72,7 @@ fn Reader.compound(edit self) -> Compound fails SyntaxError {
 
 fn Reader.combinator(edit self) -> Relation fails SyntaxError {
   has_space = @skip_spaces()
-  if @offset == @text.size { return :same }
+  if @offset == @text.size or @text[@offset] == ',' { return :same }
   if @eat('>') {
     _ = @skip_spaces()
     return :parent

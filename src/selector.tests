@@ -1,5 +1,5 @@
 test "a selector is read as compounds, each related to the one on its right" {
-  expect parse("form.compact.wide > * .label").compounds == [
+  expect parse("form.compact.wide > * .label")[0].compounds == [
     Compound { relation: :parent, kind: "form", classes: ["compact", "wide"] },
     Compound { relation: :ancestor, kind: none, classes: [] },
     Compound { relation: :same, kind: none, classes: ["label"] },
@@ -12,8 +12,12 @@ test "spaces only matter between two compounds" {
 }
 
 test "a name can have digits, dashes, underscores and any script" {
-  expect parse("h1.col-2.x_y.größe").compounds
+  expect parse("h1.col-2.x_y.größe")[0].compounds
     == [Compound { relation: :same, kind: "h1", classes: ["col-2", "x_y", "größe"] }]
+}
+
+test "commas separate selectors" {
+  expect parse("a > b , .c,d") == parse("a > b") + parse(".c") + parse("d")
 }
 
 fn error_offset(text: Str) -> Int? {
@@ -36,10 +40,14 @@ test error_offset {
   "a[href]" => 1
   "a + b"   => 2
   "a ~ b"   => 2
+  "a,"      => 2
+  ",a"      => 0
+  "a,,b"    => 2
+  "a >, b"  => 3
 }
 
 fn specificity_of(text: Str) -> (Int, Int) {
-  specificity = parse(text).specificity()
+  specificity = parse(text)[0].specificity()
   (specificity.classes, specificity.kinds)
 }
 
@@ -52,5 +60,5 @@ test specificity_of {
 }
 
 test "one class beats any number of kinds" {
-  expect parse(".a").specificity() > parse("a ".repeat(1000)).specificity()
+  expect parse(".a")[0].specificity() > parse("a ".repeat(1000))[0].specificity()
 }

@@ -54,9 +54,11 @@ LoadError is Shown {
 pub fn Sheet.compile(rules: [Rule]) -> Sheet fails CompileError {
   var numbering = Numbering.new(), routes = List<List<Branch>>(), entries = List<Entry>()
   for index, rule in rules {
-    parsed = selector.parse(rule.selector) catch e { fail :bad_selector(index, e.offset) }
-    routes.push(tree.route_of(parsed, edit numbering))
-    entries.push(Entry { specificity: parsed.specificity(), rule: index })
+    selectors = selector.parse(rule.selector) catch e { fail :bad_selector(index, e.offset) }
+    for parsed in selectors {
+      routes.push(tree.route_of(parsed, edit numbering))
+      entries.push(Entry { specificity: parsed.specificity(), rule: index })
+    }
   }
 
   var bytes = copy signature.bytes

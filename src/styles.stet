@@ -14,7 +14,8 @@ import ./column { Column }
 import ./selector { Specificity }
 import ./strings { Strings }
 
-// A selector, and the pairs of property and value that it gives to the elements that it matches.
+// A selector, or several with commas between them, and the pairs of property and value that go to
+// the elements that match.
 pub data Rule { selector: Text, properties: List<(Text, Text)> }
 
 // One selector, and the index of the rule that it belongs to.

@@ -5,13 +5,13 @@ fn tree_in(bytes: [u8]) -> Tree {
 
 fn node_count_for(selectors: [Str]) -> Int {
   var numbering = Numbering.new(), bytes = List<u8>()
-  _ = write(selectors.map(text => route_of(selector.parse(text), edit numbering)), edit bytes)
+  _ = write(selectors.map(text => route_of(selector.parse(text)[0], edit numbering)), edit bytes)
   tree_in(bytes).node_count()
 }
 
 test "a route runs from the element outward" {
   var numbering = Numbering.new()
-  expect route_of(selector.parse("* ul > li.done"), edit numbering) == [
+  expect route_of(selector.parse("* ul > li.done")[0], edit numbering) == [
     Branch { relation: :same, name: numbering.name(:class, "done") },
     Branch { relation: :same, name: numbering.name(:kind, "li") },
     Branch { relation: :parent, name: numbering.name(:kind, "ul") },

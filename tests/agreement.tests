@@ -26,7 +26,9 @@ fn random_rules(edit rng: Rng, count: Int, words: Int) -> List<Rule> {
   List.filled_by(count, index => {
     var properties = List.filled_by(rng.below(4), _ => ("p{rng.below(5)}", "v{rng.below(3)}"))
     if rng.chance(0.7) { properties.push(("only-{index}", "yes")) }
-    Rule { selector: random_selector(edit rng, words), properties }
+    var selector = random_selector(edit rng, words)
+    while rng.chance(0.1) { selector.add(", {random_selector(edit rng, words)}") }
+    Rule { selector, properties }
   })
 }
 

@@ -74,6 +74,12 @@ test "the more specific rule wins, and the later rule wins a tie" {
   expect winner([".x.x", ".x"], "a x") == 0
 }
 
+test "a rule with several selectors is as specific as the best one that matches" {
+  expect winner(["a, .x, b", "a"], "a x") == 0
+  expect winner(["a, .x, b", "a"], "a") == 1
+  expect winner(["a, .x, b", "a"], "b") == 0
+}
+
 // Trying each choice of ancestors in turn would take about 2^100 steps.
 test "a long selector that nearly matches a long path is no trouble" {
   expect not matches("b {"a ".repeat(50)}", "{"a/".repeat(100)}a")

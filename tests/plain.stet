@@ -12,11 +12,9 @@ pub type PlainSheet { rules: List<PlainRule> }
 pub fn PlainSheet.new(rules: [Rule]) -> PlainSheet {
   var plain_rules = List<PlainRule>()
   for index, rule in rules {
-    plain_rules.push(PlainRule {
-      index,
-      steps: steps_of(rule.selector),
-      properties: rule.properties,
-    })
+    for selector in rule.selector.split(',') {
+      plain_rules.push(PlainRule { index, steps: steps_of(selector), properties: rule.properties })
+    }
   }
 
   PlainSheet { rules: plain_rules }
