@@ -48,7 +48,9 @@ pub fn write(rules: [Rule], entries: [Entry], edit out: List<u8>) {
   strings.write(values.keys(), edit out)
   write_lists(lists.keys(), edit out)
   column.write(entries.map(entry => rule_lists[entry.rule]), edit out)
-  write_ranks(entries, edit out)
+  ranking = ranking_of(entries)
+  column.write(ranking.ranks, edit out)
+  column.write(ranking.rules, edit out)
 }
 
 fn write_lists(lists: [List<(Int, Int)>], edit out: List<u8>) {
@@ -63,12 +65,42 @@ fn write_lists(lists: [List<(Int, Int)>], edit out: List<u8>) {
   column.write(settings.map(((_, value)) => value), edit out)
 }
 
-fn write_ranks(entries: [Entry], edit out: List<u8>) {
+// The rank of each entry, and the rule that has each rank.
+data Ranking { ranks: List<Int>, rules: List<Int> }
+
+fn ranking_of(entries: [Entry]) -> Ranking {
+  claim result.ranks.size == entries.size and result.rules.size == entries.size
+
+  // The more specific entry has the higher rank, and of two that tie, the later rule's does.
+  claim every i, a in entries {
+    every j, b in entries {
+      if should_win(a, b) { result.ranks[i] > result.ranks[j] }
+    }
+  }
+
+  // A rank is never credited to another entry's rule.
+  claim every i, entry in entries { result.rules.get(result.ranks[i]) == entry.rule }
+
   weakest_first = entries.sorted_indexes((a, b) => a.loses_to(b))
   var ranks = List.filled(entries.size, 0)
-  for rank, entry in weakest_first { ranks[entry] = rank }
-  column.write(ranks, edit out)
-  column.write(weakest_first.map(entry => entries[entry].rule), edit out)
+  for rank, entry in weakest_first {
+    invariant ranks.size == entries.size
+      and every done in 0..rank { ranks[weakest_first[done]] == done }
+
+    ranks[entry] = rank
+  }
+
+  Ranking { ranks, rules: weakest_first.map(entry => entries[entry].rule) }
+}
+
+spec fn should_win(a: Entry, b: Entry) -> Bool {
+  if a.specificity.classes != b.specificity.classes {
+    a.specificity.classes > b.specificity.classes
+  } else if a.specificity.kinds != b.specificity.kinds {
+    a.specificity.kinds > b.specificity.kinds
+  } else {
+    a.rule > b.rule
+  }
 }
 
 pub type Styles {
