@@ -1,0 +1,86 @@
+// Runs the built package at full size, and on inputs that are extreme in each direction.
+
+import parallel
+import styletree { Element, Resolver, Rule, Sheet }
+import ../tests/plain { PlainSheet }
+import ../tests/workload
+
+data Wrong { what: Text }
+
+fn main() {
+  compare_with_plain(rule_count: 50_000, max_depth: 24)
+  compare_with_plain(rule_count: 50_000, max_depth: 200)
+  very_deep()
+  very_many_classes()
+  very_many_ties()
+}
+
+// Four threads share one sheet. Each styles the whole document, and checks its own sample of it.
+fn compare_with_plain(rule_count: Size, max_depth: Size) {
+  rules = workload.rules(rule_count)
+  nodes = workload.document(rule_count, 20_000, max_depth)
+  sheet = Sheet.load(Sheet.compile(rules).bytes)
+  plain_sheet = PlainSheet.new(rules)
+  mismatches = parallel.map([0, 1, 2, 3], offset => {
+    var resolver = Resolver.new(sheet), count = 0
+    for index, node in nodes {
+      node.visit(edit resolver)
+      winners = resolver.appearance()
+      if index % 100 == offset and winners != plain_sheet.resolve(workload.path_to(nodes, index)) {
+        count += 1
+      }
+    }
+
+    count
+  })
+
+  check(mismatches.sum() == 0, "{rule_count} rules, up to {max_depth} deep")
+}
+
+fn very_deep() {
+  var path = List.filled(100_000, Element { kind: "div" })
+  path[0] = Element { kind: "html" }
+  selectors: List<Text> = [
+    "html div",
+    "html > div",
+    "html {"div > ".repeat(5_000)}div",
+    "html > {"div > ".repeat(5_000)}div",
+    "div ".repeat(5_000),
+  ]
+
+  check(matching(selectors, path) == [0, 2, 4], "a path of 100,000 elements")
+}
+
+fn very_many_classes() {
+  classes = List.filled_by(100_000, i => "c{i}")
+  attribute = classes.join(" ")
+  selectors: List<Text> = [".{classes.join(".")}", ".{classes.join(".")}.missing", ".c99999"]
+  path = [Element { kind: "p", classes: attribute }]
+  check(matching(selectors, path) == [0, 2], "an element with 100,000 classes")
+}
+
+fn very_many_ties() {
+  sheet = Sheet.compile(List.filled_by(100_000, i => {
+    Rule { selector: "p", properties: [("top", "{i}")] }
+  }))
+
+  var resolver = Resolver.new(sheet)
+  winners = resolver.resolve([Element { kind: "p" }])
+  is_last = winners.size == 1 and winners[0].rule == 99_999 and winners[0].value == "99999"
+  check(is_last, "100,000 rules that tie")
+}
+
+// Returns the indexes of the selectors that match a path's last element.
+fn matching(selectors: [Text], path: [Element]) -> List<Int> {
+  sheet = Sheet.compile(List.filled_by(selectors.size, i => {
+    Rule { selector: selectors[i], properties: [("p{i}", "")] }
+  }))
+
+  var resolver = Resolver.new(sheet)
+  resolver.resolve(path).map(winner => winner.rule)
+}
+
+fn check(is_right: Bool, what: Str) {
+  if not is_right { fail Wrong { what } }
+  Console.print("ok: {what}")
+}
