@@ -1,7 +1,7 @@
 // Saved bytes come back as the same sheet, and no other bytes can do harm.
 
 import crc
-import styletree { Element, Resolver, Rule, Sheet, Winner }
+import styletree { Element, LoadError, Resolver, Rule, Sheet, Winner }
 
 // It has every part of the format, including a wide node.
 fn sample() -> List<u8> {
@@ -24,12 +24,19 @@ test "saved bytes are loaded and used" {
   expect Sheet.load(Sheet.compile([]).bytes) succeeds
 }
 
+// Sheets that were saved earlier would be misread. If this fails, raise the version in sheet.stet.
+test "the format hasn't changed" {
+  bytes = sample()
+  expect (bytes[4], bytes.size, bytes.load_le32(bytes.size - 4)) == (1, 689, 1681934019)
+}
+
 test "other files and other versions are named as such" {
   expect Sheet.load([]) fails :not_a_sheet
   expect Sheet.load(copy "a \{ color: red }".bytes) fails :not_a_sheet
   var bytes = sample()
   bytes[4] = 9
   expect Sheet.load(bytes) fails :unknown_version(9)
+  expect "{LoadError.unknown_version(9)}" == "the sheet has format 9, and only 1 can be read"
 }
 
 test "a sheet that's cut short, has grown or has a flipped bit is refused" {
