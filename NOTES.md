@@ -14,3 +14,12 @@ SPEC.md is a brief. Where it's silent, the package follows CSS.
 5. Rules that have nothing to do with an element don't slow it down.
 6. An element's appearance doesn't depend on what was resolved before it.
 7. A selector that can't be understood, or a damaged sheet, is refused. Neither crashes my program.
+
+## Other rules
+- If a rule sets a property twice, its later value is used.
+- A class that's repeated in a selector counts each time, so `.a.a` beats `.a`. Repeating one on an element changes nothing.
+- `*` adds nothing to specificity, and `>` adds no more than a space does.
+- One bad selector fails the whole compilation. No rule is ever skipped.
+- An empty path has no properties, and nor does a resolver that has entered nothing.
+- An element may have any kind and classes. Those that no rule mentions are ignored.
+- The same rules always compile to the same bytes.
