@@ -34,7 +34,7 @@ pub fn Lineage.new(name_count: Int) -> Lineage {
 pub inline fn Lineage.size(self) -> Size { @levels.size }
 
 // How many distinct names those elements have.
-pub inline fn Lineage.name_count(self) -> Size { @distinct_names.size }
+pub inline fn Lineage.distinct_count(self) -> Size { @distinct_names.size }
 
 // Adds a child of the current element, with no names yet but "*".
 pub fn Lineage.enter(edit self) {

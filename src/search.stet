@@ -48,7 +48,7 @@ inline fn Search.walk(edit self, selectors: Tree, lineage: Lineage, words: Size)
     (first, end) = selectors.children(node)
     if first < end {
       @set_reach(visited, words)
-      if tree.is_wide(end - first) and end - first > lineage.name_count() {
+      if tree.is_wide(end - first) and end - first > lineage.distinct_count() {
         @look_up_children(selectors, lineage, node, words)
       } else {
         @branches_tried += end - first
