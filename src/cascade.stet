@@ -21,26 +21,17 @@ pub inline fn Cascade.add(edit self, styles: Styles, entry: Int) {
   })
 }
 
-// Returns the winners in the order of their properties, and starts again with none.
-pub fn Cascade.take_winners(edit self, styles: Styles) -> List<Winner> {
-  from styles
-
-  var winners = List<Winner>()
-  winners.reserve(@is_set.sum(word => word.count_ones()))
+// Calls visit with the numbers of each winner's property, value and rule, in the order of their
+// properties, and starts again with none.
+pub inline fn Cascade.take_winners(edit self, styles: Styles, visit: fn(Int, u32, u32)) {
   for i, edit word in @is_set {
     while word != 0 {
       property = 64 * i + word.trailing_zeros()
       word &= word - 1
       best = replace(edit @best[property], 0)
-      winners.push(Winner {
-        property: styles.properties.at(property),
-        value: styles.values.at(value_of(best)),
-        rule: styles.rule_with(rank_of(best)),
-      })
+      visit(property, value_of(best), styles.rule_with(rank_of(best)))
     }
   }
-
-  winners
 }
 
 // Joins a rank and a value in one number, so that `max` picks a winner without a branch.

@@ -1,4 +1,5 @@
 import cursor
+import ./looks { Looks }
 import ./selector { Specificity }
 import ./styles { Entry, Rule }
 
@@ -22,9 +23,11 @@ fn winners_among(bytes: [u8], entries: [Int]) -> List<Winner> {
   if not packed_styles.is_sound() { panic("it was just written") }
   var cascade = Cascade.new(packed_styles)
   for entry in entries { cascade.add(packed_styles, entry) }
-  winners = cascade.take_winners(packed_styles)
-  expect cascade.take_winners(packed_styles).is_empty()
-  winners
+  var taken = Looks.new(packed_styles)
+  look = taken.add(packed_styles, edit cascade)
+  look_of_the_rest = taken.add(packed_styles, edit cascade)
+  expect taken.winners(look_of_the_rest).is_empty()
+  taken.winners(look)
 }
 
 test "the more specific rule wins each property, whichever is found first" {

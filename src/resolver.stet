@@ -1,64 +1,136 @@
-// Resolves elements against one sheet.
+// Resolves elements against one sheet. The tree is only searched for an element that's unlike any
+// that came before, in its own text or in its ancestors'.
 
+import hint
 import ./cascade { Cascade, Winner }
+import ./history { Element, History }
 import ./lineage { Lineage }
+import ./looks { Looks }
+import ./names
 import ./search { Search }
 import ./sheet { Parts, Sheet }
 
-// The classes are separated by spaces, as in HTML's class attribute.
-pub data Element { kind: Str, classes: Str = "" }
+const default_cache_bytes = 128 << 20
 
-// Stands at one element of a document. It borrows the sheet, and has scratch space in proportion to
-// the sheet's names, so make one for many elements. Each thread needs its own.
-pub type Resolver { parts: Parts, lineage: Lineage, search: Search, cascade: Cascade }
+// Stands at one element of a document. It borrows the sheet, and remembers what it has worked out,
+// so make one for many elements. Each thread needs its own.
+pub type Resolver {
+  parts: Parts,
+  history: History,
+  looks: Looks,
+  cache_bytes: Size,
+  // How large the history was when it last had only the open elements.
+  kept_bytes: Int,
+  // The lineage is only brought up to date for a search. These are the records of its elements.
+  lineage: Lineage,
+  lineage_records: List<Int>,
+  search: Search,
+  cascade: Cascade,
+  // The names of the element that's being entered.
+  new_names: List<u32>,
+}
 
-// Starts outside the document.
-pub fn Resolver.new(compiled: Sheet) -> Resolver {
+// Starts outside the document. Once the resolver has remembered about `cache_bytes` of elements and
+// appearances, it forgets them and starts again. It has no use for more than 256 MB.
+pub fn Resolver.new(compiled: Sheet, cache_bytes: Size = default_cache_bytes) -> Resolver {
   parts = sheet.parts_of(compiled)
   Resolver {
     parts,
+    history: History.new(parts.names.count()),
+    looks: Looks.new(parts.styles),
+    cache_bytes: min(cache_bytes, history.most_bytes),
+    kept_bytes: 0,
     lineage: Lineage.new(parts.names.count()),
+    lineage_records: [],
     search: Search.new(),
     cascade: Cascade.new(parts.styles),
+    new_names: [],
   }
 }
 
 // Returns the appearance of a path's last element. The path starts with the outermost ancestor, and
 // replaces any elements that were entered before.
 pub fn Resolver.resolve(edit self, path: [Element]) -> List<Winner> {
-  while @depth() > 0 { @leave() }
+  @history.leave_all()
   for element in path { @enter(element) }
   @appearance()
 }
 
 // Moves to a child of the current element. To style a whole document, `enter` and `leave` are
-// quicker than `resolve`, since they look up each element's names only once.
-pub fn Resolver.enter(edit self, element: Element) {
-  @lineage.enter()
-  if @parts.names.find(:kind, element.kind) is some(name) { @lineage.add_name(name) }
-  for class in element.classes.words() {
-    if @parts.names.find(:class, class) is some(name) { @lineage.add_name(name) }
-  }
+// quicker than `resolve`, since they look at each element only once.
+pub inline fn Resolver.enter(edit self, element: Element) {
+  if not @history.enter_known(element) { @enter_new(element) }
 }
 
 // Moves back to the current element's parent.
 pub fn Resolver.leave(edit self) {
   require @depth() > 0
 
-  @lineage.leave()
+  @history.leave()
 }
 
 // How many elements have been entered and not left.
-pub fn Resolver.depth(self) -> Size { @lineage.size() }
+pub fn Resolver.depth(self) -> Size { @history.depth() }
 
 // Returns each property that a rule gives the current element, in byte order. Outside the document,
 // there are none.
-pub fn Resolver.appearance(edit self) -> List<Winner> {
+pub inline fn Resolver.appearance(edit self) -> List<Winner> {
+  if @history.look() == looks.unknown { @work_out_look() }
+  @looks.winners(@history.look())
+}
+
+fn Resolver.enter_new(edit self, element: Element) {
+  hint.no_inline()
+  @make_room()
+  @new_names.clear()
+  if @parts.names.find(:kind, element.kind) is some(name) and name != names.universal {
+    @new_names.push(u32(name))
+  }
+
+  for class in element.classes.words() {
+    if @parts.names.find(:class, class) is some(name) { @new_names.push(u32(name)) }
+  }
+
+  @history.enter_new(element, @new_names)
+}
+
+fn Resolver.work_out_look(edit self) {
+  hint.no_inline()
+  @make_room()
+  @update_lineage()
   @search.run(@parts.tree, @lineage)
   for node in @search.found {
     (first, end) = @parts.tree.entries(node)
     for entry in first..end { @cascade.add(@parts.styles, entry) }
   }
 
-  @cascade.take_winners(@parts.styles)
+  @history.set_look(@looks.add(@parts.styles, edit @cascade))
+}
+
+// A record stands for a whole path, so the deepest one that's still open can stay, with all above.
+fn Resolver.update_lineage(edit self) {
+  while @lineage_records.last() is some(record) {
+    depth = @lineage_records.size - 1
+    if depth < @depth() and record == @history.record_at(depth) { break }
+    @lineage_records.pop()
+    @lineage.leave()
+  }
+
+  for depth in @lineage_records.size..@depth() {
+    record = @history.record_at(depth)
+    @lineage_records.push(record)
+    @lineage.enter()
+    @history.each_name(record, name => @lineage.add_name(name))
+  }
+}
+
+// Forgetting has to copy the open elements, so it waits until there's at least as much to drop.
+fn Resolver.make_room(edit self) {
+  added = @history.bytes_used() + @looks.bytes_used() - @kept_bytes
+  if added <= max(@cache_bytes, @kept_bytes) { return }
+
+  @history.forget_closed()
+  @looks.forget_all()
+  @kept_bytes = @history.bytes_used()
+  while @lineage_records.pop() is not none { @lineage.leave() }
 }

@@ -25,3 +25,25 @@ test "a hundred times as many rules that don't apply add no work" {
   tried = branches_tried_among(30)
   expect tried < 30 and branches_tried_among(3000) == tried
 }
+
+test "an element that has been seen before needs no search" {
+  compiled = Sheet.compile([Rule { selector: "ul > li", properties: [("top", "0")] }])
+  var resolver = Resolver.new(compiled)
+  path = [Element { kind: "ul" }, Element { kind: "li", classes: "a-class-that-no-rule-mentions" }]
+  first = resolver.resolve(path)
+  _ = resolver.resolve(path[..1])
+  resolver.search = Search.new()
+  expect resolver.resolve(path) == first and resolver.search.branches_tried == 0
+}
+
+test "however many elements go by, the cache stays near its size" {
+  compiled = Sheet.compile([Rule { selector: "ul > li", properties: [("top", "0")] }])
+  var resolver = Resolver.new(compiled, cache_bytes: 2_000)
+  resolver.enter(Element { kind: "ul" })
+  for i in 0..1_000 {
+    resolver.enter(Element { kind: "li", classes: "row-{i}" })
+    expect resolver.appearance().size == 1
+    expect resolver.history.bytes_used() + resolver.looks.bytes_used() < 3_000
+    resolver.leave()
+  }
+}

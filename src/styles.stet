@@ -145,7 +145,7 @@ pub fn Styles.entry_count(self) -> Size { @entry_lists.size }
 
 pub inline fn Styles.rank(self, entry: Int) -> u32 { @entry_ranks.at(entry) }
 
-pub inline fn Styles.rule_with(self, rank: u32) -> Int { @ranked_rules.at(rank) }
+pub inline fn Styles.rule_with(self, rank: u32) -> u32 { @ranked_rules.at(rank) }
 
 // Calls visit with the number of each property that an entry sets, and that of its value.
 pub inline fn Styles.each_setting(self, entry: Int, visit: fn(u32, u32)) {

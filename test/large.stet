@@ -13,6 +13,7 @@ fn main() {
   very_deep()
   very_many_classes()
   very_many_ties()
+  very_many_properties()
 }
 
 // Four threads share one sheet. Each styles the whole document, and checks its own sample of it.
@@ -68,6 +69,14 @@ fn very_many_ties() {
   winners = resolver.resolve([Element { kind: "p" }])
   is_last = winners.size == 1 and winners[0].rule == 99_999 and winners[0].value == "99999"
   check(is_last, "100,000 rules that tie")
+}
+
+fn very_many_properties() {
+  properties = List.filled_by(100_000, i => ("p{i.zero_pad(5)}", "{i}"))
+  sheet = Sheet.compile([Rule { selector: "p", properties }])
+  var resolver = Resolver.new(sheet)
+  winners = resolver.resolve([Element { kind: "p" }])
+  check(winners.map(w => (copy w.property, copy w.value)) == properties, "100,000 properties")
 }
 
 // Returns the indexes of the selectors that match a path's last element.

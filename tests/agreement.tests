@@ -111,6 +111,37 @@ test "wide nodes, reached at one depth or several, on short paths and long" (see
   compare_on_a_walk(edit rng, rules, words: 4, depth: [0, 6, 64][rng.below(3)], steps: 8)
 }
 
+// With so few words, elements often repeat, both under the same ancestors and under others. The
+// small caches fill up at every sort of moment.
+test "a document that's styled again and again, as it changes" (seed: u64) {
+  var rng = random.new(seed)
+  rules = random_rules(edit rng, 30, words: 2)
+  sheet = Sheet.compile(rules)
+  plain_sheet = PlainSheet.new(rules)
+  var resolver = Resolver.new(sheet, cache_bytes: [0, 500, 3_000, 1 << 40][rng.below(4)])
+  palette = List.filled_by(3, _ => random_node(edit rng, 2))
+  var document = List.filled_by(20, _ => (rng.below(3), palette[rng.below(palette.size)]))
+  for _ in 0..4 {
+    document[rng.below(document.size)].1 = random_node(edit rng, 2)
+    var nodes = List<Node>()
+    expect resolver.resolve([]).is_empty()
+    for (levels_up, node) in document {
+      for _ in 0..min(levels_up, nodes.size) {
+        nodes.pop()
+        resolver.leave()
+      }
+
+      nodes.push(node)
+      resolver.enter(Element { kind: node.kind, classes: node.classes })
+      if rng.chance(0.3) { continue }
+      expected = plain_sheet.resolve(elements(nodes))
+      expect resolver.appearance() == expected
+      if rng.chance(0.3) { expect resolver.resolve(elements(nodes)) == expected }
+      expect resolver.depth() == nodes.size
+    }
+  }
+}
+
 // Every sequence of up to `most` of the items.
 fn sequences<T: Copy + Owned>(items: [T], most: Int) -> List<List<T>> {
   var all: List<List<T>> = [[]], done = 0

@@ -98,3 +98,30 @@ test "a document is walked by entering and leaving its elements" {
     resolver.leave()
   }
 }
+
+test "an element isn't taken for an earlier one that's nearly the same" {
+  sheet = Sheet.compile([Rule { selector: "ul > ab.c", properties: [("top", "0")] }])
+  var resolver = Resolver.new(sheet)
+  for _ in 0..2 {
+    expect resolver.resolve(path_of("ul/ab c")).size == 1
+    for path in ["ul/a bc", "ul/abc", "ul/ab d", "ol/ab c", "ab c", "ul/ul/x/ab c", "ul"] {
+      expect resolver.resolve(path_of(path)).is_empty()
+    }
+  }
+}
+
+test "an element with too much text to remember is styled, and so are its children" {
+  sheet = Sheet.compile([
+    Rule { selector: ".x", properties: [("top", "0")] },
+    Rule { selector: ".x > *", properties: [("top", "1")] },
+  ])
+
+  var resolver = Resolver.new(sheet, cache_bytes: each(0, 1 << 20))
+  padding = " ".repeat(each(65_534, 65_535, 65_536))
+  for _ in 0..2 {
+    expect resolver.resolve(path_of("a {padding}x"))[0].value == "0"
+    expect resolver.resolve(path_of("a {padding}x/b"))[0].value == "1"
+    expect resolver.resolve(path_of("a {padding}y/b")).is_empty()
+    expect resolver.resolve(path_of("")).is_empty()
+  }
+}

@@ -1,0 +1,36 @@
+// Hashes seldom collide, so this asks for the comparison that would then tell two elements apart.
+test "a record is only that of its own text, under its own parent" {
+  var history = History.new(name_count: 2)
+  element = Element { kind: "ab", classes: "a-class-with-a-long-name" }
+  history.enter_new(element, [])
+  record = history.current
+  expect not history.is_child(record, element)
+  history.leave()
+  expect history.is_child(record, element)
+  expect not history.is_child(record, Element { ..element, kind: "ac" })
+  expect not history.is_child(record, Element { ..element, classes: "a-class-with-a-lone-name" })
+  expect not history.is_child(record, Element { kind: "a", classes: "ba-class-with-a-long-name" })
+  expect not history.is_child(outside, Element { kind: "" })
+}
+
+fn History.names_at(self, depth: Int) -> List<u32> {
+  var found = List<u32>()
+  @each_name(@record_at(depth), name => found.push(name))
+  found
+}
+
+test "the open elements keep their names when the rest are forgotten" {
+  largest: u32 = each(9, 65_534, 65_535, 65_536)
+  var history = History.new(name_count: largest + 1)
+  history.enter_new(Element { kind: "closed" }, [2])
+  history.leave()
+  history.enter_new(Element { kind: "ul" }, [largest, 3])
+  history.enter_new(Element { kind: "li" }, [])
+  history.set_look(7)
+  history.forget_closed()
+  expect history.depth() == 2 and history.look() == looks.unknown
+  expect history.names_at(0) == [largest, 3] and history.names_at(1).is_empty()
+  history.leave_all()
+  expect not history.enter_known(Element { kind: "closed" })
+  expect history.enter_known(Element { kind: "ul" })
+}
