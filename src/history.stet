@@ -7,6 +7,7 @@
 //   4 bytes   the sizes of its kind and of its classes, in 2 bytes each
 //   4 bytes   a hash of its text and its ancestors'
 //   4 bytes   its look, which is unknown until someone asks for it
+//   8 bytes   two records that have been entered just after it, or 0 for none
 //   the rest  its kind, its classes, and its names, of which the universal one is last
 //
 // A record is only used for an element after its parent and all of its text have been compared.
@@ -24,7 +25,8 @@ const kind_size_at = 4
 const classes_size_at = 6
 const hash_at = 8
 const look_at = 12
-const header_size = 16
+const followers_at = 16
+const header_size = 24
 const alignment = 4
 
 // The first record stands for the outside of the document.
@@ -42,18 +44,19 @@ pub type History {
   // The record of the current element, and those of its ancestors, starting with the outside.
   current: Int,
   above: List<Int>,
+  // The record that was entered last, whether or not it's still open.
+  latest: Int,
   // A name takes 2 bytes, or 4 in a sheet with too many for that.
   has_wide_names: Bool,
 }
 
 pub fn History.new(name_count: Int) -> History {
-  var records = List.filled(header_size, u8(0))
-  records.store_le32(parent_at, no_parent)
   History {
-    records,
+    records: only_outside(),
     slots: Slots.new(),
     current: outside,
     above: [],
+    latest: outside,
     has_wide_names: name_count > u16.max_value(),
   }
 }
@@ -83,8 +86,22 @@ pub fn History.leave_all(edit self) {
 
 // Enters an element if it has a record, and returns whether it had.
 pub inline fn History.enter_known(edit self, element: Element) -> Bool {
+  // A document is usually walked in the same order as last time, and a right guess saves a hash and
+  // a cache miss. There are two, since the end of a row leads both to another row and onward.
+  var followers = @records.load_le64(@latest + followers_at)
+  while followers != 0 {
+    guess = u32.wrap(followers)
+    if @is_child(guess, element) {
+      @enter(guess)
+      return true
+    }
+
+    followers >>= 32
+  }
+
   hash = hash_below(@hash_of(@current), element)
   item = @slots.find(hash, item => @is_child(alignment * item, element)) else return false
+  @add_follower(alignment * item)
   @enter(alignment * item)
   true
 }
@@ -102,11 +119,11 @@ pub inline fn History.each_name(self, record: Int, visit: fn(u32)) {
 
 // Forgets every look, and every element that isn't open.
 pub fn History.forget_closed(edit self) {
-  before = replace(edit @records, @records[..header_size])
+  before = replace(edit @records, only_outside())
   open = List.filled_by(@depth(), depth => @record_at(depth))
   @slots = Slots.new()
   @leave_all()
-  @set_look(looks.unknown)
+  @latest = outside
   var its_names = List<u32>()
   for record in open {
     its_names.clear()
@@ -129,6 +146,7 @@ fn History.add(edit self, text: Element?, its_names: [u32]) {
     @records.extend(element.kind)
     @records.extend(element.classes)
     @slots.add(hash, record / alignment, item => @records.load_le32(alignment * item + hash_at))
+    @add_follower(record)
   } else {
     @records.store_le32(record + parent_at, no_parent)
   }
@@ -142,6 +160,13 @@ fn History.add(edit self, text: Element?, its_names: [u32]) {
 inline fn History.enter(edit self, record: Int) {
   @above.push(@current)
   @current = record
+  @latest = record
+}
+
+// The older of the two is dropped.
+inline fn History.add_follower(edit self, record: Int) {
+  at = @latest + followers_at
+  @records.store_le64(at, (@records.load_le64(at) <<% 32) | u64(record))
 }
 
 // Whether a record is that of this element, as a child of the current one.
@@ -159,6 +184,12 @@ inline fn History.hash_of(self, record: Int) -> u32 { @records.load_le32(record 
 
 inline fn History.put_name(edit self, name: u32) {
   if @has_wide_names { @records.put_le32(name) } else { @records.put_le16(u16(name)) }
+}
+
+fn only_outside() -> List<u8> {
+  var records = List.filled(header_size, u8(0))
+  records.store_le32(parent_at, no_parent)
+  records
 }
 
 // These two take the bytes from the start of a record on.

@@ -34,3 +34,17 @@ test "the open elements keep their names when the rest are forgotten" {
   expect not history.enter_known(Element { kind: "closed" })
   expect history.enter_known(Element { kind: "ul" })
 }
+
+test "a walk that repeats needs no lookups, even where a row has two things after it" {
+  var history = History.new(name_count: 2)
+  for pass in 0..3 {
+    // Without its table, the history can only guess.
+    if pass == 2 { history.slots = Slots.new() }
+    for kind in ["head", "row", "row", "row", "foot"] {
+      is_known = history.enter_known(Element { kind })
+      expect is_known or pass == 0
+      if not is_known { history.enter_new(Element { kind }, []) }
+      history.leave()
+    }
+  }
+}
