@@ -28,6 +28,7 @@ const look_at = 12
 const followers_at = 16
 const header_size = 24
 const alignment = 4
+const cache_line = 64
 
 // The first record stands for the outside of the document.
 const outside = 0
@@ -38,6 +39,9 @@ const no_parent = 1
 // The records that lie past this can't be found again, and are only of use while they're open.
 pub const most_bytes = alignment * slots.item_limit
 
+// An element's hash, and the first record that seems to have it, or else the outside.
+data Guess { hash: u32, record: Int }
+
 pub type History {
   records: List<u8>,
   slots: Slots,
@@ -46,6 +50,8 @@ pub type History {
   above: List<Int>,
   // The record that was entered last, whether or not it's still open.
   latest: Int,
+  // One for each element of the path that's being entered.
+  guesses: List<Guess>,
   // A name takes 2 bytes, or 4 in a sheet with too many for that.
   has_wide_names: Bool,
 }
@@ -57,6 +63,7 @@ pub fn History.new(name_count: Int) -> History {
     current: outside,
     above: [],
     latest: outside,
+    guesses: [],
     has_wide_names: name_count > u16.max_value(),
   }
 }
@@ -79,7 +86,7 @@ pub inline fn History.leave(edit self) {
   @current = @above.pop() else panic("there's no element to leave")
 }
 
-pub fn History.leave_all(edit self) {
+fn History.leave_all(edit self) {
   @above.clear()
   @current = outside
 }
@@ -99,11 +106,26 @@ pub inline fn History.enter_known(edit self, element: Element) -> Bool {
     followers >>= 32
   }
 
-  hash = hash_below(@hash_of(@current), element)
-  item = @slots.find(hash, item => @is_child(alignment * item, element)) else return false
-  @add_follower(alignment * item)
-  @enter(alignment * item)
+  record = @find_child(hash_below(@hash_of(@current), element), element) else return false
+  @add_follower(record)
+  @enter(record)
   true
+}
+
+// Starts again from the outside, and enters the elements of a path for as long as they have
+// records. As early as it can, it passes `prepare` what's probably the last element's look.
+pub inline fn History.enter_known_path(edit self, path: [Element], prepare: fn(u32)) {
+  @guess_path(path)
+  if @guesses.last() is some(last) { prepare(@records.load_le32(last.record + look_at)) }
+  @leave_all()
+  for depth, element in path {
+    guess = @guesses[depth]
+    if @is_child(guess.record, element) {
+      @enter(guess.record)
+    } else {
+      @enter(@find_child(guess.hash, element) else return)
+    }
+  }
 }
 
 // Enters an element that has no record yet. Its names mustn't include the universal one.
@@ -130,6 +152,33 @@ pub fn History.forget_closed(edit self) {
     each_name_in(before[record..], @has_wide_names, name => its_names.push(name))
     @add(text_of(before[record..]), its_names)
   }
+}
+
+// Most of a path's time would go on waiting for memory: for each element's text, then for its slot
+// and then for its record. So each of those is requested for the whole path before any is needed.
+inline fn History.guess_path(edit self, path: [Element]) {
+  for element in path {
+    element.kind.bytes.prefetch(0)
+    element.classes.bytes.prefetch(0)
+  }
+
+  @guesses.clear()
+  var hash = @hash_of(outside)
+  for element in path {
+    hash = hash_below(hash, element)
+    @slots.prefetch(hash)
+    @guesses.push(Guess { hash, record: outside })
+  }
+
+  for edit guess in @guesses {
+    guess.record = alignment * (@slots.find(guess.hash, _ => true) else break)
+    @records.prefetch(guess.record)
+    @records.prefetch(guess.record + cache_line)
+  }
+}
+
+inline fn History.find_child(self, hash: u32, element: Element) -> Int? {
+  alignment * try @slots.find(hash, item => @is_child(alignment * item, element))
 }
 
 // Adds a record and enters it. One that's given no text is never found again.

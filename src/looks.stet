@@ -73,6 +73,11 @@ pub fn Looks.add(edit self, styles: Styles, edit cascade: Cascade) -> u32 {
   look
 }
 
+// Starts to fetch a look of the usual size from memory.
+pub inline fn Looks.prefetch(self, look: u32) {
+  for line in 0..3 { @numbers.prefetch(Int(look) + 32 * line) }
+}
+
 pub inline fn Looks.winners(self, look: u32) -> List<Winner> {
   header = joined(@numbers[look], @numbers[Int(look) + 1])
   count = header / 2

@@ -51,8 +51,8 @@ pub fn Resolver.new(compiled: Sheet, cache_bytes: Size = default_cache_bytes) ->
 // Returns the appearance of a path's last element. The path starts with the outermost ancestor, and
 // replaces any elements that were entered before.
 pub fn Resolver.resolve(edit self, path: [Element]) -> List<Winner> {
-  @history.leave_all()
-  for element in path { @enter(element) }
+  @history.enter_known_path(path, look => @looks.prefetch(look))
+  for element in path[@depth()..] { @enter_new(element) }
   @appearance()
 }
 

@@ -30,6 +30,8 @@ pub inline fn Slots.find(self, hash: u32, is_wanted: fn(Int) -> Bool) -> Int? {
   none
 }
 
+pub inline fn Slots.prefetch(self, hash: u32) { @entries.prefetch(@slot(hash, 0)) }
+
 // When the table grows, it asks for the hash of each item that was added before.
 pub inline fn Slots.add(edit self, hash: u32, item: Int, hash_of: fn(Int) -> u32) {
   require 0 < item < item_limit
