@@ -46,6 +46,8 @@ pub inline fn Column.at(self, index: Int) -> u32 {
   @bytes.load_le32(index * @width) & @mask
 }
 
+pub inline fn Column.prefetch(self, index: u32) { @bytes.prefetch(Int(index) * @width) }
+
 // Reads items `index` and `index + 1`, for a column that says where each run of something starts.
 pub inline fn Column.range(self, index: Int) -> (Int, Int) {
   require 0 <= index < Int(@size) - 1

@@ -3,10 +3,12 @@
 import ./depths
 import ./names
 
-// The sizes that the two lists of names had before an element was entered.
-data Level { element_names: Size, distinct_names: Size }
+// The time, and the sizes that the two lists of names had, before an element was entered.
+data Level { time: Int, element_names: Size, distinct_names: Size }
 
 pub type Lineage {
+  // Counts the elements that have ever been entered.
+  pub readonly time: Int,
   levels: List<Level>,
   // The names of each element in turn, outermost first.
   element_names: List<Int>,
@@ -21,6 +23,7 @@ pub type Lineage {
 
 pub fn Lineage.new(name_count: Int) -> Lineage {
   Lineage {
+    time: 0,
     levels: [],
     element_names: [],
     distinct_names: [],
@@ -36,9 +39,15 @@ pub inline fn Lineage.size(self) -> Size { @levels.size }
 // How many distinct names those elements have.
 pub inline fn Lineage.distinct_count(self) -> Size { @distinct_names.size }
 
+// How many of the outermost elements have been there since this time.
+pub inline fn Lineage.unchanged_since(self, time: Int) -> Size {
+  @levels.partition_point(level => level.time < time)
+}
+
 // Adds a child of the current element, with no names yet but "*".
 pub fn Lineage.enter(edit self) {
   @levels.push(@next_level())
+  @time += 1
   if depths.words_for(@levels.size) > @stride { @double_stride() }
   @add_name(names.universal)
 }
@@ -74,6 +83,9 @@ pub fn Lineage.leave(edit self) {
 
 pub inline fn Lineage.has_name(self, name: Int) -> Bool { @row_of[name] != 0 }
 
+// Each name that's here has its own number, from 1 to `distinct_count`. The others have 0.
+pub inline fn Lineage.row(self, name: Int) -> u32 { @row_of[name] }
+
 // Returns the first `words` words of the set of depths that have a name.
 pub inline fn Lineage.depths_with(self, name: Int, words: Size) -> [u64] {
   start = @row_start(name)
@@ -93,8 +105,17 @@ pub inline fn Lineage.names_covering(self, set: [u64]) -> [Int] {
   }
 }
 
+// Returns names that include all those of the elements at depths start..end. They may repeat.
+pub inline fn Lineage.names_between(self, start: Size, end: Size) -> [Int] {
+  require start <= end < @size()
+
+  own = @element_names[@levels[start].element_names..@levels[end].element_names]
+  distinct = @distinct_names[..@levels[end].distinct_names]
+  if own.size < distinct.size { own } else { distinct }
+}
+
 inline fn Lineage.next_level(self) -> Level {
-  Level { element_names: @element_names.size, distinct_names: @distinct_names.size }
+  Level { time: @time, element_names: @element_names.size, distinct_names: @distinct_names.size }
 }
 
 inline fn Lineage.row_start(self, name: Int) -> Int { Int(@row_of[name]) * @stride }

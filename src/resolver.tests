@@ -47,3 +47,20 @@ test "however many elements go by, the cache stays near its size" {
     resolver.leave()
   }
 }
+
+test "a sibling's search skips the ancestors that led nowhere" {
+  compiled = Sheet.compile(List.filled_by(100, i => {
+    Rule { selector: if i == 0 { ".c0 p" } else { "nav .c{i} p" }, properties: [("top", "0")] }
+  }))
+
+  var resolver = Resolver.new(compiled)
+  for i in 0..30 { resolver.enter(Element { kind: "div", classes: "c{i}" }) }
+  tried = ["first", "second"].map(classes => {
+    resolver.enter(Element { kind: "p", classes })
+    expect resolver.appearance() == [Winner { property: "top", value: "0", rule: 0 }]
+    resolver.leave()
+    resolver.search.branches_tried
+  })
+
+  expect tried[0] > 50 and tried[1] == 2
+}

@@ -135,6 +135,12 @@ pub inline fn Tree.children(self, node: Int) -> (Int, Int) { @first_children.ran
 // Returns a node's first entry, and the one after its last.
 pub inline fn Tree.entries(self, node: Int) -> (Int, Int) { @first_entries.range(node) }
 
+// Starts to fetch what `children` and `entries` read.
+pub inline fn Tree.prefetch(self, node: u32) {
+  @first_children.prefetch(node)
+  @first_entries.prefetch(node)
+}
+
 pub inline fn Tree.branch_to(self, node: Int) -> Branch {
   label = Int(@labels.at(node))
   Branch { relation: Relation.all[label % 4], name: label / 4 }

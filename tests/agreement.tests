@@ -111,6 +111,22 @@ test "wide nodes, reached at one depth or several, on short paths and long" (see
   compare_on_a_walk(edit rng, rules, words: 4, depth: [0, 6, 64][rng.below(3)], steps: 8)
 }
 
+// A wide node remembers which ancestors led to a match. Here they lead to more wide nodes, and each
+// rule needs two or three particular ancestors, so that the answer changes often.
+test "wide nodes below wide nodes, on a long walk" (seed: u64) {
+  var rng = random.new(seed), rules = List<Rule>()
+  for ending in ["*", "w0 *", "w1 > *", ".w2 w3"] {
+    for i in 0..26 {
+      outer = "{word(edit rng, 6)}{[" ", " > "][rng.below(2)]}"
+      selector = "{outer}{["", "."][i % 2]}w{i / 2} {ending}"
+      rules.push(Rule { selector, properties: [(selector, "yes")] })
+    }
+  }
+
+  (depth, steps) = if rng.chance(0.8) { (6, 40) } else { (63, 8) }
+  compare_on_a_walk(edit rng, rules, words: 6, depth: depth, steps: steps)
+}
+
 // With so few words, elements often repeat, both under the same ancestors and under others. The
 // small caches fill up at every sort of moment.
 test "a document that's styled again and again, as it changes" (seed: u64) {
