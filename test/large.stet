@@ -2,6 +2,7 @@
 
 import parallel
 import styletree { Element, Resolver, Rule, Sheet }
+import ../tests/interface
 import ../tests/plain { PlainSheet }
 import ../tests/workload
 
@@ -10,6 +11,7 @@ data Wrong { what: Text }
 fn main() {
   compare_with_plain(rule_count: 50_000, max_depth: 24)
   compare_with_plain(rule_count: 50_000, max_depth: 200)
+  same_bytes_as_ever()
   very_deep()
   very_many_classes()
   very_many_ties()
@@ -36,6 +38,16 @@ fn compare_with_plain(rule_count: Size, max_depth: Size) {
   })
 
   check(mismatches.sum() == 0, "{rule_count} rules, up to {max_depth} deep")
+}
+
+// The checksums came from the first compiler, which was plain and slow.
+fn same_bytes_as_ever() {
+  checksums = [interface.rules(2_000), workload.rules(50_000)].map(rules => {
+    bytes = Sheet.compile(rules).bytes
+    bytes.load_le32(bytes.size - 4)
+  })
+
+  check(checksums == [499626143, 1647586341], "50,000 rules compile to the same bytes")
 }
 
 fn very_deep() {

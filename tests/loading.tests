@@ -2,6 +2,8 @@
 
 import crc
 import styletree { Element, LoadError, Resolver, Rule, Sheet, Winner }
+import ./interface
+import ./workload
 
 // It has every part of the format, including a wide node.
 fn sample() -> List<u8> {
@@ -28,6 +30,18 @@ test "saved bytes are loaded and used" {
 test "the format hasn't changed" {
   bytes = sample()
   expect (bytes[4], bytes.size, bytes.load_le32(bytes.size - 4)) == (1, 689, 1681934019)
+}
+
+fn size_and_checksum(rules: [Rule]) -> (Int, Int) {
+  bytes = Sheet.compile(rules).bytes
+  (bytes.size, bytes.load_le32(bytes.size - 4))
+}
+
+// These numbers came from the first compiler, which was plain and slow.
+test "larger sheets still compile to the same bytes" {
+  expect size_and_checksum(interface.rules(8)) == (20_005, 1009466996)
+  expect size_and_checksum(interface.rules(40)) == (95_737, 779322328)
+  expect size_and_checksum(workload.rules(1_000)) == (36_902, 783339182)
 }
 
 test "other files and other versions are named as such" {
