@@ -1,5 +1,6 @@
 import cursor
 import ./looks { Looks }
+import ./property_lists
 import ./selector { Specificity }
 import ./styles { Entry, Rule }
 
@@ -11,7 +12,7 @@ fn packed(rows: [(Int, Int, List<(Text, Text)>)]) -> List<u8> {
     entries.push(Entry { specificity: Specificity { classes, kinds }, rule: i })
   }
 
-  styles.write(rules, entries, edit bytes)
+  styles.write(property_lists.pack(rules), entries, edit bytes)
   bytes
 }
 

@@ -21,15 +21,23 @@ pub type Column { pub readonly size: u32, width: Width, mask: u32, bytes: [u8] }
 pub data TooLarge {}
 
 pub fn write(numbers: [Int], edit out: List<u8>) fails TooLarge {
-  size = u32.of(numbers.size) else fail TooLarge {}
-  width = width_of(u32.of(numbers.max() else 0) else fail TooLarge {})
+  write_each(numbers.size, i => numbers[i], edit out)
+}
+
+// Each number is asked for twice.
+pub inline fn write_each(count: Size, number_at: fn(Int) -> Int, edit out: List<u8>)
+    fails TooLarge {
+  size = u32.of(count) else fail TooLarge {}
+  var all_bits = 0
+  for i in 0..count { all_bits |= number_at(i) }
+  width = width_of(u32.of(all_bits) else fail TooLarge {})
   out.put_le32(size)
   out.push(u8(width))
-  for number in numbers {
-    out.extend((u32.of(number) else fail TooLarge {}).le_bytes()[..width])
-  }
 
-  out.grow_by(padding, 0)
+  // Each store ends in zeros, which the next one covers or which are the padding.
+  start = out.size
+  out.grow_by(count * width + padding, 0)
+  for i in 0..count { out.store_le32(start + i * width, u32.wrap(number_at(i))) }
 }
 
 // Returns none if the input is cut short, or has an impossible width.

@@ -8,6 +8,7 @@
 import cursor { Cursor }
 import ./hash_index { HashIndex }
 import ./strings { Strings }
+import ./vocabulary { Vocabulary }
 
 // Every element has this name, which "*" asks for.
 pub const universal = 0
@@ -15,17 +16,21 @@ pub const universal = 0
 pub type Role = kind | class
 
 // Gives out numbers while a sheet is compiled.
-pub type Numbering { words: Map<Text, Int> }
+pub type Numbering { words: Vocabulary }
 
-pub fn Numbering.new() -> Numbering { Numbering { words: Map.of_pairs([("*", 0)]) } }
+pub fn Numbering.new() -> Numbering {
+  var words = Vocabulary.new()
+  _ = words.number_of("*")
+  Numbering { words }
+}
 
-pub fn Numbering.name(edit self, role: Role, word: Str) -> Int {
-  name_of(role, @words.get_or_insert(word, @words.size))
+pub inline fn Numbering.name(edit self, role: Role, word: [u8]) -> Int {
+  name_of(role, @words.number_of(word))
 }
 
 pub fn Numbering.write(self, edit out: List<u8>) {
-  strings.write(@words.keys(), edit out)
-  hash_index.write(@words.map((word, number) => (hash(word), number)), edit out)
+  strings.write(@words, edit out)
+  hash_index.write(List.filled_by(@words.count(), i => (hash(@words.at(i)), i)), edit out)
 }
 
 // Finds those numbers again in the packed bytes.

@@ -11,6 +11,7 @@ import crc
 import cursor
 import ./column { TooLarge }
 import ./names { Names, Numbering }
+import ./property_lists
 import ./selector
 import ./styles { Entry, Rule, Styles }
 import ./tree { Branch, Tree }
@@ -52,9 +53,16 @@ LoadError is Shown {
 
 // Compiles rules, which are numbered from 0 in the order given.
 pub fn Sheet.compile(rules: [Rule]) -> Sheet fails CompileError {
+  Sheet { bytes: pack(rules) catch TooLarge {} { fail :too_large } }
+}
+
+fn pack(rules: [Rule]) -> List<u8> {
   var numbering = Numbering.new(), routes = List<List<Branch>>(), entries = List<Entry>()
   for index, rule in rules {
-    selectors = selector.parse(rule.selector) catch e { fail :bad_selector(index, e.offset) }
+    selectors = selector.parse(rule.selector) catch e {
+      fail CompileError.bad_selector(index, e.offset)
+    }
+
     for parsed in selectors {
       routes.push(tree.route_of(parsed, edit numbering))
       entries.push(Entry { specificity: parsed.specificity(), rule: index })
@@ -63,16 +71,11 @@ pub fn Sheet.compile(rules: [Rule]) -> Sheet fails CompileError {
 
   var bytes = copy signature.bytes
   bytes.push(version)
-  {
-    numbering.write(edit bytes)
-    tree_order = tree.write(routes, edit bytes)
-    styles.write(rules, tree_order.map(i => entries[i]), edit bytes)
-  } catch TooLarge {} {
-    fail :too_large
-  }
-
+  numbering.write(edit bytes)
+  tree_order = tree.write(routes, edit bytes)
+  styles.write(property_lists.pack(rules), tree_order.map(i => entries[i]), edit bytes)
   bytes.put_le32(crc.crc32c(0, bytes))
-  Sheet { bytes }
+  bytes
 }
 
 // Takes the bytes of a sheet that was compiled earlier. The checksum catches accidents. Bytes that

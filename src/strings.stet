@@ -5,18 +5,13 @@
 
 import cursor { Cursor }
 import ./column { Column }
+import ./vocabulary { Vocabulary }
 
 pub type Strings { starts: Column, text: Str } where starts.size >= 1
 
-pub fn write(strings: [Text], edit out: List<u8>) {
-  var text = "", starts: List<Int> = [0]
-  for string in strings {
-    text.add(string)
-    starts.push(text.size)
-  }
-
-  column.write(starts, edit out)
-  cursor.put_length_prefixed(edit out, text)
+pub fn write(words: Vocabulary, edit out: List<u8>) {
+  column.write(words.starts, edit out)
+  cursor.put_length_prefixed(edit out, words.bytes)
 }
 
 pub fn Strings.read(edit input: Cursor) -> Strings? {

@@ -11,6 +11,7 @@
 
 import cursor { Cursor }
 import ./column { Column }
+import ./property_lists { PropertyLists }
 import ./selector { Specificity }
 import ./strings { Strings }
 
@@ -25,44 +26,12 @@ fn Entry.loses_to(self, other: Entry) -> Bool {
   (@specificity, @rule) < (other.specificity, other.rule)
 }
 
-pub fn write(rules: [Rule], entries: [Entry], edit out: List<u8>) {
-  var distinct = Set<Text>()
-  for rule in rules {
-    for (property, _) in rule.properties { distinct.add(property) }
-  }
-
-  properties = distinct.keys().sorted()
-  property_numbers = Map.of_pairs(List.filled_by(properties.size, i => (properties[i], i)))
-  var values = Map<Text, Int>(), lists = Map<List<(Int, Int)>, Int>()
-  rule_lists = rules.map(rule => {
-    // If a rule sets a property twice, the later value replaces the earlier.
-    var numbered = Map<Int, Int>()
-    for (property, value) in rule.properties {
-      numbered[property_numbers[property]] = values.get_or_insert(value, values.size)
-    }
-
-    lists.get_or_insert(numbered.into_list().sorted(), lists.size)
-  })
-
-  strings.write(properties, edit out)
-  strings.write(values.keys(), edit out)
-  write_lists(lists.keys(), edit out)
-  column.write(entries.map(entry => rule_lists[entry.rule]), edit out)
+pub fn write(lists: PropertyLists, entries: [Entry], edit out: List<u8>) {
+  out.extend(lists.bytes)
+  column.write(entries.map(entry => Int(lists.list_of_rule[entry.rule])), edit out)
   ranking = ranking_of(entries)
   column.write(ranking.ranks, edit out)
   column.write(ranking.rules, edit out)
-}
-
-fn write_lists(lists: [List<(Int, Int)>], edit out: List<u8>) {
-  var starts: List<Int> = [0], settings = List<(Int, Int)>()
-  for list in lists {
-    settings.extend(list)
-    starts.push(settings.size)
-  }
-
-  column.write(starts, edit out)
-  column.write(settings.map(((property, _)) => property), edit out)
-  column.write(settings.map(((_, value)) => value), edit out)
 }
 
 // The rank of each entry, and the rule that has each rank.

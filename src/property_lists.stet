@@ -1,0 +1,83 @@
+// Packs what the rules set, with one list for all the rules that set the same things. This is the
+// first part of the styles, whose format is in styles.stet.
+
+import ./column
+import ./strings
+import ./styles { Rule }
+import ./vocabulary { Vocabulary }
+
+pub data PropertyLists { bytes: List<u8>, list_of_rule: List<u32> }
+
+// A setting is a property's number and then a value's, in 4 bytes each.
+const setting_size = 8
+
+data Setting { property: u32, value: u32 }
+
+// The settings of some rules, as they were written, with everything numbered as it's first seen.
+data Numbered { properties: Vocabulary, values: Vocabulary, settings: List<Setting> }
+
+pub fn pack(rules: [Rule]) -> PropertyLists {
+  numbered = number_settings(rules)
+  var bytes = List<u8>()
+  property_numbers = write_sorted(numbered.properties, edit bytes)
+  strings.write(numbered.values, edit bytes)
+
+  var lists = Vocabulary.new(), next = 0, sorted = List<Setting>(), list = List<u8>()
+  list_of_rule = rules.map(rule => {
+    sorted.clear()
+    for setting in numbered.settings[next..next + rule.properties.size] {
+      sorted.push(Setting { ..setting, property: property_numbers[setting.property] })
+    }
+
+    next += sorted.size
+    sorted.sort_with((a, b) => a.property < b.property)
+    list.clear()
+    for i, setting in sorted {
+      // If a rule sets a property twice, the later value replaces the earlier.
+      if sorted.get(i + 1)?.property == setting.property { continue }
+      list.put_le64(u64(setting.property) | (u64(setting.value) << 32))
+    }
+
+    lists.number_of(list)
+  })
+
+  settings = lists.bytes
+  column.write_each(lists.starts.size, i => lists.starts[i] / setting_size, edit bytes)
+  column.write_each(
+    settings.size / setting_size,
+    i => settings.load_le32(setting_size * i),
+    edit bytes,
+  )
+  column.write_each(
+    settings.size / setting_size,
+    i => settings.load_le32(setting_size * i + 4),
+    edit bytes,
+  )
+  PropertyLists { bytes, list_of_rule }
+}
+
+fn number_settings(rules: [Rule]) -> Numbered {
+  var properties = Vocabulary.new(), values = Vocabulary.new(), settings = List<Setting>()
+  settings.reserve_exact(rules.sum(rule => rule.properties.size))
+  for rule in rules {
+    for (property, value) in rule.properties {
+      settings.push(Setting {
+        property: properties.number_of(property),
+        value: values.number_of(value),
+      })
+    }
+  }
+
+  Numbered { properties, values, settings }
+}
+
+// Writes the words in byte order, and returns the place that each has in that order.
+fn write_sorted(words: Vocabulary, edit out: List<u8>) -> List<u32> {
+  var sorted = Vocabulary.new(), places = List.filled(words.count(), u32(0))
+  for number in List.filled_by(words.count(), i => i).sorted_by(i => words.at(i)) {
+    places[number] = sorted.number_of(words.at(number))
+  }
+
+  strings.write(sorted, edit out)
+  places
+}
