@@ -24,9 +24,7 @@ pub fn Numbering.new() -> Numbering {
   Numbering { words }
 }
 
-pub inline fn Numbering.name(edit self, role: Role, word: [u8]) -> Int {
-  name_of(role, @words.number_of(word))
-}
+pub fn Numbering.number_of(edit self, word: [u8]) -> u32 { @words.number_of(word) }
 
 pub fn Numbering.write(self, edit out: List<u8>) {
   strings.write(@words, edit out)
@@ -52,7 +50,7 @@ pub fn Names.find(self, role: Role, word: Str) -> Int? {
   name_of(role, try @index.find(hash(word), number => @words.at(number) == word))
 }
 
-inline fn name_of(role: Role, word_number: Int) -> Int { 2 * word_number + Int(role) }
+pub inline fn name_of(role: Role, word_number: Int) -> Int { 2 * word_number + Int(role) }
 
 // Most words are short, so this takes eight bytes at a step and has no setup.
 inline fn hash(word: [u8]) -> u64 {

@@ -5,11 +5,10 @@ must not panic
 // Where to look for an element, starting from one that has already been found.
 pub type Relation = same | parent | ancestor
 
-// What a selector asks of one element, as "form.compact" does. The relation leads to that element
-// from the one on its right. For the last compound, which is the element being styled, it's :same.
-pub data Compound { relation: Relation, kind: Str?, classes: List<Str> }
-
-pub data Selector { compounds: List<Compound> }
+// One thing that a selector asks of an element: a kind, a class, or "*" if it asks for neither. The
+// relation leads to that element from the one that the next term is about. For a selector's last
+// term, which is about the element being styled, it's :same.
+pub data Term { is_class: Bool, word: [u8], relation: Relation }
 
 // Fields are compared in order, so one class beats any number of kinds.
 pub data Specificity { classes: Int, kinds: Int }
@@ -19,60 +18,40 @@ pub Specificity is Ordered
 // The offset is that of the first byte that can't be understood.
 pub data SyntaxError { offset: Size }
 
-const spaces = ascii_set(" \t\n\r\u{c}")
+// Other punctuation is refused, since it means something in CSS. Taking "a:hover" for the name of a
+// kind would make a rule that silently never applies.
+const name_enders =
+  ascii_set_where(byte => not (byte.is_letter() or byte.is_digit() or byte is '-' | '_'))
 
-// Reads one selector, or several with commas between them.
-pub fn parse(text: Str) -> List<Selector> fails SyntaxError {
-  var reader = Reader { text, offset: 0 }
-  var selectors: List<Selector> = [reader.selector()]
-  while reader.eat(',') { selectors.push(reader.selector()) }
-  selectors
-}
-
-pub fn Selector.specificity(self) -> Specificity {
-  Specificity {
-    classes: @compounds.flat_map(compound => compound.classes).size,
-    kinds: @compounds.count(compound => compound.kind is not none),
-  }
-}
-
-type Reader { text: Str, offset: Size } where offset <= text.size
-
-// Reads as far as a comma or the end of the text.
-fn Reader.selector(edit self) -> Selector fails SyntaxError {
-  claim if succeeds {
-    result.compounds.last() is some(last) and last.relation == :same
-  }
-
-  var compounds = List<Compound>()
-  _ = @skip_spaces()
+// Reads one selector, or several with commas between them, and calls `visit` with each term from
+// left to right. A selector's last term comes with the selector's specificity.
+pub inline fn parse<E>(text: [u8], visit: fn(Term, Specificity?) fails E) fails SyntaxError | E {
+  var reader = Reader { text, offset: 0 }, classes = 0, kinds = 0
+  _ = reader.skip_spaces()
   loop {
-    compound = @compound()
-    relation = compound.relation
-    compounds.push(compound)
-    if relation == :same { return Selector { compounds } }
+    is_universal = reader.eat('*')
+    is_class = reader.eat('.')
+    word = if is_universal and not is_class { "*".bytes } else { reader.name() }
+    classes += Int(is_class)
+    kinds += Int(not is_class and not is_universal)
+    relation = reader.relation()
+    specificity = if relation is none { some(Specificity { classes, kinds }) } else { none }
+    visit(Term { is_class, word, relation: relation else :same }, specificity)
+    if relation is none {
+      if not reader.eat(',') { return }
+      _ = reader.skip_spaces()
+      (classes, kinds) = (0, 0)
+    }
   }
 }
 
-// Reads a compound, and the combinator after it.
-fn Reader.compound(edit self) -> Compound fails SyntaxError {
-  is_universal = @eat('*')
-  kind = if is_universal { none } else { @name() }
-  var classes = List<Str>()
-  while @eat('.') {
-    classes.push(@name() else fail SyntaxError { offset: @offset })
-  }
+type Reader { text: [u8], offset: Size } where offset <= text.size
 
-  if not is_universal and kind is none and classes.is_empty() {
-    fail SyntaxError { offset: @offset }
-  }
-
-  Compound { relation: @combinator(), kind, classes }
-}
-
-fn Reader.combinator(edit self) -> Relation fails SyntaxError {
+// Reads what lies between two terms. Returns none at the end of a selector.
+inline fn Reader.relation(edit self) -> Relation? fails SyntaxError {
+  if @text.get(@offset) == '.' { return :same }
   has_space = @skip_spaces()
-  if @offset == @text.size or @text[@offset] == ',' { return :same }
+  if @offset == @text.size or @text[@offset] == ',' { return none }
   if @eat('>') {
     _ = @skip_spaces()
     return :parent
@@ -81,27 +60,22 @@ fn Reader.combinator(edit self) -> Relation fails SyntaxError {
   if has_space { :ancestor } else { fail SyntaxError { offset: @offset } }
 }
 
-fn Reader.name(edit self) -> Str? {
+inline fn Reader.name(edit self) -> [u8] fails SyntaxError {
   start = @offset
-  while @text.get(@offset) is some(byte) and is_name_byte(byte) { @offset += 1 }
-  if @offset == start { none } else { @text.slice(start, @offset) }
+  @offset += @text[start..].find_in_or_end(name_enders)
+  if @offset == start { fail SyntaxError { offset: start } }
+  @text[start..@offset]
 }
 
-// Other punctuation is refused, since it means something in CSS. Taking "a:hover" for the name of a
-// kind would make a rule that silently never applies.
-fn is_name_byte(byte: u8) -> Bool {
-  byte.is_letter() or byte.is_digit() or byte is '-' | '_' or byte >= 0x80
-}
-
-fn Reader.eat(edit self, byte: u8) -> Bool {
-  if @text.get(@offset) != byte { return false }
-  @offset += 1
-  true
+inline fn Reader.eat(edit self, byte: u8) -> Bool {
+  is_there = @text.get(@offset) == byte
+  @offset += Int(is_there)
+  is_there
 }
 
 // Returns whether there were any.
-fn Reader.skip_spaces(edit self) -> Bool {
+inline fn Reader.skip_spaces(edit self) -> Bool {
   start = @offset
-  @offset = @text.bytes.skip(start, spaces)
+  while @text.get(@offset) is some(byte) and byte.is_space() { @offset += 1 }
   @offset > start
 }

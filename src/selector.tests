@@ -1,27 +1,43 @@
-test "a selector is read as compounds, each related to the one on its right" {
-  expect parse("form.compact.wide > * .label")[0].compounds == [
-    Compound { relation: :parent, kind: "form", classes: ["compact", "wide"] },
-    Compound { relation: :ancestor, kind: none, classes: [] },
-    Compound { relation: :same, kind: none, classes: ["label"] },
+import ./plain_selector
+
+data Read { terms: List<(Bool, Text, Relation)>, specificity: Specificity }
+
+fn read_all(text: Str) -> List<Read> {
+  var selectors = List<Read>(), terms = List<(Bool, Text, Relation)>()
+  parse(text, (term, ending) => {
+    terms.push((term.is_class, term.word.utf8_lossy(), term.relation))
+    if ending is some(specificity) { selectors.push(Read { terms: terms.take(), specificity }) }
+  })
+
+  selectors
+}
+
+test "a selector is read as terms, each related to the one on its right" {
+  expect read_all("form.compact.wide > * .label")[0].terms == [
+    (false, "form", :same),
+    (true, "compact", :same),
+    (true, "wide", :parent),
+    (false, "*", :ancestor),
+    (true, "label", :same),
   ]
 }
 
 test "spaces only matter between two compounds" {
-  expect parse(each("a>b c", " a > b  c ", "a\t>\nb\r\nc")) == parse("a > b c")
-  expect parse("a .b") != parse("a.b")
+  expect read_all(each("a>b c", " a > b  c ", "a\t>\nb\r\nc")) == read_all("a > b c")
+  expect read_all("a .b") != read_all("a.b")
 }
 
 test "a name can have digits, dashes, underscores and any script" {
-  expect parse("h1.col-2.x_y.größe")[0].compounds
-    == [Compound { relation: :same, kind: "h1", classes: ["col-2", "x_y", "größe"] }]
+  expect read_all("h1.col-2.x_y.größe")[0].terms
+    == [(false, "h1", :same), (true, "col-2", :same), (true, "x_y", :same), (true, "größe", :same)]
 }
 
 test "commas separate selectors" {
-  expect parse("a > b , .c,d") == parse("a > b") + parse(".c") + parse("d")
+  expect read_all("a > b , .c,d") == read_all("a > b") + read_all(".c") + read_all("d")
 }
 
 fn error_offset(text: Str) -> Int? {
-  _ = parse(text) catch e { return e.offset }
+  _ = read_all(text) catch e { return e.offset }
   none
 }
 
@@ -47,7 +63,7 @@ test error_offset {
 }
 
 fn specificity_of(text: Str) -> (Int, Int) {
-  specificity = parse(text)[0].specificity()
+  specificity = read_all(text)[0].specificity
   (specificity.classes, specificity.kinds)
 }
 
@@ -60,5 +76,55 @@ test specificity_of {
 }
 
 test "one class beats any number of kinds" {
-  expect parse(".a")[0].specificity() > parse("a ".repeat(1000))[0].specificity()
+  expect read_all(".a")[0].specificity > read_all("a ".repeat(1000))[0].specificity
+}
+
+fn read_plainly(text: Str) -> List<Read> {
+  plain_selector.parse(text).map(parsed => {
+    var terms = List<(Bool, Text, Relation)>()
+    for compound in parsed.compounds {
+      if compound.kind is not none or compound.classes.is_empty() {
+        terms.push((false, compound.kind else "*", :same))
+      }
+
+      for class in compound.classes { terms.push((true, class, :same)) }
+      terms[terms.size - 1].2 = compound.relation
+    }
+
+    Read { terms, specificity: parsed.specificity() }
+  })
+}
+
+fn expect_read_plainly(text: Str) {
+  expected = read_plainly(text) catch e {
+    expect error_offset(text) == e.offset
+    return
+  }
+
+  expect read_all(text) == expected
+}
+
+test "every short text is read, or refused, as the plain parser would" {
+  pieces: List<Text> = ["a", "*", ".", " ", ">", ",", "#"]
+  for size in 0..=5 {
+    for number in 0..pieces.size.pow(size) {
+      digits = List.filled_by(size, i => number / pieces.size.pow(i) % pieces.size)
+      expect_read_plainly(digits.map(digit => pieces[digit]).join(""))
+    }
+  }
+}
+
+test "so is every ASCII byte, early and late in a long name" {
+  for byte in 0..128 {
+    for before in [0, 1, 15, 16, 40] {
+      expect_read_plainly("{"a".repeat(before)}{Char(u8(byte))}{"é".repeat(before / 2)}")
+    }
+  }
+}
+
+test "and so are longer texts" (choices: List<u8>) {
+  pieces: List<Text> = [
+    "a", ".b", ".a-much-longer-name", "é", " *", " c", " > d", ">.e", ", f", "\t",
+  ]
+  expect_read_plainly(choices.map(choice => pieces[choice % pieces.size]).join(""))
 }

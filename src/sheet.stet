@@ -10,11 +10,11 @@
 import crc
 import cursor
 import ./column { TooLarge }
-import ./names { Names, Numbering }
+import ./names { Names }
 import ./property_lists
-import ./selector
-import ./styles { Entry, Rule, Styles }
-import ./tree { Branch, Tree }
+import ./routes { BadSelector }
+import ./styles { Rule, Styles }
+import ./tree { Tree }
 
 const signature = "STYL"
 const version = 1
@@ -53,27 +53,23 @@ LoadError is Shown {
 
 // Compiles rules, which are numbered from 0 in the order given.
 pub fn Sheet.compile(rules: [Rule]) -> Sheet fails CompileError {
-  Sheet { bytes: pack(rules) catch TooLarge {} { fail :too_large } }
-}
-
-fn pack(rules: [Rule]) -> List<u8> {
-  var numbering = Numbering.new(), routes = List<List<Branch>>(), entries = List<Entry>()
-  for index, rule in rules {
-    selectors = selector.parse(rule.selector) catch e {
-      fail CompileError.bad_selector(index, e.offset)
-    }
-
-    for parsed in selectors {
-      routes.push(tree.route_of(parsed, edit numbering))
-      entries.push(Entry { specificity: parsed.specificity(), rule: index })
+  bytes = pack(rules) catch e {
+    fail match e {
+      BadSelector(bad) => CompileError.bad_selector(bad.rule, bad.offset)
+      TooLarge(_) => CompileError.too_large
     }
   }
 
+  Sheet { bytes }
+}
+
+fn pack(rules: [Rule]) -> List<u8> fails BadSelector | TooLarge {
+  selectors = routes.of(rules)
   var bytes = copy signature.bytes
   bytes.push(version)
-  numbering.write(edit bytes)
-  tree_order = tree.write(routes, edit bytes)
-  styles.write(property_lists.pack(rules), tree_order.map(i => entries[i]), edit bytes)
+  selectors.numbering.write(edit bytes)
+  entries = tree.write(selectors.routes, edit bytes).map(i => selectors.entries[i])
+  styles.write(property_lists.pack(rules), entries, edit bytes)
   bytes.put_le32(crc.crc32c(0, bytes))
   bytes
 }

@@ -11,10 +11,10 @@
 //   wide_children   a hash index of the children of wide nodes, by parent and label
 
 import cursor { Cursor }
-import ./column { Column }
+import sorted/numbers
+import ./column { Column, TooLarge }
 import ./hash_index { HashIndex }
-import ./names { Numbering }
-import ./selector { Relation, Selector }
+import ./selector { Relation }
 
 pub const root = 0
 
@@ -23,65 +23,121 @@ const most_narrow_children = 24
 
 pub data Branch { relation: Relation, name: Int }
 
-// Returns the branches that lead from the root to a selector's node.
-pub fn route_of(selector: Selector, edit numbering: Numbering) -> List<Branch> {
-  var route = List<Branch>()
-  for compound in reverse selector.compounds {
-    // Sorting lets ".a.b" and ".b.a" share a node. The kind goes last, since it rules out least.
-    var wanted = compound.classes.map(class => numbering.name(:class, class)).sorted()
-    wanted.dedup()
-    if compound.kind is some(kind) { wanted.push(numbering.name(:kind, kind)) }
-    if wanted.is_empty() { wanted.push(names.universal) }
-    for i, name in wanted {
-      route.push(Branch { relation: if i == 0 { compound.relation } else { :same }, name })
-    }
-  }
-
-  route
+// The branches that lead from the root to each selector's node.
+pub type Routes {
+  // Each route in turn, as a key for each of its branches and then `route_end`.
+  keys: List<u32>,
+  // Where each route's keys start, and then where the next one's will.
+  starts: List<Int>,
 }
 
-// The routes that pass through one node, which are those that share their first `length` branches.
-data Bundle { start: Int, end: Int, length: Int }
+// It's less than any branch's key.
+const route_end: u32 = 0
 
-// Merges the routes into a tree, and returns the index in `routes` of each of its entries.
-pub fn write(routes: [List<Branch>], edit out: List<u8>) -> List<Int> {
-  keys = routes.map(route => route.map(branch => (Int(branch.relation), branch.name)))
-  order = keys.sorted_indexes((a, b) => a < b)
-  var nodes: List<Bundle> = [Bundle { start: 0, end: routes.size, length: 0 }]
-  var labels: List<Int> = [0], first_children = List<Int>(), first_entries = List<Int>()
-  var entries = List<Int>()
-  while nodes.get(first_children.size) is some(next) {
-    Bundle { start, end, length } = next
-    first_children.push(nodes.size)
-    first_entries.push(entries.size)
+pub fn Routes.new() -> Routes { Routes { keys: [], starts: [0] } }
 
-    // The routes that end here are the shortest, so they were sorted to the front.
-    var at = start + order[start..end].partition_point(i => routes[i].size == length)
-    entries.extend(order[start..at])
-    while at < end {
-      branch = routes[order[at]][length]
-      sharing = order[at..end].partition_point(i => routes[i][length] == branch)
-      nodes.push(Bundle { start: at, end: at + sharing, length: length + 1 })
-      labels.push(branch.label())
-      at += sharing
-    }
-  }
-
-  first_children.push(nodes.size)
-  first_entries.push(entries.size)
-  column.write(labels, edit out)
-  column.write(first_children, edit out)
-  column.write(first_entries, edit out)
-  write_wide_children(labels, first_children, edit out)
-  entries
+pub inline fn Routes.add_branch(edit self, branch: Branch) fails TooLarge {
+  @keys.push(key_of(u32.of(branch.label()) else fail TooLarge {}))
 }
 
-fn write_wide_children(labels: [Int], first_children: [Int], edit out: List<u8>) {
+pub inline fn Routes.end_route(edit self) {
+  @keys.push(route_end)
+  @starts.push(@keys.size)
+}
+
+// Keys sort as a node's children do, by relation and then by name.
+inline fn key_of(label: u32) -> u32 { label.rotate_right(2) + 1 }
+
+inline fn label_of(key: u32) -> u32 { (key - 1).rotate_left(2) }
+
+// Merges the routes into a tree, and returns the index of the route of each of its entries.
+pub fn write(routes: Routes, edit out: List<u8>) -> List<u32> fails TooLarge {
+  merged = merge(routes)
+  column.write_each(merged.keys.size, i => label_of(merged.keys[i]), edit out)
+  column.write_each(merged.first_children.size, i => merged.first_children[i], edit out)
+  column.write_each(merged.first_entries.size, i => merged.first_entries[i], edit out)
+  write_wide_children(merged.keys, merged.first_children, edit out)
+  merged.entries
+}
+
+// The tree's columns, with keys in place of labels, and the route of each entry.
+data Merged {
+  keys: List<u32>,
+  first_children: List<u32>,
+  first_entries: List<u32>,
+  entries: List<u32>,
+}
+
+fn merge(routes: Routes) -> Merged fails TooLarge {
+  route_count = Int(u32.of(routes.starts.size - 1) else fail TooLarge {})
+
+  // There's room for the root, a node for each branch, and one more.
+  room = routes.keys.size - route_count + 2
+  var keys = zeros(room), first_children = zeros(room), first_entries = zeros(room)
+  var entries = zeros(route_count + 1)
+  keys[root] = key_of(0)
+  var node = root, node_count = 1, entry_count = 0, depth = 0
+
+  // The tree grows a level at a time. These are the routes that get to the level, grouped by node,
+  // and where each group starts. Each is its index, with its next key put above that for sorting.
+  var passing = List.filled_by(route_count, i => u64(i))
+  var groups = zeros(route_count + 2), next_groups = zeros(route_count + 2)
+  groups[1] = u32(route_count)
+  while node < node_count {
+    for edit item in passing {
+      item |= u64(routes.keys[routes.starts[Int(item)] + depth]) << 32
+    }
+
+    level_end = node_count
+    var kept = 0
+    for group in 0..level_end - node {
+      first_children[node] = u32.of(node_count) else fail TooLarge {}
+      first_entries[node] = u32(entry_count)
+      node += 1
+      (start, end) = (groups[group], groups[group + 1])
+      if end - start > 1 { numbers.sort_u64s(edit passing[start..end]) }
+
+      // Whether a route ends, starts a child or joins one can't be predicted. So this stores what
+      // each case needs, and the counts decide which of the stores are kept.
+      var previous = route_end
+      for i in start..end {
+        (key, route) = (u32(passing[i] >> 32), u32.wrap(passing[i]))
+        entries[entry_count] = route
+        keys[node_count] = key
+        next_groups[node_count - level_end] = u32(kept)
+        passing[kept] = route
+        entry_count += Int(key == route_end)
+        kept += Int(key != route_end)
+        node_count += Int(key != previous)
+        previous = key
+      }
+    }
+
+    next_groups[node_count - level_end] = u32(kept)
+    swap(edit groups, edit next_groups)
+    passing.truncate(kept)
+    depth += 1
+  }
+
+  first_children[node_count] = u32(node_count)
+  first_entries[node_count] = u32(entry_count)
+  keys.truncate(node_count)
+  first_children.truncate(node_count + 1)
+  first_entries.truncate(node_count + 1)
+  entries.truncate(route_count)
+  Merged { keys, first_children, first_entries, entries }
+}
+
+fn zeros(count: Size) -> List<u32> { List.filled(count, 0) }
+
+fn write_wide_children(keys: [u32], first_children: [u32], edit out: List<u8>) {
   var indexed = List<(u64, Int)>()
-  for node in 0..labels.size {
-    (first, end) = (first_children[node], first_children[node + 1])
+  for node in 0..keys.size {
+    (first, end) = (Int(first_children[node]), Int(first_children[node + 1]))
     if is_wide(end - first) {
-      for child in first..end { indexed.push((child_hash(node, labels[child]), child)) }
+      for child in first..end {
+        indexed.push((child_hash(node, label_of(keys[child])), child))
+      }
     }
   }
 

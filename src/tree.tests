@@ -1,22 +1,35 @@
+import ./names
+import ./routes
+import ./styles { Rule }
+
 fn tree_in(bytes: [u8]) -> Tree {
   var input = cursor.new(bytes)
   Tree.read(edit input) else panic("it was just written")
 }
 
+fn routes_for(selectors: [Str]) -> routes.Selectors {
+  routes.of(selectors.map(selector => Rule { selector, properties: [] }))
+}
+
 fn node_count_for(selectors: [Str]) -> Int {
-  var numbering = Numbering.new(), bytes = List<u8>()
-  _ = write(selectors.map(text => route_of(selector.parse(text)[0], edit numbering)), edit bytes)
+  var bytes = List<u8>()
+  _ = write(routes_for(selectors).routes, edit bytes)
   tree_in(bytes).node_count()
 }
 
 test "a route runs from the element outward" {
-  var numbering = Numbering.new()
-  expect route_of(selector.parse("* ul > li.done")[0], edit numbering) == [
-    Branch { relation: :same, name: numbering.name(:class, "done") },
-    Branch { relation: :same, name: numbering.name(:kind, "li") },
-    Branch { relation: :parent, name: numbering.name(:kind, "ul") },
+  var found = routes_for(["* ul > li.done"]), expected = Routes.new()
+  for branch in [
+    Branch { relation: :same, name: names.name_of(:class, found.numbering.number_of("done")) },
+    Branch { relation: :same, name: names.name_of(:kind, found.numbering.number_of("li")) },
+    Branch { relation: :parent, name: names.name_of(:kind, found.numbering.number_of("ul")) },
     Branch { relation: :ancestor, name: names.universal },
-  ]
+  ] {
+    expected.add_branch(branch)
+  }
+
+  expected.end_route()
+  expect found.routes == expected
 }
 
 test "selectors share the nodes of their common right-hand end" {
@@ -31,12 +44,17 @@ test "a parent and an ancestor never share a branch" {
 
 // With only two names, routes often overlap.
 test "each route leads to its own entry" (drawn: List<List<(Relation, Bool)>>) {
-  routes = drawn.map(route => route.map(((relation, bit)) => Branch { relation, name: Int(bit) }))
-  var bytes = List<u8>()
-  entries = write(routes, edit bytes)
+  all = drawn.map(route => route.map(((relation, bit)) => Branch { relation, name: Int(bit) }))
+  var flat = Routes.new(), bytes = List<u8>()
+  for route in all {
+    for branch in route { flat.add_branch(branch) }
+    flat.end_route()
+  }
+
+  entries = write(flat, edit bytes)
   tree = tree_in(bytes)
-  expect entries.size == routes.size
-  for i, route in routes {
+  expect entries.size == all.size
+  for i, route in all {
     var node = root
     for branch in route {
       (first, end) = tree.children(node)
@@ -49,6 +67,6 @@ test "each route leads to its own entry" (drawn: List<List<(Relation, Bool)>>) {
     }
 
     (first, end) = tree.entries(node)
-    expect entries[first..end].has(i)
+    expect entries[first..end].has(u32(i))
   }
 }
