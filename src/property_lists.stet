@@ -59,7 +59,8 @@ pub fn pack(rules: [Rule]) -> PropertyLists {
 fn number_settings(rules: [Rule]) -> Numbered {
   var properties = Vocabulary.new(), values = Vocabulary.new(), settings = List<Setting>()
   settings.reserve_exact(rules.sum(rule => rule.properties.size))
-  for rule in rules {
+  for i, rule in rules {
+    prefetch_after(rules, i)
     for (property, value) in rule.properties {
       settings.push(Setting {
         property: properties.number_of(property),
@@ -69,6 +70,21 @@ fn number_settings(rules: [Rule]) -> Numbered {
   }
 
   Numbered { properties, values, settings }
+}
+
+// Every list and every text is a block of its own, anywhere in memory. A list has to arrive before
+// its texts can be asked for.
+inline fn prefetch_after(rules: [Rule], index: Int) {
+  if rules.get(index + 8) is some(later) {
+    for i in 0..later.properties.size { later.properties.prefetch(i) }
+  }
+
+  if rules.get(index + 4) is some(sooner) {
+    for (property, value) in sooner.properties {
+      property.bytes.prefetch(0)
+      value.bytes.prefetch(0)
+    }
+  }
 }
 
 // Writes the words in byte order, and returns the place that each has in that order.

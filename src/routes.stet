@@ -27,6 +27,11 @@ data Parsed { words: Vocabulary, terms: List<Term>, ends: List<Int>, entries: Li
 fn parse(rules: [Rule], first_index: Int) -> Parsed fails BadSelector | TooLarge {
   var words = Vocabulary.new(), terms = List<Term>(), ends = List<Int>(), entries = List<Entry>()
   for i, rule in rules {
+    if rules.get(i + 4) is some(later) {
+      later.selector.bytes.prefetch(0)
+      later.selector.bytes.prefetch(later.selector.size - 1)
+    }
+
     selector.parse(rule.selector, (term, ending) => {
       word = words.number_of(term.word)
       terms.push(Term { word, is_class: term.is_class, relation: term.relation })

@@ -50,7 +50,7 @@ fn ranking_of(entries: [Entry]) -> Ranking {
   // A rank is never credited to another entry's rule.
   claim every i, entry in entries { result.rules.get(result.ranks[i]) == entry.rule }
 
-  weakest_first = entries.sorted_indexes((a, b) => a.loses_to(b))
+  weakest_first = sorted_by_strength(entries)
   var ranks = List.filled(entries.size, 0)
   for rank, entry in weakest_first {
     invariant ranks.size == entries.size
@@ -60,6 +60,26 @@ fn ranking_of(entries: [Entry]) -> Ranking {
   }
 
   Ranking { ranks, rules: weakest_first.map(entry => entries[entry].rule) }
+}
+
+// Returns the indexes of the entries, weakest first. Those that tie stay in order.
+fn sorted_by_strength(entries: [Entry]) -> List<Int> {
+  if not entries.all(entry => entry.has_strength()) {
+    return entries.sorted_indexes((a, b) => a.loses_to(b))
+  }
+
+  var indexes = List.filled_by(entries.size, i => i)
+  indexes.sort_by_int(i => entries[i].strength())
+  indexes
+}
+
+// Any ordinary entry fits in one number, which sorts several times as fast.
+inline fn Entry.has_strength(self) -> Bool {
+  0 <= @specificity.classes < 256 and 0 <= @specificity.kinds < 256 and 0 <= @rule < 1 << 32
+}
+
+inline fn Entry.strength(self) -> Int {
+  (@specificity.classes << 40) + (@specificity.kinds << 32) + @rule
 }
 
 spec fn should_win(a: Entry, b: Entry) -> Bool {

@@ -74,6 +74,14 @@ test "the more specific rule wins, and the later rule wins a tie" {
   expect winner([".x.x", ".x"], "a x") == 0
 }
 
+test "that holds for selectors of any length" {
+  count = each(255, 256, 257)
+  path = "{"a/".repeat(count)}a x"
+  expect winner([".x", "a ".repeat(count)], path) == 0
+  expect winner(["a ".repeat(count), "a a"], path) == 0
+  expect winner([".x".repeat(count), ".x".repeat(count - 1), "a.x"], path) == 0
+}
+
 test "a rule with several selectors is as specific as the best one that matches" {
   expect winner(["a, .x, b", "a"], "a x") == 0
   expect winner(["a, .x, b", "a"], "a") == 1
