@@ -50,6 +50,13 @@ test "a rule that sets a property twice keeps the later value" {
   expect winners_among(bytes, [0]) == [Winner { property: "top", value: "1", rule: 0 }]
 }
 
+test "however many settings it has" (drawn: List<u8>) {
+  settings = List.filled_by(drawn.size, i => ("p{drawn[i] % 10}", "{i}"))
+  bytes = packed([(0, 0, settings)])
+  expect winners_among(bytes, [0]).map(winner => (copy winner.property, copy winner.value))
+    == Map.of_pairs(settings).into_list().sorted()
+}
+
 test "rules that set the same things share a list, in any order" {
   settings = List.filled_by(200, i => ("property-{i}", "value-{i}"))
   one = packed([(0, 0, settings)])

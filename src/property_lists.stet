@@ -11,6 +11,9 @@ pub data PropertyLists { bytes: List<u8>, list_of_rule: List<u32> }
 // A setting is a property's number and then a value's, in 4 bytes each.
 const setting_size = 8
 
+// Most rules have no more settings than this.
+const few = 8
+
 data Setting { property: u32, value: u32 }
 
 // The settings of some rules, as they were written, with everything numbered as it's first seen.
@@ -22,23 +25,14 @@ pub fn pack(rules: [Rule]) -> PropertyLists {
   property_numbers = write_sorted(numbered.properties, edit bytes)
   strings.write(numbered.values, edit bytes)
 
-  var lists = Vocabulary.new(), next = 0, sorted = List<Setting>(), list = List<u8>()
+  var lists = Vocabulary.new(), next = 0, list = List<u8>()
+  lists.reserve(rules.size, setting_size * numbered.settings.size)
   list_of_rule = rules.map(rule => {
-    sorted.clear()
-    for setting in numbered.settings[next..next + rule.properties.size] {
-      sorted.push(Setting { ..setting, property: property_numbers[setting.property] })
-    }
-
-    next += sorted.size
-    sorted.sort_with((a, b) => a.property < b.property)
-    list.clear()
-    for i, setting in sorted {
-      // If a rule sets a property twice, the later value replaces the earlier.
-      if sorted.get(i + 1)?.property == setting.property { continue }
-      list.put_le64(u64(setting.property) | (u64(setting.value) << 32))
-    }
-
-    lists.number_of(list)
+    settings = numbered.settings[next..next + rule.properties.size]
+    next += settings.size
+    list.grow_to(setting_size * settings.size, 0)
+    count = write_list(settings, property_numbers, edit list)
+    lists.number_of(list[..setting_size * count])
   })
 
   settings = lists.bytes
@@ -54,6 +48,46 @@ pub fn pack(rules: [Rule]) -> PropertyLists {
     edit bytes,
   )
   PropertyLists { bytes, list_of_rule }
+}
+
+// Writes a rule's settings in the order of their properties, and returns how many there are. If it
+// sets a property twice, the later value replaces the earlier.
+inline fn write_list(settings: [Setting], property_numbers: [u32], edit out: [u8]) -> Int {
+  if settings.size <= few {
+    // A setting's place is the number of properties below its own, which takes no branches to
+    // count.
+    var properties = [u32.max_value(); few], used_places = u32(0)
+    for i, setting in settings { properties[i] = property_numbers[setting.property] }
+    for i, setting in settings {
+      var place = 0
+      for k in 0..few { place += Int(properties[k] < properties[i]) }
+      put_setting(edit out, place, properties[i], setting.value)
+      used_places |= u32(1) << place
+    }
+
+    // A property that's set twice leaves a gap after its place.
+    if used_places.count_ones() == settings.size { return settings.size }
+    var count = 0
+    for place in 0..settings.size {
+      out.store_le64(setting_size * count, out.load_le64(setting_size * place))
+      count += Int((used_places >> place) & 1)
+    }
+
+    return count
+  }
+
+  var sorted = settings.reversed()
+  sorted.sort_by(setting => property_numbers[setting.property])
+  sorted.dedup_by(setting => setting.property)
+  for i, setting in sorted {
+    put_setting(edit out, i, property_numbers[setting.property], setting.value)
+  }
+
+  sorted.size
+}
+
+inline fn put_setting(edit out: [u8], place: Int, property: u32, value: u32) {
+  out.store_le64(setting_size * place, u64(property) | (u64(value) << 32))
 }
 
 fn number_settings(rules: [Rule]) -> Numbered {

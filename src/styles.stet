@@ -10,6 +10,7 @@
 //   ranked_rules         a column with the rule that has each rank
 
 import cursor { Cursor }
+import sorted/numbers
 import ./column { Column }
 import ./property_lists { PropertyLists }
 import ./selector { Specificity }
@@ -28,7 +29,7 @@ fn Entry.loses_to(self, other: Entry) -> Bool {
 
 pub fn write(lists: PropertyLists, entries: [Entry], edit out: List<u8>) {
   out.extend(lists.bytes)
-  column.write(entries.map(entry => Int(lists.list_of_rule[entry.rule])), edit out)
+  column.write_each(entries.size, i => lists.list_of_rule[entries[i].rule], edit out)
   ranking = ranking_of(entries)
   column.write(ranking.ranks, edit out)
   column.write(ranking.rules, edit out)
@@ -64,22 +65,23 @@ fn ranking_of(entries: [Entry]) -> Ranking {
 
 // Returns the indexes of the entries, weakest first. Those that tie stay in order.
 fn sorted_by_strength(entries: [Entry]) -> List<Int> {
-  if not entries.all(entry => entry.has_strength()) {
+  if entries.size > 1 << 24 or not entries.all(entry => entry.is_small()) {
     return entries.sorted_indexes((a, b) => a.loses_to(b))
   }
 
-  var indexes = List.filled_by(entries.size, i => i)
-  indexes.sort_by_int(i => entries[i].strength())
-  indexes
+  // An ordinary entry fits in one number with its index, and those sort many times as fast.
+  var keys = List.filled_by(entries.size, i => entries[i].strength() * (1 << 24) + i)
+  numbers.sort_ints(edit keys)
+  for edit key in keys { key %= 1 << 24 }
+  keys
 }
 
-// Any ordinary entry fits in one number, which sorts several times as fast.
-inline fn Entry.has_strength(self) -> Bool {
-  0 <= @specificity.classes < 256 and 0 <= @specificity.kinds < 256 and 0 <= @rule < 1 << 32
+inline fn Entry.is_small(self) -> Bool {
+  0 <= @specificity.classes < 128 and 0 <= @specificity.kinds < 256 and 0 <= @rule < 1 << 24
 }
 
 inline fn Entry.strength(self) -> Int {
-  (@specificity.classes << 40) + (@specificity.kinds << 32) + @rule
+  (@specificity.classes * 256 + @specificity.kinds) * (1 << 24) + @rule
 }
 
 spec fn should_win(a: Entry, b: Entry) -> Bool {

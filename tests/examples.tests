@@ -75,7 +75,7 @@ test "the more specific rule wins, and the later rule wins a tie" {
 }
 
 test "that holds for selectors of any length" {
-  count = each(255, 256, 257)
+  count = each(127, 128, 129, 255, 256, 257)
   path = "{"a/".repeat(count)}a x"
   expect winner([".x", "a ".repeat(count)], path) == 0
   expect winner(["a ".repeat(count), "a a"], path) == 0
