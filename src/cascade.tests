@@ -1,6 +1,6 @@
 import cursor
 import ./looks { Looks }
-import ./property_lists
+import ./property_lists { Packer }
 import ./selector { Specificity }
 import ./styles { Entry, Rule }
 
@@ -12,7 +12,9 @@ fn packed(rows: [(Int, Int, List<(Text, Text)>)]) -> List<u8> {
     entries.push(Entry { specificity: Specificity { classes, kinds }, rule: i })
   }
 
-  styles.write(property_lists.pack(rules), entries, edit bytes)
+  var packer = Packer.new(rules)
+  packer.pack(rules)
+  styles.write(packer.finish(), entries, edit bytes)
   bytes
 }
 

@@ -8,7 +8,7 @@
 // load tests a whole group, so most searches for something absent never touch an item.
 
 import cursor { Cursor }
-import ./column { Column }
+import ./column { Column, TooLarge }
 
 const group_size = 8
 const low_bits: u64 = 0x0101_0101_0101_0101
@@ -20,16 +20,19 @@ pub type HashIndex { tags: [u8], pub readonly items: Column } where tags.size ==
 pub fn write(entries: [(u64, Int)], edit out: List<u8>) {
   // The table is at most half full, so that few groups overflow.
   groups = (2 * entries.size).ceil_div(group_size)
-  var tags = List.filled(groups * group_size, u8(0)), items = List.filled(tags.size, 0)
+  var tags = List.filled(groups * group_size, u8(0)), items = List.filled(tags.size, u32(0))
   for (hash, item) in entries {
-    var slot = home_group(hash, groups) * group_size
-    while tags[slot] != 0 { slot = (slot + 1) % tags.size }
+    var group = home_group(hash, groups)
+    while tags[group * group_size + group_size - 1] != 0 { group = (group + 1) % groups }
+
+    // Each slot that's taken has its top bit set.
+    slot = group * group_size + (tags.load_le64(group * group_size) & high_bits).count_ones()
     tags[slot] = tag_of(hash)
-    items[slot] = item
+    items[slot] = u32.of(item) else fail TooLarge {}
   }
 
   cursor.put_length_prefixed(edit out, tags)
-  column.write(items, edit out)
+  column.write_each(items.size, i => items[i], edit out)
 }
 
 pub fn HashIndex.read(edit input: Cursor) -> HashIndex? {

@@ -24,7 +24,15 @@ pub fn Numbering.new() -> Numbering {
   Numbering { words }
 }
 
-pub fn Numbering.number_of(edit self, word: [u8]) -> u32 { @words.number_of(word) }
+pub inline fn Numbering.name(edit self, role: Role, word: [u8]) -> Int {
+  name_of(role, @words.number_of(word))
+}
+
+// Adds the words of another numbering, and returns the number that each of them has here.
+pub fn Numbering.merge(edit self, other: Numbering) -> List<u32> { @words.merge(other.words) }
+
+// Converts one of that numbering's names.
+pub inline fn renumbered(name: Int, numbers: [u32]) -> Int { 2 * Int(numbers[name / 2]) + name % 2 }
 
 pub fn Numbering.write(self, edit out: List<u8>) {
   strings.write(@words, edit out)
@@ -50,7 +58,9 @@ pub fn Names.find(self, role: Role, word: Str) -> Int? {
   name_of(role, try @index.find(hash(word), number => @words.at(number) == word))
 }
 
-pub inline fn name_of(role: Role, word_number: Int) -> Int { 2 * word_number + Int(role) }
+pub inline fn is_class(name: Int) -> Bool { name % 2 == Int(Role.class) }
+
+inline fn name_of(role: Role, word_number: Int) -> Int { 2 * word_number + Int(role) }
 
 // Most words are short, so this takes eight bytes at a step and has no setup.
 inline fn hash(word: [u8]) -> u64 {

@@ -1,5 +1,3 @@
-fn Numbering.name(edit self, role: Role, word: Str) -> Int { name_of(role, @number_of(word)) }
-
 fn Numbering.packed(self) -> List<u8> {
   var bytes = List<u8>()
   @write(edit bytes)

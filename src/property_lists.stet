@@ -1,6 +1,7 @@
 // Packs what the rules set, with one list for all the rules that set the same things. This is the
 // first part of the styles, whose format is in styles.stet.
 
+import ./batches { Batch }
 import ./column
 import ./strings
 import ./styles { Rule }
@@ -16,39 +17,60 @@ const few = 8
 
 data Setting { property: u32, value: u32 }
 
-// The settings of some rules, as they were written, with everything numbered as it's first seen.
-data Numbered { properties: Vocabulary, values: Vocabulary, settings: List<Setting> }
+// The settings of a batch of rules, as they were written, with everything numbered as it's first
+// seen.
+data Numbered { batch: Batch, properties: Vocabulary, values: Vocabulary, settings: List<Setting> }
 
-pub fn pack(rules: [Rule]) -> PropertyLists {
-  numbered = number_settings(rules)
-  var bytes = List<u8>()
-  property_numbers = write_sorted(numbered.properties, edit bytes)
-  strings.write(numbered.values, edit bytes)
+// The memory for packing some rules.
+pub type Packer { parts: List<Numbered>, lists: Vocabulary, packed: PropertyLists }
 
-  var lists = Vocabulary.new(), next = 0, list = List<u8>()
-  lists.reserve(rules.size, setting_size * numbered.settings.size)
-  list_of_rule = rules.map(rule => {
+pub fn Packer.new(rules: [Rule]) -> Packer {
+  setting_count = rules.sum(rule => rule.properties.size)
+  parts = batches.of(rules.size).map(batch => {
+    var settings = List<Setting>()
+    room = rules[batch.start..][..batch.room(rules.size)]
+    settings.reserve_exact(room.sum(rule => rule.properties.size))
+    Numbered { batch, properties: Vocabulary.new(), values: Vocabulary.new(), settings }
+  })
+
+  var packer = Packer {
+    parts,
+    lists: Vocabulary.new(),
+    packed: PropertyLists { bytes: [], list_of_rule: [] },
+  }
+
+  packer.lists.reserve(rules.size, setting_size * setting_count)
+  packer.packed.bytes.reserve_exact(setting_size * setting_count)
+  packer.packed.list_of_rule.reserve_exact(rules.size)
+  packer
+}
+
+// These have to be the rules that it was made for.
+pub fn Packer.pack(edit self, rules: [Rule]) {
+  @parts.parallel_each((_, edit part) => part.read(rules))
+  var numbered = @parts.remove(0)
+  for part in @parts.take() { numbered.append(part) }
+
+  edit out = @packed.bytes
+  property_numbers = write_sorted(numbered.properties, edit out)
+  strings.write(numbered.values, edit out)
+
+  var next = 0, list = List<u8>()
+  for rule in rules {
     settings = numbered.settings[next..next + rule.properties.size]
     next += settings.size
     list.grow_to(setting_size * settings.size, 0)
     count = write_list(settings, property_numbers, edit list)
-    lists.number_of(list[..setting_size * count])
-  })
+    @packed.list_of_rule.push(@lists.number_of(list[..setting_size * count]))
+  }
 
-  settings = lists.bytes
-  column.write_each(lists.starts.size, i => lists.starts[i] / setting_size, edit bytes)
-  column.write_each(
-    settings.size / setting_size,
-    i => settings.load_le32(setting_size * i),
-    edit bytes,
-  )
-  column.write_each(
-    settings.size / setting_size,
-    i => settings.load_le32(setting_size * i + 4),
-    edit bytes,
-  )
-  PropertyLists { bytes, list_of_rule }
+  column.write_each(@lists.starts.size, i => @lists.starts[i] / setting_size, edit out)
+  count = @lists.bytes.size / setting_size
+  column.write_each(count, i => @lists.bytes.load_le32(setting_size * i), edit out)
+  column.write_each(count, i => @lists.bytes.load_le32(setting_size * i + 4), edit out)
 }
+
+pub fn Packer.finish(take self) -> PropertyLists { take @packed }
 
 // Writes a rule's settings in the order of their properties, and returns how many there are. If it
 // sets a property twice, the later value replaces the earlier.
@@ -90,20 +112,24 @@ inline fn put_setting(edit out: [u8], place: Int, property: u32, value: u32) {
   out.store_le64(setting_size * place, u64(property) | (u64(value) << 32))
 }
 
-fn number_settings(rules: [Rule]) -> Numbered {
-  var properties = Vocabulary.new(), values = Vocabulary.new(), settings = List<Setting>()
-  settings.reserve_exact(rules.sum(rule => rule.properties.size))
-  for i, rule in rules {
-    prefetch_after(rules, i)
-    for (property, value) in rule.properties {
-      settings.push(Setting {
-        property: properties.number_of(property),
-        value: values.number_of(value),
+fn Numbered.read(edit self, rules: [Rule]) {
+  for index in @batch.start..@batch.end {
+    prefetch_after(rules, index)
+    for (property, value) in rules[index].properties {
+      @settings.push(Setting {
+        property: @properties.number_of(property),
+        value: @values.number_of(value),
       })
     }
   }
+}
 
-  Numbered { properties, values, settings }
+fn Numbered.append(edit self, later: Numbered) {
+  properties = @properties.merge(later.properties)
+  values = @values.merge(later.values)
+  for setting in later.settings {
+    @settings.push(Setting { property: properties[setting.property], value: values[setting.value] })
+  }
 }
 
 // Every list and every text is a block of its own, anywhere in memory. A list has to arrive before

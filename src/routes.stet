@@ -1,99 +1,83 @@
 // Turns the rules' selectors into routes through the tree, and numbers their names on the way.
 
+import ./batches { Batch }
 import ./column { TooLarge }
 import ./names { Numbering }
-import ./selector { Relation }
+import ./selector { Term }
 import ./styles { Entry, Rule }
 import ./tree { Branch, Routes }
-import ./vocabulary { Vocabulary }
 
 pub data BadSelector { rule: Int, offset: Int }
 
 // There's an entry for each route.
 pub data Selectors { numbering: Numbering, routes: Routes, entries: List<Entry> }
 
+// The numbers are those that reading all the rules in turn would give.
 pub fn of(rules: [Rule]) -> Selectors fails BadSelector | TooLarge {
-  var selectors = Selectors { numbering: Numbering.new(), routes: Routes.new(), entries: [] }
-  selectors.add(parse(rules, 0))
-  selectors
+  divided = batches.of(rules.size)
+  var parts = divided.map(batch => Selectors.new(2 * batch.room(rules.size)))
+  parts.parallel_each((i, edit part) => part.read(rules, divided[i]))
+  var all = parts.remove(0)
+  for part in take parts {
+    numbers = all.numbering.merge(part.numbering)
+    all.routes.append(part.routes, name => names.renumbered(name, numbers))
+    all.entries.extend(part.entries)
+  }
+
+  all.routes.sort_classes()
+  all
 }
 
-// A term whose word has been replaced by a number.
-data Term { word: u32, is_class: Bool, relation: Relation }
+fn Selectors.new(room: Size) -> Selectors {
+  var entries = List<Entry>()
+  entries.reserve_exact(room)
+  Selectors { numbering: Numbering.new(), routes: Routes.new(room), entries }
+}
 
-// Selectors as they were written. Each has an entry, and the index where its terms end.
-data Parsed { words: Vocabulary, terms: List<Term>, ends: List<Int>, entries: List<Entry> }
-
-fn parse(rules: [Rule], first_index: Int) -> Parsed fails BadSelector | TooLarge {
-  var words = Vocabulary.new(), terms = List<Term>(), ends = List<Int>(), entries = List<Entry>()
-  for i, rule in rules {
-    if rules.get(i + 4) is some(later) {
+fn Selectors.read(edit self, rules: [Rule], batch: Batch) fails BadSelector | TooLarge {
+  var terms = List<Term>()
+  for rule in batch.start..batch.end {
+    if rules.get(rule + 4) is some(later) {
       later.selector.bytes.prefetch(0)
       later.selector.bytes.prefetch(later.selector.size - 1)
     }
 
-    selector.parse(rule.selector, (term, ending) => {
-      word = words.number_of(term.word)
-      terms.push(Term { word, is_class: term.is_class, relation: term.relation })
+    text = rules[rule].selector
+    selector.parse(text, (term, ending) => {
+      terms.push(term)
       if ending is some(specificity) {
-        ends.push(terms.size)
-        entries.push(Entry { specificity, rule: first_index + i })
+        @add_route(text, terms)
+        @entries.push(Entry { specificity, rule })
+        terms.clear()
       }
     }) catch selector.SyntaxError(e) {
-      fail BadSelector { rule: first_index + i, offset: e.offset }
+      fail BadSelector { rule, offset: e.offset }
     }
   }
-
-  Parsed { words, terms, ends, entries }
 }
 
-fn Selectors.add(edit self, parsed: Parsed) fails TooLarge {
-  var numbers = List<u32?>.filled(parsed.words.count(), none), wanted = List<Int>(), start = 0
-  for end in parsed.ends {
-    var terms = parsed.terms[start..end]
-    while terms.last() is some(last) {
-      count = trailing_classes(terms)
-      if count <= 1 {
-        name = @name_of(last, parsed.words, edit numbers)
-        @routes.add_branch(Branch { relation: last.relation, name })
-      } else {
-        // Sorting lets ".a.b" and ".b.a" share a node.
-        wanted.clear()
-        for term in terms.last_items(count) {
-          wanted.push(@name_of(term, parsed.words, edit numbers))
-        }
-
-        wanted.sort()
-        wanted.dedup()
-        for i, name in wanted {
-          @routes.add_branch(Branch { relation: if i == 0 { last.relation } else { :same }, name })
-        }
-      }
-
-      terms = terms[..terms.size - max(count, 1)]
+// An element's kind comes after its classes, since it rules out least.
+inline fn Selectors.add_route(edit self, text: [u8], terms: [Term]) fails TooLarge {
+  var rest = terms
+  while rest.last() is some(last) {
+    count = max(trailing_classes(rest), 1)
+    for i, term in rest.last_items(count) {
+      name = @numbering.name(if term.is_class { :class } else { :kind }, text[term.start..term.end])
+      @routes.add_branch(Branch { relation: if i == 0 { last.relation } else { :same }, name })
     }
 
-    @routes.end_route()
-    start = end
+    rest = rest[..rest.size - count]
   }
 
-  @entries.extend(parsed.entries)
+  @routes.end_route()
 }
 
 // How many of the last terms are classes of one element.
 inline fn trailing_classes(terms: [Term]) -> Size {
   for i, term in reverse terms {
-    is_of_last_element = i == terms.size - 1 or term.relation == :same
+    is_of_last_element = (i == terms.size - 1) | (term.relation == :same)
     if not (term.is_class & is_of_last_element) { return terms.size - 1 - i }
   }
 
   terms.size
-}
-
-// `numbers` has the sheet's number for each of the words that has been given one.
-inline fn Selectors.name_of(edit self, term: Term, words: Vocabulary, edit numbers: [u32?]) -> Int
-    fails TooLarge {
-  number = numbers[term.word] else @numbering.number_of(words.at(term.word))
-  numbers[term.word] = number
-  names.name_of(if term.is_class { :class } else { :kind }, number)
 }

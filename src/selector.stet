@@ -5,10 +5,10 @@ must not panic
 // Where to look for an element, starting from one that has already been found.
 pub type Relation = same | parent | ancestor
 
-// One thing that a selector asks of an element: a kind, a class, or "*" if it asks for neither. The
-// relation leads to that element from the one that the next term is about. For a selector's last
-// term, which is about the element being styled, it's :same.
-pub data Term { is_class: Bool, word: [u8], relation: Relation }
+// One thing that a selector asks of an element: a kind, a class, or "*" if it asks for neither. Its
+// word is at start..end in the text. The relation leads to that element from the one that the next
+// term is about. For a selector's last term, which is about the element being styled, it's :same.
+pub data Term { is_class: Bool, start: Size, end: Size, relation: Relation }
 
 // Fields are compared in order, so one class beats any number of kinds.
 pub data Specificity { classes: Int, kinds: Int }
@@ -31,12 +31,13 @@ pub inline fn parse<E>(text: [u8], visit: fn(Term, Specificity?) fails E) fails 
   loop {
     is_universal = reader.eat('*')
     is_class = reader.eat('.')
-    word = if is_universal and not is_class { "*".bytes } else { reader.name() }
+    start = if is_universal and not is_class { reader.offset - 1 } else { reader.name() }
+    end = reader.offset
     classes += Int(is_class)
     kinds += Int(not is_class and not is_universal)
     relation = reader.relation()
     specificity = if relation is none { some(Specificity { classes, kinds }) } else { none }
-    visit(Term { is_class, word, relation: relation else :same }, specificity)
+    visit(Term { is_class, start, end, relation: relation else :same }, specificity)
     if relation is none {
       if not reader.eat(',') { return }
       _ = reader.skip_spaces()
@@ -60,11 +61,12 @@ inline fn Reader.relation(edit self) -> Relation? fails SyntaxError {
   if has_space { :ancestor } else { fail SyntaxError { offset: @offset } }
 }
 
-inline fn Reader.name(edit self) -> [u8] fails SyntaxError {
+// Returns the offset where it starts.
+inline fn Reader.name(edit self) -> Size fails SyntaxError {
   start = @offset
   @offset += @text[start..].find_in_or_end(name_enders)
   if @offset == start { fail SyntaxError { offset: start } }
-  @text[start..@offset]
+  start
 }
 
 inline fn Reader.eat(edit self, byte: u8) -> Bool {

@@ -5,7 +5,7 @@ data Read { terms: List<(Bool, Text, Relation)>, specificity: Specificity }
 fn read_all(text: Str) -> List<Read> {
   var selectors = List<Read>(), terms = List<(Bool, Text, Relation)>()
   parse(text, (term, ending) => {
-    terms.push((term.is_class, term.word.utf8_lossy(), term.relation))
+    terms.push((term.is_class, text[term.start..term.end], term.relation))
     if ending is some(specificity) { selectors.push(Read { terms: terms.take(), specificity }) }
   })
 

@@ -9,11 +9,13 @@
 
 import crc
 import cursor
+import parallel
+import ./batches
 import ./column { TooLarge }
 import ./names { Names }
-import ./property_lists
-import ./routes { BadSelector }
-import ./styles { Rule, Styles }
+import ./property_lists { Packer }
+import ./routes { BadSelector, Selectors }
+import ./styles { Entry, Rule, Styles }
 import ./tree { Tree }
 
 const signature = "STYL"
@@ -64,14 +66,26 @@ pub fn Sheet.compile(rules: [Rule]) -> Sheet fails CompileError {
 }
 
 fn pack(rules: [Rule]) -> List<u8> fails BadSelector | TooLarge {
-  selectors = routes.of(rules)
-  var bytes = copy signature.bytes
+  var bytes = copy signature.bytes, packer = Packer.new(rules), entries = List<Entry>()
   bytes.push(version)
-  selectors.numbering.write(edit bytes)
-  entries = tree.write(selectors.routes, edit bytes).map(i => selectors.entries[i])
-  styles.write(property_lists.pack(rules), entries, edit bytes)
+  if batches.of(rules.size).size == 1 {
+    entries = write_selectors(rules, edit bytes)
+    packer.pack(rules)
+  } else {
+    (entries, _) =
+      parallel.both_complete(() => write_selectors(rules, edit bytes), () => packer.pack(rules))
+  }
+
+  styles.write(packer.finish(), entries, edit bytes)
   bytes.put_le32(crc.crc32c(0, bytes))
   bytes
+}
+
+// Writes the names and the tree, and returns the tree's entries.
+fn write_selectors(rules: [Rule], edit out: List<u8>) -> List<Entry> {
+  Selectors { numbering, routes: found, entries } = routes.of(rules)
+  numbering.write(edit out)
+  tree.write(found, edit out).map(i => entries[i])
 }
 
 // Takes the bytes of a sheet that was compiled earlier. The checksum catches accidents. Bytes that

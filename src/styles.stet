@@ -28,6 +28,8 @@ fn Entry.loses_to(self, other: Entry) -> Bool {
 }
 
 pub fn write(lists: PropertyLists, entries: [Entry], edit out: List<u8>) {
+  // This is about all that the rest of a sheet needs, so little of the room goes unused.
+  out.reserve_exact(lists.bytes.size + 9 * entries.size + 64)
   out.extend(lists.bytes)
   column.write_each(entries.size, i => lists.list_of_rule[entries[i].rule], edit out)
   ranking = ranking_of(entries)

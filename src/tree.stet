@@ -14,6 +14,7 @@ import cursor { Cursor }
 import sorted/numbers
 import ./column { Column, TooLarge }
 import ./hash_index { HashIndex }
+import ./names
 import ./selector { Relation }
 
 pub const root = 0
@@ -23,18 +24,19 @@ const most_narrow_children = 24
 
 pub data Branch { relation: Relation, name: Int }
 
-// The branches that lead from the root to each selector's node.
-pub type Routes {
-  // Each route in turn, as a key for each of its branches and then `route_end`.
-  keys: List<u32>,
-  // Where each route's keys start, and then where the next one's will.
-  starts: List<Int>,
-}
+// The branches that lead from the root to each selector's node. Each route in turn has a key for
+// each of its branches, and then `route_end`.
+pub type Routes { keys: List<u32>, count: Size }
 
 // It's less than any branch's key.
 const route_end: u32 = 0
 
-pub fn Routes.new() -> Routes { Routes { keys: [], starts: [0] } }
+// Has room for that many routes of the usual length.
+pub fn Routes.new(room: Size = 0) -> Routes {
+  var keys = List<u32>()
+  keys.reserve_exact(4 * room)
+  Routes { keys, count: 0 }
+}
 
 pub inline fn Routes.add_branch(edit self, branch: Branch) fails TooLarge {
   @keys.push(key_of(u32.of(branch.label()) else fail TooLarge {}))
@@ -42,16 +44,77 @@ pub inline fn Routes.add_branch(edit self, branch: Branch) fails TooLarge {
 
 pub inline fn Routes.end_route(edit self) {
   @keys.push(route_end)
-  @starts.push(@keys.size)
+  @count += 1
 }
 
-// Keys sort as a node's children do, by relation and then by name.
-inline fn key_of(label: u32) -> u32 { label.rotate_right(2) + 1 }
+// Adds routes whose names were numbered separately.
+pub inline fn Routes.append(edit self, other: Routes, rename: fn(Int) -> Int) fails TooLarge {
+  for key in other.keys {
+    // The end of a route goes through the same steps, to save a branch that can't be predicted.
+    label = Int(label_of(max(key, key_of(0))))
+    renamed = u32.of(4 * rename(label / 4) + label % 4) else fail TooLarge {}
+    @keys.push(key_of(renamed) * u32(key != route_end))
+  }
 
-inline fn label_of(key: u32) -> u32 { (key - 1).rotate_left(2) }
+  @count += other.count
+}
+
+// Sorts each element's classes and drops repeats, which lets ".a.b" and ".b.a" share a node.
+pub fn Routes.sort_classes(edit self) {
+  var at = 0, kept = 0
+  while at < @keys.size {
+    first = @keys[at]
+    var end = at + 1
+    while end < @keys.size and is_class(first) & is_further_class(@keys[end]) { end += 1 }
+    if end - at == 1 {
+      @keys[kept] = first
+      kept += 1
+    } else {
+      for edit key in @keys[at..end] { key &= name_mask }
+      @keys[at..end].sort()
+
+      // The relation that leads to the element stays with whichever class is first.
+      @keys[kept] = @keys[at] | (first & ~name_mask)
+      kept += 1
+      for i in at + 1..end {
+        if @keys[i] == @keys[kept - 1] & name_mask { continue }
+        @keys[kept] = @keys[i] | key_of(0)
+        kept += 1
+      }
+    }
+
+    at = end
+  }
+
+  @keys.truncate(kept)
+}
+
+// Returns the index of each route's first key.
+fn Routes.starts(self) -> List<Int> {
+  var starts = List.filled(@count + 1, 0), route = 0
+  for i, key in @keys {
+    starts[route + 1] = i + 1
+    route += Int(key == route_end)
+  }
+
+  starts
+}
+
+// A key has a branch's name, below 1 more than its relation. So keys sort as a node's children do,
+// and none is 0.
+inline fn key_of(label: u32) -> u32 { (label + 1).rotate_right(2) }
+
+inline fn label_of(key: u32) -> u32 { key.rotate_left(2) - 1 }
+
+const name_mask: u32 = (1 << 30) - 1
+
+inline fn is_class(key: u32) -> Bool { names.is_class(key & name_mask) }
+
+// Whether it asks for a class of the same element as the branch before.
+inline fn is_further_class(key: u32) -> Bool { is_class(key) & (key & ~name_mask == key_of(0)) }
 
 // Merges the routes into a tree, and returns the index of the route of each of its entries.
-pub fn write(routes: Routes, edit out: List<u8>) -> List<u32> fails TooLarge {
+pub fn write(take routes: Routes, edit out: List<u8>) -> List<u32> fails TooLarge {
   merged = merge(routes)
   column.write_each(merged.keys.size, i => label_of(merged.keys[i]), edit out)
   column.write_each(merged.first_children.size, i => merged.first_children[i], edit out)
@@ -68,8 +131,9 @@ data Merged {
   entries: List<u32>,
 }
 
-fn merge(routes: Routes) -> Merged fails TooLarge {
-  route_count = Int(u32.of(routes.starts.size - 1) else fail TooLarge {})
+fn merge(take routes: Routes) -> Merged fails TooLarge {
+  route_count = Int(u32.of(routes.count) else fail TooLarge {})
+  starts = routes.starts()
 
   // There's room for the root, a node for each branch, and one more.
   room = routes.keys.size - route_count + 2
@@ -84,9 +148,7 @@ fn merge(routes: Routes) -> Merged fails TooLarge {
   var groups = zeros(route_count + 2), next_groups = zeros(route_count + 2)
   groups[1] = u32(route_count)
   while node < node_count {
-    for edit item in passing {
-      item |= u64(routes.keys[routes.starts[Int(item)] + depth]) << 32
-    }
+    for edit item in passing { item |= u64(routes.keys[starts[Int(item)] + depth]) << 32 }
 
     level_end = node_count
     var kept = 0

@@ -1,4 +1,3 @@
-import ./names
 import ./routes
 import ./styles { Rule }
 
@@ -20,9 +19,9 @@ fn node_count_for(selectors: [Str]) -> Int {
 test "a route runs from the element outward" {
   var found = routes_for(["* ul > li.done"]), expected = Routes.new()
   for branch in [
-    Branch { relation: :same, name: names.name_of(:class, found.numbering.number_of("done")) },
-    Branch { relation: :same, name: names.name_of(:kind, found.numbering.number_of("li")) },
-    Branch { relation: :parent, name: names.name_of(:kind, found.numbering.number_of("ul")) },
+    Branch { relation: :same, name: found.numbering.name(:class, "done") },
+    Branch { relation: :same, name: found.numbering.name(:kind, "li") },
+    Branch { relation: :parent, name: found.numbering.name(:kind, "ul") },
     Branch { relation: :ancestor, name: names.universal },
   ] {
     expected.add_branch(branch)

@@ -42,6 +42,11 @@ pub inline fn Vocabulary.number_of(edit self, word: [u8]) -> u32 fails TooLarge 
   @add(word, hash)
 }
 
+// Adds the words of another vocabulary, and returns the number that each of them has here.
+pub fn Vocabulary.merge(edit self, other: Vocabulary) -> List<u32> fails TooLarge {
+  List.filled_by(other.count(), number => @number_of(other.at(number)))
+}
+
 // Half of 2^32 distinct words would have far more than 2^32 bytes.
 fn Vocabulary.add(edit self, word: [u8], hash: u32) -> u32 fails TooLarge {
   if @count() == 1 << 31 { fail TooLarge {} }

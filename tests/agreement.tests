@@ -84,6 +84,14 @@ test "enough rules and names to give nodes many children" (seed: u64) {
   compare_on_a_walk(edit rng, rules, words: 20, depth: 5, steps: 6)
 }
 
+test "enough rules to be compiled in batches, which meet their words in different orders" (
+  seed: u64,
+) {
+  var rng = random.new(seed)
+  rules = random_rules(edit rng, 1_001, words: 8)
+  compare_on_a_walk(edit rng, rules, words: 8, depth: 3, steps: 2)
+}
+
 test "paths about 64 and 128 deep, where a set of depths gains a word" (
   seed: u64,
   is_deeper: Bool,

@@ -1,6 +1,6 @@
 // The package as a user sees it, on cases that were worked by hand.
 
-import styletree { Element, Resolver, Rule, Sheet, Winner }
+import styletree { CompileError, Element, Resolver, Rule, Sheet, Winner }
 
 // Reads a path such as "ul menu open/li", in which each element is a kind and then its classes.
 fn path_of(text: Str) -> List<Element> {
@@ -132,4 +132,20 @@ test "an element with too much text to remember is styled, and so are its childr
     expect resolver.resolve(path_of("a {padding}y/b")).is_empty()
     expect resolver.resolve(path_of("")).is_empty()
   }
+}
+
+// So many rules are compiled in batches, on several threads.
+test "the first bad selector is the one that's reported, however many rules there are" {
+  bad = each([0, 1_499], [749, 750], [750, 1_499])
+  rules = List.filled_by(1_500, i => Rule {
+    selector: if bad.has(i) { "a:b" } else { "a" },
+    properties: [],
+  })
+
+  expect compile_error(rules) == :bad_selector(bad[0], 1)
+}
+
+fn compile_error(rules: [Rule]) -> CompileError? {
+  _ = Sheet.compile(rules) catch e { return e }
+  none
 }
