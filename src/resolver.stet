@@ -6,6 +6,7 @@ import ./cascade { Cascade, Winner }
 import ./history { Element, History }
 import ./lineage { Lineage }
 import ./looks { Looks }
+import ./matches { Matches }
 import ./names
 import ./search { Search }
 import ./sheet { Parts, Sheet }
@@ -17,9 +18,10 @@ const default_cache_bytes = 128 << 20
 pub type Resolver {
   parts: Parts,
   history: History,
+  matches: Matches,
   looks: Looks,
   cache_bytes: Size,
-  // How large the history was when it last had only the open elements.
+  // How large the cache was when it last had only the open elements.
   kept_bytes: Int,
   // The lineage is only brought up to date for a search. These are the records of its elements.
   lineage: Lineage,
@@ -37,6 +39,7 @@ pub fn Resolver.new(compiled: Sheet, cache_bytes: Size = default_cache_bytes) ->
   Resolver {
     parts,
     history: History.new(parts.names.count()),
+    matches: Matches.new(),
     looks: Looks.new(parts.styles),
     cache_bytes: min(cache_bytes, history.most_bytes),
     kept_bytes: 0,
@@ -99,12 +102,16 @@ fn Resolver.work_out_look(edit self) {
   @make_room()
   @update_lineage()
   @search.run(@parts.tree, @lineage)
-  for node in @search.found {
-    (first, end) = @parts.tree.entries(node)
-    for entry in first..end { @cascade.add(@parts.styles, entry) }
-  }
+  look = @matches.look_of(@search.found, () => {
+    for node in @search.found {
+      (first, end) = @parts.tree.entries(node)
+      for entry in first..end { @cascade.add(@parts.styles, entry) }
+    }
 
-  @history.set_look(@looks.add(@parts.styles, edit @cascade))
+    @looks.add(@parts.styles, edit @cascade)
+  })
+
+  @history.set_look(look)
 }
 
 // A record stands for a whole path, so the deepest one that's still open can stay, with all above.
@@ -126,11 +133,15 @@ fn Resolver.update_lineage(edit self) {
 
 // Forgetting has to copy the open elements, so it waits until there's at least as much to drop.
 fn Resolver.make_room(edit self) {
-  added = @history.bytes_used() + @looks.bytes_used() - @kept_bytes
-  if added <= max(@cache_bytes, @kept_bytes) { return }
+  if @bytes_used() - @kept_bytes <= max(@cache_bytes, @kept_bytes) { return }
 
   @history.forget_closed()
+  @matches = Matches.new()
   @looks.forget_all()
-  @kept_bytes = @history.bytes_used()
+  @kept_bytes = @bytes_used()
   while @lineage_records.pop() is not none { @lineage.leave() }
+}
+
+fn Resolver.bytes_used(self) -> Int {
+  @history.bytes_used() + @matches.bytes_used() + @looks.bytes_used()
 }

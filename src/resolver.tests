@@ -43,7 +43,7 @@ test "however many elements go by, the cache stays near its size" {
   for i in 0..1_000 {
     resolver.enter(Element { kind: "li", classes: "row-{i}" })
     expect resolver.appearance().size == 1
-    expect resolver.history.bytes_used() + resolver.looks.bytes_used() < 3_000
+    expect resolver.bytes_used() < 3_000
     resolver.leave()
   }
 }

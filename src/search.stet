@@ -20,7 +20,7 @@ data Memo { time: Int = 0, depth: Size = 0, leads: List<u32> = [] }
 
 // The lists are kept from one search to the next, to save allocating them.
 pub type Search {
-  // The nodes that matched and have entries.
+  // The nodes that matched and have entries, in order.
   pub readonly found: List<u32> = [],
   visits: List<Visit> = [],
   // The set of depths of each visit.
@@ -201,4 +201,6 @@ fn Search.collect(edit self, selectors: Tree) {
       @has_led[visit.parent] = true
     }
   }
+
+  @found.sort()
 }
