@@ -10,35 +10,12 @@ must not panic
 
 import cursor { Cursor }
 
-const padding = 3
+pub const padding = 3
 
-type Width = Int where 1 <= it <= 4
+pub type Width = Int where 1 <= it <= 4
 
 pub type Column { pub readonly size: u32, width: Width, mask: u32, bytes: [u8] }
   where bytes.size == Int(size) * width + padding
-
-// A number, or the count of them, doesn't fit in 32 bits.
-pub data TooLarge {}
-
-pub fn write(numbers: [Int], edit out: List<u8>) fails TooLarge {
-  write_each(numbers.size, i => numbers[i], edit out)
-}
-
-// Each number is asked for twice.
-pub inline fn write_each(count: Size, number_at: fn(Int) -> Int, edit out: List<u8>)
-    fails TooLarge {
-  size = u32.of(count) else fail TooLarge {}
-  var all_bits = 0
-  for i in 0..count { all_bits |= number_at(i) }
-  width = width_of(u32.of(all_bits) else fail TooLarge {})
-  out.put_le32(size)
-  out.push(u8(width))
-
-  // Each store ends in zeros, which the next one covers or which are the padding.
-  start = out.size
-  out.grow_by(count * width + padding, 0)
-  for i in 0..count { out.store_le32(start + i * width, u32.wrap(number_at(i))) }
-}
 
 // Returns none if the input is cut short, or has an impossible width.
 pub fn Column.read(edit input: Cursor) -> Column? {
@@ -81,7 +58,7 @@ pub fn Column.is_partition(self, count: Size, total: Int) -> Bool {
   true
 }
 
-fn width_of(largest: u32) -> Width {
+pub fn width_of(largest: u32) -> Width {
   // No number loses a bit by being stored at this width.
   claim every number: u32 {
     if number <= largest { number & mask_of(result) == number }

@@ -1,3 +1,5 @@
+import ./column_writer { TooLarge, write }
+
 fn packed(numbers: [Int]) -> List<u8> {
   var bytes = List<u8>()
   write(numbers, edit bytes)

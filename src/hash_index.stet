@@ -8,7 +8,8 @@
 // load tests a whole group, so most searches for something absent never touch an item.
 
 import cursor { Cursor }
-import ./column { Column, TooLarge }
+import ./column { Column }
+import ./column_writer { TooLarge }
 
 const group_size = 8
 const low_bits: u64 = 0x0101_0101_0101_0101
@@ -32,7 +33,7 @@ pub fn write(entries: [(u64, Int)], edit out: List<u8>) {
   }
 
   cursor.put_length_prefixed(edit out, tags)
-  column.write_each(items.size, i => items[i], edit out)
+  column_writer.write_each(items.size, i => items[i], edit out)
 }
 
 pub fn HashIndex.read(edit input: Cursor) -> HashIndex? {

@@ -2,7 +2,7 @@
 // first part of the styles, whose format is in styles.stet.
 
 import ./batches { Batch }
-import ./column
+import ./column_writer
 import ./strings
 import ./styles { Rule }
 import ./vocabulary { Vocabulary }
@@ -64,10 +64,10 @@ pub fn Packer.pack(edit self, rules: [Rule]) {
     @packed.list_of_rule.push(@lists.number_of(list[..setting_size * count]))
   }
 
-  column.write_each(@lists.starts.size, i => @lists.starts[i] / setting_size, edit out)
+  column_writer.write_each(@lists.starts.size, i => @lists.starts[i] / setting_size, edit out)
   count = @lists.bytes.size / setting_size
-  column.write_each(count, i => @lists.bytes.load_le32(setting_size * i), edit out)
-  column.write_each(count, i => @lists.bytes.load_le32(setting_size * i + 4), edit out)
+  column_writer.write_each(count, i => @lists.bytes.load_le32(setting_size * i), edit out)
+  column_writer.write_each(count, i => @lists.bytes.load_le32(setting_size * i + 4), edit out)
 }
 
 pub fn Packer.finish(take self) -> PropertyLists { take @packed }

@@ -1,9 +1,9 @@
 // Turns the rules' selectors into routes through the tree, and numbers their names on the way.
 
 import ./batches { Batch }
-import ./column { TooLarge }
+import ./column_writer { TooLarge }
 import ./names { Numbering }
-import ./selector { Term }
+import ./selector { Reader, Term }
 import ./styles { Entry, Rule }
 import ./tree { Branch, Routes }
 
@@ -43,15 +43,15 @@ fn Selectors.read(edit self, rules: [Rule], batch: Batch) fails BadSelector | To
     }
 
     text = rules[rule].selector
-    selector.parse(text, (term, ending) => {
-      terms.push(term)
-      if ending is some(specificity) {
-        @add_route(text, terms)
-        @entries.push(Entry { specificity, rule })
-        terms.clear()
+    var reader = Reader.new(text)
+    loop {
+      specificity = reader.selector(edit terms) catch e {
+        fail BadSelector { rule, offset: e.offset }
       }
-    }) catch selector.SyntaxError(e) {
-      fail BadSelector { rule, offset: e.offset }
+
+      @add_route(text, terms)
+      @entries.push(Entry { specificity, rule })
+      if not reader.eat_comma() { break }
     }
   }
 }

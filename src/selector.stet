@@ -23,30 +23,34 @@ pub data SyntaxError { offset: Size }
 const name_enders =
   ascii_set_where(byte => not (byte.is_letter() or byte.is_digit() or byte is '-' | '_'))
 
-// Reads one selector, or several with commas between them, and calls `visit` with each term from
-// left to right. A selector's last term comes with the selector's specificity.
-pub inline fn parse<E>(text: [u8], visit: fn(Term, Specificity?) fails E) fails SyntaxError | E {
-  var reader = Reader { text, offset: 0 }, classes = 0, kinds = 0
-  _ = reader.skip_spaces()
+// Reads one selector, or several with commas between them.
+pub type Reader { text: [u8], offset: Size } where offset <= text.size
+
+pub inline fn Reader.new(text: [u8]) -> Reader { Reader { text, offset: 0 } }
+
+// Reads as far as a comma or the end of the text, and puts the terms in `terms`, from left to
+// right.
+pub inline fn Reader.selector(edit self, edit terms: List<Term>) -> Specificity fails SyntaxError {
+  claim if succeeds { terms.last() is some(last) and last.relation == :same }
+
+  terms.clear()
+  var classes = 0, kinds = 0
+  _ = @skip_spaces()
   loop {
-    is_universal = reader.eat('*')
-    is_class = reader.eat('.')
-    start = if is_universal and not is_class { reader.offset - 1 } else { reader.name() }
-    end = reader.offset
+    is_universal = @eat('*')
+    is_class = @eat('.')
+    start = if is_universal and not is_class { @offset - 1 } else { @name() }
+    end = @offset
     classes += Int(is_class)
     kinds += Int(not is_class and not is_universal)
-    relation = reader.relation()
-    specificity = if relation is none { some(Specificity { classes, kinds }) } else { none }
-    visit(Term { is_class, start, end, relation: relation else :same }, specificity)
-    if relation is none {
-      if not reader.eat(',') { return }
-      _ = reader.skip_spaces()
-      (classes, kinds) = (0, 0)
-    }
+    relation = @relation()
+    terms.push(Term { is_class, start, end, relation: relation else :same })
+    if relation is none { return Specificity { classes, kinds } }
   }
 }
 
-type Reader { text: [u8], offset: Size } where offset <= text.size
+// Moves on to the next selector, and returns whether there is one.
+pub inline fn Reader.eat_comma(edit self) -> Bool { @eat(',') }
 
 // Reads what lies between two terms. Returns none at the end of a selector.
 inline fn Reader.relation(edit self) -> Relation? fails SyntaxError {

@@ -3,13 +3,13 @@ import ./plain_selector
 data Read { terms: List<(Bool, Text, Relation)>, specificity: Specificity }
 
 fn read_all(text: Str) -> List<Read> {
-  var selectors = List<Read>(), terms = List<(Bool, Text, Relation)>()
-  parse(text, (term, ending) => {
-    terms.push((term.is_class, text[term.start..term.end], term.relation))
-    if ending is some(specificity) { selectors.push(Read { terms: terms.take(), specificity }) }
-  })
-
-  selectors
+  var reader = Reader.new(text), selectors = List<Read>(), found = List<Term>()
+  loop {
+    specificity = reader.selector(edit found)
+    terms = found.map(term => (term.is_class, copy text[term.start..term.end], term.relation))
+    selectors.push(Read { terms, specificity })
+    if not reader.eat_comma() { return selectors }
+  }
 }
 
 test "a selector is read as terms, each related to the one on its right" {

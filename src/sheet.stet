@@ -11,7 +11,7 @@ import crc
 import cursor
 import parallel
 import ./batches
-import ./column { TooLarge }
+import ./column_writer { TooLarge }
 import ./names { Names }
 import ./property_lists { Packer }
 import ./routes { BadSelector, Selectors }

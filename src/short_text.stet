@@ -29,19 +29,31 @@ pub inline fn hash(text: [u8]) -> u64 {
 pub inline fn combine(first: u64, second: u64) -> u64 { fold(first ^ keys[2], second ^ keys[3]) }
 
 pub inline fn is_same(a: [u8], b: [u8]) -> Bool {
-  tested claim result == (a == b)
+  claim result == (a == b)
 
   if a.size != b.size { return false }
   if a.size < 8 { return a.load_le64_padded() == b.load_le64_padded() }
 
-  var difference = u64(0)
-  for at in 0..a.size by step {
-    for k in 0..4 {
-      difference |= word_near(a, at + 8 * k) ^ word_near(b, at + 8 * k)
-    }
+  var difference = u64(0), at = 0
+  while at < a.size {
+    invariant at >= 0 and (difference == 0) == (every i in 0..min(at, a.size) { a[i] == b[i] })
+
+    difference |= difference_near(a, b, at)
+      | difference_near(a, b, at + 8)
+      | difference_near(a, b, at + 16)
+      | difference_near(a, b, at + 24)
+    at += step
   }
 
   difference == 0
+}
+
+inline fn difference_near(a: [u8], b: [u8], at: Int) -> u64 {
+  require a.size == b.size, a.size >= 8, at >= 0
+  spec start = min(at, a.size - 8)
+  claim (result == 0) == (every i in start..start + 8 { a[i] == b[i] })
+
+  word_near(a, at) ^ word_near(b, at)
 }
 
 // Returns the eight bytes at an offset, or the last eight if there aren't that many left.

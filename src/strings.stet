@@ -5,12 +5,13 @@
 
 import cursor { Cursor }
 import ./column { Column }
+import ./column_writer
 import ./vocabulary { Vocabulary }
 
 pub type Strings { starts: Column, text: Str } where starts.size >= 1
 
 pub fn write(words: Vocabulary, edit out: List<u8>) {
-  column.write(words.starts, edit out)
+  column_writer.write(words.starts, edit out)
   cursor.put_length_prefixed(edit out, words.bytes)
 }
 

@@ -12,6 +12,7 @@
 import cursor { Cursor }
 import sorted/numbers
 import ./column { Column }
+import ./column_writer
 import ./property_lists { PropertyLists }
 import ./selector { Specificity }
 import ./strings { Strings }
@@ -31,10 +32,10 @@ pub fn write(lists: PropertyLists, entries: [Entry], edit out: List<u8>) {
   // This is about all that the rest of a sheet needs, so little of the room goes unused.
   out.reserve_exact(lists.bytes.size + 9 * entries.size + 64)
   out.extend(lists.bytes)
-  column.write_each(entries.size, i => lists.list_of_rule[entries[i].rule], edit out)
+  column_writer.write_each(entries.size, i => lists.list_of_rule[entries[i].rule], edit out)
   ranking = ranking_of(entries)
-  column.write(ranking.ranks, edit out)
-  column.write(ranking.rules, edit out)
+  column_writer.write(ranking.ranks, edit out)
+  column_writer.write(ranking.rules, edit out)
 }
 
 // The rank of each entry, and the rule that has each rank.
@@ -53,37 +54,76 @@ fn ranking_of(entries: [Entry]) -> Ranking {
   // A rank is never credited to another entry's rule.
   claim every i, entry in entries { result.rules.get(result.ranks[i]) == entry.rule }
 
-  weakest_first = sorted_by_strength(entries)
+  order = weakest_first(entries)
   var ranks = List.filled(entries.size, 0)
-  for rank, entry in weakest_first {
-    invariant ranks.size == entries.size
-      and every done in 0..rank { ranks[weakest_first[done]] == done }
+  for rank, entry in order {
+    invariant ranks.size == entries.size and every done in 0..rank { ranks[order[done]] == done }
 
     ranks[entry] = rank
   }
 
-  Ranking { ranks, rules: weakest_first.map(entry => entries[entry].rule) }
+  Ranking { ranks, rules: order.map(entry => entries[entry].rule) }
 }
+
+// An entry's rule and its index each have this many values in a key.
+const key_base = 1 << 24
 
 // Returns the indexes of the entries, weakest first. Those that tie stay in order.
-fn sorted_by_strength(entries: [Entry]) -> List<Int> {
-  if entries.size > 1 << 24 or not entries.all(entry => entry.is_small()) {
-    return entries.sorted_indexes((a, b) => a.loses_to(b))
-  }
+fn weakest_first(entries: [Entry]) -> List<Int> {
+  claim is_weakest_first(result, entries)
 
-  // An ordinary entry fits in one number with its index, and those sort many times as fast.
-  var keys = List.filled_by(entries.size, i => entries[i].strength() * (1 << 24) + i)
-  numbers.sort_ints(edit keys)
-  for edit key in keys { key %= 1 << 24 }
-  keys
+  if entries.size <= key_base and entries.all(entry => entry.fits_key()) {
+    sorted_by_keys(entries)
+  } else {
+    entries.sorted_indexes((a, b) => a.loses_to(b))
+  }
 }
 
-inline fn Entry.is_small(self) -> Bool {
-  0 <= @specificity.classes < 128 and 0 <= @specificity.kinds < 256 and 0 <= @rule < 1 << 24
+// An ordinary entry fits in one number with its index, and those sort many times as fast.
+fn sorted_by_keys(entries: [Entry]) -> List<Int> {
+  require entries.size <= key_base, entries.all(entry => entry.fits_key())
+  claim is_weakest_first(result, entries)
+
+  var keys = List.filled_by(entries.size, i => entries[i].strength() * key_base + i)
+  spec unsorted = keys
+  prove every i, key in unsorted { key % key_base == i and is_key(key, entries) }
+  prove unsorted.all_distinct(key => key % key_base)
+  numbers.sort_ints(edit keys)
+  proof permutation_size(keys, unsorted)
+  proof permutation_all(keys, unsorted, key => is_key(key, entries))
+  proof permutation_distinct(keys, unsorted, key => key % key_base)
+  prove every i in 0..keys.size {
+    every j in 0..i { keys[j] <= keys[i] }
+  }
+
+  prove every i in 0..keys.size { keys.has(unsorted[i]) }
+  keys.map(key => key % key_base)
+}
+
+inline fn Entry.fits_key(self) -> Bool {
+  0 <= @specificity.classes < 128 and 0 <= @specificity.kinds < 256 and 0 <= @rule < key_base
 }
 
 inline fn Entry.strength(self) -> Int {
-  (@specificity.classes * 256 + @specificity.kinds) * (1 << 24) + @rule
+  (@specificity.classes * 256 + @specificity.kinds) * key_base + @rule
+}
+
+spec fn is_key(key: Int, entries: [Entry]) -> Bool {
+  index = key % key_base
+  0 <= index < entries.size
+    and entries[index].fits_key()
+    and key == entries[index].strength() * key_base + index
+}
+
+// The order has each entry's index once, and no entry comes before one that it should beat.
+spec fn is_weakest_first(order: [Int], entries: [Entry]) -> Bool {
+  order.size == entries.size
+    and order.all(index => 0 <= index < entries.size)
+    and order.all_distinct(index => index)
+    and (every index in 0..entries.size { order.has(index) })
+    and (every i in 0..order.size {
+      every j in 0..i { not should_win(entries[order[j]], entries[order[i]]) }
+    })
 }
 
 spec fn should_win(a: Entry, b: Entry) -> Bool {

@@ -1,6 +1,6 @@
 // Numbers distinct strings of bytes from 0, in the order that they're first seen.
 
-import ./column { TooLarge }
+import ./column_writer { TooLarge }
 import ./short_text
 
 pub type Vocabulary {

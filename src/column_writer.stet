@@ -1,0 +1,28 @@
+// Writes the columns that column.stet describes and reads.
+
+import ./column
+
+// A number, or the count of them, doesn't fit in 32 bits.
+pub data TooLarge {}
+
+pub fn write(numbers: [Int], edit out: List<u8>) fails TooLarge {
+  claim never panics
+
+  write_each(numbers.size, i => numbers[i], edit out)
+}
+
+// Each number is asked for twice.
+pub inline fn write_each(count: Size, number_at: fn(Int) -> Int, edit out: List<u8>)
+    fails TooLarge {
+  size = u32.of(count) else fail TooLarge {}
+  var all_bits = 0
+  for i in 0..count { all_bits |= number_at(i) }
+  width = column.width_of(u32.of(all_bits) else fail TooLarge {})
+  out.put_le32(size)
+  out.push(u8(width))
+
+  // Each store ends in zeros, which the next one covers or which are the padding.
+  start = out.size
+  out.grow_by(count * width + column.padding, 0)
+  for i in 0..count { out.store_le32(start + i * width, u32.wrap(number_at(i))) }
+}
