@@ -89,7 +89,6 @@ fn sorted_by_keys(entries: [Entry]) -> List<Int> {
   prove every i, key in unsorted { key % key_base == i and is_key(key, entries) }
   prove unsorted.all_distinct(key => key % key_base)
   numbers.sort_ints(edit keys)
-  proof permutation_size(keys, unsorted)
   proof permutation_all(keys, unsorted, key => is_key(key, entries))
   proof permutation_distinct(keys, unsorted, key => key % key_base)
   prove every i in 0..keys.size {
