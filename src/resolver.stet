@@ -1,7 +1,6 @@
 // Resolves elements against one sheet. The tree is only searched for an element that's unlike any
 // that came before, in its own text or in its ancestors'.
 
-import hint
 import ./cascade { Cascade, Winner }
 import ./history { Element, History }
 import ./lineage { Lineage }
@@ -83,7 +82,6 @@ pub inline fn Resolver.appearance(edit self) -> List<Winner> {
 }
 
 fn Resolver.enter_new(edit self, element: Element) {
-  hint.no_inline()
   @make_room()
   @new_names.clear()
   if @parts.names.find(:kind, element.kind) is some(name) and name != names.universal {
@@ -98,7 +96,6 @@ fn Resolver.enter_new(edit self, element: Element) {
 }
 
 fn Resolver.work_out_look(edit self) {
-  hint.no_inline()
   @make_room()
   @update_lineage()
   @search.run(@parts.tree, @lineage)
