@@ -5,6 +5,7 @@ SPEC.md is a brief. Where it's silent, the package follows CSS.
 
 - **What makes a rule more specific?** More classes, and then more kinds, counted over the whole selector. One class beats any number of kinds.
 - **Does an element inherit its ancestors' properties?** No. It gets only the properties of the rules that match it. Which properties inherit is the caller's business.
+- **How much memory may a resolver spend on speed?** The tuning ticket puts time first, so by default it remembers up to about 128 MB. A caller can choose less.
 
 ## Rules that must always hold
 1. An element looks exactly as it would if every rule were tested separately.
@@ -22,4 +23,5 @@ SPEC.md is a brief. Where it's silent, the package follows CSS.
 - One bad selector fails the whole compilation. No rule is ever skipped.
 - An empty path has no properties, and nor does a resolver that has entered nothing.
 - An element may have any kind and classes. Those that no rule mentions are ignored.
-- The same rules always compile to the same bytes.
+- The same rules always compile to the same bytes, on any number of cores.
+- An element whose kind or classes take more than 65,535 bytes isn't remembered, so it and everything below it are searched for on each visit.

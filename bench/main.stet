@@ -2,7 +2,7 @@
 
 import styletree { Element, Resolver, Rule, Sheet }
 import ../tests/plain { PlainSheet }
-import ../tests/workload
+import ../tests/workload { Node }
 
 const document_size = 100_000
 
@@ -24,17 +24,30 @@ fn measure(rule_count: Size, max_depth: Size) {
   report("compile", 1, "bytes", () => Sheet.compile(rules).bytes.size)
   report("load", 1, "bytes", () => Sheet.load(sheet.bytes).bytes.size)
 
-  var resolver = Resolver.new(sheet)
-  report("enter and appearance", nodes.size, "properties", () => nodes.sum(node => {
-    node.visit(edit resolver)
-    resolver.appearance().size
-  }))
+  report("first walk", nodes.size, "properties", () => {
+    var fresh = Resolver.new(sheet)
+    walk(nodes, edit fresh)
+  })
 
-  report("resolve", paths.size, "properties", () => paths.sum(path => resolver.resolve(path).size))
+  var resolver = Resolver.new(sheet)
+  report("later walks", nodes.size, "properties", () => walk(nodes, edit resolver))
+  report(
+    "resolve, after walking",
+    paths.size,
+    "properties",
+    () => paths.sum(path => resolver.resolve(path).size),
+  )
 
   plain_sheet = PlainSheet.new(rules)
   report("every rule separately", 20, "properties", () => {
     paths.last_items(20).sum(path => plain_sheet.resolve(path).size)
+  })
+}
+
+fn walk(nodes: [Node], edit resolver: Resolver) -> Int {
+  nodes.sum(node => {
+    node.visit(edit resolver)
+    resolver.appearance().size
   })
 }
 
@@ -48,7 +61,7 @@ fn report<E>(name: Str, calls: Int, unit: Str, run: fn() -> Int fails E) fails E
   }
 
   micros = (best.float_seconds() * 1e6 / F64(calls)).to_fixed(2)
-  Console.print("  {name.pad_end(22)}{micros.pad_start(10)} us, for {output / calls} {unit}")
+  Console.print("  {name.pad_end(24)}{micros.pad_start(10)} us, for {output / calls} {unit}")
 }
 
 // The size of the rules as CSS, with no spare spaces.
