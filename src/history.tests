@@ -48,3 +48,17 @@ test "a walk that repeats needs no lookups, even where a row has two things afte
     }
   }
 }
+
+test "a record that lies past what a slot can number is used while it's open, and never again" {
+  start = each(most_bytes - alignment, most_bytes)
+  var history = History.new(name_count: 4)
+  history.records.grow_to(start, 0)
+  history.enter_new(Element { kind: "ul" }, [2])
+  history.enter_new(Element { kind: "li" }, [3])
+  history.set_look(7)
+  expect history.names_at(0) == [2] and history.names_at(1) == [3] and history.look() == 7
+  history.leave()
+  expect not history.enter_known(Element { kind: "li" })
+  history.leave()
+  expect history.enter_known(Element { kind: "ul" }) == (start < most_bytes)
+}

@@ -5,3 +5,11 @@ test "only equal lists of nodes share a look" (lists: List<List<Bool>>) {
     expect lists.find(list) == Int(look)
   }
 }
+
+test "a list that would lie past what a slot can number gets its look, and isn't kept" {
+  start = each(slots.item_limit - 1, slots.item_limit)
+  var matches = Matches.new()
+  matches.numbers = List.filled(start, 0)
+  expect matches.look_of([5, 6], () => 1) == 1
+  expect matches.look_of([5, 6], () => 2) == if start < slots.item_limit { 1 } else { 2 }
+}

@@ -64,3 +64,71 @@ test "a sibling's search skips the ancestors that led nowhere" {
 
   expect tried[0] > 50 and tried[1] == 2
 }
+
+// Styles 300 children of one element, each with another choice of the classes c0 to c8, and passes
+// `check` the resolver after each. Returns the most children that it remembered at one time.
+fn most_remembered(rules: [Rule], cache_bytes: Size, check: fn(Resolver)) -> Int {
+  compiled = Sheet.compile(rules)
+  var resolver = Resolver.new(compiled, cache_bytes), remembered = 0, most = 0, previous = 0
+  resolver.enter(Element { kind: "ul", classes: List.filled_by(250, i => "u{i}").join(" ") })
+  for i in 0..300 {
+    classes = List.filled_by(9, bit => if (i >> bit) % 2 == 1 { "c{bit}" } else { "" }).join(" ")
+    resolver.enter(Element { kind: "li", classes })
+    _ = resolver.appearance()
+    check(resolver)
+
+    // Records lie end to end, so this sees the resolver forget without trusting its count of bytes.
+    record = resolver.history.record_at(1)
+    remembered = if record > previous { remembered + 1 } else { 1 }
+    (most, previous) = (max(most, remembered), record)
+    resolver.leave()
+  }
+
+  most
+}
+
+fn class_rules() -> List<Rule> {
+  List.filled_by(9, bit => Rule { selector: ".c{bit}", properties: [] })
+}
+
+test "the elements themselves count toward the cache's size" {
+  // No rule matches, and each child takes 40 to 70 bytes.
+  expect 100 <= most_remembered([], 7_000, _ => {}) <= 175
+}
+
+test "so do their lists of matches, which are forgotten with them" {
+  // Each child matches over 250 nodes, which take 4 bytes each.
+  rules = class_rules() + List.filled_by(250, i => Rule { selector: ".u{i} li", properties: [] })
+  most =
+    most_remembered(rules, 20_000, resolver => { expect resolver.matches.bytes_used() < 22_000 })
+
+  expect 15 <= most <= 21
+}
+
+test "and so do their looks" {
+  // Each child has 200 winners, which take 6 bytes each.
+  properties = List.filled_by(200, i => ("p{i}", "{i}"))
+  rules = class_rules() + [Rule { selector: "li", properties }]
+  most = most_remembered(rules, 24_000, resolver => { expect resolver.looks.bytes_used() < 26_000 })
+
+  expect 15 <= most <= 21
+}
+
+test "the cache takes 128 MB unless the caller chooses, and 256 MB at most" {
+  compiled = Sheet.compile([])
+  expect Resolver.new(compiled).cache_bytes == 128 << 20
+  expect Resolver.new(compiled, (256 << 20) - 1).cache_bytes == (256 << 20) - 1
+  expect Resolver.new(compiled, each((256 << 20) + 1, 1 << 56)).cache_bytes == 256 << 20
+}
+
+test "open elements that outgrow the cache aren't copied at every step" {
+  compiled = Sheet.compile([])
+  var resolver = Resolver.new(compiled, cache_bytes: 0), copies = 0
+  for _ in 0..1_000 {
+    before = resolver.kept_bytes
+    resolver.enter(Element { kind: "div" })
+    copies += Int(resolver.kept_bytes != before)
+  }
+
+  expect 0 < copies < 15
+}

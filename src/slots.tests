@@ -19,3 +19,9 @@ test "items with one hash wrap around the table, and only so many are kept" {
   expect found_among(List.filled(most_probes, hash)) == most_probes
   expect found_among(List.filled(1000, hash)) == most_probes
 }
+
+test "the table's bytes are counted as it grows" {
+  var slots = Slots.new()
+  for item in 1..=1000 { slots.add(u32(item), item, earlier => u32(earlier)) }
+  expect slots.bytes_used() == 4 * 2048
+}
