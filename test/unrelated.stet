@@ -1,0 +1,51 @@
+// Times new elements beside a few rules that have nothing to do with them, and beside very many. A
+// count of steps only sees the work that it counts, and this sees all of it.
+
+import styletree { Element, Resolver, Rule, Sheet }
+
+data SlowedDown { beside_few: Duration, beside_many: Duration }
+
+const class_count = 200
+
+fn main() {
+  few = sheet_with(unrelated: 100)
+  many = sheet_with(unrelated: 500_000)
+
+  // The runs alternate and the best of each is kept, so a busy machine favors neither.
+  var beside_few = 1h, beside_many = 1h
+  for _ in 0..25 {
+    beside_few = min(beside_few, time_to_style(few))
+    beside_many = min(beside_many, time_to_style(many))
+  }
+
+  if beside_many > beside_few * 3 { fail SlowedDown { beside_few, beside_many } }
+  Console.print("ok: {beside_few} beside 100 unrelated rules, and {beside_many} beside 500,000")
+}
+
+// Each unrelated rule has a word, a property and a value of its own, and some nearly match.
+fn sheet_with(unrelated: Size) -> Sheet {
+  var rules =
+    List.filled_by(class_count, i => Rule { selector: ".c{i}", properties: [("p{i}", "0")] })
+  for i in 0..unrelated {
+    selector = [".u{i}", ".u{i} p", ".u{i} > p", ".c{i % class_count}.u{i}"][i % 4]
+    rules.push(Rule { selector, properties: [("p{i}-own", "{i}")] })
+  }
+
+  Sheet.compile(rules)
+}
+
+// Styles an element for each pair of classes, so that none looks like another.
+fn time_to_style(sheet: Sheet) -> Duration {
+  var resolver = Resolver.new(sheet)
+  resolver.enter(Element { kind: "body" })
+  start = Clock.monotonic()
+  for first in 0..class_count {
+    for second in 0..first {
+      resolver.enter(Element { kind: "p", classes: "c{first} c{second}" })
+      if resolver.appearance().size != 2 { panic("each element matches two rules") }
+      resolver.leave()
+    }
+  }
+
+  Clock.monotonic() - start
+}
