@@ -1,19 +1,28 @@
 // Writes the columns that column.stet describes and reads.
 
+must not panic
+
 import ./column
 
 // A number, or the count of them, doesn't fit in 32 bits.
 pub data TooLarge {}
 
 pub fn write(numbers: [Int], edit out: List<u8>) fails TooLarge {
-  claim never panics
-
   write_each(numbers.size, i => numbers[i], edit out)
 }
 
+pub fn write_u32s(numbers: [u32], edit out: List<u8>) fails TooLarge {
+  write_each(numbers.size, i => numbers[i], edit out)
+}
+
+// Takes pairs of 4-byte numbers. Writes a column of the first of each, and then one of the second.
+pub fn write_pairs(pairs: [u8], edit out: List<u8>) fails TooLarge {
+  write_each(pairs.size / 8, i => pairs.load_le32(8 * i), edit out)
+  write_each(pairs.size / 8, i => pairs.load_le32(8 * i + 4), edit out)
+}
+
 // Each number is asked for twice.
-pub inline fn write_each(count: Size, number_at: fn(Int) -> Int, edit out: List<u8>)
-    fails TooLarge {
+inline fn write_each(count: Size, number_at: fn(Int) -> Int, edit out: List<u8>) fails TooLarge {
   size = u32.of(count) else fail TooLarge {}
   var all_bits = 0
   for i in 0..count { all_bits |= number_at(i) }

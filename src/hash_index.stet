@@ -33,7 +33,7 @@ pub fn write(entries: [(u64, Int)], edit out: List<u8>) {
   }
 
   cursor.put_length_prefixed(edit out, tags)
-  column_writer.write_each(items.size, i => items[i], edit out)
+  column_writer.write_u32s(items, edit out)
 }
 
 pub fn HashIndex.read(edit input: Cursor) -> HashIndex? {

@@ -64,10 +64,8 @@ pub fn Packer.pack(edit self, rules: [Rule]) {
     @packed.list_of_rule.push(@lists.number_of(list[..setting_size * count]))
   }
 
-  column_writer.write_each(@lists.starts.size, i => @lists.starts[i] / setting_size, edit out)
-  count = @lists.bytes.size / setting_size
-  column_writer.write_each(count, i => @lists.bytes.load_le32(setting_size * i), edit out)
-  column_writer.write_each(count, i => @lists.bytes.load_le32(setting_size * i + 4), edit out)
+  column_writer.write(@lists.starts.map(start => start / setting_size), edit out)
+  column_writer.write_pairs(@lists.bytes, edit out)
 }
 
 pub fn Packer.finish(take self) -> PropertyLists { take @packed }

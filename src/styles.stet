@@ -32,7 +32,7 @@ pub fn write(lists: PropertyLists, entries: [Entry], edit out: List<u8>) {
   // This is about all that the rest of a sheet needs, so little of the room goes unused.
   out.reserve_exact(lists.bytes.size + 9 * entries.size + 64)
   out.extend(lists.bytes)
-  column_writer.write_each(entries.size, i => lists.list_of_rule[entries[i].rule], edit out)
+  column_writer.write_u32s(entries.map(entry => lists.list_of_rule[entry.rule]), edit out)
   ranking = ranking_of(entries)
   column_writer.write(ranking.ranks, edit out)
   column_writer.write(ranking.rules, edit out)

@@ -117,9 +117,9 @@ inline fn is_further_class(key: u32) -> Bool { is_class(key) & (key & ~name_mask
 // Merges the routes into a tree, and returns the index of the route of each of its entries.
 pub fn write(take routes: Routes, edit out: List<u8>) -> List<u32> fails TooLarge {
   merged = merge(routes)
-  column_writer.write_each(merged.keys.size, i => label_of(merged.keys[i]), edit out)
-  column_writer.write_each(merged.first_children.size, i => merged.first_children[i], edit out)
-  column_writer.write_each(merged.first_entries.size, i => merged.first_entries[i], edit out)
+  column_writer.write_u32s(merged.keys.map(key => label_of(key)), edit out)
+  column_writer.write_u32s(merged.first_children, edit out)
+  column_writer.write_u32s(merged.first_entries, edit out)
   write_wide_children(merged.keys, merged.first_children, edit out)
   merged.entries
 }
