@@ -25,8 +25,16 @@ pub fn Column.read(edit input: Cursor) -> Column? {
   Column { size, width, mask: mask_of(width), bytes }
 }
 
+// The number at an index, for claims, which needn't know how it's packed.
+pub spec fn Column.item(self, index: Int) -> u32 {
+  opaque
+
+  if 0 <= index < @size { @bytes.load_le32(index * @width) & @mask } else { 0 }
+}
+
 pub inline fn Column.at(self, index: Int) -> u32 {
   require 0 <= index < @size
+  claim result == @item(index)
 
   @bytes.load_le32(index * @width) & @mask
 }
@@ -41,6 +49,8 @@ pub inline fn Column.range(self, index: Int) -> (Int, Int) {
 }
 
 pub fn Column.is_below(self, limit: Int) -> Bool {
+  claim result == @stays_below(limit)
+
   for index in 0..@size {
     if @at(index) >= limit { return false }
   }
@@ -50,12 +60,30 @@ pub fn Column.is_below(self, limit: Int) -> Bool {
 
 // Whether this can say where each of `count` runs starts, in something that has `total` items.
 pub fn Column.is_partition(self, count: Size, total: Int) -> Bool {
+  claim result == @divides(count, total)
+
   if @size != count + 1 or @at(count) != total { return false }
   for index in 0..count {
+    invariant every j in 0..=index {
+      every i in 0..=j { @item(i) <= @item(j) }
+    }
+
     if @at(index) > @at(index + 1) { return false }
   }
 
   true
+}
+
+pub spec fn Column.stays_below(self, limit: Int) -> Bool {
+  every index in 0..@size { @item(index) < limit }
+}
+
+pub spec fn Column.divides(self, count: Int, total: Int) -> Bool {
+  @size == count + 1
+    and @item(count) == total
+    and (every j in 0..=count {
+      every i in 0..=j { @item(i) <= @item(j) }
+    })
 }
 
 pub fn width_of(largest: u32) -> Width {

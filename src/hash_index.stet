@@ -49,6 +49,8 @@ pub inline fn HashIndex.find(self, hash: u64, is_wanted: fn(u32) -> Bool) -> u32
   wanted_tags = u64(tag_of(hash)) * low_bits
   var group = home_group(hash, groups)
   for _ in 0..groups {
+    invariant groups == 0 or 0 <= group < groups
+
     tags = @tags.load_le64(group * group_size)
     var candidates = zero_bytes(tags ^ wanted_tags)
     while candidates != 0 {
@@ -71,7 +73,11 @@ pub inline fn mix(number: u64) -> u64 {
   (number *% odd) ^ number.mul_high(odd)
 }
 
-inline fn home_group(hash: u64, groups: Size) -> Int { Int(hash.mul_high(u64(groups))) }
+inline fn home_group(hash: u64, groups: Size) -> Int {
+  claim groups == 0 or 0 <= result < groups
+
+  Int(hash.mul_high(u64(groups)))
+}
 
 inline fn tag_of(hash: u64) -> u8 { u8.wrap(hash) | 0x80 }
 

@@ -46,8 +46,19 @@ pub fn Names.read(edit input: Cursor) -> Names? {
   Names { words: try Strings.read(edit input), index: try HashIndex.read(edit input) }
 }
 
+// A resolver keeps names in 32 bits.
+const most_names = (1 << 32) - 1
+
+pub spec fn Names.is_valid(self) -> Bool {
+  universal < @count() <= most_names
+    and @words.is_valid()
+    and @index.items.stays_below(@words.count())
+}
+
 pub fn Names.is_sound(self) -> Bool {
-  @count() > universal and @words.is_sound() and @index.items.is_below(@words.count())
+  claim result == @is_valid()
+
+  universal < @count() <= most_names and @words.is_sound() and @index.items.is_below(@words.count())
 }
 
 // Every name is less than this.
@@ -55,6 +66,15 @@ pub fn Names.count(self) -> Int { 2 * @words.count() }
 
 // Returns none for a word that no selector mentions.
 pub fn Names.find(self, role: Role, word: Str) -> Int? {
+  proved require @is_valid()
+  claim never panics
+  claim terminates
+
+  // A word is never taken for another, or a kind for a class, whatever their hashes are.
+  claim if result is some(name) {
+    0 <= name < @count() and @words.item(name / 2) == word and is_class(name) == (role == :class)
+  }
+
   name_of(role, try @index.find(hash(word), number => @words.at(number) == word))
 }
 

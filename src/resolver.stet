@@ -30,6 +30,7 @@ pub type Resolver {
   // The names of the element that's being entered.
   new_names: List<u32>,
 }
+  claim @parts.is_valid()
 
 // Starts outside the document. Once the resolver has remembered about `cache_bytes` of elements and
 // appearances, it forgets them and starts again. It has no use for more than 256 MB.

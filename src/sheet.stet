@@ -23,8 +23,9 @@ const version = 1
 const header_size = 5
 const checksum_size = 4
 
-// Its bytes have either just been compiled, or been checked by `load`.
 pub type Sheet { pub readonly bytes: List<u8> } where bytes.size >= header_size + checksum_size
+  // Whether it was compiled or loaded, every number in it refers to something that's there.
+  claim Parts.read(@bytes) is some(parts) and parts.is_valid()
 
 pub type CompileError =
   // The rule's index, and the offset in its selector of the first byte that can't be understood.
@@ -62,7 +63,7 @@ pub fn Sheet.compile(rules: [Rule]) -> Sheet fails CompileError {
     }
   }
 
-  Sheet { bytes }
+  checked(bytes) else panic("the compiler only writes sound sheets")
 }
 
 fn pack(rules: [Rule]) -> List<u8> fails BadSelector | TooLarge {
@@ -92,6 +93,7 @@ fn write_selectors(rules: [Rule], edit out: List<u8>) -> List<Entry> {
 // were forged to pass it may give any styles, but are checked so that they can't crash a resolver.
 pub fn Sheet.load(take bytes: List<u8>) -> Sheet fails LoadError {
   claim never panics
+  claim terminates
 
   if not bytes.starts_with(signature) { fail :not_a_sheet }
   if bytes.size < header_size + checksum_size { fail :damaged }
@@ -99,8 +101,13 @@ pub fn Sheet.load(take bytes: List<u8>) -> Sheet fails LoadError {
 
   end = bytes.size - checksum_size
   if bytes.load_le32(end) != crc.crc32c(0, bytes[..end]) { fail :damaged }
-  parts = Parts.read(bytes) else fail :damaged
-  if not parts.is_sound() { fail :damaged }
+  checked(bytes) else fail :damaged
+}
+
+fn checked(take bytes: List<u8>) -> Sheet? {
+  require bytes.size >= header_size + checksum_size
+
+  if not (try Parts.read(bytes)).is_sound() { return none }
   Sheet { bytes }
 }
 
@@ -108,6 +115,9 @@ pub fn Sheet.load(take bytes: List<u8>) -> Sheet fails LoadError {
 pub data Parts { names: Names, tree: Tree, styles: Styles }
 
 pub fn parts_of(sheet: Sheet) -> Parts {
+  claim never panics
+  claim result.is_valid()
+
   Parts.read(sheet.bytes) else panic("a Sheet always has all of its parts")
 }
 
@@ -124,6 +134,12 @@ fn Parts.read(bytes: [u8]) -> Parts? {
   if input.is_at_end() { parts } else { none }
 }
 
+pub spec fn Parts.is_valid(self) -> Bool {
+  @names.is_valid() and @styles.is_valid() and @tree.is_valid(@names.count(), @styles.entry_count())
+}
+
 fn Parts.is_sound(self) -> Bool {
+  claim result == @is_valid()
+
   @names.is_sound() and @styles.is_sound() and @tree.is_sound(@names.count(), @styles.entry_count())
 }

@@ -22,7 +22,17 @@ pub fn Strings.read(edit input: Cursor) -> Strings? {
 }
 
 // Whether `at` works for every number below the count.
+pub spec fn Strings.is_valid(self) -> Bool {
+  opaque
+
+  every number in 0..@count() {
+    @text.slice(@starts.item(number), @starts.item(number + 1)) is not none
+  }
+}
+
 pub fn Strings.is_sound(self) -> Bool {
+  claim result == @is_valid()
+
   for number in 0..@count() {
     (start, end) = @starts.range(number)
     if @text.slice(start, end) is none { return false }
@@ -33,7 +43,15 @@ pub fn Strings.is_sound(self) -> Bool {
 
 pub fn Strings.count(self) -> Size { Int(@starts.size) - 1 }
 
+pub spec fn Strings.item(self, number: Int) -> [u8] {
+  opaque
+
+  @text.bytes.slice(@starts.item(number), @starts.item(number + 1)) else []
+}
+
 pub inline fn Strings.at(self, number: Int) -> Str {
+  claim result == @item(number)
+
   (start, end) = @starts.range(number)
   @text[start..end]
 }

@@ -160,7 +160,22 @@ pub fn Styles.read(edit input: Cursor) -> Styles? {
 }
 
 // Whether every number in it refers to something that's there.
+pub spec fn Styles.is_valid(self) -> Bool {
+  @list_starts.size > 0
+    and @properties.is_valid()
+    and @values.is_valid()
+    and @list_starts.divides(@list_starts.size - 1, @setting_properties.size)
+    and @setting_values.size == @setting_properties.size
+    and @setting_properties.stays_below(@properties.count())
+    and @setting_values.stays_below(@values.count())
+    and @entry_ranks.size == @entry_lists.size
+    and @entry_lists.stays_below(@list_starts.size - 1)
+    and @entry_ranks.stays_below(@ranked_rules.size)
+}
+
 pub fn Styles.is_sound(self) -> Bool {
+  claim result == @is_valid()
+
   list_count = Size.of(Int(@list_starts.size) - 1) else return false
   @properties.is_sound()
     and @values.is_sound()

@@ -232,7 +232,21 @@ pub fn Tree.read(edit input: Cursor) -> Tree? {
 }
 
 // Whether a walk from the root stays in bounds, and reaches no node twice.
+pub spec fn Tree.is_valid(self, name_count: Int, entry_count: Int) -> Bool {
+  count = @node_count()
+  count > 0
+    and @first_children.divides(count, count)
+    and @first_entries.divides(count, entry_count)
+    and (every node in 0..count {
+      @first_children.item(node) > node
+        and @labels.item(node) % 4 < Relation.all.size
+        and @labels.item(node) / 4 < name_count
+    })
+}
+
 pub fn Tree.is_sound(self, name_count: Int, entry_count: Int) -> Bool {
+  claim result == @is_valid(name_count, entry_count)
+
   count = @node_count()
   if count == 0 or not @first_children.is_partition(count, count) { return false }
   for node in 0..count {
