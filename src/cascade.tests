@@ -26,9 +26,11 @@ fn winners_among(bytes: [u8], entries: [Int]) -> List<Winner> {
   if not packed_styles.is_sound() { panic("it was just written") }
   var cascade = Cascade.new(packed_styles)
   for entry in entries { cascade.add(packed_styles, entry) }
-  var taken = Looks.new(packed_styles)
-  look = taken.add(packed_styles, edit cascade)
-  look_of_the_rest = taken.add(packed_styles, edit cascade)
+  var taken = Looks.new(packed_styles), bids = List<Bid>()
+  cascade.take_winners(edit bids)
+  look = taken.add(packed_styles, bids)
+  cascade.take_winners(edit bids)
+  look_of_the_rest = taken.add(packed_styles, bids)
   expect taken.winners(look_of_the_rest).is_empty()
   taken.winners(look)
 }

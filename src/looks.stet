@@ -8,8 +8,8 @@
 //
 // So nearly always, a winner takes 6 bytes.
 
-import ./cascade { Cascade, Winner }
-import ./styles { Styles }
+import ./cascade { Winner }
+import ./styles { Bid, Styles }
 
 // No look has this offset.
 pub const unknown = 0
@@ -42,12 +42,13 @@ pub fn Looks.bytes_used(self) -> Int { 2 * @numbers.size }
 
 pub fn Looks.forget_all(edit self) { @numbers.truncate(1) }
 
-// Takes the cascade's winners, and returns their look.
-pub fn Looks.add(edit self, styles: Styles, edit cascade: Cascade) -> u32 {
+// Returns the look of these winners.
+pub fn Looks.add(edit self, styles: Styles, winners: [Bid]) -> u32 {
   from styles
 
   @unpacked.clear()
-  cascade.take_winners(styles, (property, value, rule) => {
+  for winner in winners {
+    (property, value, rule) = (winner.property, winner.value, styles.rule_with(winner.rank))
     if @property_places[property] == 0 {
       @property_places[property] = u32(@texts.size)
       @texts.push(styles.properties.at(property))
@@ -59,7 +60,7 @@ pub fn Looks.add(edit self, styles: Styles, edit cascade: Cascade) -> u32 {
     }
 
     @unpacked.extend([@property_places[property], @value_places[value], rule])
-  })
+  }
 
   look = u32(@numbers.size)
   has_high_halves = (@unpacked.max() else 0) > u16.max_value()

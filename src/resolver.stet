@@ -9,6 +9,7 @@ import ./matches { Matches }
 import ./names
 import ./search { Search }
 import ./sheet { Parts, Sheet }
+import ./styles { Bid }
 
 const default_cache_bytes = 128 << 20
 
@@ -27,10 +28,12 @@ pub type Resolver {
   lineage_records: List<Int>,
   search: Search,
   cascade: Cascade,
+  winning_bids: List<Bid>,
   // The names of the element that's being entered.
   new_names: List<u32>,
 }
   claim @parts.is_valid()
+  claim @cascade.property_count() == @parts.styles.properties.count()
 
 // Starts outside the document. Once the resolver has remembered about `cache_bytes` of elements and
 // appearances, it forgets them and starts again. It has no use for more than 256 MB.
@@ -47,6 +50,7 @@ pub fn Resolver.new(compiled: Sheet, cache_bytes: Size = default_cache_bytes) ->
     lineage_records: [],
     search: Search.new(),
     cascade: Cascade.new(parts.styles),
+    winning_bids: [],
     new_names: [],
   }
 }
@@ -106,7 +110,8 @@ fn Resolver.work_out_look(edit self) {
       for entry in first..end { @cascade.add(@parts.styles, entry) }
     }
 
-    @looks.add(@parts.styles, edit @cascade)
+    @cascade.take_winners(edit @winning_bids)
+    @looks.add(@parts.styles, @winning_bids)
   })
 
   @history.set_look(look)

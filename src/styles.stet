@@ -190,14 +190,39 @@ pub fn Styles.is_sound(self) -> Bool {
 
 pub fn Styles.entry_count(self) -> Size { @entry_lists.size }
 
+// An entry's offer of a value for a property, with the rank that it competes at.
+pub data Bid { property: u32, value: u32, rank: u32 }
+
 pub inline fn Styles.rank(self, entry: Int) -> u32 { @entry_ranks.at(entry) }
 
 pub inline fn Styles.rule_with(self, rank: u32) -> u32 { @ranked_rules.at(rank) }
 
-// Calls visit with the number of each property that an entry sets, and that of its value.
-pub inline fn Styles.each_setting(self, entry: Int, visit: fn(u32, u32)) {
-  (first, end) = @list_starts.range(@entry_lists.at(entry))
-  for setting in first..end {
-    visit(@setting_properties.at(setting), @setting_values.at(setting))
+// Returns an entry's first setting, and the one after its last.
+pub inline fn Styles.settings(self, entry: Int) -> (Int, Int) {
+  @list_starts.range(@entry_lists.at(entry))
+}
+
+pub inline fn Styles.bid(self, setting: Int, rank: u32) -> Bid {
+  Bid { property: @setting_properties.at(setting), value: @setting_values.at(setting), rank }
+}
+
+pub spec fn Styles.makes(self, entry: Int, bid: Bid) -> Bool {
+  list = @entry_lists.item(entry)
+  bid.rank == @entry_ranks.item(entry)
+    and @sets_between(@list_starts.item(list), @list_starts.item(list + 1), bid)
+}
+
+pub spec fn Styles.sets_between(self, first: Int, end: Int, bid: Bid) -> Bool {
+  any setting in first..end {
+    @setting_properties.item(setting) == bid.property and @setting_values.item(setting) == bid.value
   }
+}
+
+pub spec fn Styles.rule_of(self, bid: Bid) -> u32 { @ranked_rules.item(bid.rank) }
+
+// Whether each of a bid's numbers refers to something.
+pub spec fn Styles.knows(self, bid: Bid) -> Bool {
+  bid.property < @properties.count()
+    and bid.value < @values.count()
+    and bid.rank < @ranked_rules.size
 }
