@@ -1,6 +1,7 @@
 // Picks each property's winner from the entries that match an element, in whatever order they come.
 
 import cost
+import ./sheet { Parts }
 import ./styles { Bid, Styles }
 
 // A property of an element, and the index of the rule that supplied it.
@@ -43,6 +44,41 @@ pub fn Cascade.new(styles: Styles) -> Cascade {
 }
 
 pub spec fn Cascade.property_count(self) -> Int { @best.size }
+
+// Adds the entries of some of the tree's nodes.
+pub fn Cascade.add_nodes(edit self, parts: Parts, nodes: [u32]) {
+  proved require parts.is_valid(), @bids.is_empty()
+  proved require @property_count() == parts.styles.properties.count()
+  claim @property_count() == (old self).property_count()
+  claim every bid: Bid {
+    @bids.has(bid) == any node in nodes { parts.offers(node, bid) }
+  }
+
+  claim every bid in @bids { parts.styles.knows(bid) }
+
+  for done, node in nodes {
+    invariant @property_count() == parts.styles.properties.count()
+    invariant every bid: Bid {
+      @bids.has(bid) == any i in 0..done { parts.offers(nodes[i], bid) }
+    }
+
+    invariant every bid in @bids { parts.styles.knows(bid) }
+
+    spec before = @bids
+    (first, end) = parts.tree.entries(node)
+    for entry in first..end {
+      invariant @property_count() == parts.styles.properties.count()
+      invariant every bid: Bid {
+        @bids.has(bid)
+          == (before.has(bid) or any added in first..entry { parts.styles.makes(added, bid) })
+      }
+
+      invariant every bid in @bids { parts.styles.knows(bid) }
+
+      @add(parts.styles, entry)
+    }
+  }
+}
 
 pub inline fn Cascade.add(edit self, styles: Styles, entry: Int) {
   proved require styles.is_valid(), 0 <= entry < styles.entry_count()

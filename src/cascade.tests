@@ -28,9 +28,9 @@ fn winners_among(bytes: [u8], entries: [Int]) -> List<Winner> {
   for entry in entries { cascade.add(packed_styles, entry) }
   var taken = Looks.new(packed_styles), bids = List<Bid>()
   cascade.take_winners(edit bids)
-  look = taken.add(packed_styles, bids)
+  look = taken.add(bids)
   cascade.take_winners(edit bids)
-  look_of_the_rest = taken.add(packed_styles, bids)
+  look_of_the_rest = taken.add(bids)
   expect taken.winners(look_of_the_rest).is_empty()
   taken.winners(look)
 }

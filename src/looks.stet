@@ -9,7 +9,9 @@
 // So nearly always, a winner takes 6 bytes.
 
 import ./cascade { Winner }
+import ./room
 import ./styles { Bid, Styles }
+import ./texts { Texts }
 
 // No look has this offset.
 pub const unknown = 0
@@ -18,60 +20,89 @@ const header_size = 2
 
 pub type Looks {
   numbers: List<u16>,
-  // The properties and values that have won so far, borrowed from the sheet.
-  texts: List<Str>,
-  // For each property and value in the sheet, its place in `texts`, or 0 if it has none yet.
-  property_places: List<u32>,
-  value_places: List<u32>,
+  texts: Texts,
   // The three numbers of each winner of the look that's being added.
   unpacked: List<u32>,
+  // The winning bids of each look.
+  pub readonly added: ProofOnly<SpecMap<u32, List<Bid>>>,
 }
+  claim @numbers.size > unknown and not @added.has(unknown)
+  claim every look, winners in @added {
+    is_inside(@numbers, look) and @texts.spell(unpacked_at(@numbers, look), winners)
+  }
 
 pub fn Looks.new(styles: Styles) -> Looks {
-  Looks {
-    numbers: [0],
-    texts: [""],
-    property_places: List.filled(styles.properties.count(), 0),
-    value_places: List.filled(styles.values.count(), 0),
-    unpacked: [],
-  }
+  proved require styles.is_valid()
+  claim never panics
+  claim identical(result.styles(), styles)
+
+  Looks { numbers: [0], texts: Texts.new(styles), unpacked: [], added: proof_only(SpecMap()) }
 }
+
+pub spec fn Looks.styles(self) -> Styles { @texts.styles }
 
 // This leaves out `texts`, which can't outgrow the sheet's own.
 pub fn Looks.bytes_used(self) -> Int { 2 * @numbers.size }
 
-pub fn Looks.forget_all(edit self) { @numbers.truncate(1) }
+pub fn Looks.forget_all(edit self) {
+  claim never panics
+  claim @bytes_used() == 2 and identical(@styles(), (old self).styles())
+
+  @numbers.truncate(1)
+  @added = proof_only(SpecMap())
+}
 
 // Returns the look of these winners.
-pub fn Looks.add(edit self, styles: Styles, winners: [Bid]) -> u32 {
-  from styles
+pub fn Looks.add(edit self, winners: [Bid]) -> u32 {
+  proved require every winner in winners { @styles().knows(winner) }
+  claim never panics except [room.exhausted]
+  claim result != unknown and not (old @added).has(result)
+  claim @added == (old @added).with_entry(result, winners)
+  claim identical(@styles(), (old self).styles())
 
-  @unpacked.clear()
-  for winner in winners {
-    (property, value, rule) = (winner.property, winner.value, styles.rule_with(winner.rank))
-    if @property_places[property] == 0 {
-      @property_places[property] = u32(@texts.size)
-      @texts.push(styles.properties.at(property))
-    }
-
-    if @value_places[value] == 0 {
-      @value_places[value] = u32(@texts.size)
-      @texts.push(styles.values.at(value))
-    }
-
-    @unpacked.extend([@property_places[property], @value_places[value], rule])
+  @texts.unpack(winners, edit @unpacked)
+  look = room.to_u32(@numbers.size)
+  pack(@unpacked, edit @numbers)
+  prove every earlier, _ in @added {
+    earlier < look
+      and is_inside(@numbers, earlier)
+      and unpacked_at(@numbers, earlier) == unpacked_at(old @numbers, earlier)
+  } by {
+    stays_packed(old @numbers, @numbers, earlier)
   }
 
-  look = u32(@numbers.size)
-  has_high_halves = (@unpacked.max() else 0) > u16.max_value()
-  header = u32(2 * (@unpacked.size / 3) + Int(has_high_halves))
-  @numbers.extend([low_half(header), high_half(header)])
-  for number in @unpacked { @numbers.push(low_half(number)) }
-  if has_high_halves {
-    for number in @unpacked { @numbers.push(high_half(number)) }
-  }
-
+  @added = proof_only(@added.with_entry(look, winners))
   look
+}
+
+inline fn pack(unpacked: [u32], edit numbers: List<u16>) {
+  proved require unpacked.size % 3 == 0
+  spec look = old numbers.size
+  claim never panics except [room.exhausted]
+  claim (old numbers).is_prefix_of(numbers)
+  claim is_inside(numbers, look) and unpacked_at(numbers, look) == unpacked
+
+  has_high_halves = (unpacked.max() else 0) > u16.max_value()
+  header = room.to_u32(2 * (unpacked.size / 3) + Int(has_high_halves))
+  numbers.extend([low_half(header), high_half(header)])
+  spec with_header = numbers
+  for done, number in unpacked {
+    invariant numbers == with_header + unpacked[..done].map(low_half)
+
+    numbers.push(low_half(number))
+  }
+
+  if has_high_halves {
+    spec with_low_halves = numbers
+    for done, number in unpacked {
+      invariant numbers == with_low_halves + unpacked[..done].map(high_half)
+
+      numbers.push(high_half(number))
+    }
+  }
+
+  prove header_at(numbers, look) == header
+  prove every i, number in unpacked { number_at(numbers, look, i) == number }
 }
 
 // Starts to fetch a look of the usual size from memory.
@@ -80,17 +111,24 @@ pub inline fn Looks.prefetch(self, look: u32) {
 }
 
 pub inline fn Looks.winners(self, look: u32) -> List<Winner> {
+  // A look gives back just what it was made from.
+  claim if @added.get(look) is some(bids) { texts.are_shown(result, bids, @styles()) }
+
   header = joined(@numbers[look], @numbers[Int(look) + 1])
   count = header / 2
   low = @numbers[Int(look) + header_size..][..3 * count]
+  spec unpacked = unpacked_at(@numbers, look)
+  prove header == header_at(@numbers, look)
   if header % 2 == 0 {
-    return List.filled_by(count, i => @winner(low[3 * i], low[3 * i + 1], low[3 * i + 2]))
+    prove every i in 0..3 * count { unpacked[i] == low[i] }
+    return List.filled_by(count, i => @texts.winner(low[3 * i], low[3 * i + 1], low[3 * i + 2]))
   }
 
-  high = @numbers[Int(look) + header_size + 3 * count..]
+  high = @numbers[Int(look) + header_size + 3 * count..][..3 * count]
+  prove every i in 0..3 * count { unpacked[i] == joined(low[i], high[i]) }
   List.filled_by(
     count,
-    i => @winner(
+    i => @texts.winner(
       joined(low[3 * i], high[3 * i]),
       joined(low[3 * i + 1], high[3 * i + 1]),
       joined(low[3 * i + 2], high[3 * i + 2]),
@@ -98,12 +136,44 @@ pub inline fn Looks.winners(self, look: u32) -> List<Winner> {
   )
 }
 
-inline fn Looks.winner(self, property: Int, value: Int, rule: Int) -> Winner {
-  Winner { property: @texts[property], value: @texts[value], rule }
-}
-
 inline fn low_half(number: u32) -> u16 { u16.wrap(number) }
 
 inline fn high_half(number: u32) -> u16 { u16(number >> 16) }
 
 inline fn joined(low: u16, high: u16) -> Int { Int(low) + (Int(high) << 16) }
+
+spec fn header_at(numbers: [u16], look: Int) -> Int {
+  joined(numbers.get(look) else 0, numbers.get(look + 1) else 0)
+}
+
+spec fn is_inside(numbers: [u16], look: Int) -> Bool {
+  header = header_at(numbers, look)
+  size = if header % 2 == 0 { 3 * (header / 2) } else { 6 * (header / 2) }
+  0 <= look and look + header_size + size <= numbers.size
+}
+
+spec fn number_at(numbers: [u16], look: Int, index: Int) -> u32 {
+  header = header_at(numbers, look)
+  at = look + header_size + index
+  high = if header % 2 == 0 { 0 } else { numbers.get(at + 3 * (header / 2)) else 0 }
+  u32(joined(numbers.get(at) else 0, high))
+}
+
+spec fn unpacked_at(numbers: [u16], look: Int) -> [u32] {
+  opaque
+
+  claim result.size == 3 * (header_at(numbers, look) / 2)
+  claim every i, number in result { number == number_at(numbers, look, i) }
+
+  range_list(0, 3 * (header_at(numbers, look) / 2)).map(i => number_at(numbers, look, i))
+}
+
+proof fn stays_packed(numbers: [u16], more: [u16], look: Int) {
+  require is_inside(numbers, look), numbers.is_prefix_of(more)
+  claim is_inside(more, look) and unpacked_at(more, look) == unpacked_at(numbers, look)
+
+  prove header_at(more, look) == header_at(numbers, look)
+  prove every i in 0..3 * (header_at(numbers, look) / 2) {
+    number_at(more, look, i) == number_at(numbers, look, i)
+  }
+}

@@ -33,7 +33,8 @@ pub type Resolver {
   new_names: List<u32>,
 }
   claim @parts.is_valid()
-  claim @cascade.property_count() == @parts.styles.properties.count()
+  claim @cascade.property_count() == @parts.styles.properties.count() and @cascade.bids.is_empty()
+  claim identical(@looks.styles(), @parts.styles)
 
 // Starts outside the document. Once the resolver has remembered about `cache_bytes` of elements and
 // appearances, it forgets them and starts again. It has no use for more than 256 MB.
@@ -105,13 +106,9 @@ fn Resolver.work_out_look(edit self) {
   @update_lineage()
   @search.run(@parts.tree, @lineage)
   look = @matches.look_of(@search.found, () => {
-    for node in @search.found {
-      (first, end) = @parts.tree.entries(node)
-      for entry in first..end { @cascade.add(@parts.styles, entry) }
-    }
-
+    @cascade.add_nodes(@parts, @search.found)
     @cascade.take_winners(edit @winning_bids)
-    @looks.add(@parts.styles, @winning_bids)
+    @looks.add(@winning_bids)
   })
 
   @history.set_look(look)

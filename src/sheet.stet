@@ -15,7 +15,7 @@ import ./column_writer { TooLarge }
 import ./names { Names }
 import ./property_lists { Packer }
 import ./routes { BadSelector, Selectors }
-import ./styles { Entry, Rule, Styles }
+import ./styles { Bid, Entry, Rule, Styles }
 import ./tree { Tree }
 
 const signature = "STYL"
@@ -142,4 +142,9 @@ fn Parts.is_sound(self) -> Bool {
   claim result == @is_valid()
 
   @names.is_sound() and @styles.is_sound() and @tree.is_sound(@names.count(), @styles.entry_count())
+}
+
+// Whether one of the selectors that end at a node makes this bid.
+pub spec fn Parts.offers(self, node: Int, bid: Bid) -> Bool {
+  any entry in @tree.first_entry(node)..@tree.first_entry(node + 1) { @styles.makes(entry, bid) }
 }

@@ -207,6 +207,10 @@ pub inline fn Styles.bid(self, setting: Int, rank: u32) -> Bid {
 }
 
 pub spec fn Styles.makes(self, entry: Int, bid: Bid) -> Bool {
+  opaque
+
+  claim if result and @is_valid() and 0 <= entry < @entry_count() { @knows(bid) }
+
   list = @entry_lists.item(entry)
   bid.rank == @entry_ranks.item(entry)
     and @sets_between(@list_starts.item(list), @list_starts.item(list + 1), bid)

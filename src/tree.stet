@@ -268,6 +268,8 @@ pub inline fn Tree.children(self, node: Int) -> (Int, Int) { @first_children.ran
 // Returns a node's first entry, and the one after its last.
 pub inline fn Tree.entries(self, node: Int) -> (Int, Int) { @first_entries.range(node) }
 
+pub spec fn Tree.first_entry(self, node: Int) -> Int { @first_entries.item(node) }
+
 // Starts to fetch what `children` and `entries` read.
 pub inline fn Tree.prefetch(self, node: u32) {
   @first_children.prefetch(node)
