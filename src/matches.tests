@@ -1,3 +1,11 @@
+// Does as a resolver does, and calls `make` if the nodes have no look yet.
+fn Matches.look_of(edit self, nodes: [u32], make: fn() -> u32) -> u32 {
+  if @find(nodes) is some(known) { return known }
+  look = make()
+  @add(nodes, look)
+  look
+}
+
 test "only equal lists of nodes share a look" (lists: List<List<Bool>>) {
   var matches = Matches.new()
   for i, list in lists {

@@ -105,13 +105,17 @@ fn Resolver.work_out_look(edit self) {
   @make_room()
   @update_lineage()
   @search.run(@parts.tree, @lineage)
-  look = @matches.look_of(@search.found, () => {
-    @cascade.add_nodes(@parts, @search.found)
-    @cascade.take_winners(edit @winning_bids)
-    @looks.add(@winning_bids)
-  })
-
+  look = @matches.find(@search.found) else @add_look()
   @history.set_look(look)
+}
+
+// Works out the look of the nodes that the search has found.
+fn Resolver.add_look(edit self) -> u32 {
+  @cascade.add_nodes(@parts, @search.found)
+  @cascade.take_winners(edit @winning_bids)
+  look = @looks.add(@winning_bids)
+  @matches.add(@search.found, look)
+  look
 }
 
 // A record stands for a whole path, so the deepest one that's still open can stay, with all above.

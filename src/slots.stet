@@ -11,15 +11,25 @@ pub const item_limit = 1 << item_bits
 // miss, and it means that input with chosen hashes can't make a search slow.
 const most_probes = 64
 
-pub type Slots { entries: List<u32>, count: Size }
+pub type Slots {
+  entries: List<u32>,
+  count: Size,
+  // Every item that has been added, even if it was left out.
+  pub readonly items: ProofOnly<List<Int>>,
+} where entries.size >= 2, 2 * count <= entries.size
+  claim every entry in @entries { entry == 0 or @items.has(entry & item_mask) }
 
-pub fn Slots.new() -> Slots { Slots { entries: List.filled(16, 0), count: 0 } }
+pub fn Slots.new() -> Slots {
+  Slots { entries: List.filled(16, 0), count: 0, items: proof_only([]) }
+}
 
 pub fn Slots.bytes_used(self) -> Int { 4 * @entries.size }
 
 // Returns an item that was added with this hash and passes the test. The test may be asked about
 // other items too.
 pub inline fn Slots.find(self, hash: u32, is_wanted: fn(Int) -> Bool) -> Int? {
+  claim if result is some(item) { @items.has(item) and is_wanted(item) }
+
   for probe in 0..most_probes {
     entry = @entries[@slot(hash, probe)]
     if entry == 0 { break }
@@ -35,19 +45,25 @@ pub inline fn Slots.prefetch(self, hash: u32) { @entries.prefetch(@slot(hash, 0)
 // When the table grows, it asks for the hash of each item that was added before.
 pub inline fn Slots.add(edit self, hash: u32, item: Int, hash_of: fn(Int) -> u32) {
   require 0 < item < item_limit
+  claim @items == old @items + [item]
 
-  @count += 1
-  if 2 * @count > @entries.size {
+  if 2 * (@count + 1) > @entries.size {
     larger = List.filled(2 * @entries.size, u32(0))
     for entry in replace(edit @entries, larger) {
       if entry != 0 { @put(hash_of(entry & item_mask), entry & item_mask) }
     }
   }
 
+  @count += 1
+  @items = proof_only(@items + [item])
   @put(hash, u32(item))
 }
 
 inline fn Slots.put(edit self, hash: u32, item: u32) {
+  proved require item <= item_mask and @items.has(item)
+  claim never panics
+  claim @entries.size == old @entries.size
+
   for probe in 0..most_probes {
     slot = @slot(hash, probe)
     if @entries[slot] == 0 {
