@@ -65,7 +65,7 @@ pub fn Names.is_sound(self) -> Bool {
 pub fn Names.count(self) -> Int { 2 * @words.count() }
 
 // Returns none for a word that no selector mentions.
-pub fn Names.find(self, role: Role, word: Str) -> Int? {
+pub fn Names.find(self, role: Role, word: [u8]) -> Int? {
   proved require @is_valid()
   claim never panics
   claim terminates
@@ -75,7 +75,49 @@ pub fn Names.find(self, role: Role, word: Str) -> Int? {
     0 <= name < @count() and @words.item(name / 2) == word and is_class(name) == (role == :class)
   }
 
-  name_of(role, try @index.find(hash(word), number => @words.at(number) == word))
+  name_of(role, try @index.find(hash(word), number => @words.at(number).bytes == word))
+}
+
+// Replaces `found` with an element's names, apart from the universal one.
+pub fn Names.list(self, kind: [u8], classes: [u8], edit found: List<u32>) {
+  proved require @is_valid()
+  claim never panics
+  claim found == @of(kind, classes)
+
+  found.clear()
+  @add_name(:kind, kind, edit found)
+  for class in classes.words() {
+    invariant found + _rest.remaining().flat_map(word => @of_word(:class, word))
+      == @of(kind, classes)
+
+    @add_name(:class, class, edit found)
+  }
+}
+
+inline fn Names.add_name(self, role: Role, word: [u8], edit found: List<u32>) {
+  proved require @is_valid()
+  claim never panics
+  claim found == old found + @of_word(role, word)
+
+  if @find(role, word) is some(name) and name != universal { found.push(u32(name)) }
+}
+
+pub spec fn Names.of(self, kind: [u8], classes: [u8]) -> [u32] {
+  opaque
+
+  claim every name in result { universal < name < @count() }
+
+  @of_word(:kind, kind) + classes.word_list().flat_map(word => @of_word(:class, word))
+}
+
+spec fn Names.of_word(self, role: Role, word: [u8]) -> [u32] {
+  opaque
+
+  claim every name in result { universal < name < @count() }
+
+  // Code can't hold a longer word.
+  if not @is_valid() or word.size > 1 << 48 { return [] }
+  if @find(role, word) is some(name) and name != universal { [u32(name)] } else { [] }
 }
 
 pub inline fn is_class(name: Int) -> Bool { name % 2 == Int(Role.class) }

@@ -6,7 +6,6 @@ import ./history { Element, History }
 import ./lineage { Lineage }
 import ./looks { Looks }
 import ./matches { Matches }
-import ./names
 import ./search { Search }
 import ./sheet { Parts, Sheet }
 import ./styles { Bid }
@@ -89,15 +88,7 @@ pub inline fn Resolver.appearance(edit self) -> List<Winner> {
 
 fn Resolver.enter_new(edit self, element: Element) {
   @make_room()
-  @new_names.clear()
-  if @parts.names.find(:kind, element.kind) is some(name) and name != names.universal {
-    @new_names.push(u32(name))
-  }
-
-  for class in element.classes.words() {
-    if @parts.names.find(:class, class) is some(name) { @new_names.push(u32(name)) }
-  }
-
+  @parts.names.list(element.kind, element.classes, edit @new_names)
   @history.enter_new(element, @new_names)
 }
 
