@@ -12,8 +12,10 @@
 //
 // A record is only used for an element after its parent and all of its text have been compared.
 
+part proofs/history
+
 import ./looks
-import ./names
+import ./names { Names }
 import ./short_text
 import ./slots { Slots }
 
@@ -39,24 +41,66 @@ const no_parent = 1
 // The records that lie past this can't be found again, and are only of use while they're open.
 pub const most_bytes = alignment * slots.item_limit
 
+// The text of an element that's short enough for a record.
+data Spelling { kind: [u8], classes: [u8] } where max(kind.size, classes.size) <= u16.max_value()
+
 // An element's hash, and the first record that seems to have it, or else the outside.
 data Guess { hash: u32, record: Int }
+
+// What a record stands for. Its path has the names of each of its ancestors, and then its own.
+pub spec data Known {
+  parent: Int,
+  kind: List<u8>,
+  classes: List<u8>,
+  names: List<u32>,
+  path: List<List<u32>>,
+  look: u32,
+}
 
 pub type History {
   records: List<u8>,
   slots: Slots,
   // The record of the current element, and those of its ancestors, starting with the outside.
-  current: Int,
+  pub readonly current: Int,
   above: List<Int>,
   // The record that was entered last, whether or not it's still open.
   latest: Int,
   // One for each element of the path that's being entered.
   guesses: List<Guess>,
   // A name takes 2 bytes, or 4 in a sheet with too many for that.
-  has_wide_names: Bool,
+  pub readonly has_wide_names: Bool,
+  pub readonly known: ProofOnly<SpecMap<Int, Known>>,
+  // The names of each open element, outermost first.
+  pub readonly path: ProofOnly<List<List<u32>>>,
+}
+  claim are_stored(@known, @records, @has_wide_names) and have_parents(@known)
+  claim @stands_for(outside, []) and @known.has(@latest)
+  claim @stands_for(@current, @path) and @above.size == @path.size
+  claim every depth, record in @above {
+    depth <= @path.size and @stands_for(record, @path[..depth])
+  }
+  claim every item in @slots.items { @known.has(alignment * item) }
+
+pub spec fn History.stands_for(self, record: Int, path: [List<u32>]) -> Bool {
+  @known.get(record) is some(known) and known.path == path
+}
+
+// Whether each record that can be found again has the names that its text calls for.
+pub spec fn History.is_named_by(self, sheet_names: Names) -> Bool {
+  every _, known in @known {
+    known.parent == no_parent or known.names == sheet_names.of(known.kind, known.classes)
+  }
+}
+
+pub spec fn names_along(path: [Element], sheet_names: Names) -> List<List<u32>> {
+  path.map(element => sheet_names.of(element.kind, element.classes))
 }
 
 pub fn History.new(name_count: Int) -> History {
+  claim never panics
+  claim result.path.is_empty() and result.has_wide_names == (name_count > u16.max_value())
+  claim every _, known in result.known { known.look == looks.unknown and known.parent == no_parent }
+
   History {
     records: only_outside(),
     slots: Slots.new(),
@@ -65,6 +109,8 @@ pub fn History.new(name_count: Int) -> History {
     latest: outside,
     guesses: [],
     has_wide_names: name_count > u16.max_value(),
+    known: proof_only(nothing_known()),
+    path: proof_only([]),
   }
 }
 
@@ -75,28 +121,59 @@ pub inline fn History.depth(self) -> Size { @above.size }
 
 // Returns the record of one of those elements. It stands for the whole path down to there.
 pub inline fn History.record_at(self, depth: Int) -> Int {
+  require 0 <= depth < @depth()
+  claim @stands_for(result, @path[..depth + 1])
+
   if depth + 1 == @above.size { @current } else { @above[depth + 1] }
 }
 
-pub inline fn History.look(self) -> u32 { @records.load_le32(@current + look_at) }
+pub inline fn History.look(self) -> u32 {
+  claim never panics
+  claim result == @known[@current].look
 
-pub fn History.set_look(edit self, look: u32) { @records.store_le32(@current + look_at, look) }
+  proof is_stored(@known, @records, @has_wide_names, @current)
+  @records.load_le32(@current + look_at)
+}
+
+pub fn History.set_look(edit self, look: u32) {
+  claim never panics
+  claim @known == (old @known).with_entry(@current, Known { ..(old @known)[@current], look })
+
+  proof is_stored(@known, @records, @has_wide_names, @current)
+  @records.store_le32(@current + look_at, look)
+  proof look_is_stored(@known, old @records, @records, @has_wide_names, @current, look)
+  @known = proof_only(@known.with_entry(@current, Known { ..@known[@current], look }))
+}
 
 pub inline fn History.leave(edit self) {
+  claim old @path.size > 0 and @path == (old @path)[..old @path.size - 1]
+
   @current = @above.pop() else panic("there's no element to leave")
+  @path = proof_only(@path[..@above.size])
 }
 
 fn History.leave_all(edit self) {
+  claim @path.is_empty()
+
   @above.clear()
   @current = outside
+  @path = proof_only([])
 }
 
 // Enters an element if it has a record, and returns whether it had.
 pub inline fn History.enter_known(edit self, element: Element) -> Bool {
+  claim never panics
+  claim terminates
+  claim if result { @has_entered(element, old @path) } else { @path == old @path }
+
+  proof is_stored(@known, @records, @has_wide_names, @latest)
+
   // A document is usually walked in the same order as last time, and a right guess saves a hash and
   // a cache miss. There are two, since the end of a row leads both to another row and onward.
   var followers = @records.load_le64(@latest + followers_at)
   while followers != 0 {
+    invariant are_known(followers, @known)
+
     guess = u32.wrap(followers)
     if @is_child(guess, element) {
       @enter(guess)
@@ -115,10 +192,24 @@ pub inline fn History.enter_known(edit self, element: Element) -> Bool {
 // Starts again from the outside, and enters the elements of a path for as long as they have
 // records. As early as it can, it passes `prepare` what's probably the last element's look.
 pub inline fn History.enter_known_path(edit self, path: [Element], prepare: fn(u32)) {
+  claim never panics
+  claim @depth() <= path.size and every sheet_names: Names {
+    if @is_named_by(sheet_names) { @path == names_along(path[..@depth()], sheet_names) }
+  }
+
   @guess_path(path)
-  if @guesses.last() is some(last) { prepare(@records.load_le32(last.record + look_at)) }
+  if @guesses.last() is some(last) {
+    proof is_stored(@known, @records, @has_wide_names, last.record)
+    prepare(@records.load_le32(last.record + look_at))
+  }
+
   @leave_all()
   for depth, element in path {
+    invariant @path.size == depth
+    invariant every sheet_names: Names {
+      if @is_named_by(sheet_names) { @path == names_along(path[..depth], sheet_names) }
+    }
+
     guess = @guesses[depth]
     if @is_child(guess.record, element) {
       @enter(guess.record)
@@ -130,33 +221,71 @@ pub inline fn History.enter_known_path(edit self, path: [Element], prepare: fn(u
 
 // Enters an element that has no record yet. Its names mustn't include the universal one.
 pub fn History.enter_new(edit self, element: Element, its_names: [u32]) {
+  proved require can_be_stored(its_names, @has_wide_names)
+  claim never panics
+  claim @path == old @path + [its_names] and only_adds(old @known, @known)
+  claim every sheet_names: Names {
+    if (old self).is_named_by(sheet_names)
+        and its_names == sheet_names.of(element.kind, element.classes) {
+      @is_named_by(sheet_names)
+    }
+  }
+
   fits = max(element.kind.size, element.classes.size) <= u16.max_value()
-  @add(if fits { element } else { none }, its_names)
+  @add(
+    if fits { Spelling { kind: element.kind, classes: element.classes } } else { none },
+    its_names,
+  )
 }
 
-// Calls visit with each of a record's names, apart from the universal one.
-pub inline fn History.each_name(self, record: Int, visit: fn(u32)) {
-  each_name_in(@records[record..], @has_wide_names, visit)
+// Replaces `found` with a record's names, apart from the universal one.
+pub inline fn History.list_names(self, record: Int, edit found: List<u32>) {
+  proved require @known.get(record) is some(known) and known.path.size > 0
+  claim never panics
+  claim @known[record].path.last() == found
+
+  proof is_stored(@known, @records, @has_wide_names, record)
+  read_names(@records, record, @has_wide_names, proof_only(@known[record]), edit found)
 }
 
 // Forgets every look, and every element that isn't open.
 pub fn History.forget_closed(edit self) {
-  before = replace(edit @records, only_outside())
+  claim never panics
+  claim @path == old @path
+  claim every _, known in @known { known.look == looks.unknown }
+  claim every sheet_names: Names {
+    if (old self).is_named_by(sheet_names) { @is_named_by(sheet_names) }
+  }
+
   open = List.filled_by(@depth(), depth => @record_at(depth))
-  @slots = Slots.new()
+  prove every depth, record in open { (old self).stands_for(record, (old @path)[..depth + 1]) }
   @leave_all()
+  before = replace(edit @records, only_outside())
+  @slots = Slots.new()
   @latest = outside
+  @known = proof_only(nothing_known())
   var its_names = List<u32>()
-  for record in open {
-    its_names.clear()
-    each_name_in(before[record..], @has_wide_names, name => its_names.push(name))
-    @add(text_of(before[record..]), its_names)
+  for depth, record in open {
+    invariant @path == (old @path)[..depth]
+    invariant every _, known in @known { known.look == looks.unknown }
+    invariant every sheet_names: Names {
+      if (old self).is_named_by(sheet_names) { @is_named_by(sheet_names) }
+    }
+
+    proof is_stored(old @known, before, @has_wide_names, record)
+    spec known = (old @known)[record]
+    prove known.names == (old @path)[depth]
+    read_names(before, record, @has_wide_names, proof_only(known), edit its_names)
+    @add(spelling_of(before, record, @has_wide_names, proof_only(known)), its_names)
   }
 }
 
 // Most of a path's time would go on waiting for memory: for each element's text, then for its slot
 // and then for its record. So each of those is requested for the whole path before any is needed.
 inline fn History.guess_path(edit self, path: [Element]) {
+  claim never panics
+  claim @guesses.size == path.size and every guess in @guesses { @known.has(guess.record) }
+
   for element in path {
     element.kind.bytes.prefetch(0)
     element.classes.bytes.prefetch(0)
@@ -178,48 +307,109 @@ inline fn History.guess_path(edit self, path: [Element]) {
 }
 
 inline fn History.find_child(self, hash: u32, element: Element) -> Int? {
+  claim never panics
+  claim if result is some(record) { record < most_bytes and @has_child(record, element) }
+
   alignment * try @slots.find(hash, item => @is_child(alignment * item, element))
 }
 
 // Adds a record and enters it. One that's given no text is never found again.
-fn History.add(edit self, text: Element?, its_names: [u32]) {
+fn History.add(edit self, text: Spelling?, its_names: [u32]) {
+  proved require can_be_stored(its_names, @has_wide_names)
+  claim never panics
+  claim @path == old @path + [its_names] and only_adds(old @known, @known)
+  claim every record, known in @known {
+    (old @known).has(record)
+      or known.parent == no_parent
+      or (text is some(given)
+        and known.kind == given.kind
+        and known.classes == given.classes
+        and known.names == its_names)
+  }
+
   record = @records.size
-  @records.grow_by(header_size, 0)
-  if text is some(element) and record < most_bytes {
-    hash = hash_below(@hash_of(@current), element)
-    edit header = @records[record..record + header_size]
-    header.store_le32(parent_at, u32(@current))
-    header.store_le16(kind_size_at, u16(element.kind.size))
-    header.store_le16(classes_size_at, u16(element.classes.size))
-    header.store_le32(hash_at, hash)
-    @records.extend(element.kind)
-    @records.extend(element.classes)
+  if text is some(spelling) and record < most_bytes {
+    proof is_stored(@known, @records, @has_wide_names, @current)
+    hash = hash_of_text(@hash_of(@current), spelling.kind, spelling.classes)
+    @append(u32(@current), hash, spelling, its_names)
+    prove every item in @slots.items {
+      0 <= item and alignment * item + header_size <= @records.size
+    } by {
+      is_stored(@known, @records, @has_wide_names, alignment * item)
+    }
+
     @slots.add(hash, record / alignment, item => @records.load_le32(alignment * item + hash_at))
     @add_follower(record)
   } else {
-    @records.store_le32(record + parent_at, no_parent)
+    @append(no_parent, 0, Spelling { kind: [], classes: [] }, its_names)
   }
 
-  for name in its_names { @put_name(name) }
-  @put_name(names.universal)
-  @records.grow_to(@records.size.round_up(alignment), 0)
   @enter(record)
 }
 
+inline fn History.append(edit self, parent: u32, hash: u32, text: Spelling, its_names: [u32]) {
+  proved require can_be_stored(its_names, @has_wide_names),
+    parent == no_parent or parent == @current
+  spec record = old @records.size
+  spec added = Known {
+    parent,
+    kind: text.kind,
+    classes: text.classes,
+    names: its_names,
+    path: old @path + [its_names],
+    look: looks.unknown,
+  }
+
+  claim never panics
+  claim record > 0 and record % alignment == 0 and not (old @known).has(record)
+  claim @known == (old @known).with_entry(record, added)
+
+  proof is_stored(@known, @records, @has_wide_names, outside)
+  write_header(parent, hash, text, edit @records)
+  spec with_header = @records
+  @records.extend(text.kind)
+  @records.extend(text.classes)
+  spec with_text = @records
+  write_names(its_names, @has_wide_names, edit @records)
+  proof is_laid_out_by_parts(added, with_header, with_text, @records, record, @has_wide_names)
+  proof new_record_is_stored(@known, old @records, @records, @has_wide_names, added)
+  @known = proof_only(@known.with_entry(record, added))
+}
+
 inline fn History.enter(edit self, record: Int) {
+  proved require @known.get(record) is some(known) and known.path == @path + [known.names]
+  claim @current == record and @path == @known[record].path
+
   @above.push(@current)
   @current = record
   @latest = record
+  @path = proof_only(@known[record].path)
 }
 
 // The older of the two is dropped.
 inline fn History.add_follower(edit self, record: Int) {
+  proved require @known.has(record) and record < most_bytes
+  claim never panics
+
+  proof is_stored(@known, @records, @has_wide_names, record)
+  proof is_stored(@known, @records, @has_wide_names, @latest)
   at = @latest + followers_at
-  @records.store_le64(at, (@records.load_le64(at) <<% 32) | u64(record))
+  followers = with_follower(@records.load_le64(at), u32(record))
+  @records.store_le64(at, followers)
+  proof followers_are_stored(@known, old @records, @records, @has_wide_names, @latest)
+}
+
+inline fn with_follower(followers: u64, record: u32) -> u64 {
+  claim u32.wrap(result) == record and result >> 32 == u32.wrap(followers)
+
+  (followers <<% 32) | u64(record)
 }
 
 // Whether a record is that of this element, as a child of the current one.
 inline fn History.is_child(self, record: Int, element: Element) -> Bool {
+  claim if @known.has(record) { result == @has_child(record, element) }
+
+  proof if @known.has(record) { is_stored(@known, @records, @has_wide_names, record) }
   (kind, classes) = (element.kind, element.classes)
   header = @records[record..record + header_size]
   header.load_le32(parent_at) == @current
@@ -229,36 +419,147 @@ inline fn History.is_child(self, record: Int, element: Element) -> Bool {
     and short_text.is_same(@records[record + header_size + kind.size..][..classes.size], classes)
 }
 
-inline fn History.hash_of(self, record: Int) -> u32 { @records.load_le32(record + hash_at) }
+inline fn History.hash_of(self, record: Int) -> u32 {
+  proved require @known.has(record)
+  claim never panics
 
-inline fn History.put_name(edit self, name: u32) {
-  if @has_wide_names { @records.put_le32(name) } else { @records.put_le16(u16(name)) }
+  proof is_stored(@known, @records, @has_wide_names, record)
+  @records.load_le32(record + hash_at)
 }
 
 fn only_outside() -> List<u8> {
-  var records = List.filled(header_size, u8(0))
-  records.store_le32(parent_at, no_parent)
+  claim never panics
+  claim every is_wide: Bool { are_stored(nothing_known(), result, is_wide) }
+
+  var records = List<u8>()
+  write_header(no_parent, 0, Spelling { kind: [], classes: [] }, edit records)
   records
 }
 
-// These two take the bytes from the start of a record on.
-fn text_of(record: [u8]) -> Element? {
-  if record.load_le32(parent_at) == no_parent { return none }
-  kind = record[header_size..][..record.load_le16(kind_size_at)]
-  classes = record[header_size + kind.size..][..record.load_le16(classes_size_at)]
-  Element { kind: try kind.utf8(), classes: try classes.utf8() }
+inline fn write_header(parent: u32, hash: u32, text: Spelling, edit records: List<u8>) {
+  claim never panics
+  claim (old records).is_prefix_of(records) and records.size == old records.size + header_size
+  claim has_new_header(records, old records.size, parent, text.kind.size, text.classes.size)
+
+  record = records.size
+  records.grow_by(header_size, 0)
+  records.store_le32(record + parent_at, parent)
+  records.store_le16(record + kind_size_at, u16(text.kind.size))
+  records.store_le16(record + classes_size_at, u16(text.classes.size))
+  records.store_le32(record + hash_at, hash)
 }
 
-inline fn each_name_in(record: [u8], is_wide: Bool, visit: fn(u32)) {
-  start = header_size + Int(record.load_le16(kind_size_at)) + record.load_le16(classes_size_at)
-  for at in start..record.size by (if is_wide { 4 } else { 2 }) {
-    name = if is_wide { record.load_le32(at) } else { u32(record.load_le16(at)) }
-    if name == names.universal { break }
-    visit(name)
+// Ends a record. The zeros after its names are the universal one, and then padding.
+inline fn write_names(its_names: [u32], is_wide: Bool, edit records: List<u8>) {
+  proved require can_be_stored(its_names, is_wide)
+  claim never panics
+  claim (old records).is_prefix_of(records) and records.size % alignment == 0
+  claim has_names(records, old records.size, its_names, is_wide)
+
+  start = records.size
+  records.grow_to(name_at(start, its_names.size + 1, is_wide).round_up(alignment), 0)
+  spec size = records.size
+  for done, name in its_names {
+    invariant records.size == size and (old records).is_prefix_of(records)
+    invariant every i in 0..done { name_in(records, start, i, is_wide) == its_names[i] }
+    invariant every i in name_at(start, done, is_wide)..size { records[i] == 0 }
+
+    spec before = records
+    at = name_at(start, done, is_wide)
+    if is_wide { records.store_le32(at, name) } else { records.store_le16(at, u16(name)) }
+    prove name_in(records, start, done, is_wide) == name
+    prove every i in 0..done {
+      name_in(records, start, i, is_wide) == name_in(before, start, i, is_wide)
+    }
   }
 }
 
+inline fn spelling_of(
+  records: [u8],
+  record: Int,
+  is_wide: Bool,
+  known: ProofOnly<Known>,
+) -> Spelling? {
+  proved require is_laid_out(known, records, record, is_wide)
+  claim never panics
+  claim if result is some(text) {
+    known.parent != no_parent and text.kind == known.kind and text.classes == known.classes
+  }
+
+  if records.load_le32(record + parent_at) == no_parent { return none }
+  text = records[record + header_size..]
+  kind = text[..records.load_le16(record + kind_size_at)]
+  Spelling { kind, classes: text[kind.size..][..records.load_le16(record + classes_size_at)] }
+}
+
+inline fn read_names(
+  records: [u8],
+  record: Int,
+  is_wide: Bool,
+  known: ProofOnly<Known>,
+  edit found: List<u32>,
+) {
+  proved require is_laid_out(known, records, record, is_wide) and known.path.size > 0
+  claim never panics
+  claim terminates
+  claim found == known.names and can_be_stored(found, is_wide)
+
+  text_size =
+    Int(records.load_le16(record + kind_size_at)) + records.load_le16(record + classes_size_at)
+  start = record + header_size + text_size
+  prove has_names(records, start, known.names, is_wide)
+  spec expected = known.names
+  found.clear()
+  loop {
+    invariant found.is_prefix_of(expected)
+    decreases expected.size - found.size
+
+    at = name_at(start, found.size, is_wide)
+    name = if is_wide { records.load_le32(at) } else { u32(records.load_le16(at)) }
+    prove name == name_in(records, start, found.size, is_wide)
+    if name == names.universal { break }
+    found.push(name)
+  }
+}
+
+inline fn name_at(start: Int, index: Int, is_wide: Bool) -> Int {
+  if is_wide { start + 4 * index } else { start + 2 * index }
+}
+
 inline fn hash_below(parent_hash: u32, element: Element) -> u32 {
-  kind_hash = short_text.hash(element.kind) ^ u64(parent_hash)
-  u32.wrap(short_text.combine(kind_hash, short_text.hash(element.classes)))
+  hash_of_text(parent_hash, element.kind, element.classes)
+}
+
+inline fn hash_of_text(parent_hash: u32, kind: [u8], classes: [u8]) -> u32 {
+  claim never panics
+
+  u32.wrap(short_text.combine(short_text.hash(kind) ^ u64(parent_hash), short_text.hash(classes)))
+}
+
+// Every record is as it was, and any new one has no look yet.
+pub spec fn only_adds(before: SpecMap<Int, Known>, after: SpecMap<Int, Known>) -> Bool {
+  (every record, known in before { after.get(record) == known })
+    and (every record, known in after { before.has(record) or known.look == looks.unknown })
+}
+
+pub spec fn can_be_stored(its_names: [u32], is_wide: Bool) -> Bool {
+  every name in its_names {
+    name != names.universal and (is_wide or name <= u16.max_value())
+  }
+}
+
+// Whether the current record has this element's text, and is one level below that path.
+pub spec fn History.has_entered(self, element: Element, from_path: [List<u32>]) -> Bool {
+  @known.get(@current) is some(known)
+    and known.parent != no_parent
+    and known.kind == element.kind
+    and known.classes == element.classes
+    and @path == from_path + [known.names]
+}
+
+spec fn History.has_child(self, record: Int, element: Element) -> Bool {
+  @known.get(record) is some(known)
+    and known.parent == @current
+    and known.kind == element.kind
+    and known.classes == element.classes
 }

@@ -15,7 +15,7 @@ test "a record is only that of its own text, under its own parent" {
 
 fn History.names_at(self, depth: Int) -> List<u32> {
   var found = List<u32>()
-  @each_name(@record_at(depth), name => found.push(name))
+  @list_names(@record_at(depth), edit found)
   found
 }
 

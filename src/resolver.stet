@@ -32,6 +32,7 @@ pub type Resolver {
   new_names: List<u32>,
 }
   claim @parts.is_valid()
+  claim @history.has_wide_names == (@parts.names.count() > u16.max_value())
   claim @cascade.property_count() == @parts.styles.properties.count() and @cascade.bids.is_empty()
   claim identical(@looks.styles(), @parts.styles)
 
@@ -122,7 +123,8 @@ fn Resolver.update_lineage(edit self) {
     record = @history.record_at(depth)
     @lineage_records.push(record)
     @lineage.enter()
-    @history.each_name(record, name => @lineage.add_name(name))
+    @history.list_names(record, edit @new_names)
+    for name in @new_names { @lineage.add_name(name) }
   }
 }
 
