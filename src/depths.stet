@@ -6,15 +6,44 @@
 
 pub inline fn words_for(depth_count: Size) -> Size { depth_count.ceil_div(64) }
 
-pub inline fn add(edit set: [u64], depth: Size) { set[depth / 64] |= u64(1) << (depth % 64) }
+pub spec fn holds(set: [u64], depth: Int) -> Bool {
+  opaque
 
-pub inline fn remove(edit set: [u64], depth: Size) { set[depth / 64] &= ~(u64(1) << (depth % 64)) }
+  claim if result { 0 <= depth < 64 * set.size }
+
+  0 <= depth < 64 * set.size and has_bit(set[depth / 64], depth % 64)
+}
+
+pub inline fn add(edit set: [u64], depth: Size) {
+  set[depth / 64] = with_bit(set[depth / 64], depth % 64)
+}
+
+pub inline fn remove(edit set: [u64], depth: Size) {
+  set[depth / 64] = without_bit(set[depth / 64], depth % 64)
+}
 
 pub inline fn has(set: [u64], depth: Size) -> Bool { has_bit(set[depth / 64], depth % 64) }
 
 pub inline fn deepest(set: [u64]) -> Size? {
+  claim never panics
+  claim if result is some(depth) { holds(set, depth) }
+  claim every other: Int {
+    if holds(set, other) { result is some(depth) and other <= depth }
+  }
+
   index = try set.find_last_where(word => word != 0)
-  64 * index + set[index].bit_width() - 1
+  64 * index + top_bit(set[index])
+}
+
+// Whether a set has nothing but its deepest depth.
+pub inline fn is_single(set: [u64], last: Size) -> Bool {
+  proved require holds(set, last)
+  claim never panics
+  claim if result {
+    every depth in 0..last { not holds(set, depth) }
+  }
+
+  without_bit(set[last / 64], last % 64) == 0 and set[..last / 64].all(word => word == 0)
 }
 
 // Returns one word of the set of these elements' parents.
@@ -38,8 +67,30 @@ pub inline fn ancestors(depth: Size, index: Size) -> u64 {
   if count >= 64 { u64.max_value() } else if count <= 0 { 0 } else { (u64(1) << count) - 1 }
 }
 
-inline fn has_bit(word: u64, bit: Int) -> Bool {
+pub inline fn has_bit(word: u64, bit: Int) -> Bool {
   require 0 <= bit < 64
 
   (word >> bit) & 1 == 1
+}
+
+inline fn with_bit(word: u64, bit: Int) -> u64 {
+  require 0 <= bit < 64
+  claim every k in 0..64 { has_bit(result, k) == (has_bit(word, k) or k == bit) }
+
+  word | (u64(1) << bit)
+}
+
+inline fn without_bit(word: u64, bit: Int) -> u64 {
+  require 0 <= bit < 64
+  claim every k in 0..64 { has_bit(result, k) == (has_bit(word, k) and k != bit) }
+
+  word & ~(u64(1) << bit)
+}
+
+inline fn top_bit(word: u64) -> Int {
+  require word != 0
+  claim 0 <= result < 64 and has_bit(word, result)
+  claim every k in 0..64 { k <= result or not has_bit(word, k) }
+
+  word.bit_width() - 1
 }

@@ -88,7 +88,8 @@ pub spec fn History.stands_for(self, record: Int, path: [List<u32>]) -> Bool {
 // Whether each record that can be found again has the names that its text calls for.
 pub spec fn History.is_named_by(self, sheet_names: Names) -> Bool {
   every _, known in @known {
-    known.parent == no_parent or known.names == sheet_names.of(known.kind, known.classes)
+    (known.parent == no_parent or known.names == sheet_names.of(known.kind, known.classes))
+      and every name in known.names { name < sheet_names.count() }
   }
 }
 
@@ -99,7 +100,8 @@ pub spec fn names_along(path: [Element], sheet_names: Names) -> List<List<u32>> 
 pub fn History.new(name_count: Int) -> History {
   claim never panics
   claim result.path.is_empty() and result.has_wide_names == (name_count > u16.max_value())
-  claim every _, known in result.known { known.look == looks.unknown and known.parent == no_parent }
+  claim every _, known in result.known { known.look == looks.unknown }
+  claim every sheet_names: Names { result.is_named_by(sheet_names) }
 
   History {
     records: only_outside(),
@@ -320,11 +322,9 @@ fn History.add(edit self, text: Spelling?, its_names: [u32]) {
   claim @path == old @path + [its_names] and only_adds(old @known, @known)
   claim every record, known in @known {
     (old @known).has(record)
-      or known.parent == no_parent
-      or (text is some(given)
-        and known.kind == given.kind
-        and known.classes == given.classes
-        and known.names == its_names)
+      or (known.names == its_names
+        and (known.parent == no_parent
+          or (text is some(given) and known.kind == given.kind and known.classes == given.classes)))
   }
 
   record = @records.size

@@ -17,8 +17,7 @@ test "it agrees with a plain list of elements" (steps: Steps) {
     }
 
     for element in entered {
-      lineage.enter()
-      for name in element { lineage.add_name(name) }
+      lineage.enter(element.map(name => u32(name)))
       model.push(element + [names.universal])
     }
 

@@ -62,7 +62,7 @@ pub fn Names.is_sound(self) -> Bool {
 }
 
 // Every name is less than this.
-pub fn Names.count(self) -> Int { 2 * @words.count() }
+pub fn Names.count(self) -> Size { 2 * @words.count() }
 
 // Returns none for a word that no selector mentions.
 pub fn Names.find(self, role: Role, word: [u8]) -> Int? {
@@ -118,6 +118,11 @@ spec fn Names.of_word(self, role: Role, word: [u8]) -> [u32] {
   // Code can't hold a longer word.
   if not @is_valid() or word.size > 1 << 48 { return [] }
   if @find(role, word) is some(name) and name != universal { [u32(name)] } else { [] }
+}
+
+// Whether an element has a name. The path has the names of each element, outermost first.
+pub spec fn is_at(path: [List<u32>], depth: Int, name: Int) -> Bool {
+  0 <= depth < path.size and (name == universal or any own in path[depth] { own == name })
 }
 
 pub inline fn is_class(name: Int) -> Bool { name % 2 == Int(Role.class) }

@@ -25,13 +25,18 @@ pub type Resolver {
   // The lineage is only brought up to date for a search. These are the records of its elements.
   lineage: Lineage,
   lineage_records: List<Int>,
+  lineage_path: ProofOnly<List<List<u32>>>,
   search: Search,
   cascade: Cascade,
   winning_bids: List<Bid>,
   // The names of the element that's being entered.
   new_names: List<u32>,
 }
-  claim @parts.is_valid()
+  claim @parts.is_valid() and @history.is_named_by(@parts.names)
+  claim @lineage.name_count() == @parts.names.count() and @lineage.shows(@lineage_path)
+  claim @lineage_records.size == @lineage_path.size and every depth, record in @lineage_records {
+    @history.stands_for(record, @lineage_path[..depth + 1])
+  }
   claim @history.has_wide_names == (@parts.names.count() > u16.max_value())
   claim @cascade.property_count() == @parts.styles.properties.count() and @cascade.bids.is_empty()
   claim identical(@looks.styles(), @parts.styles)
@@ -49,6 +54,7 @@ pub fn Resolver.new(compiled: Sheet, cache_bytes: Size = default_cache_bytes) ->
     kept_bytes: 0,
     lineage: Lineage.new(parts.names.count()),
     lineage_records: [],
+    lineage_path: proof_only([]),
     search: Search.new(),
     cascade: Cascade.new(parts.styles),
     winning_bids: [],
@@ -112,31 +118,51 @@ fn Resolver.add_look(edit self) -> u32 {
 
 // A record stands for a whole path, so the deepest one that's still open can stay, with all above.
 fn Resolver.update_lineage(edit self) {
+  claim @lineage_path == @history.path
+
   while @lineage_records.last() is some(record) {
     depth = @lineage_records.size - 1
     if depth < @depth() and record == @history.record_at(depth) { break }
-    @lineage_records.pop()
-    @lineage.leave()
+    @leave_lineage()
   }
 
   for depth in @lineage_records.size..@depth() {
-    record = @history.record_at(depth)
-    @lineage_records.push(record)
-    @lineage.enter()
-    @history.list_names(record, edit @new_names)
-    for name in @new_names { @lineage.add_name(name) }
+    invariant @lineage_path == @history.path[..depth]
+
+    @enter_lineage(@history.record_at(depth))
   }
+}
+
+inline fn Resolver.enter_lineage(edit self, record: Int) {
+  proved require @history.known.get(record) is some(known)
+    and known.path.size == @lineage_path.size + 1
+    and @lineage_path.is_prefix_of(known.path)
+  claim @history.stands_for(record, @lineage_path)
+
+  @history.list_names(record, edit @new_names)
+  @lineage.enter(@new_names)
+  @lineage_records.push(record)
+  @lineage_path = proof_only(@lineage_path + [@new_names])
+}
+
+inline fn Resolver.leave_lineage(edit self) {
+  require @lineage_records.size > 0
+  claim @lineage_records.size == old @lineage_records.size - 1
+
+  @lineage.leave()
+  @lineage_records.pop()
+  @lineage_path = proof_only(@lineage_path[..@lineage_records.size])
 }
 
 // Forgetting has to copy the open elements, so it waits until there's at least as much to drop.
 fn Resolver.make_room(edit self) {
   if @bytes_used() - @kept_bytes <= max(@cache_bytes, @kept_bytes) { return }
 
+  while @lineage_records.size > 0 { @leave_lineage() }
   @history.forget_closed()
   @matches = Matches.new()
   @looks.forget_all()
   @kept_bytes = @bytes_used()
-  while @lineage_records.pop() is not none { @lineage.leave() }
 }
 
 fn Resolver.bytes_used(self) -> Int {

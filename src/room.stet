@@ -4,3 +4,5 @@
 pub fn exhausted() -> never { panic("the resolver has run out of numbers") }
 
 pub inline fn to_u32(number: Size) -> u32 { u32.of(number) else exhausted() }
+
+pub inline fn add(count: Int, more: Int) -> Int { count.checked_add(more) else exhausted() }

@@ -1,0 +1,119 @@
+// Several sets of depths in one list. Each is a row of the same number of words.
+
+import ./depths
+
+pub spec fn holds(rows: [u64], words: Int, row: Int, depth: Int) -> Bool {
+  opaque
+
+  claim if result { 0 <= row and 0 <= depth < 64 * words }
+
+  0 <= row
+    and 0 <= depth < 64 * words
+    and depths.has_bit(rows.get(row * words + depth / 64) else 0, depth % 64)
+}
+
+pub spec fn has_row(rows: [u64], words: Int, row: Int) -> Bool {
+  0 <= row and 0 < words and row * words + words <= rows.size
+}
+
+pub inline fn has(rows: [u64], words: Size, row: Int, depth: Size) -> Bool {
+  proved require has_row(rows, words, row), depth < 64 * words
+  claim never panics
+  claim result == holds(rows, words, row, depth)
+
+  depths.has(rows[row * words..], depth)
+}
+
+pub inline fn add(edit rows: [u64], words: Size, row: Int, depth: Size) {
+  proved require has_row(rows, words, row), depth < 64 * words
+  claim never panics
+  claim every r: Int, d: Int {
+    holds(rows, words, r, d) == (holds(old rows, words, r, d) or (r == row and d == depth))
+  } by {
+    are_apart(words, r, row)
+  }
+
+  depths.add(edit rows[row * words..], depth)
+}
+
+pub inline fn remove(edit rows: [u64], words: Size, row: Int, depth: Size) {
+  proved require has_row(rows, words, row), depth < 64 * words
+  claim never panics
+  claim every r: Int, d: Int {
+    holds(rows, words, r, d) == (holds(old rows, words, r, d) and not (r == row and d == depth))
+  } by {
+    are_apart(words, r, row)
+  }
+
+  depths.remove(edit rows[row * words..], depth)
+}
+
+// Returns the first `count` words of a row.
+pub inline fn set_of(rows: [u64], words: Size, row: Int, count: Size) -> [u64] {
+  proved require has_row(rows, words, row), count <= words
+  claim never panics
+  claim result.size == count
+  claim every depth: Int {
+    depths.holds(result, depth) == (depth < 64 * count and holds(rows, words, row, depth))
+  }
+
+  rows[row * words..row * words + count]
+}
+
+// Adds a row that's empty.
+pub inline fn grow(edit rows: List<u64>, words: Size) {
+  claim rows.size == old rows.size + words
+  claim every r: Int, d: Int { holds(rows, words, r, d) == holds(old rows, words, r, d) }
+
+  rows.grow_by(words, 0)
+}
+
+pub inline fn truncate(edit rows: List<u64>, words: Size, count: Size) {
+  proved require count * words <= rows.size
+  claim never panics
+  claim rows.size == count * words
+  claim every r: Int, d: Int {
+    holds(rows, words, r, d) == (r < count and holds(old rows, words, r, d))
+  } by {
+    are_apart(words, r, count)
+  }
+
+  rows.truncate(count * words)
+}
+
+// Returns the same sets, in rows of twice as many words.
+pub fn widened(rows: [u64], words: Size, count: Size) -> List<u64> {
+  proved require rows.size == count * words
+  claim never panics
+  claim result.size == count * (2 * words)
+  claim every r: Int, d: Int { holds(result, 2 * words, r, d) == holds(rows, words, r, d) } by {
+    are_apart(words, r, count)
+  }
+
+  var wider = List<u64>()
+  for row in 0..count {
+    invariant wider.size == row * (2 * words)
+    invariant every r: Int, d: Int {
+      holds(wider, 2 * words, r, d) == (r < row and holds(rows, words, r, d))
+    }
+
+    spec before = wider
+    proof are_apart(words, row, count)
+    wider.extend(rows[row * words..row * words + words])
+    wider.grow_by(words, 0)
+    prove every r: Int, d: Int {
+      holds(wider, 2 * words, r, d)
+        == if r == row { holds(rows, words, r, d) } else { holds(before, 2 * words, r, d) }
+    } by {
+      are_apart(2 * words, r, row)
+    }
+  }
+
+  wider
+}
+
+pub proof fn are_apart(words: Int, a: Int, b: Int) {
+  require words >= 0
+  claim if a < b { a * words + words <= b * words }
+  claim if b < a { b * words + words <= a * words }
+}
