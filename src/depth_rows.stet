@@ -68,6 +68,29 @@ pub inline fn grow(edit rows: List<u64>, words: Size) {
   rows.grow_by(words, 0)
 }
 
+// Adds a row after the `count` that there are, with the depths that are in both sets.
+pub inline fn add_common(edit rows: List<u64>, a: [u64], b: [u64], count: ProofOnly<Size>) {
+  require a.size == b.size
+  proved require rows.size == count * a.size
+  claim rows.size == old rows.size + a.size
+  claim every d: Int {
+    holds(rows, a.size, count, d) == (depths.holds(a, d) and depths.holds(b, d))
+  }
+
+  claim every r: Int, d: Int {
+    if r < count { holds(rows, a.size, r, d) == holds(old rows, a.size, r, d) }
+  } by {
+    are_apart(a.size, r, count)
+  }
+
+  for i in 0..a.size {
+    invariant (old rows).is_prefix_of(rows) and rows.size == old rows.size + i
+    invariant every k in 0..i { rows[old rows.size + k] == depths.both(a[k], b[k]) }
+
+    rows.push(depths.both(a[i], b[i]))
+  }
+}
+
 pub inline fn truncate(edit rows: List<u64>, words: Size, count: Size) {
   proved require count * words <= rows.size
   claim never panics

@@ -58,6 +58,45 @@ pub inline fn parents(set: [u64], index: Size) -> u64 {
   (set[index] >> 1) | (next <<% 63)
 }
 
+pub proof fn parents_are_one_up(set: [u64], depth: Size) {
+  require depth < 64 * set.size
+  claim has_bit(parents(set, depth / 64), depth % 64) == holds(set, depth + 1) by {
+    cases depth % 64 == 63
+  }
+}
+
+pub inline fn overlap(a: [u64], b: [u64]) -> Bool {
+  require a.size == b.size
+  claim result == any depth: Int { holds(a, depth) and holds(b, depth) }
+
+  var common = u64(0)
+  for i in 0..a.size {
+    invariant (common != 0) == any k in 0..i { both(a[k], b[k]) != 0 }
+
+    common |= both(a[i], b[i])
+  }
+
+  prove every k in 0..a.size {
+    if both(a[k], b[k]) != 0 {
+      holds(a, 64 * k + top_bit(both(a[k], b[k]))) and holds(b, 64 * k + top_bit(both(a[k], b[k])))
+    }
+  }
+
+  prove every depth: Int {
+    if holds(a, depth) and holds(b, depth) { both(a[depth / 64], b[depth / 64]) != 0 }
+  }
+
+  common != 0
+}
+
+pub inline fn both(a: u64, b: u64) -> u64 {
+  claim every bit in 0..64 {
+    has_bit(result, bit) == (has_bit(a, bit) and has_bit(b, bit))
+  }
+
+  a & b
+}
+
 // Returns one word of the set of an element's ancestors.
 pub inline fn ancestors(depth: Size, index: Size) -> u64 {
   // It has every depth above the element's, and not the element's own.

@@ -49,7 +49,7 @@ pub inline fn HashIndex.find(self, hash: u64, is_wanted: fn(u32) -> Bool) -> u32
   wanted_tags = u64(tag_of(hash)) * low_bits
   var group = home_group(hash, groups)
   for _ in 0..groups {
-    invariant groups == 0 or 0 <= group < groups
+    invariant 0 <= group < max(groups, 1)
 
     tags = @tags.load_le64(group * group_size)
     var candidates = zero_bytes(tags ^ wanted_tags)
@@ -74,7 +74,8 @@ pub inline fn mix(number: u64) -> u64 {
 }
 
 inline fn home_group(hash: u64, groups: Size) -> Int {
-  claim groups == 0 or 0 <= result < groups
+  claim never panics
+  claim 0 <= result < max(groups, 1)
 
   Int(hash.mul_high(u64(groups)))
 }

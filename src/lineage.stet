@@ -267,6 +267,11 @@ pub inline fn Lineage.depths_with(self, name: Int, words: Size) -> [u64] {
 // Returns, once each, names that include all those of the elements in a set of depths.
 pub inline fn Lineage.names_covering(self, set: [u64]) -> [Int] {
   from self
+  proved require every depth: Int {
+    if depths.holds(set, depth) { depth < @size() }
+  }
+
+  claim never panics
   claim result.all_distinct(name => name) and every name in result { 0 <= name < @name_count() }
   claim every depth: Int, name: Int {
     if depths.holds(set, depth) and @has(depth, name) { result.has(name) }

@@ -39,6 +39,7 @@ pub type Resolver {
   }
   claim @history.has_wide_names == (@parts.names.count() > u16.max_value())
   claim @cascade.property_count() == @parts.styles.properties.count() and @cascade.bids.is_empty()
+  claim @search.is_idle() and identical(@search.tree, @parts.tree)
   claim identical(@looks.styles(), @parts.styles)
 
 // Starts outside the document. Once the resolver has remembered about `cache_bytes` of elements and
@@ -55,7 +56,7 @@ pub fn Resolver.new(compiled: Sheet, cache_bytes: Size = default_cache_bytes) ->
     lineage: Lineage.new(parts.names.count()),
     lineage_records: [],
     lineage_path: proof_only([]),
-    search: Search.new(),
+    search: Search.new(parts.tree),
     cascade: Cascade.new(parts.styles),
     winning_bids: [],
     new_names: [],
@@ -102,7 +103,7 @@ fn Resolver.enter_new(edit self, element: Element) {
 fn Resolver.work_out_look(edit self) {
   @make_room()
   @update_lineage()
-  @search.run(@parts.tree, @lineage)
+  @search.run(@parts.tree, @lineage, @lineage_path)
   look = @matches.find(@search.found) else @add_look()
   @history.set_look(look)
 }

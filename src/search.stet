@@ -1,49 +1,79 @@
 // Finds the nodes of the tree whose selectors match an element.
 //
-// Each node that's visited has the set of depths at which its route can end. A branch takes that
-// set to the same elements, their parents or their ancestors, and keeps those that have its name.
-// If none is left, nothing below the branch is looked at. No node is visited twice.
+// Each node that's visited has the set of depths at which its route can end. If a branch leaves
+// none, nothing below it is looked at. No node is visited twice.
+
+part proofs/search
 
 import ./depths
 import ./lineage { Lineage }
+import ./matching
+import ./names
+import ./room
 import ./selector { Relation }
 import ./tree { Branch, Tree }
-
-// A node that the search has got to, from the visit at index `parent`. If its branch asks for an
-// ancestor of a wide node, `memo` is the index of that node's memo, and otherwise it's 0.
-data Visit { node: u32, parent: u32, memo: u32 = 0 }
+import ./visits { Visit, Visits }
 
 // What came of a wide node's branches to ancestors, the last time that they were searched. The
 // search was at `time` on the lineage's clock, and took in the first `depth` elements. Only the
 // children in `leads` led to a match, so the others needn't be tried on those elements again.
-data Memo { time: Int = 0, depth: Size = 0, leads: List<u32> = [] }
+data Memo { node: u32, time: Int = 0, depth: Size = 0, leads: List<u32> = [] }
 
 // The lists are kept from one search to the next, to save allocating them.
 pub type Search {
   // The nodes that matched and have entries, in order.
   pub readonly found: List<u32> = [],
-  visits: List<Visit> = [],
-  // The set of depths of each visit.
-  visit_depths: List<u64> = [],
+  visits: Visits = Visits.new(),
   // Whether each visit has led to a node with entries.
   has_led: List<Bool> = [],
-  // For each relation, the set of depths that it leads to from the node being visited.
-  reach: List<u64> = [],
-  memos: List<Memo> = [Memo {}],
+  memos: List<Memo> = [Memo { node: 0 }],
   memo_of: Map<Int, u32> = Map(),
   // For each of the lineage's rows, the latest turn in which its name was tried as an ancestor's.
   tried_in: List<Int> = [],
   turn: Int = 0,
   // How many branches the latest search read or looked up.
   pub readonly branches_tried: Int = 0,
+  // What the latest search was given.
+  pub readonly tree: ProofOnly<Tree>,
+  path: ProofOnly<List<List<u32>>> = proof_only([]),
+}
+  claim @tree.is_whole() and @memos.size > 0
+  claim @turn >= 0 and every turn in @tried_in { turn <= @turn }
+  claim is_a_subtree(@visits.list, @tree)
+  // A visit has only depths at which its route really can end.
+  claim every index, visit in @visits.list {
+    every depth: Int {
+      if @visits.has(index, depth) { matching.is_reached(@tree, @path, visit.node, depth) }
+    }
+  }
+  claim every node, memo in @memo_of { 0 < memo < @memos.size and @memos[memo].node == node }
+  claim every memo in @memos {
+    memo.leads.all_distinct(lead => lead)
+      and every lead in memo.leads { asks_for_ancestor(@tree, memo.node, lead) }
+  }
+  claim every visit in @visits.list { @can_be_noted(visit) }
+
+pub fn Search.new(selectors: Tree) -> Search {
+  proved require selectors.is_whole()
+
+  Search { tree: proof_only(selectors) }
 }
 
-pub fn Search.new() -> Search { Search {} }
+pub spec fn Search.is_idle(self) -> Bool { @visits.list.is_empty() }
 
-// It has to be given the same tree and the same lineage each time.
-pub fn Search.run(edit self, selectors: Tree, lineage: Lineage) {
-  @visits.clear()
-  @visit_depths.clear()
+pub fn Search.run(edit self, selectors: Tree, lineage: Lineage, path: ProofOnly<List<List<u32>>>) {
+  proved require @is_idle(), identical(selectors, @tree)
+  proved require lineage.shows(path), selectors.has_names_below(lineage.name_count())
+  claim never panics except [room.exhausted]
+  claim terminates
+  claim @is_idle()
+
+  // It finds only nodes that match.
+  claim every node in @found {
+    node < selectors.node_count() and matching.matches(selectors, path, node)
+  }
+
+  @path = path
   @branches_tried = 0
   words = depths.words_for(lineage.size())
 
@@ -58,46 +88,58 @@ pub fn Search.run(edit self, selectors: Tree, lineage: Lineage) {
 }
 
 inline fn Search.walk(edit self, selectors: Tree, lineage: Lineage, words: Size) {
-  @reach.grow_to(Relation.all.size * words, 0)
+  proved require @is_idle(), @is_given(selectors, lineage, words)
+  claim never panics except [room.exhausted]
+  claim terminates
+
   @tried_in.grow_to(lineage.distinct_count() + 1, 0)
-  @visits.push(Visit { node: tree.root, parent: 0 })
-  @visit_depths.grow_by(words, 0)
-  depths.add(edit @visit_depths, lineage.size() - 1)
+  @visits.start(lineage.size() - 1, words)
+  prove matching.is_reached(@tree, @path, tree.root, @path.size - 1)
 
   var visited = 0
-  while visited < @visits.size {
-    node = @visits[visited].node
-    (first, end) = selectors.children(node)
-    if first < end {
-      deepest = @set_reach(visited, words)
-      if tree.is_wide(end - first) and end - first > lineage.distinct_count() {
-        @look_up_children(selectors, lineage, u32(visited), deepest, words)
-      } else {
-        @branches_tried += end - first
-        for child in first..end {
-          visit = Visit { node: u32(child), parent: u32(visited) }
-          @try_branch(selectors, lineage, visit, selectors.branch_to(child), words)
-        }
-      }
-    }
+  while visited < @visits.list.size {
+    invariant @is_walking(selectors, lineage, words) and 0 <= visited <= @visits.list.size
+    invariant every index in 1..@visits.list.size { @visits.list[index].parent < visited }
+    invariant visited <= selectors.node_count()
+    decreases selectors.node_count() - visited
 
+    proof has_no_children_yet(@visits.list, @tree, visited)
+    @visit_children(selectors, lineage, u32(visited), words)
     visited += 1
   }
 }
 
-// Returns the visit's greatest depth.
-inline fn Search.set_reach(edit self, index: Int, words: Size) -> Size {
-  set = @visit_depths[index * words..(index + 1) * words]
+inline fn Search.visit_children(
+  edit self,
+  selectors: Tree,
+  lineage: Lineage,
+  parent: u32,
+  words: Size,
+) {
+  proved require @is_walking(selectors, lineage, words), parent < @visits.list.size
+  proved require every visit in @visits.list { not @tree.is_child(@node_at(parent), visit.node) }
+  claim never panics except [room.exhausted]
+  claim terminates
+  claim @extends(old self, parent)
 
-  // The deepest element's ancestors include those of all the others.
-  deepest = depths.deepest(set) else panic("a node is only found at some depth")
-  for i in 0..words {
-    @reach[Int(Relation.same) * words + i] = set[i]
-    @reach[Int(Relation.parent) * words + i] = depths.parents(set, i)
-    @reach[Int(Relation.ancestor) * words + i] = depths.ancestors(deepest, i)
+  (first, end) = selectors.children(@visits.list[parent].node)
+  if first == end { return }
+
+  deepest = @visits.set_reach(parent, words)
+  proof reach_is_right(@visits, parent, deepest)
+  if tree.is_wide(end - first) and end - first > lineage.distinct_count() {
+    @look_up_children(selectors, lineage, parent, deepest, words)
+    return
   }
 
-  deepest
+  @branches_tried = room.add(@branches_tried, end - first)
+  for child in first..end {
+    invariant @extends(old self, parent) and @has_full_reach(parent)
+    invariant every visit in @visits.list { not (child <= visit.node < end) }
+
+    visit = Visit { node: u32(child), parent }
+    @try_branch(selectors, lineage, visit, selectors.branch_to(child), words)
+  }
 }
 
 // A wide node may have thousands of children, so this starts from the few names that are in reach.
@@ -109,21 +151,65 @@ inline fn Search.look_up_children(
   deepest: Size,
   words: Size,
 ) {
-  node = @visits[parent].node
-  (first, end) = selectors.children(node)
-  for i in Int(selectors.branch_to(first).relation)..=Int(selectors.branch_to(end - 1).relation) {
-    if Relation.all[i] == :ancestor {
-      @look_up_ancestors(selectors, lineage, parent, deepest, words)
-      break
+  spec node = (old self).node_at(parent)
+  proved require @is_walking(selectors, lineage, words),
+    @has_full_reach(parent),
+    is_deepest(@visits, parent, deepest)
+  proved require @tree.first_child(node) < @tree.first_child(node + 1)
+  proved require every visit in @visits.list { not @tree.is_child(node, visit.node) }
+  claim never panics except [room.exhausted]
+  claim terminates
+  claim @extends(old self, parent)
+
+  (first, end) = selectors.children(@visits.list[parent].node)
+  (least, most) = (selectors.branch_to(first).relation, selectors.branch_to(end - 1).relation)
+  for i in Int(least)..min(Int(most) + 1, Int(Relation.ancestor)) {
+    invariant @extends(old self, parent) and @has_full_reach(parent)
+    invariant every visit in @visits.list {
+      if @tree.is_child(node, visit.node) { Int(@tree.relation_of(visit.node)) < i }
     }
 
-    in_reach = lineage.names_covering(@reach[i * words..(i + 1) * words])
-    @branches_tried += in_reach.size
-    for name in in_reach {
-      branch = Branch { relation: Relation.all[i], name }
-      if selectors.wide_child(node, branch) is some(child) {
-        @try_branch(selectors, lineage, Visit { node: child, parent }, branch, words)
-      }
+    @look_up_nearby(selectors, lineage, parent, Relation.all[i], words)
+  }
+
+  if most == :ancestor {
+    @look_up_ancestors(selectors, lineage, parent, deepest, words)
+  }
+}
+
+// Tries the branches that ask for the same element, or those that ask for its parent.
+inline fn Search.look_up_nearby(
+  edit self,
+  selectors: Tree,
+  lineage: Lineage,
+  parent: u32,
+  relation: Relation,
+  words: Size,
+) {
+  spec node = (old self).node_at(parent)
+  proved require @is_walking(selectors, lineage, words), @has_full_reach(parent)
+  proved require every visit in @visits.list { not asks_for(relation, @tree, node, visit.node) }
+  claim never panics except [room.exhausted]
+  claim terminates
+  claim @extends(old self, parent) and @has_full_reach(parent)
+  claim every index in old @visits.list.size..@visits.list.size {
+    @tree.relation_of(@visits.list[index].node) == relation
+  }
+
+  proof stays_in_path(self, parent, relation)
+  in_reach = lineage.names_covering(@visits.reach_of(relation, words))
+  @branches_tried = room.add(@branches_tried, in_reach.size)
+  for done, name in in_reach {
+    invariant @extends(old self, parent) and @has_full_reach(parent)
+    invariant every index in old @visits.list.size..@visits.list.size {
+      @tree.relation_of(@visits.list[index].node) == relation
+        and in_reach[..done].has(@tree.name_of(@visits.list[index].node))
+    }
+
+    prove not in_reach[..done].has(name)
+    branch = Branch { relation, name }
+    if selectors.wide_child(@visits.list[parent].node, branch) is some(child) {
+      @try_branch(selectors, lineage, Visit { node: child, parent }, branch, words)
     }
   }
 }
@@ -138,33 +224,104 @@ inline fn Search.look_up_ancestors(
   deepest: Size,
   words: Size,
 ) {
-  node = @visits[parent].node
-  memo = @memo_of.get_or_insert(node, u32(@memos.size))
-  @memos.grow_to(Int(memo) + 1, Memo {})
-  known = min(deepest, min(@memos[memo].depth, lineage.unchanged_since(@memos[memo].time)))
+  spec node = (old self).node_at(parent)
+  proved require @is_walking(selectors, lineage, words),
+    @has_full_reach(parent),
+    is_deepest(@visits, parent, deepest)
+  proved require every visit in @visits.list { not asks_for_ancestor(@tree, node, visit.node) }
+  claim never panics except [room.exhausted]
+  claim terminates
+  claim @extends(old self, parent)
+
+  proof reaches_all_above(self, parent, deepest)
+  memo = @open_memo(@visits.list[parent].node, lineage, deepest)
+  @retry_leads(selectors, lineage, parent, memo, proof_only(deepest), words)
+  @visits.skip_ancestors(@memos[memo].depth, words)
+  @try_new_ancestors(selectors, lineage, parent, memo, deepest, words)
+}
+
+// Returns the index of a node's memo, cut back to the ancestors that it still knows about.
+inline fn Search.open_memo(edit self, node: u32, lineage: Lineage, deepest: Size) -> u32 {
+  claim never panics except [room.exhausted]
+  claim 0 < result < @memos.size and @memos[result].node == node and @memos[result].depth <= deepest
+
+  memo = @memo_of.get_or_insert(node, room.to_u32(@memos.size))
+  if memo == @memos.size { @memos.push(Memo { node }) }
+  unchanged = lineage.unchanged_since(@memos[memo].time)
+  @memos[memo].depth = min(deepest, min(@memos[memo].depth, unchanged))
   @memos[memo].time = lineage.time
-  @memos[memo].depth = deepest
-  @turn += 1
-  @branches_tried += @memos[memo].leads.size
+  memo
+}
+
+// Starts a turn, and tries each of a memo's leads on all the ancestors.
+inline fn Search.retry_leads(
+  edit self,
+  selectors: Tree,
+  lineage: Lineage,
+  parent: u32,
+  memo: u32,
+  deepest: ProofOnly<Size>,
+  words: Size,
+) {
+  spec node = (old self).node_at(parent)
+  proved require @is_walking(selectors, lineage, words), @is_at_memo(parent, memo, 0, deepest)
+  proved require every visit in @visits.list { not asks_for_ancestor(@tree, node, visit.node) }
+  claim never panics except [room.exhausted]
+  claim terminates
+  claim @extends(old self, parent)
+    and @is_at_memo(parent, memo, 0, deepest)
+    and @has_marked(node, lineage)
+  claim @memos[memo].leads.is_empty()
+
+  @turn = room.add(@turn, 1)
+  @branches_tried = room.add(@branches_tried, @memos[memo].leads.size)
   while @memos[memo].leads.pop() is some(child) {
+    invariant @extends(old self, parent)
+      and @is_at_memo(parent, memo, 0, deepest)
+      and @has_marked(node, lineage)
+    invariant every visit in @visits.list { not @memos[memo].leads.has(visit.node) }
+    decreases @memos[memo].leads.size
+
     branch = selectors.branch_to(child)
     @tried_in[lineage.row(branch.name)] = @turn
+    proof can_reach_all_above(@visits, parent, deepest)
     @try_branch(selectors, lineage, Visit { node: child, parent, memo }, branch, words)
   }
+}
 
-  for i in 0..words {
-    @reach[Int(Relation.ancestor) * words + i] &= ~depths.ancestors(known, i)
-  }
+// Tries the other branches, on the ancestors that a memo doesn't know about.
+inline fn Search.try_new_ancestors(
+  edit self,
+  selectors: Tree,
+  lineage: Lineage,
+  parent: u32,
+  memo: u32,
+  deepest: Size,
+  words: Size,
+) {
+  spec node = (old self).node_at(parent)
+  proved require @is_walking(selectors, lineage, words), @has_marked(node, lineage)
+  proved require memo < @memos.size and @is_at_memo(parent, memo, @memos[memo].depth, deepest)
+  proved require @memos[memo].leads.is_empty()
+  claim never panics except [room.exhausted]
+  claim terminates
+  claim @extends(old self, parent)
 
-  in_reach = lineage.names_between(known, deepest)
-  @branches_tried += in_reach.size
+  wide_node = @visits.list[parent].node
+  in_reach = lineage.names_between(@memos[memo].depth, deepest)
+  @branches_tried = room.add(@branches_tried, in_reach.size)
   for name in in_reach {
+    invariant @extends(old self, parent) and @has_marked(node, lineage)
+
     if replace(edit @tried_in[lineage.row(name)], @turn) == @turn { continue }
     branch = Branch { relation: :ancestor, name }
-    if selectors.wide_child(node, branch) is some(child) {
+    if selectors.wide_child(wide_node, branch) is some(child) {
+      proof can_reach_all_above(@visits, parent, deepest)
       @try_branch(selectors, lineage, Visit { node: child, parent, memo }, branch, words)
     }
   }
+
+  @memos[memo].depth = deepest
 }
 
 inline fn Search.try_branch(
@@ -175,25 +332,61 @@ inline fn Search.try_branch(
   branch: Branch,
   words: Size,
 ) {
-  if not lineage.has_name(branch.name) { return }
+  proved require @is_walking(selectors, lineage, words),
+    visit.parent < @visits.list.size,
+    @can_be_noted(visit)
+  proved require @tree.is_child(@node_at(visit.parent), visit.node),
+    @tree.is_branch_to(visit.node, branch)
+  proved require every earlier in @visits.list { earlier.node != visit.node }
+  proved require every depth: Int {
+    if @visits.reaches(branch.relation, depth) {
+      can_reach(@visits, visit.parent, branch.relation, depth)
+    }
+  }
 
-  named = lineage.depths_with(branch.name, words)
-  start = Int(branch.relation) * words
-  var overlap = u64(0)
-  for i in 0..words { overlap |= @reach[start + i] & named[i] }
-  if overlap == 0 { return }
+  claim never panics
+  claim @has_tried(old self, visit, branch.relation)
+  claim if (old self).has_full_reach(visit.parent) { @has_full_reach(visit.parent) }
 
-  selectors.prefetch(visit.node)
-  @visits.push(visit)
-  for i in 0..words { @visit_depths.push(@reach[start + i] & named[i]) }
+  proof what_fits_is_reached(self, visit)
+  if @visits.try_branch(lineage, visit, branch, words) { selectors.prefetch(visit.node) }
+  proof can_still_reach(old @visits, @visits, visit.parent)
 }
 
 // Lists the nodes that have entries, and notes in the memos which branches led to them.
 fn Search.collect(edit self, selectors: Tree) {
+  proved require identical(selectors, @tree)
+  claim never panics
+  claim @is_idle()
+  claim every node in @found {
+    node < @tree.node_count() and matching.matches(@tree, @path, node)
+  }
+
+  spec list = @visits.list
+  prove every i, visit in list { matching.matches(@tree, @path, visit.node) } by {
+    prove any depth: Int { @visits.has(i, depth) }
+    matching.what_is_reached_matches(@tree, @path, visit.node)
+  }
+
   @found.clear()
   @has_led.clear()
-  @has_led.grow_by(@visits.size, false)
-  for index, visit in reverse @visits {
+  @has_led.grow_by(@visits.list.size, false)
+  for index, visit in reverse @visits.list {
+    invariant @has_led.size == list.size and @memos.size == old @memos.size
+    invariant every node in @found {
+      node < @tree.node_count() and matching.matches(@tree, @path, node)
+    }
+
+    invariant every m, memo in @memos {
+      memo.node == (old @memos)[m].node
+        and memo.leads.all_distinct(lead => lead)
+        and every lead in memo.leads { asks_for_ancestor(@tree, memo.node, lead) }
+    }
+
+    invariant every i in 0..index {
+      list[i].memo == 0 or not @memos[list[i].memo].leads.has(list[i].node)
+    }
+
     (first, end) = selectors.entries(visit.node)
     if (first < end) | @has_led[index] {
       if first < end { @found.push(visit.node) }
@@ -203,4 +396,5 @@ fn Search.collect(edit self, selectors: Tree) {
   }
 
   @found.sort()
+  @visits.clear()
 }

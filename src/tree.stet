@@ -233,15 +233,21 @@ pub fn Tree.read(edit input: Cursor) -> Tree? {
 
 // Whether a walk from the root stays in bounds, and reaches no node twice.
 pub spec fn Tree.is_valid(self, name_count: Int, entry_count: Int) -> Bool {
+  @is_whole() and @has_names_below(name_count) and @first_entry(@node_count()) == entry_count
+}
+
+pub spec fn Tree.is_whole(self) -> Bool {
   count = @node_count()
   count > 0
     and @first_children.divides(count, count)
-    and @first_entries.divides(count, entry_count)
+    and @first_entries.divides(count, @first_entry(count))
     and (every node in 0..count {
-      @first_children.item(node) > node
-        and @labels.item(node) % 4 < Relation.all.size
-        and @labels.item(node) / 4 < name_count
+      @first_child(node) > node and @labels.item(node) % 4 < Relation.all.size
     })
+}
+
+pub spec fn Tree.has_names_below(self, name_count: Int) -> Bool {
+  every node in 0..@node_count() { @name_of(node) < name_count }
 }
 
 pub fn Tree.is_sound(self, name_count: Int, entry_count: Int) -> Bool {
@@ -254,7 +260,7 @@ pub fn Tree.is_sound(self, name_count: Int, entry_count: Int) -> Bool {
       return false
     }
 
-    if @branch_to(node).name >= name_count { return false }
+    if @labels.at(node) / 4 >= name_count { return false }
   }
 
   @first_entries.is_partition(count, entry_count)
@@ -263,7 +269,15 @@ pub fn Tree.is_sound(self, name_count: Int, entry_count: Int) -> Bool {
 pub fn Tree.node_count(self) -> Size { @labels.size }
 
 // Returns a node's first child, and the one after its last. They're sorted by relation.
-pub inline fn Tree.children(self, node: Int) -> (Int, Int) { @first_children.range(node) }
+pub inline fn Tree.children(self, node: Int) -> (Int, Int) {
+  proved require @is_whole(), 0 <= node < @node_count()
+  claim never panics
+  claim result.0 == @first_child(node) and result.1 == @first_child(node + 1)
+  claim node < result.0 <= result.1 <= @node_count()
+  claim every child: Int { @is_child(node, child) == (result.0 <= child < result.1) }
+
+  @first_children.range(node)
+}
 
 // Returns a node's first entry, and the one after its last.
 pub inline fn Tree.entries(self, node: Int) -> (Int, Int) { @first_entries.range(node) }
@@ -277,15 +291,65 @@ pub inline fn Tree.prefetch(self, node: u32) {
 }
 
 pub inline fn Tree.branch_to(self, node: Int) -> Branch {
+  proved require @is_whole(), 0 <= node < @node_count()
+  claim never panics
+  claim @is_branch_to(node, result)
+
   label = Int(@labels.at(node))
   Branch { relation: Relation.all[label % 4], name: label / 4 }
 }
 
 // Looks up a wide node's child, in a time that doesn't depend on how many it has.
-pub inline fn Tree.wide_child(self, node: Int, branch: Branch) -> u32? {
-  label = branch.label()
+pub inline fn Tree.wide_child(self, node: u32, branch: Branch) -> u32? {
+  proved require @is_whole(), node < @node_count(), 0 <= branch.name <= 1 << 56
+  claim never panics
+  claim terminates
+  claim if result is some(child) { @is_child(node, child) and @is_branch_to(child, branch) }
+
+  @look_up(node, branch.label())
+}
+
+inline fn Tree.look_up(self, node: u32, label: Int) -> u32? {
+  proved require @is_whole(), node < @node_count(), label >= 0
+  claim never panics
+  claim terminates
+  claim if result is some(child) { @is_child(node, child) and @labels.item(child) == label }
+
   @wide_children.find(child_hash(node, label), child => {
-    (first, end) = @children(node)
+    (first, end) = @first_children.range(node)
     first <= child < end and @labels.at(child) == label
   })
+}
+
+pub spec fn Tree.first_child(self, node: Int) -> Int { @first_children.item(node) }
+
+pub spec fn Tree.is_child(self, node: Int, child: Int) -> Bool {
+  opaque
+
+  claim if result { 0 <= node < child < @node_count() }
+
+  0 <= node < child < @node_count() and @first_child(node) <= child < @first_child(node + 1)
+}
+
+pub spec fn Tree.name_of(self, node: Int) -> Int { @labels.item(node) / 4 }
+
+pub spec fn Tree.relation_of(self, node: Int) -> Relation {
+  opaque
+
+  match @labels.item(node) % 4 {
+    0 => :same
+    1 => :parent
+    else => :ancestor
+  }
+}
+
+pub spec fn Tree.is_branch_to(self, node: Int, branch: Branch) -> Bool {
+  branch.relation == @relation_of(node) and branch.name == @name_of(node)
+}
+
+pub proof fn has_one_parent(tree: Tree, node: Int) {
+  require tree.is_whole()
+  claim every other: Int, child: Int {
+    if tree.is_child(node, child) and tree.is_child(other, child) { other == node }
+  }
 }

@@ -1,0 +1,79 @@
+// What it means for a selector in the tree to match, with no sets, indexes or memory. The search is
+// proved against this. A path has the names of each element, outermost first.
+
+import ./names
+import ./selector { Relation }
+import ./tree { Tree }
+
+// Whether the route from the root to a node fits a path, starting at its last element.
+pub spec fn matches(selectors: Tree, path: [List<u32>], node: Int) -> Bool {
+  path.size > 0 and leads(selectors, path, tree.root, path.size - 1, node)
+}
+
+// Whether the route from `node` down to `target` fits, starting at the element at a depth.
+pub spec fn leads(selectors: Tree, path: [List<u32>], node: Int, depth: Int, target: Int) -> Bool {
+  opaque
+
+  decreases max(selectors.node_count() - node, 0)
+
+  node == target or any child in node + 1..selectors.node_count() {
+    any next in 0..=depth {
+      selectors.is_child(node, child)
+        and can_step(selectors, path, child, depth, next)
+        and leads(selectors, path, child, next, target)
+    }
+  }
+}
+
+// Whether the branch to a node can go from the element at one depth to the one at another.
+pub spec fn can_step(selectors: Tree, path: [List<u32>], node: Int, depth: Int, next: Int) -> Bool {
+  is_related(selectors.relation_of(node), depth, next)
+    and names.is_at(path, next, selectors.name_of(node))
+}
+
+pub spec fn is_related(relation: Relation, depth: Int, next: Int) -> Bool {
+  match relation {
+    :same => next == depth
+    :parent => next == depth - 1
+    :ancestor => next < depth
+  }
+}
+
+// Whether whatever fits from this node and depth on is a match.
+pub spec fn is_reached(selectors: Tree, path: [List<u32>], node: Int, depth: Int) -> Bool {
+  opaque
+
+  claim if result { 0 <= depth < path.size }
+
+  0 <= depth < path.size and every target in 0..selectors.node_count() {
+    if leads(selectors, path, node, depth, target) { matches(selectors, path, target) }
+  }
+}
+
+pub proof fn a_step_reaches(
+  selectors: Tree,
+  path: [List<u32>],
+  node: Int,
+  depth: Int,
+  child: Int,
+  next: Int,
+) {
+  require is_reached(selectors, path, node, depth)
+  require selectors.is_child(node, child), can_step(selectors, path, child, depth, next)
+  claim is_reached(selectors, path, child, next)
+
+  prove every target in 0..selectors.node_count() {
+    if leads(selectors, path, child, next, target) { leads(selectors, path, node, depth, target) }
+  } by {
+    unfold leads(selectors, path, node, depth, target)
+  }
+}
+
+pub proof fn what_is_reached_matches(selectors: Tree, path: [List<u32>], node: Int) {
+  require 0 <= node < selectors.node_count()
+  claim every depth: Int {
+    if is_reached(selectors, path, node, depth) { matches(selectors, path, node) }
+  } by {
+    prove leads(selectors, path, node, depth, node)
+  }
+}
