@@ -246,13 +246,6 @@ pub inline fn Lineage.row(self, name: Int) -> u32 {
 
 pub spec fn Lineage.row_number(self, name: Int) -> Int { @row_of.get(name) else 0 }
 
-pub proof fn has_its_own_row(lineage: Lineage, depth: Int, name: Int) {
-  require lineage.has(depth, name), 0 <= depth < lineage.size()
-  claim every other: Int {
-    other == name or lineage.row_number(other) != lineage.row_number(name)
-  }
-}
-
 // Returns the first `words` words of the set of depths that have a name.
 pub inline fn Lineage.depths_with(self, name: Int, words: Size) -> [u64] {
   proved require 0 <= name < @name_count(), words == depths.words_for(@size())

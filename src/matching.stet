@@ -77,3 +77,84 @@ pub proof fn what_is_reached_matches(selectors: Tree, path: [List<u32>], node: I
     prove leads(selectors, path, node, depth, node)
   }
 }
+
+// Whether some selector's route fits from this node and depth on.
+pub spec fn is_alive(selectors: Tree, path: [List<u32>], node: Int, depth: Int) -> Bool {
+  opaque
+
+  any target in 0..selectors.node_count() {
+    selectors.has_entries(target) and leads(selectors, path, node, depth, target)
+  }
+}
+
+pub proof fn a_live_node_has_a_live_child(
+  selectors: Tree,
+  path: [List<u32>],
+  node: Int,
+  depth: Int,
+) {
+  require is_alive(selectors, path, node, depth), not selectors.has_entries(node)
+
+  spec has_one = any child in node + 1..selectors.node_count() {
+    any next in 0..=depth {
+      selectors.is_child(node, child)
+        and can_step(selectors, path, child, depth, next)
+        and is_alive(selectors, path, child, next)
+    }
+  }
+
+  claim has_one
+
+  prove every target in 0..selectors.node_count() {
+    if selectors.has_entries(target) and leads(selectors, path, node, depth, target) { has_one }
+  } by {
+    unfold leads(selectors, path, node, depth, target)
+  }
+}
+
+pub spec fn agree_down_to(a: [List<u32>], b: [List<u32>], last: Int) -> Bool {
+  every depth in 0..=last {
+    every name: Int { names.is_at(a, depth, name) == names.is_at(b, depth, name) }
+  }
+}
+
+// A route only goes outward, so the elements below its start make no difference to it.
+pub proof fn ignores_what_is_below(
+  selectors: Tree,
+  a: [List<u32>],
+  b: [List<u32>],
+  node: Int,
+  depth: Int,
+) {
+  require agree_down_to(a, b, depth), is_alive(selectors, a, node, depth)
+  claim is_alive(selectors, b, node, depth)
+
+  prove every target in 0..selectors.node_count() {
+    if leads(selectors, a, node, depth, target) { leads(selectors, b, node, depth, target) }
+  } by {
+    leads_alike(selectors, a, b, node, depth, target)
+  }
+}
+
+proof fn leads_alike(
+  selectors: Tree,
+  a: [List<u32>],
+  b: [List<u32>],
+  node: Int,
+  depth: Int,
+  target: Int,
+) {
+  require agree_down_to(a, b, depth), leads(selectors, a, node, depth, target)
+  decreases max(selectors.node_count() - node, 0)
+  claim leads(selectors, b, node, depth, target)
+
+  unfold leads(selectors, a, node, depth, target)
+  unfold leads(selectors, b, node, depth, target)
+  prove every child in node + 1..selectors.node_count() {
+    every next in 0..=depth {
+      if leads(selectors, a, child, next, target) { leads(selectors, b, child, next, target) }
+    }
+  } by {
+    leads_alike(selectors, a, b, child, next, target)
+  }
+}

@@ -40,12 +40,15 @@ pub type Resolver {
   claim @history.has_wide_names == (@parts.names.count() > u16.max_value())
   claim @cascade.property_count() == @parts.styles.properties.count() and @cascade.bids.is_empty()
   claim @search.is_idle() and identical(@search.tree, @parts.tree)
+  claim @lineage.follows(@search.lineage)
   claim identical(@looks.styles(), @parts.styles)
 
 // Starts outside the document. Once the resolver has remembered about `cache_bytes` of elements and
 // appearances, it forgets them and starts again. It has no use for more than 256 MB.
 pub fn Resolver.new(compiled: Sheet, cache_bytes: Size = default_cache_bytes) -> Resolver {
   parts = sheet.parts_of(compiled)
+  empty = Lineage.new(parts.names.count())
+  search = Search.new(parts.tree, empty)
   Resolver {
     parts,
     history: History.new(parts.names.count()),
@@ -53,10 +56,10 @@ pub fn Resolver.new(compiled: Sheet, cache_bytes: Size = default_cache_bytes) ->
     looks: Looks.new(parts.styles),
     cache_bytes: min(cache_bytes, history.most_bytes),
     kept_bytes: 0,
-    lineage: Lineage.new(parts.names.count()),
+    lineage: empty,
     lineage_records: [],
     lineage_path: proof_only([]),
-    search: Search.new(parts.tree),
+    search,
     cascade: Cascade.new(parts.styles),
     winning_bids: [],
     new_names: [],

@@ -32,7 +32,7 @@ test "an element that has been seen before needs no search" {
   path = [Element { kind: "ul" }, Element { kind: "li", classes: "a-class-that-no-rule-mentions" }]
   first = resolver.resolve(path)
   _ = resolver.resolve(path[..1])
-  resolver.search = Search.new(resolver.parts.tree)
+  resolver.search = Search.new(resolver.parts.tree, Lineage.new(0))
   expect resolver.resolve(path) == first and resolver.search.branches_tried == 0
 }
 

@@ -36,8 +36,10 @@ pub type Search {
   // What the latest search was given.
   pub readonly tree: ProofOnly<Tree>,
   path: ProofOnly<List<List<u32>>> = proof_only([]),
+  pub readonly lineage: ProofOnly<Lineage>,
 }
-  claim @tree.is_whole() and @memos.size > 0
+  claim @lineage.shows(@path)
+  claim @tree.is_whole() and @memos.size > 0 and @memos[0].depth == 0
   claim @turn >= 0 and every turn in @tried_in { turn <= @turn }
   claim is_a_subtree(@visits.list, @tree)
   // A visit has only depths at which its route really can end.
@@ -52,28 +54,54 @@ pub type Search {
       and every lead in memo.leads { asks_for_ancestor(@tree, memo.node, lead) }
   }
   claim every visit in @visits.list { @can_be_noted(visit) }
+  // A memo never rules out a branch that leads to a match.
+  claim every memo in @memos { memo.time <= @lineage.time }
+  claim if @tree.is_indexed() {
+    every index, memo in @memos {
+      every child: u32, depth: Int {
+        if @is_remembered(memo, child, depth) {
+          memo.leads.has(child) or @will_note(index, child, depth)
+        }
+      }
+    }
+  }
 
-pub fn Search.new(selectors: Tree) -> Search {
-  proved require selectors.is_whole()
+pub fn Search.new(selectors: Tree, lineage: Lineage) -> Search {
+  proved require selectors.is_whole(), lineage.size() == 0, lineage.time >= 0
 
-  Search { tree: proof_only(selectors) }
+  Search { tree: proof_only(selectors), lineage: proof_only(lineage) }
 }
 
 pub spec fn Search.is_idle(self) -> Bool { @visits.list.is_empty() }
 
+pub spec fn has_every_match(nodes: [u32], selectors: Tree, path: [List<u32>]) -> Bool {
+  every node: u32 {
+    if node < selectors.node_count()
+        and selectors.has_entries(node)
+        and matching.matches(selectors, path, node) {
+      nodes.has(node)
+    }
+  }
+}
+
 pub fn Search.run(edit self, selectors: Tree, lineage: Lineage, path: ProofOnly<List<List<u32>>>) {
-  proved require @is_idle(), identical(selectors, @tree)
+  proved require @is_idle(), identical(selectors, @tree), lineage.follows(@lineage)
   proved require lineage.shows(path), selectors.has_names_below(lineage.name_count())
   claim never panics except [room.exhausted]
   claim terminates
   claim @is_idle()
+  claim identical(@lineage, lineage)
+
+  // It finds every node that matches and has entries, whatever it has searched before.
+  claim if selectors.is_indexed() { has_every_match(@found, selectors, path) }
 
   // It finds only nodes that match.
   claim every node in @found {
     node < selectors.node_count() and matching.matches(selectors, path, node)
   }
 
-  @path = path
+  proof memos_still_apply(self, lineage, path)
+  (@path, @lineage) = (path, proof_only(lineage))
   @branches_tried = 0
   words = depths.words_for(lineage.size())
 
@@ -91,6 +119,7 @@ inline fn Search.walk(edit self, selectors: Tree, lineage: Lineage, words: Size)
   proved require @is_idle(), @is_given(selectors, lineage, words)
   claim never panics except [room.exhausted]
   claim terminates
+  claim @visits.has(0, @path.size - 1) and @are_done(@visits.list.size)
 
   @tried_in.grow_to(lineage.distinct_count() + 1, 0)
   @visits.start(lineage.size() - 1, words)
@@ -99,12 +128,15 @@ inline fn Search.walk(edit self, selectors: Tree, lineage: Lineage, words: Size)
   var visited = 0
   while visited < @visits.list.size {
     invariant @is_walking(selectors, lineage, words) and 0 <= visited <= @visits.list.size
+    invariant @visits.has(0, @path.size - 1) and @are_done(visited)
     invariant every index in 1..@visits.list.size { @visits.list[index].parent < visited }
     invariant visited <= selectors.node_count()
     decreases selectors.node_count() - visited
 
     proof has_no_children_yet(@visits.list, @tree, visited)
+    spec before = self
     @visit_children(selectors, lineage, u32(visited), words)
+    proof one_more_is_done(before, self, u32(visited))
     visited += 1
   }
 }
@@ -121,6 +153,9 @@ inline fn Search.visit_children(
   claim never panics except [room.exhausted]
   claim terminates
   claim @extends(old self, parent)
+  claim if @tree.is_indexed() {
+    every relation: Relation { @covers(parent, relation) }
+  }
 
   (first, end) = selectors.children(@visits.list[parent].node)
   if first == end { return }
@@ -135,6 +170,14 @@ inline fn Search.visit_children(
   @branches_tried = room.add(@branches_tried, end - first)
   for child in first..end {
     invariant @extends(old self, parent) and @has_full_reach(parent)
+    invariant every tried: u32, depth: Int {
+      if first <= tried < child
+          and @visits.reaches(@tree.relation_of(tried), depth)
+          and @fits(tried, depth) {
+        @has_visited(tried, depth)
+      }
+    }
+
     invariant every visit in @visits.list { not (child <= visit.node < end) }
 
     visit = Visit { node: u32(child), parent }
@@ -157,14 +200,30 @@ inline fn Search.look_up_children(
     is_deepest(@visits, parent, deepest)
   proved require @tree.first_child(node) < @tree.first_child(node + 1)
   proved require every visit in @visits.list { not @tree.is_child(node, visit.node) }
+  proved require if @tree.is_indexed() { @tree.has_indexed(node) }
   claim never panics except [room.exhausted]
   claim terminates
   claim @extends(old self, parent)
+  claim if @tree.is_indexed() {
+    every relation: Relation { @covers(parent, relation) }
+  }
 
   (first, end) = selectors.children(@visits.list[parent].node)
   (least, most) = (selectors.branch_to(first).relation, selectors.branch_to(end - 1).relation)
+  prove if @tree.is_indexed() {
+    every child: u32 {
+      if @tree.is_child(node, child) { @tree.is_in_order(node, child) }
+    }
+  }
+
   for i in Int(least)..min(Int(most) + 1, Int(Relation.ancestor)) {
     invariant @extends(old self, parent) and @has_full_reach(parent)
+    invariant if @tree.is_indexed() {
+      every relation: Relation {
+        if Int(relation) < i { @covers(parent, relation) }
+      }
+    }
+
     invariant every visit in @visits.list {
       if @tree.is_child(node, visit.node) { Int(@tree.relation_of(visit.node)) < i }
     }
@@ -189,6 +248,7 @@ inline fn Search.look_up_nearby(
   spec node = (old self).node_at(parent)
   proved require @is_walking(selectors, lineage, words), @has_full_reach(parent)
   proved require every visit in @visits.list { not asks_for(relation, @tree, node, visit.node) }
+  proved require if @tree.is_indexed() { @tree.has_indexed(node) }
   claim never panics except [room.exhausted]
   claim terminates
   claim @extends(old self, parent) and @has_full_reach(parent)
@@ -196,11 +256,26 @@ inline fn Search.look_up_nearby(
     @tree.relation_of(@visits.list[index].node) == relation
   }
 
+  claim if @tree.is_indexed() { @covers(parent, relation) }
+  claim every other: Relation {
+    if (old self).covers(parent, other) { @covers(parent, other) }
+  }
+
   proof stays_in_path(self, parent, relation)
   in_reach = lineage.names_covering(@visits.reach_of(relation, words))
   @branches_tried = room.add(@branches_tried, in_reach.size)
   for done, name in in_reach {
     invariant @extends(old self, parent) and @has_full_reach(parent)
+    invariant every child: u32, depth: Int {
+      if @tree.is_indexed()
+          and asks_for(relation, @tree, node, child)
+          and in_reach[..done].has(@tree.name_of(child))
+          and @visits.reaches(relation, depth)
+          and @fits(child, depth) {
+        @has_visited(child, depth)
+      }
+    }
+
     invariant every index in old @visits.list.size..@visits.list.size {
       @tree.relation_of(@visits.list[index].node) == relation
         and in_reach[..done].has(@tree.name_of(@visits.list[index].node))
@@ -229,21 +304,29 @@ inline fn Search.look_up_ancestors(
     @has_full_reach(parent),
     is_deepest(@visits, parent, deepest)
   proved require every visit in @visits.list { not asks_for_ancestor(@tree, node, visit.node) }
+  proved require if @tree.is_indexed() { @tree.has_indexed(node) }
   claim never panics except [room.exhausted]
   claim terminates
   claim @extends(old self, parent)
+  claim if @tree.is_indexed() { @covers(parent, :ancestor) }
+  claim every other: Relation {
+    if (old self).covers(parent, other) { @covers(parent, other) }
+  }
 
   proof reaches_all_above(self, parent, deepest)
   memo = @open_memo(@visits.list[parent].node, lineage, deepest)
   @retry_leads(selectors, lineage, parent, memo, proof_only(deepest), words)
   @visits.skip_ancestors(@memos[memo].depth, words)
   @try_new_ancestors(selectors, lineage, parent, memo, deepest, words)
+  proof can_still_reach(old @visits, @visits, parent)
 }
 
 // Returns the index of a node's memo, cut back to the ancestors that it still knows about.
 inline fn Search.open_memo(edit self, node: u32, lineage: Lineage, deepest: Size) -> u32 {
+  proved require identical(lineage, @lineage)
   claim never panics except [room.exhausted]
   claim 0 < result < @memos.size and @memos[result].node == node and @memos[result].depth <= deepest
+  claim @memos[result].time == lineage.time
 
   memo = @memo_of.get_or_insert(node, room.to_u32(@memos.size))
   if memo == @memos.size { @memos.push(Memo { node }) }
@@ -266,27 +349,44 @@ inline fn Search.retry_leads(
   spec node = (old self).node_at(parent)
   proved require @is_walking(selectors, lineage, words), @is_at_memo(parent, memo, 0, deepest)
   proved require every visit in @visits.list { not asks_for_ancestor(@tree, node, visit.node) }
+  proved require if @tree.is_indexed() { @tree.has_indexed(node) }
   claim never panics except [room.exhausted]
   claim terminates
   claim @extends(old self, parent)
     and @is_at_memo(parent, memo, 0, deepest)
     and @has_marked(node, lineage)
   claim @memos[memo].leads.is_empty()
+  claim @has_tried_marked(node, memo, 0, deepest)
 
   @turn = room.add(@turn, 1)
   @branches_tried = room.add(@branches_tried, @memos[memo].leads.size)
+
+  // The memo vouches for nothing while its leads are being taken out.
+  known = replace(edit @memos[memo].depth, 0)
   while @memos[memo].leads.pop() is some(child) {
     invariant @extends(old self, parent)
       and @is_at_memo(parent, memo, 0, deepest)
       and @has_marked(node, lineage)
+    invariant @memos[memo].depth == 0
+    invariant every other: u32, depth: Int {
+      if @tree.is_indexed() and @is_remembered((old @memos)[memo], other, depth) {
+        @memos[memo].leads.has(other) or @will_note(memo, other, depth)
+      }
+    }
+
+    invariant @has_tried_marked(node, memo, 0, deepest)
     invariant every visit in @visits.list { not @memos[memo].leads.has(visit.node) }
     decreases @memos[memo].leads.size
 
     branch = selectors.branch_to(child)
+    proof tree.has_its_own_branch(@tree, node, child)
+    proof rows_differ(lineage, branch.name)
     @tried_in[lineage.row(branch.name)] = @turn
     proof can_reach_all_above(@visits, parent, deepest)
     @try_branch(selectors, lineage, Visit { node: child, parent, memo }, branch, words)
   }
+
+  @memos[memo].depth = known
 }
 
 // Tries the other branches, on the ancestors that a memo doesn't know about.
@@ -303,22 +403,47 @@ inline fn Search.try_new_ancestors(
   proved require @is_walking(selectors, lineage, words), @has_marked(node, lineage)
   proved require memo < @memos.size and @is_at_memo(parent, memo, @memos[memo].depth, deepest)
   proved require @memos[memo].leads.is_empty()
+  proved require if @tree.is_indexed() { @tree.has_indexed(node) }
+  proved require @has_tried_marked(node, memo, @memos[memo].depth, deepest)
   claim never panics except [room.exhausted]
   claim terminates
   claim @extends(old self, parent)
+  claim every child: u32, depth: Int {
+    if @tree.is_indexed()
+        and asks_for_ancestor(@tree, node, child)
+        and depth < deepest
+        and @is_wanted(child, depth) {
+      @has_visited(child, depth)
+    }
+  }
 
   wide_node = @visits.list[parent].node
   in_reach = lineage.names_between(@memos[memo].depth, deepest)
   @branches_tried = room.add(@branches_tried, in_reach.size)
-  for name in in_reach {
+  for done, name in in_reach {
     invariant @extends(old self, parent) and @has_marked(node, lineage)
+    invariant @has_tried_marked(node, memo, @memos[memo].depth, deepest)
+    invariant every i in 0..done { @is_marked(in_reach[i], lineage) }
 
+    proof rows_differ(lineage, name)
     if replace(edit @tried_in[lineage.row(name)], @turn) == @turn { continue }
     branch = Branch { relation: :ancestor, name }
     if selectors.wide_child(wide_node, branch) is some(child) {
       proof can_reach_all_above(@visits, parent, deepest)
       @try_branch(selectors, lineage, Visit { node: child, parent, memo }, branch, words)
     }
+  }
+
+  prove every depth in 0..deepest { lineage.time_at(depth) < lineage.time }
+  prove every child: u32, depth: Int {
+    if @tree.is_indexed()
+        and asks_for_ancestor(@tree, node, child)
+        and depth < deepest
+        and @is_wanted(child, depth) {
+      @will_note(memo, child, depth)
+    }
+  } by {
+    cases depth < @memos[memo].depth
   }
 
   @memos[memo].depth = deepest
@@ -344,6 +469,16 @@ inline fn Search.try_branch(
     }
   }
 
+  claim every memo: Int, child: u32, depth: Int {
+    if (old self).will_note(memo, child, depth) { @will_note(memo, child, depth) }
+  }
+
+  claim every depth: Int {
+    if @visits.reaches(branch.relation, depth) and @fits(visit.node, depth) {
+      @has_visited(visit.node, depth) and @will_note(visit.memo, visit.node, depth)
+    }
+  }
+
   claim never panics
   claim @has_tried(old self, visit, branch.relation)
   claim if (old self).has_full_reach(visit.parent) { @has_full_reach(visit.parent) }
@@ -356,11 +491,14 @@ inline fn Search.try_branch(
 // Lists the nodes that have entries, and notes in the memos which branches led to them.
 fn Search.collect(edit self, selectors: Tree) {
   proved require identical(selectors, @tree)
+  proved require @are_done(@visits.list.size), @path.is_empty() or @visits.has(0, @path.size - 1)
   claim never panics
   claim @is_idle()
   claim every node in @found {
     node < @tree.node_count() and matching.matches(@tree, @path, node)
   }
+
+  claim if @tree.is_indexed() { has_every_match(@found, @tree, @path) }
 
   spec list = @visits.list
   prove every i, visit in list { matching.matches(@tree, @path, visit.node) } by {
@@ -368,17 +506,34 @@ fn Search.collect(edit self, selectors: Tree) {
     matching.what_is_reached_matches(@tree, @path, visit.node)
   }
 
+  proof every_match_is_visited(self)
+  proof live_visits_lead_on(self)
   @found.clear()
   @has_led.clear()
   @has_led.grow_by(@visits.list.size, false)
   for index, visit in reverse @visits.list {
     invariant @has_led.size == list.size and @memos.size == old @memos.size
+    invariant every i in index..list.size {
+      if @tree.has_entries(list[i].node) { @found.has(list[i].node) }
+    }
+
+    invariant every m, memo in old @memos {
+      every lead in memo.leads { @memos[m].leads.has(lead) }
+    }
+
+    invariant every i in index..list.size {
+      if @tree.is_indexed() and (old self).is_live(i) {
+        @has_led[list[i].parent]
+          and (list[i].memo == 0 or @memos[list[i].memo].leads.has(list[i].node))
+      }
+    }
+
     invariant every node in @found {
       node < @tree.node_count() and matching.matches(@tree, @path, node)
     }
 
     invariant every m, memo in @memos {
-      memo.node == (old @memos)[m].node
+      memo == Memo { ..(old @memos)[m], leads: memo.leads }
         and memo.leads.all_distinct(lead => lead)
         and every lead in memo.leads { asks_for_ancestor(@tree, memo.node, lead) }
     }
@@ -395,6 +550,17 @@ fn Search.collect(edit self, selectors: Tree) {
     }
   }
 
+  prove every m: Int, child: u32, depth: Int {
+    if @tree.is_indexed()
+        and m > 0
+        and (old self).will_note(m, child, depth)
+        and (old self).is_wanted(child, depth) {
+      m < @memos.size and @memos[m].leads.has(child)
+    }
+  }
+
+  spec unsorted = @found
   @found.sort()
+  prove every node: u32 { @found.has(node) == unsorted.has(node) }
   @visits.clear()
 }

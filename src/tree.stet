@@ -305,6 +305,11 @@ pub inline fn Tree.wide_child(self, node: u32, branch: Branch) -> u32? {
   claim never panics
   claim terminates
   claim if result is some(child) { @is_child(node, child) and @is_branch_to(child, branch) }
+  claim if @has_indexed(node) {
+    every child: u32 {
+      if @is_child(node, child) and @is_branch_to(child, branch) { result == child }
+    }
+  }
 
   @look_up(node, branch.label())
 }
@@ -319,6 +324,39 @@ inline fn Tree.look_up(self, node: u32, label: Int) -> u32? {
     (first, end) = @first_children.range(node)
     first <= child < end and @labels.at(child) == label
   })
+}
+
+// Whether the children of every wide node can be looked up. Loading doesn't spend the time to test
+// this, since a forged sheet that lacks it can only lose some of its own matches.
+pub spec fn Tree.is_indexed(self) -> Bool {
+  opaque
+
+  every node in 0..@node_count() {
+    if is_wide(@first_child(node + 1) - @first_child(node)) { @has_indexed(u32(node)) }
+  }
+}
+
+// Each child is in the index, and its relation is between those of the first and the last.
+pub spec fn Tree.has_indexed(self, node: u32) -> Bool {
+  opaque
+
+  @is_whole()
+    and node < @node_count()
+    and every child in @first_child(node)..@first_child(node + 1) {
+      @look_up(node, @labels.item(child)) is some(found)
+        and found == child
+        and @is_in_order(node, child)
+    }
+}
+
+pub spec fn Tree.is_in_order(self, node: Int, child: Int) -> Bool {
+  Int(@relation_of(@first_child(node)))
+    <= Int(@relation_of(child))
+    <= Int(@relation_of(@first_child(node + 1) - 1))
+}
+
+pub spec fn Tree.has_entries(self, node: Int) -> Bool {
+  @first_entry(node) < @first_entry(node + 1)
 }
 
 pub spec fn Tree.first_child(self, node: Int) -> Int { @first_children.item(node) }
@@ -351,5 +389,17 @@ pub proof fn has_one_parent(tree: Tree, node: Int) {
   require tree.is_whole()
   claim every other: Int, child: Int {
     if tree.is_child(node, child) and tree.is_child(other, child) { other == node }
+  }
+}
+
+pub proof fn has_its_own_branch(tree: Tree, node: u32, child: u32) {
+  require tree.is_child(node, child)
+  claim every other: u32 {
+    if tree.has_indexed(node)
+        and tree.is_child(node, other)
+        and tree.relation_of(other) == tree.relation_of(child)
+        and tree.name_of(other) == tree.name_of(child) {
+      other == child
+    }
   }
 }
