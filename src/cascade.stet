@@ -49,6 +49,8 @@ pub spec fn Cascade.property_count(self) -> Int { @best.size }
 pub fn Cascade.add_nodes(edit self, parts: Parts, nodes: [u32]) {
   proved require parts.is_valid(), @bids.is_empty()
   proved require @property_count() == parts.styles.properties.count()
+  proved require every node in nodes { node < parts.tree.node_count() }
+  claim never panics
   claim @property_count() == (old self).property_count()
   claim every bid: Bid {
     @bids.has(bid) == any node in nodes { parts.offers(node, bid) }

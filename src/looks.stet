@@ -111,8 +111,11 @@ pub inline fn Looks.prefetch(self, look: u32) {
 }
 
 pub inline fn Looks.winners(self, look: u32) -> List<Winner> {
+  proved require @added.has(look)
+  claim never panics
+
   // A look gives back just what it was made from.
-  claim if @added.get(look) is some(bids) { texts.are_shown(result, bids, @styles()) }
+  claim texts.are_shown(result, @added[look], @styles())
 
   header = joined(@numbers[look], @numbers[Int(look) + 1])
   count = header / 2

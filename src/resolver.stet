@@ -1,11 +1,13 @@
 // Resolves elements against one sheet. The tree is only searched for an element that's unlike any
 // that came before, in its own text or in its ancestors'.
 
+import ./appearance
 import ./cascade { Cascade, Winner }
 import ./history { Element, History }
 import ./lineage { Lineage }
 import ./looks { Looks }
 import ./matches { Matches }
+import ./room
 import ./search { Search }
 import ./sheet { Parts, Sheet }
 import ./styles { Bid }
@@ -42,10 +44,22 @@ pub type Resolver {
   claim @search.is_idle() and identical(@search.tree, @parts.tree)
   claim @lineage.follows(@search.lineage)
   claim identical(@looks.styles(), @parts.styles)
+  // No look that's remembered is ever wrong, whether it's an element's or a list of matches'.
+  claim every _, known in @history.known {
+    known.look == looks.unknown
+      or (@looks.added.get(known.look) is some(bids) and appearance.win(bids, @parts, known.path))
+  }
+  claim every _, list in @matches.lists { @is_look_of(list.nodes, list.look) }
+  claim @cache_bytes <= 256 << 20 and @kept_bytes >= 0
+  claim every pub method { identical(@parts, old @parts) }
 
 // Starts outside the document. Once the resolver has remembered about `cache_bytes` of elements and
 // appearances, it forgets them and starts again. It has no use for more than 256 MB.
 pub fn Resolver.new(compiled: Sheet, cache_bytes: Size = default_cache_bytes) -> Resolver {
+  claim never panics
+  claim terminates
+  claim identical(result.parts, sheet.parts_of(compiled)) and result.history.path.is_empty()
+
   parts = sheet.parts_of(compiled)
   empty = Lineage.new(parts.names.count())
   search = Search.new(parts.tree, empty)
@@ -69,20 +83,36 @@ pub fn Resolver.new(compiled: Sheet, cache_bytes: Size = default_cache_bytes) ->
 // Returns the appearance of a path's last element. The path starts with the outermost ancestor, and
 // replaces any elements that were entered before.
 pub fn Resolver.resolve(edit self, path: [Element]) -> List<Winner> {
+  claim never panics except [room.exhausted]
+  claim terminates
+  claim @history.path == history.names_along(path, @parts.names)
+  claim appearance.is_right(result, @parts, @history.path)
+
   @history.enter_known_path(path, look => @looks.prefetch(look))
-  for element in path[@depth()..] { @enter_new(element) }
+  for depth in @depth()..path.size {
+    invariant @history.path == history.names_along(path[..depth], @parts.names)
+
+    @enter_new(path[depth])
+  }
+
   @appearance()
 }
 
 // Moves to a child of the current element. To style a whole document, `enter` and `leave` are
 // quicker than `resolve`, since they look at each element only once.
 pub inline fn Resolver.enter(edit self, element: Element) {
+  claim never panics
+  claim terminates
+  claim @history.path == old @history.path + [@parts.names.of(element.kind, element.classes)]
+
   if not @history.enter_known(element) { @enter_new(element) }
 }
 
 // Moves back to the current element's parent.
 pub fn Resolver.leave(edit self) {
   require @depth() > 0
+  claim never panics
+  claim @history.path == (old @history.path)[..(old self).depth() - 1]
 
   @history.leave()
 }
@@ -93,26 +123,46 @@ pub fn Resolver.depth(self) -> Size { @history.depth() }
 // Returns each property that a rule gives the current element, in byte order. Outside the document,
 // there are none.
 pub inline fn Resolver.appearance(edit self) -> List<Winner> {
+  claim never panics except [room.exhausted]
+  claim terminates
+  claim @history.path == old @history.path
+  claim appearance.is_right(result, @parts, @history.path)
+
   if @history.look() == looks.unknown { @work_out_look() }
   @looks.winners(@history.look())
 }
 
 fn Resolver.enter_new(edit self, element: Element) {
+  claim never panics
+  claim terminates
+  claim @history.path == old @history.path + [@parts.names.of(element.kind, element.classes)]
+
   @make_room()
   @parts.names.list(element.kind, element.classes, edit @new_names)
   @history.enter_new(element, @new_names)
 }
 
 fn Resolver.work_out_look(edit self) {
+  claim never panics except [room.exhausted]
+  claim terminates
+  claim @history.path == old @history.path and @history.look() != looks.unknown
+
   @make_room()
   @update_lineage()
   @search.run(@parts.tree, @lineage, @lineage_path)
   look = @matches.find(@search.found) else @add_look()
+  prove @is_look_of(@search.found, look)
+  proof appearance.follows_from_nodes(@looks.added[look], @parts, @history.path, @search.found)
   @history.set_look(look)
 }
 
 // Works out the look of the nodes that the search has found.
 fn Resolver.add_look(edit self) -> u32 {
+  proved require every node in @search.found { node < @parts.tree.node_count() }
+  claim never panics except [room.exhausted]
+  claim terminates
+  claim @is_look_of(@search.found, result)
+
   @cascade.add_nodes(@parts, @search.found)
   @cascade.take_winners(edit @winning_bids)
   look = @looks.add(@winning_bids)
@@ -123,6 +173,8 @@ fn Resolver.add_look(edit self) -> u32 {
 // A record stands for a whole path, so the deepest one that's still open can stay, with all above.
 fn Resolver.update_lineage(edit self) {
   claim @lineage_path == @history.path
+  claim never panics except [room.exhausted]
+  claim terminates
 
   while @lineage_records.last() is some(record) {
     depth = @lineage_records.size - 1
@@ -160,6 +212,10 @@ inline fn Resolver.leave_lineage(edit self) {
 
 // Forgetting has to copy the open elements, so it waits until there's at least as much to drop.
 fn Resolver.make_room(edit self) {
+  claim never panics
+  claim terminates
+  claim @history.path == old @history.path
+
   if @bytes_used() - @kept_bytes <= max(@cache_bytes, @kept_bytes) { return }
 
   while @lineage_records.size > 0 { @leave_lineage() }
@@ -171,4 +227,8 @@ fn Resolver.make_room(edit self) {
 
 fn Resolver.bytes_used(self) -> Int {
   @history.bytes_used() + @matches.bytes_used() + @looks.bytes_used()
+}
+
+spec fn Resolver.is_look_of(self, nodes: [u32], look: u32) -> Bool {
+  @looks.added.get(look) is some(bids) and appearance.win_among(bids, @parts, nodes)
 }
