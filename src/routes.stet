@@ -45,6 +45,8 @@ fn Selectors.read(edit self, rules: [Rule], batch: Batch) fails BadSelector | To
     text = rules[rule].selector
     var reader = Reader.new(text)
     loop {
+      decreases reader.remaining()
+
       specificity = reader.selector(edit terms) catch e {
         fail BadSelector { rule, offset: e.offset }
       }

@@ -28,22 +28,52 @@ pub type Reader { text: [u8], offset: Size } where offset <= text.size
 
 pub inline fn Reader.new(text: [u8]) -> Reader { Reader { text, offset: 0 } }
 
+pub inline fn Reader.remaining(self) -> Size { @text.size - @offset }
+
 // Reads as far as a comma or the end of the text, and puts the terms in `terms`, from left to
 // right.
 pub inline fn Reader.selector(edit self, edit terms: List<Term>) -> Specificity fails SyntaxError {
+  spec first = old @offset
+  claim terminates
+  claim @offset >= first
   claim if succeeds { terms.last() is some(last) and last.relation == :same }
+
+  // There's a class for each dot in the text, and a kind for each name that has no dot before it.
+  claim if succeeds {
+    result.classes == classes_in(@text, first, @offset)
+      and result.kinds == kinds_in(@text, first, @offset)
+  }
+
+  // A term is about a direct parent exactly when there's a ">" between it and the next.
+  claim if succeeds {
+    every i in 1..terms.size { is_joined(@text, terms[i - 1], terms[i].start) }
+  }
 
   terms.clear()
   var classes = 0, kinds = 0
   _ = @skip_spaces()
+  proof counts_nothing(@text, first, first, @offset)
   loop {
+    invariant first <= @offset
+    invariant classes == classes_in(@text, first, @offset)
+      and kinds == kinds_in(@text, first, @offset)
+    invariant @text.get(@offset) == '.' or not continues(@text, first, @offset)
+    invariant every i in 1..terms.size { is_joined(@text, terms[i - 1], terms[i].start) }
+    invariant if terms.last() is some(last) { is_joined(@text, last, @offset) }
+
     is_universal = @eat('*')
     is_class = @eat('.')
+    prove classes_in(@text, first, @offset) == classes + Int(is_class)
+      and kinds_in(@text, first, @offset) == kinds
     start = if is_universal and not is_class { @offset - 1 } else { @name() }
     end = @offset
     classes += Int(is_class)
     kinds += Int(not is_class and not is_universal)
+    prove classes == classes_in(@text, first, start + 1)
+      and kinds == kinds_in(@text, first, start + 1)
+    proof counts_nothing(@text, first, start + 1, end)
     relation = @relation()
+    proof counts_nothing(@text, first, end, @offset)
     terms.push(Term { is_class, start, end, relation: relation else :same })
     if relation is none { return Specificity { classes, kinds } }
   }
@@ -54,6 +84,16 @@ pub inline fn Reader.eat_comma(edit self) -> Bool { @eat(',') }
 
 // Reads what lies between two terms. Returns none at the end of a selector.
 inline fn Reader.relation(edit self) -> Relation? fails SyntaxError {
+  claim @offset >= old @offset
+  claim every at in old @offset..@offset { @text[at].is_space() or @text[at] == '>' }
+  claim if succeeds {
+    (result == :parent) == has_arrow(@text, old @offset, @offset)
+  }
+
+  claim if succeeds {
+    result is none or @offset > old @offset or @text.get(@offset) == '.'
+  }
+
   if @text.get(@offset) == '.' { return :same }
   has_space = @skip_spaces()
   if @offset == @text.size or @text[@offset] == ',' { return none }
@@ -67,6 +107,9 @@ inline fn Reader.relation(edit self) -> Relation? fails SyntaxError {
 
 // Returns the offset where it starts.
 inline fn Reader.name(edit self) -> Size fails SyntaxError {
+  claim @offset >= old @offset and every at in old @offset..@offset { is_in_name(@text, at) }
+  claim if succeeds { result == old @offset and result < @offset }
+
   start = @offset
   @offset += @text[start..].find_in_or_end(name_enders)
   if @offset == start { fail SyntaxError { offset: start } }
@@ -81,7 +124,61 @@ inline fn Reader.eat(edit self, byte: u8) -> Bool {
 
 // Returns whether there were any.
 inline fn Reader.skip_spaces(edit self) -> Bool {
+  claim @offset >= old @offset and result == (@offset > old @offset)
+  claim every at in old @offset..@offset { @text[at].is_space() }
+
   start = @offset
   while @text.get(@offset) is some(byte) and byte.is_space() { @offset += 1 }
   @offset > start
+}
+
+spec fn classes_in(text: [u8], first: Int, end: Int) -> Int {
+  decreases max(end - first, 0)
+
+  if end <= first {
+    0
+  } else {
+    classes_in(text, first, end - 1) + Int(text.get(end - 1) == '.')
+  }
+}
+
+spec fn kinds_in(text: [u8], first: Int, end: Int) -> Int {
+  decreases max(end - first, 0)
+
+  if end <= first {
+    0
+  } else {
+    kinds_in(text, first, end - 1) + Int(starts_kind(text, first, end - 1))
+  }
+}
+
+spec fn starts_kind(text: [u8], first: Int, at: Int) -> Bool {
+  is_in_name(text, at) and not continues(text, first, at)
+}
+
+// Whether the byte before this one is a dot, or part of a name.
+spec fn continues(text: [u8], first: Int, at: Int) -> Bool {
+  at > first and (text.get(at - 1) == '.' or is_in_name(text, at - 1))
+}
+
+spec fn is_in_name(text: [u8], at: Int) -> Bool {
+  text.get(at) is some('a'..='z' | 'A'..='Z' | '0'..='9' | '-' | '_' | 0x80..=0xff)
+}
+
+spec fn is_joined(text: [u8], term: Term, next: Int) -> Bool {
+  term.end <= next and (term.relation == :parent) == has_arrow(text, term.end, next)
+}
+
+spec fn has_arrow(text: [u8], start: Int, end: Int) -> Bool {
+  any at in start..end { text.get(at) == '>' }
+}
+
+proof fn counts_nothing(text: [u8], first: Int, start: Int, end: Int) {
+  require first <= start <= end
+  require every at in start..end { text.get(at) != '.' and not starts_kind(text, first, at) }
+  decreases end - start
+  claim classes_in(text, first, end) == classes_in(text, first, start)
+  claim kinds_in(text, first, end) == kinds_in(text, first, start)
+
+  if start < end { counts_nothing(text, first, start, end - 1) }
 }
