@@ -10,6 +10,7 @@ must not panic
 
 import cursor { Cursor }
 
+const header_size = 5
 pub const padding = 3
 
 pub type Width = Int where 1 <= it <= 4
@@ -100,9 +101,46 @@ pub fn width_of(largest: u32) -> Width {
   }
 }
 
-table mask_of(width: Width) -> u32 {
+pub table mask_of(width: Width) -> u32 {
   1    => 0xff
   2    => 0xffff
   3    => 0xff_ffff
   else => 0xffff_ffff
+}
+
+// Whether the bytes from `start` to the end are a column of these numbers.
+pub spec fn is_written(bytes: [u8], start: Int, numbers: [Int]) -> Bool {
+  0 <= start <= bytes.size - header_size
+    and bytes.load_le32(start) == numbers.size
+    and Width.of(bytes[start + 4]) is some(width)
+    and bytes.size == start + header_size + numbers.size * width + padding
+    and every i, number in numbers {
+      stored(bytes, start + header_size + i * width, width) == number
+    }
+}
+
+pub spec fn stored(bytes: [u8], at: Int, width: Width) -> u32 {
+  opaque
+
+  if 0 <= at <= bytes.size - 4 { bytes.load_le32(at) & mask_of(width) } else { 0 }
+}
+
+pub proof fn ignores_later_bytes(a: [u8], b: [u8], at: Int, width: Width) {
+  require a.size == b.size, 0 <= at <= a.size - 4, every i in at..at + width { a[i] == b[i] }
+  claim stored(a, at, width) == stored(b, at, width) by { cases width }
+}
+
+fn read_from(bytes: [u8], start: Size) -> Column? {
+  require start <= bytes.size
+
+  var input = cursor.new(bytes[start..])
+  Column.read(edit input)
+}
+
+// A column that has been written gives back just the numbers that it was written with.
+pub proof fn reads_back(bytes: [u8], start: Size, numbers: [Int]) {
+  require is_written(bytes, start, numbers)
+  claim read_from(bytes, start) is some(column)
+    and column.size == numbers.size
+    and every i, number in numbers { column.item(i) == number }
 }
