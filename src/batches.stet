@@ -11,10 +11,16 @@ const most_batches = 2
 const smallest_batch = 500
 
 // The indexes of some rules.
-pub data Batch { start: Size, end: Size }
+pub data Batch { start: Size, end: Size } where start <= end
 
 // There's always at least one.
 pub fn of(rule_count: Size) -> List<Batch> {
+  claim result.size > 0 and result.all(batch => batch.end <= rule_count)
+
+  // Each rule is in just one batch, and they stay in order.
+  claim result[0].start == 0 and result[result.size - 1].end == rule_count
+  claim every i in 1..result.size { result[i].start == result[i - 1].end }
+
   count = (rule_count / smallest_batch).clamp(1, most_batches)
   List.filled_by(count, i => Batch {
     start: rule_count * i / count,

@@ -510,11 +510,10 @@ inline fn read_names(
   prove has_names(records, start, known.names, is_wide)
   spec expected = known.names
   found.clear()
-  loop {
-    invariant found.is_prefix_of(expected)
-    decreases expected.size - found.size
+  for index in 0..records.size {
+    invariant found.is_prefix_of(expected) and found.size == index
 
-    at = name_at(start, found.size, is_wide)
+    at = name_at(start, index, is_wide)
     name = if is_wide { records.load_le32(at) } else { u32(records.load_le16(at)) }
     prove name == name_in(records, start, found.size, is_wide)
     if name == names.universal { break }
