@@ -1,3 +1,4 @@
+import random
 import ./routes
 import ./styles { Rule }
 
@@ -68,4 +69,39 @@ test "each route leads to its own entry" (drawn: List<List<(Relation, Bool)>>) {
     (first, end) = tree.entries(node)
     expect entries[first..end].has(u32(i))
   }
+}
+
+// The proof that a search misses no match takes this as given, as `Tree.is_indexed`.
+fn expect_indexed(selectors: [Text]) -> Int {
+  var bytes = List<u8>(), wide_count = 0
+  _ = write(routes_for(selectors.map(selector => selector[..])).routes, edit bytes)
+  tree = tree_in(bytes)
+  for node in 0..tree.node_count() {
+    (first, end) = tree.children(node)
+    if not is_wide(end - first) { continue }
+    wide_count += 1
+    branches = List.filled_by(end - first, i => tree.branch_to(first + i))
+    expect branches.map(branch => Int(branch.relation)).is_sorted()
+    for i, branch in branches { expect tree.wide_child(u32(node), branch) == u32(first + i) }
+  }
+
+  wide_count
+}
+
+const joints = [".", " > .", " ."]
+
+test "a node's children are in the index as soon as it's wide" {
+  count = each(24, 25, 26, 3_000)
+  selectors = List.filled_by(count, i => ".c{i / 2}{joints[1 + i % 2]}last")
+  expect expect_indexed(selectors) == Int(count > 24)
+}
+
+test "so are those of every wide node, whatever their relations" (seed: u64) {
+  var rng = random.new(seed)
+  selectors = List.filled_by(600, _ => {
+    ending = ["a", "b", "a > .a", "b .a"][rng.below(4)]
+    ".c{rng.below(40)}{joints[rng.below(3)]}{ending}"
+  })
+
+  expect expect_indexed(selectors) >= 4
 }
