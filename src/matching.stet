@@ -158,3 +158,51 @@ proof fn leads_alike(
     leads_alike(selectors, a, b, child, next, target)
   }
 }
+
+// A branch that asks for a parent fits just when the parent has its name, whatever is further up.
+pub proof fn a_parent_is_never_further_up(
+  selectors: Tree,
+  path: [List<u32>],
+  node: Int,
+  depth: Size,
+  child: Int,
+) {
+  require selectors.is_whole(),
+    selectors.is_child(node, child),
+    selectors.relation_of(child) == :parent
+  claim leads(selectors, path, node, depth, child)
+    == names.is_at(path, depth - 1, selectors.name_of(child))
+
+  unfold leads(selectors, path, node, depth, child)
+  prove leads(selectors, path, child, depth - 1, child)
+  prove every other in node + 1..selectors.node_count() {
+    every next in 0..=depth {
+      if other != child { not leads(selectors, path, other, next, child) }
+    }
+  } by {
+    has_no_way_around(selectors, path, node, child, other, next)
+  }
+}
+
+proof fn has_no_way_around(
+  selectors: Tree,
+  path: [List<u32>],
+  node: Int,
+  child: Int,
+  other: Int,
+  depth: Int,
+) {
+  require selectors.is_whole(), selectors.is_child(node, child), other > node, other != child
+  decreases max(selectors.node_count() - other, 0)
+  claim not leads(selectors, path, other, depth, child)
+
+  tree.has_one_parent(selectors, node)
+  unfold leads(selectors, path, other, depth, child)
+  prove every later in other + 1..selectors.node_count() {
+    every next in 0..=depth {
+      if later != child { not leads(selectors, path, later, next, child) }
+    }
+  } by {
+    has_no_way_around(selectors, path, node, child, later, next)
+  }
+}
