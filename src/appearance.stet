@@ -62,12 +62,6 @@ pub proof fn follows_from_nodes(bids: [Bid], parts: Parts, path: [List<u32>], no
 
   require if parts.tree.is_indexed() { search.has_every_match(nodes, parts.tree, path) }
   claim win(bids, parts, path)
-
-  prove every other: Bid {
-    if parts.tree.is_indexed() and applies(other, parts, path) {
-      any node in nodes { parts.offers(node, other) }
-    }
-  }
 }
 
 // A path has only one right appearance. So two resolvers of one sheet give it the same, whatever
@@ -81,43 +75,9 @@ pub proof fn is_unique(a: [Winner], b: [Winner], parts: Parts, path: [List<u32>]
   } by {
     one_list_wins(first, second, parts, path)
   }
-
-  prove a.size == b.size and every i in 0..a.size { a[i] == b[i] }
 }
 
 proof fn one_list_wins(a: [Bid], b: [Bid], parts: Parts, path: [List<u32>]) {
   require parts.tree.is_indexed(), win(a, parts, path), win(b, parts, path)
   claim a == b
-
-  prove every bid in a { b.has(bid) } by { wins_in_both(bid, a, b, parts, path) }
-  prove every bid in b { a.has(bid) } by { wins_in_both(bid, b, a, parts, path) }
-
-  start_alike(a, b, min(a.size, b.size))
-  prove a.size <= b.size or not b.has(a[b.size])
-  prove b.size <= a.size or not a.has(b[a.size])
-}
-
-proof fn wins_in_both(bid: Bid, a: [Bid], b: [Bid], parts: Parts, path: [List<u32>]) {
-  require parts.tree.is_indexed(), win(a, parts, path), win(b, parts, path), a.has(bid)
-  claim b.has(bid)
-
-  prove any rival in b { cascade.gives_way(bid, rival) }
-  prove every rival in b {
-    any own in a { cascade.gives_way(rival, own) }
-  }
-
-  prove every own in a { own.property != bid.property or own == bid }
-}
-
-proof fn start_alike(a: [Bid], b: [Bid], count: Int) {
-  require cascade.is_in_order(a), cascade.is_in_order(b), 0 <= count <= min(a.size, b.size)
-  require every bid in a { b.has(bid) }, every bid in b { a.has(bid) }
-  decreases count
-  claim every i in 0..count { a[i] == b[i] }
-
-  if count > 0 {
-    start_alike(a, b, count - 1)
-    prove b.has(a[count - 1]) and a.has(b[count - 1])
-    prove a[count - 1] == b[count - 1]
-  }
 }

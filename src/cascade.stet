@@ -58,18 +58,12 @@ pub fn Cascade.add_nodes(edit self, parts: Parts, nodes: [u32]) {
 
   claim every bid in @bids { parts.styles.knows(bid) }
 
-  for done, node in nodes {
+  for node in nodes {
     invariant @property_count() == parts.styles.properties.count()
-    invariant every bid: Bid {
-      @bids.has(bid) == any i in 0..done { parts.offers(nodes[i], bid) }
-    }
-
-    invariant every bid in @bids { parts.styles.knows(bid) }
 
     spec before = @bids
     (first, end) = parts.tree.entries(node)
     for entry in first..end {
-      invariant @property_count() == parts.styles.properties.count()
       invariant every bid: Bid {
         @bids.has(bid)
           == (before.has(bid) or any added in first..entry { parts.styles.makes(added, bid) })
@@ -94,7 +88,6 @@ pub inline fn Cascade.add(edit self, styles: Styles, entry: Int) {
   rank = styles.rank(entry)
   (first, end) = styles.settings(entry)
   for setting in first..end {
-    invariant @property_count() == styles.properties.count()
     invariant every bid: Bid {
       @bids.has(bid)
         == ((old @bids).has(bid) or (bid.rank == rank and styles.sets_between(first, setting, bid)))
@@ -109,7 +102,6 @@ inline fn Cascade.offer(edit self, bid: Bid) {
   claim never panics
   claim @bids == old @bids + [bid] and @best.size == old @best.size
 
-  proof pigeonhole_in_range(@contested, property => Int(property), 0, 1 << 32)
   @best[bid.property] = max(@best[bid.property], strength(bid))
 
   // Whether it's listed already can't be predicted, so it's added and then perhaps dropped.
@@ -128,13 +120,7 @@ pub fn Cascade.take_winners(edit self, edit winners: List<Bid>) {
   // The work depends on how many winners there are, and not on the size of the sheet.
   claim cost.steps() <= 1_010 * (winners.size + 1)
 
-  proof pigeonhole_in_range(@contested, property => Int(property), 0, 1 << 32)
   @contested.sort()
-  proof permutation_distinct(@contested, old @contested, property => property)
-  prove every property: u32 { @contested.has(property) == (old @contested).has(property) }
-  prove every j in 0..@contested.size {
-    every i in 0..j { @contested[i] < @contested[j] }
-  }
 
   winners.clear()
   for done, property in @contested {

@@ -127,7 +127,7 @@ pub spec fn stored(bytes: [u8], at: Int, width: Width) -> u32 {
 
 pub proof fn ignores_later_bytes(a: [u8], b: [u8], at: Int, width: Width) {
   require a.size == b.size, 0 <= at <= a.size - 4, every i in at..at + width { a[i] == b[i] }
-  claim stored(a, at, width) == stored(b, at, width) by { cases width }
+  claim stored(a, at, width) == stored(b, at, width)
 }
 
 fn read_from(bytes: [u8], start: Size) -> Column? {

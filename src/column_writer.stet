@@ -52,7 +52,6 @@ inline fn write_each(count: Size, number_at: fn(Int) -> Int, edit out: List<u8>)
   out.grow_by(count * width + column.padding, 0)
   for i in 0..count {
     invariant with_header.is_prefix_of(out) and out.size == start + count * width + column.padding
-    invariant every k in 0..i { column.stored(out, start + k * width, width) == number_at(k) }
 
     spec before = out
     out.store_le32(start + i * width, u32.wrap(number_at(i)))

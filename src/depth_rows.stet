@@ -29,8 +29,6 @@ pub inline fn add(edit rows: [u64], words: Size, row: Int, depth: Size) {
   claim never panics
   claim every r: Int, d: Int {
     holds(rows, words, r, d) == (holds(old rows, words, r, d) or (r == row and d == depth))
-  } by {
-    are_apart(words, r, row)
   }
 
   depths.add(edit rows[row * words..], depth)
@@ -41,8 +39,6 @@ pub inline fn remove(edit rows: [u64], words: Size, row: Int, depth: Size) {
   claim never panics
   claim every r: Int, d: Int {
     holds(rows, words, r, d) == (holds(old rows, words, r, d) and not (r == row and d == depth))
-  } by {
-    are_apart(words, r, row)
   }
 
   depths.remove(edit rows[row * words..], depth)
@@ -79,8 +75,6 @@ pub inline fn add_common(edit rows: List<u64>, a: [u64], b: [u64], count: ProofO
 
   claim every r: Int, d: Int {
     if r < count { holds(rows, a.size, r, d) == holds(old rows, a.size, r, d) }
-  } by {
-    are_apart(a.size, r, count)
   }
 
   for i in 0..a.size {
@@ -97,8 +91,6 @@ pub inline fn truncate(edit rows: List<u64>, words: Size, count: Size) {
   claim rows.size == count * words
   claim every r: Int, d: Int {
     holds(rows, words, r, d) == (r < count and holds(old rows, words, r, d))
-  } by {
-    are_apart(words, r, count)
   }
 
   rows.truncate(count * words)
@@ -109,9 +101,7 @@ pub fn widened(rows: [u64], words: Size, count: Size) -> List<u64> {
   proved require rows.size == count * words
   claim never panics
   claim result.size == count * (2 * words)
-  claim every r: Int, d: Int { holds(result, 2 * words, r, d) == holds(rows, words, r, d) } by {
-    are_apart(words, r, count)
-  }
+  claim every r: Int, d: Int { holds(result, 2 * words, r, d) == holds(rows, words, r, d) }
 
   var wider = List<u64>()
   for row in 0..count {
@@ -120,16 +110,8 @@ pub fn widened(rows: [u64], words: Size, count: Size) -> List<u64> {
       holds(wider, 2 * words, r, d) == (r < row and holds(rows, words, r, d))
     }
 
-    spec before = wider
-    proof are_apart(words, row, count)
     wider.extend(rows[row * words..row * words + words])
     wider.grow_by(words, 0)
-    prove every r: Int, d: Int {
-      holds(wider, 2 * words, r, d)
-        == if r == row { holds(rows, words, r, d) } else { holds(before, 2 * words, r, d) }
-    } by {
-      are_apart(2 * words, r, row)
-    }
   }
 
   wider

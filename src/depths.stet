@@ -60,9 +60,7 @@ pub inline fn parents(set: [u64], index: Size) -> u64 {
 
 pub proof fn parents_are_one_up(set: [u64], depth: Size) {
   require depth < 64 * set.size
-  claim has_bit(parents(set, depth / 64), depth % 64) == holds(set, depth + 1) by {
-    cases depth % 64 == 63
-  }
+  claim has_bit(parents(set, depth / 64), depth % 64) == holds(set, depth + 1)
 }
 
 pub inline fn overlap(a: [u64], b: [u64]) -> Bool {
@@ -80,10 +78,6 @@ pub inline fn overlap(a: [u64], b: [u64]) -> Bool {
     if both(a[k], b[k]) != 0 {
       holds(a, 64 * k + top_bit(both(a[k], b[k]))) and holds(b, 64 * k + top_bit(both(a[k], b[k])))
     }
-  }
-
-  prove every depth: Int {
-    if holds(a, depth) and holds(b, depth) { both(a[depth / 64], b[depth / 64]) != 0 }
   }
 
   common != 0

@@ -49,8 +49,6 @@ pub inline fn HashIndex.find(self, hash: u64, is_wanted: fn(u32) -> Bool) -> u32
   wanted_tags = u64(tag_of(hash)) * low_bits
   var group = home_group(hash, groups)
   for _ in 0..groups {
-    invariant 0 <= group < max(groups, 1)
-
     tags = @tags.load_le64(group * group_size)
     var candidates = zero_bytes(tags ^ wanted_tags)
     while candidates != 0 {

@@ -133,7 +133,6 @@ pub inline fn History.look(self) -> u32 {
   claim never panics
   claim result == @known[@current].look
 
-  proof is_stored(@known, @records, @has_wide_names, @current)
   @records.load_le32(@current + look_at)
 }
 
@@ -141,7 +140,6 @@ pub fn History.set_look(edit self, look: u32) {
   claim never panics
   claim @known == (old @known).with_entry(@current, Known { ..(old @known)[@current], look })
 
-  proof is_stored(@known, @records, @has_wide_names, @current)
   @records.store_le32(@current + look_at, look)
   proof look_is_stored(@known, old @records, @records, @has_wide_names, @current, look)
   @known = proof_only(@known.with_entry(@current, Known { ..@known[@current], look }))
@@ -246,7 +244,6 @@ pub inline fn History.list_names(self, record: Int, edit found: List<u32>) {
   claim never panics
   claim @known[record].path.last() == found
 
-  proof is_stored(@known, @records, @has_wide_names, record)
   read_names(@records, record, @has_wide_names, proof_only(@known[record]), edit found)
 }
 
@@ -364,14 +361,10 @@ inline fn History.append(edit self, parent: u32, hash: u32, text: Spelling, its_
   claim record > 0 and record % alignment == 0 and not (old @known).has(record)
   claim @known == (old @known).with_entry(record, added)
 
-  proof is_stored(@known, @records, @has_wide_names, outside)
   write_header(parent, hash, text, edit @records)
-  spec with_header = @records
   @records.extend(text.kind)
   @records.extend(text.classes)
-  spec with_text = @records
   write_names(its_names, @has_wide_names, edit @records)
-  proof is_laid_out_by_parts(added, with_header, with_text, @records, record, @has_wide_names)
   proof new_record_is_stored(@known, old @records, @records, @has_wide_names, added)
   @known = proof_only(@known.with_entry(record, added))
 }
@@ -458,19 +451,11 @@ inline fn write_names(its_names: [u32], is_wide: Bool, edit records: List<u8>) {
 
   start = records.size
   records.grow_to(name_at(start, its_names.size + 1, is_wide).round_up(alignment), 0)
-  spec size = records.size
   for done, name in its_names {
-    invariant records.size == size and (old records).is_prefix_of(records)
     invariant every i in 0..done { name_in(records, start, i, is_wide) == its_names[i] }
-    invariant every i in name_at(start, done, is_wide)..size { records[i] == 0 }
 
-    spec before = records
     at = name_at(start, done, is_wide)
     if is_wide { records.store_le32(at, name) } else { records.store_le16(at, u16(name)) }
-    prove name_in(records, start, done, is_wide) == name
-    prove every i in 0..done {
-      name_in(records, start, i, is_wide) == name_in(before, start, i, is_wide)
-    }
   }
 }
 
@@ -507,7 +492,6 @@ inline fn read_names(
   text_size =
     Int(records.load_le16(record + kind_size_at)) + records.load_le16(record + classes_size_at)
   start = record + header_size + text_size
-  prove has_names(records, start, known.names, is_wide)
   spec expected = known.names
   found.clear()
   for index in 0..records.size {

@@ -120,19 +120,7 @@ pub fn Lineage.enter(edit self, its_names: [u32]) {
   if depths.words_for(@levels.size + 1) > @stride { @double_stride() }
   @add_level()
   @add_name(names.universal)
-  for done, added in its_names {
-    invariant @name_count() == (old self).name_count()
-    invariant every d: Int, name: Int {
-      @has(d, name)
-        == if d == depth {
-          name == names.universal or any i in 0..done { its_names[i] == name }
-        } else {
-          (old self).has(d, name)
-        }
-    }
-
-    @add_name(added)
-  }
+  for added in its_names { @add_name(added) }
 }
 
 inline fn Lineage.add_level(edit self) {
@@ -153,17 +141,10 @@ inline fn Lineage.add_name(edit self, name: Int) {
   }
 
   if @row_of[name] == 0 { @add_row(name) }
-  spec before = self
   (row, depth) = (@row_of[name], @levels.size - 1)
-  proof depth_rows.are_apart(@stride, row, @distinct_names.size + 1)
   if depth_rows.has(@rows, @stride, row, depth) { return }
   depth_rows.add(edit @rows, @stride, row, depth)
   @element_names.push(name)
-  prove every d: Int, n: Int {
-    @has(d, n) == (before.has(d, n) or (d == depth and n == name))
-  }
-
-  prove @element_names.get(@element_names.size - 1) == name
 }
 
 inline fn Lineage.add_row(edit self, name: Int) {
@@ -172,14 +153,9 @@ inline fn Lineage.add_row(edit self, name: Int) {
   claim @name_count() == (old self).name_count() and @row_of[name] != 0
   claim every d: Int, n: Int { @has(d, n) == (old self).has(d, n) }
 
-  prove every d: Int {
-    not depth_rows.holds(@rows, @stride, @distinct_names.size + 1, d)
-  }
-
   @distinct_names.push(name)
   @row_of[name] = room.to_u32(@distinct_names.size)
   depth_rows.grow(edit @rows, @stride)
-  prove every d: Int, n: Int { @has(d, n) == (old self).has(d, n) }
 }
 
 // Removes the current element, so that its parent is current.
@@ -193,7 +169,6 @@ pub fn Lineage.leave(edit self) {
   depth = @levels.size
   prove (old self).level(depth) == level and (old self).level(depth + 1) == (old self).next_level()
   for at in level.element_names..@element_names.size {
-    invariant @rows.size == old @rows.size
     invariant every r: Int, d: Int {
       depth_rows.holds(@rows, @stride, r, d)
         == (depth_rows.holds(old @rows, @stride, r, d)
@@ -202,7 +177,6 @@ pub fn Lineage.leave(edit self) {
     }
 
     row = @row_of[@element_names[at]]
-    proof depth_rows.are_apart(@stride, row, @distinct_names.size + 1)
     depth_rows.remove(edit @rows, @stride, row, depth)
   }
 
@@ -212,7 +186,6 @@ pub fn Lineage.leave(edit self) {
   }
 
   for at in level.distinct_names..@distinct_names.size {
-    invariant @row_of.size == old @row_of.size
     invariant every name, row in old @row_of {
       @row_of[name] == if level.distinct_names < row <= at { 0 } else { row }
     }
@@ -225,10 +198,6 @@ pub fn Lineage.leave(edit self) {
   @distinct_names.truncate(level.distinct_names)
   depth_rows.truncate(edit @rows, @stride, level.distinct_names + 1)
   prove every d: Int, n: Int { @has(d, n) == (d < depth and (old self).has(d, n)) }
-  prove every d in 0..=depth {
-    @level(d).element_names == (old self).level(d).element_names
-      and @level(d).distinct_names == (old self).level(d).distinct_names
-  }
 }
 
 pub inline fn Lineage.has_name(self, name: Int) -> Bool {
@@ -253,7 +222,6 @@ pub inline fn Lineage.depths_with(self, name: Int, words: Size) -> [u64] {
   claim result.size == words
     and every depth: Int { depths.holds(result, depth) == @has(depth, name) }
 
-  proof depth_rows.are_apart(@stride, @row_of[name], @distinct_names.size + 1)
   depth_rows.set_of(@rows, @stride, @row_of[name], words)
 }
 
@@ -272,7 +240,6 @@ pub inline fn Lineage.names_covering(self, set: [u64]) -> [Int] {
 
   deepest = depths.deepest(set) else return []
   after = @levels.get(deepest + 1) else @next_level()
-  prove after == @level(deepest + 1)
   if depths.is_single(set, deepest) {
     @element_names[@levels[deepest].element_names..after.element_names]
   } else {
@@ -304,7 +271,6 @@ fn Lineage.double_stride(edit self) {
 
   @rows = depth_rows.widened(@rows, @stride, @distinct_names.size + 1)
   @stride = room.to_u32(2 * Int(@stride))
-  prove every d: Int, n: Int { @has(d, n) == (old self).has(d, n) }
 }
 
 spec fn Lineage.level(self, depth: Int) -> Level {

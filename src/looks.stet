@@ -67,8 +67,6 @@ pub fn Looks.add(edit self, winners: [Bid]) -> u32 {
     earlier < look
       and is_inside(@numbers, earlier)
       and unpacked_at(@numbers, earlier) == unpacked_at(old @numbers, earlier)
-  } by {
-    stays_packed(old @numbers, @numbers, earlier)
   }
 
   @added = proof_only(@added.with_entry(look, winners))
@@ -100,9 +98,6 @@ inline fn pack(unpacked: [u32], edit numbers: List<u16>) {
       numbers.push(high_half(number))
     }
   }
-
-  prove header_at(numbers, look) == header
-  prove every i, number in unpacked { number_at(numbers, look, i) == number }
 }
 
 // Starts to fetch a look of the usual size from memory.
@@ -121,7 +116,6 @@ pub inline fn Looks.winners(self, look: u32) -> List<Winner> {
   count = header / 2
   low = @numbers[Int(look) + header_size..][..3 * count]
   spec unpacked = unpacked_at(@numbers, look)
-  prove header == header_at(@numbers, look)
   if header % 2 == 0 {
     prove every i in 0..3 * count { unpacked[i] == low[i] }
     return List.filled_by(count, i => @texts.winner(low[3 * i], low[3 * i + 1], low[3 * i + 2]))
@@ -169,14 +163,4 @@ spec fn unpacked_at(numbers: [u16], look: Int) -> [u32] {
   claim every i, number in result { number == number_at(numbers, look, i) }
 
   range_list(0, 3 * (header_at(numbers, look) / 2)).map(i => number_at(numbers, look, i))
-}
-
-proof fn stays_packed(numbers: [u16], more: [u16], look: Int) {
-  require is_inside(numbers, look), numbers.is_prefix_of(more)
-  claim is_inside(more, look) and unpacked_at(more, look) == unpacked_at(numbers, look)
-
-  prove header_at(more, look) == header_at(numbers, look)
-  prove every i in 0..3 * (header_at(numbers, look) / 2) {
-    number_at(more, look, i) == number_at(numbers, look, i)
-  }
 }

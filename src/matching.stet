@@ -61,20 +61,12 @@ pub proof fn a_step_reaches(
   require is_reached(selectors, path, node, depth)
   require selectors.is_child(node, child), can_step(selectors, path, child, depth, next)
   claim is_reached(selectors, path, child, next)
-
-  prove every target in 0..selectors.node_count() {
-    if leads(selectors, path, child, next, target) { leads(selectors, path, node, depth, target) }
-  } by {
-    unfold leads(selectors, path, node, depth, target)
-  }
 }
 
 pub proof fn what_is_reached_matches(selectors: Tree, path: [List<u32>], node: Int) {
   require 0 <= node < selectors.node_count()
   claim every depth: Int {
     if is_reached(selectors, path, node, depth) { matches(selectors, path, node) }
-  } by {
-    prove leads(selectors, path, node, depth, node)
   }
 }
 
@@ -104,12 +96,6 @@ pub proof fn a_live_node_has_a_live_child(
   }
 
   claim has_one
-
-  prove every target in 0..selectors.node_count() {
-    if selectors.has_entries(target) and leads(selectors, path, node, depth, target) { has_one }
-  } by {
-    unfold leads(selectors, path, node, depth, target)
-  }
 }
 
 pub spec fn agree_down_to(a: [List<u32>], b: [List<u32>], last: Int) -> Bool {
@@ -148,8 +134,6 @@ proof fn leads_alike(
   decreases max(selectors.node_count() - node, 0)
   claim leads(selectors, b, node, depth, target)
 
-  unfold leads(selectors, a, node, depth, target)
-  unfold leads(selectors, b, node, depth, target)
   prove every child in node + 1..selectors.node_count() {
     every next in 0..=depth {
       if leads(selectors, a, child, next, target) { leads(selectors, b, child, next, target) }
@@ -174,7 +158,6 @@ pub proof fn a_parent_is_never_further_up(
     == names.is_at(path, depth - 1, selectors.name_of(child))
 
   unfold leads(selectors, path, node, depth, child)
-  prove leads(selectors, path, child, depth - 1, child)
   prove every other in node + 1..selectors.node_count() {
     every next in 0..=depth {
       if other != child { not leads(selectors, path, other, next, child) }
@@ -196,8 +179,6 @@ proof fn has_no_way_around(
   decreases max(selectors.node_count() - other, 0)
   claim not leads(selectors, path, other, depth, child)
 
-  tree.has_one_parent(selectors, node)
-  unfold leads(selectors, path, other, depth, child)
   prove every later in other + 1..selectors.node_count() {
     every next in 0..=depth {
       if later != child { not leads(selectors, path, later, next, child) }

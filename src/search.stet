@@ -127,10 +127,10 @@ inline fn Search.walk(edit self, selectors: Tree, lineage: Lineage, words: Size)
 
   var visited = 0
   while visited < @visits.list.size {
-    invariant @is_walking(selectors, lineage, words) and 0 <= visited <= @visits.list.size
-    invariant @visits.has(0, @path.size - 1) and @are_done(visited)
-    invariant every index in 1..@visits.list.size { @visits.list[index].parent < visited }
-    invariant visited <= selectors.node_count()
+    // Every step that leads to a match has been taken from the visits before `visited`, and no step
+    // has been taken from the others.
+    invariant @are_done(visited)
+      and every index in 1..@visits.list.size { @visits.list[index].parent < visited }
     decreases selectors.node_count() - visited
 
     proof has_no_children_yet(@visits.list, @tree, visited)
@@ -261,7 +261,6 @@ inline fn Search.look_up_nearby(
     if (old self).covers(parent, other) { @covers(parent, other) }
   }
 
-  proof stays_in_path(self, parent, relation)
   in_reach = lineage.names_covering(@visits.reach_of(relation, words))
   @branches_tried = room.add(@branches_tried, in_reach.size)
   for done, name in in_reach {
@@ -442,8 +441,6 @@ inline fn Search.try_new_ancestors(
         and @is_wanted(child, depth) {
       @will_note(memo, child, depth)
     }
-  } by {
-    cases depth < @memos[memo].depth
   }
 
   @memos[memo].depth = deepest
@@ -526,16 +523,6 @@ fn Search.collect(edit self, selectors: Tree) {
         @has_led[list[i].parent]
           and (list[i].memo == 0 or @memos[list[i].memo].leads.has(list[i].node))
       }
-    }
-
-    invariant every node in @found {
-      node < @tree.node_count() and matching.matches(@tree, @path, node)
-    }
-
-    invariant every m, memo in @memos {
-      memo == Memo { ..(old @memos)[m], leads: memo.leads }
-        and memo.leads.all_distinct(lead => lead)
-        and every lead in memo.leads { asks_for_ancestor(@tree, memo.node, lead) }
     }
 
     invariant every i in 0..index {

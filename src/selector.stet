@@ -52,7 +52,6 @@ pub inline fn Reader.selector(edit self, edit terms: List<Term>) -> Specificity 
   terms.clear()
   var classes = 0, kinds = 0
   _ = @skip_spaces()
-  proof counts_nothing(@text, first, first, @offset)
   loop {
     invariant first <= @offset
     invariant classes == classes_in(@text, first, @offset)
@@ -63,8 +62,6 @@ pub inline fn Reader.selector(edit self, edit terms: List<Term>) -> Specificity 
 
     is_universal = @eat('*')
     is_class = @eat('.')
-    prove classes_in(@text, first, @offset) == classes + Int(is_class)
-      and kinds_in(@text, first, @offset) == kinds
     start = if is_universal and not is_class { @offset - 1 } else { @name() }
     end = @offset
     classes += Int(is_class)

@@ -36,12 +36,7 @@ pub inline fn Texts.unpack(edit self, bids: [Bid], edit numbers: List<u32>) {
   claim (old @items).is_prefix_of(@items)
 
   numbers.clear()
-  for done, bid in bids {
-    invariant are_placed(@styles.properties, @property_places, @items)
-    invariant are_placed(@styles.values, @value_places, @items)
-    invariant (old @items).is_prefix_of(@items) and numbers.size == 3 * done
-    invariant every i in 0..done { spells(@items, numbers, i, bids[i], @styles) }
-
+  for bid in bids {
     property = place_of(@styles.properties, bid.property, edit @property_places, edit @items)
     value = place_of(@styles.values, bid.value, edit @value_places, edit @items)
     numbers.extend([property, value, @styles.rule_with(bid.rank)])

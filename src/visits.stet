@@ -56,9 +56,7 @@ pub inline fn Visits.start(edit self, last: Size, words: Size) {
   @reach.grow_to(Relation.all.size * words, 0)
   @list.push(Visit { node: tree.root, parent: 0 })
   @sets.grow_by(words, 0)
-  prove every depth: Int { not depth_rows.holds(@sets, words, 0, depth) }
   depth_rows.add(edit @sets, words, 0, last)
-  prove @has(0, last)
 }
 
 // Works out where each relation leads from a visit, and returns the visit's greatest depth.
@@ -129,21 +127,11 @@ pub inline fn Visits.skip_ancestors(edit self, count: Size, words: Size) {
 
   start = Int(Relation.ancestor) * words
   for i in 0..words {
-    invariant @reach.size == old @reach.size
-    invariant every k in 0..i {
-      @reach[start + k] == without((old @reach)[start + k], depths.ancestors(count, k))
-    }
-
-    invariant every at in start + i..@reach.size { @reach[at] == (old @reach)[at] }
-
     @reach[start + i] = without(@reach[start + i], depths.ancestors(count, i))
   }
 
   prove every depth in 0..64 * words {
     @reaches(:ancestor, depth) == ((old self).reaches(:ancestor, depth) and depth >= count)
-  } by {
-    prove @reach[start + depth / 64]
-      == without((old @reach)[start + depth / 64], depths.ancestors(count, depth / 64))
   }
 }
 
@@ -176,7 +164,6 @@ pub inline fn Visits.try_branch(
 
   depth_rows.add_common(edit @sets, in_reach, named, proof_only(@list.size))
   @list.push(visit)
-  prove any depth: Int { @has(old @list.size, depth) }
   true
 }
 

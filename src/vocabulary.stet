@@ -94,7 +94,6 @@ fn Vocabulary.grow(edit self) {
   claim @slots.size == 2 * old @slots.size
 
   mask = 2 * @mask + 1
-  prove is_mask(mask)
   var slots = List.filled(Int(mask) + 1, u32(0))
   for number in 0..@count() {
     invariant used(slots) <= number

@@ -137,19 +137,6 @@ proof fn stays_laid_out(known: Known, before: [u8], after: [u8], record: Int, is
   require agree(before, after, record, record + hash_at)
   require agree(before, after, record + header_size, end_of(known, record, is_wide))
   claim is_laid_out(known, after, record, is_wide)
-
-  prove has_text(known, after, record)
-
-  if known.path.size > 0 {
-    start = text_end(known, record)
-    prove end_of(known, record, is_wide) == names_end(start, known.names.size + 1, is_wide)
-    prove every i in 0..=known.names.size {
-      name_in(after, start, i, is_wide) == name_in(before, start, i, is_wide)
-    }
-
-    prove has_names(before, start, known.names, is_wide)
-    prove has_names(after, start, known.names, is_wide)
-  }
 }
 
 // A write to one record's look or followers changes nothing else about any record.
@@ -167,10 +154,10 @@ proof fn only_one_changes(
   claim is_laid_out(all[record], after, record, is_wide)
   claim record == changed or is_whole(all[record], all, after, record, is_wide)
 
-  is_stored(all, before, is_wide, record)
   prove record == changed
     or end_of(all[record], record, is_wide) <= changed
     or end_of(all[changed], changed, is_wide) <= record
+
   stays_laid_out(all[record], before, after, record, is_wide)
 }
 
@@ -190,10 +177,8 @@ proof fn look_is_stored(
   spec now = all.with_entry(changed, Known { ..all[changed], look })
   claim are_stored(now, after, is_wide)
 
-  is_stored(all, before, is_wide, changed)
   only_one_changes(all, before, after, is_wide, changed, changed)
   prove end_of(now[changed], changed, is_wide) == end_of(all[changed], changed, is_wide)
-  prove is_laid_out(now[changed], after, changed, is_wide)
   prove is_whole(now[changed], now, after, changed, is_wide)
   prove every record, known in now { is_whole(known, now, after, record, is_wide) } by {
     only_one_changes(all, before, after, is_wide, changed, record)
@@ -214,30 +199,9 @@ proof fn followers_are_stored(
     are_known(after.load_le64(changed + followers_at), all)
   claim are_stored(all, after, is_wide)
 
-  is_stored(all, before, is_wide, changed)
   prove every record, known in all { is_whole(known, all, after, record, is_wide) } by {
     only_one_changes(all, before, after, is_wide, changed, record)
   }
-}
-
-proof fn is_laid_out_by_parts(
-  known: Known,
-  with_header: [u8],
-  with_text: [u8],
-  records: [u8],
-  record: Int,
-  is_wide: Bool,
-) {
-  require with_header.size == record + header_size, known.path.size > 0
-  require has_new_header(with_header, record, known.parent, known.kind.size, known.classes.size)
-  require with_text == with_header + known.kind + known.classes, with_text.is_prefix_of(records)
-  require has_names(records, with_text.size, known.names, is_wide)
-  claim is_laid_out(known, records, record, is_wide)
-    and end_of(known, record, is_wide) <= records.size
-  claim has_new_header(records, record, known.parent, known.kind.size, known.classes.size)
-
-  prove agree(with_header, records, 0, with_header.size)
-  prove has_text(known, records, record)
 }
 
 proof fn new_record_is_stored(
@@ -256,11 +220,9 @@ proof fn new_record_is_stored(
   spec now = all.with_entry(before.size, added)
   claim are_stored(now, after, is_wide) and not all.has(before.size)
 
-  prove agree(before, after, 0, before.size)
   prove every record, known in all {
     end_of(known, record, is_wide) <= before.size and is_whole(known, now, after, record, is_wide)
   } by {
-    is_stored(all, before, is_wide, record)
     stays_laid_out(known, before, after, record, is_wide)
   }
 

@@ -204,7 +204,6 @@ proof fn has_no_children_yet(list: [Visit], selectors: Tree, index: Int) {
   claim every visit in list { not selectors.is_child(list[index].node, visit.node) }
   claim list.size <= selectors.node_count()
 
-  tree.has_one_parent(selectors, list[index].node)
   pigeonhole_in_range(list, visit => Int(visit.node), 0, selectors.node_count())
 }
 
@@ -218,8 +217,6 @@ proof fn reach_is_right(made: Visits, index: u32, deepest: Size) {
   require every depth: Int { made.reaches(:ancestor, depth) == (0 <= depth < deepest) }
   claim every relation: Relation, depth: Int {
     made.reaches(relation, depth) == can_reach(made, index, relation, depth)
-  } by {
-    cases relation
   }
 }
 
@@ -235,20 +232,10 @@ proof fn can_reach_all_above(made: Visits, index: u32, deepest: Size) {
   claim every depth in 0..deepest { can_reach(made, index, :ancestor, depth) }
 }
 
-proof fn stays_in_path(search: Search, parent: u32, relation: Relation) {
-  require search.has_full_reach(parent)
-  claim every depth: Int {
-    if search.visits.reaches(relation, depth) { depth < search.path.size }
-  }
-}
-
 proof fn reaches_all_above(search: Search, parent: u32, deepest: Size) {
   require search.has_full_reach(parent), is_deepest(search.visits, parent, deepest)
   claim every depth: Int {
     search.visits.reaches(:ancestor, depth) == (0 <= depth < deepest)
-  } by {
-    prove search.visits.reaches(:ancestor, depth)
-      == can_reach(search.visits, parent, :ancestor, depth)
   }
 }
 
@@ -291,8 +278,6 @@ proof fn memos_still_apply(search: Search, now: Lineage, path: [List<u32>]) {
     }
   } by {
     prove every above in 0..=depth { now.time_at(above) <= now.time_at(depth) }
-    prove every above in 0..=depth { now.keeps(search.lineage, above) }
-    prove matching.agree_down_to(path, search.path, depth)
     matching.ignores_what_is_below(search.tree, path, search.path, child, depth)
   }
 }
@@ -329,8 +314,6 @@ proof fn a_wanted_step_is_taken(search: Search, index: Int, depth: Int, child: I
 
   pigeonhole_in_range(list, visit => Int(visit.node), 0, search.tree.node_count())
   tree.has_one_parent(search.tree, list[index].node)
-  prove can_reach(search.visits, index, search.tree.relation_of(child), next)
-  prove search.covers(u32(index), search.tree.relation_of(child))
   prove search.has_visited(u32(child), next)
 }
 
@@ -433,6 +416,4 @@ proof fn gets_to(search: Search, index: Int, depth: Int, target: u32) {
   } by {
     a_wanted_step_is_taken(search, index, depth, child, next)
   }
-
-  unfold matching.leads(search.tree, search.path, list[index].node, depth, target)
 }
