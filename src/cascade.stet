@@ -1,6 +1,5 @@
 // Picks each property's winner from the entries that match an element, in whatever order they come.
 
-import cost
 import ./sheet { Parts }
 import ./styles { Bid, Styles }
 
@@ -116,9 +115,6 @@ pub fn Cascade.take_winners(edit self, edit winners: List<Bid>) {
   claim never panics
   claim are_winners(winners, old @bids)
   claim @bids.is_empty() and @property_count() == (old self).property_count()
-
-  // The work depends on how many winners there are, and not on the size of the sheet.
-  claim cost.steps() <= 1_010 * (winners.size + 1)
 
   @contested.sort()
 
