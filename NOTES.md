@@ -25,3 +25,5 @@ SPEC.md is a brief. Where it's silent, the package follows CSS.
 - An element may have any kind and classes. Those that no rule mentions are ignored.
 - The same rules always compile to the same bytes, on any number of cores.
 - An element whose kind or classes take more than 65,535 bytes isn't remembered, so it and everything below it are searched for on each visit.
+- A resolver never forgets its open elements. If they took more than `cache_bytes` when it last forgot, it waits until it has added as much again.
+- A sheet with 2^31 words or more is refused as damaged. No rules compile to one.

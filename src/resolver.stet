@@ -27,6 +27,7 @@ pub type Resolver {
   // The lineage is only brought up to date for a search. These are the records of its elements.
   lineage: Lineage,
   lineage_records: List<Int>,
+  // The names that those elements have.
   lineage_path: ProofOnly<List<List<u32>>>,
   search: Search,
   cascade: Cascade,
