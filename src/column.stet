@@ -137,9 +137,9 @@ fn read_from(bytes: [u8], start: Size) -> Column? {
   Column.read(edit input)
 }
 
-// A column that has been written gives back just the numbers that it was written with.
-pub proof fn reads_back(bytes: [u8], start: Size, numbers: [Int]) {
-  require is_written(bytes, start, numbers)
+// A column gives back just the numbers that it was written with, whatever is written after it.
+pub proof fn reads_back(written: [u8], bytes: [u8], start: Size, numbers: [Int]) {
+  require is_written(written, start, numbers), written.is_prefix_of(bytes)
   claim read_from(bytes, start) is some(column)
     and column.size == numbers.size
     and every i, number in numbers { column.item(i) == number }
