@@ -1,3 +1,4 @@
+import sim
 import ./styles { Rule }
 
 // Resolves one element among rules that all nearly match it.
@@ -70,9 +71,8 @@ test "a sibling's search skips the ancestors that led nowhere" {
 fn most_remembered(rules: [Rule], cache_bytes: Size, check: fn(Resolver)) -> Int {
   compiled = Sheet.compile(rules)
   var resolver = Resolver.new(compiled, cache_bytes), remembered = 0, most = 0, previous = 0
-  resolver.enter(Element { kind: "ul", classes: List.filled_by(250, i => "u{i}").join(" ") })
-  for i in 0..300 {
-    classes = List.filled_by(9, bit => if (i >> bit) % 2 == 1 { "c{bit}" } else { "" }).join(" ")
+  resolver.enter(Element { kind: "ul", classes: outer_classes() })
+  for classes in class_choices() {
     resolver.enter(Element { kind: "li", classes })
     _ = resolver.appearance()
     check(resolver)
@@ -85,6 +85,14 @@ fn most_remembered(rules: [Rule], cache_bytes: Size, check: fn(Resolver)) -> Int
   }
 
   most
+}
+
+fn outer_classes() -> Text { List.filled_by(250, i => "u{i}").join(" ") }
+
+fn class_choices() -> List<Text> {
+  List.filled_by(300, i => {
+    List.filled_by(9, bit => if (i >> bit) % 2 == 1 { "c{bit}" } else { "" }).join(" ")
+  })
 }
 
 fn class_rules() -> List<Rule> {
@@ -112,6 +120,41 @@ test "and so do their looks" {
   most = most_remembered(rules, 24_000, resolver => { expect resolver.looks.bytes_used() < 26_000 })
 
   expect 15 <= most <= 21
+}
+
+// What most of the cache is spent on.
+type Load = elements | matches | looks
+type Loads = List<Load> where it.size <= 4
+
+// Styles children of the current element until the resolver forgets. This asks for no list of
+// winners, so that nearly all that it allocates is the cache's.
+fn Resolver.fill_cache(edit self, kind: Str, choices: [Text]) {
+  for classes in choices {
+    before = @bytes_used()
+    @enter(Element { kind, classes })
+    @work_out_look()
+    @leave()
+    if @bytes_used() < before { return }
+  }
+
+  panic("that many children don't fit in the cache")
+}
+
+// Memory that was kept for one load would come on top of what the next one takes.
+test "whatever filled the cache, forgetting gives its memory back" (loads: Loads) {
+  compiled = Sheet.compile(
+    class_rules()
+      + List.filled_by(250, i => Rule { selector: ".u{i} matches", properties: [] })
+      + [Rule { selector: "looks", properties: List.filled_by(200, i => ("p{i}", "0")) }]
+  )
+
+  var resolver = Resolver.new(compiled, cache_bytes: 50_000)
+  resolver.enter(Element { kind: "ul", classes: outer_classes() })
+  choices = class_choices()
+  for load in loads {
+    kind = if load == :elements { "x".repeat(1_000) } else { copy load.name }
+    expect sim.bytes_allocated(() => resolver.fill_cache(kind, choices)) >= 45_000
+  }
 }
 
 test "the cache takes 128 MB unless the caller chooses, and 256 MB at most" {
