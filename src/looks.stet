@@ -48,7 +48,8 @@ pub fn Looks.forget_all(edit self) {
   claim never panics
   claim @bytes_used() == 2 and identical(@styles(), (old self).styles())
 
-  @numbers.truncate(1)
+  // Truncating the list would keep its memory, which the rest of the cache may need next.
+  @numbers = [0]
   @added = proof_only(SpecMap())
 }
 
