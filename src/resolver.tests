@@ -175,3 +175,15 @@ test "open elements that outgrow the cache aren't copied at every step" {
 
   expect 0 < copies < 15
 }
+
+test "an element takes no more memory for coming after a deep path" {
+  compiled = Sheet.compile(List.filled_by(250, i => Rule { selector: ".u{i}", properties: [] }))
+  classes = outer_classes()
+  allocated = [1, 5_000].map(depth => {
+    var resolver = Resolver.new(compiled)
+    _ = resolver.resolve(List.filled(depth, Element { kind: "div" }))
+    sim.bytes_allocated(() => { _ = resolver.resolve([Element { kind: "p", classes }]) })
+  })
+
+  expect allocated[1] < 2 * allocated[0]
+}
