@@ -23,6 +23,8 @@ pub type Lineage {
   stride: u32,
 }
   claim @stride > 0 and @levels.size <= 64 * @stride
+  // A row has one word, or under four bits for each level, however deep earlier paths were.
+  claim @stride == 1 or 64 * @stride < 4 * @levels.size
   claim @rows.size == (@distinct_names.size + 1) * @stride
   claim every depth: Int { not depth_rows.holds(@rows, @stride, 0, depth) }
   claim every i, name in @distinct_names { @row_of.get(name) == i + 1 }
@@ -266,6 +268,7 @@ inline fn Lineage.next_level(self) -> Level {
 }
 
 fn Lineage.double_stride(edit self) {
+  proved require @levels.size == 64 * @stride
   claim never panics except [room.exhausted]
   claim @stride == 2 * old @stride and every d: Int, n: Int { @has(d, n) == (old self).has(d, n) }
 
