@@ -96,25 +96,29 @@ pub inline fn truncate(edit rows: List<u64>, words: Size, count: Size) {
   rows.truncate(count * words)
 }
 
-// Returns the same sets, in rows of twice as many words.
-pub fn widened(rows: [u64], words: Size, count: Size) -> List<u64> {
+// Returns the same sets in rows of another number of words, without any depths that don't fit.
+pub fn resized(rows: [u64], words: Size, new_words: Size, count: Size) -> List<u64> {
   proved require rows.size == count * words
   claim never panics
-  claim result.size == count * (2 * words)
-  claim every r: Int, d: Int { holds(result, 2 * words, r, d) == holds(rows, words, r, d) }
-
-  var wider = List<u64>()
-  for row in 0..count {
-    invariant wider.size == row * (2 * words)
-    invariant every r: Int, d: Int {
-      holds(wider, 2 * words, r, d) == (r < row and holds(rows, words, r, d))
-    }
-
-    wider.extend(rows[row * words..row * words + words])
-    wider.grow_by(words, 0)
+  claim result.size == count * new_words
+  claim every r: Int, d: Int {
+    holds(result, new_words, r, d) == (d < 64 * new_words and holds(rows, words, r, d))
   }
 
-  wider
+  kept = min(words, new_words)
+  var new_rows = List<u64>()
+  for row in 0..count {
+    invariant new_rows.size == row * new_words
+    invariant every r: Int, d: Int {
+      holds(new_rows, new_words, r, d)
+        == (r < row and d < 64 * new_words and holds(rows, words, r, d))
+    }
+
+    new_rows.extend(rows[row * words..row * words + kept])
+    new_rows.grow_by(new_words - kept, 0)
+  }
+
+  new_rows
 }
 
 pub proof fn are_apart(words: Int, a: Int, b: Int) {

@@ -119,7 +119,7 @@ pub fn Lineage.enter(edit self, its_names: [u32]) {
     @has(depth, name) == (name == names.universal or any own in its_names { own == name })
   }
 
-  if depths.words_for(@levels.size + 1) > @stride { @double_stride() }
+  if depths.words_for(@levels.size + 1) > @stride { @set_stride(room.to_u32(2 * Int(@stride))) }
   @add_level()
   @add_name(names.universal)
   for added in its_names { @add_name(added) }
@@ -163,6 +163,17 @@ inline fn Lineage.add_row(edit self, name: Int) {
 // Removes the current element, so that its parent is current.
 pub fn Lineage.leave(edit self) {
   proved require @size() > 0
+  claim never panics
+  claim @size() == (old self).size() - 1 and @name_count() == (old self).name_count()
+  claim every depth in 0..@size() { @keeps(old self, depth) }
+
+  // Waiting until the rows are a quarter full saves resizing them at each step near a boundary.
+  if @stride > 1 and 4 * (@size() - 1) <= 64 * Int(@stride) { @set_stride(@stride / 2) }
+  @remove_level()
+}
+
+inline fn Lineage.remove_level(edit self) {
+  proved require @size() > 0, @stride == 1 or 64 * @stride < 4 * (@size() - 1)
   claim never panics
   claim @size() == (old self).size() - 1 and @name_count() == (old self).name_count()
   claim every depth in 0..@size() { @keeps(old self, depth) }
@@ -267,13 +278,13 @@ inline fn Lineage.next_level(self) -> Level {
   Level { time: @time, element_names: @element_names.size, distinct_names: @distinct_names.size }
 }
 
-fn Lineage.double_stride(edit self) {
-  proved require @levels.size == 64 * @stride
-  claim never panics except [room.exhausted]
-  claim @stride == 2 * old @stride and every d: Int, n: Int { @has(d, n) == (old self).has(d, n) }
+fn Lineage.set_stride(edit self, stride: u32) {
+  proved require @levels.size <= 64 * stride < 4 * @levels.size
+  claim never panics
+  claim @stride == stride and every d: Int, n: Int { @has(d, n) == (old self).has(d, n) }
 
-  @rows = depth_rows.widened(@rows, @stride, @distinct_names.size + 1)
-  @stride = room.to_u32(2 * Int(@stride))
+  @rows = depth_rows.resized(@rows, @stride, stride, @distinct_names.size + 1)
+  @stride = stride
 }
 
 spec fn Lineage.level(self, depth: Int) -> Level {
