@@ -44,9 +44,19 @@ pub inline fn Reader.selector(edit self, edit terms: List<Term>) -> Specificity 
       and result.kinds == kinds_in(@text, first, @offset)
   }
 
-  // A term is about a direct parent exactly when there's a ">" between it and the next.
+  // It reads the whole selector, and no name or ">" is lost before the first term or after the
+  // last.
   claim if succeeds {
-    every i in 1..terms.size { is_joined(@text, terms[i - 1], terms[i].start) }
+    is_at_end(@text, @offset)
+      and is_passed_over(@text, first, terms[0].start)
+      and is_passed_over(@text, terms[terms.size - 1].end, @offset)
+  }
+
+  // Each term has one word. No name is lost between it and the next, and it's about a direct parent
+  // exactly when there's a ">" there.
+  claim if succeeds {
+    (every term in terms { has_one_word(@text, term) })
+      and every i in 1..terms.size { is_joined(@text, terms[i - 1], terms[i].start) }
   }
 
   terms.clear()
@@ -59,6 +69,8 @@ pub inline fn Reader.selector(edit self, edit terms: List<Term>) -> Specificity 
     invariant @text.get(@offset) == '.' or not continues(@text, first, @offset)
     invariant every i in 1..terms.size { is_joined(@text, terms[i - 1], terms[i].start) }
     invariant if terms.last() is some(last) { is_joined(@text, last, @offset) }
+    invariant is_passed_over(@text, first, terms.first()?.start else @offset)
+    invariant every term in terms { has_one_word(@text, term) }
 
     is_universal = @eat('*')
     is_class = @eat('.')
@@ -88,7 +100,11 @@ inline fn Reader.relation(edit self) -> Relation? fails SyntaxError {
   }
 
   claim if succeeds {
-    result is none or @offset > old @offset or @text.get(@offset) == '.'
+    if result is none {
+      is_at_end(@text, @offset)
+    } else {
+      @offset > old @offset or @text.get(@offset) == '.'
+    }
   }
 
   if @text.get(@offset) == '.' { return :same }
@@ -163,7 +179,24 @@ spec fn is_in_name(text: [u8], at: Int) -> Bool {
 }
 
 spec fn is_joined(text: [u8], term: Term, next: Int) -> Bool {
-  term.end <= next and (term.relation == :parent) == has_arrow(text, term.end, next)
+  term.end <= next
+    and not has_name(text, term.end, next)
+    and (term.relation == :parent) == has_arrow(text, term.end, next)
+}
+
+spec fn has_one_word(text: [u8], term: Term) -> Bool {
+  if term.end == term.start + 1 and text.get(term.start) == '*' { return not term.is_class }
+  term.start < term.end and every at in term.start..term.end { is_in_name(text, at) }
+}
+
+spec fn is_at_end(text: [u8], at: Int) -> Bool { at == text.size or text.get(at) == ',' }
+
+spec fn is_passed_over(text: [u8], start: Int, end: Int) -> Bool {
+  not has_name(text, start, end) and not has_arrow(text, start, end)
+}
+
+spec fn has_name(text: [u8], start: Int, end: Int) -> Bool {
+  any at in start..end { is_in_name(text, at) }
 }
 
 spec fn has_arrow(text: [u8], start: Int, end: Int) -> Bool {
