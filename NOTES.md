@@ -6,6 +6,9 @@ SPEC.md is a brief. Where it's silent, the package follows CSS.
 - **What makes a rule more specific?** More classes, and then more kinds, counted over the whole selector. One class beats any number of kinds.
 - **Does an element inherit its ancestors' properties?** No. It gets only the properties of the rules that match it. Which properties inherit is the caller's business.
 - **How much memory may a resolver spend on speed?** The tuning ticket puts time first, so by default it remembers up to about 128 MB. A caller can choose less.
+- **Can the rules come from someone hostile?** It's assumed that they can't. Names that are chosen to collide make compiling quadratic: 50,000 take 2 s instead of 13 ms, and 200,000 take 28 s. Ruling that out needs keyed hashes and a new format. One rule with 30,000 selectors that all match and 30,000 properties takes 1.4 s for an element.
+- **Should a document's depth be limited?** It isn't. A path 100,000 deep, with a different class that the rules mention at each level, takes 2 s and nearly 3 GB, whatever `cache_bytes` is. A caller with untrusted documents has to limit `depth()` itself.
+- **Should `load` check a sheet's indexes?** It doesn't. The checksum catches accidents, and bytes that are forged to pass it can silently lose matches. Checking would slow loading, and a forger could still change any value.
 
 ## Rules that must always hold
 1. An element looks exactly as it would if every rule were tested separately.
