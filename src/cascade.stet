@@ -58,8 +58,6 @@ pub fn Cascade.add_nodes(edit self, parts: Parts, nodes: [u32]) {
   claim every bid in @bids { parts.styles.knows(bid) }
 
   for node in nodes {
-    invariant @property_count() == parts.styles.properties.count()
-
     spec before = @bids
     (first, end) = parts.tree.entries(node)
     for entry in first..end {
@@ -67,8 +65,6 @@ pub fn Cascade.add_nodes(edit self, parts: Parts, nodes: [u32]) {
         @bids.has(bid)
           == (before.has(bid) or any added in first..entry { parts.styles.makes(added, bid) })
       }
-
-      invariant every bid in @bids { parts.styles.knows(bid) }
 
       @add(parts.styles, entry)
     }

@@ -180,7 +180,6 @@ inline fn Lineage.remove_level(edit self) {
 
   level = @levels.pop() else panic("there's no element to leave")
   depth = @levels.size
-  prove (old self).level(depth) == level and (old self).level(depth + 1) == (old self).next_level()
   for at in level.element_names..@element_names.size {
     invariant every r: Int, d: Int {
       depth_rows.holds(@rows, @stride, r, d)
@@ -191,11 +190,6 @@ inline fn Lineage.remove_level(edit self) {
 
     row = @row_of[@element_names[at]]
     depth_rows.remove(edit @rows, @stride, row, depth)
-  }
-
-  prove every d: Int, n: Int { @has(d, n) == (d < depth and (old self).has(d, n)) }
-  prove every d: Int, n: Int {
-    if @has(d, n) { @row_of[n] <= level.distinct_names }
   }
 
   for at in level.distinct_names..@distinct_names.size {

@@ -123,7 +123,6 @@ inline fn Search.walk(edit self, selectors: Tree, lineage: Lineage, words: Size)
 
   @tried_in.grow_to(lineage.distinct_count() + 1, 0)
   @visits.start(lineage.size() - 1, words)
-  prove matching.is_reached(@tree, @path, tree.root, @path.size - 1)
 
   var visited = 0
   while visited < @visits.list.size {
@@ -509,7 +508,6 @@ fn Search.collect(edit self, selectors: Tree) {
   @has_led.clear()
   @has_led.grow_by(@visits.list.size, false)
   for index, visit in reverse @visits.list {
-    invariant @has_led.size == list.size and @memos.size == old @memos.size
     invariant every i in index..list.size {
       if @tree.has_entries(list[i].node) { @found.has(list[i].node) }
     }

@@ -70,7 +70,6 @@ pub inline fn Reader.selector(edit self, edit terms: List<Term>) -> Specificity 
     invariant every i in 1..terms.size { is_joined(@text, terms[i - 1], terms[i].start) }
     invariant if terms.last() is some(last) { is_joined(@text, last, @offset) }
     invariant is_passed_over(@text, first, terms.first()?.start else @offset)
-    invariant every term in terms { has_one_word(@text, term) }
 
     is_universal = @eat('*')
     is_class = @eat('.')

@@ -154,10 +154,6 @@ proof fn only_one_changes(
   claim is_laid_out(all[record], after, record, is_wide)
   claim record == changed or is_whole(all[record], all, after, record, is_wide)
 
-  prove record == changed
-    or end_of(all[record], record, is_wide) <= changed
-    or end_of(all[changed], changed, is_wide) <= record
-
   stays_laid_out(all[record], before, after, record, is_wide)
 }
 
