@@ -19,8 +19,16 @@ import ./names { Names }
 import ./short_text
 import ./slots { Slots }
 
-// The classes are separated by spaces, as in HTML's class attribute.
-pub data Element { kind: Str, classes: Str = "" }
+// The classes are separated by spaces, as in HTML's class attribute, and so are the states. An
+// empty id means none. Each attribute is a name and a value, and if a name is given twice, the
+// first counts.
+pub data Element {
+  kind: Str,
+  classes: Str = "",
+  id: Str = "",
+  attributes: [(Text, Text)] = [],
+  states: Str = "",
+}
 
 const parent_at = 0
 const kind_size_at = 4

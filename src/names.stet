@@ -1,9 +1,14 @@
-// Numbers the kinds and classes that selectors mention, so that matching never compares text.
+// Numbers the kinds, classes and marks that selectors mention, so that matching never compares
+// text.
 //
 //   words  each distinct word, as strings. Word 0 is "*"
 //   index  a hash index of the words
 //
 // Word n is name 2n when it's a kind, and name 2n + 1 when it's a class.
+//
+// A mark is an id, a state, an attribute or an attribute's value. It's numbered as a class, with a
+// word that no class can have: a space, a qualifier, another space and its own text. So "#save" has
+// the word " # save", and "[type=text]" has " type text".
 
 import cursor { Cursor }
 import ./hash_index { HashIndex }
@@ -14,6 +19,11 @@ import ./vocabulary { Vocabulary }
 pub const universal = 0
 
 pub type Role = kind | class
+
+// A value's qualifier is the name of its attribute, which a selector can't spell as one of these.
+pub const id_qualifier = "#"
+pub const state_qualifier = ":"
+pub const attribute_qualifier = "["
 
 // Gives out numbers while a sheet is compiled.
 pub type Numbering { words: Vocabulary }
@@ -26,6 +36,11 @@ pub fn Numbering.new() -> Numbering {
 
 pub inline fn Numbering.name(edit self, role: Role, word: [u8]) -> Int {
   name_of(role, @words.number_of(word))
+}
+
+// The qualifier mustn't have a space.
+pub fn Numbering.mark(edit self, qualifier: [u8], text: [u8]) -> Int {
+  @name(:class, concat([" ", qualifier, " ", text]))
 }
 
 // Adds the words of another numbering, and returns the number that each of them has here.
@@ -76,6 +91,37 @@ pub fn Names.find(self, role: Role, word: [u8]) -> Int? {
   }
 
   name_of(role, try @index.find(hash(word), number => @words.at(number).bytes == word))
+}
+
+// Returns none for a mark that no selector mentions.
+pub fn Names.find_mark(self, qualifier: [u8], text: [u8]) -> u32? {
+  proved require @is_valid()
+  claim never panics
+  claim terminates
+
+  // A mark is never taken for another, whatever their hashes are.
+  claim if result is some(name) {
+    universal < name < @count()
+      and is_class(name)
+      and @words.item(name / 2) == [' '] + qualifier + [' '] + text
+  }
+
+  number = try @index.find(hash_of_mark(qualifier, text), candidate => {
+    spells_mark(@words.at(candidate).bytes, qualifier, text)
+  })
+
+  u32(name_of(:class, number))
+}
+
+inline fn spells_mark(word: [u8], qualifier: [u8], text: [u8]) -> Bool {
+  claim result == (word == [' '] + qualifier + [' '] + text)
+
+  text_start = qualifier.size + 2
+  word.size == text_start + text.size
+    and word[0] == ' '
+    and word[1..text_start - 1] == qualifier
+    and word[text_start - 1] == ' '
+    and word[text_start..] == text
 }
 
 // Replaces `found` with an element's names, apart from the universal one.
@@ -129,9 +175,20 @@ pub inline fn is_class(name: Int) -> Bool { name % 2 == Int(Role.class) }
 
 inline fn name_of(role: Role, word_number: Int) -> Int { 2 * word_number + Int(role) }
 
-// Most words are short, so this takes eight bytes at a step and has no setup.
 inline fn hash(word: [u8]) -> u64 {
-  var state = hash_index.mix(u64(word.size)), offset = 0
+  if word.get(0) != ' ' { return hash_of_text(word, 0) }
+  (qualifier, text) = word[1..].cut(' ')
+  hash_of_mark(qualifier, text else [])
+}
+
+// The two parts are hashed in turn, so an element's text is looked up without being copied.
+inline fn hash_of_mark(qualifier: [u8], text: [u8]) -> u64 {
+  hash_of_text(text, hash_of_text(qualifier, 0))
+}
+
+// Most words are short, so this takes eight bytes at a step and has no setup.
+inline fn hash_of_text(word: [u8], seed: u64) -> u64 {
+  var state = hash_index.mix(seed ^ u64(word.size)), offset = 0
   while word.size - offset > 8 {
     state = hash_index.mix(state ^ word.load_le64(offset))
     offset += 8

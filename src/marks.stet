@@ -1,0 +1,140 @@
+// The marks of some elements: the names that their ids, states and attributes have in a sheet.
+// Whatever no selector mentions has no name, so nothing that comes after this can be slowed by it.
+
+import ./history { Element }
+import ./names { Names }
+
+pub type Marks {
+  // The marks of each element in turn, and where each element's start, followed by their total.
+  found: List<u32>,
+  starts: List<Int>,
+  // Whether each of the sheet's names is that of an attribute that has been read. They're all false
+  // between elements.
+  is_seen: List<Bool>,
+  pub readonly lists: ProofOnly<List<List<u32>>>,
+}
+  claim every is_seen in @is_seen { not is_seen }
+  claim @starts.size == @lists.size + 1 and @starts.last() == @found.size
+  claim every i, list in @lists {
+    0 <= @starts[i] <= @starts[i + 1] <= @found.size and @found[@starts[i]..@starts[i + 1]] == list
+  }
+
+pub fn Marks.new(name_count: Size) -> Marks {
+  claim result.name_count() == name_count
+
+  Marks { found: [], starts: [0], is_seen: List.filled(name_count, false), lists: proof_only([]) }
+}
+
+pub spec fn Marks.name_count(self) -> Int { @is_seen.size }
+
+// Replaces the marks with those of these elements.
+pub fn Marks.read(edit self, sheet_names: Names, elements: [Element]) {
+  proved require sheet_names.is_valid(), @name_count() == sheet_names.count()
+  claim never panics
+  claim terminates
+  claim @name_count() == sheet_names.count()
+  claim @lists == elements.map(element => of(element, sheet_names))
+
+  @found.clear()
+  @starts.clear()
+  @starts.push(0)
+  @lists = proof_only([])
+  for done, element in elements {
+    invariant @lists == elements[..done].map(earlier => of(earlier, sheet_names))
+
+    if not element.id.is_empty() {
+      add(sheet_names.find_mark(names.id_qualifier, element.id), edit @found)
+    }
+
+    add_states(element.states, sheet_names, edit @found)
+    add_attributes(element.attributes, sheet_names, edit @is_seen, edit @found)
+    @starts.push(@found.size)
+    @lists = proof_only(@lists + [of(element, sheet_names)])
+  }
+}
+
+// Returns the marks of one of those elements.
+pub inline fn Marks.at(self, index: Int) -> [u32] {
+  proved require 0 <= index < @lists.size
+  claim never panics
+  claim result == @lists[index]
+
+  @found[@starts[index]..@starts[index + 1]]
+}
+
+inline fn add_states(states: [u8], sheet_names: Names, edit found: List<u32>) {
+  proved require sheet_names.is_valid()
+  claim never panics
+  claim found == old found + of_states(states, sheet_names)
+
+  for state in states.words() {
+    invariant found
+        + _rest.remaining().flat_map(word => of_text(names.state_qualifier, word, sheet_names))
+      == old found + of_states(states, sheet_names)
+
+    add(sheet_names.find_mark(names.state_qualifier, state), edit found)
+  }
+}
+
+inline fn add_attributes(
+  attributes: [(Text, Text)],
+  sheet_names: Names,
+  edit is_seen: [Bool],
+  edit found: List<u32>,
+) {
+  proved require sheet_names.is_valid(), is_seen.size == sheet_names.count()
+  proved require every seen in is_seen { not seen }
+  claim never panics
+  claim every seen in is_seen { not seen }
+  claim found == old found + of_attributes(attributes, sheet_names)
+
+  start = found.size
+  for (name, value) in attributes {
+    // A selector that asks for a value also numbers its attribute.
+    attribute = sheet_names.find_mark(names.attribute_qualifier, name) else continue
+    if replace(edit is_seen[attribute], true) { continue }
+    found.push(attribute)
+    add(sheet_names.find_mark(name, value), edit found)
+  }
+
+  for mark in found[start..] { is_seen[mark] = false }
+}
+
+inline fn add(mark: u32?, edit found: List<u32>) {
+  if mark is some(name) { found.push(name) }
+}
+
+pub spec fn of(element: Element, sheet_names: Names) -> [u32] {
+  opaque
+
+  claim every name in result { names.universal < name < sheet_names.count() }
+
+  id = if element.id.is_empty() { [] } else { of_text(names.id_qualifier, element.id, sheet_names) }
+  id + of_states(element.states, sheet_names) + of_attributes(element.attributes, sheet_names)
+}
+
+spec fn of_states(states: [u8], sheet_names: Names) -> [u32] {
+  states.word_list().flat_map(word => of_text(names.state_qualifier, word, sheet_names))
+}
+
+// If a name is given twice, the first counts.
+spec fn of_attributes(attributes: [(Text, Text)], sheet_names: Names) -> [u32] {
+  claim every name in result { names.universal < name < sheet_names.count() }
+
+  (name, value) = attributes.last() else return []
+  earlier = attributes[..attributes.size - 1]
+  own = of_text(names.attribute_qualifier, name, sheet_names)
+  if own.is_empty() or any pair in earlier { pair.0 == name } {
+    of_attributes(earlier, sheet_names)
+  } else {
+    of_attributes(earlier, sheet_names) + own + of_text(name, value, sheet_names)
+  }
+}
+
+spec fn of_text(qualifier: [u8], text: [u8], sheet_names: Names) -> [u32] {
+  claim every name in result { names.universal < name < sheet_names.count() }
+
+  // Code can't hold longer text.
+  if not sheet_names.is_valid() or max(qualifier.size, text.size) > 1 << 48 { return [] }
+  if sheet_names.find_mark(qualifier, text) is some(name) { [name] } else { [] }
+}
