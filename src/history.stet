@@ -1,20 +1,24 @@
-// The elements that a resolver has entered, now or before. Two elements with the same text and the
-// same ancestors must look the same, so they share a record, which holds their look.
+// The elements that a resolver has entered, now or before. Two elements with the same kind,
+// classes, marks and ancestors must look the same, so they share a record, which holds their look.
+// The text of an id, a state or an attribute is never kept, so what no selector mentions makes no
+// new record.
 //
 // Records lie end to end, and are known by their offsets, which are multiples of 4:
 //
 //   4 bytes   its parent's record
 //   4 bytes   the sizes of its kind and of its classes, in 2 bytes each
-//   4 bytes   a hash of its text and its ancestors'
+//   4 bytes   how many marks it has
+//   4 bytes   a hash of its text and marks, and its ancestors'
 //   4 bytes   its look, which is unknown until someone asks for it
 //   8 bytes   two records that have been entered just after it, or 0 for none
-//   the rest  its kind, its classes, and its names, of which the universal one is last
+//   the rest  its kind, its classes, and its names, with its marks first and the universal one last
 //
-// A record is only used for an element after its parent and all of its text have been compared.
+// A record is only used for an element after its parent, its text and its marks have been compared.
 
 part proofs/history
 
 import ./looks
+import ./marks { Marks }
 import ./names { Names }
 import ./short_text
 import ./slots { Slots }
@@ -33,10 +37,11 @@ pub data Element {
 const parent_at = 0
 const kind_size_at = 4
 const classes_size_at = 6
-const hash_at = 8
-const look_at = 12
-const followers_at = 16
-const header_size = 24
+const mark_count_at = 8
+const hash_at = 12
+const look_at = 16
+const followers_at = 20
+const header_size = 28
 const alignment = 4
 const cache_line = 64
 
@@ -49,8 +54,9 @@ const no_parent = 1
 // The records that lie past this can't be found again, and are only of use while they're open.
 pub const most_bytes = alignment * slots.item_limit
 
-// The text of an element that's short enough for a record.
-data Spelling { kind: [u8], classes: [u8] } where max(kind.size, classes.size) <= u16.max_value()
+// The text of an element that's short enough for a record, and how many of its names are marks.
+data Spelling { kind: [u8], classes: [u8], mark_count: u32 = 0 }
+  where max(kind.size, classes.size) <= u16.max_value()
 
 // An element's hash, and the first record that seems to have it, or else the outside.
 data Guess { hash: u32, record: Int }
@@ -60,6 +66,7 @@ pub spec data Known {
   parent: Int,
   kind: List<u8>,
   classes: List<u8>,
+  mark_count: Int,
   names: List<u32>,
   path: List<List<u32>>,
   look: u32,
@@ -93,16 +100,22 @@ pub spec fn History.stands_for(self, record: Int, path: [List<u32>]) -> Bool {
   @known.get(record) is some(known) and known.path == path
 }
 
-// Whether each record that can be found again has the names that its text calls for.
+// Whether each record that can be found again has its marks, and then the names that its text calls
+// for.
 pub spec fn History.is_named_by(self, sheet_names: Names) -> Bool {
   every _, known in @known {
-    (known.parent == no_parent or known.names == sheet_names.of(known.kind, known.classes))
+    (known.parent == no_parent
+        or known.names == marks_of(known) + sheet_names.of(known.kind, known.classes))
       and every name in known.names { name < sheet_names.count() }
   }
 }
 
 pub spec fn names_along(path: [Element], sheet_names: Names) -> List<List<u32>> {
-  path.map(element => sheet_names.of(element.kind, element.classes))
+  path.map(element => names_of(element, sheet_names))
+}
+
+pub spec fn names_of(element: Element, sheet_names: Names) -> [u32] {
+  marks.of(element, sheet_names) + sheet_names.of(element.kind, element.classes)
 }
 
 pub fn History.new(name_count: Int) -> History {
@@ -169,10 +182,10 @@ fn History.leave_all(edit self) {
 }
 
 // Enters an element if it has a record, and returns whether it had.
-pub inline fn History.enter_known(edit self, element: Element) -> Bool {
+pub inline fn History.enter_known(edit self, element: Element, its_marks: [u32]) -> Bool {
   claim never panics
   claim terminates
-  claim if result { @has_entered(element, old @path) } else { @path == old @path }
+  claim if result { @has_entered(element, its_marks, old @path) } else { @path == old @path }
 
   proof is_stored(@known, @records, @has_wide_names, @latest)
 
@@ -183,7 +196,7 @@ pub inline fn History.enter_known(edit self, element: Element) -> Bool {
     invariant are_known(followers, @known)
 
     guess = u32.wrap(followers)
-    if @is_child(guess, element) {
+    if @is_child(guess, element, its_marks) {
       @enter(guess)
       return true
     }
@@ -191,7 +204,8 @@ pub inline fn History.enter_known(edit self, element: Element) -> Bool {
     followers >>= 32
   }
 
-  record = @find_child(hash_below(@hash_of(@current), element), element) else return false
+  hash = hash_below(@hash_of(@current), element, its_marks)
+  record = @find_child(hash, element, its_marks) else return false
   @add_follower(record)
   @enter(record)
   true
@@ -199,13 +213,21 @@ pub inline fn History.enter_known(edit self, element: Element) -> Bool {
 
 // Starts again from the outside, and enters the elements of a path for as long as they have
 // records. As early as it can, it passes `prepare` what's probably the last element's look.
-pub inline fn History.enter_known_path(edit self, path: [Element], prepare: fn(u32)) {
+pub inline fn History.enter_known_path(
+  edit self,
+  path: [Element],
+  path_marks: Marks,
+  prepare: fn(u32),
+) {
+  proved require path_marks.lists.size == path.size
   claim never panics
   claim @depth() <= path.size and every sheet_names: Names {
-    if @is_named_by(sheet_names) { @path == names_along(path[..@depth()], sheet_names) }
+    if @is_named_by(sheet_names) and path_marks.are_of(path, sheet_names) {
+      @path == names_along(path[..@depth()], sheet_names)
+    }
   }
 
-  @guess_path(path)
+  @guess_path(path, path_marks)
   if @guesses.last() is some(last) {
     proof is_stored(@known, @records, @has_wide_names, last.record)
     prepare(@records.load_le32(last.record + look_at))
@@ -215,35 +237,37 @@ pub inline fn History.enter_known_path(edit self, path: [Element], prepare: fn(u
   for depth, element in path {
     invariant @path.size == depth
     invariant every sheet_names: Names {
-      if @is_named_by(sheet_names) { @path == names_along(path[..depth], sheet_names) }
+      if @is_named_by(sheet_names) and path_marks.are_of(path, sheet_names) {
+        @path == names_along(path[..depth], sheet_names)
+      }
     }
 
-    guess = @guesses[depth]
-    if @is_child(guess.record, element) {
+    (guess, its_marks) = (@guesses[depth], path_marks.at(depth))
+    if @is_child(guess.record, element, its_marks) {
       @enter(guess.record)
     } else {
-      @enter(@find_child(guess.hash, element) else return)
+      @enter(@find_child(guess.hash, element, its_marks) else return)
     }
   }
 }
 
-// Enters an element that has no record yet. Its names mustn't include the universal one.
-pub fn History.enter_new(edit self, element: Element, its_names: [u32]) {
-  proved require can_be_stored(its_names, @has_wide_names)
+// Enters an element that has no record yet. Its names start with its marks, and mustn't include the
+// universal one.
+pub fn History.enter_new(edit self, element: Element, its_names: [u32], mark_count: Size = 0) {
+  proved require can_be_stored(its_names, @has_wide_names), mark_count <= its_names.size
   claim never panics
   claim @path == old @path + [its_names] and only_adds(old @known, @known)
   claim every sheet_names: Names {
     if (old self).is_named_by(sheet_names)
-        and its_names == sheet_names.of(element.kind, element.classes) {
+        and its_names == its_names[..mark_count] + sheet_names.of(element.kind, element.classes)
+        and every name in its_names { name < sheet_names.count() } {
       @is_named_by(sheet_names)
     }
   }
 
-  fits = max(element.kind.size, element.classes.size) <= u16.max_value()
-  @add(
-    if fits { Spelling { kind: element.kind, classes: element.classes } } else { none },
-    its_names,
-  )
+  (kind, classes) = (element.kind, element.classes)
+  fits = max(kind.size, classes.size) <= u16.max_value() and mark_count <= u32.max_value()
+  @add(if fits { Spelling { kind, classes, mark_count: u32(mark_count) } } else { none }, its_names)
 }
 
 // Replaces `found` with a record's names, apart from the universal one.
@@ -289,7 +313,8 @@ pub fn History.forget_closed(edit self) {
 
 // Most of a path's time would go on waiting for memory: for each element's text, then for its slot
 // and then for its record. So each of those is requested for the whole path before any is needed.
-inline fn History.guess_path(edit self, path: [Element]) {
+inline fn History.guess_path(edit self, path: [Element], path_marks: Marks) {
+  proved require path_marks.lists.size == path.size
   claim never panics
   claim @guesses.size == path.size and every guess in @guesses { @known.has(guess.record) }
 
@@ -300,8 +325,8 @@ inline fn History.guess_path(edit self, path: [Element]) {
 
   @guesses.clear()
   var hash = @hash_of(outside)
-  for element in path {
-    hash = hash_below(hash, element)
+  for depth, element in path {
+    hash = hash_below(hash, element, path_marks.at(depth))
     @slots.prefetch(hash)
     @guesses.push(Guess { hash, record: outside })
   }
@@ -313,29 +338,32 @@ inline fn History.guess_path(edit self, path: [Element]) {
   }
 }
 
-inline fn History.find_child(self, hash: u32, element: Element) -> Int? {
+inline fn History.find_child(self, hash: u32, element: Element, its_marks: [u32]) -> Int? {
   claim never panics
-  claim if result is some(record) { record < most_bytes and @has_child(record, element) }
+  claim if result is some(record) {
+    record < most_bytes and @has_child(record, element, its_marks)
+  }
 
-  alignment * try @slots.find(hash, item => @is_child(alignment * item, element))
+  alignment * try @slots.find(hash, item => @is_child(alignment * item, element, its_marks))
 }
 
 // Adds a record and enters it. One that's given no text is never found again.
 fn History.add(edit self, text: Spelling?, its_names: [u32]) {
   proved require can_be_stored(its_names, @has_wide_names)
+  proved require if text is some(given) { given.mark_count <= its_names.size }
   claim never panics
   claim @path == old @path + [its_names] and only_adds(old @known, @known)
   claim every record, known in @known {
     (old @known).has(record)
       or (known.names == its_names
-        and (known.parent == no_parent
-          or (text is some(given) and known.kind == given.kind and known.classes == given.classes)))
+        and (known.parent == no_parent or (text is some(given) and is_spelled(known, given))))
   }
 
   record = @records.size
   if text is some(spelling) and record < most_bytes {
     proof is_stored(@known, @records, @has_wide_names, @current)
-    hash = hash_of_text(@hash_of(@current), spelling.kind, spelling.classes)
+    its_marks = its_names[..spelling.mark_count]
+    hash = hash_of_text(@hash_of(@current), spelling.kind, spelling.classes, its_marks)
     @append(u32(@current), hash, spelling, its_names)
     prove every item in @slots.items {
       0 <= item and alignment * item + header_size <= @records.size
@@ -354,12 +382,14 @@ fn History.add(edit self, text: Spelling?, its_names: [u32]) {
 
 inline fn History.append(edit self, parent: u32, hash: u32, text: Spelling, its_names: [u32]) {
   proved require can_be_stored(its_names, @has_wide_names),
+    text.mark_count <= its_names.size,
     parent == no_parent or parent == @current
   spec record = old @records.size
   spec added = Known {
     parent,
     kind: text.kind,
     classes: text.classes,
+    mark_count: text.mark_count,
     names: its_names,
     path: old @path + [its_names],
     look: looks.unknown,
@@ -407,8 +437,8 @@ inline fn with_follower(followers: u64, record: u32) -> u64 {
 }
 
 // Whether a record is that of this element, as a child of the current one.
-inline fn History.is_child(self, record: Int, element: Element) -> Bool {
-  claim if @known.has(record) { result == @has_child(record, element) }
+inline fn History.is_child(self, record: Int, element: Element, its_marks: [u32]) -> Bool {
+  claim if @known.has(record) { result == @has_child(record, element, its_marks) }
 
   proof if @known.has(record) { is_stored(@known, @records, @has_wide_names, record) }
   (kind, classes) = (element.kind, element.classes)
@@ -416,8 +446,20 @@ inline fn History.is_child(self, record: Int, element: Element) -> Bool {
   header.load_le32(parent_at) == @current
     and header.load_le16(kind_size_at) == kind.size
     and header.load_le16(classes_size_at) == classes.size
+    and header.load_le32(mark_count_at) == its_marks.size
     and short_text.is_same(@records[record + header_size..][..kind.size], kind)
     and short_text.is_same(@records[record + header_size + kind.size..][..classes.size], classes)
+    and @has_names_at(record + header_size + kind.size + classes.size, its_marks)
+}
+
+inline fn History.has_names_at(self, start: Int, wanted: [u32]) -> Bool {
+  claim result == every i, name in wanted { name_in(@records, start, i, @has_wide_names) == name }
+
+  for i, name in wanted {
+    if read_name(@records, start, i, @has_wide_names) != name { return false }
+  }
+
+  true
 }
 
 inline fn History.hash_of(self, record: Int) -> u32 {
@@ -440,13 +482,21 @@ fn only_outside() -> List<u8> {
 inline fn write_header(parent: u32, hash: u32, text: Spelling, edit records: List<u8>) {
   claim never panics
   claim (old records).is_prefix_of(records) and records.size == old records.size + header_size
-  claim has_new_header(records, old records.size, parent, text.kind.size, text.classes.size)
+  claim has_new_header(
+    records,
+    old records.size,
+    parent,
+    text.kind.size,
+    text.classes.size,
+    text.mark_count,
+  )
 
   record = records.size
   records.grow_by(header_size, 0)
   records.store_le32(record + parent_at, parent)
   records.store_le16(record + kind_size_at, u16(text.kind.size))
   records.store_le16(record + classes_size_at, u16(text.classes.size))
+  records.store_le32(record + mark_count_at, text.mark_count)
   records.store_le32(record + hash_at, hash)
 }
 
@@ -475,14 +525,13 @@ inline fn spelling_of(
 ) -> Spelling? {
   proved require is_laid_out(known, records, record, is_wide)
   claim never panics
-  claim if result is some(text) {
-    known.parent != no_parent and text.kind == known.kind and text.classes == known.classes
-  }
+  claim if result is some(text) { known.parent != no_parent and is_spelled(known, text) }
 
   if records.load_le32(record + parent_at) == no_parent { return none }
   text = records[record + header_size..]
   kind = text[..records.load_le16(record + kind_size_at)]
-  Spelling { kind, classes: text[kind.size..][..records.load_le16(record + classes_size_at)] }
+  classes = text[kind.size..][..records.load_le16(record + classes_size_at)]
+  Spelling { kind, classes, mark_count: records.load_le32(record + mark_count_at) }
 }
 
 inline fn read_names(
@@ -505,26 +554,33 @@ inline fn read_names(
   for index in 0..records.size {
     invariant found.is_prefix_of(expected) and found.size == index
 
-    at = name_at(start, index, is_wide)
-    name = if is_wide { records.load_le32(at) } else { u32(records.load_le16(at)) }
-    prove name == name_in(records, start, found.size, is_wide)
+    name = read_name(records, start, index, is_wide)
     if name == names.universal { break }
     found.push(name)
   }
+}
+
+inline fn read_name(records: [u8], start: Int, index: Int, is_wide: Bool) -> u32 {
+  claim result == name_in(records, start, index, is_wide)
+
+  at = name_at(start, index, is_wide)
+  if is_wide { records.load_le32(at) } else { u32(records.load_le16(at)) }
 }
 
 inline fn name_at(start: Int, index: Int, is_wide: Bool) -> Int {
   if is_wide { start + 4 * index } else { start + 2 * index }
 }
 
-inline fn hash_below(parent_hash: u32, element: Element) -> u32 {
-  hash_of_text(parent_hash, element.kind, element.classes)
+inline fn hash_below(parent_hash: u32, element: Element, its_marks: [u32]) -> u32 {
+  hash_of_text(parent_hash, element.kind, element.classes, its_marks)
 }
 
-inline fn hash_of_text(parent_hash: u32, kind: [u8], classes: [u8]) -> u32 {
+inline fn hash_of_text(parent_hash: u32, kind: [u8], classes: [u8], its_marks: [u32]) -> u32 {
   claim never panics
 
-  u32.wrap(short_text.combine(short_text.hash(kind) ^ u64(parent_hash), short_text.hash(classes)))
+  var hash = short_text.combine(short_text.hash(kind) ^ u64(parent_hash), short_text.hash(classes))
+  for mark in its_marks { hash = short_text.combine(hash, mark) }
+  u32.wrap(hash)
 }
 
 // Every record is as it was, and any new one has no look yet.
@@ -539,18 +595,31 @@ pub spec fn can_be_stored(its_names: [u32], is_wide: Bool) -> Bool {
   }
 }
 
-// Whether the current record has this element's text, and is one level below that path.
-pub spec fn History.has_entered(self, element: Element, from_path: [List<u32>]) -> Bool {
+// Whether the current record has this element's text and marks, and is one level below that path.
+pub spec fn History.has_entered(
+  self,
+  element: Element,
+  its_marks: [u32],
+  from_path: [List<u32>],
+) -> Bool {
   @known.get(@current) is some(known)
     and known.parent != no_parent
-    and known.kind == element.kind
-    and known.classes == element.classes
+    and is_record_of(known, element, its_marks)
     and @path == from_path + [known.names]
 }
 
-spec fn History.has_child(self, record: Int, element: Element) -> Bool {
+spec fn History.has_child(self, record: Int, element: Element, its_marks: [u32]) -> Bool {
   @known.get(record) is some(known)
     and known.parent == @current
-    and known.kind == element.kind
-    and known.classes == element.classes
+    and is_record_of(known, element, its_marks)
 }
+
+spec fn is_record_of(known: Known, element: Element, its_marks: [u32]) -> Bool {
+  known.kind == element.kind and known.classes == element.classes and marks_of(known) == its_marks
+}
+
+spec fn is_spelled(known: Known, text: Spelling) -> Bool {
+  known.kind == text.kind and known.classes == text.classes and known.mark_count == text.mark_count
+}
+
+spec fn marks_of(known: Known) -> [u32] { known.names.slice(0, known.mark_count) else [] }

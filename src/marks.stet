@@ -27,20 +27,34 @@ pub fn Marks.new(name_count: Size) -> Marks {
 
 pub spec fn Marks.name_count(self) -> Int { @is_seen.size }
 
+pub spec fn Marks.are_of(self, elements: [Element], sheet_names: Names) -> Bool {
+  @lists.size == elements.size
+    and every i, element in elements { @lists[i] == of(element, sheet_names) }
+}
+
+// Whether an element has nothing that could be a mark, in any sheet.
+pub inline fn are_absent(element: Element) -> Bool {
+  claim every sheet_names: Names {
+    if result { of(element, sheet_names).is_empty() }
+  }
+
+  element.id.is_empty() & element.states.is_empty() & element.attributes.is_empty()
+}
+
 // Replaces the marks with those of these elements.
 pub fn Marks.read(edit self, sheet_names: Names, elements: [Element]) {
   proved require sheet_names.is_valid(), @name_count() == sheet_names.count()
   claim never panics
   claim terminates
   claim @name_count() == sheet_names.count()
-  claim @lists == elements.map(element => of(element, sheet_names))
+  claim @are_of(elements, sheet_names)
 
   @found.clear()
   @starts.clear()
   @starts.push(0)
   @lists = proof_only([])
   for done, element in elements {
-    invariant @lists == elements[..done].map(earlier => of(earlier, sheet_names))
+    invariant @are_of(elements[..done], sheet_names)
 
     if not element.id.is_empty() {
       add(sheet_names.find_mark(names.id_qualifier, element.id), edit @found)

@@ -124,17 +124,16 @@ inline fn spells_mark(word: [u8], qualifier: [u8], text: [u8]) -> Bool {
     and word[text_start..] == text
 }
 
-// Replaces `found` with an element's names, apart from the universal one.
+// Adds the names of an element's kind and classes to `found`, apart from the universal one.
 pub fn Names.list(self, kind: [u8], classes: [u8], edit found: List<u32>) {
   proved require @is_valid()
   claim never panics
-  claim found == @of(kind, classes)
+  claim found == old found + @of(kind, classes)
 
-  found.clear()
   @add_name(:kind, kind, edit found)
   for class in classes.words() {
     invariant found + _rest.remaining().flat_map(word => @of_word(:class, word))
-      == @of(kind, classes)
+      == old found + @of(kind, classes)
 
     @add_name(:class, class, edit found)
   }

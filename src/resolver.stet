@@ -1,11 +1,12 @@
 // Resolves elements against one sheet. The tree is only searched for an element that's unlike any
-// that came before, in its own text or in its ancestors'.
+// that came before, in its own text or marks or in its ancestors'.
 
 import ./appearance
 import ./cascade { Cascade, Winner }
 import ./history { Element, History }
 import ./lineage { Lineage }
 import ./looks { Looks }
+import ./marks { Marks }
 import ./matches { Matches }
 import ./room
 import ./search { Search }
@@ -32,10 +33,13 @@ pub type Resolver {
   search: Search,
   cascade: Cascade,
   winning_bids: List<Bid>,
+  // The marks of the element or the path that's being entered.
+  marks: Marks,
   // The names of the element that's being entered.
   new_names: List<u32>,
 }
   claim @parts.is_valid() and @history.is_named_by(@parts.names)
+  claim @marks.name_count() == @parts.names.count()
   claim @lineage.name_count() == @parts.names.count() and @lineage.shows(@lineage_path)
   claim @lineage_records.size == @lineage_path.size and every depth, record in @lineage_records {
     @history.stands_for(record, @lineage_path[..depth + 1])
@@ -77,6 +81,7 @@ pub fn Resolver.new(compiled: Sheet, cache_bytes: Size = default_cache_bytes) ->
     search,
     cascade: Cascade.new(parts.styles),
     winning_bids: [],
+    marks: Marks.new(parts.names.count()),
     new_names: [],
   }
 }
@@ -89,11 +94,13 @@ pub fn Resolver.resolve(edit self, path: [Element]) -> List<Winner> {
   claim @history.path == history.names_along(path, @parts.names)
   claim appearance.is_right(result, @parts, @history.path)
 
-  @history.enter_known_path(path, look => @looks.prefetch(look))
+  @marks.read(@parts.names, path)
+  @history.enter_known_path(path, @marks, look => @looks.prefetch(look))
   for depth in @depth()..path.size {
     invariant @history.path == history.names_along(path[..depth], @parts.names)
+    invariant @marks.are_of(path, @parts.names)
 
-    @enter_new(path[depth])
+    @enter_new(path[depth], depth)
   }
 
   @appearance()
@@ -104,9 +111,11 @@ pub fn Resolver.resolve(edit self, path: [Element]) -> List<Winner> {
 pub inline fn Resolver.enter(edit self, element: Element) {
   claim never panics
   claim terminates
-  claim @history.path == old @history.path + [@parts.names.of(element.kind, element.classes)]
+  claim @history.path == old @history.path + [history.names_of(element, @parts.names)]
 
-  if not @history.enter_known(element) { @enter_new(element) }
+  if not (marks.are_absent(element) and @history.enter_known(element, [])) {
+    @enter_by_marks(element)
+  }
 }
 
 // Moves back to the current element's parent.
@@ -133,14 +142,30 @@ pub inline fn Resolver.appearance(edit self) -> List<Winner> {
   @looks.winners(@history.look())
 }
 
-fn Resolver.enter_new(edit self, element: Element) {
+fn Resolver.enter_by_marks(edit self, element: Element) {
   claim never panics
   claim terminates
-  claim @history.path == old @history.path + [@parts.names.of(element.kind, element.classes)]
+  claim @history.path == old @history.path + [history.names_of(element, @parts.names)]
+
+  @marks.read(@parts.names, [element])
+  if marks.are_absent(element) or not @history.enter_known(element, @marks.at(0)) {
+    @enter_new(element, 0)
+  }
+}
+
+// The element's marks are at that index.
+fn Resolver.enter_new(edit self, element: Element, index: Int) {
+  proved require @marks.lists.get(index) == marks.of(element, @parts.names)
+  claim never panics
+  claim terminates
+  claim @history.path == old @history.path + [history.names_of(element, @parts.names)]
 
   @make_room()
+  @new_names.clear()
+  @new_names.extend(@marks.at(index))
+  mark_count = @new_names.size
   @parts.names.list(element.kind, element.classes, edit @new_names)
-  @history.enter_new(element, @new_names)
+  @history.enter_new(element, @new_names, mark_count)
 }
 
 fn Resolver.work_out_look(edit self) {

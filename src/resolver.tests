@@ -49,6 +49,20 @@ test "however many elements go by, the cache stays near its size" {
   }
 }
 
+test "ids, states and attributes that no rule mentions take no room, however long they are" {
+  compiled = Sheet.compile([Rule { selector: "ul > li", properties: [("top", "0")] }])
+  var resolver = Resolver.new(compiled)
+  first = resolver.resolve([Element { kind: "ul" }, Element { kind: "li" }])
+  used = resolver.bytes_used()
+  for text in ["ul", "li", "a b", "x".repeat(70_000)] {
+    list = Element { kind: "ul", id: text, states: text, attributes: [(text, text)] }
+    expect resolver.resolve([list, Element { kind: "li" }]) == first
+    resolver.leave()
+    resolver.enter(Element { ..list, kind: "li" })
+    expect resolver.appearance() == first and resolver.bytes_used() == used
+  }
+}
+
 test "a sibling's search skips the ancestors that led nowhere" {
   compiled = Sheet.compile(List.filled_by(100, i => {
     Rule { selector: if i == 0 { ".c0 p" } else { "nav .c{i} p" }, properties: [("top", "0")] }

@@ -7,6 +7,7 @@ spec fn nothing_known() -> SpecMap<Int, Known> {
     parent: no_parent,
     kind: [],
     classes: [],
+    mark_count: 0,
     names: [],
     path: [],
     look: looks.unknown,
@@ -68,6 +69,8 @@ spec fn has_text(known: Known, records: [u8], record: Int) -> Bool {
     and records.load_le32(record + parent_at) == known.parent
     and records.load_le16(record + kind_size_at) == known.kind.size
     and records.load_le16(record + classes_size_at) == known.classes.size
+    and records.load_le32(record + mark_count_at) == known.mark_count
+    and known.mark_count <= known.names.size
     and records[record + header_size..classes_start] == known.kind
     and records[classes_start..text_end(known, record)] == known.classes
 }
@@ -78,11 +81,13 @@ spec fn has_new_header(
   parent: Int,
   kind_size: Int,
   classes_size: Int,
+  mark_count: Int,
 ) -> Bool {
   0 <= record <= records.size - header_size
     and records.load_le32(record + parent_at) == parent
     and records.load_le16(record + kind_size_at) == kind_size
     and records.load_le16(record + classes_size_at) == classes_size
+    and records.load_le32(record + mark_count_at) == mark_count
     and records.load_le32(record + look_at) == looks.unknown
     and records.load_le64(record + followers_at) == 0
 }
@@ -211,7 +216,9 @@ proof fn new_record_is_stored(
   require before.is_prefix_of(after), after.size % alignment == 0
   require is_laid_out(added, after, before.size, is_wide),
     end_of(added, before.size, is_wide) <= after.size
-  require has_new_header(after, before.size, added.parent, added.kind.size, added.classes.size)
+  require has_new_header(
+    after, before.size, added.parent, added.kind.size, added.classes.size, added.mark_count,
+  )
 
   spec now = all.with_entry(before.size, added)
   claim are_stored(now, after, is_wide) and not all.has(before.size)
