@@ -1,11 +1,13 @@
 // The plain parser, which reads a compound at a time. selector.tests compares the quick one with
 // it.
 
-import ./selector { Relation, Specificity, SyntaxError }
+import ./selector { Relation, Role, Specificity, SyntaxError }
 
 // What a selector asks of one element, as "form.compact" does. The relation leads to that element
 // from the one on its right. For the last compound, which is the element being styled, it's :same.
-pub data Compound { relation: Relation, kind: Str?, classes: List<Str> }
+pub data Compound { relation: Relation, kind: Str?, parts: List<Part> }
+
+pub data Part { role: Role, name: Text, value: Text = "" }
 
 pub data Selector { compounds: List<Compound> }
 
@@ -20,8 +22,11 @@ pub fn parse(text: Str) -> List<Selector> fails SyntaxError {
 }
 
 pub fn Selector.specificity(self) -> Specificity {
+  parts = @compounds.flat_map(compound => compound.parts)
+  ids = parts.count(part => part.role == :id)
   Specificity {
-    classes: @compounds.flat_map(compound => compound.classes).size,
+    ids,
+    classes: parts.size - ids,
     kinds: @compounds.count(compound => compound.kind is not none),
   }
 }
@@ -44,17 +49,53 @@ fn Reader.selector(edit self) -> Selector fails SyntaxError {
 fn Reader.compound(edit self) -> Compound fails SyntaxError {
   is_universal = @eat('*')
   kind = if is_universal { none } else { @name() }
-  var classes = List<Str>()
-  while @eat('.') {
-    classes.push(@name() else fail SyntaxError { offset: @offset })
-  }
-
-  if not is_universal and kind is none and classes.is_empty() {
-    fail SyntaxError { offset: @offset }
-  }
-
-  Compound { relation: @combinator(), kind, classes }
+  var parts = List<Part>()
+  while @part() is some(part) { parts.push(part) }
+  if not is_universal and kind is none and parts.is_empty() { @refuse() }
+  Compound { relation: @combinator(), kind, parts }
 }
+
+fn Reader.part(edit self) -> Part? fails SyntaxError {
+  if @eat('.') { return Part { role: :class, name: @name() else @refuse() } }
+  if @eat('#') { return Part { role: :id, name: @name() else @refuse() } }
+  if @eat('[') { return @attribute() }
+  if not @eat(':') { return none }
+  name = @name() else @refuse()
+  if name == "not" { @refuse() }
+  Part { role: :state, name }
+}
+
+fn Reader.attribute(edit self) -> Part fails SyntaxError {
+  _ = @skip_spaces()
+  name = @name() else @refuse()
+  _ = @skip_spaces()
+  if @eat(']') { return Part { role: :attribute, name } }
+  if not @eat('=') { @refuse() }
+  _ = @skip_spaces()
+  value = if @eat('"') {
+    @quoted('"')
+  } else if @eat('\'') {
+    @quoted('\'')
+  } else {
+    @name() else @refuse()
+  }
+
+  _ = @skip_spaces()
+  if not @eat(']') { @refuse() }
+  Part { role: :value, name, value }
+}
+
+fn Reader.quoted(edit self, quote: u8) -> Str fails SyntaxError {
+  start = @offset
+  while not @eat(quote) {
+    if @offset == @text.size or @text[@offset] is '\\' | '\n' | '\r' { @refuse() }
+    @offset += 1
+  }
+
+  @text[start..@offset - 1]
+}
+
+fn Reader.refuse(self) -> never fails SyntaxError { fail SyntaxError { offset: @offset } }
 
 fn Reader.combinator(edit self) -> Relation fails SyntaxError {
   has_space = @skip_spaces()

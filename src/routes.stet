@@ -3,7 +3,7 @@
 import ./batches { Batch }
 import ./column_writer { TooLarge }
 import ./names { Numbering }
-import ./selector { Reader, Term }
+import ./selector { Reader, Simple, Term }
 import ./styles { Entry, Rule }
 import ./tree { Branch, Routes }
 
@@ -58,13 +58,13 @@ fn Selectors.read(edit self, rules: [Rule], batch: Batch) fails BadSelector | To
   }
 }
 
-// An element's kind comes after its classes, since it rules out least.
+// An element's kind comes after its classes and marks, since it rules out least.
 inline fn Selectors.add_route(edit self, text: [u8], terms: [Term]) fails TooLarge {
   var rest = terms
   while rest.last() is some(last) {
     count = max(trailing_classes(rest), 1)
     for i, term in rest.last_items(count) {
-      name = @numbering.name(if term.is_class { :class } else { :kind }, text[term.start..term.end])
+      name = @name_of(text, term.simple)
       @routes.add_branch(Branch { relation: if i == 0 { last.relation } else { :same }, name })
     }
 
@@ -74,11 +74,28 @@ inline fn Selectors.add_route(edit self, text: [u8], terms: [Term]) fails TooLar
   @routes.end_route()
 }
 
-// How many of the last terms are classes of one element.
+inline fn Selectors.name_of(edit self, text: [u8], simple: Simple) -> Int fails TooLarge {
+  word = text[simple.name.start..simple.name.end]
+  match simple.role {
+    :universal | :kind | :class =>
+      @numbering.name(if simple.role == :class { :class } else { :kind }, word)
+    :id => @numbering.mark(names.id_qualifier, word)
+    :state => @numbering.mark(names.state_qualifier, word)
+    :attribute => @numbering.mark(names.attribute_qualifier, word)
+    :value => {
+      // A resolver only looks up the value of an attribute that has a name.
+      _ = @numbering.mark(names.attribute_qualifier, word)
+      @numbering.mark(word, text[simple.value.start..simple.value.end])
+    }
+  }
+}
+
+// How many of the last terms are classes or marks of one element.
 inline fn trailing_classes(terms: [Term]) -> Size {
   for i, term in reverse terms {
     is_of_last_element = (i == terms.size - 1) | (term.relation == :same)
-    if not (term.is_class & is_of_last_element) { return terms.size - 1 - i }
+    is_class = term.simple.role is not :universal | :kind
+    if not (is_class & is_of_last_element) { return terms.size - 1 - i }
   }
 
   terms.size

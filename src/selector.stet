@@ -1,27 +1,40 @@
-// Reads selectors, such as "form.compact > fieldset .label".
+// Reads selectors, such as "form#order > fieldset .label[title]".
 
 must not panic
 
 // Where to look for an element, starting from one that has already been found.
 pub type Relation = same | parent | ancestor
 
-// One thing that a selector asks of an element: a kind, a class, or "*" if it asks for neither. Its
-// word is at start..end in the text. The relation leads to that element from the one that the next
-// term is about. For a selector's last term, which is about the element being styled, it's :same.
-pub data Term { is_class: Bool, start: Size, end: Size, relation: Relation }
+// What a simple selector looks at. These are written as *, a, .a, #a, :a, [a] and [a=b].
+pub type Role = universal | kind | class | id | state | attribute | value
 
-// Fields are compared in order, so one class beats any number of kinds.
-pub data Specificity { classes: Int, kinds: Int }
+// A part of the text.
+pub data Span { start: Size = 0, end: Size = 0 }
+
+// A simple selector. The value leaves out its quotes, and is only for the role :value.
+pub data Simple { role: Role, name: Span, value: Span = Span {}, whole: ProofOnly<Span> }
+
+// One thing that a selector asks of an element. There's only one for "*" if it asks nothing else.
+// The relation leads to that element from the one that the next term is about. For a selector's
+// last term, which is about the element being styled, it's :same.
+pub data Term { simple: Simple, relation: Relation }
+
+// Fields are compared in order, so one id beats any number of classes, and one class any number of
+// kinds. States and attribute tests count as classes.
+pub data Specificity { ids: Int = 0, classes: Int, kinds: Int }
 
 pub Specificity is Ordered
 
 // The offset is that of the first byte that can't be understood.
 pub data SyntaxError { offset: Size }
 
-// Other punctuation is refused, since it means something in CSS. Taking "a:hover" for the name of a
+// Other punctuation is refused, since it means something in CSS. Taking "a+b" for the name of a
 // kind would make a rule that silently never applies.
 const name_enders =
   ascii_set_where(byte => not (byte.is_letter() or byte.is_digit() or byte is '-' | '_'))
+
+// A backslash would start an escape in CSS, and a line can't end inside quotes there.
+const quoted_enders = ascii_set("\\\n\r")
 
 // Reads one selector, or several with commas between them.
 pub type Reader { text: [u8], offset: Size } where offset <= text.size
@@ -38,57 +51,125 @@ pub inline fn Reader.selector(edit self, edit terms: List<Term>) -> Specificity 
   claim @offset >= first
   claim if succeeds { terms.last() is some(last) and last.relation == :same }
 
-  // There's a class for each dot in the text, and a kind for each name that has no dot before it.
-  claim if succeeds {
-    result.classes == classes_in(@text, first, @offset)
-      and result.kinds == kinds_in(@text, first, @offset)
-  }
+  // Each term counts once, as what it is.
+  claim if succeeds { is_count_of(terms, result) }
 
-  // It reads the whole selector, and no name or ">" is lost before the first term or after the
-  // last.
+  // It reads the whole selector, and nothing is lost before the first term or after the last.
   claim if succeeds {
     is_at_end(@text, @offset)
-      and is_passed_over(@text, first, terms[0].start)
-      and is_passed_over(@text, terms[terms.size - 1].end, @offset)
+      and is_passed_over(@text, first, terms[0].start())
+      and is_passed_over(@text, terms[terms.size - 1].end(), @offset)
   }
 
-  // Each term has one word. No name is lost between it and the next, and it's about a direct parent
-  // exactly when there's a ">" there.
+  // Each term is just what's written in its place. Nothing is lost between it and the next, and
+  // it's about a direct parent exactly when there's a ">" there.
   claim if succeeds {
-    (every term in terms { has_one_word(@text, term) })
-      and every i in 1..terms.size { is_joined(@text, terms[i - 1], terms[i].start) }
+    (every term in terms { is_term(@text, term) })
+      and every i in 1..terms.size { is_joined(@text, terms[i - 1], terms[i].start()) }
   }
 
   terms.clear()
-  var classes = 0, kinds = 0
+  var ids = 0, classes = 0, kinds = 0
   _ = @skip_spaces()
   loop {
-    invariant first <= @offset
-    invariant classes == classes_in(@text, first, @offset)
-      and kinds == kinds_in(@text, first, @offset)
-    invariant @text.get(@offset) == '.' or not continues(@text, first, @offset)
-    invariant every i in 1..terms.size { is_joined(@text, terms[i - 1], terms[i].start) }
+    invariant first <= @offset and terms.size <= @offset
+    invariant is_count_of(terms, Specificity { ids, classes, kinds })
+    invariant every term in terms { is_term(@text, term) }
+    invariant every i in 1..terms.size { is_joined(@text, terms[i - 1], terms[i].start()) }
     invariant if terms.last() is some(last) { is_joined(@text, last, @offset) }
-    invariant is_passed_over(@text, first, terms.first()?.start else @offset)
+    invariant is_passed_over(@text, first, terms.first()?.start() else @offset)
+    decreases @remaining()
 
-    is_universal = @eat('*')
-    is_class = @eat('.')
-    start = if is_universal and not is_class { @offset - 1 } else { @name() }
-    end = @offset
-    classes += Int(is_class)
-    kinds += Int(not is_class and not is_universal)
-    prove classes == classes_in(@text, first, start + 1)
-      and kinds == kinds_in(@text, first, start + 1)
-    proof counts_nothing(@text, first, start + 1, end)
+    simple = if @eat('*') and @next_role() == :kind {
+      star = Span { start: @offset - 1, end: @offset }
+      Simple { role: :universal, name: star, whole: proof_only(star) }
+    } else {
+      @simple()
+    }
+
+    ids += Int(simple.role == :id)
+    classes += Int(simple.role is :class | :state | :attribute | :value)
+    kinds += Int(simple.role == :kind)
     relation = @relation()
-    proof counts_nothing(@text, first, end, @offset)
-    terms.push(Term { is_class, start, end, relation: relation else :same })
-    if relation is none { return Specificity { classes, kinds } }
+    terms.push(Term { simple, relation: relation else :same })
+    if relation is none { return Specificity { ids, classes, kinds } }
   }
 }
 
 // Moves on to the next selector, and returns whether there is one.
 pub inline fn Reader.eat_comma(edit self) -> Bool { @eat(',') }
+
+// The role that the next byte introduces. A kind has no such byte.
+inline fn Reader.next_role(self) -> Role {
+  match @text.get(@offset) else 0 {
+    '.' => :class
+    '#' => :id
+    ':' => :state
+    '[' => :attribute
+    else => :kind
+  }
+}
+
+// Reads any simple selector but "*".
+inline fn Reader.simple(edit self) -> Simple fails SyntaxError {
+  claim @offset >= old @offset
+  claim if succeeds { is_simple(@text, result) and result.role != :universal }
+  claim if succeeds {
+    result.whole.start == old @offset and result.whole.end == @offset
+  }
+
+  (start, role) = (@offset, @next_role())
+  if role == :attribute { return @attribute() }
+  @offset += Int(role != :kind)
+  name = @name()
+  if role == :state and @text[name.start..name.end] == "not" {
+    fail SyntaxError { offset: @offset }
+  }
+
+  Simple { role, name, whole: proof_only(Span { start, end: @offset }) }
+}
+
+inline fn Reader.attribute(edit self) -> Simple fails SyntaxError {
+  claim @offset >= old @offset
+  claim if succeeds {
+    is_simple(@text, result) and result.role is :attribute | :value
+  }
+
+  claim if succeeds {
+    result.whole.start == old @offset and result.whole.end == @offset
+  }
+
+  start = @offset
+  @demand('[')
+  _ = @skip_spaces()
+  name = @name()
+  _ = @skip_spaces()
+  var role = Role.attribute, value = Span {}
+  if @eat('=') {
+    _ = @skip_spaces()
+    (role, value) = (:value, @value())
+    _ = @skip_spaces()
+  }
+
+  @demand(']')
+  Simple { role, name, value, whole: proof_only(Span { start, end: @offset }) }
+}
+
+inline fn Reader.value(edit self) -> Span fails SyntaxError {
+  claim @offset >= old @offset
+  claim if succeeds { is_value(@text, result, old @offset, @offset) }
+
+  quote = @text.get(@offset) else 0
+  if quote is not '"' | '\'' { return @name() }
+  @offset += 1
+  start = @offset
+  while @text.get(@offset) is some(byte) and byte != quote and not quoted_enders.has(byte) {
+    @offset += 1
+  }
+
+  @demand(quote)
+  Span { start, end: @offset - 1 }
+}
 
 // Reads what lies between two terms. Returns none at the end of a selector.
 inline fn Reader.relation(edit self) -> Relation? fails SyntaxError {
@@ -102,11 +183,11 @@ inline fn Reader.relation(edit self) -> Relation? fails SyntaxError {
     if result is none {
       is_at_end(@text, @offset)
     } else {
-      @offset > old @offset or @text.get(@offset) == '.'
+      @offset > old @offset or @next_role() != :kind
     }
   }
 
-  if @text.get(@offset) == '.' { return :same }
+  if @next_role() != :kind { return :same }
   has_space = @skip_spaces()
   if @offset == @text.size or @text[@offset] == ',' { return none }
   if @eat('>') {
@@ -117,15 +198,20 @@ inline fn Reader.relation(edit self) -> Relation? fails SyntaxError {
   if has_space { :ancestor } else { fail SyntaxError { offset: @offset } }
 }
 
-// Returns the offset where it starts.
-inline fn Reader.name(edit self) -> Size fails SyntaxError {
-  claim @offset >= old @offset and every at in old @offset..@offset { is_in_name(@text, at) }
-  claim if succeeds { result == old @offset and result < @offset }
+inline fn Reader.name(edit self) -> Span fails SyntaxError {
+  claim @offset >= old @offset
+  claim if succeeds {
+    result.start == old @offset and result.end == @offset and is_name(@text, result)
+  }
 
   start = @offset
   @offset += @text[start..].find_in_or_end(name_enders)
   if @offset == start { fail SyntaxError { offset: start } }
-  start
+  Span { start, end: @offset }
+}
+
+inline fn Reader.demand(edit self, byte: u8) fails SyntaxError {
+  if not @eat(byte) { fail SyntaxError { offset: @offset } }
 }
 
 inline fn Reader.eat(edit self, byte: u8) -> Bool {
@@ -144,70 +230,102 @@ inline fn Reader.skip_spaces(edit self) -> Bool {
   @offset > start
 }
 
-spec fn classes_in(text: [u8], first: Int, end: Int) -> Int {
-  decreases max(end - first, 0)
+spec fn Term.start(self) -> Int { @simple.whole.start }
 
-  if end <= first {
-    0
-  } else {
-    classes_in(text, first, end - 1) + Int(text.get(end - 1) == '.')
+spec fn Term.end(self) -> Int { @simple.whole.end }
+
+spec fn is_count_of(terms: [Term], counts: Specificity) -> Bool {
+  counts.ids == terms.count(term => term.simple.role == :id)
+    and counts.classes
+      == terms.count(term => term.simple.role is :class | :state | :attribute | :value)
+    and counts.kinds == terms.count(term => term.simple.role == :kind)
+}
+
+spec fn is_term(text: [u8], term: Term) -> Bool { is_simple(text, term.simple) }
+
+// Whether every byte of its place is accounted for.
+spec fn is_simple(text: [u8], simple: Simple) -> Bool {
+  opaque
+
+  claim if result { simple.whole.start < simple.whole.end }
+
+  (start, end, name) = (simple.whole.start, simple.whole.end, simple.name)
+  sign = text.get(start)
+  follows_sign = is_name(text, name) and name.start == start + 1 and name.end == end
+  is_in_brackets = is_name(text, name)
+    and sign == '['
+    and is_blank(text, start + 1, name.start)
+    and name.end < end
+    and text.get(end - 1) == ']'
+
+  match simple.role {
+    :universal => sign == '*' and name.start == start and name.end == end and end == start + 1
+    :kind => is_name(text, name) and name.start == start and name.end == end
+    :class => sign == '.' and follows_sign
+    :id => sign == '#' and follows_sign
+    :state => sign == ':' and follows_sign
+    :attribute => is_in_brackets and is_blank(text, name.end, end - 1)
+    :value => is_in_brackets and gives_value(text, simple.value, name.end, end - 1)
   }
 }
 
-spec fn kinds_in(text: [u8], first: Int, end: Int) -> Int {
-  decreases max(end - first, 0)
+// Whether there's just "=" and that value at start..end, with any white space around them.
+spec fn gives_value(text: [u8], value: Span, start: Int, end: Int) -> Bool {
+  quotes = Int(text.get(value.start - 1) is some('"' | '\''))
+  is_value(text, value, value.start - quotes, value.end + quotes)
+    and is_blank(text, value.end + quotes, end)
+    and any at in start..value.start {
+      is_blank(text, start, at)
+        and text.get(at) == '='
+        and is_blank(text, at + 1, value.start - quotes)
+    }
+}
 
-  if end <= first {
-    0
-  } else {
-    kinds_in(text, first, end - 1) + Int(starts_kind(text, first, end - 1))
+spec fn is_value(text: [u8], value: Span, start: Int, end: Int) -> Bool {
+  quote = text.get(start)
+  if quote is not some('"' | '\'') {
+    return is_name(text, value) and value.start == start and value.end == end
   }
+
+  start + 1 == value.start <= value.end == end - 1
+    and text.get(value.end) == quote
+    and every at in value.start..value.end {
+      text.get(at) != quote and text.get(at) is not some('\\' | '\n' | '\r')
+    }
 }
 
-spec fn starts_kind(text: [u8], first: Int, at: Int) -> Bool {
-  is_in_name(text, at) and not continues(text, first, at)
-}
-
-// Whether the byte before this one is a dot, or part of a name.
-spec fn continues(text: [u8], first: Int, at: Int) -> Bool {
-  at > first and (text.get(at - 1) == '.' or is_in_name(text, at - 1))
+// A name goes on for as long as it can.
+spec fn is_name(text: [u8], name: Span) -> Bool {
+  name.start < name.end <= text.size
+    and (every at in name.start..name.end { is_in_name(text, at) })
+    and not is_in_name(text, name.end)
 }
 
 spec fn is_in_name(text: [u8], at: Int) -> Bool {
   text.get(at) is some('a'..='z' | 'A'..='Z' | '0'..='9' | '-' | '_' | 0x80..=0xff)
 }
 
-spec fn is_joined(text: [u8], term: Term, next: Int) -> Bool {
-  term.end <= next
-    and not has_name(text, term.end, next)
-    and (term.relation == :parent) == has_arrow(text, term.end, next)
+spec fn is_blank(text: [u8], start: Int, end: Int) -> Bool {
+  start <= end and every at in start..end { text.get(at) is some(byte) and byte.is_space() }
 }
 
-spec fn has_one_word(text: [u8], term: Term) -> Bool {
-  if term.end == term.start + 1 and text.get(term.start) == '*' { return not term.is_class }
-  term.start < term.end and every at in term.start..term.end { is_in_name(text, at) }
+spec fn is_joined(text: [u8], term: Term, next: Int) -> Bool {
+  asks_nothing(text, term.end(), next)
+    and (term.relation == :parent) == has_arrow(text, term.end(), next)
 }
 
 spec fn is_at_end(text: [u8], at: Int) -> Bool { at == text.size or text.get(at) == ',' }
 
 spec fn is_passed_over(text: [u8], start: Int, end: Int) -> Bool {
-  not has_name(text, start, end) and not has_arrow(text, start, end)
+  asks_nothing(text, start, end) and not has_arrow(text, start, end)
 }
 
-spec fn has_name(text: [u8], start: Int, end: Int) -> Bool {
-  any at in start..end { is_in_name(text, at) }
+spec fn asks_nothing(text: [u8], start: Int, end: Int) -> Bool {
+  start <= end and every at in start..end {
+    text.get(at) is some(byte) and (byte.is_space() or byte is '>' | '*')
+  }
 }
 
 spec fn has_arrow(text: [u8], start: Int, end: Int) -> Bool {
   any at in start..end { text.get(at) == '>' }
-}
-
-proof fn counts_nothing(text: [u8], first: Int, start: Int, end: Int) {
-  require first <= start <= end
-  require every at in start..end { text.get(at) != '.' and not starts_kind(text, first, at) }
-  decreases end - start
-  claim classes_in(text, first, end) == classes_in(text, first, start)
-  claim kinds_in(text, first, end) == kinds_in(text, first, start)
-
-  if start < end { counts_nothing(text, first, start, end - 1) }
 }

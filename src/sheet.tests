@@ -11,6 +11,6 @@ test "a compiled sheet has its names, its tree and its styles" {
 test "no rules make a sheet too" { expect parts_of(Sheet.compile([])).tree.node_count() == 1 }
 
 test "a bad selector is reported with its rule and its place" {
-  expect Sheet.compile([rule("a"), rule("a:hover")]) fails :bad_selector(1, 1)
+  expect Sheet.compile([rule("a"), rule("a+b")]) fails :bad_selector(1, 1)
   expect "{CompileError.bad_selector(1, 4)}" == "the selector of rule 1 can't be read at byte 4"
 }

@@ -100,11 +100,12 @@ fn sorted_by_keys(entries: [Entry]) -> List<Int> {
 }
 
 inline fn Entry.fits_key(self) -> Bool {
-  0 <= @specificity.classes < 128 and 0 <= @specificity.kinds < 256 and 0 <= @rule < key_base
+  Specificity { ids, classes, kinds } = @specificity
+  0 <= ids < 8 and 0 <= classes < 64 and 0 <= kinds < 64 and 0 <= @rule < key_base
 }
 
 inline fn Entry.strength(self) -> Int {
-  (@specificity.classes * 256 + @specificity.kinds) * key_base + @rule
+  ((@specificity.ids * 64 + @specificity.classes) * 64 + @specificity.kinds) * key_base + @rule
 }
 
 spec fn is_key(key: Int, entries: [Entry]) -> Bool {
@@ -126,7 +127,9 @@ spec fn is_weakest_first(order: [Int], entries: [Entry]) -> Bool {
 }
 
 spec fn should_win(a: Entry, b: Entry) -> Bool {
-  if a.specificity.classes != b.specificity.classes {
+  if a.specificity.ids != b.specificity.ids {
+    a.specificity.ids > b.specificity.ids
+  } else if a.specificity.classes != b.specificity.classes {
     a.specificity.classes > b.specificity.classes
   } else if a.specificity.kinds != b.specificity.kinds {
     a.specificity.kinds > b.specificity.kinds

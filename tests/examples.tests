@@ -75,7 +75,7 @@ test "the more specific rule wins, and the later rule wins a tie" {
 }
 
 test "that holds for selectors of any length" {
-  count = each(127, 128, 129, 255, 256, 257)
+  count = each(63, 64, 65, 127, 128, 129, 255, 256, 257)
   path = "{"a/".repeat(count)}a x"
   expect winner([".x", "a ".repeat(count)], path) == 0
   expect winner(["a ".repeat(count), "a a"], path) == 0
@@ -138,7 +138,7 @@ test "an element with too much text to remember is styled, and so are its childr
 test "the first bad selector is the one that's reported, however many rules there are" {
   bad = each([0, 1_499], [749, 750], [750, 1_499])
   rules = List.filled_by(1_500, i => Rule {
-    selector: if bad.has(i) { "a:b" } else { "a" },
+    selector: if bad.has(i) { "a+b" } else { "a" },
     properties: [],
   })
 
