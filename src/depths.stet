@@ -91,6 +91,14 @@ pub inline fn both(a: u64, b: u64) -> u64 {
   a & b
 }
 
+pub inline fn without(word: u64, unwanted: u64) -> u64 {
+  claim every bit in 0..64 {
+    has_bit(result, bit) == (has_bit(word, bit) and not has_bit(unwanted, bit))
+  }
+
+  word & ~unwanted
+}
+
 // Returns one word of the set of an element's ancestors.
 pub inline fn ancestors(depth: Size, index: Size) -> u64 {
   // It has every depth above the element's, and not the element's own.

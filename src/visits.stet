@@ -127,7 +127,7 @@ pub inline fn Visits.skip_ancestors(edit self, count: Size, words: Size) {
 
   start = Int(Relation.ancestor) * words
   for i in 0..words {
-    @reach[start + i] = without(@reach[start + i], depths.ancestors(count, i))
+    @reach[start + i] = depths.without(@reach[start + i], depths.ancestors(count, i))
   }
 
   prove every depth in 0..64 * words {
@@ -165,12 +165,4 @@ pub inline fn Visits.try_branch(
   depth_rows.add_common(edit @sets, in_reach, named, proof_only(@list.size))
   @list.push(visit)
   true
-}
-
-inline fn without(word: u64, unwanted: u64) -> u64 {
-  claim every bit in 0..64 {
-    depths.has_bit(result, bit) == (depths.has_bit(word, bit) and not depths.has_bit(unwanted, bit))
-  }
-
-  word & ~unwanted
 }
