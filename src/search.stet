@@ -161,7 +161,7 @@ inline fn Search.visit_children(
 
   deepest = @visits.set_reach(parent, words)
   proof reach_is_right(@visits, parent, deepest)
-  if tree.is_wide(end - first) and end - first > lineage.distinct_count() {
+  if selectors.is_wide(first, end) and end - first > lineage.distinct_count() {
     @look_up_children(selectors, lineage, parent, deepest, words)
     return
   }

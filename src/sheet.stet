@@ -86,7 +86,7 @@ fn pack(rules: [Rule]) -> List<u8> fails BadSelector | TooLarge {
 fn write_selectors(rules: [Rule], edit out: List<u8>) -> List<Entry> {
   Selectors { numbering, routes: found, entries } = routes.of(rules)
   numbering.write(edit out)
-  tree.write(found, edit out).map(i => entries[i])
+  tree.write(found, edit out).entries.map(i => entries[i])
 }
 
 // Takes the bytes of a sheet that was compiled earlier. The checksum catches accidents. Bytes that

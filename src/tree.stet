@@ -5,6 +5,10 @@
 // Nodes are numbered breadth first, which puts a node's children side by side, so there are no
 // pointers. Each selector is an entry of the node where its route ends.
 //
+// A route leaves out what a selector's ":not" asks, which conditions.stet tests. It ends in forks
+// instead, so that only selectors that negate the same things share a node. A fork is written as
+// the branch (same, *), which always fits, so a node whose children are forks has them all alike.
+//
 //   labels          a column with the branch that leads to each node, as 4 * name + relation
 //   first_children  a column with each node's first child, and then the number of nodes
 //   first_entries   a column with each node's first entry, and then the number of entries
@@ -20,7 +24,8 @@ import ./selector { Relation }
 
 pub const root = 0
 
-// A node with more children than this is wide. Reading fewer is as quick as looking them up.
+// A node with more children than this is wide, unless they're forks, which all have to be taken.
+// Reading fewer is as quick as looking them up.
 const most_narrow_children = 24
 
 pub data Branch { relation: Relation, name: Int }
@@ -32,6 +37,9 @@ pub type Routes { keys: List<u32>, count: Size }
 // It's less than any branch's key.
 const route_end: u32 = 0
 
+// Until the tree is written, a fork's label has this in place of a relation.
+const fork_relation = 3
+
 // Has room for that many routes of the usual length.
 pub fn Routes.new(room: Size = 0) -> Routes {
   var keys = List<u32>()
@@ -40,7 +48,13 @@ pub fn Routes.new(room: Size = 0) -> Routes {
 }
 
 pub inline fn Routes.add_branch(edit self, branch: Branch) fails TooLarge {
-  @keys.push(key_of(u32.of(branch.label()) else fail TooLarge {}))
+  @keys.push(checked_key_of(branch.label()))
+}
+
+// Routes share a fork if they give it the same name. Only forks may come after one. A route's first
+// fork has to have the universal name, so that a node with other children has just one.
+pub fn Routes.add_fork(edit self, name: Int) fails TooLarge {
+  @keys.push(checked_key_of(4 * name + fork_relation))
 }
 
 pub inline fn Routes.end_route(edit self) {
@@ -52,9 +66,8 @@ pub inline fn Routes.end_route(edit self) {
 pub inline fn Routes.append(edit self, other: Routes, rename: fn(Int) -> Int) fails TooLarge {
   for key in other.keys {
     // The end of a route goes through the same steps, to save a branch that can't be predicted.
-    label = Int(label_of(max(key, key_of(0))))
-    renamed = u32.of(4 * rename(label / 4) + label % 4) else fail TooLarge {}
-    @keys.push(key_of(renamed) * u32(key != route_end))
+    label = Int(label_of(max(key, route_end + 1)))
+    @keys.push(checked_key_of(4 * rename(label / 4) + label % 4) * u32(key != route_end))
   }
 
   @count += other.count
@@ -102,10 +115,20 @@ fn Routes.starts(self) -> List<Int> {
 }
 
 // A key has a branch's name, below 1 more than its relation. So keys sort as a node's children do,
-// and none is 0.
+// with any forks first, and none is 0.
 inline fn key_of(label: u32) -> u32 { (label + 1).rotate_right(2) }
 
+inline fn checked_key_of(label: Int) -> u32 fails TooLarge {
+  if label >= u32.max_value() { fail TooLarge {} }
+  key_of(u32(label))
+}
+
 inline fn label_of(key: u32) -> u32 { key.rotate_left(2) - 1 }
+
+inline fn written_label_of(key: u32) -> u32 {
+  label = label_of(key)
+  if label % 4 == fork_relation { 4 * names.universal + u32(Int(Relation.same)) } else { label }
+}
 
 const name_mask: u32 = (1 << 30) - 1
 
@@ -114,14 +137,18 @@ inline fn is_class(key: u32) -> Bool { names.is_class(key & name_mask) }
 // Whether it asks for a class of the same element as the branch before.
 inline fn is_further_class(key: u32) -> Bool { is_class(key) & (key & ~name_mask == key_of(0)) }
 
-// Merges the routes into a tree, and returns the index of the route of each of its entries.
-pub fn write(take routes: Routes, edit out: List<u8>) -> List<u32> fails TooLarge {
-  merged = merge(routes)
-  column_writer.write_u32s(merged.keys.map(key => label_of(key)), edit out)
-  column_writer.write_u32s(merged.first_children, edit out)
-  column_writer.write_u32s(merged.first_entries, edit out)
-  write_wide_children(merged.keys, merged.first_children, edit out)
-  merged.entries
+// The index of the route of each of a tree's entries, and each node's first entry.
+pub data Written { entries: List<u32>, first_entries: List<u32> }
+
+// Merges the routes into a tree.
+pub fn write(take routes: Routes, edit out: List<u8>) -> Written fails TooLarge {
+  Merged { keys, first_children, first_entries, entries } = merge(routes)
+  labels = keys.map(key => written_label_of(key))
+  column_writer.write_u32s(labels, edit out)
+  column_writer.write_u32s(first_children, edit out)
+  column_writer.write_u32s(first_entries, edit out)
+  write_wide_children(labels, first_children, edit out)
+  Written { entries, first_entries }
 }
 
 // The tree's columns, with keys in place of labels, and the route of each entry.
@@ -193,21 +220,17 @@ fn merge(take routes: Routes) -> Merged fails TooLarge {
 
 fn zeros(count: Size) -> List<u32> { List.filled(count, 0) }
 
-fn write_wide_children(keys: [u32], first_children: [u32], edit out: List<u8>) {
+fn write_wide_children(labels: [u32], first_children: [u32], edit out: List<u8>) {
   var indexed = List<(u64, Int)>()
-  for node in 0..keys.size {
+  for node in 0..labels.size {
     (first, end) = (Int(first_children[node]), Int(first_children[node + 1]))
-    if is_wide(end - first) {
-      for child in first..end {
-        indexed.push((child_hash(node, label_of(keys[child])), child))
-      }
+    if end - first > most_narrow_children and labels[first] != labels[end - 1] {
+      for child in first..end { indexed.push((child_hash(node, labels[child]), child)) }
     }
   }
 
   hash_index.write(indexed, edit out)
 }
-
-pub inline fn is_wide(child_count: Int) -> Bool { child_count > most_narrow_children }
 
 inline fn child_hash(parent: Int, label: Int) -> u64 {
   hash_index.mix((u64(parent) << 32) ^ u64(label))
@@ -279,6 +302,19 @@ pub inline fn Tree.children(self, node: Int) -> (Int, Int) {
   @first_children.range(node)
 }
 
+// Whether the node that has these children is wide.
+pub inline fn Tree.is_wide(self, first: Int, end: Int) -> Bool {
+  proved require 0 <= first <= end <= @node_count()
+  claim never panics
+  claim result == @has_wide_children(first, end)
+
+  end - first > most_narrow_children and @labels.at(first) != @labels.at(end - 1)
+}
+
+pub spec fn Tree.has_wide_children(self, first: Int, end: Int) -> Bool {
+  end - first > most_narrow_children and @labels.item(first) != @labels.item(end - 1)
+}
+
 // Returns a node's first entry, and the one after its last.
 pub inline fn Tree.entries(self, node: Int) -> (Int, Int) { @first_entries.range(node) }
 
@@ -332,7 +368,7 @@ pub spec fn Tree.is_indexed(self) -> Bool {
   opaque
 
   every node in 0..@node_count() {
-    if is_wide(@first_child(node + 1) - @first_child(node)) { @has_indexed(u32(node)) }
+    if @has_wide_children(@first_child(node), @first_child(node + 1)) { @has_indexed(u32(node)) }
   }
 }
 

@@ -51,7 +51,7 @@ test "each route leads to its own entry" (drawn: List<List<(Relation, Bool)>>) {
     flat.end_route()
   }
 
-  entries = write(flat, edit bytes)
+  entries = write(flat, edit bytes).entries
   tree = tree_in(bytes)
   expect entries.size == all.size
   for i, route in all {
@@ -71,6 +71,27 @@ test "each route leads to its own entry" (drawn: List<List<(Relation, Bool)>>) {
   }
 }
 
+test "forks part routes that are otherwise alike, and always fit" {
+  count = each(2, 25)
+  var flat = Routes.new(), bytes = List<u8>()
+  for i in 0..2 * count {
+    var route = Routes.new()
+    route.add_branch(Branch { relation: :same, name: 2 })
+    route.add_fork(names.universal)
+    route.add_fork(1 + i % count)
+    route.end_route()
+    flat.append(route, name => 2 * name)
+  }
+
+  _ = write(flat, edit bytes)
+  tree = tree_in(bytes)
+  expect tree.is_sound(name_count: 5, entry_count: 2 * count) and tree.node_count() == 3 + count
+  expect tree.children(2) == (3, 3 + count) and not tree.is_wide(3, 3 + count)
+  for node in 2..tree.node_count() {
+    expect tree.branch_to(node) == Branch { relation: :same, name: names.universal }
+  }
+}
+
 // The proof that a search misses no match takes this as given, as `Tree.is_indexed`.
 fn expect_indexed(selectors: [Text]) -> Int {
   var bytes = List<u8>(), wide_count = 0
@@ -78,7 +99,7 @@ fn expect_indexed(selectors: [Text]) -> Int {
   tree = tree_in(bytes)
   for node in 0..tree.node_count() {
     (first, end) = tree.children(node)
-    if not is_wide(end - first) { continue }
+    if not tree.is_wide(first, end) { continue }
     wide_count += 1
     branches = List.filled_by(end - first, i => tree.branch_to(first + i))
     expect branches.map(branch => Int(branch.relation)).is_sorted()
