@@ -32,7 +32,9 @@ spec fn applies(bid: Bid, parts: Parts, path: [List<u32>]) -> Bool {
   opaque
 
   any node in 0..parts.tree.node_count() {
-    matching.matches(parts.tree, path, node) and parts.offers(node, bid)
+    matching.matches(parts.tree, path, node)
+      and parts.allows(node, path)
+      and parts.offers(node, bid)
   }
 }
 
@@ -53,14 +55,24 @@ pub spec fn win_among(bids: [Bid], parts: Parts, nodes: [u32]) -> Bool {
     })
 }
 
-// Only the nodes that a search finds matter.
-pub proof fn follows_from_nodes(bids: [Bid], parts: Parts, path: [List<u32>], nodes: [u32]) {
+// Only the nodes that a search finds matter, and of those, only the ones whose conditions are met.
+pub proof fn follows_from_nodes(
+  bids: [Bid],
+  parts: Parts,
+  path: [List<u32>],
+  found: [u32],
+  nodes: [u32],
+) {
   require win_among(bids, parts, nodes)
-  require every node in nodes {
+  require every node in found {
     node < parts.tree.node_count() and matching.matches(parts.tree, path, node)
   }
 
-  require if parts.tree.is_indexed() { search.has_every_match(nodes, parts.tree, path) }
+  require every node: u32 {
+    nodes.has(node) == (found.has(node) and parts.allows(node, path))
+  }
+
+  require if parts.tree.is_indexed() { search.has_every_match(found, parts.tree, path) }
   claim win(bids, parts, path)
 }
 

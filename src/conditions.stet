@@ -16,12 +16,21 @@ import ./lineage { Lineage }
 import ./matching
 import ./names
 import ./selector { Relation }
+import ./tree { Written }
 
 // Goes to the same element, its parent or an ancestor, which has to have a name, or to lack it.
 pub data Step { relation: Relation, name: Int, is_negated: Bool }
 
-// There's a first step for each node, and one more.
-pub fn write(first_steps: [Int], steps: [Step], edit out: List<u8>) {
+// Takes the steps of each route that has any. The entries of a node mean the same, so its first
+// stands for them all.
+pub fn write(steps_of: Map<Int, List<Step>>, written: Written, edit out: List<u8>) {
+  var first_steps: List<Int> = [0], steps = List<Step>()
+  for node in 0..written.first_entries.size - 1 {
+    routes = written.entries[written.first_entries[node]..written.first_entries[node + 1]]
+    if routes.first() is some(route) and steps_of.get(route) is some(own) { steps.extend(own) }
+    first_steps.push(steps.size)
+  }
+
   column_writer.write(first_steps, edit out)
   column_writer.write(steps.map(step => step.name), edit out)
   column_writer.write(steps.map(step => 2 * Int(step.relation) + Int(step.is_negated)), edit out)

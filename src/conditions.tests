@@ -4,7 +4,11 @@ type Elements = List<List<Name>> where 1 <= it.size <= 5
 
 fn is_met(steps: [Step], path: [List<Name>]) -> Bool {
   var bytes = List<u8>(), lineage = Lineage.new(3), set = List<u64>()
-  write([0, 0, steps.size], steps, edit bytes)
+  write(
+    Map.of_pairs([(0, copy steps)]),
+    Written { entries: [0], first_entries: [0, 0, 1] },
+    edit bytes,
+  )
   var input = cursor.new(bytes)
   conditions = Conditions.read(edit input) else panic("it was just written")
   expect conditions.is_sound(2, 3)

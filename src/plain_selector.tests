@@ -7,7 +7,7 @@ import ./selector { Relation, Role, Specificity, SyntaxError }
 // from the one on its right. For the last compound, which is the element being styled, it's :same.
 pub data Compound { relation: Relation, kind: Str?, parts: List<Part> }
 
-pub data Part { role: Role, name: Text, value: Text = "" }
+pub data Part { role: Role, name: Text, value: Text = "", is_negated: Bool = false }
 
 pub data Selector { compounds: List<Compound> }
 
@@ -24,10 +24,11 @@ pub fn parse(text: Str) -> List<Selector> fails SyntaxError {
 pub fn Selector.specificity(self) -> Specificity {
   parts = @compounds.flat_map(compound => compound.parts)
   ids = parts.count(part => part.role == :id)
+  negated_kinds = parts.count(part => part.role == :kind)
   Specificity {
     ids,
-    classes: parts.size - ids,
-    kinds: @compounds.count(compound => compound.kind is not none),
+    classes: parts.size - ids - negated_kinds,
+    kinds: @compounds.count(compound => compound.kind is not none) + negated_kinds,
   }
 }
 
@@ -56,13 +57,25 @@ fn Reader.compound(edit self) -> Compound fails SyntaxError {
 }
 
 fn Reader.part(edit self) -> Part? fails SyntaxError {
+  part = try @simple()
+  if part != bare_not { return part }
+  if not @eat('(') { @refuse() }
+  _ = @skip_spaces()
+  inner = @simple() else Part { role: :kind, name: @name() else @refuse() }
+  if inner == bare_not { @refuse() }
+  _ = @skip_spaces()
+  if not @eat(')') { @refuse() }
+  Part { ..inner, is_negated: true }
+}
+
+const bare_not = Part { role: :state, name: "not" }
+
+fn Reader.simple(edit self) -> Part? fails SyntaxError {
   if @eat('.') { return Part { role: :class, name: @name() else @refuse() } }
   if @eat('#') { return Part { role: :id, name: @name() else @refuse() } }
   if @eat('[') { return @attribute() }
   if not @eat(':') { return none }
-  name = @name() else @refuse()
-  if name == "not" { @refuse() }
-  Part { role: :state, name }
+  Part { role: :state, name: @name() else @refuse() }
 }
 
 fn Reader.attribute(edit self) -> Part fails SyntaxError {

@@ -31,6 +31,9 @@ pub type Resolver {
   // The names that those elements have.
   lineage_path: ProofOnly<List<List<u32>>>,
   search: Search,
+  // The nodes that the search has found and whose conditions are met, and room for testing those.
+  matched: List<u32>,
+  spare_set: List<u64>,
   cascade: Cascade,
   winning_bids: List<Bid>,
   // The marks of the element or the path that's being entered.
@@ -79,6 +82,8 @@ pub fn Resolver.new(compiled: Sheet, cache_bytes: Size = default_cache_bytes) ->
     lineage_records: [],
     lineage_path: proof_only([]),
     search,
+    matched: [],
+    spare_set: [],
     cascade: Cascade.new(parts.styles),
     winning_bids: [],
     marks: Marks.new(parts.names.count()),
@@ -176,23 +181,52 @@ fn Resolver.work_out_look(edit self) {
   @make_room()
   @update_lineage()
   @search.run(@parts.tree, @lineage, @lineage_path)
-  look = @matches.find(@search.found) else @add_look()
-  prove @is_look_of(@search.found, look)
-  proof appearance.follows_from_nodes(@looks.added[look], @parts, @history.path, @search.found)
+  @test_conditions()
+  look = @matches.find(@matched) else @add_look()
+  prove @is_look_of(@matched, look)
+  proof appearance.follows_from_nodes(
+    @looks.added[look],
+    @parts,
+    @history.path,
+    @search.found,
+    @matched,
+  )
   @history.set_look(look)
 }
 
-// Works out the look of the nodes that the search has found.
+inline fn Resolver.test_conditions(edit self) {
+  proved require every node in @search.found {
+    node < @parts.tree.node_count() and @lineage.size() > 0
+  }
+
+  claim never panics
+  claim terminates
+  claim every node: u32 {
+    @matched.has(node) == (@search.found.has(node) and @parts.allows(node, @lineage_path))
+  }
+
+  @matched.clear()
+  all = @parts.conditions else {
+    @matched.extend(@search.found)
+    return
+  }
+
+  for node in @search.found {
+    if all.are_met(node, @lineage, @lineage_path, edit @spare_set) { @matched.push(node) }
+  }
+}
+
+// Works out the look of the nodes that have matched.
 fn Resolver.add_look(edit self) -> u32 {
-  proved require every node in @search.found { node < @parts.tree.node_count() }
+  proved require every node in @matched { node < @parts.tree.node_count() }
   claim never panics except [room.exhausted]
   claim terminates
-  claim @is_look_of(@search.found, result)
+  claim @is_look_of(@matched, result)
 
-  @cascade.add_nodes(@parts, @search.found)
+  @cascade.add_nodes(@parts, @matched)
   @cascade.take_winners(edit @winning_bids)
   look = @looks.add(@winning_bids)
-  @matches.add(@search.found, look)
+  @matches.add(@matched, look)
   look
 }
 

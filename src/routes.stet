@@ -2,6 +2,7 @@
 
 import ./batches { Batch }
 import ./column_writer { TooLarge }
+import ./conditions { Step }
 import ./names { Numbering }
 import ./selector { Reader, Simple, Term }
 import ./styles { Entry, Rule }
@@ -9,8 +10,13 @@ import ./tree { Branch, Routes }
 
 pub data BadSelector { rule: Int, offset: Int }
 
-// There's an entry for each route.
-pub data Selectors { numbering: Numbering, routes: Routes, entries: List<Entry> }
+// There's an entry for each route. Those whose selectors have a ":not" also have steps.
+pub data Selectors {
+  numbering: Numbering,
+  routes: Routes,
+  entries: List<Entry>,
+  steps_of: Map<Int, List<Step>>,
+}
 
 // The numbers are those that reading all the rules in turn would give.
 pub fn of(rules: [Rule]) -> Selectors fails BadSelector | TooLarge {
@@ -21,6 +27,11 @@ pub fn of(rules: [Rule]) -> Selectors fails BadSelector | TooLarge {
   for part in take parts {
     numbers = all.numbering.merge(part.numbering)
     all.routes.append(part.routes, name => names.renumbered(name, numbers))
+    for route, steps in part.steps_of {
+      all.steps_of[all.entries.size + route] =
+        steps.map(step => Step { ..step, name: names.renumbered(step.name, numbers) })
+    }
+
     all.entries.extend(part.entries)
   }
 
@@ -31,7 +42,7 @@ pub fn of(rules: [Rule]) -> Selectors fails BadSelector | TooLarge {
 fn Selectors.new(room: Size) -> Selectors {
   var entries = List<Entry>()
   entries.reserve_exact(room)
-  Selectors { numbering: Numbering.new(), routes: Routes.new(room), entries }
+  Selectors { numbering: Numbering.new(), routes: Routes.new(room), entries, steps_of: Map() }
 }
 
 fn Selectors.read(edit self, rules: [Rule], batch: Batch) fails BadSelector | TooLarge {
@@ -51,7 +62,12 @@ fn Selectors.read(edit self, rules: [Rule], batch: Batch) fails BadSelector | To
         fail BadSelector { rule, offset: e.offset }
       }
 
-      @add_route(text, terms)
+      if terms.any(term => term.is_negated) {
+        @add_route_with_not(text, terms)
+      } else {
+        @add_route(text, terms)
+      }
+
       @entries.push(Entry { specificity, rule })
       if not reader.eat_comma() { break }
     }
@@ -72,6 +88,50 @@ inline fn Selectors.add_route(edit self, text: [u8], terms: [Term]) fails TooLar
   }
 
   @routes.end_route()
+}
+
+fn Selectors.add_route_with_not(edit self, text: [u8], terms: [Term]) fails TooLarge {
+  steps = terms.reversed().map(term => Step {
+    relation: term.relation,
+    name: @name_of(text, term.simple),
+    is_negated: term.is_negated,
+  })
+
+  elements = by_element(steps)
+  for element in elements {
+    var wanted = element.filter(step => not step.is_negated).map(step => step.name)
+    if wanted.is_empty() { wanted.push(names.universal) }
+    for i, name in wanted {
+      @routes.add_branch(Branch {
+        relation: if i == 0 { element[0].relation } else { :same },
+        name,
+      })
+    }
+  }
+
+  // The forks say what each element has to lack, so selectors that share a node mean the same.
+  for element in elements {
+    @routes.add_fork(names.universal)
+    for step in element {
+      if step.is_negated { @routes.add_fork(step.name) }
+    }
+  }
+
+  @routes.end_route()
+  @steps_of[@entries.size] = steps
+}
+
+// Divides a selector's steps into those that are about each element.
+fn by_element(steps: [Step]) -> List<[Step]> {
+  var elements = List<[Step]>(), start = 0
+  for end in 1..=steps.size {
+    if end == steps.size or steps[end].relation != :same {
+      elements.push(steps[start..end])
+      start = end
+    }
+  }
+
+  elements
 }
 
 inline fn Selectors.name_of(edit self, text: [u8], simple: Simple) -> Int fails TooLarge {

@@ -17,7 +17,7 @@ pub data Simple { role: Role, name: Span, value: Span = Span {}, whole: ProofOnl
 // One thing that a selector asks of an element. There's only one for "*" if it asks nothing else.
 // The relation leads to that element from the one that the next term is about. For a selector's
 // last term, which is about the element being styled, it's :same.
-pub data Term { simple: Simple, relation: Relation }
+pub data Term { simple: Simple, is_negated: Bool, relation: Relation, whole: ProofOnly<Span> }
 
 // Fields are compared in order, so one id beats any number of classes, and one class any number of
 // kinds. States and attribute tests count as classes.
@@ -36,6 +36,8 @@ const name_enders =
 // A backslash would start an escape in CSS, and a line can't end inside quotes there.
 const quoted_enders = ascii_set("\\\n\r")
 
+const negation = ":not"
+
 // Reads one selector, or several with commas between them.
 pub type Reader { text: [u8], offset: Size } where offset <= text.size
 
@@ -51,21 +53,21 @@ pub inline fn Reader.selector(edit self, edit terms: List<Term>) -> Specificity 
   claim @offset >= first
   claim if succeeds { terms.last() is some(last) and last.relation == :same }
 
-  // Each term counts once, as what it is.
+  // Each term counts once, as what it is, whether or not it's negated.
   claim if succeeds { is_count_of(terms, result) }
 
   // It reads the whole selector, and nothing is lost before the first term or after the last.
   claim if succeeds {
     is_at_end(@text, @offset)
-      and is_passed_over(@text, first, terms[0].start())
-      and is_passed_over(@text, terms[terms.size - 1].end(), @offset)
+      and is_passed_over(@text, first, terms[0].whole.start)
+      and is_passed_over(@text, terms[terms.size - 1].whole.end, @offset)
   }
 
   // Each term is just what's written in its place. Nothing is lost between it and the next, and
   // it's about a direct parent exactly when there's a ">" there.
   claim if succeeds {
     (every term in terms { is_term(@text, term) })
-      and every i in 1..terms.size { is_joined(@text, terms[i - 1], terms[i].start()) }
+      and every i in 1..terms.size { is_joined(@text, terms[i - 1], terms[i].whole.start) }
   }
 
   terms.clear()
@@ -75,23 +77,29 @@ pub inline fn Reader.selector(edit self, edit terms: List<Term>) -> Specificity 
     invariant first <= @offset and terms.size <= @offset
     invariant is_count_of(terms, Specificity { ids, classes, kinds })
     invariant every term in terms { is_term(@text, term) }
-    invariant every i in 1..terms.size { is_joined(@text, terms[i - 1], terms[i].start()) }
+    invariant every i in 1..terms.size { is_joined(@text, terms[i - 1], terms[i].whole.start) }
     invariant if terms.last() is some(last) { is_joined(@text, last, @offset) }
-    invariant is_passed_over(@text, first, terms.first()?.start() else @offset)
+    invariant is_passed_over(@text, first, terms.first()?.whole.start else @offset)
     decreases @remaining()
 
-    simple = if @eat('*') and @next_role() == :kind {
-      star = Span { start: @offset - 1, end: @offset }
+    is_universal = @eat('*') and @next_role() == :kind
+    start = @offset - Int(is_universal)
+    is_negated = @is_at_not()
+    simple = if is_universal {
+      star = Span { start, end: @offset }
       Simple { role: :universal, name: star, whole: proof_only(star) }
+    } else if is_negated {
+      @negation()
     } else {
       @simple()
     }
 
+    spec whole = Span { start, end: @offset }
     ids += Int(simple.role == :id)
     classes += Int(simple.role is :class | :state | :attribute | :value)
     kinds += Int(simple.role == :kind)
     relation = @relation()
-    terms.push(Term { simple, relation: relation else :same })
+    terms.push(Term { simple, is_negated, relation: relation else :same, whole: proof_only(whole) })
     if relation is none { return Specificity { ids, classes, kinds } }
   }
 }
@@ -110,6 +118,32 @@ inline fn Reader.next_role(self) -> Role {
   }
 }
 
+// Whether ":not" is next, and isn't just the start of a state such as ":notable".
+inline fn Reader.is_at_not(self) -> Bool {
+  claim result == is_not(@text, @offset)
+
+  @text.get(@offset) == ':'
+    and @text[@offset..].starts_with(negation)
+    and name_enders.has(@text.get(@offset + negation.size) else ' ')
+}
+
+// Reads ":not(X)", and returns X.
+fn Reader.negation(edit self) -> Simple fails SyntaxError {
+  proved require is_not(@text, @offset)
+  claim terminates
+  claim @offset >= old @offset
+  claim if succeeds { is_negation(@text, result, old @offset, @offset) }
+
+  @offset += negation.size
+  @demand('(')
+  _ = @skip_spaces()
+  if @is_at_not() { fail SyntaxError { offset: @offset + negation.size } }
+  simple = @simple()
+  _ = @skip_spaces()
+  @demand(')')
+  simple
+}
+
 // Reads any simple selector but "*".
 inline fn Reader.simple(edit self) -> Simple fails SyntaxError {
   claim @offset >= old @offset
@@ -122,10 +156,6 @@ inline fn Reader.simple(edit self) -> Simple fails SyntaxError {
   if role == :attribute { return @attribute() }
   @offset += Int(role != :kind)
   name = @name()
-  if role == :state and @text[name.start..name.end] == "not" {
-    fail SyntaxError { offset: @offset }
-  }
-
   Simple { role, name, whole: proof_only(Span { start, end: @offset }) }
 }
 
@@ -230,10 +260,6 @@ inline fn Reader.skip_spaces(edit self) -> Bool {
   @offset > start
 }
 
-spec fn Term.start(self) -> Int { @simple.whole.start }
-
-spec fn Term.end(self) -> Int { @simple.whole.end }
-
 spec fn is_count_of(terms: [Term], counts: Specificity) -> Bool {
   counts.ids == terms.count(term => term.simple.role == :id)
     and counts.classes
@@ -241,7 +267,31 @@ spec fn is_count_of(terms: [Term], counts: Specificity) -> Bool {
     and counts.kinds == terms.count(term => term.simple.role == :kind)
 }
 
-spec fn is_term(text: [u8], term: Term) -> Bool { is_simple(text, term.simple) }
+spec fn is_term(text: [u8], term: Term) -> Bool {
+  opaque
+
+  (start, end) = (term.whole.start, term.whole.end)
+  if term.is_negated { return is_negation(text, term.simple, start, end) }
+  is_simple(text, term.simple)
+    and term.simple.whole.start == start
+    and term.simple.whole.end == end
+    and not is_not(text, start)
+}
+
+spec fn is_negation(text: [u8], simple: Simple, start: Int, end: Int) -> Bool {
+  is_not(text, start)
+    and text.get(start + 4) == '('
+    and is_blank(text, start + 5, simple.whole.start)
+    and is_simple(text, simple)
+    and simple.role != :universal
+    and not is_not(text, simple.whole.start)
+    and is_blank(text, simple.whole.end, end - 1)
+    and text.get(end - 1) == ')'
+}
+
+spec fn is_not(text: [u8], at: Int) -> Bool {
+  text.slice(at, at + 4) is some([':', 'n', 'o', 't']) and not is_in_name(text, at + 4)
+}
 
 // Whether every byte of its place is accounted for.
 spec fn is_simple(text: [u8], simple: Simple) -> Bool {
@@ -310,8 +360,8 @@ spec fn is_blank(text: [u8], start: Int, end: Int) -> Bool {
 }
 
 spec fn is_joined(text: [u8], term: Term, next: Int) -> Bool {
-  asks_nothing(text, term.end(), next)
-    and (term.relation == :parent) == has_arrow(text, term.end(), next)
+  asks_nothing(text, term.whole.end, next)
+    and (term.relation == :parent) == has_arrow(text, term.whole.end, next)
 }
 
 spec fn is_at_end(text: [u8], at: Int) -> Bool { at == text.size or text.get(at) == ',' }

@@ -14,7 +14,12 @@ fn read_all(text: Str) -> List<Read> {
 
 fn part_of(term: Term, text: Str) -> Part {
   Simple { role, name, value, .. } = term.simple
-  Part { role, name: text[name.start..name.end], value: text[value.start..value.end] }
+  Part {
+    role,
+    name: text[name.start..name.end],
+    value: text[value.start..value.end],
+    is_negated: term.is_negated,
+  }
 }
 
 test "a selector is read as terms, each related to the one on its right" {
@@ -63,34 +68,41 @@ fn error_offset(text: Str) -> Int? {
 }
 
 test error_offset {
-  ""          => 0
-  "  "        => 2
-  "> a"       => 0
-  "a >"       => 3
-  "a > > b"   => 4
-  "a."        => 2
-  "a..b"      => 2
-  "*a"        => 1
-  "a*"        => 1
-  "#main"     => none
-  "a:hover"   => none
-  "a[href]"   => none
-  "[]"        => 1
-  "[a"        => 2
-  "[a=]"      => 3
-  "[a=b c]"   => 5
-  "[a='b' i]" => 7
-  "[a='b\"]"  => 7
-  "[a='\\b']" => 4
-  "[a='\n']"  => 4
-  "[a='\r']"  => 4
-  ":not"      => 4
-  "a + b"     => 2
-  "a ~ b"     => 2
-  "a,"        => 2
-  ",a"        => 0
-  "a,,b"      => 2
-  "a >, b"    => 3
+  ""           => 0
+  "  "         => 2
+  "> a"        => 0
+  "a >"        => 3
+  "a > > b"    => 4
+  "a."         => 2
+  "a..b"       => 2
+  "*a"         => 1
+  "a*"         => 1
+  "#main"      => none
+  "a:hover"    => none
+  "a[href]"    => none
+  "[]"         => 1
+  "[a"         => 2
+  "[a=]"       => 3
+  "[a=b c]"    => 5
+  "[a='b' i]"  => 7
+  "[a='b\"]"   => 7
+  "[a='\\b']"  => 4
+  "[a='\n']"   => 4
+  "[a='\r']"   => 4
+  ":not"       => 4
+  ":not (a)"   => 4
+  ":not()"     => 5
+  ":not(a"     => 6
+  ":not(a, b)" => 6
+  ":not(a b)"  => 7
+  ":not(a)b"   => 7
+  ":NOT(a)"    => 4
+  "a + b"      => 2
+  "a ~ b"      => 2
+  "a,"         => 2
+  ",a"         => 0
+  "a,,b"       => 2
+  "a >, b"     => 3
 }
 
 fn specificity_of(text: Str) -> (Int, Int, Int) {
@@ -99,12 +111,13 @@ fn specificity_of(text: Str) -> (Int, Int, Int) {
 }
 
 test specificity_of {
-  "*"                       => (0, 0, 0)
-  "* > *.a"                 => (0, 1, 0)
-  "ul li"                   => (0, 0, 2)
-  ".a.a"                    => (0, 2, 0)
-  "ul.a > li.b.c"           => (0, 3, 2)
-  "#a#a b:c[d][e='#f.g h']" => (2, 3, 1)
+  "*"                                         => (0, 0, 0)
+  "* > *.a"                                   => (0, 1, 0)
+  ":not(a):not(.b) :not(#c):not(:d):not([e])" => (1, 3, 1)
+  "ul li"                                     => (0, 0, 2)
+  ".a.a"                                      => (0, 2, 0)
+  "ul.a > li.b.c"                             => (0, 3, 2)
+  "#a#a b:c[d][e='#f.g h']"                   => (2, 3, 1)
 }
 
 test "one class beats any number of kinds" {
@@ -139,8 +152,11 @@ fn expect_read_plainly(text: Str) {
 }
 
 test "every short text is read, or refused, as the plain parser would" {
-  pieces: List<Text> =
-    each(["a", "*", ".", " ", ">", ",", "#"], ["a", "[a", "[", "]", "=", "'", " ", ":"])
+  pieces: List<Text> = each(
+    ["a", "*", ".", " ", ">", ",", "#"],
+    ["a", "[a", "[", "]", "=", "'", " ", ":"],
+    [":not", "(", ":not(", ")", "a", ".a", " ", "*"],
+  )
   for size in 0..=5 {
     for number in 0..pieces.size.pow(size) {
       digits = List.filled_by(size, i => number / pieces.size.pow(i) % pieces.size)
@@ -155,7 +171,17 @@ test "so is every ASCII byte, early and late in a long name" {
       expect_read_plainly("{"a".repeat(before)}{Char(u8(byte))}{"é".repeat(before / 2)}")
     }
 
-    for place in ["[a=_]", "[a='_']", `[a="_"]`, "[_a]", "[a_=b]", "[a=b_]"] {
+    for place in [
+      "[a=_]",
+      "[a='_']",
+      `[a="_"]`,
+      "[_a]",
+      "[a_=b]",
+      "[a=b_]",
+      ":not_",
+      ":not(_a)",
+      ":not(a_)",
+    ] {
       expect_read_plainly(place.replace("_", "{Char(u8(byte))}"))
     }
   }
@@ -175,6 +201,8 @@ test "and so are longer texts" (choices: List<u8>) {
     "\t",
     "#g",
     ":h",
+    ":not(m)",
+    ":not( [n=')'] )",
     "[i]",
     "[ j = k ]",
     `[l=", "]`,

@@ -1,9 +1,10 @@
 // A whole compiled sheet. Its bytes are the same on every machine:
 //
 //   signature  "STYL"
-//   version    1 byte
+//   version    1 byte, which is 2 if a selector has a ":not", and otherwise 1
 //   names      see names.stet
 //   tree       see tree.stet
+//   conditions see conditions.stet. Only in version 2
 //   styles     see styles.stet
 //   checksum   4 bytes, the CRC-32C of all the rest
 
@@ -12,6 +13,7 @@ import cursor
 import parallel
 import ./batches
 import ./column_writer { TooLarge }
+import ./conditions { Conditions }
 import ./names { Names }
 import ./property_lists { Packer }
 import ./routes { BadSelector, Selectors }
@@ -19,7 +21,9 @@ import ./styles { Bid, Entry, Rule, Styles }
 import ./tree { Tree }
 
 const signature = "STYL"
-const version = 1
+const plain_version = 1
+const version_with_conditions = 2
+const version_at = 4
 const header_size = 5
 const checksum_size = 4
 
@@ -48,7 +52,7 @@ LoadError is Shown {
   fn text(self) -> Text {
     match self {
       :not_a_sheet => "these bytes aren't a compiled sheet"
-      :unknown_version(found) => "the sheet has format {found}, and only {version} can be read"
+      :unknown_version(found) => "the sheet has format {found}, and only {plain_version} and {version_with_conditions} can be read"
       :damaged => "the sheet is damaged"
     }
   }
@@ -68,7 +72,7 @@ pub fn Sheet.compile(rules: [Rule]) -> Sheet fails CompileError {
 
 fn pack(rules: [Rule]) -> List<u8> fails BadSelector | TooLarge {
   var bytes = copy signature.bytes, packer = Packer.new(rules), entries = List<Entry>()
-  bytes.push(version)
+  bytes.push(plain_version)
   if batches.of(rules.size).size == 1 {
     entries = write_selectors(rules, edit bytes)
     packer.pack(rules)
@@ -82,11 +86,17 @@ fn pack(rules: [Rule]) -> List<u8> fails BadSelector | TooLarge {
   bytes
 }
 
-// Writes the names and the tree, and returns the tree's entries.
+// Writes the names, the tree and any conditions, and returns the tree's entries.
 fn write_selectors(rules: [Rule], edit out: List<u8>) -> List<Entry> {
-  Selectors { numbering, routes: found, entries } = routes.of(rules)
+  Selectors { numbering, routes: found, entries, steps_of } = routes.of(rules)
   numbering.write(edit out)
-  tree.write(found, edit out).entries.map(i => entries[i])
+  written = tree.write(found, edit out)
+  if not steps_of.is_empty() {
+    out[version_at] = version_with_conditions
+    conditions.write(steps_of, written, edit out)
+  }
+
+  written.entries.map(i => entries[i])
 }
 
 // Takes the bytes of a sheet that was compiled earlier. The checksum catches accidents. Bytes that
@@ -97,7 +107,10 @@ pub fn Sheet.load(take bytes: List<u8>) -> Sheet fails LoadError {
 
   if not bytes.starts_with(signature) { fail :not_a_sheet }
   if bytes.size < header_size + checksum_size { fail :damaged }
-  if bytes[header_size - 1] != version { fail :unknown_version(bytes[header_size - 1]) }
+  version = bytes[version_at]
+  if version != plain_version and version != version_with_conditions {
+    fail :unknown_version(version)
+  }
 
   end = bytes.size - checksum_size
   if bytes.load_le32(end) != crc.crc32c(0, bytes[..end]) { fail :damaged }
@@ -112,7 +125,7 @@ fn checked(take bytes: List<u8>) -> Sheet? {
 }
 
 // Where each part lies in a sheet's bytes. Nothing is unpacked or copied.
-pub data Parts { names: Names, tree: Tree, styles: Styles }
+pub data Parts { names: Names, tree: Tree, conditions: Conditions?, styles: Styles }
 
 pub fn parts_of(sheet: Sheet) -> Parts {
   claim never panics
@@ -128,6 +141,11 @@ fn Parts.read(bytes: [u8]) -> Parts? {
   parts = Parts {
     names: try Names.read(edit input),
     tree: try Tree.read(edit input),
+    conditions: if bytes[version_at] == plain_version {
+      none
+    } else {
+      some(try Conditions.read(edit input))
+    },
     styles: try Styles.read(edit input),
   }
 
@@ -135,13 +153,24 @@ fn Parts.read(bytes: [u8]) -> Parts? {
 }
 
 pub spec fn Parts.is_valid(self) -> Bool {
-  @names.is_valid() and @styles.is_valid() and @tree.is_valid(@names.count(), @styles.entry_count())
+  @names.is_valid()
+    and @styles.is_valid()
+    and @tree.is_valid(@names.count(), @styles.entry_count())
+    and if @conditions is some(all) { all.is_valid(@tree.node_count(), @names.count()) }
 }
 
 fn Parts.is_sound(self) -> Bool {
   claim result == @is_valid()
 
-  @names.is_sound() and @styles.is_sound() and @tree.is_sound(@names.count(), @styles.entry_count())
+  @names.is_sound()
+    and @styles.is_sound()
+    and @tree.is_sound(@names.count(), @styles.entry_count())
+    and (@conditions?.is_sound(@tree.node_count(), @names.count()) else true)
+}
+
+// Whether a path meets a node's conditions, if it has any.
+pub spec fn Parts.allows(self, node: Int, path: [List<u32>]) -> Bool {
+  if @conditions is some(all) { all.allow(node, path) }
 }
 
 // Whether one of the selectors that end at a node makes this bid.

@@ -1,4 +1,4 @@
-// Ids, attributes and states, on cases that were worked by hand.
+// Ids, attributes, states and ":not", on cases that were worked by hand.
 
 import styletree { Element, Resolver, Rule, Sheet, Winner }
 
@@ -81,4 +81,67 @@ test "kinds, classes, ids, states and attributes never stand for one another" {
 
 test "an element has only one id" {
   expect matching(["*#a#b", "#a#a"], [Element { kind: "p", id: "a" }]) == [1]
+}
+
+test "a :not is about one element, which has to be there" {
+  selectors = ["div:not(.dark) p", "div:not(.dark) > p", ":not(div) p"]
+  (div, p) = (Element { kind: "div" }, Element { kind: "p" })
+  dark = Element { ..div, classes: "dark" }
+  expect matching(selectors, [div, dark, p]) == [0]
+  expect matching(selectors, [dark, div, p]) == [0, 1]
+  expect matching(selectors, [Element { kind: "section" }, p]) == [2]
+  expect matching(selectors, [p]).is_empty()
+}
+
+test "a :not counts as what it holds, and earlier elements make no difference" {
+  button = Element { kind: "button", classes: "a b c" }
+  expect winners(
+    ["button:not(#ok):not(:disabled)", "button.a.b.c"],
+    [
+      [button],
+      [Element { ..button, states: "disabled" }],
+      [Element { ..button, id: "ok" }],
+      [Element { ..button, id: "other" }],
+    ],
+  ) == [0, 1, 1, 0]
+}
+
+test "selectors that differ only in which element lacks something are told apart" {
+  selectors = [
+    "a:not(.x) > b",
+    "a > b:not(.x)",
+    "a > b",
+    "a:not(.x) > b:not(.x)",
+    "a > b.x:not(.x)",
+  ]
+  expect matching(selectors, [Element { kind: "a" }, Element { kind: "b", classes: "x" }]) == [0, 2]
+  expect matching(selectors, [Element { kind: "a", classes: "x" }, Element { kind: "b" }]) == [1, 2]
+}
+
+fn refused_at(selector: Str) -> Int? {
+  _ = Sheet.compile([
+    Rule { selector: "a", properties: [] },
+    Rule { selector, properties: [] },
+  ]) catch e {
+    :bad_selector(1, offset) = e else panic("only rule 1 can be at fault")
+    return offset
+  }
+
+  none
+}
+
+test refused_at {
+  "a#"              => 2
+  "a::before"       => 2
+  "[a^=b]"          => 2
+  `[a="b`           => 5
+  "[a]b"            => 3
+  "li:nth-child(2)" => 12
+  ":not"            => 4
+  ":not(*)"         => 5
+  ":not(.a.b)"      => 7
+  ":not(:not(a))"   => 9
+  ":notable"        => none
+  ":not( [a='b'] )" => none
+  "*#a#b"           => none
 }
