@@ -7,7 +7,31 @@ import ./plain { PlainSheet }
 // Kinds and classes are drawn from the same few words, so that rules often match and often tie.
 fn word(edit rng: Rng, words: Int) -> Text { "w{rng.below(words)}" }
 
-fn random_selector(edit rng: Rng, words: Int) -> Text {
+const odd_values = ["", "w0 w1", "a, b > c]"]
+
+fn random_mark(edit rng: Rng, words: Int) -> Text {
+  name = word(edit rng, words)
+  match rng.below(5) {
+    0 => "#{name}"
+    1 => ":{name}"
+    2 => "[{name}]"
+    3 => "[{name}={word(edit rng, 2)}]"
+    else => "[ {name} = '{odd_values[rng.below(3)]}' ]"
+  }
+}
+
+fn random_negation(edit rng: Rng, words: Int) -> Text {
+  inner = if rng.chance(0.5) {
+    random_mark(edit rng, words)
+  } else {
+    "{["", "."][rng.below(2)]}{word(edit rng, words)}"
+  }
+
+  ":not({inner})"
+}
+
+// A selector that's plain has only kinds and classes.
+fn random_selector(edit rng: Rng, words: Int, is_plain: Bool) -> Text {
   var text = ""
   for step in 0..rng.between(1, 4) {
     if step > 0 {
@@ -15,7 +39,13 @@ fn random_selector(edit rng: Rng, words: Int) -> Text {
     }
 
     text.add(if rng.chance(0.5) { "*" } else { word(edit rng, words) })
-    while rng.chance(0.35) { text.add(".{word(edit rng, words)}") }
+    while rng.chance(if is_plain { 0.35 } else { 0.5 }) {
+      text.add(match if is_plain { 0 } else { rng.below(4) } {
+        0 => ".{word(edit rng, words)}"
+        1 => random_mark(edit rng, words)
+        else => random_negation(edit rng, words)
+      })
+    }
   }
 
   text
@@ -23,30 +53,52 @@ fn random_selector(edit rng: Rng, words: Int) -> Text {
 
 // Each rule also sets a property of its own, so that a wrong match can't hide behind another rule.
 fn random_rules(edit rng: Rng, count: Int, words: Int) -> List<Rule> {
+  plain_share = [1.0, 0.5, 0.1][rng.below(3)]
   List.filled_by(count, index => {
+    is_plain = rng.chance(plain_share)
     var properties = List.filled_by(rng.below(4), _ => ("p{rng.below(5)}", "v{rng.below(3)}"))
     if rng.chance(0.7) { properties.push(("only-{index}", "yes")) }
-    var selector = random_selector(edit rng, words)
-    while rng.chance(0.1) { selector.add(", {random_selector(edit rng, words)}") }
+    var selector = random_selector(edit rng, words, is_plain)
+    while rng.chance(0.1) {
+      selector.add(", {random_selector(edit rng, words, is_plain)}")
+    }
+
     Rule { selector, properties }
   })
 }
 
-data Node { kind: Text, classes: Text }
+data Node {
+  kind: Text,
+  classes: Text,
+  id: Text = "",
+  attributes: List<(Text, Text)> = [],
+  states: Text = "",
+}
+
+fn Node.element(self) -> Element {
+  Element { kind: @kind, classes: @classes, id: @id, attributes: @attributes, states: @states }
+}
 
 // One word more than the rules use, which the sheet has never heard of.
 fn random_node(edit rng: Rng, words: Int) -> Node {
-  Node {
-    kind: word(edit rng, words + 1),
-    classes: List.filled_by(rng.below(4), _ => word(edit rng, words + 1)).join(" "),
+  var node = Node { kind: word(edit rng, words + 1), classes: random_words(edit rng, words + 1) }
+  if rng.chance(0.3) { node.id = word(edit rng, words + 1) }
+  if rng.chance(0.3) { node.states = random_words(edit rng, words + 1) }
+  while rng.chance(0.4) {
+    value = if rng.chance(0.6) { word(edit rng, 3) } else { copy odd_values[rng.below(3)] }
+    node.attributes.push((word(edit rng, words + 1), value))
   }
+
+  node
+}
+
+fn random_words(edit rng: Rng, words: Int) -> Text {
+  List.filled_by(rng.below(4), _ => word(edit rng, words)).join(" ")
 }
 
 fn elements(nodes: [Node]) -> List<Element> {
   var path = List<Element>()
-  for node in nodes {
-    path.push(Element { kind: node.kind, classes: node.classes })
-  }
+  for node in nodes { path.push(node.element()) }
 
   path
 }
@@ -64,7 +116,7 @@ fn compare_on_a_walk(edit rng: Rng, rules: [Rule], words: Int, depth: Int, steps
       resolver.leave()
     } else {
       node = random_node(edit rng, words)
-      resolver.enter(Element { kind: node.kind, classes: node.classes })
+      resolver.enter(node.element())
       nodes.push(node)
     }
 
@@ -119,6 +171,19 @@ test "wide nodes, reached at one depth or several, on short paths and long" (see
   compare_on_a_walk(edit rng, rules, words: 4, depth: [0, 6, 64][rng.below(3)], steps: 8)
 }
 
+// The search remembers which ancestors led to a selector's node, whether or not its :not then held.
+test "wide nodes that lead to a :not, and many selectors that differ only in theirs" (seed: u64) {
+  var rng = random.new(seed), rules = List<Rule>()
+  for i in 0..30 {
+    (outer, inner) = (random_negation(edit rng, 4), random_negation(edit rng, 4))
+    for selector in [".w{i}{outer} {inner}", ".w{i} > *", ":not(.w{i})", ":not(w{i}) > w0{inner}"] {
+      rules.push(Rule { selector, properties: [(selector, "yes")] })
+    }
+  }
+
+  compare_on_a_walk(edit rng, rules, words: 4, depth: [0, 6, 64][rng.below(3)], steps: 12)
+}
+
 // A wide node remembers which ancestors led to a match. Here they lead to more wide nodes, and each
 // rule needs two or three particular ancestors, so that the answer changes often.
 test "wide nodes below wide nodes, on a long walk" (seed: u64) {
@@ -147,6 +212,10 @@ test "a document that's styled again and again, as it changes" (seed: u64) {
   var document = List.filled_by(20, _ => (rng.below(3), palette[rng.below(palette.size)]))
   for _ in 0..4 {
     document[rng.below(document.size)].1 = random_node(edit rng, 2)
+
+    // This one keeps its kind and classes, so only its marks tell it from what it was.
+    edit changed = document[rng.below(document.size)].1
+    changed = Node { ..random_node(edit rng, 2), kind: changed.kind, classes: changed.classes }
     var nodes = List<Node>()
     expect resolver.resolve([]).is_empty()
     for (levels_up, node) in document {
@@ -156,7 +225,7 @@ test "a document that's styled again and again, as it changes" (seed: u64) {
       }
 
       nodes.push(node)
-      resolver.enter(Element { kind: node.kind, classes: node.classes })
+      resolver.enter(node.element())
       if rng.chance(0.3) { continue }
       expected = plain_sheet.resolve(elements(nodes))
       expect resolver.appearance() == expected
@@ -179,10 +248,11 @@ fn sequences<T: Copy + Owned>(items: [T], most: Int) -> List<List<T>> {
 
 test "every small selector on every small path" {
   set_time_limit(120s)
-  steps: List<Text> = ["a ", "* ", ".x ", "a > ", "* > ", ".x > "]
+  (first, second) = each(("a", ".x"), (":not(.x)", "a:not(.x)"), (":not(a)", ".x"))
+  steps: List<Text> = ["{first} ", "* ", "{second} ", "{first} > ", "* > ", "{second} > "]
   var rules = List<Rule>()
   for outer in sequences(steps, 3) {
-    for last in ["a", "*", ".x"] {
+    for last in [first, "*", second] {
       selector = outer.join("") + last
       rules.push(Rule {
         selector,

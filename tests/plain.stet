@@ -1,9 +1,13 @@
-// The slow and obvious way, written from SPEC.md: test every rule separately. It's what the package
-// is checked against, so it uses only the package's data types, and none of its code.
+// The slow and obvious way, written from SPEC.md and the tickets: test every rule separately. It's
+// what the package is checked against, so it uses only the package's data types, and none of its
+// code.
 
 import styletree { Element, Rule, Winner }
 
-data Step { kind: Text?, classes: List<Text>, needs_direct_parent: Bool }
+type Ask = kind(Text) | class(Text) | id(Text) | state(Text) | attribute(Text) | value(Text, Text)
+
+// Each ask comes with the answer that it needs, which is false inside a ":not".
+data Step { asks: List<(Ask, Bool)>, needs_direct_parent: Bool }
 data PlainRule { index: Int, steps: List<Step>, properties: List<(Text, Text)> }
 
 pub type PlainSheet { rules: List<PlainRule> }
@@ -12,8 +16,8 @@ pub type PlainSheet { rules: List<PlainRule> }
 pub fn PlainSheet.new(rules: [Rule]) -> PlainSheet {
   var plain_rules = List<PlainRule>()
   for index, rule in rules {
-    for selector in rule.selector.split(',') {
-      plain_rules.push(PlainRule { index, steps: steps_of(selector), properties: rule.properties })
+    for steps in selectors_in(rule.selector) {
+      plain_rules.push(PlainRule { index, steps, properties: rule.properties })
     }
   }
 
@@ -27,13 +31,7 @@ pub fn PlainSheet.resolve(self, path: [Element]) -> List<Winner> {
   }
 
   // The weakest rule is applied first, and each of the others paints over it.
-  matching.sort_by(
-    rule => (
-      rule.steps.sum(step => step.classes.size),
-      rule.steps.count(step => step.kind is not none),
-      rule.index,
-    )
-  )
+  matching.sort_by(rule => (specificity_of(rule.steps), rule.index))
 
   var winners = List<Winner>()
   for rule in matching {
@@ -47,19 +45,90 @@ pub fn PlainSheet.resolve(self, path: [Element]) -> List<Winner> {
   winners
 }
 
-fn steps_of(selector: Str) -> List<Step> {
-  var steps = List<Step>(), needs_direct_parent = false
-  for word in selector.replace(">", " > ").words() {
-    if word != ">" {
-      parts = word.split('.').map(part => copy part)
-      kind = if parts[0] == "" or parts[0] == "*" { none } else { some(parts[0]) }
-      steps.push(Step { kind, classes: parts[1..], needs_direct_parent })
+fn specificity_of(steps: [Step]) -> (Int, Int, Int) {
+  asks = steps.flat_map(step => step.asks)
+  (ids, kinds) =
+    (asks.count(((ask, _)) => ask is :id(_)), asks.count(((ask, _)) => ask is :kind(_)))
+  (ids, asks.size - ids - kinds, kinds)
+}
+
+fn selectors_in(text: Str) -> List<List<Step>> {
+  var selectors: List<List<Step>> = [[]], rest = text.trim(), needs_direct_parent = false
+  while not rest.is_empty() {
+    if eat(edit rest, ",") {
+      selectors.push([])
+    } else if eat(edit rest, ">") {
+      needs_direct_parent = true
+    } else {
+      selectors[selectors.size - 1].push(Step { asks: read_asks(edit rest), needs_direct_parent })
+      needs_direct_parent = false
     }
 
-    needs_direct_parent = word == ">"
+    rest = rest.trim()
   }
 
-  steps
+  selectors
+}
+
+fn read_asks(edit rest: Str) -> List<(Ask, Bool)> {
+  var asks = List<(Ask, Bool)>()
+  _ = eat(edit rest, "*")
+  while rest.get(0) is some(byte) and not byte.is_space() and byte is not ',' | '>' {
+    if eat(edit rest, ":not(") {
+      rest = rest.trim()
+      asks.push((read_ask(edit rest), false))
+      rest = rest.trim()[1..]
+    } else {
+      asks.push((read_ask(edit rest), true))
+    }
+  }
+
+  asks
+}
+
+fn read_ask(edit rest: Str) -> Ask {
+  if eat(edit rest, ".") { return :class(read_word(edit rest)) }
+  if eat(edit rest, "#") { return :id(read_word(edit rest)) }
+  if eat(edit rest, ":") { return :state(read_word(edit rest)) }
+  if not eat(edit rest, "[") { return :kind(read_word(edit rest)) }
+  name = read_word(edit rest)
+  rest = rest.trim()
+  ask: Ask = if eat(edit rest, "=") { :value(name, read_word(edit rest)) } else { :attribute(name) }
+  rest = rest.trim()[1..]
+  ask
+}
+
+// Reads a name, or a value in quotes.
+fn read_word(edit rest: Str) -> Text {
+  text = rest.trim()
+  if text[0] is '"' | '\'' {
+    end = 1 + text.bytes[1..].find_or_end(text[0])
+    rest = text[end + 1..]
+    return text[1..end]
+  }
+
+  end = text.bytes.find_where(byte => byte.is_space() or ".#:[]=),>".has(byte)) else text.size
+  rest = text[end..]
+  text[..end]
+}
+
+fn eat(edit rest: Str, prefix: Str) -> Bool {
+  from rest
+
+  rest = rest.strip_prefix(prefix) else return false
+  true
+}
+
+fn has(element: Element, ask: Ask) -> Bool {
+  match ask {
+    :kind(name) => element.kind == name
+    :class(name) => element.classes.words().has(name)
+    :id(name) => element.id == name
+    :state(name) => element.states.words().has(name)
+    :attribute(name) => element.attributes.any(pair => pair.0 == name)
+    :value(name, value) =>
+      element.attributes.first_where(pair => pair.0 == name) is some(pair) and pair.1 == value
+  }
 }
 
 // Whether the last step fits the last element, and the other steps fit above it.
@@ -68,8 +137,7 @@ fn matches(steps: [Step], path: [Element]) -> Bool {
 
   step = steps.last() else return true
   element = path.last() else return false
-  if step.kind is some(kind) and kind != element.kind { return false }
-  if not step.classes.all(class => element.classes.words().has(class)) { return false }
+  if not step.asks.all(((ask, answer)) => has(element, ask) == answer) { return false }
 
   outer_steps = steps[..steps.size - 1]
 
