@@ -27,6 +27,51 @@ test "a hundred times as many rules that don't apply add no work" {
   expect tried < 30 and branches_tried_among(3000) == tried
 }
 
+// Every other rule asks the button or an ancestor for something of its own, beside its ":not".
+fn branches_tried_beside_negations(count: Int) -> Int {
+  var rules: List<Rule> = [Rule { selector: "button:not(.off)", properties: [("top", "0")] }]
+  for i in 0..count {
+    for shape in [
+      ":not(.aN).bN",
+      ".bN:not(.aN)",
+      "bN.on:not(.aN)",
+      "button:not(#aN)#bN",
+      ":not(:aN):bN:not(aN)",
+      ":not([aN])[type=bN]",
+      ":not(.aN) .bN",
+      ".bN :not(.aN)",
+      ".bN > button:not(.aN)",
+      ".bN form:not(.aN) > *",
+    ] {
+      rules.push(Rule { selector: shape.replace("N", "{i}"), properties: [("top", "1")] })
+    }
+  }
+
+  compiled = Sheet.compile(rules)
+  var resolver = Resolver.new(compiled)
+  winners = resolver.resolve([
+    Element { kind: "body" },
+    Element { kind: "form" },
+    Element { kind: "button", classes: "on", attributes: [("type", "submit")] },
+  ])
+
+  expect winners == [Winner { property: "top", value: "0", rule: 0 }]
+  expect resolver.search.found.size == 1
+  resolver.search.branches_tried
+}
+
+test "nor do they if they have a :not, wherever it's written" {
+  tried = branches_tried_beside_negations(30)
+  expect tried < 40 and branches_tried_beside_negations(3000) == tried
+}
+
+test "rules with the same :not are tested once" {
+  compiled = Sheet.compile(List.filled(2_000, Rule { selector: "p:not(.a)", properties: [] }))
+  var resolver = Resolver.new(compiled)
+  _ = resolver.resolve([Element { kind: "p" }])
+  expect resolver.search.found.size == 1
+}
+
 test "an element that has been seen before needs no search" {
   compiled = Sheet.compile([Rule { selector: "ul > li", properties: [("top", "0")] }])
   var resolver = Resolver.new(compiled)
@@ -49,16 +94,18 @@ test "however many elements go by, the cache stays near its size" {
   }
 }
 
-test "ids, states and attributes that no rule mentions take no room, however long they are" {
-  compiled = Sheet.compile([Rule { selector: "ul > li", properties: [("top", "0")] }])
+test "ids, states, attributes and values that no rule mentions take no room, however long they are" {
+  compiled =
+    Sheet.compile([Rule { selector: "ul > li, #a, :b, [c=d]", properties: [("top", "0")] }])
   var resolver = Resolver.new(compiled)
-  first = resolver.resolve([Element { kind: "ul" }, Element { kind: "li" }])
+  first =
+    resolver.resolve([Element { kind: "ul", attributes: [("c", "")] }, Element { kind: "li" }])
   used = resolver.bytes_used()
-  for text in ["ul", "li", "a b", "x".repeat(70_000)] {
-    list = Element { kind: "ul", id: text, states: text, attributes: [(text, text)] }
+  for text in ["ul", "li", "a c", "x".repeat(70_000)] {
+    list = Element { kind: "ul", id: text, states: text, attributes: [(text, text), ("c", text)] }
     expect resolver.resolve([list, Element { kind: "li" }]) == first
     resolver.leave()
-    resolver.enter(Element { ..list, kind: "li" })
+    resolver.enter(Element { ..list, kind: "li", attributes: [(text, "d")] })
     expect resolver.appearance() == first and resolver.bytes_used() == used
   }
 }
@@ -116,6 +163,22 @@ fn class_rules() -> List<Rule> {
 test "the elements themselves count toward the cache's size" {
   // No rule matches, and each child takes 40 to 70 bytes.
   expect 100 <= most_remembered([], 7_000, _ => {}) <= 175
+}
+
+test "so do their marks" {
+  states = outer_classes()
+  compiled = Sheet.compile(
+    [Rule { selector: ":{states.replace(" ", ":")}", properties: [] }]
+      + List.filled_by(300, i => Rule { selector: "#r{i}", properties: [] })
+  )
+  var resolver = Resolver.new(compiled, cache_bytes: 10_000), most = 0
+  for i in 0..300 {
+    _ = resolver.resolve([Element { kind: "li", id: "r{i}", states }])
+    most = max(most, resolver.history.record_at(0))
+  }
+
+  // Each has 251 marks, which take 2 bytes each.
+  expect 8_000 < most < 11_000
 }
 
 test "so do their lists of matches, which are forgotten with them" {

@@ -14,6 +14,8 @@ fn main() {
   same_bytes_as_ever()
   very_deep()
   very_many_classes()
+  very_many_marks()
+  very_many_negations()
   very_many_ties()
   very_many_properties()
 }
@@ -59,9 +61,11 @@ fn very_deep() {
     "html {"div > ".repeat(5_000)}div",
     "html > {"div > ".repeat(5_000)}div",
     "div ".repeat(5_000),
+    ":not(div) {"div > ".repeat(5_000)}:not(html)",
+    ":not(div) > {"div > ".repeat(5_000)}div",
   ]
 
-  check(matching(selectors, path) == [0, 2, 4], "a path of 100,000 elements")
+  check(matching(selectors, path) == [0, 2, 4, 5], "a path of 100,000 elements")
 }
 
 fn very_many_classes() {
@@ -70,6 +74,30 @@ fn very_many_classes() {
   selectors: List<Text> = [".{classes.join(".")}", ".{classes.join(".")}.missing", ".c99999"]
   path = [Element { kind: "p", classes: attribute }]
   check(matching(selectors, path) == [0, 2], "an element with 100,000 classes")
+}
+
+fn very_many_marks() {
+  words = List.filled_by(100_000, i => "m{i}")
+  (states, long) = (words.join(" "), "x".repeat(1_000_000))
+  attributes = words.map(word => (word, word)) + words.map(word => (word, "again"))
+  selectors: List<Text> = [
+    ":{words.join(":")}",
+    words.map(word => "[{word}={word}]").join(""),
+    "[m99999=again]",
+    "#{long}",
+    "#{long}x",
+  ]
+
+  path = [Element { kind: "p", id: long, attributes, states }]
+  check(matching(selectors, path) == [0, 1, 3], "an element with 100,000 states and attributes")
+}
+
+fn very_many_negations() {
+  var selectors = List.filled_by(100_000, i => ":not(.c{i})")
+  selectors.push(selectors[1..].join(""))
+  selectors.push(selectors[..100_000].join(""))
+  found = matching(selectors, [Element { kind: "p", classes: "c0" }])
+  check(found.sorted() == List.filled_by(100_000, i => i + 1), "100,000 :nots, apart and together")
 }
 
 fn very_many_ties() {

@@ -8,8 +8,14 @@ data SlowedDown { beside_few: Duration, beside_many: Duration }
 const class_count = 200
 
 fn main() {
-  few = sheet_with(unrelated: 100)
-  many = sheet_with(unrelated: 500_000)
+  compare(is_plain: true)
+  compare(is_plain: false)
+}
+
+// Plain rules have only kinds and classes, and the others each have a ":not".
+fn compare(is_plain: Bool) {
+  few = sheet_with(unrelated: 100, is_plain: is_plain)
+  many = sheet_with(unrelated: 500_000, is_plain: is_plain)
 
   // The runs alternate and the best of each is kept, so a busy machine favors neither.
   var beside_few = 1h, beside_many = 1h
@@ -23,11 +29,18 @@ fn main() {
 }
 
 // Each unrelated rule has a word, a property and a value of its own, and some nearly match.
-fn sheet_with(unrelated: Size) -> Sheet {
+fn sheet_with(unrelated: Size, is_plain: Bool) -> Sheet {
   var rules =
     List.filled_by(class_count, i => Rule { selector: ".c{i}", properties: [("p{i}", "0")] })
   for i in 0..unrelated {
-    selector = [".u{i}", ".u{i} p", ".u{i} > p", ".c{i % class_count}.u{i}"][i % 4]
+    plain = [".u{i}", ".u{i} p", ".u{i} > p", ".c{i % class_count}.u{i}"]
+    others = [
+      ":not(.n{i}).u{i}",
+      "p:not(#n{i})[u{i}=v]",
+      ":u{i} :not(:n{i})",
+      "#u{i} > p:not([n{i}])",
+    ]
+    selector = (if is_plain { plain } else { others })[i % 4]
     rules.push(Rule { selector, properties: [("p{i}-own", "{i}")] })
   }
 

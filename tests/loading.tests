@@ -1,12 +1,13 @@
 // Saved bytes come back as the same sheet, and no other bytes can do harm.
 
+import codec
 import crc
 import styletree { Element, LoadError, Resolver, Rule, Sheet, Winner }
 import ./interface
 import ./workload
 
-// It has every part of the format, including a wide node.
-fn sample() -> List<u8> {
+// It has every part of that version of the format, including a wide node.
+fn sample(version: Int = 1) -> List<u8> {
   var rules: List<Rule> = [
     Rule { selector: "ul > li.größe", properties: [("color", "grün"), ("top", "0")] },
     Rule { selector: "ul *", properties: [("color", "red")] },
@@ -14,14 +15,26 @@ fn sample() -> List<u8> {
   ]
 
   for i in 0..25 { rules.push(Rule { selector: "c{i} li", properties: [] }) }
+  if version == 2 {
+    rules.push(Rule {
+      selector: "#a:not(:b) > :not(p)[c=d], :not(li) li",
+      properties: [("top", "1")],
+    })
+  }
+
   Sheet.compile(rules).bytes
 }
 
-const path = [Element { kind: "ul" }, Element { kind: "li", classes: "größe" }]
+const path = [
+  Element { kind: "ul", id: "a" },
+  Element { kind: "li", classes: "größe", attributes: [("c", "d")] },
+]
 
 test "saved bytes are loaded and used" {
-  sheet = Sheet.load(sample())
+  version = each(1, 2)
+  sheet = Sheet.load(sample(version))
   var resolver = Resolver.new(sheet)
+  expect resolver.resolve(path)[1].value == if version == 1 { "0" } else { "1" }
   expect resolver.resolve(path)[0] == Winner { property: "color", value: "grün", rule: 0 }
   expect Sheet.load(Sheet.compile([]).bytes) succeeds
 }
@@ -30,6 +43,28 @@ test "saved bytes are loaded and used" {
 test "the format hasn't changed" {
   bytes = sample()
   expect (bytes[4], bytes.size, bytes.load_le32(bytes.size - 4)) == (1, 689, 1681934019)
+  later = sample(2)
+  expect (later[4], later.size, later.load_le32(later.size - 4)) == (2, 889, 1276145147)
+}
+
+// The rules are "ul > li.a", which sets top to 0, and "ul *", which sets it to 1.
+const saved_before_marks = """
+  5354594c0105000000010001020406000000062a616c69756c08a9a7f5b9000000000800000001000102030000000000
+  0000060000000100000c1a10190000000700000001010304050506060000000700000001000000000101020000000000
+  000000010000000200000001000300000003746f70030000000100010200000002303103000000010001020000000200
+  000001000000000002000000010001000000020000000101000000000200000001000100000002000000010100000000
+  79a4a8a4
+  """
+
+test "a sheet that was saved before there were ids, attributes and states gives the same answers" {
+  sheet = Sheet.load(codec.from_hex(saved_before_marks.replace("\n", "")) else panic("it's hex"))
+  var resolver = Resolver.new(sheet)
+  expect resolver.resolve([path[0], Element { kind: "li", classes: "a" }])
+    == [Winner { property: "top", value: "0", rule: 0 }]
+  expect resolver.resolve([
+    path[0],
+    Element { kind: "li", id: "a", attributes: [("a", "a")], states: "a" },
+  ]) == [Winner { property: "top", value: "1", rule: 1 }]
 }
 
 fn size_and_checksum(rules: [Rule]) -> (Int, Int) {
@@ -54,7 +89,7 @@ test "other files and other versions are named as such" {
 }
 
 test "a sheet that's cut short, has grown or has a flipped bit is refused" {
-  bytes = sample()
+  bytes = sample(each(1, 2))
   for size in 4..bytes.size { expect Sheet.load(bytes[..size]) fails :damaged }
   expect Sheet.load(bytes + [0]) fails :damaged
   for bit in 5 * 8..bytes.size * 8 {
@@ -81,7 +116,7 @@ fn try_forgery(take bytes: List<u8>) -> Bool {
 }
 
 test "no value of any one byte can crash a resolver, even with a forged checksum" {
-  bytes = sample()
+  bytes = sample(each(1, 2))
   var accepted = 0
   for at in 0..bytes.size {
     for byte in 0..256 {
@@ -96,7 +131,7 @@ test "no value of any one byte can crash a resolver, even with a forged checksum
 
 // Small numbers are the likeliest to get past the checks.
 test "nor can several forged bytes" (changes: List<(u16, u8)>) {
-  var bytes = sample()
+  var bytes = sample(each(1, 2))
   for (at, byte) in changes {
     spot = at % bytes.size
     before = replace(edit bytes[spot], byte % 16)
