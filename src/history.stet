@@ -212,17 +212,18 @@ pub inline fn History.enter_known(edit self, element: Element, its_marks: [u32])
 }
 
 // Starts again from the outside, and enters the elements of a path for as long as they have
-// records. As early as it can, it passes `prepare` what's probably the last element's look.
+// records. As early as it can, it passes `prepare` what's probably the last element's look. A
+// path that has no marks may be given none.
 pub inline fn History.enter_known_path(
   edit self,
   path: [Element],
-  path_marks: Marks,
+  path_marks: read Marks?,
   prepare: fn(u32),
 ) {
-  proved require path_marks.lists.size == path.size
+  proved require if path_marks is some(all) { all.lists.size == path.size }
   claim never panics
   claim @depth() <= path.size and every sheet_names: Names {
-    if @is_named_by(sheet_names) and path_marks.are_of(path, sheet_names) {
+    if @is_named_by(sheet_names) and are_marks_of(path_marks, path, sheet_names) {
       @path == names_along(path[..@depth()], sheet_names)
     }
   }
@@ -237,12 +238,12 @@ pub inline fn History.enter_known_path(
   for depth, element in path {
     invariant @path.size == depth
     invariant every sheet_names: Names {
-      if @is_named_by(sheet_names) and path_marks.are_of(path, sheet_names) {
+      if @is_named_by(sheet_names) and are_marks_of(path_marks, path, sheet_names) {
         @path == names_along(path[..depth], sheet_names)
       }
     }
 
-    (guess, its_marks) = (@guesses[depth], path_marks.at(depth))
+    (guess, its_marks) = (@guesses[depth], marks_at(path_marks, depth))
     if @is_child(guess.record, element, its_marks) {
       @enter(guess.record)
     } else {
@@ -313,8 +314,8 @@ pub fn History.forget_closed(edit self) {
 
 // Most of a path's time would go on waiting for memory: for each element's text, then for its slot
 // and then for its record. So each of those is requested for the whole path before any is needed.
-inline fn History.guess_path(edit self, path: [Element], path_marks: Marks) {
-  proved require path_marks.lists.size == path.size
+inline fn History.guess_path(edit self, path: [Element], path_marks: read Marks?) {
+  proved require if path_marks is some(all) { all.lists.size == path.size }
   claim never panics
   claim @guesses.size == path.size and every guess in @guesses { @known.has(guess.record) }
 
@@ -326,7 +327,7 @@ inline fn History.guess_path(edit self, path: [Element], path_marks: Marks) {
   @guesses.clear()
   var hash = @hash_of(outside)
   for depth, element in path {
-    hash = hash_below(hash, element, path_marks.at(depth))
+    hash = hash_below(hash, element, marks_at(path_marks, depth))
     @slots.prefetch(hash)
     @guesses.push(Guess { hash, record: outside })
   }
@@ -336,6 +337,10 @@ inline fn History.guess_path(edit self, path: [Element], path_marks: Marks) {
     @records.prefetch(guess.record)
     @records.prefetch(guess.record + cache_line)
   }
+}
+
+inline fn marks_at(path_marks: read Marks?, depth: Int) -> [u32] {
+  if path_marks is some(all) { all.at(depth) } else { [] }
 }
 
 inline fn History.find_child(self, hash: u32, element: Element, its_marks: [u32]) -> Int? {
@@ -612,6 +617,11 @@ spec fn History.has_child(self, record: Int, element: Element, its_marks: [u32])
   @known.get(record) is some(known)
     and known.parent == @current
     and is_record_of(known, element, its_marks)
+}
+
+pub spec fn are_marks_of(path_marks: read Marks?, path: [Element], sheet_names: Names) -> Bool {
+  if path_marks is some(all) { return all.are_of(path, sheet_names) }
+  every element in path { marks.of(element, sheet_names).is_empty() }
 }
 
 spec fn is_record_of(known: Known, element: Element, its_marks: [u32]) -> Bool {

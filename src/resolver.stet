@@ -99,13 +99,18 @@ pub fn Resolver.resolve(edit self, path: [Element]) -> List<Winner> {
   claim @history.path == history.names_along(path, @parts.names)
   claim appearance.is_right(result, @parts, @history.path)
 
-  @marks.read(@parts.names, path)
-  @history.enter_known_path(path, @marks, look => @looks.prefetch(look))
+  // The copy for a path with no ids, states or attributes has no loops over marks.
+  if path.all(element => marks.are_absent(element)) {
+    @history.enter_known_path(path, none, look => @looks.prefetch(look))
+  } else {
+    @marks.read(@parts.names, path)
+    @history.enter_known_path(path, @marks, look => @looks.prefetch(look))
+  }
+
   for depth in @depth()..path.size {
     invariant @history.path == history.names_along(path[..depth], @parts.names)
-    invariant @marks.are_of(path, @parts.names)
 
-    @enter_new(path[depth], depth)
+    @enter_new(path[depth])
   }
 
   @appearance()
@@ -118,8 +123,10 @@ pub inline fn Resolver.enter(edit self, element: Element) {
   claim terminates
   claim @history.path == old @history.path + [history.names_of(element, @parts.names)]
 
-  if not (marks.are_absent(element) and @history.enter_known(element, [])) {
+  if not marks.are_absent(element) {
     @enter_by_marks(element)
+  } else if not @history.enter_known(element, []) {
+    @enter_new(element)
   }
 }
 
@@ -153,21 +160,21 @@ fn Resolver.enter_by_marks(edit self, element: Element) {
   claim @history.path == old @history.path + [history.names_of(element, @parts.names)]
 
   @marks.read(@parts.names, [element])
-  if marks.are_absent(element) or not @history.enter_known(element, @marks.at(0)) {
-    @enter_new(element, 0)
-  }
+  if not @history.enter_known(element, @marks.at(0)) { @enter_new(element) }
 }
 
-// The element's marks are at that index.
-fn Resolver.enter_new(edit self, element: Element, index: Int) {
-  proved require @marks.lists.get(index) == marks.of(element, @parts.names)
+fn Resolver.enter_new(edit self, element: Element) {
   claim never panics
   claim terminates
   claim @history.path == old @history.path + [history.names_of(element, @parts.names)]
 
   @make_room()
   @new_names.clear()
-  @new_names.extend(@marks.at(index))
+  if not marks.are_absent(element) {
+    @marks.read(@parts.names, [element])
+    @new_names.extend(@marks.at(0))
+  }
+
   mark_count = @new_names.size
   @parts.names.list(element.kind, element.classes, edit @new_names)
   @history.enter_new(element, @new_names, mark_count)
