@@ -146,7 +146,20 @@ inline fn follow(relation: Relation, edit set: [u64]) {
   match relation {
     :same => {}
     :parent => {
-      for i in 0..set.size { set[i] = depths.parents(set, i) }
+      for i in 0..set.size {
+        invariant every k, word in set {
+          word == if k < i { depths.parents(old set, k) } else { (old set)[k] }
+        }
+
+        set[i] = depths.parents(set, i)
+      }
+
+      prove every depth in 0..64 * set.size {
+        depths.holds(set, depth) == depths.holds(old set, depth + 1)
+      } by {
+        prove set[depth / 64] == depths.parents(old set, depth / 64)
+        depths.parents_are_one_up(old set, depth)
+      }
     }
     :ancestor => {
       deepest = depths.deepest(set) else return

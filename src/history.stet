@@ -160,6 +160,9 @@ pub inline fn History.look(self) -> u32 {
 pub fn History.set_look(edit self, look: u32) {
   claim never panics
   claim @known == (old @known).with_entry(@current, Known { ..(old @known)[@current], look })
+  claim every sheet_names: Names {
+    if (old self).is_named_by(sheet_names) { @is_named_by(sheet_names) }
+  }
 
   @records.store_le32(@current + look_at, look)
   proof look_is_stored(@known, old @records, @records, @has_wide_names, @current, look)

@@ -56,6 +56,7 @@ pub fn Marks.read(edit self, sheet_names: Names, elements: [Element]) {
   for done, element in elements {
     invariant @are_of(elements[..done], sheet_names)
 
+    spec start = @found.size
     if not element.id.is_empty() {
       add(sheet_names.find_mark(names.id_qualifier, element.id), edit @found)
     }
@@ -63,7 +64,7 @@ pub fn Marks.read(edit self, sheet_names: Names, elements: [Element]) {
     add_states(element.states, sheet_names, edit @found)
     add_attributes(element.attributes, sheet_names, edit @is_seen, edit @found)
     @starts.push(@found.size)
-    @lists = proof_only(@lists + [of(element, sheet_names)])
+    @lists = proof_only(@lists + [@found[start..]])
   }
 }
 
@@ -103,7 +104,15 @@ inline fn add_attributes(
   claim found == old found + of_attributes(attributes, sheet_names)
 
   start = found.size
-  for (name, value) in attributes {
+  for done, (name, value) in attributes {
+    invariant found == old found + of_attributes(attributes[..done], sheet_names)
+    invariant every mark, seen in is_seen {
+      seen == is_among(attributes[..done], mark, sheet_names)
+        and (not seen or any at in start..found.size { found[at] == mark })
+    }
+
+    proof one_more(attributes, done, sheet_names)
+
     // A selector that asks for a value also numbers its attribute.
     attribute = sheet_names.find_mark(names.attribute_qualifier, name) else continue
     if replace(edit is_seen[attribute], true) { continue }
@@ -111,7 +120,13 @@ inline fn add_attributes(
     add(sheet_names.find_mark(name, value), edit found)
   }
 
-  for mark in found[start..] { is_seen[mark] = false }
+  for at in start..found.size {
+    invariant every mark, seen in is_seen {
+      not seen or any later in at..found.size { found[later] == mark }
+    }
+
+    is_seen[found[at]] = false
+  }
 }
 
 inline fn add(mark: u32?, edit found: List<u32>) {
@@ -128,11 +143,15 @@ pub spec fn of(element: Element, sheet_names: Names) -> [u32] {
 }
 
 spec fn of_states(states: [u8], sheet_names: Names) -> [u32] {
+  claim every name in result { names.universal < name < sheet_names.count() }
+
   states.word_list().flat_map(word => of_text(names.state_qualifier, word, sheet_names))
 }
 
 // If a name is given twice, the first counts.
 spec fn of_attributes(attributes: [(Text, Text)], sheet_names: Names) -> [u32] {
+  opaque
+
   claim every name in result { names.universal < name < sheet_names.count() }
 
   (name, value) = attributes.last() else return []
@@ -146,9 +165,40 @@ spec fn of_attributes(attributes: [(Text, Text)], sheet_names: Names) -> [u32] {
 }
 
 spec fn of_text(qualifier: [u8], text: [u8], sheet_names: Names) -> [u32] {
+  opaque
+
   claim every name in result { names.universal < name < sheet_names.count() }
 
   // Code can't hold longer text.
   if not sheet_names.is_valid() or max(qualifier.size, text.size) > 1 << 48 { return [] }
   if sheet_names.find_mark(qualifier, text) is some(name) { [name] } else { [] }
+}
+
+// Whether a mark is that of one of these attributes.
+spec fn is_among(attributes: [(Text, Text)], mark: Int, sheet_names: Names) -> Bool {
+  opaque
+
+  any pair in attributes {
+    of_text(names.attribute_qualifier, pair.0, sheet_names).first() is some(own) and own == mark
+  }
+}
+
+// Two attributes have the same mark just when they have the same name.
+proof fn one_more(attributes: [(Text, Text)], done: Int, sheet_names: Names) {
+  require 0 <= done < attributes.size, sheet_names.is_valid()
+
+  spec name = attributes[done].0
+  spec value = attributes[done].1
+  spec own = of_text(names.attribute_qualifier, name, sheet_names)
+  claim every mark: Int {
+    is_among(attributes[..done + 1], mark, sheet_names)
+      == (is_among(attributes[..done], mark, sheet_names) or (own.size > 0 and own[0] == mark))
+  }
+
+  claim of_attributes(attributes[..done + 1], sheet_names)
+    == if own.is_empty() or is_among(attributes[..done], own[0], sheet_names) {
+      of_attributes(attributes[..done], sheet_names)
+    } else {
+      of_attributes(attributes[..done], sheet_names) + own + of_text(name, value, sheet_names)
+    }
 }
