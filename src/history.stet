@@ -348,6 +348,7 @@ inline fn marks_at(path_marks: read Marks?, depth: Int) -> [u32] {
 
 inline fn History.find_child(self, hash: u32, element: Element, its_marks: [u32]) -> Int? {
   claim never panics
+  claim terminates
   claim if result is some(record) {
     record < most_bytes and @has_child(record, element, its_marks)
   }

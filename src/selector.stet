@@ -64,7 +64,8 @@ pub inline fn Reader.selector(edit self, edit terms: List<Term>) -> Specificity 
   }
 
   // Each term is just what's written in its place. Nothing is lost between it and the next, and
-  // it's about a direct parent exactly when there's a ">" there.
+  // it's about a direct parent exactly when there's a ">" there, and the same element exactly when
+  // there's nothing.
   claim if succeeds {
     (every term in terms { is_term(@text, term) })
       and every i in 1..terms.size { is_joined(@text, terms[i - 1], terms[i].whole.start) }
@@ -78,7 +79,10 @@ pub inline fn Reader.selector(edit self, edit terms: List<Term>) -> Specificity 
     invariant is_count_of(terms, Specificity { ids, classes, kinds })
     invariant every term in terms { is_term(@text, term) }
     invariant every i in 1..terms.size { is_joined(@text, terms[i - 1], terms[i].whole.start) }
-    invariant if terms.last() is some(last) { is_joined(@text, last, @offset) }
+    invariant if terms.last() is some(last) {
+      is_joined(@text, last, @offset) and (last.relation != :same or @next_role() != :kind)
+    }
+
     invariant is_passed_over(@text, first, terms.first()?.whole.start else @offset)
     decreases @remaining()
 
@@ -212,8 +216,10 @@ inline fn Reader.relation(edit self) -> Relation? fails SyntaxError {
   claim if succeeds {
     if result is none {
       is_at_end(@text, @offset)
+    } else if result == :same {
+      @offset == old @offset and @next_role() != :kind
     } else {
-      @offset > old @offset or @next_role() != :kind
+      @offset > old @offset
     }
   }
 
@@ -362,6 +368,7 @@ spec fn is_blank(text: [u8], start: Int, end: Int) -> Bool {
 spec fn is_joined(text: [u8], term: Term, next: Int) -> Bool {
   asks_nothing(text, term.whole.end, next)
     and (term.relation == :parent) == has_arrow(text, term.whole.end, next)
+    and (term.relation == :same) == (term.whole.end == next)
 }
 
 spec fn is_at_end(text: [u8], at: Int) -> Bool { at == text.size or text.get(at) == ',' }
