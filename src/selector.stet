@@ -125,6 +125,7 @@ inline fn Reader.next_role(self) -> Role {
 // Whether ":not" is next, and isn't just the start of a state such as ":notable".
 inline fn Reader.is_at_not(self) -> Bool {
   claim result == is_not(@text, @offset)
+  claim if result { @remaining() >= negation.size }
 
   @text.get(@offset) == ':'
     and @text[@offset..].starts_with(negation)
@@ -133,6 +134,7 @@ inline fn Reader.is_at_not(self) -> Bool {
 
 // Reads ":not(X)", and returns X.
 fn Reader.negation(edit self) -> Simple fails SyntaxError {
+  require @remaining() >= negation.size
   proved require is_not(@text, @offset)
   claim terminates
   claim @offset >= old @offset
