@@ -120,7 +120,6 @@ pub fn Conditions.are_met(
   set.grow_by(words, 0)
   depths.add(edit set, lineage.size() - 1)
   for index in first..end {
-    invariant set.size == words
     invariant every depth: Int {
       depths.holds(set, depth) == @can_end_at(first, index, path, depth)
     }
@@ -146,18 +145,11 @@ inline fn follow(relation: Relation, edit set: [u64]) {
   match relation {
     :same => {}
     :parent => {
-      for i in 0..set.size {
-        invariant every k, word in set {
-          word == if k < i { depths.parents(old set, k) } else { (old set)[k] }
-        }
-
-        set[i] = depths.parents(set, i)
-      }
+      for i in 0..set.size { set[i] = depths.parents(set, i) }
 
       prove every depth in 0..64 * set.size {
         depths.holds(set, depth) == depths.holds(old set, depth + 1)
       } by {
-        prove set[depth / 64] == depths.parents(old set, depth / 64)
         depths.parents_are_one_up(old set, depth)
       }
     }

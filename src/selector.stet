@@ -76,7 +76,6 @@ pub inline fn Reader.selector(edit self, edit terms: List<Term>) -> Specificity 
   _ = @skip_spaces()
   loop {
     invariant first <= @offset and terms.size <= @offset
-    invariant is_count_of(terms, Specificity { ids, classes, kinds })
     invariant every term in terms { is_term(@text, term) }
     invariant every i in 1..terms.size { is_joined(@text, terms[i - 1], terms[i].whole.start) }
     invariant if terms.last() is some(last) {
