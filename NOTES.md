@@ -11,12 +11,15 @@ None. SPEC.md is a brief, and where it's silent, the package follows CSS.
 5. Rules that have nothing to do with an element don't slow it down. That includes a rule that asks it for something that it lacks, wherever that rule's `:not` is written.
 6. An element's appearance doesn't depend on what was resolved before it.
 7. A selector that can't be understood, or a damaged sheet, is refused. Neither crashes my program.
-8. An id, state, attribute or attribute value that no rule mentions costs only the time to read it. Elements that differ only in those, and everything inside them, are styled about as quickly as if they were alike, and in no more memory.
+8. An id, state, attribute or attribute value that no rule mentions costs only the time to read it, and so does the rest of a value after a `start` that one does. Elements that differ only in those, and everything inside them, are styled about as quickly as if they were alike, and in no more memory.
 9. Sheets that were saved earlier still load, and give the same answers.
+10. `[name^=start]` matches exactly when `start` isn't empty and the attribute's value begins with it.
 
 ## Other rules
 - If a rule sets a property twice, its later value is used.
 - Whatever is repeated in a selector counts each time, so `.a.a` beats `.a`, and `:not(X)` counts as X does. Repeating a class or a state on an element changes nothing.
+- `^=` is one attribute test, as `=` is, however long its `start` is.
+- `[name^=""]` is accepted and matches nothing, so `:not([name^=""])` matches every element.
 - If an element has an attribute twice, the first counts. An id is compared whole, and an empty one is none.
 - Kinds, classes, ids, states and attributes never stand for one another, so `[id]` and `[class]` look only at attributes.
 - A `:not` holds exactly one kind, class, id, state or attribute test. A missing parent or ancestor matches nothing, not even a `:not`.
