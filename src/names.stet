@@ -1,17 +1,21 @@
 // Numbers the kinds, classes and marks that selectors mention, so that matching never compares
 // text.
 //
-//   words  each distinct word, as strings. Word 0 is "*"
-//   index  a hash index of the words
+//   words     each distinct word, as strings. Word 0 is "*"
+//   index     a hash index of the words
+//   prefixes  see prefixes.stet. Only if there are any
 //
 // Word n is name 2n when it's a kind, and name 2n + 1 when it's a class.
 //
 // A mark is an id, a state, an attribute or an attribute's value. It's numbered as a class, with a
 // word that no class can have: a space, a qualifier, another space and its own text. So "#save" has
 // the word " # save", and "[type=text]" has " type text".
+//
+// A prefix is a mark whose word begins with "^" instead, so "[lang^=de]" has "^lang de".
 
 import cursor { Cursor }
 import ./hash_index { HashIndex }
+import ./prefixes { Prefix, Prefixes }
 import ./strings { Strings }
 import ./vocabulary { Vocabulary }
 
@@ -26,12 +30,16 @@ pub const state_qualifier = ":"
 pub const attribute_qualifier = "["
 
 // Gives out numbers while a sheet is compiled.
-pub type Numbering { words: Vocabulary }
+pub type Numbering {
+  words: Vocabulary,
+  // The mark of the attribute of each prefix that a value could begin with.
+  attribute_of: Map<Int, Int>,
+}
 
 pub fn Numbering.new() -> Numbering {
   var words = Vocabulary.new()
   _ = words.number_of("*")
-  Numbering { words }
+  Numbering { words, attribute_of: Map() }
 }
 
 pub inline fn Numbering.name(edit self, role: Role, word: [u8]) -> Int {
@@ -43,8 +51,25 @@ pub fn Numbering.mark(edit self, qualifier: [u8], text: [u8]) -> Int {
   @name(:class, concat([" ", qualifier, " ", text]))
 }
 
+// The attribute's name mustn't have a space. An empty start is left out of the index, so no element
+// ever has its mark.
+pub fn Numbering.prefix(edit self, attribute: [u8], start: [u8]) -> Int {
+  mark = @name(:class, concat(["^", attribute, " ", start]))
+  if not start.is_empty() { @attribute_of[mark] = @mark(attribute_qualifier, attribute) }
+  mark
+}
+
+pub fn Numbering.has_prefixes(self) -> Bool { not @attribute_of.is_empty() }
+
 // Adds the words of another numbering, and returns the number that each of them has here.
-pub fn Numbering.merge(edit self, other: Numbering) -> List<u32> { @words.merge(other.words) }
+pub fn Numbering.merge(edit self, other: Numbering) -> List<u32> {
+  numbers = @words.merge(other.words)
+  for mark, attribute in other.attribute_of {
+    @attribute_of[renumbered(mark, numbers)] = renumbered(attribute, numbers)
+  }
+
+  numbers
+}
 
 // Converts one of that numbering's names.
 pub inline fn renumbered(name: Int, numbers: [u32]) -> Int { 2 * Int(numbers[name / 2]) + name % 2 }
@@ -52,13 +77,25 @@ pub inline fn renumbered(name: Int, numbers: [u32]) -> Int { 2 * Int(numbers[nam
 pub fn Numbering.write(self, edit out: List<u8>) {
   strings.write(@words, edit out)
   hash_index.write(List.filled_by(@words.count(), i => (hash(@words.at(i)), i)), edit out)
+  if @has_prefixes() {
+    all = @attribute_of.map((mark, attribute) => {
+      word = @words.at(mark / 2)
+      Prefix { attribute, start: word[word.find_or_end(' ') + 1..], mark }
+    })
+
+    prefixes.write(all, edit out)
+  }
 }
 
 // Finds those numbers again in the packed bytes.
-pub type Names { words: Strings, index: HashIndex }
+pub type Names { words: Strings, index: HashIndex, prefixes: Prefixes? }
 
-pub fn Names.read(edit input: Cursor) -> Names? {
-  Names { words: try Strings.read(edit input), index: try HashIndex.read(edit input) }
+pub fn Names.read(edit input: Cursor, has_prefixes: Bool = false) -> Names? {
+  Names {
+    words: try Strings.read(edit input),
+    index: try HashIndex.read(edit input),
+    prefixes: if has_prefixes { some(try Prefixes.read(edit input)) } else { none },
+  }
 }
 
 // A resolver keeps names in 32 bits.
@@ -68,12 +105,16 @@ pub spec fn Names.is_valid(self) -> Bool {
   universal < @count() <= most_names
     and @words.is_valid()
     and @index.items.stays_below(@words.count())
+    and if @prefixes is some(all) { all.is_valid(@count()) }
 }
 
 pub fn Names.is_sound(self) -> Bool {
   claim result == @is_valid()
 
-  universal < @count() <= most_names and @words.is_sound() and @index.items.is_below(@words.count())
+  universal < @count() <= most_names
+    and @words.is_sound()
+    and @index.items.is_below(@words.count())
+    and (@prefixes?.is_sound(@count()) else true)
 }
 
 // Every name is less than this.
@@ -122,6 +163,36 @@ inline fn spells_mark(word: [u8], qualifier: [u8], text: [u8]) -> Bool {
     and word[1..text_start - 1] == qualifier
     and word[text_start - 1] == ' '
     and word[text_start..] == text
+}
+
+// Adds the prefixes that an attribute's value begins with to `found`. It takes the attribute's mark
+// and its name.
+pub inline fn Names.list_prefixes(
+  self,
+  attribute: u32,
+  name: [u8],
+  value: [u8],
+  edit found: List<u32>,
+) {
+  proved require @is_valid()
+
+  if @prefixes is some(all) { all.list(self, attribute, name, value, edit found) }
+}
+
+// Returns the start of one of this attribute's prefixes, and nothing for any other name.
+pub inline fn Names.start_of(self, mark: u32, attribute: [u8]) -> [u8] {
+  from self
+  proved require @is_valid(), mark < @count()
+
+  word = @words.at(mark / 2).bytes
+  text_start = attribute.size + 2
+  is_prefix = is_class(mark)
+    and word.size >= text_start
+    and word[0] == '^'
+    and word[1..text_start - 1] == attribute
+    and word[text_start - 1] == ' '
+
+  if is_prefix { word[text_start..] } else { [] }
 }
 
 // Adds the names of an element's kind and classes to `found`, apart from the universal one.
