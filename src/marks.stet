@@ -113,11 +113,12 @@ inline fn add_attributes(
 
     proof one_more(attributes, done, sheet_names)
 
-    // A selector that asks for a value also numbers its attribute.
+    // A selector that asks for a value, or for its start, also numbers its attribute.
     attribute = sheet_names.find_mark(names.attribute_qualifier, name) else continue
     if replace(edit is_seen[attribute], true) { continue }
     found.push(attribute)
     add(sheet_names.find_mark(name, value), edit found)
+    sheet_names.list_prefixes(attribute, name, value, edit found)
   }
 
   for at in start..found.size {

@@ -83,6 +83,7 @@ fn Reader.attribute(edit self) -> Part fails SyntaxError {
   name = @name() else @refuse()
   _ = @skip_spaces()
   if @eat(']') { return Part { role: :attribute, name } }
+  role: Role = if @eat('^') { :prefix } else { :value }
   if not @eat('=') { @refuse() }
   _ = @skip_spaces()
   value = if @eat('"') {
@@ -95,7 +96,7 @@ fn Reader.attribute(edit self) -> Part fails SyntaxError {
 
   _ = @skip_spaces()
   if not @eat(']') { @refuse() }
-  Part { role: :value, name, value }
+  Part { role, name, value }
 }
 
 fn Reader.quoted(edit self, quote: u8) -> Str fails SyntaxError {

@@ -147,6 +147,7 @@ inline fn Selectors.name_of(edit self, text: [u8], simple: Simple) -> Int fails 
       _ = @numbering.mark(names.attribute_qualifier, word)
       @numbering.mark(word, text[simple.value.start..simple.value.end])
     }
+    :prefix => @numbering.prefix(word, text[simple.value.start..simple.value.end])
   }
 }
 

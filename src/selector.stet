@@ -5,13 +5,13 @@ must not panic
 // Where to look for an element, starting from one that has already been found.
 pub type Relation = same | parent | ancestor
 
-// What a simple selector looks at. These are written as *, a, .a, #a, :a, [a] and [a=b].
-pub type Role = universal | kind | class | id | state | attribute | value
+// What a simple selector looks at. These are written as *, a, .a, #a, :a, [a], [a=b] and [a^=b].
+pub type Role = universal | kind | class | id | state | attribute | value | prefix
 
 // A part of the text.
 pub data Span { start: Size = 0, end: Size = 0 }
 
-// A simple selector. The value leaves out its quotes, and is only for the role :value.
+// A simple selector. The value leaves out its quotes, and is only for :value and :prefix.
 pub data Simple { role: Role, name: Span, value: Span = Span {}, whole: ProofOnly<Span> }
 
 // One thing that a selector asks of an element. There's only one for "*" if it asks nothing else.
@@ -99,7 +99,7 @@ pub inline fn Reader.selector(edit self, edit terms: List<Term>) -> Specificity 
 
     spec whole = Span { start, end: @offset }
     ids += Int(simple.role == :id)
-    classes += Int(simple.role is :class | :state | :attribute | :value)
+    classes += Int(simple.role is :class | :state | :attribute | :value | :prefix)
     kinds += Int(simple.role == :kind)
     relation = @relation()
     terms.push(Term { simple, is_negated, relation: relation else :same, whole: proof_only(whole) })
@@ -167,7 +167,7 @@ inline fn Reader.simple(edit self) -> Simple fails SyntaxError {
 inline fn Reader.attribute(edit self) -> Simple fails SyntaxError {
   claim @offset >= old @offset
   claim if succeeds {
-    is_simple(@text, result) and result.role is :attribute | :value
+    is_simple(@text, result) and result.role is :attribute | :value | :prefix
   }
 
   claim if succeeds {
@@ -180,9 +180,11 @@ inline fn Reader.attribute(edit self) -> Simple fails SyntaxError {
   name = @name()
   _ = @skip_spaces()
   var role = Role.attribute, value = Span {}
-  if @eat('=') {
+  if @text.get(@offset) is some('=' | '^') {
+    role = if @eat('^') { :prefix } else { :value }
+    @demand('=')
     _ = @skip_spaces()
-    (role, value) = (:value, @value())
+    value = @value()
     _ = @skip_spaces()
   }
 
@@ -270,7 +272,7 @@ inline fn Reader.skip_spaces(edit self) -> Bool {
 spec fn is_count_of(terms: [Term], counts: Specificity) -> Bool {
   counts.ids == terms.count(term => term.simple.role == :id)
     and counts.classes
-      == terms.count(term => term.simple.role is :class | :state | :attribute | :value)
+      == terms.count(term => term.simple.role is :class | :state | :attribute | :value | :prefix)
     and counts.kinds == terms.count(term => term.simple.role == :kind)
 }
 
@@ -322,17 +324,20 @@ spec fn is_simple(text: [u8], simple: Simple) -> Bool {
     :id => sign == '#' and follows_sign
     :state => sign == ':' and follows_sign
     :attribute => is_in_brackets and is_blank(text, name.end, end - 1)
-    :value => is_in_brackets and gives_value(text, simple.value, name.end, end - 1)
+    :value | :prefix => is_in_brackets and gives_value(text, simple, name.end, end - 1)
   }
 }
 
-// Whether there's just "=" and that value at start..end, with any white space around them.
-spec fn gives_value(text: [u8], value: Span, start: Int, end: Int) -> Bool {
+// Whether there's just its "=" or "^=" and its value at start..end, with any white space around
+// them.
+spec fn gives_value(text: [u8], simple: Simple, start: Int, end: Int) -> Bool {
+  (value, carets) = (simple.value, Int(simple.role == :prefix))
   quotes = Int(text.get(value.start - 1) is some('"' | '\''))
   is_value(text, value, value.start - quotes, value.end + quotes)
     and is_blank(text, value.end + quotes, end)
     and any at in start..value.start {
-      is_blank(text, start, at)
+      is_blank(text, start, at - carets)
+        and (carets == 0 or text.get(at - 1) == '^')
         and text.get(at) == '='
         and is_blank(text, at + 1, value.start - quotes)
     }

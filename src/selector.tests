@@ -44,6 +44,11 @@ test "ids, states and attribute tests go wherever a class can" {
   expect read_all(each(`[a="b"]`, "[a='b']", "[ a\t=\nb ]")) == read_all("[a=b]")
 }
 
+test "^= is written as = is" {
+  expect read_all(each("[a^=b]", `[a^="b"]`, "[a^='b']", "[ a\t^=\nb ]"))[0].terms
+    == [(Part { role: :prefix, name: "a", value: "b" }, :same)]
+}
+
 test "spaces only matter between two compounds" {
   expect read_all(each("a>b c", " a > b  c ", "a\t>\nb\r\nc")) == read_all("a > b c")
   expect read_all("a .b") != read_all("a.b")
@@ -114,6 +119,7 @@ test specificity_of {
   "*"                                         => (0, 0, 0)
   "* > *.a"                                   => (0, 1, 0)
   ":not(a):not(.b) :not(#c):not(:d):not([e])" => (1, 3, 1)
+  "[a^=b]:not([c^=''])"                       => (0, 2, 0)
   "ul li"                                     => (0, 0, 2)
   ".a.a"                                      => (0, 2, 0)
   "ul.a > li.b.c"                             => (0, 3, 2)
@@ -155,6 +161,7 @@ test "every short text is read, or refused, as the plain parser would" {
   pieces: List<Text> = each(
     ["a", "*", ".", " ", ">", ",", "#"],
     ["a", "[a", "[", "]", "=", "'", " ", ":"],
+    ["[a", "^", "=", "^=", "a", "''", " ", "]"],
     [":not", "(", ":not(", ")", "a", ".a", " ", "*"],
   )
   for size in 0..=5 {
@@ -178,6 +185,11 @@ test "so is every ASCII byte, early and late in a long name" {
       "[_a]",
       "[a_=b]",
       "[a=b_]",
+      "[a^_b]",
+      "[a^_=b]",
+      "[a_^=b]",
+      "[a^=_]",
+      "[a^='_']",
       ":not_",
       ":not(_a)",
       ":not(a_)",
@@ -206,6 +218,8 @@ test "and so are longer texts" (choices: List<u8>) {
     "[i]",
     "[ j = k ]",
     `[l=", "]`,
+    "[o^=p]",
+    ":not([ q ^= '^=' ])",
   ]
   expect_read_plainly(choices.map(choice => pieces[choice % pieces.size]).join(""))
 }

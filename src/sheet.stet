@@ -1,10 +1,10 @@
 // A whole compiled sheet. Its bytes are the same on every machine:
 //
 //   signature  "STYL"
-//   version    1 byte, which is 2 if a selector has a ":not", and otherwise 1
+//   version    1 byte, which says what optional parts there are. See `Format`
 //   names      see names.stet
 //   tree       see tree.stet
-//   conditions see conditions.stet. Only in version 2
+//   conditions see conditions.stet. Only if a selector has a ":not"
 //   styles     see styles.stet
 //   checksum   4 bytes, the CRC-32C of all the rest
 
@@ -21,11 +21,28 @@ import ./styles { Bid, Entry, Rule, Styles }
 import ./tree { Tree }
 
 const signature = "STYL"
-const plain_version = 1
-const version_with_conditions = 2
 const version_at = 4
 const header_size = 5
 const checksum_size = 4
+
+// A sheet has only the parts that it needs, so one that uses nothing new keeps its old version.
+data Format { has_conditions: Bool, has_prefixes: Bool }
+
+const latest_version = 4
+
+table Format.of(version: u8) -> Format? {
+  1    => Format { has_conditions: false, has_prefixes: false }
+  2    => Format { has_conditions: true, has_prefixes: false }
+  3    => Format { has_conditions: false, has_prefixes: true }
+  4    => Format { has_conditions: true, has_prefixes: true }
+  else => none
+}
+
+fn Format.version(self) -> u8 {
+  claim Format.of(result) == self
+
+  u8(1 + Int(@has_conditions) + 2 * Int(@has_prefixes))
+}
 
 pub type Sheet { pub readonly bytes: List<u8> } where bytes.size >= header_size + checksum_size
   // Whether it was compiled or loaded, every number in it refers to something that's there.
@@ -52,7 +69,8 @@ LoadError is Shown {
   fn text(self) -> Text {
     match self {
       :not_a_sheet => "these bytes aren't a compiled sheet"
-      :unknown_version(found) => "the sheet has format {found}, and only {plain_version} and {version_with_conditions} can be read"
+      :unknown_version(found) =>
+        "the sheet has format {found}, and only 1 to {latest_version} can be read"
       :damaged => "the sheet is damaged"
     }
   }
@@ -72,7 +90,6 @@ pub fn Sheet.compile(rules: [Rule]) -> Sheet fails CompileError {
 
 fn pack(rules: [Rule]) -> List<u8> fails BadSelector | TooLarge {
   var bytes = copy signature.bytes, packer = Packer.new(rules), entries = List<Entry>()
-  bytes.push(plain_version)
   if batches.of(rules.size).size == 1 {
     entries = write_selectors(rules, edit bytes)
     packer.pack(rules)
@@ -86,15 +103,18 @@ fn pack(rules: [Rule]) -> List<u8> fails BadSelector | TooLarge {
   bytes
 }
 
-// Writes the names, the tree and any conditions, and returns the tree's entries.
+// Writes the version, the names, the tree and any conditions, and returns the tree's entries.
 fn write_selectors(rules: [Rule], edit out: List<u8>) -> List<Entry> {
   Selectors { numbering, routes: found, entries, steps_of } = routes.of(rules)
+  format = Format {
+    has_conditions: not steps_of.is_empty(),
+    has_prefixes: numbering.has_prefixes(),
+  }
+
+  out.push(format.version())
   numbering.write(edit out)
   written = tree.write(found, edit out)
-  if not steps_of.is_empty() {
-    out[version_at] = version_with_conditions
-    conditions.write(steps_of, written, edit out)
-  }
+  if format.has_conditions { conditions.write(steps_of, written, edit out) }
 
   written.entries.map(i => entries[i])
 }
@@ -108,9 +128,7 @@ pub fn Sheet.load(take bytes: List<u8>) -> Sheet fails LoadError {
   if not bytes.starts_with(signature) { fail :not_a_sheet }
   if bytes.size < header_size + checksum_size { fail :damaged }
   version = bytes[version_at]
-  if version != plain_version and version != version_with_conditions {
-    fail :unknown_version(version)
-  }
+  if Format.of(version) is none { fail :unknown_version(version) }
 
   end = bytes.size - checksum_size
   if bytes.load_le32(end) != crc.crc32c(0, bytes[..end]) { fail :damaged }
@@ -137,15 +155,12 @@ pub fn parts_of(sheet: Sheet) -> Parts {
 fn Parts.read(bytes: [u8]) -> Parts? {
   require bytes.size >= header_size + checksum_size
 
+  format = try Format.of(bytes[version_at])
   var input = cursor.new(bytes[header_size..bytes.size - checksum_size])
   parts = Parts {
-    names: try Names.read(edit input),
+    names: try Names.read(edit input, format.has_prefixes),
     tree: try Tree.read(edit input),
-    conditions: if bytes[version_at] == plain_version {
-      none
-    } else {
-      some(try Conditions.read(edit input))
-    },
+    conditions: if format.has_conditions { some(try Conditions.read(edit input)) } else { none },
     styles: try Styles.read(edit input),
   }
 

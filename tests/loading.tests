@@ -85,7 +85,7 @@ test "other files and other versions are named as such" {
   var bytes = sample()
   bytes[4] = 9
   expect Sheet.load(bytes) fails :unknown_version(9)
-  expect "{LoadError.unknown_version(9)}" == "the sheet has format 9, and only 1 and 2 can be read"
+  expect "{LoadError.unknown_version(9)}" == "the sheet has format 9, and only 1 to 4 can be read"
 }
 
 test "a sheet that's cut short, has grown or has a flipped bit is refused" {

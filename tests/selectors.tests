@@ -118,6 +118,71 @@ test "selectors that differ only in which element lacks something are told apart
   expect matching(selectors, [Element { kind: "a", classes: "x" }, Element { kind: "b" }]) == [1, 2]
 }
 
+test "^= asks how a value starts, and case matters" {
+  sheet = Sheet.compile([
+    Rule { selector: `a[href^="/orders/"]`, properties: [("color", "green")] },
+    Rule { selector: "a", properties: [("color", "blue")] },
+  ])
+
+  var resolver = Resolver.new(sheet)
+  for href in ["/orders/17", "/orders/"] {
+    expect resolver.resolve([Element { kind: "a", attributes: [("href", href)] }])
+      == [Winner { property: "color", value: "green", rule: 0 }]
+  }
+
+  blue = Winner { property: "color", value: "blue", rule: 1 }
+  for href in ["/orders", "/Orders/17", "/old/orders/17"] {
+    expect resolver.resolve([Element { kind: "a", attributes: [("href", href)] }]) == [blue]
+  }
+
+  expect resolver.resolve([Element { kind: "a" }]) == [blue]
+}
+
+test "a value matches every start that it begins with" {
+  selectors = ["[k^=a]", "[k^=abc]", "[k=abc]", "[k^=abd]"]
+  expect matching(selectors, [Element { kind: "p", attributes: [("k", "abc")] }]) == [0, 1, 2]
+  expect matching(selectors, [Element { kind: "p", attributes: [("k", "abcd")] }]) == [0, 1]
+  expect matching(selectors, [Element { kind: "p", attributes: [("k", "ab")] }]) == [0]
+  expect matching(selectors, [Element { kind: "p", attributes: [("j", "abc")] }]).is_empty()
+}
+
+test "^= counts as one attribute test, however long its start is" {
+  abc = Element { kind: "p", attributes: [("k", "abc")] }
+  expect winners(["[k^=abc]", "[k=abc]", "[k^=a]"], [[abc]]) == [2]
+  expect winners(["[k^=a]", "[k^=abc]", "[k=abc]"], [[abc]]) == [2]
+  p = Element { kind: "p", classes: "c", attributes: [("k", "ab")] }
+  expect winners(["#i", "p[k^=a]", ".c"], [[p], [Element { ..p, id: "i" }]]) == [1, 0]
+}
+
+test "^= goes on an ancestor, on a parent and in a :not" {
+  selectors = ["[lang^=de] p", "[lang^=de] > p", "p:not([lang^=de])"]
+  swiss = Element { kind: "div", attributes: [("lang", "de-CH")] }
+  expect matching(selectors, [swiss, Element { kind: "div" }, Element { kind: "p" }]) == [0, 2]
+  expect matching(selectors, [swiss, Element { kind: "p", attributes: [("lang", "de")] }]) == [0, 1]
+  expect matching(selectors, [Element { kind: "p", attributes: [("lang", "en")] }]) == [2]
+}
+
+test "an empty start matches nothing, even beside one that matches" {
+  attributes: List<(Text, Text)> = each([("k", "a")], [("k", "")], [])
+  path = [Element { kind: "p", attributes }]
+  expect matching([`[k^=""]`, ":not([k^=''])"], path) == [1]
+  expect matching([`[k^=""]`, ":not([k^=''])", "b[k^=a]"], path) == [1]
+}
+
+test "a start may be quoted, and only an attribute's first value counts" {
+  selectors = ["[ k ^= 'é ]' ]"]
+  expect matching(selectors, [Element { kind: "p", attributes: [("k", "é ]!")] }]) == [0]
+  expect matching(selectors, [Element { kind: "p", attributes: [("k", "x"), ("k", "é ]!")] }])
+    .is_empty()
+}
+
+test "nothing else stands for a start" {
+  text = each("a", "^k a", "k^", "^k", "^")
+  attributes: List<(Text, Text)> = [(text, "a"), (text, "k a")]
+  element = Element { kind: text, classes: text, id: text, attributes, states: text }
+  expect matching(["[k^=a]", "[id^=a]", "[class^=a]"], [element]).is_empty()
+}
+
 fn refused_at(selector: Str) -> Int? {
   _ = Sheet.compile([
     Rule { selector: "a", properties: [] },
@@ -133,7 +198,16 @@ fn refused_at(selector: Str) -> Int? {
 test refused_at {
   "a#"              => 2
   "a::before"       => 2
-  "[a^=b]"          => 2
+  "[a^=b]"          => none
+  "[a^b]"           => 3
+  "[a^ =b]"         => 3
+  "[a^=]"           => 4
+  "[^=b]"           => 1
+  "[a^=b i]"        => 6
+  "[a$=b]"          => 2
+  "[a*=b]"          => 2
+  "[a~=b]"          => 2
+  "[a|=b]"          => 2
   `[a="b`           => 5
   "[a]b"            => 3
   "li:nth-child(2)" => 12
