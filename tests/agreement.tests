@@ -8,15 +8,17 @@ import ./plain { PlainSheet }
 fn word(edit rng: Rng, words: Int) -> Text { "w{rng.below(words)}" }
 
 const odd_values = ["", "w0 w1", "a, b > c]"]
+const starts = ["", "w", "w0", "w1", "w0 ", "w0 w1", "w0 w2", "a, b"]
 
 fn random_mark(edit rng: Rng, words: Int) -> Text {
   name = word(edit rng, words)
-  match rng.below(5) {
+  match rng.below(7) {
     0 => "#{name}"
     1 => ":{name}"
     2 => "[{name}]"
     3 => "[{name}={word(edit rng, 2)}]"
-    else => "[ {name} = '{odd_values[rng.below(3)]}' ]"
+    4 => "[ {name} = '{odd_values[rng.below(3)]}' ]"
+    else => "[{name}^='{starts[rng.below(starts.size)]}']"
   }
 }
 
@@ -232,6 +234,31 @@ test "a document that's styled again and again, as it changes" (seed: u64) {
       if rng.chance(0.3) { expect resolver.resolve(elements(nodes)) == expected }
       expect resolver.depth() == nodes.size
     }
+  }
+}
+
+fn random_letters(edit rng: Rng, most: Int) -> Text {
+  List.filled_by(rng.below(most + 1), _ => ["a", "é", "è"][rng.below(3)]).join("")
+}
+
+// The larger sheet is compiled in batches, which meet the same starts in different orders.
+test "many starts that begin with one another, beside whole values" (seed: u64) {
+  var rng = random.new(seed)
+  rules = List.filled_by([5, 60, 1_001][rng.below(3)], index => {
+    operator = if rng.chance(0.8) { "^=" } else { "=" }
+    ask = "[{word(edit rng, 2)}{operator}'{random_letters(edit rng, 5)}']"
+    selector = ["_", "_", "_ *", "_ > *", "[w0^=a]:not(_)"][rng.below(5)].replace("_", ask)
+    Rule { selector, properties: [("only-{index}", "yes"), ("p{rng.below(5)}", "v")] }
+  })
+
+  sheet = Sheet.load(Sheet.compile(rules).bytes)
+  plain_sheet = PlainSheet.new(rules)
+  var resolver = Resolver.new(sheet, cache_bytes: [0, 1 << 40][rng.below(2)]), nodes = List<Node>()
+  for _ in 0..8 {
+    attributes = List.filled_by(rng.below(4), _ => (word(edit rng, 3), random_letters(edit rng, 6)))
+    nodes.truncate(rng.below(3))
+    nodes.push(Node { kind: "p", classes: "", attributes })
+    expect resolver.resolve(elements(nodes)) == plain_sheet.resolve(elements(nodes))
   }
 }
 

@@ -4,7 +4,14 @@
 
 import styletree { Element, Rule, Winner }
 
-type Ask = kind(Text) | class(Text) | id(Text) | state(Text) | attribute(Text) | value(Text, Text)
+type Ask =
+  | kind(Text)
+  | class(Text)
+  | id(Text)
+  | state(Text)
+  | attribute(Text)
+  | value(Text, Text)
+  | start(Text, Text)
 
 // Each ask comes with the answer that it needs, which is false inside a ":not".
 data Step { asks: List<(Ask, Bool)>, needs_direct_parent: Bool }
@@ -93,7 +100,14 @@ fn read_ask(edit rest: Str) -> Ask {
   if not eat(edit rest, "[") { return :kind(read_word(edit rest)) }
   name = read_word(edit rest)
   rest = rest.trim()
-  ask: Ask = if eat(edit rest, "=") { :value(name, read_word(edit rest)) } else { :attribute(name) }
+  ask: Ask = if eat(edit rest, "=") {
+    :value(name, read_word(edit rest))
+  } else if eat(edit rest, "^=") {
+    :start(name, read_word(edit rest))
+  } else {
+    :attribute(name)
+  }
+
   rest = rest.trim()[1..]
   ask
 }
@@ -107,7 +121,7 @@ fn read_word(edit rest: Str) -> Text {
     return text[1..end]
   }
 
-  end = text.bytes.find_where(byte => byte.is_space() or ".#:[]=),>".has(byte)) else text.size
+  end = text.bytes.find_where(byte => byte.is_space() or ".#:[]^=),>".has(byte)) else text.size
   rest = text[end..]
   text[..end]
 }
@@ -128,6 +142,9 @@ fn has(element: Element, ask: Ask) -> Bool {
     :attribute(name) => element.attributes.any(pair => pair.0 == name)
     :value(name, value) =>
       element.attributes.first_where(pair => pair.0 == name) is some(pair) and pair.1 == value
+    :start(name, start) => element.attributes.first_where(pair => pair.0 == name) is some(pair)
+      and not start.is_empty()
+      and pair.1.starts_with(start)
   }
 }
 
