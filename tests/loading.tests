@@ -15,11 +15,15 @@ fn sample(version: Int = 1) -> List<u8> {
   ]
 
   for i in 0..25 { rules.push(Rule { selector: "c{i} li", properties: [] }) }
-  if version == 2 {
+  if version is 2 | 4 {
     rules.push(Rule {
       selector: "#a:not(:b) > :not(p)[c=d], :not(li) li",
       properties: [("top", "1")],
     })
+  }
+
+  if version is 3 | 4 {
+    rules.push(Rule { selector: "[e^=f], [e^=fg], [e^=fh]", properties: [("width", "0")] })
   }
 
   Sheet.compile(rules).bytes
@@ -27,14 +31,15 @@ fn sample(version: Int = 1) -> List<u8> {
 
 const path = [
   Element { kind: "ul", id: "a" },
-  Element { kind: "li", classes: "größe", attributes: [("c", "d")] },
+  Element { kind: "li", classes: "größe", attributes: [("c", "d"), ("e", "fhi")] },
 ]
 
 test "saved bytes are loaded and used" {
-  version = each(1, 2)
+  version = each(1..=4)
   sheet = Sheet.load(sample(version))
   var resolver = Resolver.new(sheet)
-  expect resolver.resolve(path)[1].value == if version == 1 { "0" } else { "1" }
+  expect resolver.resolve(path)[1].value == if version is 1 | 3 { "0" } else { "1" }
+  expect resolver.resolve(path).any(winner => winner.property == "width") == (version is 3 | 4)
   expect resolver.resolve(path)[0] == Winner { property: "color", value: "grün", rule: 0 }
   expect Sheet.load(Sheet.compile([]).bytes) succeeds
 }
@@ -43,8 +48,12 @@ test "saved bytes are loaded and used" {
 test "the format hasn't changed" {
   bytes = sample()
   expect (bytes[4], bytes.size, bytes.load_le32(bytes.size - 4)) == (1, 689, 1681934019)
-  later = sample(2)
-  expect (later[4], later.size, later.load_le32(later.size - 4)) == (2, 889, 1276145147)
+  later = [2, 3, 4].map(version => {
+    saved = sample(version)
+    (Int(saved[4]), saved.size, Int(saved.load_le32(saved.size - 4)))
+  })
+
+  expect later == [(2, 889, 1276145147), (3, 874, 2339870810), (4, 1045, 1717337494)]
 }
 
 // The rules are "ul > li.a", which sets top to 0, and "ul *", which sets it to 1.
@@ -83,13 +92,14 @@ test "other files and other versions are named as such" {
   expect Sheet.load([]) fails :not_a_sheet
   expect Sheet.load(copy "a \{ color: red }".bytes) fails :not_a_sheet
   var bytes = sample()
-  bytes[4] = 9
-  expect Sheet.load(bytes) fails :unknown_version(9)
+  version: u8 = each(0, 5, 9)
+  bytes[4] = version
+  expect Sheet.load(bytes) fails LoadError.unknown_version(version)
   expect "{LoadError.unknown_version(9)}" == "the sheet has format 9, and only 1 to 4 can be read"
 }
 
 test "a sheet that's cut short, has grown or has a flipped bit is refused" {
-  bytes = sample(each(1, 2))
+  bytes = sample(each(1..=4))
   for size in 4..bytes.size { expect Sheet.load(bytes[..size]) fails :damaged }
   expect Sheet.load(bytes + [0]) fails :damaged
   for bit in 5 * 8..bytes.size * 8 {
@@ -116,7 +126,7 @@ fn try_forgery(take bytes: List<u8>) -> Bool {
 }
 
 test "no value of any one byte can crash a resolver, even with a forged checksum" {
-  bytes = sample(each(1, 2))
+  bytes = sample(each(1..=4))
   var accepted = 0
   for at in 0..bytes.size {
     for byte in 0..256 {
@@ -131,7 +141,7 @@ test "no value of any one byte can crash a resolver, even with a forged checksum
 
 // Small numbers are the likeliest to get past the checks.
 test "nor can several forged bytes" (changes: List<(u16, u8)>) {
-  var bytes = sample(each(1, 2))
+  var bytes = sample(each(1..=4))
   for (at, byte) in changes {
     spot = at % bytes.size
     before = replace(edit bytes[spot], byte % 16)
