@@ -38,6 +38,7 @@ fn branches_tried_beside_negations(count: Int) -> Int {
       "button:not(#aN)#bN",
       ":not(:aN):bN:not(aN)",
       ":not([aN])[type=bN]",
+      ":not([type^=aN])[type^=subN]",
       ":not(.aN) .bN",
       ".bN :not(.aN)",
       ".bN > button:not(.aN)",
@@ -107,6 +108,20 @@ test "ids, states, attributes and values that no rule mentions take no room, how
     resolver.leave()
     resolver.enter(Element { ..list, kind: "li", attributes: [(text, "d")] })
     expect resolver.appearance() == first and resolver.bytes_used() == used
+  }
+}
+
+test "nor does the rest of a value, after the starts that rules mention" {
+  compiled =
+    Sheet.compile([Rule { selector: "[k^=ab] li, [k^=abcd], [k^='']", properties: [("top", "0")] }])
+  var resolver = Resolver.new(compiled)
+  first =
+    resolver.resolve([Element { kind: "ul", attributes: [("k", "ab")] }, Element { kind: "li" }])
+  used = resolver.bytes_used()
+  for value in ["aba", "abc", "abce", "ab".repeat(70_000)] {
+    list = Element { kind: "ul", attributes: [("k", value)] }
+    expect resolver.resolve([list, Element { kind: "li" }]) == first
+    expect first.size == 1 and resolver.bytes_used() == used
   }
 }
 

@@ -15,6 +15,7 @@ fn main() {
   very_deep()
   very_many_classes()
   very_many_marks()
+  very_many_starts()
   very_many_negations()
   very_many_ties()
   very_many_properties()
@@ -90,6 +91,26 @@ fn very_many_marks() {
 
   path = [Element { kind: "p", id: long, attributes, states }]
   check(matching(selectors, path) == [0, 1, 3], "an element with 100,000 states and attributes")
+}
+
+fn very_many_starts() {
+  words = List.filled_by(100_000, i => "m{i}")
+  long = "x".repeat(20_000_000)
+  attributes = words.map(word => (word, "{word}!")) + [("k", "{long}a!")]
+  selectors: List<Text> = [
+    words.map(word => "[{word}^={word}]").join(""),
+    "[m99999^=m9999a]",
+    "[k^={long}a]",
+    "[k^={long}b]",
+    "[k^={long}]",
+  ]
+
+  path = [Element { kind: "p", attributes }]
+  check(matching(selectors, path) == [0, 2, 4], "100,000 attributes with starts, and one of 20 MB")
+
+  nested = List.filled_by(5_000, i => "[k^='{long[..i]}']")
+  found = matching(nested, [Element { kind: "p", attributes: [("k", long[..4_000])] }])
+  check(found.sorted() == List.filled_by(4_000, i => i + 1), "a value that has 4,000 starts")
 }
 
 fn very_many_negations() {

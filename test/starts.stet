@@ -1,0 +1,54 @@
+// Times values beside a few "^=" rules that they don't match, and beside very many.
+
+import styletree { Element, Resolver, Rule, Sheet }
+
+data SlowedDown { what: Text, beside_few: Duration, beside_many: Duration }
+type Link = List<(Text, Text)>
+
+fn main() {
+  compare("starts that share the value's beginning", 500_000, i => "/orders/{i}/")
+  compare("starts of every length", 3_000, i => "/{"z".repeat(i + 1)}")
+  compare("starts that part from it at every offset", 3_000, i => "/orders/{"x".repeat(i)}y")
+  compare("starts that begin with one another", 3_000, i => "/orders/xy{"x".repeat(i)}")
+}
+
+fn compare(what: Str, count: Size, start_of: fn(Int) -> Text) {
+  few = sheet_with(List.filled_by(30, start_of))
+  many = sheet_with(List.filled_by(count, start_of))
+
+  // Short values show the cost of each step, and long ones how many steps there are.
+  for longest in [20, 2_000] {
+    links = List<Link>.filled_by(5_000, i => [("href", "/orders/{"x".repeat(i % longest)}{i}-")])
+
+    // The runs alternate and the best of each is kept, so a busy machine favors neither.
+    var beside_few = 1h, beside_many = 1h
+    for _ in 0..25 {
+      beside_few = min(beside_few, time_to_style(few, links))
+      beside_many = min(beside_many, time_to_style(many, links))
+    }
+
+    if beside_many > beside_few * 3 { fail SlowedDown { what, beside_few, beside_many } }
+    Console.print(
+      "ok: {beside_few} beside 30 {what}, and {beside_many} beside {count.with_commas()}"
+    )
+  }
+}
+
+fn sheet_with(starts: [Text]) -> Sheet {
+  Sheet.compile(
+    [Rule { selector: "a[href^='/orders/']", properties: [("color", "green")] }]
+      + starts.map(start => Rule { selector: "a[href^='{start}']", properties: [("top", "0")] })
+  )
+}
+
+fn time_to_style(sheet: Sheet, links: [Link]) -> Duration {
+  var resolver = Resolver.new(sheet)
+  start = Clock.monotonic()
+  for attributes in links {
+    resolver.enter(Element { kind: "a", attributes })
+    if resolver.appearance().size != 1 { panic("each link matches one rule") }
+    resolver.leave()
+  }
+
+  Clock.monotonic() - start
+}
