@@ -161,8 +161,12 @@ spec fn of_attributes(attributes: [(Text, Text)], sheet_names: Names) -> [u32] {
   if own.is_empty() or any pair in earlier { pair.0 == name } {
     of_attributes(earlier, sheet_names)
   } else {
-    of_attributes(earlier, sheet_names) + own + of_text(name, value, sheet_names)
+    of_attributes(earlier, sheet_names) + own + of_value(own[0], name, value, sheet_names)
   }
+}
+
+spec fn of_value(attribute: u32, name: [u8], value: [u8], sheet_names: Names) -> [u32] {
+  of_text(name, value, sheet_names) + sheet_names.prefixes_of(attribute, name, value)
 }
 
 spec fn of_text(qualifier: [u8], text: [u8], sheet_names: Names) -> [u32] {
@@ -200,6 +204,8 @@ proof fn one_more(attributes: [(Text, Text)], done: Int, sheet_names: Names) {
     == if own.is_empty() or is_among(attributes[..done], own[0], sheet_names) {
       of_attributes(attributes[..done], sheet_names)
     } else {
-      of_attributes(attributes[..done], sheet_names) + own + of_text(name, value, sheet_names)
+      of_attributes(attributes[..done], sheet_names)
+        + own
+        + of_value(own[0], name, value, sheet_names)
     }
 }

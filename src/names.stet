@@ -175,14 +175,51 @@ pub inline fn Names.list_prefixes(
   edit found: List<u32>,
 ) {
   proved require @is_valid()
+  claim never panics
+  claim terminates
+  claim found == old found + @prefixes_of(attribute, name, value)
 
   if @prefixes is some(all) { all.list(self, attribute, name, value, edit found) }
 }
+
+pub spec fn Names.prefixes_of(self, attribute: u32, name: [u8], value: [u8]) -> [u32] {
+  opaque
+
+  claim every mark in result {
+    universal < mark < @count() and @is_start_of(mark, name, value)
+  }
+
+  if @prefixes is some(all) { all.below(self, attribute, 0, name, value) } else { [] }
+}
+
+// Whether a mark is one of this attribute's prefixes, and a value begins with its start.
+pub spec fn Names.is_start_of(self, mark: u32, attribute: [u8], value: [u8]) -> Bool {
+  start = @start(mark, attribute)
+  not start.is_empty() and start.is_prefix_of(value)
+}
+
+pub spec fn Names.start(self, mark: u32, attribute: [u8]) -> [u8] {
+  opaque
+
+  claim result.is_empty()
+    or (is_class(mark) and @word_of(mark) == ['^'] + attribute + [' '] + result)
+
+  head = ['^'] + attribute + [' ']
+  if is_class(mark) and head.is_prefix_of(@word_of(mark)) {
+    @word_of(mark)[head.size..]
+  } else {
+    []
+  }
+}
+
+pub spec fn Names.word_of(self, name: Int) -> [u8] { @words.item(name / 2) }
 
 // Returns the start of one of this attribute's prefixes, and nothing for any other name.
 pub inline fn Names.start_of(self, mark: u32, attribute: [u8]) -> [u8] {
   from self
   proved require @is_valid(), mark < @count()
+  claim never panics
+  claim result == @start(mark, attribute)
 
   word = @words.at(mark / 2).bytes
   text_start = attribute.size + 2

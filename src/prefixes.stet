@@ -103,10 +103,12 @@ pub fn Prefixes.read(edit input: Cursor) -> Prefixes? {
 pub spec fn Prefixes.is_valid(self, name_count: Int) -> Bool {
   opaque
 
+  @is_whole() and @marks.stays_below(name_count) and @shorter.stays_below(name_count)
+}
+
+spec fn Prefixes.is_whole(self) -> Bool {
   @marks.size == @parents.size == @offsets.size == @bytes.size
-    and @marks.stays_below(name_count)
     and @first_shorter.divides(@marks.size, @shorter.size)
-    and @shorter.stays_below(name_count)
     and @children.items.stays_below(@marks.size)
 }
 
@@ -133,9 +135,12 @@ pub fn Prefixes.list(
   proved require sheet_names.is_valid(), @is_valid(sheet_names.count())
   claim never panics
   claim terminates
+  claim found == old found + @below(sheet_names, attribute, 0, name, value)
 
   var parent = attribute, offset = 0
   while offset < value.size {
+    invariant found + @below(sheet_names, parent, offset, name, value)
+      == old found + @below(sheet_names, attribute, 0, name, value)
     decreases value.size - offset
 
     node = @child(Fork { parent, offset, byte: value[offset] }) else return
@@ -152,6 +157,11 @@ pub fn Prefixes.list(
 }
 
 inline fn Prefixes.child(self, fork: Fork) -> u32? {
+  proved require @is_whole()
+  claim never panics
+  claim terminates
+  claim if result is some(node) { node < @marks.size }
+
   @children.find(fork.hash(), node => @is_led_to(node, fork))
 }
 
@@ -170,11 +180,84 @@ inline fn Prefixes.list_shorter(
   value: [u8],
   edit found: List<u32>,
 ) {
+  proved require sheet_names.is_valid(), @is_valid(sheet_names.count()), node < @marks.size
+  claim never panics
+  claim found
+    == old found + @shorter_from(sheet_names, node, @first_shorter.item(node), name, value)
+
   (first, end) = @first_shorter.range(node)
   for index in first..end {
+    invariant found + @shorter_from(sheet_names, node, index, name, value)
+      == old found + @shorter_from(sheet_names, node, first, name, value)
+
     mark = @shorter.at(index)
     start = sheet_names.start_of(mark, name)
     if start.is_empty() or not value.starts_with(start) { return }
     found.push(mark)
   }
+}
+
+// The prefixes that a lookup finds once a value has parted from a parent at an offset.
+pub spec fn Prefixes.below(
+  self,
+  sheet_names: Names,
+  parent: u32,
+  offset: Int,
+  name: [u8],
+  value: [u8],
+) -> [u32] {
+  opaque
+
+  decreases max(value.size - offset, 0)
+  claim every mark in result {
+    mark < sheet_names.count() and sheet_names.is_start_of(mark, name, value)
+  }
+
+  // Code can't hold a longer value.
+  if not @is_valid(sheet_names.count()) or not (0 <= offset < min(value.size, 1 << 48)) {
+    return []
+  }
+
+  node = @child(Fork { parent, offset, byte: value[offset] }) else return []
+  mark = @marks.item(node)
+  start = sheet_names.start(mark, name)
+  shared = shared_size(start, value)
+  if shared <= offset { return [] }
+  @shorter_from(sheet_names, node, @first_shorter.item(node), name, value)
+    + (if shared == start.size { [mark] } else { [] })
+    + @below(sheet_names, mark, shared, name, value)
+}
+
+spec fn Prefixes.shorter_from(
+  self,
+  sheet_names: Names,
+  node: u32,
+  index: Int,
+  name: [u8],
+  value: [u8],
+) -> [u32] {
+  opaque
+
+  decreases max(@first_shorter.item(node + 1) - index, 0)
+  claim every mark in result {
+    mark < sheet_names.count() and sheet_names.is_start_of(mark, name, value)
+  }
+
+  mark = @shorter.item(index)
+  if index >= @first_shorter.item(node + 1)
+      or mark >= sheet_names.count()
+      or not sheet_names.is_start_of(mark, name, value) {
+    return []
+  }
+
+  [mark] + @shorter_from(sheet_names, node, index + 1, name, value)
+}
+
+spec fn shared_size(a: [u8], b: [u8]) -> Int {
+  opaque
+
+  claim 0 <= result <= min(a.size, b.size) and every i in 0..result { a[i] == b[i] }
+  claim result == min(a.size, b.size) or a[result] != b[result]
+
+  if a.is_empty() or b.is_empty() or a[0] != b[0] { 0 } else { 1 + shared_size(a[1..], b[1..]) }
 }
