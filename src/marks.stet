@@ -172,7 +172,9 @@ spec fn of_value(attribute: u32, name: [u8], value: [u8], sheet_names: Names) ->
 spec fn of_text(qualifier: [u8], text: [u8], sheet_names: Names) -> [u32] {
   opaque
 
-  claim every name in result { names.universal < name < sheet_names.count() }
+  claim every name in result {
+    names.universal < name < sheet_names.count() and sheet_names.word_of(name).first() == ' '
+  }
 
   // Code can't hold longer text.
   if not sheet_names.is_valid() or max(qualifier.size, text.size) > 1 << 48 { return [] }
@@ -208,4 +210,56 @@ proof fn one_more(attributes: [(Text, Text)], done: Int, sheet_names: Names) {
         + own
         + of_value(own[0], name, value, sheet_names)
     }
+}
+
+// An element has the mark of "[name^=start]" exactly when the start isn't empty and the attribute's
+// value begins with it. To miss none, the index only has to find the start itself.
+pub proof fn has_prefix(element: Element, name: [u8], start: [u8], mark: u32, sheet_names: Names) {
+  require sheet_names.is_prefix(mark, name, start)
+
+  spec should_match = not start.is_empty() and begins(element.attributes, name, start)
+  claim if of(element, sheet_names).has(mark) { should_match }
+  claim if should_match and is_indexed(mark, name, start, sheet_names) {
+    of(element, sheet_names).has(mark)
+  }
+
+  is_among_attributes(element.attributes, name, start, mark, sheet_names)
+}
+
+// Whether the first attribute with a name has a value that begins with a start.
+spec fn begins(attributes: [(Text, Text)], name: [u8], start: [u8]) -> Bool {
+  any i, (own, value) in attributes {
+    own.bytes == name
+      and start.is_prefix_of(value.bytes)
+      and every j in 0..i { attributes[j].0.bytes != name }
+  }
+}
+
+spec fn is_indexed(mark: u32, name: [u8], start: [u8], sheet_names: Names) -> Bool {
+  of_text(names.attribute_qualifier, name, sheet_names).first() is some(attribute)
+    and sheet_names.prefixes_of(attribute, name, start).has(mark)
+}
+
+proof fn is_among_attributes(
+  attributes: [(Text, Text)],
+  name: [u8],
+  start: [u8],
+  mark: u32,
+  sheet_names: Names,
+) {
+  require sheet_names.is_prefix(mark, name, start)
+  claim if of_attributes(attributes, sheet_names).has(mark) {
+    not start.is_empty() and begins(attributes, name, start)
+  }
+
+  claim if is_indexed(mark, name, start, sheet_names) and begins(attributes, name, start) {
+    of_attributes(attributes, sheet_names).has(mark)
+  }
+
+  (own, value) = attributes.last() else return
+  is_among_attributes(attributes[..attributes.size - 1], name, start, mark, sheet_names)
+  attribute = of_text(names.attribute_qualifier, own, sheet_names).first() else return
+  if start.is_prefix_of(value.bytes) {
+    names.ignores_the_rest(sheet_names, attribute, name, start, value)
+  }
 }

@@ -192,6 +192,24 @@ pub spec fn Names.prefixes_of(self, attribute: u32, name: [u8], value: [u8]) -> 
   if @prefixes is some(all) { all.below(self, attribute, 0, name, value) } else { [] }
 }
 
+// What's found for a start is found for every value that begins with it.
+pub proof fn ignores_the_rest(
+  sheet_names: Names,
+  attribute: u32,
+  name: [u8],
+  start: [u8],
+  value: [u8],
+) {
+  require start.is_prefix_of(value)
+  claim every mark in sheet_names.prefixes_of(attribute, name, start) {
+    sheet_names.prefixes_of(attribute, name, value).has(mark)
+  }
+
+  if sheet_names.prefixes is some(all) {
+    prefixes.finds_more(all, sheet_names, attribute, 0, name, start, value)
+  }
+}
+
 // Whether a mark is one of this attribute's prefixes, and a value begins with its start.
 pub spec fn Names.is_start_of(self, mark: u32, attribute: [u8], value: [u8]) -> Bool {
   start = @start(mark, attribute)
@@ -201,15 +219,15 @@ pub spec fn Names.is_start_of(self, mark: u32, attribute: [u8], value: [u8]) -> 
 pub spec fn Names.start(self, mark: u32, attribute: [u8]) -> [u8] {
   opaque
 
-  claim result.is_empty()
-    or (is_class(mark) and @word_of(mark) == ['^'] + attribute + [' '] + result)
+  claim result.is_empty() or @is_prefix(mark, attribute, result)
 
-  head = ['^'] + attribute + [' ']
-  if is_class(mark) and head.is_prefix_of(@word_of(mark)) {
-    @word_of(mark)[head.size..]
-  } else {
-    []
-  }
+  start = @word_of(mark).slice(attribute.size + 2, @word_of(mark).size) else []
+  if @is_prefix(mark, attribute, start) { start } else { [] }
+}
+
+// Whether a mark is that of "[attribute^=start]".
+pub spec fn Names.is_prefix(self, mark: u32, attribute: [u8], start: [u8]) -> Bool {
+  is_class(mark) and @word_of(mark) == ['^'] + attribute + [' '] + start and not attribute.has(' ')
 }
 
 pub spec fn Names.word_of(self, name: Int) -> [u8] { @words.item(name / 2) }
@@ -222,14 +240,9 @@ pub inline fn Names.start_of(self, mark: u32, attribute: [u8]) -> [u8] {
   claim result == @start(mark, attribute)
 
   word = @words.at(mark / 2).bytes
-  text_start = attribute.size + 2
-  is_prefix = is_class(mark)
-    and word.size >= text_start
-    and word[0] == '^'
-    and word[1..text_start - 1] == attribute
-    and word[text_start - 1] == ' '
-
-  if is_prefix { word[text_start..] } else { [] }
+  if not is_class(mark) or word.get(0) != '^' { return [] }
+  (own, start) = word[1..].cut(' ')
+  if own == attribute { start else [] } else { [] }
 }
 
 // Adds the names of an element's kind and classes to `found`, apart from the universal one.

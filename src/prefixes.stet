@@ -261,3 +261,51 @@ spec fn shared_size(a: [u8], b: [u8]) -> Int {
 
   if a.is_empty() or b.is_empty() or a[0] != b[0] { 0 } else { 1 + shared_size(a[1..], b[1..]) }
 }
+
+// A longer value takes the same forks, for as far as the shorter one goes.
+pub proof fn finds_more(
+  all: Prefixes,
+  sheet_names: Names,
+  parent: u32,
+  offset: Int,
+  name: [u8],
+  short: [u8],
+  long: [u8],
+) {
+  require short.is_prefix_of(long)
+  decreases max(short.size - offset, 0)
+  claim every mark in all.below(sheet_names, parent, offset, name, short) {
+    all.below(sheet_names, parent, offset, name, long).has(mark)
+  }
+
+  if not all.is_valid(sheet_names.count()) or not (0 <= offset < min(short.size, 1 << 48)) {
+    return
+  }
+
+  node = all.child(Fork { parent, offset, byte: short[offset] }) else return
+  own = all.marks.item(node)
+  shared = shared_size(sheet_names.start(own, name), short)
+  if shared <= offset { return }
+  prove shared == min(shared_size(sheet_names.start(own, name), long), short.size)
+  finds_more_shorter(all, sheet_names, node, all.first_shorter.item(node), name, short, long)
+  finds_more(all, sheet_names, own, shared, name, short, long)
+}
+
+proof fn finds_more_shorter(
+  all: Prefixes,
+  sheet_names: Names,
+  node: u32,
+  index: Int,
+  name: [u8],
+  short: [u8],
+  long: [u8],
+) {
+  require short.is_prefix_of(long)
+  decreases max(all.first_shorter.item(node + 1) - index, 0)
+  claim all.shorter_from(sheet_names, node, index, name, short)
+    .is_prefix_of(all.shorter_from(sheet_names, node, index, name, long))
+
+  if index < all.first_shorter.item(node + 1) {
+    finds_more_shorter(all, sheet_names, node, index + 1, name, short, long)
+  }
+}
