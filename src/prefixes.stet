@@ -15,6 +15,7 @@
 //   children       a hash index of the nodes, by parent, offset and byte
 
 import cursor { Cursor }
+import hint
 import ./column { Column }
 import ./column_writer { TooLarge }
 import ./hash_index { HashIndex }
@@ -137,6 +138,8 @@ pub fn Prefixes.list(
   claim terminates
   claim found == old found + @below(sheet_names, attribute, 0, name, value)
 
+  // Inlined, this slows the reading of attributes even in a sheet that has no prefixes.
+  hint.no_inline()
   var parent = attribute, offset = 0
   while offset < value.size {
     invariant found + @below(sheet_names, parent, offset, name, value)
