@@ -24,6 +24,7 @@ None. SPEC.md is a brief, and where it's silent, the package follows CSS.
 - Kinds, classes, ids, states and attributes never stand for one another, so `[id]` and `[class]` look only at attributes.
 - A `:not` holds exactly one kind, class, id, state or attribute test. A missing parent or ancestor matches nothing, not even a `:not`.
 - A rule that would match but for its `:not` is tested for each new element. Rules with the same selector share that test.
+- Each `start` that a value begins with is compared in full on every visit, even if its rule asks for something else too. A value that has 4,000 of them, one for each of its bytes, takes 0.2 ms.
 - An element may have a state called `not`, but no selector can ask for it.
 - `*` adds nothing to specificity, and `>` adds no more than a space does.
 - One bad selector fails the whole compilation. No rule is ever skipped.
