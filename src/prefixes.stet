@@ -15,7 +15,6 @@
 //   children       a hash index of the nodes, by parent, offset and byte
 
 import cursor { Cursor }
-import hint
 import ./column { Column }
 import ./column_writer { TooLarge }
 import ./hash_index { HashIndex }
@@ -124,8 +123,9 @@ pub fn Prefixes.is_sound(self, name_count: Int) -> Bool {
 }
 
 // Adds the prefixes that an attribute's value begins with to `found`. It takes the attribute's mark
-// and its name.
-pub fn Prefixes.list(
+// and its name. A `simd fn` isn't inlined, which would slow the reading of attributes even in a
+// sheet that has no prefixes.
+pub simd fn Prefixes.list(
   self,
   sheet_names: Names,
   attribute: u32,
@@ -138,8 +138,6 @@ pub fn Prefixes.list(
   claim terminates
   claim found == old found + @below(sheet_names, attribute, 0, name, value)
 
-  // Inlined, this slows the reading of attributes even in a sheet that has no prefixes.
-  hint.no_inline()
   var parent = attribute, offset = 0
   while offset < value.size {
     invariant found + @below(sheet_names, parent, offset, name, value)
