@@ -22,9 +22,9 @@ fn compare(what: Str, count: Size, start_of: fn(Int) -> Text) {
 
     // The runs alternate and the best of each is kept, so a busy machine favors neither.
     var beside_few = 1h, beside_many = 1h
-    for _ in 0..25 {
-      beside_few = min(beside_few, time_to_style(few, links))
-      beside_many = min(beside_many, time_to_style(many, links))
+    for _ in 0..10 {
+      beside_few = min(beside_few, best_time(few, links))
+      beside_many = min(beside_many, best_time(many, links))
     }
 
     if beside_many > beside_few * 3 { fail SlowedDown { what, beside_few, beside_many } }
@@ -41,8 +41,15 @@ fn sheet_with(starts: [Text]) -> Sheet {
   )
 }
 
-fn time_to_style(sheet: Sheet, links: [Link]) -> Duration {
-  var resolver = Resolver.new(sheet)
+// Every pass looks up every value. The first also waits for the sheet to reach the processor's
+// cache, which depends on what else the machine is doing.
+fn best_time(sheet: Sheet, links: [Link]) -> Duration {
+  var resolver = Resolver.new(sheet), best = 1h
+  for _ in 0..4 { best = min(best, time_to_style(links, edit resolver)) }
+  best
+}
+
+fn time_to_style(links: [Link], edit resolver: Resolver) -> Duration {
   start = Clock.monotonic()
   for attributes in links {
     resolver.enter(Element { kind: "a", attributes })
