@@ -31,3 +31,34 @@ Both break rule 5 of NOTES.md, which is from the ticket in 767eb54: "A rule that
 - A `leave` with nothing entered panics, so a caller that follows a document's stray closing tag has to check `depth()` first.
 
 The owner has settled the other gaps, and they're much as NOTES.md says. A path 100,000 deep took 3.6 s and 2.8 GB, 50,000 colliding names took 0.8 s to compile, and 30,000 matching selectors with 30,000 properties took 3 s.
+
+## 2027-01-09, second review, at 20012e1
+I found no wrong answer, lost data or panic. I found that a program which resolves elements can't be released, and one more bug of speed. The code hasn't changed since the first review, so its two bugs and four gaps are still open.
+
+### What I tried
+I looked where the first review didn't, again through callers in other projects.
+- Shipping a caller with `stet release`, which is bug 1.
+- 1,500 random sheets and 210,000 appearances, against my own Python model. They had paths up to about 1,100 deep, runs of up to 256 `>`s, sheets on both sides of 1,000 rules and of 65,535 names, and classes on both sides of 65,535 bytes. Resolvers were copied in the middle of a walk, `resolve` was mixed with `enter` and `leave`, and winners were only read at the end, after the cache had been forgotten. All agreed, and a fifth were repeated on one, two and three cores.
+- Compiling in a `const`, in a canceled task, in `tasks.isolated`, after a compile that was stopped, and eight at once. The bytes were always the same.
+- 150 sheets of up to 80,000 rules, from the first compiler at 794719a. Today's have the same sizes and checksums.
+- Seven ways to fill caches of 16, 128 and 256 MB. The worst peaks were 34, 156 and 268 MB, so the first two are within README.md's.
+- A sheet of 4.4 GB, which loads and answers rightly, and 4.4 GB of values, which are refused as too large.
+- About 50 regular patterns of names, branches and starts, in up to 505,000 rules. Each compiled in under 0.1 s.
+- Styling every level of a path 100,000 deep took 0.7 s, and 400,000 visits below an element that's too long to remember took 0.13 s.
+
+### Bugs
+**1. A program that uses a `Resolver` can't be released, not even README.md's example.**
+- Input: run `stet new app tool`, and there `stet add PATH/TO/THIS/FOLDER ui/styletree`. Replace src/main.stet with README.md's first example, delete the starter's src/rules.stet and tests, and run `stet release`. This was with stet 20270105-b000e3838.
+- Right: a release that prints the example's two lines. SPEC.md asks for "a package that other programs import", and a release is how they ship.
+- Seen, on every try:
+  ```text
+  deps/ui.styletree/src/cascade.stet:49: not proved: the proof obligation on proofs/history.stet:226 isn't proved. The search reached its limit at the step at proofs/history.stet:226.
+  release: FAILED: the claim at deps/ui.styletree/src/cascade.stet:49 isn't proved.
+  ```
+- The caller's `stet prove` fails too. It doesn't help to pass `--thorough` or `--fresh`, or to give the caller a copy of proofs/found/. Two other callers that resolve failed in the same way, and so did the example with the package at a5fc038 and 1087a43. At 794719a it's released.
+- A caller that only compiles, or only loads, is released. `stet build` works, and `stet prove deps` passes. So do `stet prove` and `stet release` in the package itself, so its own checks don't show this.
+
+**2. Rules that style an element's ancestors slow the element, though it lacks what they ask for.**
+- Input: the rule `p`, and 1,200 rules `.a0` to `.a1199`. The document is 200 nested `div`s, each with six of those classes and none with the same, and inside them 100,000 `p`s, each with only a class `z{i}` of its own. One new resolver walks it, and is asked for the appearance of each `p` and no `div`.
+- Right: about the 27 ms that it takes with `p` alone, by rule 5 of NOTES.md, since each other rule asks the `p` for a class that it lacks. It does take that with `.a{i} button` in place of `.a{i}`, and 31 ms if the rules go on to `.a49999`.
+- Seen: 305 ms, or 11 times as long. It's twice as long at an ordinary 30 deep with 180 rules, and 30 times at 2,000 deep with one class and one rule for each level.
