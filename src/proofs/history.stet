@@ -214,6 +214,9 @@ proof fn new_record_is_stored(
 ) {
   require are_stored(all, before, is_wide), all.has(outside), added.look == looks.unknown
   require before.is_prefix_of(after), after.size % alignment == 0
+
+  // A proof's lists may be of any size, but a record's offset has to fit in a key.
+  require before.size <= Int.max_value()
   require is_laid_out(added, after, before.size, is_wide),
     end_of(added, before.size, is_wide) <= after.size
   require has_new_header(
