@@ -1,0 +1,79 @@
+// Times documents beside rules that ask their elements for something that they lack, though they
+// mention things that those elements or their ancestors have.
+
+import styletree { Element, Resolver, Rule, Sheet, Winner }
+
+data SlowedDown { what: Text, without: Duration, beside: Duration }
+
+// The elements of a document are listed in the order that they're written.
+data Node {
+  depth: Int,
+  kind: Text,
+  classes: Text = "",
+  id: Text = "",
+  attributes: List<(Text, Text)> = [],
+  is_asked: Bool = true,
+}
+
+fn main() {
+  styled_ancestors(depth: 200, classes_each: 6)
+  styled_ancestors(depth: 30, classes_each: 6)
+  styled_ancestors(depth: 2_000, classes_each: 1)
+}
+
+fn styled_ancestors(depth: Size, classes_each: Size) {
+  divs = List.filled_by(depth, level => {
+    classes = numbered("aN", classes_each * (level + 1)).last_items(classes_each).join(" ")
+    Node { depth: level, kind: "div", classes, is_asked: false }
+  })
+
+  document = divs + numbered("zN", 100_000).map(classes => Node { depth, kind: "p", classes })
+  compare("rules for {depth} ancestors", document, ["p"], [], numbered(".aN", depth * classes_each))
+}
+
+// Puts each number below `count` in place of the N.
+fn numbered(shape: Str, count: Size) -> List<Text> {
+  List.filled_by(count, i => shape.replace("N", "{i}"))
+}
+
+// Both sheets begin with the shared selectors, and the first of those styles each element that's
+// asked about.
+fn compare(what: Str, document: [Node], shared: [Text], harmless: [Text], suspect: [Text]) {
+  (plain_sheet, suspect_sheet) = (sheet_of(shared + harmless), sheet_of(shared + suspect))
+
+  // The runs alternate and the best of each is kept, so a busy machine favors neither.
+  var without = 1h, beside = 1h
+  for _ in 0..15 {
+    without = min(without, time_to_walk(plain_sheet, document))
+    beside = min(beside, time_to_walk(suspect_sheet, document))
+  }
+
+  if beside > without * 3 { fail SlowedDown { what, without, beside } }
+  Console.print("ok: {beside} beside {what}, and {without} without")
+}
+
+fn sheet_of(selectors: [Text]) -> Sheet {
+  Sheet.compile(List.filled_by(selectors.size, i => {
+    Rule { selector: selectors[i], properties: [("color", if i == 0 { "black" } else { "red" })] }
+  }))
+}
+
+fn time_to_walk(sheet: Sheet, document: [Node]) -> Duration {
+  start = Clock.monotonic()
+  var resolver = Resolver.new(sheet)
+  for node in document {
+    while resolver.depth() > node.depth { resolver.leave() }
+    resolver.enter(Element {
+      kind: node.kind,
+      classes: node.classes,
+      id: node.id,
+      attributes: node.attributes,
+    })
+
+    if node.is_asked and resolver.appearance() != [black] { panic("only rule 0 matches") }
+  }
+
+  Clock.monotonic() - start
+}
+
+const black = Winner { property: "color", value: "black", rule: 0 }
