@@ -1,3 +1,4 @@
+import random
 import sim
 import ./styles { Rule }
 
@@ -64,6 +65,35 @@ fn branches_tried_beside_negations(count: Int) -> Int {
 test "nor do they if they have a :not, wherever it's written" {
   tried = branches_tried_beside_negations(30)
   expect tried < 40 and branches_tried_beside_negations(3000) == tried
+}
+
+// Returns how many branches are tried for a paragraph, once one of its siblings has been styled.
+fn branches_tried_inside(outer: [Text], classes: Str, selectors: [Text]) -> Int {
+  compiled = Sheet.compile(selectors.map(selector => Rule { selector, properties: [] }))
+  var resolver = Resolver.new(compiled)
+  for own in outer { resolver.enter(Element { kind: "div", classes: own }) }
+  for own in ["{classes} first", "{classes} second"] {
+    resolver.enter(Element { kind: "p", classes: own })
+    _ = resolver.appearance()
+    resolver.leave()
+  }
+
+  resolver.search.branches_tried
+}
+
+test "what only its ancestors have adds no work for an element, wherever rules ask for it" (
+  seed: u64,
+) {
+  var rng = random.new(seed), selectors: List<Text> = ["p", ".own", ".a0 p"]
+  depth = rng.between(150, 300)
+  outer = List.filled_by(depth, i => "a{i} b{i}")
+  shapes = [".aN", "p.aN", ".own.aN", ".aN.bN", ".b0 .aN", ".bN > p.aN", ".aN:not(.b0)", ".xN p"]
+  for shape in shapes.filter(_ => rng.chance(0.4)) {
+    for i in 0..rng.between(1, depth) { selectors.push(shape.replace("N", "{i}")) }
+  }
+
+  // It gets to five nodes at most, and may read the 24 children of each one that isn't wide.
+  expect branches_tried_inside(outer, "own", selectors) <= 5 * 24
 }
 
 test "rules with the same :not are tested once" {
