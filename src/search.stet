@@ -161,7 +161,8 @@ inline fn Search.visit_children(
 
   deepest = @visits.set_reach(parent, words)
   proof reach_is_right(@visits, parent, deepest)
-  if selectors.is_wide(first, end) and end - first > lineage.distinct_count() {
+  if selectors.is_wide(first, end)
+      and end - first > @nearby_count(lineage, proof_only(parent), words) {
     @look_up_children(selectors, lineage, parent, deepest, words)
     return
   }
@@ -182,6 +183,16 @@ inline fn Search.visit_children(
     visit = Visit { node: u32(child), parent }
     @try_branch(selectors, lineage, visit, selectors.branch_to(child), words)
   }
+}
+
+// How many names there are to look up for the same element and its parent. Those of the other
+// ancestors don't count, since a memo saves looking them up again.
+inline fn Search.nearby_count(self, lineage: Lineage, parent: ProofOnly<u32>, words: Size) -> Int {
+  proved require @is_walking(@tree, lineage, words), @has_full_reach(parent)
+  claim never panics
+
+  lineage.names_covering(@visits.reach_of(:same, words)).size
+    + lineage.names_covering(@visits.reach_of(:parent, words)).size
 }
 
 // A wide node may have thousands of children, so this starts from the few names that are in reach.
