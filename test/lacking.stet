@@ -19,6 +19,10 @@ fn main() {
   styled_ancestors(depth: 200, classes_each: 6)
   styled_ancestors(depth: 30, classes_each: 6)
   styled_ancestors(depth: 2_000, classes_each: 1)
+  for lacked in ["button", ".missing"] {
+    shared_classes(lacked, class_count: 30, chosen: 4)
+    shared_classes(lacked, class_count: 12, chosen: 3)
+  }
 }
 
 fn styled_ancestors(depth: Size, classes_each: Size) {
@@ -29,6 +33,26 @@ fn styled_ancestors(depth: Size, classes_each: Size) {
 
   document = divs + numbered("zN", 100_000).map(classes => Node { depth, kind: "p", classes })
   compare("rules for {depth} ancestors", document, ["p"], [], numbered(".aN", depth * classes_each))
+}
+
+fn shared_classes(lacked: Str, class_count: Size, chosen: Size) {
+  classes = numbered("uN", class_count)
+  document = numbered("{classes.join(" ")} zN", 5_000)
+    .map(own => { Node { depth: 0, kind: "p", classes: own } })
+
+  rules = choices(classes, chosen).map(choice => "{lacked}{choice}")
+  shared: List<Text> = ["p", "button.{classes.join(".")}"]
+  compare("{rules.size} rules like {rules[0]}", document, shared, [], rules)
+}
+
+// Every choice of that many of the classes, as a selector.
+fn choices(classes: [Text], count: Int) -> List<Text> {
+  max_depth 10
+
+  if count == 0 { return [""] }
+  List.filled_by(classes.size, i => i).flat_map(i => {
+    choices(classes[i + 1..], count - 1).map(rest => ".{classes[i]}{rest}")
+  })
 }
 
 // Puts each number below `count` in place of the N.
