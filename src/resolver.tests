@@ -96,6 +96,22 @@ test "what only its ancestors have adds no work for an element, wherever rules a
   expect branches_tried_inside(outer, "own", selectors) <= 5 * 24
 }
 
+test "nor do choices of its own classes, in rules that ask for one more thing" (seed: u64) {
+  var rng = random.new(seed)
+  classes = List.filled_by(12, i => "u{i}")
+  lacked = ["button", ".missing", ".missingN", "#missing", ":missingN", "[missing]"][rng.below(6)]
+  shape = ["_", "div _", "_:not(.off)", "_ > p"][rng.below(4)]
+  selectors = List.filled_by(300, i => {
+    var asks = List.filled_by(5, _ => ".{classes[rng.below(classes.size)]}")
+    asks.insert(if lacked == "button" { 0 } else { rng.below(6) }, lacked.replace("N", "{i}"))
+    shape.replace("_", asks.join(""))
+  })
+
+  // It may take a branch for each of its classes, and then try the one for what's lacked.
+  own = classes.join(" ")
+  expect branches_tried_inside([own], own, selectors) <= 4 * classes.size
+}
+
 test "rules with the same :not are tested once" {
   compiled = Sheet.compile(List.filled(2_000, Rule { selector: "p:not(.a)", properties: [] }))
   var resolver = Resolver.new(compiled)
