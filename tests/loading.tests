@@ -4,10 +4,13 @@ import codec
 import crc
 import styletree { Element, LoadError, Resolver, Rule, Sheet, Winner }
 import ./interface
+import ./plain { PlainSheet }
 import ./workload
 
 // It has every part of that version of the format, including a wide node.
-fn sample(version: Int = 1) -> List<u8> {
+fn sample(version: Int = 1) -> List<u8> { Sheet.compile(sample_rules(version)).bytes }
+
+fn sample_rules(version: Int) -> List<Rule> {
   var rules: List<Rule> = [
     Rule { selector: "ul > li.größe", properties: [("color", "grün"), ("top", "0")] },
     Rule { selector: "ul *", properties: [("color", "red")] },
@@ -26,7 +29,7 @@ fn sample(version: Int = 1) -> List<u8> {
     rules.push(Rule { selector: "[e^=f], [e^=fg], [e^=fh]", properties: [("width", "0")] })
   }
 
-  Sheet.compile(rules).bytes
+  rules
 }
 
 const path = [
@@ -74,6 +77,29 @@ test "a sheet that was saved before there were ids, attributes and states gives 
     path[0],
     Element { kind: "li", id: "a", attributes: [("a", "a")], states: "a" },
   ]) == [Winner { property: "top", value: "1", rule: 1 }]
+}
+
+// These are the samples, as they were compiled when there were only four formats.
+const saved_1: [u8] = embed "saved/format1.sheet"
+const saved_2: [u8] = embed "saved/format2.sheet"
+const saved_3: [u8] = embed "saved/format3.sheet"
+const saved_4: [u8] = embed "saved/format4.sheet"
+
+test "a sheet that was saved in each of the first four formats gives the same answers" {
+  (version, bytes) = each((1, saved_1), (2, saved_2), (3, saved_3), (4, saved_4))
+  sheet = Sheet.load(bytes)
+  expect sheet.bytes[4] == version
+  plain_sheet = PlainSheet.new(sample_rules(version))
+  var resolver = Resolver.new(sheet)
+  elements = path[..] + [Element { ..path[0], states: "b" }, Element { ..path[1], kind: "c7" }]
+  for first in elements {
+    for second in elements {
+      for asked in elements {
+        expect resolver.resolve([first, second, asked])
+          == plain_sheet.resolve([first, second, asked])
+      }
+    }
+  }
 }
 
 fn size_and_checksum(rules: [Rule]) -> (Int, Int) {
