@@ -59,6 +59,9 @@ pub fn Numbering.prefix(edit self, attribute: [u8], start: [u8]) -> Int {
   mark
 }
 
+// Every name is less than this.
+pub fn Numbering.count(self) -> Size { 2 * @words.count() }
+
 pub fn Numbering.has_prefixes(self) -> Bool { not @attribute_of.is_empty() }
 
 // Adds the words of another numbering, and returns the number that each of them has here.

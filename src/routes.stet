@@ -35,7 +35,7 @@ pub fn of(rules: [Rule]) -> Selectors fails BadSelector | TooLarge {
     all.entries.extend(part.entries)
   }
 
-  all.routes.sort_classes()
+  all.routes.order_asks(all.numbering.count())
   all
 }
 
@@ -74,17 +74,9 @@ fn Selectors.read(edit self, rules: [Rule], batch: Batch) fails BadSelector | To
   }
 }
 
-// An element's kind comes after its classes and marks, since it rules out least.
 inline fn Selectors.add_route(edit self, text: [u8], terms: [Term]) fails TooLarge {
-  var rest = terms
-  while rest.last() is some(last) {
-    count = max(trailing_classes(rest), 1)
-    for i, term in rest.last_items(count) {
-      name = @name_of(text, term.simple)
-      @routes.add_branch(Branch { relation: if i == 0 { last.relation } else { :same }, name })
-    }
-
-    rest = rest[..rest.size - count]
+  for term in reverse terms {
+    @routes.add_branch(Branch { relation: term.relation, name: @name_of(text, term.simple) })
   }
 
   @routes.end_route()
@@ -149,15 +141,4 @@ inline fn Selectors.name_of(edit self, text: [u8], simple: Simple) -> Int fails 
     }
     :prefix => @numbering.prefix(word, text[simple.value.start..simple.value.end])
   }
-}
-
-// How many of the last terms are classes or marks of one element.
-inline fn trailing_classes(terms: [Term]) -> Size {
-  for i, term in reverse terms {
-    is_of_last_element = (i == terms.size - 1) | (term.relation == :same)
-    is_class = term.simple.role is not :universal | :kind
-    if not (is_class & is_of_last_element) { return terms.size - 1 - i }
-  }
-
-  terms.size
 }

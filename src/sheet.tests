@@ -4,7 +4,7 @@ test "a compiled sheet has its names, its tree and its styles" {
   sheet = Sheet.compile([rule("ul > li"), rule("li.done")])
   parts = parts_of(sheet)
   expect parts.names.find(:class, "done") is not none
-  expect parts.tree.node_count() == 5
+  expect parts.tree.node_count() == 4
   expect parts.styles.values.count() == 1 and parts.styles.values.at(0) == "red"
 }
 

@@ -1,6 +1,6 @@
 // The tree that all the selectors share. It runs from right to left: the root stands at the element
 // being styled, and each branch asks for one name, on the same element, its parent or an ancestor.
-// So "ul > li.done" is the route (same, .done), (same, li), (parent, ul).
+// So "ul > li.done" is the route (same, li), (same, .done), (parent, ul).
 //
 // Nodes are numbered breadth first, which puts a node's children side by side, so there are no
 // pointers. Each selector is an entry of the node where its route ends.
@@ -73,34 +73,57 @@ pub inline fn Routes.append(edit self, other: Routes, rename: fn(Int) -> Int) fa
   @count += other.count
 }
 
-// Sorts each element's classes and drops repeats, which lets ".a.b" and ".b.a" share a node.
-pub fn Routes.sort_classes(edit self) {
+// Puts what's asked of each element in the order that's likeliest to rule it out soon, and drops
+// repeats, so ".a.b" and ".b.a" share a node. An element's kind has to have been added last.
+pub fn Routes.order_asks(edit self, name_count: Size) {
+  var mentions = List.filled(name_count + 1, 0)
+  for key in @keys { mentions[key & name_mask] += Int(is_branch(key)) }
+
   var at = 0, kept = 0
   while at < @keys.size {
     first = @keys[at]
     var end = at + 1
-    while end < @keys.size and is_class(first) & is_further_class(@keys[end]) { end += 1 }
+    while end < @keys.size and is_branch(first) & is_about_same(@keys[end]) { end += 1 }
     if end - at == 1 {
       @keys[kept] = first
       kept += 1
     } else {
       for edit key in @keys[at..end] { key &= name_mask }
-      @keys[at..end].sort()
+      count = put_in_order(edit @keys[at..end], mentions, is_styled: is_about_same(first))
 
-      // The relation that leads to the element stays with whichever class is first.
+      // The relation that leads to the element stays with whichever name is first.
       @keys[kept] = @keys[at] | (first & ~name_mask)
-      kept += 1
-      for i in at + 1..end {
-        if @keys[i] == @keys[kept - 1] & name_mask { continue }
-        @keys[kept] = @keys[i] | key_of(0)
-        kept += 1
-      }
+      for i in 1..count { @keys[kept + i] = @keys[at + i] | key_of(0) }
+      kept += count
     }
 
     at = end
   }
 
   @keys.truncate(kept)
+}
+
+// Orders one element's names, and returns how many are left. Marks count as classes.
+//
+// The rarest class leads to the fewest rules. The commonest comes next, since lacking that one
+// rules out the most. The element being styled is asked for its kind before either. An ancestor is
+// asked for it between them, since nearly any kind can be found somewhere above.
+inline fn put_in_order(edit asked: [u32], mentions: [Int], is_styled: Bool) -> Size {
+  last = asked[asked.size - 1]
+  has_kind = not names.is_class(last)
+  class_count = asked.size - Int(has_kind)
+  asked[..class_count].sort_by(name => (-mentions[name], name))
+  var count = 1
+  for i in 1..class_count {
+    asked[count] = asked[i]
+    count += Int(asked[count] != asked[count - 1])
+  }
+
+  asked[..count].rotate_right(1)
+  if not has_kind { return count }
+  asked[count] = last
+  asked[Int(not is_styled)..count + 1].rotate_right(1)
+  count + 1
 }
 
 // Returns the index of each route's first key.
@@ -132,10 +155,11 @@ inline fn written_label_of(key: u32) -> u32 {
 
 const name_mask: u32 = (1 << 30) - 1
 
-inline fn is_class(key: u32) -> Bool { names.is_class(key & name_mask) }
+// Whether it's neither a fork nor the end of a route.
+inline fn is_branch(key: u32) -> Bool { key > name_mask }
 
-// Whether it asks for a class of the same element as the branch before.
-inline fn is_further_class(key: u32) -> Bool { is_class(key) & (key & ~name_mask == key_of(0)) }
+// Whether it asks about the same element as the branch before.
+inline fn is_about_same(key: u32) -> Bool { key & ~name_mask == key_of(0) }
 
 // The index of the route of each of a tree's entries, and each node's first entry.
 pub data Written { entries: List<u32>, first_entries: List<u32> }

@@ -20,8 +20,8 @@ fn node_count_for(selectors: [Str]) -> Int {
 test "a route runs from the element outward" {
   var found = routes_for(["* ul > li.done"]), expected = Routes.new()
   for branch in [
-    Branch { relation: :same, name: found.numbering.name(:class, "done") },
     Branch { relation: :same, name: found.numbering.name(:kind, "li") },
+    Branch { relation: :same, name: found.numbering.name(:class, "done") },
     Branch { relation: :parent, name: found.numbering.name(:kind, "ul") },
     Branch { relation: :ancestor, name: names.universal },
   ] {
@@ -30,6 +30,17 @@ test "a route runs from the element outward" {
 
   expected.end_route()
   expect found.routes == expected
+}
+
+test "an element is asked for its kind, its rarest class, and then the commonest" {
+  var found = routes_for(["ul.a.b.c.c > li.c.b.a.a", ".b, .b, .c, .c, .c"]), expected = Routes.new()
+  for i, word in ["li", "a", "c", "b", "a", "ul", "c", "b"] {
+    name = found.numbering.name(if word.size == 1 { :class } else { :kind }, word)
+    expected.add_branch(Branch { relation: if i == 4 { :parent } else { :same }, name })
+  }
+
+  expected.end_route()
+  expect found.routes.keys.starts_with(expected.keys)
 }
 
 test "selectors share the nodes of their common right-hand end" {

@@ -43,14 +43,14 @@ fn compare_with_plain(rule_count: Size, max_depth: Size) {
   check(mismatches.sum() == 0, "{rule_count} rules, up to {max_depth} deep")
 }
 
-// The checksums came from the first compiler, which was plain and slow.
+// The checksums were taken on one core.
 fn same_bytes_as_ever() {
   checksums = [interface.rules(2_000), workload.rules(50_000)].map(rules => {
     bytes = Sheet.compile(rules).bytes
     bytes.load_le32(bytes.size - 4)
   })
 
-  check(checksums == [499626143, 1647586341], "50,000 rules compile to the same bytes")
+  check(checksums == [3076759136, 1448645150], "50,000 rules compile to the same bytes")
 }
 
 fn very_deep() {

@@ -47,16 +47,16 @@ test "saved bytes are loaded and used" {
   expect Sheet.load(Sheet.compile([]).bytes) succeeds
 }
 
-// Sheets that were saved earlier would be misread. If this fails, raise the version in sheet.stet.
+// If this fails because the same bytes now mean something else, raise the version in sheet.stet.
 test "the format hasn't changed" {
   bytes = sample()
-  expect (bytes[4], bytes.size, bytes.load_le32(bytes.size - 4)) == (1, 689, 1681934019)
+  expect (bytes[4], bytes.size, bytes.load_le32(bytes.size - 4)) == (1, 686, 2749902064)
   later = [2, 3, 4].map(version => {
     saved = sample(version)
     (Int(saved[4]), saved.size, Int(saved.load_le32(saved.size - 4)))
   })
 
-  expect later == [(2, 889, 1276145147), (3, 874, 2339870810), (4, 1045, 1717337494)]
+  expect later == [(2, 884, 3237335682), (3, 870, 2453109886), (4, 1040, 1887997623)]
 }
 
 // The rules are "ul > li.a", which sets top to 0, and "ul *", which sets it to 1.
@@ -107,11 +107,10 @@ fn size_and_checksum(rules: [Rule]) -> (Int, Int) {
   (bytes.size, bytes.load_le32(bytes.size - 4))
 }
 
-// These numbers came from the first compiler, which was plain and slow.
 test "larger sheets still compile to the same bytes" {
-  expect size_and_checksum(interface.rules(8)) == (20_005, 1009466996)
-  expect size_and_checksum(interface.rules(40)) == (95_737, 779322328)
-  expect size_and_checksum(workload.rules(1_000)) == (36_902, 783339182)
+  expect size_and_checksum(interface.rules(8)) == (20_063, 3348189168)
+  expect size_and_checksum(interface.rules(40)) == (95_857, 3962486942)
+  expect size_and_checksum(workload.rules(1_000)) == (37_868, 3304265092)
 }
 
 test "other files and other versions are named as such" {
