@@ -23,6 +23,8 @@ fn main() {
     shared_classes(lacked, class_count: 30, chosen: 4)
     shared_classes(lacked, class_count: 12, chosen: 3)
   }
+
+  mentioned_rows()
 }
 
 fn styled_ancestors(depth: Size, classes_each: Size) {
@@ -53,6 +55,32 @@ fn choices(classes: [Text], count: Int) -> List<Text> {
   List.filled_by(classes.size, i => i).flat_map(i => {
     choices(classes[i + 1..], count - 1).map(rest => ".{classes[i]}{rest}")
   })
+}
+
+fn mentioned_rows() {
+  keyed = table_of(i => Node { depth: 1, kind: "tr", attributes: [("data-key", "{i}/x")] })
+  for shape in ["button[data-key^='N/']", "button[data-key='N/x']"] {
+    harmless = numbered(shape.replace("/", "-"), row_count)
+    compare(shape, keyed, ["tr[data-key] > td"], harmless, numbered(shape, row_count))
+  }
+
+  with_ids = table_of(i => Node { depth: 1, kind: "tr", id: "r{i}" })
+  for shape in ["#rN.selected", "#rN.selected > td", "#rN button", "button:not(#rN)"] {
+    harmless = numbered(shape.replace("#r", "#x"), row_count)
+    compare(shape, with_ids, ["tr > td"], harmless, numbered(shape, row_count))
+  }
+}
+
+const row_count = 50_000
+
+fn table_of(row_of: fn(Int) -> Node) -> List<Node> {
+  var nodes: List<Node> = [Node { depth: 0, kind: "table", is_asked: false }]
+  for i in 0..row_count {
+    nodes.push(Node { ..row_of(i), is_asked: false })
+    for classes in numbered("cN", 5) { nodes.push(Node { depth: 2, kind: "td", classes }) }
+  }
+
+  nodes
 }
 
 // Puts each number below `count` in place of the N.
