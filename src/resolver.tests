@@ -171,6 +171,41 @@ test "nor does the rest of a value, after the starts that rules mention" {
   }
 }
 
+// Each row has an id, a state, a key and an attribute of its own, and none has what's lacked.
+test "nor do those that rules mention, if the row or its cell lacks something else" (seed: u64) {
+  var rng = random.new(seed), selectors: List<Text> = ["tr[key] > td", "#r0 td"]
+  for _ in 0..rng.between(1, 4) {
+    own = ["#rN", ":sN", "[key='N/x']", "[key^='N/']", "[aN]", "[aN=v]"][rng.below(6)]
+    lacked = [".off", ".offN", "#offN", ":off", "[off]", "[key=off]"][rng.below(6)]
+    shapes = ["b@", "@!", "tr!@", "@! > td", "@ b", "@ > td!", "b:not(@)", "@!:not(.x) td"]
+    shape = shapes[rng.below(shapes.size)].replace("@", own).replace("!", lacked)
+    for i in 0..40 { selectors.push(shape.replace("N", "{i}")) }
+  }
+
+  compiled = Sheet.compile(selectors.map(selector => Rule { selector, properties: [] }))
+  var resolver = Resolver.new(compiled), sizes = List<Int>()
+  is_walked = rng.chance(0.5)
+  for i in 0..40 {
+    attributes: List<(Text, Text)> = [("key", "{i}/x"), ("a{i}", "v")]
+    row = Element { kind: "tr", id: "r{i}", attributes, states: "s{i}" }
+    if is_walked {
+      resolver.enter(row)
+      _ = resolver.appearance()
+      resolver.enter(Element { kind: "td" })
+      _ = resolver.appearance()
+      resolver.leave()
+      resolver.leave()
+    } else {
+      _ = resolver.resolve([row, Element { kind: "td" }])
+    }
+
+    sizes.push(resolver.bytes_used())
+  }
+
+  // Row 0 has a rule of its own, and the others look alike, so they should share their records.
+  expect sizes[39] == sizes[1]
+}
+
 test "a sibling's search skips the ancestors that led nowhere" {
   compiled = Sheet.compile(List.filled_by(100, i => {
     Rule { selector: if i == 0 { ".c0 p" } else { "nav .c{i} p" }, properties: [("top", "0")] }
