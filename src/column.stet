@@ -18,6 +18,12 @@ pub type Width = Int where 1 <= it <= 4
 pub type Column { pub readonly size: u32, width: Width, mask: u32, bytes: [u8] }
   where bytes.size == Int(size) * width + padding
 
+const only_padding: [u8] = [0, 0, 0]
+
+pub fn Column.empty() -> Column {
+  Column { size: 0, width: 1, mask: mask_of(1), bytes: only_padding }
+}
+
 // Returns none if the input is cut short, or has an impossible width.
 pub fn Column.read(edit input: Cursor) -> Column? {
   size = input.le32() catch _ { return none }

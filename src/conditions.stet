@@ -26,8 +26,10 @@ pub data Step { relation: Relation, name: Int, is_negated: Bool }
 pub fn write(steps_of: Map<Int, List<Step>>, written: Written, edit out: List<u8>) {
   var first_steps: List<Int> = [0], steps = List<Step>()
   for node in 0..written.first_entries.size - 1 {
-    routes = written.entries[written.first_entries[node]..written.first_entries[node + 1]]
-    if routes.first() is some(route) and steps_of.get(route) is some(own) { steps.extend(own) }
+    if written.first_route(node) is some(route) and steps_of.get(route) is some(own) {
+      steps.extend(own)
+    }
+
     first_steps.push(steps.size)
   }
 
@@ -94,6 +96,32 @@ spec fn Conditions.step(self, index: Int) -> Step {
     name: @names.item(index),
     is_negated: move % 2 == 1,
   }
+}
+
+// Returns a node's first step, and the one after its last.
+pub inline fn Conditions.range(self, node: Int) -> (Int, Int) { @first_steps.range(node) }
+
+pub inline fn Conditions.name(self, step: Int) -> u32 { @names.at(step) }
+
+// Returns the names that a node's steps need on the element that one of them is about.
+pub fn Conditions.wanted_beside(self, node: u32, step: Int) -> List<u32> {
+  (first, end) = @range(node)
+  var wanted = List<u32>()
+  for other in first..end {
+    if @moves.at(other) % 2 == 0 and @stay_together(min(step, other), max(step, other)) {
+      wanted.push(@names.at(other))
+    }
+  }
+
+  wanted
+}
+
+inline fn Conditions.stay_together(self, earlier: Int, later: Int) -> Bool {
+  for step in earlier + 1..later + 1 {
+    if @moves.at(step) / 2 != Int(Relation.same) { return false }
+  }
+
+  true
 }
 
 // Tests a node's steps on a lineage. Like the search, it keeps every depth at which they fit so

@@ -6,7 +6,7 @@ fn is_met(steps: [Step], path: [List<Name>]) -> Bool {
   var bytes = List<u8>(), lineage = Lineage.new(3), set = List<u64>()
   write(
     Map.of_pairs([(0, copy steps)]),
-    Written { entries: [0], first_entries: [0, 0, 1] },
+    Written { labels: [0, 0], first_children: [1, 2, 2], first_entries: [0, 0, 1], entries: [0] },
     edit bytes,
   )
   var input = cursor.new(bytes)

@@ -61,6 +61,9 @@ data Spelling { kind: [u8], classes: [u8], mark_count: u32 = 0 }
 // An element's hash, and the first record that seems to have it, or else the outside.
 data Guess { hash: u32, record: Int }
 
+// A mark for the open element at a depth, and how many of that element's marks come before it.
+pub data Added { depth: Size, place: Size, mark: u32 }
+
 // What a record stands for. Its path has the names of each of its ancestors, and then its own.
 pub spec data Known {
   parent: Int,
@@ -272,6 +275,43 @@ pub fn History.enter_new(edit self, element: Element, its_names: [u32], mark_cou
   (kind, classes) = (element.kind, element.classes)
   fits = max(kind.size, classes.size) <= u16.max_value() and mark_count <= u32.max_value()
   @add(if fits { Spelling { kind, classes, mark_count: u32(mark_count) } } else { none }, its_names)
+}
+
+// Gives the open elements more marks, which have to be in order. From the first that gets any,
+// they're left and entered again.
+pub fn History.add_marks(edit self, all: [Added]) {
+  first = all.first()?.depth else return
+  open = List.filled_by(@depth() - first, i => @record_at(first + i))
+  while @depth() > first { @leave() }
+  for i, record in open {
+    start = all.partition_point(added => added.depth < first + i)
+    end = all.partition_point(added => added.depth <= first + i)
+    @enter_again(record, all[start..end])
+  }
+}
+
+// Enters an element that has a record's text and names, and some more marks.
+fn History.enter_again(edit self, record: Int, all: [Added]) {
+  spec known = @known[record]
+  var its_names = List<u32>()
+  @list_names(record, edit its_names)
+  before = spelling_of(@records, record, @has_wide_names, proof_only(known))
+  var mark_count = Int(before?.mark_count else 0)
+  for added in reverse all {
+    if its_names.has(added.mark) { continue }
+    its_names.insert(min(added.place, mark_count), added.mark)
+    mark_count += 1
+  }
+
+  (kind, classes) = (copy (before?.kind else []), copy (before?.classes else []))
+  if before is not none and kind.utf8() is some(own_kind) and classes.utf8() is some(own_classes) {
+    element = Element { kind: own_kind, classes: own_classes }
+    if not @enter_known(element, its_names[..mark_count]) {
+      @enter_new(element, its_names, mark_count)
+    }
+  } else {
+    @add(none, its_names)
+  }
 }
 
 // Replaces `found` with a record's names, apart from the universal one.

@@ -4,6 +4,10 @@
 import ./history { Element }
 import ./names { Names }
 
+// Each mark that's left out is weighed against its element's others, so an element that has more
+// than this many keeps them all.
+const most_left_out = 64
+
 pub type Marks {
   // The marks of each element in turn, and where each element's start, followed by their total.
   found: List<u32>,
@@ -66,6 +70,26 @@ pub fn Marks.read(edit self, sheet_names: Names, elements: [Element]) {
     @starts.push(@found.size)
     @lists = proof_only(@lists + [@found[start..]])
   }
+}
+
+// If any of the marks are unwanted, moves them all to `all`, keeps the others, and returns true.
+pub inline fn Marks.leave_out(edit self, edit all: Marks, is_unwanted: fn(u32) -> Bool) -> Bool {
+  if not @found.any(mark => is_unwanted(mark)) { return false }
+  swap(edit @found, edit all.found)
+  swap(edit @starts, edit all.starts)
+  @found.clear()
+  @starts.clear()
+  @starts.push(0)
+  for index in 0..all.starts.size - 1 {
+    own = all.at(index)
+    for mark in own {
+      if own.size > most_left_out or not is_unwanted(mark) { @found.push(mark) }
+    }
+
+    @starts.push(@found.size)
+  }
+
+  true
 }
 
 // Returns the marks of one of those elements.

@@ -62,6 +62,10 @@ pub fn Numbering.prefix(edit self, attribute: [u8], start: [u8]) -> Int {
 // Every name is less than this.
 pub fn Numbering.count(self) -> Size { 2 * @words.count() }
 
+pub inline fn Numbering.is_mark(self, word: Int) -> Bool {
+  @words.at(word).first() is some(' ' | '^')
+}
+
 pub fn Numbering.has_prefixes(self) -> Bool { not @attribute_of.is_empty() }
 
 // Adds the words of another numbering, and returns the number that each of them has here.
@@ -292,6 +296,10 @@ spec fn Names.of_word(self, role: Role, word: [u8]) -> [u32] {
 // Whether an element has a name. The path has the names of each element, outermost first.
 pub spec fn is_at(path: [List<u32>], depth: Int, name: Int) -> Bool {
   0 <= depth < path.size and (name == universal or any own in path[depth] { own == name })
+}
+
+pub spec fn is_among(its_names: [u32], name: Int) -> Bool {
+  name == universal or any own in its_names { own == name }
 }
 
 pub inline fn is_class(name: Int) -> Bool { name % 2 == Int(Role.class) }

@@ -3,7 +3,7 @@
 
 import ./appearance
 import ./cascade { Cascade, Winner }
-import ./history { Element, History }
+import ./history { Added, Element, History }
 import ./lineage { Lineage }
 import ./looks { Looks }
 import ./marks { Marks }
@@ -12,6 +12,7 @@ import ./room
 import ./search { Search }
 import ./sheet { Parts, Sheet }
 import ./styles { Bid }
+import ./withheld { Withheld }
 
 const default_cache_bytes = 128 << 20
 
@@ -36,8 +37,11 @@ pub type Resolver {
   spare_set: List<u64>,
   cascade: Cascade,
   winning_bids: List<Bid>,
-  // The marks of the element or the path that's being entered.
+  // The marks of the element or the path that's being entered, apart from any that are withheld. If
+  // some are, `all_marks` has those too.
   marks: Marks,
+  all_marks: Marks,
+  withheld: Withheld,
   // The names of the element that's being entered.
   new_names: List<u32>,
 }
@@ -87,6 +91,8 @@ pub fn Resolver.new(compiled: Sheet, cache_bytes: Size = default_cache_bytes) ->
     cascade: Cascade.new(parts.styles),
     winning_bids: [],
     marks: Marks.new(parts.names.count()),
+    all_marks: Marks.new(0),
+    withheld: Withheld.new(parts.uses),
     new_names: [],
   }
 }
@@ -99,18 +105,22 @@ pub fn Resolver.resolve(edit self, path: [Element]) -> List<Winner> {
   claim @history.path == history.names_along(path, @parts.names)
   claim appearance.is_right(result, @parts, @history.path)
 
+  @withheld.keep_above(0)
+
   // The copy for a path with no ids, states or attributes has no loops over marks.
   if path.all(element => marks.are_absent(element)) {
     @history.enter_known_path(path, none, look => @looks.prefetch(look))
+    for depth in @depth()..path.size {
+      @new_names.clear()
+      @enter_new(path[depth])
+    }
   } else {
-    @marks.read(@parts.names, path)
+    has_withheld = @read_marks(path)
     @history.enter_known_path(path, @marks, look => @looks.prefetch(look))
-  }
-
-  for depth in @depth()..path.size {
-    invariant @history.path == history.names_along(path[..depth], @parts.names)
-
-    @enter_new(path[depth])
+    for depth in @depth()..path.size { @enter_new_with(path[depth], depth) }
+    if has_withheld {
+      for depth in 0..path.size { @note_doubts(depth, depth) }
+    }
   }
 
   @appearance()
@@ -126,6 +136,7 @@ pub inline fn Resolver.enter(edit self, element: Element) {
   if not marks.are_absent(element) {
     @enter_by_marks(element)
   } else if not @history.enter_known(element, []) {
+    @new_names.clear()
     @enter_new(element)
   }
 }
@@ -137,6 +148,7 @@ pub fn Resolver.leave(edit self) {
   claim @history.path == (old @history.path)[..(old self).depth() - 1]
 
   @history.leave()
+  @withheld.keep_above(@depth())
 }
 
 // How many elements have been entered and not left.
@@ -150,6 +162,7 @@ pub inline fn Resolver.appearance(edit self) -> List<Winner> {
   claim @history.path == old @history.path
   claim appearance.is_right(result, @parts, @history.path)
 
+  if not @withheld.marks.is_empty() { @settle_doubts() }
   if @history.look() == looks.unknown { @work_out_look() }
   @looks.winners(@history.look())
 }
@@ -159,25 +172,51 @@ fn Resolver.enter_by_marks(edit self, element: Element) {
   claim terminates
   claim @history.path == old @history.path + [history.names_of(element, @parts.names)]
 
-  @marks.read(@parts.names, [element])
-  if not @history.enter_known(element, @marks.at(0)) { @enter_new(element) }
+  has_withheld = @read_marks([element])
+  if not @history.enter_known(element, @marks.at(0)) { @enter_new_with(element, 0) }
+  if has_withheld { @note_doubts(0, @depth() - 1) }
 }
 
-fn Resolver.enter_new(edit self, element: Element) {
-  claim never panics
-  claim terminates
-  claim @history.path == old @history.path + [history.names_of(element, @parts.names)]
+inline fn Resolver.read_marks(edit self, elements: [Element]) -> Bool {
+  @marks.read(@parts.names, elements)
+  @marks.leave_out(edit @all_marks, mark => @withheld.leaves_out(@parts.uses, mark))
+}
 
-  @make_room()
+inline fn Resolver.enter_new_with(edit self, element: Element, index: Int) {
   @new_names.clear()
-  if not marks.are_absent(element) {
-    @marks.read(@parts.names, [element])
-    @new_names.extend(@marks.at(0))
-  }
+  @new_names.extend(@marks.at(index))
+  @enter_new(element)
+}
 
+// Its marks have to be in `new_names`.
+fn Resolver.enter_new(edit self, element: Element) {
+  @make_room()
   mark_count = @new_names.size
   @parts.names.list(element.kind, element.classes, edit @new_names)
   @history.enter_new(element, @new_names, mark_count)
+}
+
+fn Resolver.note_doubts(edit self, index: Int, depth: Size) {
+  (all, recorded) = (@all_marks.at(index), @marks.at(index))
+  if all.size == recorded.size { return }
+  @history.list_names(@history.record_at(depth), edit @new_names)
+  @new_names.extend(all)
+  var place = 0
+  for mark in all {
+    if recorded.has(mark) {
+      place += 1
+    } else {
+      @withheld.add(@parts.uses, @parts.tree, Added { depth, place, mark }, @new_names)
+    }
+  }
+}
+
+fn Resolver.settle_doubts(edit self) {
+  @history.list_names(@history.current, edit @new_names)
+  if @withheld.may_matter(@parts.uses, @parts.tree, @depth() - 1, edit @new_names) {
+    @history.add_marks(@withheld.marks)
+    @withheld.give_up()
+  }
 }
 
 fn Resolver.work_out_look(edit self) {

@@ -206,6 +206,45 @@ test "nor do those that rules mention, if the row or its cell lacks something el
   expect sizes[39] == sizes[1]
 }
 
+test "a mark that comes to matter is put where the next visit will look for it" {
+  compiled = Sheet.compile([Rule { selector: ":b #a:c[d] p, :e", properties: [("top", "0")] }])
+  var resolver = Resolver.new(compiled)
+  _ = resolver.resolve([Element { kind: "i", states: "e" }])
+  path = [
+    Element { kind: "body", states: "b" },
+    Element { kind: "div", id: "a", states: "c e", attributes: [("d", "")] },
+    Element { kind: "p" },
+  ]
+
+  expect resolver.resolve(path).size == 1
+  (record, used) = (resolver.history.current, resolver.bytes_used())
+  expect resolver.resolve(path).size == 1
+  expect resolver.history.current == record and resolver.bytes_used() == used
+}
+
+test "and is put back even on or above an element that's too long to remember" {
+  compiled = Sheet.compile([Rule { selector: "#a > #b.c > p", properties: [("top", "0")] }])
+  var resolver = Resolver.new(compiled)
+  classes = "c {"x".repeat(70_000)}"
+  path = [
+    Element { kind: "i", id: "a" },
+    Element { kind: "i", id: "b", classes },
+    Element { kind: "p" },
+  ]
+  expect resolver.resolve(path).size == 1
+}
+
+test "a mark that's met often isn't weighed against many rules each time" {
+  shape = each("#a.cN", "#a .cN")
+  compiled = Sheet.compile(List.filled_by(16, i => {
+    Rule { selector: shape.replace("N", "{i}"), properties: [] }
+  }))
+
+  var resolver = Resolver.new(compiled)
+  for _ in 0..20 { _ = resolver.resolve([Element { kind: "p", id: "a" }]) }
+  expect resolver.withheld.marks.is_empty() and resolver.marks.at(0).size == 1
+}
+
 test "a sibling's search skips the ancestors that led nowhere" {
   compiled = Sheet.compile(List.filled_by(100, i => {
     Rule { selector: if i == 0 { ".c0 p" } else { "nav .c{i} p" }, properties: [("top", "0")] }

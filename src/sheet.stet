@@ -5,6 +5,7 @@
 //   names      see names.stet
 //   tree       see tree.stet
 //   conditions see conditions.stet. Only if a selector has a ":not"
+//   uses       see uses.stet. Only if it lists a mark
 //   styles     see styles.stet
 //   checksum   4 bytes, the CRC-32C of all the rest
 
@@ -19,6 +20,7 @@ import ./property_lists { Packer }
 import ./routes { BadSelector, Selectors }
 import ./styles { Bid, Entry, Rule, Styles }
 import ./tree { Tree }
+import ./uses { Uses }
 
 const signature = "STYL"
 const version_at = 4
@@ -26,22 +28,20 @@ const header_size = 5
 const checksum_size = 4
 
 // A sheet has only the parts that it needs, so one that uses nothing new keeps its old version.
-data Format { has_conditions: Bool, has_prefixes: Bool }
+data Format { has_conditions: Bool, has_prefixes: Bool, has_uses: Bool }
 
-const latest_version = 4
+const latest_version = 8
 
-table Format.of(version: u8) -> Format? {
-  1    => Format { has_conditions: false, has_prefixes: false }
-  2    => Format { has_conditions: true, has_prefixes: false }
-  3    => Format { has_conditions: false, has_prefixes: true }
-  4    => Format { has_conditions: true, has_prefixes: true }
-  else => none
+fn Format.of(version: u8) -> Format? {
+  if not (1 <= version <= latest_version) { return none }
+  bits = version - 1
+  Format { has_conditions: bits % 2 == 1, has_prefixes: bits / 2 % 2 == 1, has_uses: bits >= 4 }
 }
 
 fn Format.version(self) -> u8 {
   claim Format.of(result) == self
 
-  u8(1 + Int(@has_conditions) + 2 * Int(@has_prefixes))
+  u8(1 + Int(@has_conditions) + 2 * Int(@has_prefixes) + 4 * Int(@has_uses))
 }
 
 pub type Sheet { pub readonly bytes: List<u8> } where bytes.size >= header_size + checksum_size
@@ -103,18 +103,23 @@ fn pack(rules: [Rule]) -> List<u8> fails BadSelector | TooLarge {
   bytes
 }
 
-// Writes the version, the names, the tree and any conditions, and returns the tree's entries.
+// Writes the version, the names, the tree and any conditions and uses, and returns the tree's
+// entries.
 fn write_selectors(rules: [Rule], edit out: List<u8>) -> List<Entry> {
   Selectors { numbering, routes: found, entries, steps_of } = routes.of(rules)
+  out.push(0)  // The version isn't known until the tree is.
+  numbering.write(edit out)
+  written = tree.write(found, edit out)
+  listing = uses.list(numbering, written, steps_of)
   format = Format {
     has_conditions: not steps_of.is_empty(),
     has_prefixes: numbering.has_prefixes(),
+    has_uses: listing is not none,
   }
 
-  out.push(format.version())
-  numbering.write(edit out)
-  written = tree.write(found, edit out)
+  out[version_at] = format.version()
   if format.has_conditions { conditions.write(steps_of, written, edit out) }
+  if listing is some(columns) { columns.write(edit out) }
 
   written.entries.map(i => entries[i])
 }
@@ -143,7 +148,7 @@ fn checked(take bytes: List<u8>) -> Sheet? {
 }
 
 // Where each part lies in a sheet's bytes. Nothing is unpacked or copied.
-pub data Parts { names: Names, tree: Tree, conditions: Conditions?, styles: Styles }
+pub data Parts { names: Names, tree: Tree, conditions: Conditions?, uses: Uses, styles: Styles }
 
 pub fn parts_of(sheet: Sheet) -> Parts {
   claim never panics
@@ -161,6 +166,7 @@ fn Parts.read(bytes: [u8]) -> Parts? {
     names: try Names.read(edit input, format.has_prefixes),
     tree: try Tree.read(edit input),
     conditions: if format.has_conditions { some(try Conditions.read(edit input)) } else { none },
+    uses: if format.has_uses { try Uses.read(edit input) } else { Uses.empty() },
     styles: try Styles.read(edit input),
   }
 
@@ -181,6 +187,7 @@ fn Parts.is_sound(self) -> Bool {
     and @styles.is_sound()
     and @tree.is_sound(@names.count(), @styles.entry_count())
     and (@conditions?.is_sound(@tree.node_count(), @names.count()) else true)
+    and @uses.is_sound(@tree, @conditions)
 }
 
 // Whether a path meets a node's conditions, if it has any.

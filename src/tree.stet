@@ -161,8 +161,35 @@ inline fn is_branch(key: u32) -> Bool { key > name_mask }
 // Whether it asks about the same element as the branch before.
 inline fn is_about_same(key: u32) -> Bool { key & ~name_mask == key_of(0) }
 
-// The index of the route of each of a tree's entries, and each node's first entry.
-pub data Written { entries: List<u32>, first_entries: List<u32> }
+// A tree's columns, and the index of the route of each of its entries.
+pub data Written {
+  labels: List<u32>,
+  first_children: List<u32>,
+  first_entries: List<u32>,
+  entries: List<u32>,
+}
+
+pub inline fn Written.branch_to(self, node: Int) -> Branch { branch_of(@labels[node]) }
+
+pub inline fn Written.first_route(self, node: Int) -> u32? {
+  @entries[@first_entries[node]..@first_entries[node + 1]].first()
+}
+
+// Returns each node's parent. The root is its own.
+pub fn Written.parents(self) -> List<u32> {
+  // Of the nodes whose children start at one place, only the last has any.
+  var parents = zeros(@labels.size + 1)
+  for node in 0..@labels.size { parents[@first_children[node]] = u32(node) }
+  parents.pop()
+  for node in 1..parents.size { parents[node] = max(parents[node], parents[node - 1]) }
+  parents
+}
+
+// Whether a route ends at a node, or goes on from it to another element.
+pub inline fn Written.ends_run(self, node: Int) -> Bool {
+  (first, end) = (@first_children[node], @first_children[node + 1])
+  @first_route(node) is not none or (first < end and @branch_to(end - 1).relation != :same)
+}
 
 // Merges the routes into a tree.
 pub fn write(take routes: Routes, edit out: List<u8>) -> Written fails TooLarge {
@@ -172,7 +199,7 @@ pub fn write(take routes: Routes, edit out: List<u8>) -> Written fails TooLarge 
   column_writer.write_u32s(first_children, edit out)
   column_writer.write_u32s(first_entries, edit out)
   write_wide_children(labels, first_children, edit out)
-  Written { entries, first_entries }
+  Written { labels, first_children, first_entries, entries }
 }
 
 // The tree's columns, with keys in place of labels, and the route of each entry.
@@ -261,6 +288,10 @@ inline fn child_hash(parent: Int, label: Int) -> u64 {
 }
 
 inline fn Branch.label(self) -> Int { 4 * @name + Int(@relation) }
+
+inline fn branch_of(label: Int) -> Branch {
+  Branch { relation: Relation.all[label % 4], name: label / 4 }
+}
 
 pub type Tree {
   labels: Column,
@@ -355,8 +386,19 @@ pub inline fn Tree.branch_to(self, node: Int) -> Branch {
   claim never panics
   claim @is_branch_to(node, result)
 
-  label = Int(@labels.at(node))
-  Branch { relation: Relation.all[label % 4], name: label / 4 }
+  branch_of(@labels.at(node))
+}
+
+// Whether a route ends at a node, or goes on from it to another element.
+pub inline fn Tree.ends_run(self, node: Int) -> Bool {
+  (first, end) = @entries(node)
+  if first < end { return true }
+  (first_child, child_end) = @children(node)
+  for child in reverse first_child..child_end {
+    if @branch_to(child).relation != :same { return true }
+  }
+
+  false
 }
 
 // Looks up a wide node's child, in a time that doesn't depend on how many it has.

@@ -237,6 +237,47 @@ test "a document that's styled again and again, as it changes" (seed: u64) {
   }
 }
 
+// Each mark is in only a rule or two, so a resolver leaves it out until it matters. That may be for
+// an element far below, after others have been styled without it.
+test "marks that few rules mention, and that seldom matter" (seed: u64) {
+  var rng = random.new(seed)
+  rules = List.filled_by(rng.between(1, 12), index => {
+    compounds = List.filled_by(rng.between(1, 3), _ => {
+      asks = List.filled_by(rng.below(3), _ => match rng.below(6) {
+        0 => ".{word(edit rng, 2)}"
+        1 => random_negation(edit rng, 3)
+        else => random_mark(edit rng, 3)
+      })
+
+      "{["*", "w0", "w1"][rng.below(3)]}{asks.join("")}"
+    })
+
+    Rule { selector: compounds.join([" ", " > "][rng.below(2)]), properties: [("p{index}", "")] }
+  })
+
+  sheet = Sheet.load(Sheet.compile(rules).bytes)
+  plain_sheet = PlainSheet.new(rules)
+  var resolver = Resolver.new(sheet, cache_bytes: [0, 1_000, 1 << 40][rng.below(3)])
+  var nodes = List<Node>()
+  for _ in 0..40 {
+    for _ in 0..min(rng.below(3), nodes.size) {
+      nodes.pop()
+      resolver.leave()
+    }
+
+    nodes.push(Node { ..random_node(edit rng, 2), kind: word(edit rng, 2) })
+    if rng.chance(0.2) {
+      expect resolver.resolve(elements(nodes)) == plain_sheet.resolve(elements(nodes))
+      continue
+    }
+
+    resolver.enter(nodes[nodes.size - 1].element())
+    if rng.chance(0.6) {
+      expect resolver.appearance() == plain_sheet.resolve(elements(nodes))
+    }
+  }
+}
+
 fn random_letters(edit rng: Rng, most: Int) -> Text {
   List.filled_by(rng.below(most + 1), _ => ["a", "é", "è"][rng.below(3)]).join("")
 }

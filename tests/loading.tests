@@ -7,8 +7,17 @@ import ./interface
 import ./plain { PlainSheet }
 import ./workload
 
+// These are the samples, as they were compiled when there were only four formats.
+const saved_1: [u8] = embed "saved/format1.sheet"
+const saved_2: [u8] = embed "saved/format2.sheet"
+const saved_3: [u8] = embed "saved/format3.sheet"
+const saved_4: [u8] = embed "saved/format4.sheet"
+
 // It has every part of that version of the format, including a wide node.
-fn sample(version: Int = 1) -> List<u8> { Sheet.compile(sample_rules(version)).bytes }
+fn sample(version: Int = 1) -> List<u8> {
+  if version is 2..=4 { return copy [saved_2, saved_3, saved_4][version - 2] }
+  Sheet.compile(sample_rules(version)).bytes
+}
 
 fn sample_rules(version: Int) -> List<Rule> {
   var rules: List<Rule> = [
@@ -18,15 +27,19 @@ fn sample_rules(version: Int) -> List<Rule> {
   ]
 
   for i in 0..25 { rules.push(Rule { selector: "c{i} li", properties: [] }) }
-  if version is 2 | 4 {
+  if version is 2 | 4 | 6 | 8 {
     rules.push(Rule {
       selector: "#a:not(:b) > :not(p)[c=d], :not(li) li",
       properties: [("top", "1")],
     })
   }
 
-  if version is 3 | 4 {
+  if version is 3 | 4 | 7 | 8 {
     rules.push(Rule { selector: "[e^=f], [e^=fg], [e^=fh]", properties: [("width", "0")] })
+  }
+
+  if version >= 5 {
+    rules.push(Rule { selector: "#a > li, b#a", properties: [] })
   }
 
   rules
@@ -38,11 +51,12 @@ const path = [
 ]
 
 test "saved bytes are loaded and used" {
-  version = each(1..=4)
+  version = each(1..=8)
   sheet = Sheet.load(sample(version))
   var resolver = Resolver.new(sheet)
-  expect resolver.resolve(path)[1].value == if version is 1 | 3 { "0" } else { "1" }
-  expect resolver.resolve(path).any(winner => winner.property == "width") == (version is 3 | 4)
+  expect resolver.resolve(path)[1].value == if version % 2 == 1 { "0" } else { "1" }
+  expect resolver.resolve(path).any(winner => winner.property == "width")
+    == (version is 3 | 4 | 7 | 8)
   expect resolver.resolve(path)[0] == Winner { property: "color", value: "grün", rule: 0 }
   expect Sheet.load(Sheet.compile([]).bytes) succeeds
 }
@@ -51,12 +65,13 @@ test "saved bytes are loaded and used" {
 test "the format hasn't changed" {
   bytes = sample()
   expect (bytes[4], bytes.size, bytes.load_le32(bytes.size - 4)) == (1, 686, 2749902064)
-  later = [2, 3, 4].map(version => {
+  later = [5, 6, 7, 8].map(version => {
     saved = sample(version)
     (Int(saved[4]), saved.size, Int(saved.load_le32(saved.size - 4)))
   })
 
-  expect later == [(2, 884, 3237335682), (3, 870, 2453109886), (4, 1040, 1887997623)]
+  expect later
+    == [(5, 839, 3799902842), (6, 1059, 3103402251), (7, 1040, 1500065778), (8, 1229, 2597432371)]
 }
 
 // The rules are "ul > li.a", which sets top to 0, and "ul *", which sets it to 1.
@@ -78,12 +93,6 @@ test "a sheet that was saved before there were ids, attributes and states gives 
     Element { kind: "li", id: "a", attributes: [("a", "a")], states: "a" },
   ]) == [Winner { property: "top", value: "1", rule: 1 }]
 }
-
-// These are the samples, as they were compiled when there were only four formats.
-const saved_1: [u8] = embed "saved/format1.sheet"
-const saved_2: [u8] = embed "saved/format2.sheet"
-const saved_3: [u8] = embed "saved/format3.sheet"
-const saved_4: [u8] = embed "saved/format4.sheet"
 
 test "a sheet that was saved in each of the first four formats gives the same answers" {
   (version, bytes) = each((1, saved_1), (2, saved_2), (3, saved_3), (4, saved_4))
@@ -117,14 +126,14 @@ test "other files and other versions are named as such" {
   expect Sheet.load([]) fails :not_a_sheet
   expect Sheet.load(copy "a \{ color: red }".bytes) fails :not_a_sheet
   var bytes = sample()
-  version: u8 = each(0, 5, 9)
+  version: u8 = each(0, 9, 255)
   bytes[4] = version
   expect Sheet.load(bytes) fails LoadError.unknown_version(version)
-  expect "{LoadError.unknown_version(9)}" == "the sheet has format 9, and only 1 to 4 can be read"
+  expect "{LoadError.unknown_version(9)}" == "the sheet has format 9, and only 1 to 8 can be read"
 }
 
 test "a sheet that's cut short, has grown or has a flipped bit is refused" {
-  bytes = sample(each(1..=4))
+  bytes = sample(each(1..=8))
   for size in 4..bytes.size { expect Sheet.load(bytes[..size]) fails :damaged }
   expect Sheet.load(bytes + [0]) fails :damaged
   for bit in 5 * 8..bytes.size * 8 {
@@ -151,7 +160,7 @@ fn try_forgery(take bytes: List<u8>) -> Bool {
 }
 
 test "no value of any one byte can crash a resolver, even with a forged checksum" {
-  bytes = sample(each(1..=4))
+  bytes = sample(each(1..=8))
   var accepted = 0
   for at in 0..bytes.size {
     for byte in 0..256 {
@@ -166,7 +175,7 @@ test "no value of any one byte can crash a resolver, even with a forged checksum
 
 // Small numbers are the likeliest to get past the checks.
 test "nor can several forged bytes" (changes: List<(u16, u8)>) {
-  var bytes = sample(each(1..=4))
+  var bytes = sample(each(1..=8))
   for (at, byte) in changes {
     spot = at % bytes.size
     before = replace(edit bytes[spot], byte % 16)
