@@ -25,6 +25,10 @@ fn main() {
   }
 
   mentioned_rows()
+  for lacked in ["button", "p.missing"] {
+    nested_starts(lacked, 4_000)
+    nested_starts(lacked, 8_000)
+  }
 }
 
 fn styled_ancestors(depth: Size, classes_each: Size) {
@@ -69,6 +73,12 @@ fn mentioned_rows() {
     harmless = numbered(shape.replace("#r", "#x"), row_count)
     compare(shape, with_ids, ["tr > td"], harmless, numbered(shape, row_count))
   }
+}
+
+fn nested_starts(lacked: Str, count: Size) {
+  paragraph = Node { depth: 0, kind: "p", attributes: [("k", "a".repeat(count))] }
+  rules = List.filled_by(count, i => "{lacked}[k^={"a".repeat(i + 1)}]")
+  compare("{count} starts for {lacked}", List.filled(1_000, paragraph), ["p"], rules[..1], rules)
 }
 
 const row_count = 50_000
