@@ -206,6 +206,22 @@ test "nor do those that rules mention, if the row or its cell lacks something el
   expect sizes[39] == sizes[1]
 }
 
+test "starts that begin with one another aren't listed for an element that their rules rule out" (
+  seed: u64,
+) {
+  var rng = random.new(seed)
+  lacked = [["b", "i"], [".off", "p.off"], ["b.on", "i.cN"], ["b", "b"]][rng.below(4)]
+  shape = ["_", "div _", "_ > p", "_:not(.x)"][rng.below(4)]
+  compiled = Sheet.compile(List.filled_by(rng.between(70, 100), i => {
+    ask = "{lacked[rng.below(2)].replace("N", "{i}")}[k^={"a".repeat(i + 1)}]"
+    Rule { selector: shape.replace("_", ask), properties: [] }
+  }))
+
+  var resolver = Resolver.new(compiled)
+  resolver.enter(Element { kind: "p", classes: "on", attributes: [("k", "a".repeat(100))] })
+  expect resolver.marks.at(0).size <= 1 and resolver.all_marks.at(0).size <= 1
+}
+
 test "a mark that comes to matter is put where the next visit will look for it" {
   compiled = Sheet.compile([Rule { selector: ":b #a:c[d] p, :e", properties: [("top", "0")] }])
   var resolver = Resolver.new(compiled)
