@@ -1,6 +1,7 @@
 // The marks of some elements: the names that their ids, states and attributes have in a sheet.
 // Whatever no selector mentions has no name, so nothing that comes after this can be slowed by it.
 
+import ./gates { Gates }
 import ./history { Element }
 import ./names { Names }
 
@@ -46,7 +47,7 @@ pub inline fn are_absent(element: Element) -> Bool {
 }
 
 // Replaces the marks with those of these elements.
-pub fn Marks.read(edit self, sheet_names: Names, elements: [Element]) {
+pub fn Marks.read(edit self, sheet_names: Names, all: Gates, elements: [Element]) {
   proved require sheet_names.is_valid(), @name_count() == sheet_names.count()
   claim never panics
   claim terminates
@@ -66,7 +67,7 @@ pub fn Marks.read(edit self, sheet_names: Names, elements: [Element]) {
     }
 
     add_states(element.states, sheet_names, edit @found)
-    add_attributes(element.attributes, sheet_names, edit @is_seen, edit @found)
+    add_attributes(element, sheet_names, all, edit @is_seen, edit @found)
     @starts.push(@found.size)
     @lists = proof_only(@lists + [@found[start..]])
   }
@@ -116,11 +117,13 @@ inline fn add_states(states: [u8], sheet_names: Names, edit found: List<u32>) {
 }
 
 inline fn add_attributes(
-  attributes: [(Text, Text)],
+  element: Element,
   sheet_names: Names,
+  all: Gates,
   edit is_seen: [Bool],
   edit found: List<u32>,
 ) {
+  spec attributes = element.attributes
   proved require sheet_names.is_valid(), is_seen.size == sheet_names.count()
   proved require every seen in is_seen { not seen }
   claim never panics
@@ -128,7 +131,7 @@ inline fn add_attributes(
   claim found == old found + of_attributes(attributes, sheet_names)
 
   start = found.size
-  for done, (name, value) in attributes {
+  for done, (name, value) in element.attributes {
     invariant found == old found + of_attributes(attributes[..done], sheet_names)
     invariant every mark, seen in is_seen {
       seen == is_among(attributes[..done], mark, sheet_names)
@@ -142,6 +145,7 @@ inline fn add_attributes(
     if replace(edit is_seen[attribute], true) { continue }
     found.push(attribute)
     add(sheet_names.find_mark(name, value), edit found)
+    if all.are_shut(sheet_names, attribute, element) { continue }
     sheet_names.list_prefixes(attribute, name, value, edit found)
   }
 

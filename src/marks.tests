@@ -14,12 +14,14 @@ const mentioned: List<(Text, Text)> = [
 fn marks_of(elements: [Element]) -> List<List<Int>> {
   var numbering = Numbering.new(), bytes = List<u8>()
   given = mentioned.map(((qualifier, text)) => u32(numbering.mark(qualifier, text)))
-  numbering.write(edit bytes)
+  _ = numbering.write(edit bytes)
   var input = cursor.new(bytes)
   sheet_names = Names.read(edit input) else panic("it was just written")
   var marks = Marks.new(sheet_names.count())
-  marks.read(sheet_names, [Element { kind: "earlier", id: "a", attributes: [("a", "1")] }])
-  marks.read(sheet_names, elements)
+  marks.read(sheet_names, Gates.empty(), [
+    Element { kind: "earlier", id: "a", attributes: [("a", "1")] },
+  ])
+  marks.read(sheet_names, Gates.empty(), elements)
   List.filled_by(elements.size, i => {
     marks.at(i).map(mark => given.find(mark) else panic("only those were numbered"))
   })

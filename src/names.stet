@@ -15,7 +15,7 @@
 
 import cursor { Cursor }
 import ./hash_index { HashIndex }
-import ./prefixes { Prefix, Prefixes }
+import ./prefixes { Nest, Prefix, Prefixes }
 import ./strings { Strings }
 import ./vocabulary { Vocabulary }
 
@@ -62,9 +62,7 @@ pub fn Numbering.prefix(edit self, attribute: [u8], start: [u8]) -> Int {
 // Every name is less than this.
 pub fn Numbering.count(self) -> Size { 2 * @words.count() }
 
-pub inline fn Numbering.is_mark(self, word: Int) -> Bool {
-  @words.at(word).first() is some(' ' | '^')
-}
+pub inline fn Numbering.is_mark(self, word: Int) -> Bool { is_of_mark(@words.at(word)) }
 
 pub fn Numbering.has_prefixes(self) -> Bool { not @attribute_of.is_empty() }
 
@@ -81,17 +79,16 @@ pub fn Numbering.merge(edit self, other: Numbering) -> List<u32> {
 // Converts one of that numbering's names.
 pub inline fn renumbered(name: Int, numbers: [u32]) -> Int { 2 * Int(numbers[name / 2]) + name % 2 }
 
-pub fn Numbering.write(self, edit out: List<u8>) {
+pub fn Numbering.write(self, edit out: List<u8>) -> List<Nest> {
   strings.write(@words, edit out)
   hash_index.write(List.filled_by(@words.count(), i => (hash(@words.at(i)), i)), edit out)
-  if @has_prefixes() {
-    all = @attribute_of.map((mark, attribute) => {
-      word = @words.at(mark / 2)
-      Prefix { attribute, start: word[word.find_or_end(' ') + 1..], mark }
-    })
+  if not @has_prefixes() { return [] }
+  all = @attribute_of.map((mark, attribute) => {
+    word = @words.at(mark / 2)
+    Prefix { attribute, start: word[word.find_or_end(' ') + 1..], mark }
+  })
 
-    prefixes.write(all, edit out)
-  }
+  prefixes.write(all, edit out)
 }
 
 // Finds those numbers again in the packed bytes.
@@ -251,6 +248,19 @@ pub inline fn Names.start_of(self, mark: u32, attribute: [u8]) -> [u8] {
   (own, start) = word[1..].cut(' ')
   if own == attribute { start else [] } else { [] }
 }
+
+// Returns the name of the attribute that has this mark.
+pub fn Names.attribute_named(self, mark: u32) -> [u8] {
+  word = @words.at(mark / 2).bytes
+  word.slice(attribute_qualifier.size + 2, word.size) else []
+}
+
+// Whether an element can only have a name as its kind or as one of its classes.
+pub fn Names.is_plain(self, name: u32) -> Bool {
+  name != universal and not is_of_mark(@words.at(name / 2).bytes)
+}
+
+inline fn is_of_mark(word: [u8]) -> Bool { word.first() is some(' ' | '^') }
 
 // Adds the names of an element's kind and classes to `found`, apart from the universal one.
 pub fn Names.list(self, kind: [u8], classes: [u8], edit found: List<u32>) {

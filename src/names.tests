@@ -1,6 +1,6 @@
 fn Numbering.packed(self) -> List<u8> {
   var bytes = List<u8>()
-  @write(edit bytes)
+  _ = @write(edit bytes)
   bytes
 }
 

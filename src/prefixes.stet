@@ -29,8 +29,13 @@ data Fork { parent: Int, offset: Int, byte: u8 }
 // The prefixes that a fork leads to, in order.
 data Subtree { fork: Fork, prefixes: [Prefix] } where prefixes.size > 0
 
+// All the prefixes of an attribute whose value could have more than `few` of them.
+pub data Nest { attribute: Int, marks: List<Int> }
+
+const few = 4
+
 // No prefix may be given twice.
-pub fn write(take all: List<Prefix>, edit out: List<u8>) fails TooLarge {
+pub fn write(take all: List<Prefix>, edit out: List<u8>) -> List<Nest> fails TooLarge {
   all.sort_by(prefix => (prefix.attribute, prefix.start))
   var nodes = all
     .chunks_by(prefix => (prefix.attribute, prefix.start[0]))
@@ -61,6 +66,23 @@ pub fn write(take all: List<Prefix>, edit out: List<u8>) fails TooLarge {
   column_writer.write(first_shorter, edit out)
   column_writer.write(shorter, edit out)
   hash_index.write(List.filled_by(forks.size, node => (forks[node].hash(), node)), edit out)
+  all
+    .chunks_by(prefix => prefix.attribute)
+    .filter(own => is_nested(own))
+    .map(own => Nest { attribute: own[0].attribute, marks: own.map(prefix => prefix.mark) })
+}
+
+// The prefixes have to be in order.
+fn is_nested(prefixes: [Prefix]) -> Bool {
+  // The starts that the latest one begins with.
+  var open = List<[u8]>()
+  for prefix in prefixes {
+    while open.last() is some(last) and not prefix.start.starts_with(last) { open.pop() }
+    open.push(prefix.start)
+    if open.size > few { return true }
+  }
+
+  false
 }
 
 fn subtree(parent: Int, offset: Int, prefixes: [Prefix]) -> Subtree {

@@ -12,7 +12,7 @@ fn packed(asked: [(Text, Text)]) -> (List<u8>, List<u32>) {
   var numbering = Numbering.new(), bytes = List<u8>()
   _ = numbering.prefix("other", "a")
   marks = asked.map(((name, start)) => u32(numbering.prefix(name, start)))
-  numbering.write(edit bytes)
+  _ = numbering.write(edit bytes)
   (bytes, marks)
 }
 
@@ -81,7 +81,7 @@ test "and for starts that have spaces or zeros, or part inside a character" {
 fn written(starts: [Text]) -> List<u8> {
   var bytes = List<u8>()
   all = List.filled_by(starts.size, i => Prefix { attribute: 1, start: starts[i], mark: i + 2 })
-  write(all, edit bytes)
+  _ = write(all, edit bytes)
   bytes
 }
 

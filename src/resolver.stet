@@ -178,7 +178,7 @@ fn Resolver.enter_by_marks(edit self, element: Element) {
 }
 
 inline fn Resolver.read_marks(edit self, elements: [Element]) -> Bool {
-  @marks.read(@parts.names, elements)
+  @marks.read(@parts.names, @parts.gates, elements)
   @marks.leave_out(edit @all_marks, mark => @withheld.leaves_out(@parts.uses, mark))
 }
 

@@ -6,6 +6,7 @@
 //   tree       see tree.stet
 //   conditions see conditions.stet. Only if a selector has a ":not"
 //   uses       see uses.stet. Only if it lists a mark
+//   gates      see gates.stet. Only if there are uses
 //   styles     see styles.stet
 //   checksum   4 bytes, the CRC-32C of all the rest
 
@@ -15,6 +16,7 @@ import parallel
 import ./batches
 import ./column_writer { TooLarge }
 import ./conditions { Conditions }
+import ./gates { Gates }
 import ./names { Names }
 import ./property_lists { Packer }
 import ./routes { BadSelector, Selectors }
@@ -103,12 +105,12 @@ fn pack(rules: [Rule]) -> List<u8> fails BadSelector | TooLarge {
   bytes
 }
 
-// Writes the version, the names, the tree and any conditions and uses, and returns the tree's
-// entries.
+// Writes the version, the names, the tree and any conditions, uses and gates, and returns the
+// tree's entries.
 fn write_selectors(rules: [Rule], edit out: List<u8>) -> List<Entry> {
   Selectors { numbering, routes: found, entries, steps_of } = routes.of(rules)
   out.push(0)  // The version isn't known until the tree is.
-  numbering.write(edit out)
+  nests = numbering.write(edit out)
   written = tree.write(found, edit out)
   listing = uses.list(numbering, written, steps_of)
   format = Format {
@@ -119,7 +121,10 @@ fn write_selectors(rules: [Rule], edit out: List<u8>) -> List<Entry> {
 
   out[version_at] = format.version()
   if format.has_conditions { conditions.write(steps_of, written, edit out) }
-  if listing is some(columns) { columns.write(edit out) }
+  if listing is some(columns) {
+    columns.write(edit out)
+    gates.write(nests, numbering, written, columns, edit out)
+  }
 
   written.entries.map(i => entries[i])
 }
@@ -148,7 +153,14 @@ fn checked(take bytes: List<u8>) -> Sheet? {
 }
 
 // Where each part lies in a sheet's bytes. Nothing is unpacked or copied.
-pub data Parts { names: Names, tree: Tree, conditions: Conditions?, uses: Uses, styles: Styles }
+pub data Parts {
+  names: Names,
+  tree: Tree,
+  conditions: Conditions?,
+  uses: Uses,
+  gates: Gates,
+  styles: Styles,
+}
 
 pub fn parts_of(sheet: Sheet) -> Parts {
   claim never panics
@@ -167,6 +179,7 @@ fn Parts.read(bytes: [u8]) -> Parts? {
     tree: try Tree.read(edit input),
     conditions: if format.has_conditions { some(try Conditions.read(edit input)) } else { none },
     uses: if format.has_uses { try Uses.read(edit input) } else { Uses.empty() },
+    gates: if format.has_uses { try Gates.read(edit input) } else { Gates.empty() },
     styles: try Styles.read(edit input),
   }
 
@@ -188,6 +201,7 @@ fn Parts.is_sound(self) -> Bool {
     and @tree.is_sound(@names.count(), @styles.entry_count())
     and (@conditions?.is_sound(@tree.node_count(), @names.count()) else true)
     and @uses.is_sound(@tree, @conditions)
+    and @gates.is_sound(@names, @tree, @uses)
 }
 
 // Whether a path meets a node's conditions, if it has any.

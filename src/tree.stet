@@ -185,6 +185,18 @@ pub fn Written.parents(self) -> List<u32> {
   parents
 }
 
+// Replaces `run` with the names that a route asks of one element, from a node back to the first.
+pub inline fn Written.list_run(self, parents: [u32], end: Int, edit run: List<Int>) {
+  run.clear()
+  var node = end
+  while node != root {
+    branch = @branch_to(node)
+    run.push(branch.name)
+    if branch.relation != :same { break }
+    node = parents[node]
+  }
+}
+
 // Whether a route ends at a node, or goes on from it to another element.
 pub inline fn Written.ends_run(self, node: Int) -> Bool {
   (first, end) = (@first_children[node], @first_children[node + 1])

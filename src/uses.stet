@@ -66,20 +66,15 @@ type Finder {
 fn Finder.add_runs(edit self) {
   // Whether the run that leads to each node has a mark. Most don't, and that takes no branch to
   // see.
-  var has_mark = List.filled(@parents.size, false)
+  var has_mark = List.filled(@parents.size, false), run = List<Int>()
   for end in 1..@parents.size {
     last = @written.branch_to(end)
     has_mark[end] =
       (@is_listed[last.name / 2] == 1) | ((last.relation == :same) & has_mark[@parents[end]])
     if not has_mark[end] or not @written.ends_run(end) { continue }
     is_short = @is_short(end)
-    var node = end
-    while node != tree.root {
-      branch = @written.branch_to(node)
-      @add(branch.name, end, is_short)
-      if branch.relation != :same { break }
-      node = @parents[node]
-    }
+    @written.list_run(@parents, end, edit run)
+    for name in run { @add(name, end, is_short) }
   }
 }
 
@@ -126,6 +121,12 @@ fn Finder.finish(take self) -> Listing? {
   }
 
   Listing { is_listed: take @is_listed, first_uses, nodes, parents: take @parents }
+}
+
+// Returns none for a mark that isn't listed.
+pub fn Listing.uses_of(self, mark: Int) -> [u32]? {
+  if @is_listed[mark / 2] == 0 { return none }
+  @nodes[@first_uses[mark / 2]..@first_uses[mark / 2 + 1]]
 }
 
 pub fn Listing.write(self, edit out: List<u8>) fails TooLarge {
@@ -201,18 +202,20 @@ pub spec fn Uses.fits(self, selectors: Tree, node: Int, its_names: [u32]) -> Boo
 }
 
 pub inline fn Uses.is_met(self, selectors: Tree, end: u32, its_names: [u32]) -> Bool {
+  not @asks_any(selectors, end, name => name != names.universal and not its_names.has(name))
+}
+
+// Whether any name in the run that ends at a node passes a test.
+pub inline fn Uses.asks_any(self, selectors: Tree, end: u32, is_wanted: fn(u32) -> Bool) -> Bool {
   var node = end
   while node != tree.root {
     branch = selectors.branch_to(node)
-    if branch.name != names.universal and not its_names.any(own => own == branch.name) {
-      return false
-    }
-
+    if is_wanted(u32(branch.name)) { return true }
     if branch.relation != :same { break }
     node = @parents.at(node)
   }
 
-  true
+  false
 }
 
 // The node where the first run on the way to a node ends.
@@ -292,16 +295,7 @@ fn Uses.lists_runs(self, selectors: Tree) -> Bool {
 
 // Whether the run that ends at a node is a use of each listed mark in it.
 inline fn Uses.lists_run(self, selectors: Tree, end: u32) -> Bool {
-  var node = end
-  while node != tree.root {
-    branch = selectors.branch_to(node)
-    mark = u32(branch.name)
-    if @lists(mark) and not @any_use(mark, use => use == end) { return false }
-    if branch.relation != :same { break }
-    node = @parents.at(node)
-  }
-
-  true
+  not @asks_any(selectors, end, mark => @lists(mark) and not @any_use(mark, use => use == end))
 }
 
 // If a step is about a listed mark, it needs a use that asks no more than the steps do.
@@ -317,7 +311,7 @@ inline fn Uses.lists_step(self, selectors: Tree, steps: Conditions, node: u32, s
   })
 }
 
-inline fn Uses.any_use(self, mark: u32, is_wanted: fn(u32) -> Bool) -> Bool {
+pub inline fn Uses.any_use(self, mark: u32, is_wanted: fn(u32) -> Bool) -> Bool {
   (first, end) = @first_uses.range(mark / 2)
   for use in first..end {
     if is_wanted(@nodes.at(use)) { return true }

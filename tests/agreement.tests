@@ -303,6 +303,27 @@ test "many starts that begin with one another, beside whole values" (seed: u64) 
   }
 }
 
+// Every start is asked of some kind or class, so an element that has none of them skips the starts.
+test "starts that begin with one another, in rules for a few kinds or classes" (seed: u64) {
+  var rng = random.new(seed)
+  asks = List.filled_by(2, _ => ["w0", "w1", ".w0", "w1.w1", ".w1:w0", "*"][rng.below(6)])
+  rules = List.filled_by(12, index => {
+    start = "[w0^={"a".repeat(1 + index / 2)}]"
+    ask = asks[rng.below(2)] + if rng.chance(0.8) { start } else { ":not({start})" }
+    selector = ["_", "_ *", "_ > w1", "_:not(.w1)"][rng.below(4)].replace("_", ask)
+    Rule { selector, properties: [("only-{index}", "yes")] }
+  })
+
+  sheet = Sheet.load(Sheet.compile(rules).bytes)
+  plain_sheet = PlainSheet.new(rules)
+  var resolver = Resolver.new(sheet), nodes = List<Node>()
+  for _ in 0..12 {
+    nodes.truncate(rng.below(3))
+    nodes.push(Node { ..random_node(edit rng, 2), attributes: [("w0", "a".repeat(rng.below(8)))] })
+    expect resolver.resolve(elements(nodes)) == plain_sheet.resolve(elements(nodes))
+  }
+}
+
 // Every sequence of up to `most` of the items.
 fn sequences<T: Copy + Owned>(items: [T], most: Int) -> List<List<T>> {
   var all: List<List<T>> = [[]], done = 0

@@ -38,6 +38,11 @@ fn sample_rules(version: Int) -> List<Rule> {
     rules.push(Rule { selector: "[e^=f], [e^=fg], [e^=fh]", properties: [("width", "0")] })
   }
 
+  if version >= 7 {
+    selector = List.filled_by(5, i => "li[c^={"d".repeat(i + 1)}]").join(", ")
+    rules.push(Rule { selector, properties: [] })
+  }
+
   if version >= 5 {
     rules.push(Rule { selector: "#a > li, b#a", properties: [] })
   }
@@ -71,7 +76,7 @@ test "the format hasn't changed" {
   })
 
   expect later
-    == [(5, 839, 3799902842), (6, 1059, 3103402251), (7, 1040, 1500065778), (8, 1229, 2597432371)]
+    == [(5, 864, 1620732459), (6, 1084, 3667454534), (7, 1227, 1448447017), (8, 1414, 1994890962)]
 }
 
 // The rules are "ul > li.a", which sets top to 0, and "ul *", which sets it to 1.
