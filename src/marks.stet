@@ -145,8 +145,8 @@ inline fn add_attributes(
     if replace(edit is_seen[attribute], true) { continue }
     found.push(attribute)
     add(sheet_names.find_mark(name, value), edit found)
-    if all.are_shut(sheet_names, attribute, element) { continue }
-    sheet_names.list_prefixes(attribute, name, value, edit found)
+    start_of_value = all.cut(sheet_names, element, attribute, value)
+    sheet_names.list_prefixes(attribute, name, start_of_value, edit found)
   }
 
   for at in start..found.size {

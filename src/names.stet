@@ -255,10 +255,7 @@ pub fn Names.attribute_named(self, mark: u32) -> [u8] {
   word.slice(attribute_qualifier.size + 2, word.size) else []
 }
 
-// Whether an element can only have a name as its kind or as one of its classes.
-pub fn Names.is_plain(self, name: u32) -> Bool {
-  name != universal and not is_of_mark(@words.at(name / 2).bytes)
-}
+pub fn Names.is_mark(self, name: u32) -> Bool { is_of_mark(@words.at(name / 2).bytes) }
 
 inline fn is_of_mark(word: [u8]) -> Bool { word.first() is some(' ' | '^') }
 

@@ -29,8 +29,9 @@ data Fork { parent: Int, offset: Int, byte: u8 }
 // The prefixes that a fork leads to, in order.
 data Subtree { fork: Fork, prefixes: [Prefix] } where prefixes.size > 0
 
-// All the prefixes of an attribute whose value could have more than `few` of them.
-pub data Nest { attribute: Int, marks: List<Int> }
+// An attribute whose value could have more than `few` prefixes, and the size and mark of each
+// start.
+pub data Nest { attribute: Int, starts: List<(Int, Int)> }
 
 const few = 4
 
@@ -66,10 +67,10 @@ pub fn write(take all: List<Prefix>, edit out: List<u8>) -> List<Nest> fails Too
   column_writer.write(first_shorter, edit out)
   column_writer.write(shorter, edit out)
   hash_index.write(List.filled_by(forks.size, node => (forks[node].hash(), node)), edit out)
-  all
-    .chunks_by(prefix => prefix.attribute)
-    .filter(own => is_nested(own))
-    .map(own => Nest { attribute: own[0].attribute, marks: own.map(prefix => prefix.mark) })
+  all.chunks_by(prefix => prefix.attribute).filter(own => is_nested(own)).map(own => Nest {
+    attribute: own[0].attribute,
+    starts: own.map(prefix => (prefix.start.size, prefix.mark)),
+  })
 }
 
 // The prefixes have to be in order.

@@ -78,7 +78,9 @@ fn mentioned_rows() {
 fn nested_starts(lacked: Str, count: Size) {
   paragraph = Node { depth: 0, kind: "p", attributes: [("k", "a".repeat(count))] }
   rules = List.filled_by(count, i => "{lacked}[k^={"a".repeat(i + 1)}]")
-  compare("{count} starts for {lacked}", List.filled(1_000, paragraph), ["p"], rules[..1], rules)
+  document = List.filled(1_000, paragraph)
+  compare("{count} starts for {lacked}", document, ["p"], rules[..1], rules)
+  compare("those, when it has one of its own", document, ["p[k^=a]"], rules[..1], rules)
 }
 
 const row_count = 50_000

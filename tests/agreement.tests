@@ -303,13 +303,13 @@ test "many starts that begin with one another, beside whole values" (seed: u64) 
   }
 }
 
-// Every start is asked of some kind or class, so an element that has none of them skips the starts.
+// An element skips the starts that are longer than any that's asked of its kind or its classes.
 test "starts that begin with one another, in rules for a few kinds or classes" (seed: u64) {
   var rng = random.new(seed)
-  asks = List.filled_by(2, _ => ["w0", "w1", ".w0", "w1.w1", ".w1:w0", "*"][rng.below(6)])
+  asks = List.filled_by(3, _ => ["w0", "w1", ".w0", "w1.w1", ".w1:w0", "*"][rng.below(6)])
   rules = List.filled_by(12, index => {
     start = "[w0^={"a".repeat(1 + index / 2)}]"
-    ask = asks[rng.below(2)] + if rng.chance(0.8) { start } else { ":not({start})" }
+    ask = asks[rng.below(1 + rng.below(3))] + if rng.chance(0.8) { start } else { ":not({start})" }
     selector = ["_", "_ *", "_ > w1", "_:not(.w1)"][rng.below(4)].replace("_", ask)
     Rule { selector, properties: [("only-{index}", "yes")] }
   })

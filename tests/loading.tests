@@ -76,7 +76,7 @@ test "the format hasn't changed" {
   })
 
   expect later
-    == [(5, 864, 1620732459), (6, 1084, 3667454534), (7, 1227, 1448447017), (8, 1414, 1994890962)]
+    == [(5, 872, 2090075586), (6, 1092, 2504429483), (7, 1236, 3122021320), (8, 1423, 2256518944)]
 }
 
 // The rules are "ul > li.a", which sets top to 0, and "ul *", which sets it to 1.
