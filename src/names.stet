@@ -16,7 +16,7 @@
 import cursor { Cursor }
 import ./hash_index { HashIndex }
 import ./prefixes { Nest, Prefix, Prefixes }
-import ./strings { Strings }
+import ./strings { Words }
 import ./vocabulary { Vocabulary }
 
 // Every element has this name, which "*" asks for.
@@ -92,11 +92,11 @@ pub fn Numbering.write(self, edit out: List<u8>) -> List<Nest> {
 }
 
 // Finds those numbers again in the packed bytes.
-pub type Names { words: Strings, index: HashIndex, prefixes: Prefixes? }
+pub type Names { words: Words, index: HashIndex, prefixes: Prefixes? }
 
 pub fn Names.read(edit input: Cursor, has_prefixes: Bool = false) -> Names? {
   Names {
-    words: try Strings.read(edit input),
+    words: try Words.read(edit input),
     index: try HashIndex.read(edit input),
     prefixes: if has_prefixes { some(try Prefixes.read(edit input)) } else { none },
   }
@@ -135,7 +135,7 @@ pub fn Names.find(self, role: Role, word: [u8]) -> Int? {
     0 <= name < @count() and @words.item(name / 2) == word and is_class(name) == (role == :class)
   }
 
-  name_of(role, try @index.find(hash(word), number => @words.at(number).bytes == word))
+  name_of(role, try @index.find(hash(word), number => @words.at(number) == word))
 }
 
 // Returns none for a mark that no selector mentions.
@@ -152,7 +152,7 @@ pub fn Names.find_mark(self, qualifier: [u8], text: [u8]) -> u32? {
   }
 
   number = try @index.find(hash_of_mark(qualifier, text), candidate => {
-    spells_mark(@words.at(candidate).bytes, qualifier, text)
+    spells_mark(@words.at(candidate), qualifier, text)
   })
 
   u32(name_of(:class, number))
@@ -243,7 +243,7 @@ pub inline fn Names.start_of(self, mark: u32, attribute: [u8]) -> [u8] {
   claim never panics
   claim result == @start(mark, attribute)
 
-  word = @words.at(mark / 2).bytes
+  word = @words.at(mark / 2)
   if not is_class(mark) or word.get(0) != '^' { return [] }
   (own, start) = word[1..].cut(' ')
   if own == attribute { start else [] } else { [] }
@@ -251,11 +251,11 @@ pub inline fn Names.start_of(self, mark: u32, attribute: [u8]) -> [u8] {
 
 // Returns the name of the attribute that has this mark.
 pub fn Names.attribute_named(self, mark: u32) -> [u8] {
-  word = @words.at(mark / 2).bytes
+  word = @words.at(mark / 2)
   word.slice(attribute_qualifier.size + 2, word.size) else []
 }
 
-pub fn Names.is_mark(self, name: u32) -> Bool { is_of_mark(@words.at(name / 2).bytes) }
+pub fn Names.is_mark(self, name: u32) -> Bool { is_of_mark(@words.at(name / 2)) }
 
 inline fn is_of_mark(word: [u8]) -> Bool { word.first() is some(' ' | '^') }
 

@@ -55,3 +55,41 @@ pub inline fn Strings.at(self, number: Int) -> Str {
   (start, end) = @starts.range(number)
   @text[start..end]
 }
+
+// Strings that are only compared as bytes. Reading them doesn't check that they're text, which
+// would make each new resolver read them all.
+pub type Words { starts: Column, bytes: [u8] } where starts.size >= 1
+
+pub fn Words.read(edit input: Cursor) -> Words? {
+  starts = try Column.read(edit input)
+  bytes = input.length_prefixed() catch _ { return none }
+  if starts.size >= 1 { Words { starts, bytes } } else { none }
+}
+
+// Whether `at` works for every number below the count.
+pub spec fn Words.is_valid(self) -> Bool {
+  opaque
+
+  @starts.divides(@count(), @bytes.size)
+}
+
+pub fn Words.is_sound(self) -> Bool {
+  claim result == @is_valid()
+
+  @starts.is_partition(@count(), @bytes.size)
+}
+
+pub fn Words.count(self) -> Size { Int(@starts.size) - 1 }
+
+pub spec fn Words.item(self, number: Int) -> [u8] {
+  opaque
+
+  @bytes.slice(@starts.item(number), @starts.item(number + 1)) else []
+}
+
+pub inline fn Words.at(self, number: Int) -> [u8] {
+  claim result == @item(number)
+
+  (start, end) = @starts.range(number)
+  @bytes[start..end]
+}
