@@ -3,6 +3,7 @@
 
 import ./cascade { Winner }
 import ./matching
+import ./relevance
 import ./search
 import ./sheet { Parts }
 import ./styles { Bid }
@@ -74,6 +75,25 @@ pub proof fn follows_from_nodes(
 
   require if parts.tree.is_indexed() { search.has_every_match(found, parts.tree, path) }
   claim win(bids, parts, path)
+}
+
+// The marks that can't matter to an element needn't be searched for.
+pub proof fn needs_only_enough(parts: Parts, seen: [List<u32>], whole: [List<u32>]) {
+  require parts.is_valid(), relevance.is_enough(parts, seen, whole)
+  claim every bids: List<Bid> {
+    if win(bids, parts, seen) { win(bids, parts, whole) }
+  }
+
+  prove every node in 0..parts.tree.node_count() {
+    if parts.tree.has_entries(node) {
+      (matching.matches(parts.tree, seen, node) and parts.allows(node, seen))
+        == (matching.matches(parts.tree, whole, node) and parts.allows(node, whole))
+    }
+  } by {
+    relevance.matches_alike(parts, seen, whole, node)
+  }
+
+  prove every bid: Bid { applies(bid, parts, seen) == applies(bid, parts, whole) }
 }
 
 // A path has only one right appearance. So two resolvers of one sheet give it the same, whatever

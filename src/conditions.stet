@@ -98,6 +98,16 @@ spec fn Conditions.step(self, index: Int) -> Step {
   }
 }
 
+pub spec fn Conditions.first_step(self, node: Int) -> Int { @first_steps.item(node) }
+
+pub spec fn Conditions.name_of(self, step: Int) -> u32 { @names.item(step) }
+
+pub spec fn Conditions.is_whole(self, node_count: Int) -> Bool {
+  @first_steps.divides(node_count, @names.size)
+    and @moves.size == @names.size
+    and @moves.stays_below(2 * Relation.all.size)
+}
+
 // Returns a node's first step, and the one after its last.
 pub inline fn Conditions.range(self, node: Int) -> (Int, Int) { @first_steps.range(node) }
 
@@ -105,23 +115,66 @@ pub inline fn Conditions.name(self, step: Int) -> u32 { @names.at(step) }
 
 // Returns the names that a node's steps need on the element that one of them is about.
 pub fn Conditions.wanted_beside(self, node: u32, step: Int) -> List<u32> {
+  proved require @is_whole(Int(@first_steps.size) - 1), node + 1 < @first_steps.size
+  proved require @first_step(node) <= step < @first_step(node + 1)
+  claim never panics
+  claim every name: u32 { result.has(name) == @wants_beside(node, step, name) }
+
   (first, end) = @range(node)
   var wanted = List<u32>()
   for other in first..end {
-    if @moves.at(other) % 2 == 0 and @stay_together(min(step, other), max(step, other)) {
-      wanted.push(@names.at(other))
+    invariant every name: u32 {
+      wanted.has(name) == any i in first..other { @is_beside(i, step) and @name_of(i) == name }
     }
+
+    is_beside = @moves.at(other) % 2 == 0 and @stay_together(min(step, other), max(step, other))
+    prove is_beside == @is_beside(other, step)
+    if is_beside { wanted.push(@names.at(other)) }
   }
 
   wanted
 }
 
 inline fn Conditions.stay_together(self, earlier: Int, later: Int) -> Bool {
+  proved require @moves.stays_below(2 * Relation.all.size), 0 <= earlier <= later < @moves.size
+  claim never panics
+  claim result == @are_together(earlier, later)
+
   for step in earlier + 1..later + 1 {
-    if @moves.at(step) / 2 != Int(Relation.same) { return false }
+    if Relation.all[@moves.at(step) / 2] != :same { return false }
   }
 
   true
+}
+
+pub spec fn Conditions.wants_beside(self, node: Int, step: Int, name: u32) -> Bool {
+  opaque
+
+  any other in @first_step(node)..@first_step(node + 1) {
+    @is_beside(other, step) and @name_of(other) == name
+  }
+}
+
+// Whether the element at a depth has all those names.
+pub spec fn Conditions.fits_beside(
+  self,
+  node: Int,
+  step: Int,
+  path: [List<u32>],
+  depth: Int,
+) -> Bool {
+  every name: u32 {
+    if @wants_beside(node, step, name) { names.is_at(path, depth, name) }
+  }
+}
+
+// Whether one step needs a name on the element that another is about.
+spec fn Conditions.is_beside(self, other: Int, step: Int) -> Bool {
+  not @step(other).is_negated and @are_together(min(step, other), max(step, other))
+}
+
+spec fn Conditions.are_together(self, earlier: Int, later: Int) -> Bool {
+  every step in earlier + 1..later + 1 { @step(step).relation == :same }
 }
 
 // Tests a node's steps on a lineage. Like the search, it keeps every depth at which they fit so
@@ -203,5 +256,81 @@ inline fn keep(named: [u64], is_negated: Bool, edit set: [u64]) {
     } else {
       depths.both(set[i], named[i])
     }
+  }
+}
+
+// Whether two paths agree about each step's name, wherever the first has what's wanted beside it.
+pub spec fn Conditions.see_alike(self, node: Int, a: [List<u32>], b: [List<u32>]) -> Bool {
+  a.size == b.size and every step in @first_step(node)..@first_step(node + 1) {
+    every depth in 0..a.size {
+      if @fits_beside(node, step, a, depth) {
+        names.is_at(a, depth, @name_of(step)) == names.is_at(b, depth, @name_of(step))
+      }
+    }
+  }
+}
+
+pub proof fn allow_alike(all: Conditions, node: Int, a: [List<u32>], b: [List<u32>]) {
+  spec first = all.first_step(node)
+  spec end = all.first_step(node + 1)
+
+  require all.see_alike(node, a, b)
+
+  claim if all.allow(node, a) { all.allow(node, b) }
+
+  prove every depth: Int {
+    if all.can_end_at(first, end, a, depth) { all.can_end_at(first, end, b, depth) }
+  } by {
+    end_alike(all, node, a, b, end, depth)
+  }
+}
+
+proof fn end_alike(
+  all: Conditions,
+  node: Int,
+  a: [List<u32>],
+  b: [List<u32>],
+  end: Int,
+  depth: Int,
+) {
+  spec first = all.first_step(node)
+
+  require all.see_alike(node, a, b), end <= all.first_step(node + 1)
+  require all.can_end_at(first, end, a, depth)
+  require every later in end..all.first_step(node + 1) {
+    if all.is_beside(later, end - 1) { names.is_at(a, depth, all.name_of(later)) }
+  }
+
+  decreases max(end - first, 0)
+
+  claim all.can_end_at(first, end, b, depth)
+
+  if end <= first { return }
+  step = end - 1
+  has_fitted(all, first, end, a, depth)
+  prove all.fits_beside(node, step, a, depth)
+  prove every before in 0..a.size {
+    if all.can_end_at(first, step, a, before)
+        and matching.is_related(all.step(step).relation, before, depth) {
+      all.can_end_at(first, step, b, before)
+    }
+  } by {
+    prove every later in step..all.first_step(node + 1) {
+      if all.is_beside(later, step - 1) { before == depth and all.is_beside(later, step) }
+    }
+
+    end_alike(all, node, a, b, step, before)
+  }
+}
+
+proof fn has_fitted(all: Conditions, first: Int, end: Int, path: [List<u32>], depth: Int) {
+  require all.can_end_at(first, end, path, depth)
+  decreases max(end - first, 0)
+  claim every earlier in first..end {
+    if all.is_beside(earlier, end - 1) { names.is_at(path, depth, all.name_of(earlier)) }
+  }
+
+  if end > first and all.step(end - 1).relation == :same {
+    has_fitted(all, first, end - 1, path, depth)
   }
 }

@@ -109,34 +109,171 @@ pub inline fn Gates.cut(
   value: [u8],
 ) -> [u8] {
   from value
+  spec text = sheet_names.of(element.kind, element.classes)
+  proved require sheet_names.is_valid(), @is_whole(sheet_names.count())
+  claim never panics
+  claim terminates
+  claim result.is_prefix_of(value)
+  claim result.size == value.size or @stop_at(text, attribute, result.size)
 
   var size = value.size
   for gate in 0..@attributes.size {
+    invariant size == value.size or (0 <= size < value.size and @stop_at(text, attribute, size))
+
     if @attributes.at(gate) == attribute { size = min(size, @reach_on(sheet_names, gate, element)) }
   }
 
   value[..size]
 }
 
+// Whether an attribute has a gate none of whose guards among these names reach past a size.
+pub spec fn Gates.stop_at(self, text: [u32], attribute: u32, size: Int) -> Bool {
+  any gate in 0..@attributes.size {
+    @attributes.item(gate) == attribute and @stops_at(gate, text, size)
+  }
+}
+
+spec fn Gates.stops_at(self, gate: Int, text: [u32], size: Int) -> Bool {
+  @reach_of(gate, names.universal) <= size and every name in text { @reach_of(gate, name) <= size }
+}
+
+// Whether a mark is a start that's cut off on an element whose kind and classes have these names.
+pub spec fn Gates.cut_off(self, sheet_names: Names, text: [u32], mark: u32) -> Bool {
+  opaque
+
+  any gate in 0..@attributes.size { @stops_at(gate, text, @size_of(sheet_names, gate, mark) - 1) }
+}
+
+// The size of a start of a gate's attribute, or 0 for any other name.
+spec fn Gates.size_of(self, sheet_names: Names, gate: Int, mark: u32) -> Int {
+  sheet_names.start(mark, sheet_names.attribute_of(@attributes.item(gate))).size
+}
+
+pub proof fn Gates.cut_off_the_rest(
+  self,
+  sheet_names: Names,
+  text: [u32],
+  attribute: u32,
+  size: Int,
+) {
+  require @stop_at(text, attribute, size)
+  claim every mark: u32 {
+    if sheet_names.start(mark, sheet_names.attribute_of(attribute)).size > size {
+      @cut_off(sheet_names, text, mark)
+    }
+  }
+}
+
 fn Gates.reach_on(self, sheet_names: Names, gate: Int, element: Element) -> u32 {
+  proved require sheet_names.is_valid(),
+    @is_whole(sheet_names.count()),
+    0 <= gate < @attributes.size
+  claim never panics
+  claim terminates
+  claim @stops_at(gate, sheet_names.of(element.kind, element.classes), result)
+
   var its_names = List<u32>(), most = @reach(gate, names.universal)
   sheet_names.list(element.kind, element.classes, edit its_names)
-  for name in its_names { most = max(most, @reach(gate, name)) }
+  for done, name in its_names {
+    invariant @stops_at(gate, its_names[..done], most)
+
+    most = max(most, @reach(gate, name))
+  }
+
   most
 }
 
 // Returns 0 for a name that isn't one of the gate's guards.
 fn Gates.reach(self, gate: Int, name: u32) -> u32 {
+  proved require @has_guards(), 0 <= gate < @attributes.size
+  claim never panics
+  claim result == @reach_of(gate, name)
+
   (first, end) = @first_guards.range(gate)
   for index in first..end {
+    invariant @reach_among(index, end, name) == @reach_among(first, end, name)
+
     if @guards.at(index) == name { return @reaches.at(index) }
   }
 
   0
 }
 
+spec fn Gates.reach_of(self, gate: Int, name: u32) -> u32 {
+  opaque
+
+  @reach_among(@first_guards.item(gate), @first_guards.item(gate + 1), name)
+}
+
+spec fn Gates.reach_among(self, first: Int, end: Int, name: u32) -> u32 {
+  decreases max(end - first, 0)
+
+  if first >= end { return 0 }
+  if @guards.item(first) == name {
+    @reaches.item(first)
+  } else {
+    @reach_among(first + 1, end, name)
+  }
+}
+
+pub spec fn Gates.is_whole(self, name_count: Int) -> Bool {
+  @attributes.size == 0 or (@has_guards() and @attributes.stays_below(name_count))
+}
+
+spec fn Gates.has_guards(self) -> Bool {
+  @first_guards.divides(@attributes.size, @guards.size) and @reaches.size == @guards.size
+}
+
 // Like the uses, the gates are checked when they're loaded.
+pub spec fn Gates.are_guarded(self, sheet_names: Names, selectors: Tree, all: Uses) -> Bool {
+  opaque
+
+  every gate in 0..@attributes.size {
+    every mark in 0..sheet_names.count() { @is_guarded(sheet_names, selectors, all, gate, mark) }
+  }
+}
+
+spec fn Gates.is_guarded(
+  self,
+  sheet_names: Names,
+  selectors: Tree,
+  all: Uses,
+  gate: Int,
+  name: Int,
+) -> Bool {
+  opaque
+
+  mark = u32.of(name) else return true
+  size = @size_of(sheet_names, gate, mark)
+  size <= @reach_of(gate, names.universal)
+    or (all.has_listed(mark) and every use: u32 {
+      if all.has_use(mark, use) { @has_guard(sheet_names, selectors, all, gate, use, size) }
+    })
+}
+
+// Whether a use asks for a kind or a class that has at least this reach.
+spec fn Gates.has_guard(
+  self,
+  sheet_names: Names,
+  selectors: Tree,
+  all: Uses,
+  gate: Int,
+  use: u32,
+  size: Int,
+) -> Bool {
+  any name: u32 {
+    all.asks(selectors, use, name)
+      and @reach_of(gate, name) >= size
+      and not sheet_names.names_a_mark(name)
+  }
+}
+
 pub fn Gates.is_sound(self, sheet_names: Names, selectors: Tree, all: Uses) -> Bool {
+  proved require sheet_names.is_valid(), all.word_count() == 0 or all.is_whole(selectors)
+  claim never panics
+  claim terminates
+  claim result == (@is_whole(sheet_names.count()) and @are_guarded(sheet_names, selectors, all))
+
   if @attributes.size == 0 { return true }
   if not @first_guards.is_partition(@attributes.size, @guards.size)
       or @reaches.size != @guards.size
@@ -144,19 +281,16 @@ pub fn Gates.is_sound(self, sheet_names: Names, selectors: Tree, all: Uses) -> B
     return false
   }
 
+  var run = List<u32>()
   for gate in 0..@attributes.size {
-    name = sheet_names.attribute_named(@attributes.at(gate))
     for mark in 0..sheet_names.count() {
-      size = sheet_names.start_of(u32(mark), name).size
-      if size <= @reach(gate, names.universal) { continue }
-      if not @guards_all(sheet_names, selectors, all, gate, u32(mark), size) { return false }
+      if not @guards_all(sheet_names, selectors, all, gate, u32(mark), edit run) { return false }
     }
   }
 
   true
 }
 
-// Whether each use of a mark asks for a kind or a class that has at least this reach.
 inline fn Gates.guards_all(
   self,
   sheet_names: Names,
@@ -164,13 +298,79 @@ inline fn Gates.guards_all(
   all: Uses,
   gate: Int,
   mark: u32,
-  size: Int,
+  edit run: List<u32>,
 ) -> Bool {
-  all.lists(mark) and not all.any_use(mark, end => {
-    not all.asks_any(
-      selectors,
-      end,
-      name => @reach(gate, name) >= size and not sheet_names.is_mark(name),
-    )
-  })
+  proved require sheet_names.is_valid(), all.word_count() == 0 or all.is_whole(selectors)
+  proved require @is_whole(sheet_names.count()),
+    0 <= gate < @attributes.size,
+    mark < sheet_names.count()
+  claim never panics
+  claim terminates
+  claim result == @is_guarded(sheet_names, selectors, all, gate, mark)
+
+  size = sheet_names.start_of(mark, sheet_names.attribute_named(@attributes.at(gate))).size
+  prove size == @size_of(sheet_names, gate, mark)
+  if size == 0 or size <= @reach(gate, names.universal) { return true }
+  if not all.lists(mark) { return false }
+  (first, end) = all.of(proof_only(selectors), mark)
+  for index in first..end {
+    invariant every i in first..index {
+      @has_guard(sheet_names, selectors, all, gate, all.node_of(i), size)
+    }
+
+    use = all.node(index)
+    all.list_run(selectors, use, edit run)
+    is_guarded = @reaches_any(sheet_names, gate, run, size)
+    prove all.has_use(mark, use)
+    prove is_guarded == @has_guard(sheet_names, selectors, all, gate, use, size)
+    if not is_guarded { return false }
+  }
+
+  true
+}
+
+inline fn Gates.reaches_any(self, sheet_names: Names, gate: Int, run: [u32], size: Int) -> Bool {
+  proved require sheet_names.is_valid(), @has_guards(), 0 <= gate < @attributes.size
+  claim never panics
+  claim result == any name in run {
+    @reach_of(gate, name) >= size and not sheet_names.names_a_mark(name)
+  }
+
+  for name in run {
+    if @reach(gate, name) >= size and not sheet_names.is_mark(name) { return true }
+  }
+
+  false
+}
+
+// An element fits none of the uses of a start that's cut off, whatever marks it has.
+pub proof fn Gates.rule_out(
+  self,
+  sheet_names: Names,
+  selectors: Tree,
+  all: Uses,
+  marks: [u32],
+  text: [u32],
+  mark: u32,
+) {
+  spec is_ruled_out = all.has_listed(mark) and every use: u32 {
+    if all.has_use(mark, use) { not all.fits(selectors, use, marks + text) }
+  }
+
+  require @are_guarded(sheet_names, selectors, all), @cut_off(sheet_names, text, mark)
+  require mark < sheet_names.count(), every name in marks { sheet_names.names_a_mark(name) }
+
+  claim is_ruled_out
+
+  prove every gate in 0..@attributes.size {
+    if @stops_at(gate, text, @size_of(sheet_names, gate, mark) - 1) { is_ruled_out }
+  } by {
+    prove @is_guarded(sheet_names, selectors, all, gate, mark)
+    prove every name: u32 {
+      if @reach_of(gate, name) >= @size_of(sheet_names, gate, mark)
+          and not sheet_names.names_a_mark(name) {
+        not names.is_among(marks + text, name)
+      }
+    }
+  }
 }

@@ -113,6 +113,10 @@ pub spec fn History.is_named_by(self, sheet_names: Names) -> Bool {
   }
 }
 
+pub spec fn History.fits(self, sheet_names: Names) -> Bool {
+  @is_named_by(sheet_names) and @has_wide_names == (sheet_names.count() > u16.max_value())
+}
+
 pub spec fn names_along(path: [Element], sheet_names: Names) -> List<List<u32>> {
   path.map(element => names_of(element, sheet_names))
 }
@@ -229,9 +233,7 @@ pub inline fn History.enter_known_path(
   proved require if path_marks is some(all) { all.lists.size == path.size }
   claim never panics
   claim @depth() <= path.size and every sheet_names: Names {
-    if @is_named_by(sheet_names) and are_marks_of(path_marks, path, sheet_names) {
-      @path == names_along(path[..@depth()], sheet_names)
-    }
+    if @is_named_by(sheet_names) { are_named(@path, path, path_marks, sheet_names) }
   }
 
   @guess_path(path, path_marks)
@@ -244,9 +246,7 @@ pub inline fn History.enter_known_path(
   for depth, element in path {
     invariant @path.size == depth
     invariant every sheet_names: Names {
-      if @is_named_by(sheet_names) and are_marks_of(path_marks, path, sheet_names) {
-        @path == names_along(path[..depth], sheet_names)
-      }
+      if @is_named_by(sheet_names) { are_named(@path, path, path_marks, sheet_names) }
     }
 
     (guess, its_marks) = (@guesses[depth], marks_at(path_marks, depth))
@@ -277,41 +277,110 @@ pub fn History.enter_new(edit self, element: Element, its_names: [u32], mark_cou
   @add(if fits { Spelling { kind, classes, mark_count: u32(mark_count) } } else { none }, its_names)
 }
 
-// Gives the open elements more marks, which have to be in order. From the first that gets any,
-// they're left and entered again.
-pub fn History.add_marks(edit self, all: [Added]) {
+// Gives the open elements more marks. From the first that gets any, they're left and entered again.
+pub fn History.add_marks(edit self, all: [Added], sheet_names: ProofOnly<Names>) {
+  proved require @fits(sheet_names),
+    every added in all {
+      added.depth < @depth() and names.universal < added.mark < sheet_names.count()
+    }
+
+  proved require every j in 0..all.size {
+    every i in 0..j { all[i].depth <= all[j].depth }
+  }
+
+  claim never panics
+  claim terminates
+  claim @fits(sheet_names) and only_adds(old @known, @known)
+  claim @path.size == old @path.size and has_added(old @path, @path, all, @path.size)
+
   first = all.first()?.depth else return
   open = List.filled_by(@depth() - first, i => @record_at(first + i))
-  while @depth() > first { @leave() }
+  prove every i, record in open { (old self).stands_for(record, (old @path)[..first + i + 1]) }
+  while @depth() > first {
+    invariant first <= @path.size and @path.is_prefix_of(old @path)
+
+    @leave()
+  }
+
+  var end = 0
   for i, record in open {
-    start = all.partition_point(added => added.depth < first + i)
-    end = all.partition_point(added => added.depth <= first + i)
-    @enter_again(record, all[start..end])
+    invariant @fits(sheet_names) and only_adds(old @known, @known)
+    invariant @path.size == first + i and has_added(old @path, @path, all, first + i)
+    invariant 0 <= end <= all.size
+      and every k, added in all { (k < end) == (added.depth < first + i) }
+
+    start = end
+    while end < all.size and all[end].depth == first + i {
+      invariant start <= end <= all.size and every k in start..end { all[k].depth == first + i }
+
+      end += 1
+    }
+
+    prove every name: u32 {
+      is_added(all, first + i, name) == any added in all[start..end] { added.mark == name }
+    }
+
+    prove @known[record].names == (old @path)[first + i]
+    @enter_again(record, all[start..end], sheet_names)
   }
 }
 
 // Enters an element that has a record's text and names, and some more marks.
-fn History.enter_again(edit self, record: Int, all: [Added]) {
-  spec known = @known[record]
-  var its_names = List<u32>()
-  @list_names(record, edit its_names)
-  before = spelling_of(@records, record, @has_wide_names, proof_only(known))
-  var mark_count = Int(before?.mark_count else 0)
-  for added in reverse all {
-    if its_names.has(added.mark) { continue }
-    its_names.insert(min(added.place, mark_count), added.mark)
-    mark_count += 1
+fn History.enter_again(edit self, record: Int, all: [Added], sheet_names: ProofOnly<Names>) {
+  spec known = (old @known)[record]
+  proved require @known.get(record) is some(found) and found.path.size > 0
+  proved require @fits(sheet_names),
+    every added in all { names.universal < added.mark < sheet_names.count() }
+  claim never panics
+  claim terminates
+  claim @fits(sheet_names) and only_adds(old @known, @known)
+  claim @path.size == old @path.size + 1 and (old @path).is_prefix_of(@path)
+  claim every name: u32 {
+    @path[old @path.size].has(name)
+      == (known.names.has(name) or any added in all { added.mark == name })
   }
 
-  (kind, classes) = (copy (before?.kind else []), copy (before?.classes else []))
-  if before is not none and kind.utf8() is some(own_kind) and classes.utf8() is some(own_classes) {
+  var before = List<u32>()
+  proof is_stored(@known, @records, @has_wide_names, record)
+  read_names(@records, record, @has_wide_names, proof_only(known), edit before)
+  text = spelling_of(@records, record, @has_wide_names, proof_only(known))
+  count = text?.mark_count else 0
+  (kind, classes) = (copy (text?.kind else []), copy (text?.classes else []))
+  its_marks = with_added(before[..count], all)
+  its_names = its_marks + before[count..]
+  prove before == before[..count] + before[count..]
+  prove every name: u32 {
+    its_names.has(name) == (before.has(name) or any added in all { added.mark == name })
+  }
+
+  prove every name in its_names { names.universal < name < sheet_names.count() }
+  if text is not none and kind.utf8() is some(own_kind) and classes.utf8() is some(own_classes) {
     element = Element { kind: own_kind, classes: own_classes }
-    if not @enter_known(element, its_names[..mark_count]) {
-      @enter_new(element, its_names, mark_count)
-    }
+    prove before[count..] == sheet_names.of(element.kind, element.classes)
+    if not @enter_known(element, its_marks) { @enter_new(element, its_names, its_marks.size) }
+    prove @path == old @path + [its_names]
   } else {
     @add(none, its_names)
   }
+}
+
+// Each goes where it would have been if it had never been left out, so the record is found again.
+fn with_added(own: [u32], all: [Added]) -> List<u32> {
+  claim never panics
+  claim every name: u32 {
+    result.has(name) == (own.has(name) or any added in all { added.mark == name })
+  }
+
+  var found = copy own
+  for done, added in reverse all {
+    invariant every name: u32 {
+      found.has(name) == (own.has(name) or any i in done..all.size { all[i].mark == name })
+    }
+
+    if not found.has(added.mark) { found.insert(min(added.place, found.size), added.mark) }
+  }
+
+  found
 }
 
 // Replaces `found` with a record's names, apart from the universal one.
@@ -663,9 +732,31 @@ spec fn History.has_child(self, record: Int, element: Element, its_marks: [u32])
     and is_record_of(known, element, its_marks)
 }
 
-pub spec fn are_marks_of(path_marks: read Marks?, path: [Element], sheet_names: Names) -> Bool {
-  if path_marks is some(all) { return all.are_of(path, sheet_names) }
-  every element in path { marks.of(element, sheet_names).is_empty() }
+// Whether these are the names of a path's first elements, when they have those marks.
+pub spec fn are_named(
+  entered: [List<u32>],
+  path: [Element],
+  path_marks: read Marks?,
+  sheet_names: Names,
+) -> Bool {
+  entered.size <= path.size and every depth, own in entered {
+    own
+      == (if path_marks is some(all) { all.lists.get(depth) else [] } else { [] })
+        + sheet_names.of(path[depth].kind, path[depth].classes)
+  }
+}
+
+// Whether each of the first elements has just the names that it had, and those added at its depth.
+pub spec fn has_added(before: [List<u32>], after: [List<u32>], all: [Added], count: Int) -> Bool {
+  count <= min(before.size, after.size) and every depth in 0..count {
+    every name: u32 {
+      after[depth].has(name) == (before[depth].has(name) or is_added(all, depth, name))
+    }
+  }
+}
+
+spec fn is_added(all: [Added], depth: Int, name: u32) -> Bool {
+  any added in all { added.depth == depth and added.mark == name }
 }
 
 spec fn is_record_of(known: Known, element: Element, its_marks: [u32]) -> Bool {

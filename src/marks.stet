@@ -4,6 +4,9 @@
 import ./gates { Gates }
 import ./history { Element }
 import ./names { Names }
+import ./sheet { Parts }
+import ./uses { Uses }
+import ./withheld { Withheld }
 
 // Each mark that's left out is weighed against its element's others, so an element that has more
 // than this many keeps them all.
@@ -32,9 +35,33 @@ pub fn Marks.new(name_count: Size) -> Marks {
 
 pub spec fn Marks.name_count(self) -> Int { @is_seen.size }
 
-pub spec fn Marks.are_of(self, elements: [Element], sheet_names: Names) -> Bool {
+pub spec fn Marks.are_of(self, elements: [Element], sheet_names: Names, all: Gates) -> Bool {
   @lists.size == elements.size
-    and every i, element in elements { @lists[i] == of(element, sheet_names) }
+    and every i, element in elements { are_enough(@lists[i], element, sheet_names, all) }
+}
+
+// Whether these are an element's marks, apart from any that the gates cut off.
+pub spec fn are_enough(found: [u32], element: Element, sheet_names: Names, all: Gates) -> Bool {
+  opaque
+
+  are_among(found, 0, of(element, sheet_names), element, sheet_names, all)
+}
+
+// The same, for those from `start` on and some of the element's.
+spec fn are_among(
+  found: [u32],
+  start: Int,
+  own: [u32],
+  element: Element,
+  sheet_names: Names,
+  all: Gates,
+) -> Bool {
+  text = sheet_names.of(element.kind, element.classes)
+  0 <= start <= found.size
+    and (every mark in found[start..] { own.has(mark) })
+    and every mark in own {
+      found[start..].has(mark) or all.cut_off(sheet_names, text, mark)
+    }
 }
 
 // Whether an element has nothing that could be a mark, in any sheet.
@@ -49,17 +76,18 @@ pub inline fn are_absent(element: Element) -> Bool {
 // Replaces the marks with those of these elements.
 pub fn Marks.read(edit self, sheet_names: Names, all: Gates, elements: [Element]) {
   proved require sheet_names.is_valid(), @name_count() == sheet_names.count()
+  proved require all.is_whole(sheet_names.count())
   claim never panics
   claim terminates
   claim @name_count() == sheet_names.count()
-  claim @are_of(elements, sheet_names)
+  claim @are_of(elements, sheet_names, all)
 
   @found.clear()
   @starts.clear()
   @starts.push(0)
   @lists = proof_only([])
   for done, element in elements {
-    invariant @are_of(elements[..done], sheet_names)
+    invariant @are_of(elements[..done], sheet_names, all)
 
     spec start = @found.size
     if not element.id.is_empty() {
@@ -67,30 +95,66 @@ pub fn Marks.read(edit self, sheet_names: Names, all: Gates, elements: [Element]
     }
 
     add_states(element.states, sheet_names, edit @found)
+    spec middle = @found
     add_attributes(element, sheet_names, all, edit @is_seen, edit @found)
+    proof join(middle, @found, start, element, sheet_names, all)
     @starts.push(@found.size)
     @lists = proof_only(@lists + [@found[start..]])
   }
 }
 
-// If any of the marks are unwanted, moves them all to `all`, keeps the others, and returns true.
-pub inline fn Marks.leave_out(edit self, edit all: Marks, is_unwanted: fn(u32) -> Bool) -> Bool {
-  if not @found.any(mark => is_unwanted(mark)) { return false }
+// If any of the marks should be withheld, moves them all to `all`, keeps the others, and returns
+// true.
+pub inline fn Marks.leave_out(
+  edit self,
+  edit all: Marks,
+  withheld: Withheld,
+  parts: Parts,
+) -> Bool {
+  proved require identical(parts, withheld.parts)
+  claim never panics
+  claim @name_count() == (old self).name_count() and @lists.size == old @lists.size
+  claim if result { all.lists == old @lists } else { @lists == old @lists }
+  claim every i, kept in @lists { lacks_only_listed(kept, (old @lists)[i], parts.uses) }
+
+  if not @found.any(mark => withheld.leaves_out(parts, mark)) { return false }
   swap(edit @found, edit all.found)
   swap(edit @starts, edit all.starts)
+  all.lists = proof_only(@lists)
   @found.clear()
   @starts.clear()
   @starts.push(0)
+  @lists = proof_only([])
   for index in 0..all.starts.size - 1 {
-    own = all.at(index)
-    for mark in own {
-      if own.size > most_left_out or not is_unwanted(mark) { @found.push(mark) }
-    }
+    invariant @lists.size == index
+    invariant every i, kept in @lists { lacks_only_listed(kept, all.lists[i], parts.uses) }
 
+    spec start = @found.size
+    add_kept(all.at(index), withheld, parts, edit @found)
     @starts.push(@found.size)
+    @lists = proof_only(@lists + [@found[start..]])
   }
 
   true
+}
+
+inline fn add_kept(own: [u32], withheld: Withheld, parts: Parts, edit found: List<u32>) {
+  proved require identical(parts, withheld.parts)
+  claim never panics
+  claim (old found).is_prefix_of(found)
+    and lacks_only_listed(found[old found.size..], own, parts.uses)
+
+  for done, mark in own {
+    invariant (old found).is_prefix_of(found)
+      and lacks_only_listed(found[old found.size..], own[..done], parts.uses)
+
+    if own.size > most_left_out or not withheld.leaves_out(parts, mark) { found.push(mark) }
+  }
+}
+
+pub spec fn lacks_only_listed(kept: [u32], own: [u32], all: Uses) -> Bool {
+  (every mark in kept { own.has(mark) })
+    and every mark in own { kept.has(mark) or all.has_listed(mark) }
 }
 
 // Returns the marks of one of those elements.
@@ -125,14 +189,30 @@ inline fn add_attributes(
 ) {
   spec attributes = element.attributes
   proved require sheet_names.is_valid(), is_seen.size == sheet_names.count()
-  proved require every seen in is_seen { not seen }
+  proved require all.is_whole(sheet_names.count()), every seen in is_seen { not seen }
   claim never panics
   claim every seen in is_seen { not seen }
-  claim found == old found + of_attributes(attributes, sheet_names)
+  claim (old found).is_prefix_of(found)
+  claim are_among(
+    found,
+    old found.size,
+    of_attributes(attributes, sheet_names),
+    element,
+    sheet_names,
+    all,
+  )
 
   start = found.size
   for done, (name, value) in element.attributes {
-    invariant found == old found + of_attributes(attributes[..done], sheet_names)
+    invariant (old found).is_prefix_of(found)
+    invariant are_among(
+      found,
+      start,
+      of_attributes(attributes[..done], sheet_names),
+      element,
+      sheet_names,
+      all,
+    )
     invariant every mark, seen in is_seen {
       seen == is_among(attributes[..done], mark, sheet_names)
         and (not seen or any at in start..found.size { found[at] == mark })
@@ -143,10 +223,18 @@ inline fn add_attributes(
     // A selector that asks for a value, or for its start, also numbers its attribute.
     attribute = sheet_names.find_mark(names.attribute_qualifier, name) else continue
     if replace(edit is_seen[attribute], true) { continue }
-    found.push(attribute)
-    add(sheet_names.find_mark(name, value), edit found)
-    start_of_value = all.cut(sheet_names, element, attribute, value)
-    sheet_names.list_prefixes(attribute, name, start_of_value, edit found)
+    spec before = found
+    add_value(element, sheet_names, all, attribute, name, value, edit found)
+    proof add_up(
+      before,
+      found,
+      start,
+      of_attributes(attributes[..done], sheet_names),
+      [attribute] + of_value(attribute, name, value, sheet_names),
+      element,
+      sheet_names,
+      all,
+    )
   }
 
   for at in start..found.size {
@@ -158,6 +246,44 @@ inline fn add_attributes(
   }
 }
 
+// Adds the marks of an attribute, of its value, and of the starts that can matter.
+inline fn add_value(
+  element: Element,
+  sheet_names: Names,
+  all: Gates,
+  attribute: u32,
+  name: [u8],
+  value: [u8],
+  edit found: List<u32>,
+) {
+  spec own = [attribute] + of_value(attribute, name, value, sheet_names)
+  proved require sheet_names.is_valid(), all.is_whole(sheet_names.count())
+  proved require sheet_names.attribute_of(attribute) == name
+  claim never panics
+  claim terminates
+  claim (old found + [attribute]).is_prefix_of(found)
+  claim are_among(found, old found.size, own, element, sheet_names, all)
+
+  found.push(attribute)
+  add(sheet_names.find_mark(name, value), edit found)
+  short = all.cut(sheet_names, element, attribute, value)
+  sheet_names.list_prefixes(attribute, name, short, edit found)
+  prove found[old found.size..]
+    == [attribute]
+      + of_text(name, value, sheet_names)
+      + sheet_names.prefixes_of(attribute, name, short)
+  proof names.ignores_the_rest(sheet_names, attribute, name, short, value)
+  proof names.needs_only_the_start(sheet_names, attribute, name, short, value)
+  proof if short.size < value.size {
+    all.cut_off_the_rest(
+      sheet_names,
+      sheet_names.of(element.kind, element.classes),
+      attribute,
+      short.size,
+    )
+  }
+}
+
 inline fn add(mark: u32?, edit found: List<u32>) {
   if mark is some(name) { found.push(name) }
 }
@@ -165,14 +291,14 @@ inline fn add(mark: u32?, edit found: List<u32>) {
 pub spec fn of(element: Element, sheet_names: Names) -> [u32] {
   opaque
 
-  claim every name in result { names.universal < name < sheet_names.count() }
+  claim every name in result { names.universal < name and sheet_names.names_a_mark(name) }
 
   id = if element.id.is_empty() { [] } else { of_text(names.id_qualifier, element.id, sheet_names) }
   id + of_states(element.states, sheet_names) + of_attributes(element.attributes, sheet_names)
 }
 
 spec fn of_states(states: [u8], sheet_names: Names) -> [u32] {
-  claim every name in result { names.universal < name < sheet_names.count() }
+  claim every name in result { names.universal < name and sheet_names.names_a_mark(name) }
 
   states.word_list().flat_map(word => of_text(names.state_qualifier, word, sheet_names))
 }
@@ -181,7 +307,7 @@ spec fn of_states(states: [u8], sheet_names: Names) -> [u32] {
 spec fn of_attributes(attributes: [(Text, Text)], sheet_names: Names) -> [u32] {
   opaque
 
-  claim every name in result { names.universal < name < sheet_names.count() }
+  claim every name in result { names.universal < name and sheet_names.names_a_mark(name) }
 
   (name, value) = attributes.last() else return []
   earlier = attributes[..attributes.size - 1]
@@ -216,6 +342,49 @@ spec fn is_among(attributes: [(Text, Text)], mark: Int, sheet_names: Names) -> B
   any pair in attributes {
     of_text(names.attribute_qualifier, pair.0, sheet_names).first() is some(own) and own == mark
   }
+}
+
+proof fn add_up(
+  before: [u32],
+  after: [u32],
+  start: Int,
+  earlier: [u32],
+  later: [u32],
+  element: Element,
+  sheet_names: Names,
+  all: Gates,
+) {
+  require before.is_prefix_of(after), are_among(before, start, earlier, element, sheet_names, all)
+  require are_among(after, before.size, later, element, sheet_names, all)
+  claim are_among(after, start, earlier + later, element, sheet_names, all)
+
+  prove after[start..] == before[start..] + after[before.size..]
+}
+
+proof fn join(
+  before: [u32],
+  after: [u32],
+  start: Int,
+  element: Element,
+  sheet_names: Names,
+  all: Gates,
+) {
+  spec id = if element.id.is_empty() {
+    []
+  } else {
+    of_text(names.id_qualifier, element.id, sheet_names)
+  }
+
+  spec earlier = id + of_states(element.states, sheet_names)
+  spec later = of_attributes(element.attributes, sheet_names)
+
+  require before.is_prefix_of(after), 0 <= start <= before.size, before[start..] == earlier
+  require are_among(after, before.size, later, element, sheet_names, all)
+
+  claim are_enough(after[start..], element, sheet_names, all)
+
+  add_up(before, after, start, earlier, later, element, sheet_names, all)
+  prove of(element, sheet_names) == earlier + later
 }
 
 // Two attributes have the same mark just when they have the same name.

@@ -98,9 +98,12 @@ pub proof fn a_live_node_has_a_live_child(
   claim has_one
 }
 
-pub spec fn agree_down_to(a: [List<u32>], b: [List<u32>], last: Int) -> Bool {
+// Whether `b` has all the names that `a` has, down to a depth.
+pub spec fn keeps_down_to(a: [List<u32>], b: [List<u32>], last: Int) -> Bool {
   every depth in 0..=last {
-    every name: Int { names.is_at(a, depth, name) == names.is_at(b, depth, name) }
+    every name: Int {
+      if names.is_at(a, depth, name) { names.is_at(b, depth, name) }
+    }
   }
 }
 
@@ -112,7 +115,7 @@ pub proof fn ignores_what_is_below(
   node: Int,
   depth: Int,
 ) {
-  require agree_down_to(a, b, depth), is_alive(selectors, a, node, depth)
+  require keeps_down_to(a, b, depth), is_alive(selectors, a, node, depth)
   claim is_alive(selectors, b, node, depth)
 
   prove every target in 0..selectors.node_count() {
@@ -122,7 +125,7 @@ pub proof fn ignores_what_is_below(
   }
 }
 
-proof fn leads_alike(
+pub proof fn leads_alike(
   selectors: Tree,
   a: [List<u32>],
   b: [List<u32>],
@@ -130,7 +133,7 @@ proof fn leads_alike(
   depth: Int,
   target: Int,
 ) {
-  require agree_down_to(a, b, depth), leads(selectors, a, node, depth, target)
+  require keeps_down_to(a, b, depth), leads(selectors, a, node, depth, target)
   decreases max(selectors.node_count() - node, 0)
   claim leads(selectors, b, node, depth, target)
 

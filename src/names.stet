@@ -214,6 +214,25 @@ pub proof fn ignores_the_rest(
   }
 }
 
+// A start that's found for a value is found for any of its beginnings that has room for it.
+pub proof fn needs_only_the_start(
+  sheet_names: Names,
+  attribute: u32,
+  name: [u8],
+  short: [u8],
+  value: [u8],
+) {
+  require short.is_prefix_of(value)
+  claim every mark in sheet_names.prefixes_of(attribute, name, value) {
+    sheet_names.start(mark, name).size > short.size
+      or sheet_names.prefixes_of(attribute, name, short).has(mark)
+  }
+
+  if sheet_names.prefixes is some(all) {
+    prefixes.finds_the_short_ones(all, sheet_names, attribute, 0, name, short, value)
+  }
+}
+
 // Whether a mark is one of this attribute's prefixes, and a value begins with its start.
 pub spec fn Names.is_start_of(self, mark: u32, attribute: [u8], value: [u8]) -> Bool {
   start = @start(mark, attribute)
@@ -251,11 +270,29 @@ pub inline fn Names.start_of(self, mark: u32, attribute: [u8]) -> [u8] {
 
 // Returns the name of the attribute that has this mark.
 pub fn Names.attribute_named(self, mark: u32) -> [u8] {
+  proved require @is_valid(), mark < @count()
+  claim never panics
+  claim result == @attribute_of(mark)
+
   word = @words.at(mark / 2)
   word.slice(attribute_qualifier.size + 2, word.size) else []
 }
 
-pub fn Names.is_mark(self, name: u32) -> Bool { is_of_mark(@words.at(name / 2)) }
+pub spec fn Names.attribute_of(self, mark: u32) -> [u8] {
+  @word_of(mark).slice(attribute_qualifier.size + 2, @word_of(mark).size) else []
+}
+
+pub fn Names.is_mark(self, name: u32) -> Bool {
+  proved require @is_valid()
+  claim never panics
+  claim result == @names_a_mark(name)
+
+  name < @count() and is_of_mark(@words.at(name / 2))
+}
+
+pub spec fn Names.names_a_mark(self, name: u32) -> Bool {
+  name < @count() and @word_of(name).first() is some(' ' | '^')
+}
 
 inline fn is_of_mark(word: [u8]) -> Bool { word.first() is some(' ' | '^') }
 
@@ -305,8 +342,8 @@ pub spec fn is_at(path: [List<u32>], depth: Int, name: Int) -> Bool {
   0 <= depth < path.size and (name == universal or any own in path[depth] { own == name })
 }
 
-pub spec fn is_among(its_names: [u32], name: Int) -> Bool {
-  name == universal or any own in its_names { own == name }
+pub spec fn is_among(its_names: [u32], name: u32) -> Bool {
+  name == universal or its_names.has(name)
 }
 
 pub inline fn is_class(name: Int) -> Bool { name % 2 == Int(Role.class) }

@@ -174,7 +174,7 @@ pub simd fn Prefixes.list(
 
     // Only a forged sheet leads to a start that lacks the fork's byte.
     if shared <= offset { return }
-    @list_shorter(sheet_names, node, name, value, edit found)
+    @list_shorter(sheet_names, node, offset, name, value, edit found)
     if shared == start.size { found.push(mark) }
     (parent, offset) = (mark, shared)
   }
@@ -200,24 +200,33 @@ inline fn Prefixes.list_shorter(
   self,
   sheet_names: Names,
   node: u32,
+  offset: Int,
   name: [u8],
   value: [u8],
   edit found: List<u32>,
 ) {
-  proved require sheet_names.is_valid(), @is_valid(sheet_names.count()), node < @marks.size
+  proved require sheet_names.is_valid(),
+    @is_valid(sheet_names.count()),
+    node < @marks.size,
+    offset >= 0
   claim never panics
   claim found
-    == old found + @shorter_from(sheet_names, node, @first_shorter.item(node), name, value)
+    == old found + @shorter_from(sheet_names, node, @first_shorter.item(node), offset, name, value)
 
   (first, end) = @first_shorter.range(node)
+  var previous = offset
   for index in first..end {
-    invariant found + @shorter_from(sheet_names, node, index, name, value)
-      == old found + @shorter_from(sheet_names, node, first, name, value)
+    invariant previous >= 0
+    invariant found + @shorter_from(sheet_names, node, index, previous, name, value)
+      == old found + @shorter_from(sheet_names, node, first, offset, name, value)
 
     mark = @shorter.at(index)
     start = sheet_names.start_of(mark, name)
-    if start.is_empty() or not value.starts_with(start) { return }
+
+    // Only a forged sheet has them out of order.
+    if start.size <= previous or not value.starts_with(start) { return }
     found.push(mark)
+    previous = start.size
   }
 }
 
@@ -237,6 +246,8 @@ pub spec fn Prefixes.below(
     mark < sheet_names.count() and sheet_names.is_start_of(mark, name, value)
   }
 
+  claim every mark in result { sheet_names.start(mark, name).size > offset }
+
   // Code can't hold a longer value.
   if not @is_valid(sheet_names.count()) or not (0 <= offset < min(value.size, 1 << 48)) {
     return []
@@ -247,7 +258,7 @@ pub spec fn Prefixes.below(
   start = sheet_names.start(mark, name)
   shared = shared_size(start, value)
   if shared <= offset { return [] }
-  @shorter_from(sheet_names, node, @first_shorter.item(node), name, value)
+  @shorter_from(sheet_names, node, @first_shorter.item(node), offset, name, value)
     + (if shared == start.size { [mark] } else { [] })
     + @below(sheet_names, mark, shared, name, value)
 }
@@ -257,6 +268,7 @@ spec fn Prefixes.shorter_from(
   sheet_names: Names,
   node: u32,
   index: Int,
+  previous: Int,
   name: [u8],
   value: [u8],
 ) -> [u32] {
@@ -267,14 +279,18 @@ spec fn Prefixes.shorter_from(
     mark < sheet_names.count() and sheet_names.is_start_of(mark, name, value)
   }
 
+  claim every mark in result { sheet_names.start(mark, name).size > previous }
+
   mark = @shorter.item(index)
+  size = sheet_names.start(mark, name).size
   if index >= @first_shorter.item(node + 1)
       or mark >= sheet_names.count()
+      or size <= previous
       or not sheet_names.is_start_of(mark, name, value) {
     return []
   }
 
-  [mark] + @shorter_from(sheet_names, node, index + 1, name, value)
+  [mark] + @shorter_from(sheet_names, node, index + 1, size, name, value)
 }
 
 spec fn shared_size(a: [u8], b: [u8]) -> Int {
@@ -311,8 +327,56 @@ pub proof fn finds_more(
   shared = shared_size(sheet_names.start(own, name), short)
   if shared <= offset { return }
   prove shared == min(shared_size(sheet_names.start(own, name), long), short.size)
-  finds_more_shorter(all, sheet_names, node, all.first_shorter.item(node), name, short, long)
+  finds_more_shorter(
+    all,
+    sheet_names,
+    node,
+    all.first_shorter.item(node),
+    offset,
+    name,
+    short,
+    long,
+  )
   finds_more(all, sheet_names, own, shared, name, short, long)
+}
+
+// The shorter value misses only the starts that are longer than it is.
+pub proof fn finds_the_short_ones(
+  all: Prefixes,
+  sheet_names: Names,
+  parent: u32,
+  offset: Int,
+  name: [u8],
+  short: [u8],
+  long: [u8],
+) {
+  require short.is_prefix_of(long)
+  decreases max(short.size - offset, 0)
+  claim every mark in all.below(sheet_names, parent, offset, name, long) {
+    sheet_names.start(mark, name).size > short.size
+      or all.below(sheet_names, parent, offset, name, short).has(mark)
+  }
+
+  if not all.is_valid(sheet_names.count()) or not (0 <= offset < min(short.size, 1 << 48)) {
+    return
+  }
+
+  node = all.child(Fork { parent, offset, byte: short[offset] }) else return
+  own = all.marks.item(node)
+  shared = shared_size(sheet_names.start(own, name), short)
+  prove shared == min(shared_size(sheet_names.start(own, name), long), short.size)
+  if shared <= offset { return }
+  finds_more_shorter(
+    all,
+    sheet_names,
+    node,
+    all.first_shorter.item(node),
+    offset,
+    name,
+    short,
+    long,
+  )
+  finds_the_short_ones(all, sheet_names, own, shared, name, short, long)
 }
 
 proof fn finds_more_shorter(
@@ -320,16 +384,22 @@ proof fn finds_more_shorter(
   sheet_names: Names,
   node: u32,
   index: Int,
+  previous: Int,
   name: [u8],
   short: [u8],
   long: [u8],
 ) {
   require short.is_prefix_of(long)
   decreases max(all.first_shorter.item(node + 1) - index, 0)
-  claim all.shorter_from(sheet_names, node, index, name, short)
-    .is_prefix_of(all.shorter_from(sheet_names, node, index, name, long))
+  claim all.shorter_from(sheet_names, node, index, previous, name, short)
+    .is_prefix_of(all.shorter_from(sheet_names, node, index, previous, name, long))
+  claim every mark in all.shorter_from(sheet_names, node, index, previous, name, long) {
+    sheet_names.start(mark, name).size > short.size
+      or all.shorter_from(sheet_names, node, index, previous, name, short).has(mark)
+  }
 
   if index < all.first_shorter.item(node + 1) {
-    finds_more_shorter(all, sheet_names, node, index + 1, name, short, long)
+    size = sheet_names.start(all.shorter.item(index), name).size
+    finds_more_shorter(all, sheet_names, node, index + 1, size, name, short, long)
   }
 }

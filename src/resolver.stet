@@ -3,7 +3,7 @@
 
 import ./appearance
 import ./cascade { Cascade, Winner }
-import ./history { Added, Element, History }
+import ./history { Element, History }
 import ./lineage { Lineage }
 import ./looks { Looks }
 import ./marks { Marks }
@@ -46,6 +46,7 @@ pub type Resolver {
   new_names: List<u32>,
 }
   claim @parts.is_valid() and @history.is_named_by(@parts.names)
+  claim identical(@withheld.parts, @parts) and @withheld.recorded == @history.path
   claim @marks.name_count() == @parts.names.count()
   claim @lineage.name_count() == @parts.names.count() and @lineage.shows(@lineage_path)
   claim @lineage_records.size == @lineage_path.size and every depth, record in @lineage_records {
@@ -70,7 +71,7 @@ pub type Resolver {
 pub fn Resolver.new(compiled: Sheet, cache_bytes: Size = default_cache_bytes) -> Resolver {
   claim never panics
   claim terminates
-  claim identical(result.parts, sheet.parts_of(compiled)) and result.history.path.is_empty()
+  claim identical(result.parts, sheet.parts_of(compiled)) and result.withheld.path.is_empty()
 
   parts = sheet.parts_of(compiled)
   empty = Lineage.new(parts.names.count())
@@ -92,7 +93,7 @@ pub fn Resolver.new(compiled: Sheet, cache_bytes: Size = default_cache_bytes) ->
     winning_bids: [],
     marks: Marks.new(parts.names.count()),
     all_marks: Marks.new(0),
-    withheld: Withheld.new(parts.uses),
+    withheld: Withheld.new(parts),
     new_names: [],
   }
 }
@@ -102,25 +103,14 @@ pub fn Resolver.new(compiled: Sheet, cache_bytes: Size = default_cache_bytes) ->
 pub fn Resolver.resolve(edit self, path: [Element]) -> List<Winner> {
   claim never panics except [room.exhausted]
   claim terminates
-  claim @history.path == history.names_along(path, @parts.names)
-  claim appearance.is_right(result, @parts, @history.path)
-
-  @withheld.keep_above(0)
+  claim @withheld.path == history.names_along(path, @parts.names)
+  claim appearance.is_right(result, @parts, @withheld.path)
 
   // The copy for a path with no ids, states or attributes has no loops over marks.
   if path.all(element => marks.are_absent(element)) {
-    @history.enter_known_path(path, none, look => @looks.prefetch(look))
-    for depth in @depth()..path.size {
-      @new_names.clear()
-      @enter_new(path[depth])
-    }
+    @enter_plain_path(path)
   } else {
-    has_withheld = @read_marks(path)
-    @history.enter_known_path(path, @marks, look => @looks.prefetch(look))
-    for depth in @depth()..path.size { @enter_new_with(path[depth], depth) }
-    if has_withheld {
-      for depth in 0..path.size { @note_doubts(depth, depth) }
-    }
+    @enter_path(path)
   }
 
   @appearance()
@@ -131,13 +121,14 @@ pub fn Resolver.resolve(edit self, path: [Element]) -> List<Winner> {
 pub inline fn Resolver.enter(edit self, element: Element) {
   claim never panics
   claim terminates
-  claim @history.path == old @history.path + [history.names_of(element, @parts.names)]
+  claim @withheld.path == old @withheld.path + [history.names_of(element, @parts.names)]
 
   if not marks.are_absent(element) {
     @enter_by_marks(element)
-  } else if not @history.enter_known(element, []) {
-    @new_names.clear()
-    @enter_new(element)
+  } else if @history.enter_known(element, []) {
+    @withheld.enter_plain(proof_only([history.names_of(element, @parts.names)]))
+  } else {
+    @enter_new_plain(element)
   }
 }
 
@@ -145,10 +136,10 @@ pub inline fn Resolver.enter(edit self, element: Element) {
 pub fn Resolver.leave(edit self) {
   require @depth() > 0
   claim never panics
-  claim @history.path == (old @history.path)[..(old self).depth() - 1]
+  claim @withheld.path == (old @withheld.path)[..(old self).depth() - 1]
 
   @history.leave()
-  @withheld.keep_above(@depth())
+  @withheld.leave_to(@history.depth())
 }
 
 // How many elements have been entered and not left.
@@ -159,64 +150,121 @@ pub fn Resolver.depth(self) -> Size { @history.depth() }
 pub inline fn Resolver.appearance(edit self) -> List<Winner> {
   claim never panics except [room.exhausted]
   claim terminates
-  claim @history.path == old @history.path
-  claim appearance.is_right(result, @parts, @history.path)
+  claim @withheld.path == old @withheld.path
+  claim appearance.is_right(result, @parts, @withheld.path)
 
-  if not @withheld.marks.is_empty() { @settle_doubts() }
+  @withheld.settle(@parts, edit @history)
   if @history.look() == looks.unknown { @work_out_look() }
+  proof appearance.needs_only_enough(@parts, @history.path, @withheld.path)
+  prove appearance.win(@looks.added[@history.look()], @parts, @withheld.path)
   @looks.winners(@history.look())
+}
+
+inline fn Resolver.enter_plain_path(edit self, path: [Element]) {
+  proved require every element in path { marks.of(element, @parts.names).is_empty() }
+  claim never panics
+  claim terminates
+  claim @withheld.path == history.names_along(path, @parts.names)
+
+  @history.enter_known_path(path, none, look => @looks.prefetch(look))
+  prove @history.path == history.names_along(path[..@history.depth()], @parts.names)
+  @withheld.leave_to(0)
+  @withheld.enter_plain(proof_only(@history.path))
+  for depth in @depth()..path.size {
+    invariant @withheld.path == history.names_along(path[..depth], @parts.names)
+
+    @enter_new_plain(path[depth])
+  }
+}
+
+inline fn Resolver.enter_path(edit self, path: [Element]) {
+  claim never panics
+  claim terminates
+  claim @withheld.path == history.names_along(path, @parts.names)
+
+  has_left_out = @read_marks(path)
+  @history.enter_known_path(path, @marks, look => @looks.prefetch(look))
+  @withheld.leave_to(0)
+  for depth in 0..@history.depth() {
+    invariant @withheld.path == history.names_along(path[..depth], @parts.names)
+    invariant @withheld.recorded == @history.path[..depth] and identical(@withheld.parts, @parts)
+
+    all = if has_left_out { some(@all_marks.at(depth)) } else { none }
+    @withheld.enter(@parts, @history, depth, proof_only(path[depth]), @marks.at(depth), all)
+  }
+
+  for depth in @depth()..path.size {
+    invariant @withheld.path == history.names_along(path[..depth], @parts.names)
+
+    @enter_new(path[depth], depth, has_left_out)
+  }
 }
 
 fn Resolver.enter_by_marks(edit self, element: Element) {
   claim never panics
   claim terminates
-  claim @history.path == old @history.path + [history.names_of(element, @parts.names)]
+  claim @withheld.path == old @withheld.path + [history.names_of(element, @parts.names)]
 
-  has_withheld = @read_marks([element])
-  if not @history.enter_known(element, @marks.at(0)) { @enter_new_with(element, 0) }
-  if has_withheld { @note_doubts(0, @depth() - 1) }
+  has_left_out = @read_marks([element])
+  if @history.enter_known(element, @marks.at(0)) {
+    all = if has_left_out { some(@all_marks.at(0)) } else { none }
+    @withheld.enter(@parts, @history, @history.depth() - 1, proof_only(element), @marks.at(0), all)
+  } else {
+    @enter_new(element, 0, has_left_out)
+  }
 }
 
+// Returns whether any were left out.
 inline fn Resolver.read_marks(edit self, elements: [Element]) -> Bool {
+  claim never panics
+  claim terminates
+  claim @marks.lists.size == elements.size
+  claim every index, element in elements { @has_read(element, index, result) }
+
   @marks.read(@parts.names, @parts.gates, elements)
-  @marks.leave_out(edit @all_marks, mark => @withheld.leaves_out(@parts.uses, mark))
+  @marks.leave_out(edit @all_marks, @withheld, @parts)
 }
 
-inline fn Resolver.enter_new_with(edit self, element: Element, index: Int) {
-  @new_names.clear()
-  @new_names.extend(@marks.at(index))
-  @enter_new(element)
+spec fn Resolver.has_read(self, element: Element, index: Int, has_left_out: Bool) -> Bool {
+  @marks.lists.get(index) is some(kept)
+    and (if has_left_out { @all_marks.lists.get(index) } else { some(kept) }) is some(all)
+    and withheld.are_read(@parts, element, all, kept)
 }
 
-// Its marks have to be in `new_names`.
-fn Resolver.enter_new(edit self, element: Element) {
+// Enters an element that has no record, and whose marks are among those that have been read.
+fn Resolver.enter_new(edit self, element: Element, index: Int, has_left_out: Bool) {
+  proved require @has_read(element, index, has_left_out)
+  claim never panics
+  claim terminates
+  claim @withheld.path == old @withheld.path + [history.names_of(element, @parts.names)]
+
   @make_room()
-  mark_count = @new_names.size
+  kept = @marks.at(index)
+  proof withheld.are_names(
+    @parts,
+    element,
+    if has_left_out { @all_marks.lists[index] } else { kept },
+    kept,
+  )
+  @new_names.clear()
+  @new_names.extend(kept)
   @parts.names.list(element.kind, element.classes, edit @new_names)
-  @history.enter_new(element, @new_names, mark_count)
+  @history.enter_new(element, @new_names, kept.size)
+  all = if has_left_out { some(@all_marks.at(index)) } else { none }
+  @withheld.enter(@parts, @history, @history.depth() - 1, proof_only(element), kept, all)
 }
 
-fn Resolver.note_doubts(edit self, index: Int, depth: Size) {
-  (all, recorded) = (@all_marks.at(index), @marks.at(index))
-  if all.size == recorded.size { return }
-  @history.list_names(@history.record_at(depth), edit @new_names)
-  @new_names.extend(all)
-  var place = 0
-  for mark in all {
-    if recorded.has(mark) {
-      place += 1
-    } else {
-      @withheld.add(@parts.uses, @parts.tree, Added { depth, place, mark }, @new_names)
-    }
-  }
-}
+fn Resolver.enter_new_plain(edit self, element: Element) {
+  proved require marks.of(element, @parts.names).is_empty()
+  claim never panics
+  claim terminates
+  claim @withheld.path == old @withheld.path + [history.names_of(element, @parts.names)]
 
-fn Resolver.settle_doubts(edit self) {
-  @history.list_names(@history.current, edit @new_names)
-  if @withheld.may_matter(@parts.uses, @parts.tree, @depth() - 1, edit @new_names) {
-    @history.add_marks(@withheld.marks)
-    @withheld.give_up()
-  }
+  @make_room()
+  @new_names.clear()
+  @parts.names.list(element.kind, element.classes, edit @new_names)
+  @history.enter_new(element, @new_names)
+  @withheld.enter_plain(proof_only([@new_names]))
 }
 
 fn Resolver.work_out_look(edit self) {

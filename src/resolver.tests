@@ -258,7 +258,7 @@ test "a mark that's met often isn't weighed against many rules each time" {
 
   var resolver = Resolver.new(compiled)
   for _ in 0..20 { _ = resolver.resolve([Element { kind: "p", id: "a" }]) }
-  expect resolver.withheld.marks.is_empty() and resolver.marks.at(0).size == 1
+  expect resolver.marks.at(0).size == 1
 }
 
 test "a sibling's search skips the ancestors that led nowhere" {

@@ -190,7 +190,10 @@ pub spec fn Parts.is_valid(self) -> Bool {
   @names.is_valid()
     and @styles.is_valid()
     and @tree.is_valid(@names.count(), @styles.entry_count())
-    and if @conditions is some(all) { all.is_valid(@tree.node_count(), @names.count()) }
+    and (if @conditions is some(all) { all.is_valid(@tree.node_count(), @names.count()) })
+    and @uses.is_valid(@tree, @conditions)
+    and @gates.is_whole(@names.count())
+    and @gates.are_guarded(@names, @tree, @uses)
 }
 
 fn Parts.is_sound(self) -> Bool {

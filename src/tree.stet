@@ -403,6 +403,10 @@ pub inline fn Tree.branch_to(self, node: Int) -> Branch {
 
 // Whether a route ends at a node, or goes on from it to another element.
 pub inline fn Tree.ends_run(self, node: Int) -> Bool {
+  proved require @is_whole(), 0 <= node < @node_count()
+  claim never panics
+  claim result == @is_end(node)
+
   (first, end) = @entries(node)
   if first < end { return true }
   (first_child, child_end) = @children(node)
@@ -471,6 +475,16 @@ pub spec fn Tree.is_in_order(self, node: Int, child: Int) -> Bool {
 
 pub spec fn Tree.has_entries(self, node: Int) -> Bool {
   @first_entry(node) < @first_entry(node + 1)
+}
+
+pub spec fn Tree.is_end(self, node: Int) -> Bool {
+  opaque
+
+  claim if result { 0 <= node < @node_count() }
+
+  0 <= node < @node_count()
+    and (@has_entries(node)
+      or any child in @first_child(node)..@first_child(node + 1) { @relation_of(child) != :same })
 }
 
 pub spec fn Tree.first_child(self, node: Int) -> Int { @first_children.item(node) }

@@ -167,21 +167,34 @@ pub inline fn Uses.lists(self, name: u32) -> Bool {
   name / 2 < @is_listed.size and @is_listed.at(name / 2) != 0
 }
 
-pub spec fn Uses.has_listed(self, name: Int) -> Bool { @is_listed.item(name / 2) != 0 }
+pub spec fn Uses.has_listed(self, name: u32) -> Bool { @is_listed.item(name / 2) != 0 }
 
 // Returns a listed mark's first use, and the one after its last.
-pub inline fn Uses.of(self, mark: u32) -> (Int, Int) { @first_uses.range(mark / 2) }
+pub inline fn Uses.of(self, selectors: ProofOnly<Tree>, mark: u32) -> (Int, Int) {
+  proved require @is_whole(selectors), @has_listed(mark)
+  claim never panics
+  claim 0 <= result.0 <= result.1 <= @nodes.size
+  claim every node: u32 {
+    @has_use(mark, node) == any index in result.0..result.1 { @node_of(index) == node }
+  }
 
-pub inline fn Uses.node(self, use: Int) -> u32 { @nodes.at(use) }
-
-pub spec fn Uses.has_use(self, mark: Int, node: Int) -> Bool {
-  opaque
-
-  any use in @first_uses.item(mark / 2)..@first_uses.item(mark / 2 + 1) { @nodes.item(use) == node }
+  @first_uses.range(mark / 2)
 }
 
-// Whether the run that ends at a node asks for a name.
-pub spec fn Uses.asks(self, selectors: Tree, node: Int, name: Int) -> Bool {
+pub inline fn Uses.node(self, index: Int) -> u32 { @nodes.at(index) }
+
+pub spec fn Uses.node_of(self, index: Int) -> u32 { @nodes.item(index) }
+
+pub spec fn Uses.has_use(self, mark: u32, node: u32) -> Bool {
+  opaque
+
+  any index in @first_uses.item(mark / 2)..@first_uses.item(mark / 2 + 1) {
+    @node_of(index) == node
+  }
+}
+
+// Whether the run that leads to a node asks for a name.
+pub spec fn Uses.asks(self, selectors: Tree, node: Int, name: u32) -> Bool {
   opaque
 
   decreases max(node, 0)
@@ -196,29 +209,57 @@ pub spec fn Uses.asks(self, selectors: Tree, node: Int, name: Int) -> Bool {
 pub spec fn Uses.fits(self, selectors: Tree, node: Int, its_names: [u32]) -> Bool {
   opaque
 
-  every name: Int {
+  every name: u32 {
     if @asks(selectors, node, name) { names.is_among(its_names, name) }
   }
 }
 
 pub inline fn Uses.is_met(self, selectors: Tree, end: u32, its_names: [u32]) -> Bool {
-  not @asks_any(selectors, end, name => name != names.universal and not its_names.has(name))
-}
+  proved require @has_parents(selectors), end < selectors.node_count()
+  claim never panics
+  claim terminates
+  claim result == @fits(selectors, end, its_names)
 
-// Whether any name in the run that ends at a node passes a test.
-pub inline fn Uses.asks_any(self, selectors: Tree, end: u32, is_wanted: fn(u32) -> Bool) -> Bool {
   var node = end
   while node != tree.root {
+    invariant node <= end and @fits(selectors, node, its_names) == @fits(selectors, end, its_names)
+    decreases node
+
+    proof @follow(selectors, @parents.item(node), node, its_names)
     branch = selectors.branch_to(node)
-    if is_wanted(u32(branch.name)) { return true }
-    if branch.relation != :same { break }
+    if branch.name != names.universal and not its_names.has(u32(branch.name)) { return false }
+    if branch.relation != :same { return true }
     node = @parents.at(node)
   }
 
-  false
+  true
 }
 
-// The node where the first run on the way to a node ends.
+// Replaces `run` with the names in the run that leads to a node.
+pub inline fn Uses.list_run(self, selectors: Tree, end: u32, edit run: List<u32>) {
+  proved require @has_parents(selectors), end < selectors.node_count()
+  claim never panics
+  claim terminates
+  claim every name: u32 { run.has(name) == @asks(selectors, end, name) }
+
+  run.clear()
+  var node = end
+  while node != tree.root {
+    invariant node <= end and every name: u32 {
+      @asks(selectors, end, name) == (run.has(name) or @asks(selectors, node, name))
+    }
+
+    decreases node
+
+    proof @follow(selectors, @parents.item(node), node, [])
+    branch = selectors.branch_to(node)
+    run.push(u32(branch.name))
+    if branch.relation != :same { return }
+    node = @parents.at(node)
+  }
+}
+
+// The node where the first run on the way to a node ends, so far.
 pub spec fn Uses.subject(self, selectors: Tree, node: Int) -> Int {
   opaque
 
@@ -232,8 +273,19 @@ pub spec fn Uses.subject(self, selectors: Tree, node: Int) -> Int {
 }
 
 pub inline fn Uses.find_subject(self, selectors: Tree, end: u32) -> u32 {
+  proved require @has_parents(selectors), end < selectors.node_count()
+  claim never panics
+  claim terminates
+  claim result == @subject(selectors, end)
+
   var node = end, found = end
   while node != tree.root {
+    invariant node <= end
+      and @subject(selectors, end)
+        == if @subject(selectors, node) == node { found } else { @subject(selectors, node) }
+    decreases node
+
+    proof @follow(selectors, @parents.item(node), node, [])
     parent = @parents.at(node)
     if selectors.branch_to(node).relation != :same { found = parent }
     node = parent
@@ -242,30 +294,130 @@ pub inline fn Uses.find_subject(self, selectors: Tree, end: u32) -> u32 {
   found
 }
 
+// What a child's run and subject are, given its parent's.
+pub proof fn Uses.follow(self, selectors: Tree, node: Int, child: Int, its_names: [u32]) {
+  spec is_same = selectors.relation_of(child) == :same
+  spec own = u32(selectors.name_of(child))
+
+  require @has_parents(selectors), selectors.is_child(node, child)
+
+  claim every name: u32 {
+    @asks(selectors, child, name) == (name == own or (is_same and @asks(selectors, node, name)))
+  }
+
+  claim @fits(selectors, child, its_names)
+    == (names.is_among(its_names, own) and (not is_same or @fits(selectors, node, its_names)))
+  claim @subject(selectors, child)
+    == if is_same and @subject(selectors, node) == node { child } else { @subject(selectors, node) }
+  claim is_same or selectors.is_end(node)
+
+  tree.has_one_parent(selectors, node)
+  prove @parents.item(child) == node
+  prove @asks(selectors, child, own)
+}
+
 // Unlike the sheet's other indexes, this one is checked when it's loaded, so that no bytes can make
 // a resolver overlook a mark that matters.
-pub fn Uses.is_sound(self, selectors: Tree, all: Conditions?) -> Bool {
-  if @is_listed.size == 0 { return true }
-  count = selectors.node_count()
-  if not @first_uses.is_partition(@is_listed.size, @nodes.size)
-      or not @nodes.is_below(count)
-      or not @are_parents(selectors) {
-    return false
-  }
+pub spec fn Uses.is_valid(self, selectors: Tree, all: Conditions?) -> Bool {
+  @is_listed.size == 0 or @is_complete(selectors, all)
+}
 
-  if not @lists_runs(selectors) { return false }
-  steps = all else return true
-  for node in 0..count {
-    (first, end) = steps.range(node)
-    for step in first..end {
-      if not @lists_step(selectors, steps, u32(node), step) { return false }
+pub spec fn Uses.is_complete(self, selectors: Tree, all: Conditions?) -> Bool {
+  @is_whole(selectors)
+    and @covers_runs(selectors)
+    and if all is some(steps) { @covers_steps(selectors, steps) }
+}
+
+pub spec fn Uses.is_whole(self, selectors: Tree) -> Bool {
+  @first_uses.divides(@is_listed.size, @nodes.size)
+    and @nodes.stays_below(selectors.node_count())
+    and @has_parents(selectors)
+}
+
+pub spec fn Uses.has_parents(self, selectors: Tree) -> Bool {
+  selectors.is_whole()
+    and @parents.size == selectors.node_count()
+    and every node in 1..selectors.node_count() { selectors.is_child(@parents.item(node), node) }
+}
+
+// Each run is a use of each listed mark in it.
+pub spec fn Uses.covers_runs(self, selectors: Tree) -> Bool {
+  opaque
+
+  every end: u32 {
+    if selectors.is_end(end) { @covers_run(selectors, end) }
+  }
+}
+
+spec fn Uses.covers_run(self, selectors: Tree, end: u32) -> Bool {
+  every mark: u32 {
+    if @asks(selectors, end, mark) and @has_listed(mark) { @has_use(mark, end) }
+  }
+}
+
+// Each step that's about a listed mark has a use that stands for it.
+pub spec fn Uses.covers_steps(self, selectors: Tree, steps: Conditions) -> Bool {
+  opaque
+
+  every node in 0..selectors.node_count() {
+    every step in steps.first_step(node)..steps.first_step(node + 1) {
+      @covers_step(selectors, steps, node, step)
     }
   }
+}
 
-  true
+pub spec fn Uses.covers_step(
+  self,
+  selectors: Tree,
+  steps: Conditions,
+  node: Int,
+  step: Int,
+) -> Bool {
+  opaque
+
+  not @has_listed(steps.name_of(step)) or any use: u32 {
+    @has_use(steps.name_of(step), use) and @stands_for(selectors, steps, use, node, step)
+  }
+}
+
+// Whether a use has the same subject as a node, and asks no more than is wanted beside a step.
+pub spec fn Uses.stands_for(
+  self,
+  selectors: Tree,
+  steps: Conditions,
+  use: u32,
+  node: Int,
+  step: Int,
+) -> Bool {
+  selectors.is_end(use)
+    and @subject(selectors, use) == @subject(selectors, node)
+    and every name: u32 {
+      if @asks(selectors, use, name) {
+        name == names.universal or steps.wants_beside(node, step, name)
+      }
+    }
+}
+
+pub fn Uses.is_sound(self, selectors: Tree, all: Conditions?) -> Bool {
+  proved require selectors.is_whole(),
+    if all is some(steps) { steps.is_whole(selectors.node_count()) }
+  claim never panics
+  claim terminates
+  claim result == @is_valid(selectors, all)
+
+  @is_listed.size == 0
+    or (@first_uses.is_partition(@is_listed.size, @nodes.size)
+      and @nodes.is_below(selectors.node_count())
+      and @are_parents(selectors)
+      and @lists_runs(selectors)
+      and if all is some(steps) { @lists_steps(selectors, steps) } else { true })
 }
 
 fn Uses.are_parents(self, selectors: Tree) -> Bool {
+  proved require selectors.is_whole()
+  claim never panics
+  claim result == @has_parents(selectors)
+
   if @parents.size != selectors.node_count() { return false }
   for node in 1..@parents.size {
     parent = @parents.at(node)
@@ -278,14 +430,29 @@ fn Uses.are_parents(self, selectors: Tree) -> Bool {
 }
 
 fn Uses.lists_runs(self, selectors: Tree) -> Bool {
+  proved require @is_whole(selectors)
+  claim never panics
+  claim terminates
+  claim result == @covers_runs(selectors)
+
   // Whether the run that leads to each node has a listed mark. Most don't, and that takes no branch
   // to see.
-  var has_mark = List.filled(selectors.node_count(), false)
-  for node in 1..has_mark.size {
+  var has_mark = List.filled(selectors.node_count(), false), run = List<u32>()
+  for node in 1..selectors.node_count() {
+    invariant has_mark.size == selectors.node_count()
+    invariant every i in 0..node { has_mark[i] or @has_no_mark(selectors, i) }
+    invariant every end: u32 {
+      if end < node and selectors.is_end(end) { @covers_run(selectors, end) }
+    }
+
+    proof @follow(selectors, @parents.item(node), node, [])
     branch = selectors.branch_to(node)
     has_mark[node] =
       @lists(u32(branch.name)) | ((branch.relation == :same) & has_mark[@parents.at(node)])
-    if has_mark[node] and selectors.ends_run(node) and not @lists_run(selectors, u32(node)) {
+    prove has_mark[node] or @has_no_mark(selectors, node)
+    if has_mark[node]
+        and selectors.ends_run(node)
+        and not @lists_run(selectors, u32(node), edit run) {
       return false
     }
   }
@@ -293,28 +460,79 @@ fn Uses.lists_runs(self, selectors: Tree) -> Bool {
   true
 }
 
-// Whether the run that ends at a node is a use of each listed mark in it.
-inline fn Uses.lists_run(self, selectors: Tree, end: u32) -> Bool {
-  not @asks_any(selectors, end, mark => @lists(mark) and not @any_use(mark, use => use == end))
+spec fn Uses.has_no_mark(self, selectors: Tree, node: Int) -> Bool {
+  every mark: u32 { not (@asks(selectors, node, mark) and @has_listed(mark)) }
 }
 
-// If a step is about a listed mark, it needs a use that asks no more than the steps do.
+inline fn Uses.lists_run(self, selectors: Tree, end: u32, edit run: List<u32>) -> Bool {
+  proved require @is_whole(selectors), end < selectors.node_count()
+  claim never panics
+  claim terminates
+  claim result == @covers_run(selectors, end)
+
+  @list_run(selectors, end, edit run)
+  for done, mark in run {
+    invariant every i in 0..done { not @has_listed(run[i]) or @has_use(run[i], end) }
+
+    prove @asks(selectors, end, mark)
+    if @lists(mark) and not @lists_use(selectors, mark, end) { return false }
+  }
+
+  true
+}
+
+inline fn Uses.lists_use(self, selectors: Tree, mark: u32, node: u32) -> Bool {
+  proved require @is_whole(selectors), @has_listed(mark)
+  claim never panics
+  claim result == @has_use(mark, node)
+
+  (first, end) = @of(proof_only(selectors), mark)
+  for index in first..end {
+    if @node(index) == node { return true }
+  }
+
+  false
+}
+
+fn Uses.lists_steps(self, selectors: Tree, steps: Conditions) -> Bool {
+  proved require @is_whole(selectors), steps.is_whole(selectors.node_count())
+  claim never panics
+  claim terminates
+  claim result == @covers_steps(selectors, steps)
+
+  for node in 0..selectors.node_count() {
+    (first, end) = steps.range(node)
+    for step in first..end {
+      if not @lists_step(selectors, steps, u32(node), step) { return false }
+    }
+  }
+
+  true
+}
+
 inline fn Uses.lists_step(self, selectors: Tree, steps: Conditions, node: u32, step: Int) -> Bool {
+  proved require @is_whole(selectors), steps.is_whole(selectors.node_count())
+  proved require node < selectors.node_count(),
+    steps.first_step(node) <= step < steps.first_step(node + 1)
+  claim never panics
+  claim terminates
+  claim result == @covers_step(selectors, steps, node, step)
+
   mark = steps.name(step)
   if not @lists(mark) { return true }
   wanted = steps.wanted_beside(node, step)
   subject = @find_subject(selectors, node)
-  @any_use(mark, use => {
-    selectors.ends_run(use)
+  (first, end) = @of(proof_only(selectors), mark)
+  for index in first..end {
+    invariant every i in first..index { not @stands_for(selectors, steps, @node_of(i), node, step) }
+
+    use = @node(index)
+    is_right = selectors.ends_run(use)
       and @find_subject(selectors, use) == subject
       and @is_met(selectors, use, wanted)
-  })
-}
-
-pub inline fn Uses.any_use(self, mark: u32, is_wanted: fn(u32) -> Bool) -> Bool {
-  (first, end) = @first_uses.range(mark / 2)
-  for use in first..end {
-    if is_wanted(@nodes.at(use)) { return true }
+    prove is_right == @stands_for(selectors, steps, use, node, step)
+    prove @has_use(mark, use)
+    if is_right { return true }
   }
 
   false

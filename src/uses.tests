@@ -11,7 +11,7 @@ fn use_count(selectors: [Text]) -> Int? {
   parts = sheet.parts_of(compiled)
   mark = try parts.names.find_mark(names.id_qualifier, "a")
   if not parts.uses.lists(mark) { return none }
-  (first, end) = parts.uses.of(mark)
+  (first, end) = parts.uses.of(proof_only(parts.tree), mark)
   end - first
 }
 

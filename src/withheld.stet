@@ -1,13 +1,17 @@
 // The marks that a resolver has left out of the open elements' records, in case they don't matter.
 //
 // Rows that differ only in such marks share a record, and so does everything inside them. A mark is
-// left out for good if its element lacks something that each of its uses asks for. Otherwise
-// there's a doubt for each use that fits. If the element being styled has what a doubt's subject
-// asks for, the marks in doubt go back into the records, and are never left out again.
+// simply dropped if its element lacks something that each of its uses asks for. Otherwise there's a
+// doubt for each use that fits. If the element being styled has what a doubt's subject asks for,
+// the marks in doubt go back into the records, and are never left out again.
 
-import ./history { Added }
-import ./tree { Tree }
-import ./uses { Uses }
+part proofs/withheld
+
+import ./history { Added, Element, History }
+import ./marks
+import ./names
+import ./relevance
+import ./sheet { Parts }
 
 // Every doubt is looked at for every element that's styled, so more than this aren't worth having.
 const most_doubts = 8
@@ -15,69 +19,256 @@ const most_doubts = 8
 // Reading this many of a mark's uses takes about as long as finding the mark did.
 const free_uses = 2
 
-const no_patience = u8.max_value()
+const spent_all = u8.max_value()
+
+data Doubt { added: Added, subject: u32 }
 
 pub type Withheld {
-  // The mark of each doubt, outermost first, and the subject of its use.
-  pub readonly marks: List<Added>,
-  subjects: List<u32>,
-  // For each word, how many of its uses have been read beyond the free ones. When that gets to
-  // `no_patience`, its mark is never left out again.
+  // Outermost first.
+  doubts: List<Doubt>,
+  // For each word, how many of its uses have been read beyond the free ones. Once that gets to
+  // `spent_all`, it's cheaper to keep its mark in the records.
   spent: List<u8>,
+  // The names of the element that's being looked at.
+  its_names: List<u32>,
+  pub readonly parts: ProofOnly<Parts>,
+  // The names of each open element, outermost first, and those of them that are in its record.
+  pub readonly path: ProofOnly<List<List<u32>>>,
+  pub readonly recorded: ProofOnly<List<List<u32>>>,
+}
+  claim @parts.is_valid() and @spent.size == @parts.uses.word_count()
+  claim are_about(@doubts, @parts, @path)
+  claim account_for(@doubts, @parts, @recorded, @path)
+
+pub fn Withheld.new(parts: Parts) -> Withheld {
+  proved require parts.is_valid()
+  claim never panics
+  claim identical(result.parts, parts) and result.path.is_empty() and result.recorded.is_empty()
+
+  Withheld {
+    doubts: [],
+    spent: List.filled(parts.uses.word_count(), 0),
+    its_names: [],
+    parts: proof_only(parts),
+    path: proof_only([]),
+    recorded: proof_only([]),
+  }
 }
 
-pub fn Withheld.new(all: Uses) -> Withheld {
-  Withheld { marks: [], subjects: [], spent: List.filled(all.word_count(), 0) }
+pub inline fn Withheld.leaves_out(self, parts: Parts, mark: u32) -> Bool {
+  proved require identical(parts, @parts)
+  claim never panics
+  claim if result { parts.uses.has_listed(mark) }
+
+  parts.uses.lists(mark) and @spent[mark / 2] != spent_all
 }
 
-pub inline fn Withheld.leaves_out(self, all: Uses, mark: u32) -> Bool {
-  all.lists(mark) and @spent[mark / 2] != no_patience
+// Whether `all` are the marks that were read for an element, and `kept` lacks only listed ones.
+pub spec fn are_read(parts: Parts, element: Element, all: [u32], kept: [u32]) -> Bool {
+  marks.are_enough(all, element, parts.names, parts.gates)
+    and marks.lacks_only_listed(kept, all, parts.uses)
 }
 
-// Notes the doubts about a mark that has been left out of an element with these names.
-pub inline fn Withheld.add(edit self, all: Uses, selectors: Tree, added: Added, its_names: [u32]) {
-  (first, end) = all.of(added.mark)
-  for use in first..end {
-    node = all.node(use)
-    if all.is_met(selectors, node, its_names) {
-      @marks.push(added)
-      @subjects.push(all.find_subject(selectors, node))
+// Follows the history into elements that have no marks. There's nothing to do but for the proof.
+pub inline fn Withheld.enter_plain(edit self, entered: ProofOnly<List<List<u32>>>) {
+  claim never panics
+  claim @path == old @path + entered and @recorded == old @recorded + entered
+
+  proof plain_ones_need_none(@doubts, @parts, @recorded, @path, entered)
+  @path = proof_only(@path + entered)
+  @recorded = proof_only(@recorded + entered)
+}
+
+// Follows the history into the element at a depth, whose record has the marks `kept`. If it was
+// read with others too, they're all in `all`.
+pub inline fn Withheld.enter(
+  edit self,
+  parts: Parts,
+  open: History,
+  depth: Size,
+  element: ProofOnly<Element>,
+  kept: [u32],
+  all: [u32]?,
+) {
+  spec text = parts.names.of(element.kind, element.classes)
+  spec whole = history.names_of(element, parts.names)
+  proved require identical(parts, @parts), depth == @path.size, depth < open.depth()
+  proved require open.path[depth] == kept + text, are_read(parts, element, all else kept, kept)
+  claim never panics
+  claim terminates
+  claim @path == old @path + [whole] and @recorded == old @recorded + [kept + text]
+
+  proof reading_loses_only_idle(parts, element, all else kept, kept)
+  if all is some(found) and found != kept {
+    open.list_names(open.record_at(depth), edit @its_names)
+    @its_names.extend(found)
+    add_doubts(parts, depth, kept, found, @its_names, proof_only(whole), edit @doubts, edit @spent)
+  }
+
+  proof one_more_is_accounted_for(old @doubts, @doubts, parts, @recorded, @path, kept + text, whole)
+  @path = proof_only(@path + [whole])
+  @recorded = proof_only(@recorded + [kept + text])
+}
+
+// Adds the doubts about the marks that have been left out of an element with these names.
+fn add_doubts(
+  parts: Parts,
+  depth: Size,
+  kept: [u32],
+  all: [u32],
+  its_names: [u32],
+  whole: ProofOnly<List<u32>>,
+  edit doubts: List<Doubt>,
+  edit spent: [u8],
+) {
+  proved require parts.is_valid(), spent.size == parts.uses.word_count()
+  proved require relevance.lacks_only_idle(parts, its_names, whole)
+  proved require every mark in all { kept.has(mark) or can_be_doubted(parts, mark, whole) }
+  claim never panics
+  claim terminates
+  claim are_added(old doubts, doubts, parts, depth, whole)
+  claim every mark in all {
+    kept.has(mark) or is_doubted(doubts, parts, depth, mark, whole)
+  }
+
+  var place = 0
+  for done, mark in all {
+    invariant 0 <= place <= done and are_added(old doubts, doubts, parts, depth, whole)
+    invariant every i in 0..done {
+      kept.has(all[i]) or is_doubted(doubts, parts, depth, all[i], whole)
+    }
+
+    if kept.has(mark) {
+      place += 1
+      continue
+    }
+
+    spec before = doubts
+    count = weigh(parts, Added { depth, place, mark }, its_names, whole, edit doubts)
+    proof doubts_remain(before, doubts, parts)
+    if count > free_uses {
+      spent[mark / 2] = u8(min(Int(spent[mark / 2]) + count - free_uses, spent_all))
+    }
+  }
+}
+
+// Adds a doubt for each use of a mark that its element fits, and returns how many uses it has.
+inline fn weigh(
+  parts: Parts,
+  added: Added,
+  its_names: [u32],
+  whole: ProofOnly<List<u32>>,
+  edit doubts: List<Doubt>,
+) -> u32 {
+  proved require parts.is_valid(), can_be_doubted(parts, added.mark, whole)
+  proved require relevance.lacks_only_idle(parts, its_names, whole)
+  claim never panics
+  claim terminates
+  claim are_added(old doubts, doubts, parts, added.depth, whole)
+  claim is_doubted(doubts, parts, added.depth, added.mark, whole)
+
+  prove parts.uses.is_complete(parts.tree, parts.conditions)
+  proof relevance.fits_what_is_seen(parts, its_names, whole)
+  (first, end) = parts.uses.of(proof_only(parts.tree), added.mark)
+  for index in first..end {
+    invariant are_added(old doubts, doubts, parts, added.depth, whole)
+    invariant every i in first..index {
+      if parts.uses.fits(parts.tree, parts.uses.node_of(i), its_names) {
+        has_doubt(
+          doubts,
+          added.depth,
+          added.mark,
+          parts.uses.subject(parts.tree, parts.uses.node_of(i)),
+        )
+      }
+    }
+
+    use = parts.uses.node(index)
+    if parts.uses.is_met(parts.tree, use, its_names) {
+      doubts.push(Doubt { added, subject: parts.uses.find_subject(parts.tree, use) })
     }
   }
 
-  if end - first > free_uses {
-    edit spent = @spent[added.mark / 2]
-    spent = u8(min(spent + end - first - free_uses, no_patience))
-  }
+  u32(end - first)
 }
 
-// Whether any of the marks may matter to the element at a depth. It takes the names in that
-// element's record, and adds those that are in doubt.
-pub inline fn Withheld.may_matter(
-  self,
-  all: Uses,
-  selectors: Tree,
-  depth: Int,
-  edit its_names: List<u32>,
-) -> Bool {
-  if @marks.size > most_doubts { return true }
-  for added in @marks {
-    if added.depth == depth { its_names.push(added.mark) }
+// Follows the history out to a depth.
+pub inline fn Withheld.leave_to(edit self, depth: Size) {
+  proved require depth <= @path.size
+  claim never panics
+  claim terminates
+  claim @path == (old @path)[..depth] and @recorded == (old @recorded)[..depth]
+
+  while @doubts.size > 0 and @doubts[@doubts.size - 1].added.depth >= depth {
+    invariant @doubts.is_prefix_of(old @doubts)
+      and every i in @doubts.size..old @doubts.size { (old @doubts)[i].added.depth >= depth }
+
+    @doubts.pop()
   }
 
-  @subjects.any(subject => all.is_met(selectors, subject, its_names))
+  proof the_rest_are_accounted_for(old @doubts, @doubts, @parts, @recorded, @path, depth)
+  @path = proof_only(@path[..depth])
+  @recorded = proof_only(@recorded[..depth])
 }
 
-// Drops the doubts about elements that are no longer open.
-pub inline fn Withheld.keep_above(edit self, depth: Size) {
-  while @marks.last() is some(last) and last.depth >= depth {
-    @marks.pop()
-    @subjects.pop()
+// Puts the marks in doubt back into the history, if any of them may matter to its current element.
+pub inline fn Withheld.settle(edit self, parts: Parts, edit open: History) {
+  proved require identical(parts, @parts), @recorded == open.path, open.fits(parts.names)
+  claim never panics
+  claim terminates
+  claim @recorded == open.path and open.fits(parts.names)
+  claim history.only_adds(old open.known, open.known)
+  claim relevance.is_enough(parts, @recorded, @path)
+
+  if not @doubts.is_empty() and @may_matter(parts, open) { @put_back(parts, edit open) }
+  proof if @doubts.is_empty() { none_matter(@doubts, parts, @recorded, @path) }
+}
+
+fn Withheld.may_matter(edit self, parts: Parts, open: History) -> Bool {
+  proved require identical(parts, @parts), @recorded == open.path, @doubts.size > 0
+  claim never panics
+  claim terminates
+  claim result or relevance.is_enough(parts, @recorded, @path)
+
+  if @doubts.size > most_doubts { return true }
+  prove parts.uses.has_listed(@doubts[0].added.mark)
+  prove parts.uses.is_complete(parts.tree, parts.conditions)
+  depth = open.depth() - 1
+  open.list_names(open.current, edit @its_names)
+  for done, doubt in @doubts {
+    invariant every name in @recorded[depth] { @its_names.has(name) }
+    invariant every i in 0..done {
+      @doubts[i].added.depth != depth or @its_names.has(@doubts[i].added.mark)
+    }
+
+    if doubt.added.depth == depth { @its_names.push(doubt.added.mark) }
   }
+
+  proof only_idle_ones_are_left(@doubts, parts, @recorded, @path, depth, @its_names)
+  proof relevance.fits_what_is_seen(parts, @its_names, @path[depth])
+  for done, doubt in @doubts {
+    invariant every i in 0..done {
+      not parts.uses.fits(parts.tree, @doubts[i].subject, @its_names)
+    }
+
+    if parts.uses.is_met(parts.tree, doubt.subject, @its_names) { return true }
+  }
+
+  proof none_matter(@doubts, parts, @recorded, @path)
+  false
 }
 
-// Drops every doubt, once their marks are back in the records.
-pub fn Withheld.give_up(edit self) {
-  for added in @marks { @spent[added.mark / 2] = no_patience }
-  @keep_above(0)
+fn Withheld.put_back(edit self, parts: Parts, edit open: History) {
+  proved require identical(parts, @parts), @recorded == open.path, open.fits(parts.names)
+  claim never panics
+  claim terminates
+  claim @recorded == open.path and open.fits(parts.names) and @doubts.is_empty()
+  claim history.only_adds(old open.known, open.known)
+
+  all = @doubts.map(doubt => doubt.added)
+  open.add_marks(all, proof_only(parts.names))
+  proof none_are_left(@doubts, all, parts, @recorded, open.path, @path)
+  for added in all { @spent[added.mark / 2] = spent_all }
+  @doubts.clear()
+  @recorded = proof_only(open.path)
 }
