@@ -250,15 +250,22 @@ test "and is put back even on or above an element that's too long to remember" {
   expect resolver.resolve(path).size == 1
 }
 
-test "a mark that's met often isn't weighed against many rules each time" {
-  shape = each("#a.cN", "#a .cN")
-  compiled = Sheet.compile(List.filled_by(16, i => {
-    Rule { selector: shape.replace("N", "{i}"), properties: [] }
-  }))
+test "a mark that comes to matter late in a walk doesn't make the next walk start over" {
+  compiled = Sheet.compile([Rule { selector: "#app b", properties: [] }])
+  var resolver = Resolver.new(compiled), sizes = List<Int>()
+  for _ in 0..2 {
+    resolver.enter(Element { kind: "body", id: "app" })
+    for i in 0..=5_000 {
+      resolver.enter(Element { kind: if i == 5_000 { "b" } else { "p" }, classes: "z{i}" })
+      _ = resolver.appearance()
+      resolver.leave()
+    }
 
-  var resolver = Resolver.new(compiled)
-  for _ in 0..20 { _ = resolver.resolve([Element { kind: "p", id: "a" }]) }
-  expect resolver.marks.at(0).size == 1
+    resolver.leave()
+    sizes.push(resolver.bytes_used())
+  }
+
+  expect sizes[1] - sizes[0] < sizes[0] / 5
 }
 
 test "a sibling's search skips the ancestors that led nowhere" {

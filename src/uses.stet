@@ -22,7 +22,7 @@ import ./tree { Tree, Written }
 
 // A resolver reads all of a mark's uses, and their routes, each time that it meets the mark. One
 // that has more than these, or longer, isn't listed, and is taken to matter wherever it's found.
-const most_uses = 16
+const most_uses = 8
 const longest_route = 64
 
 // The columns, before they're packed.

@@ -16,19 +16,19 @@ import ./sheet { Parts }
 // Every doubt is looked at for every element that's styled, so more than this aren't worth having.
 const most_doubts = 8
 
-// Reading this many of a mark's uses takes about as long as finding the mark did.
-const free_uses = 2
-
-const spent_all = u8.max_value()
+// Putting a mark back makes what was remembered below it useless, so that mustn't come late. Doubts
+// that have lasted for this many elements are given up.
+const most_checks = 500
 
 data Doubt { added: Added, subject: u32 }
 
 pub type Withheld {
   // Outermost first.
   doubts: List<Doubt>,
-  // For each word, how many of its uses have been read beyond the free ones. Once that gets to
-  // `spent_all`, it's cheaper to keep its mark in the records.
-  spent: List<u8>,
+  // How many elements have been styled since there were last none.
+  checks: Size,
+  // Whether each word's mark has ever been put back.
+  is_kept: List<Bool>,
   // The names of the element that's being looked at.
   its_names: List<u32>,
   pub readonly parts: ProofOnly<Parts>,
@@ -36,7 +36,7 @@ pub type Withheld {
   pub readonly path: ProofOnly<List<List<u32>>>,
   pub readonly recorded: ProofOnly<List<List<u32>>>,
 }
-  claim @parts.is_valid() and @spent.size == @parts.uses.word_count()
+  claim @parts.is_valid() and @is_kept.size == @parts.uses.word_count()
   claim are_about(@doubts, @parts, @path)
   claim account_for(@doubts, @parts, @recorded, @path)
 
@@ -47,7 +47,8 @@ pub fn Withheld.new(parts: Parts) -> Withheld {
 
   Withheld {
     doubts: [],
-    spent: List.filled(parts.uses.word_count(), 0),
+    checks: 0,
+    is_kept: List.filled(parts.uses.word_count(), false),
     its_names: [],
     parts: proof_only(parts),
     path: proof_only([]),
@@ -60,7 +61,7 @@ pub inline fn Withheld.leaves_out(self, parts: Parts, mark: u32) -> Bool {
   claim never panics
   claim if result { parts.uses.has_listed(mark) }
 
-  parts.uses.lists(mark) and @spent[mark / 2] != spent_all
+  parts.uses.lists(mark) and not @is_kept[mark / 2]
 }
 
 // Whether `all` are the marks that were read for an element, and `kept` lacks only listed ones.
@@ -100,9 +101,10 @@ pub inline fn Withheld.enter(
 
   proof reading_loses_only_idle(parts, element, all else kept, kept)
   if all is some(found) and found != kept {
+    if @doubts.is_empty() { @checks = 0 }
     open.list_names(open.record_at(depth), edit @its_names)
     @its_names.extend(found)
-    add_doubts(parts, depth, kept, found, @its_names, proof_only(whole), edit @doubts, edit @spent)
+    add_doubts(parts, depth, kept, found, @its_names, proof_only(whole), edit @doubts)
   }
 
   proof one_more_is_accounted_for(old @doubts, @doubts, parts, @recorded, @path, kept + text, whole)
@@ -119,9 +121,8 @@ fn add_doubts(
   its_names: [u32],
   whole: ProofOnly<List<u32>>,
   edit doubts: List<Doubt>,
-  edit spent: [u8],
 ) {
-  proved require parts.is_valid(), spent.size == parts.uses.word_count()
+  proved require parts.is_valid()
   proved require relevance.lacks_only_idle(parts, its_names, whole)
   proved require every mark in all { kept.has(mark) or can_be_doubted(parts, mark, whole) }
   claim never panics
@@ -144,22 +145,19 @@ fn add_doubts(
     }
 
     spec before = doubts
-    count = weigh(parts, Added { depth, place, mark }, its_names, whole, edit doubts)
+    weigh(parts, Added { depth, place, mark }, its_names, whole, edit doubts)
     proof doubts_remain(before, doubts, parts)
-    if count > free_uses {
-      spent[mark / 2] = u8(min(Int(spent[mark / 2]) + count - free_uses, spent_all))
-    }
   }
 }
 
-// Adds a doubt for each use of a mark that its element fits, and returns how many uses it has.
+// Adds a doubt for each use of a mark that its element fits.
 inline fn weigh(
   parts: Parts,
   added: Added,
   its_names: [u32],
   whole: ProofOnly<List<u32>>,
   edit doubts: List<Doubt>,
-) -> u32 {
+) {
   proved require parts.is_valid(), can_be_doubted(parts, added.mark, whole)
   proved require relevance.lacks_only_idle(parts, its_names, whole)
   claim never panics
@@ -188,8 +186,6 @@ inline fn weigh(
       doubts.push(Doubt { added, subject: parts.uses.find_subject(parts.tree, use) })
     }
   }
-
-  u32(end - first)
 }
 
 // Follows the history out to a depth.
@@ -230,7 +226,8 @@ fn Withheld.may_matter(edit self, parts: Parts, open: History) -> Bool {
   claim terminates
   claim result or relevance.is_enough(parts, @recorded, @path)
 
-  if @doubts.size > most_doubts { return true }
+  if @doubts.size > most_doubts or @checks >= most_checks { return true }
+  @checks += 1
   prove parts.uses.has_listed(@doubts[0].added.mark)
   prove parts.uses.is_complete(parts.tree, parts.conditions)
   depth = open.depth() - 1
@@ -268,7 +265,7 @@ fn Withheld.put_back(edit self, parts: Parts, edit open: History) {
   all = @doubts.map(doubt => doubt.added)
   open.add_marks(all, proof_only(parts.names))
   proof none_are_left(@doubts, all, parts, @recorded, open.path, @path)
-  for added in all { @spent[added.mark / 2] = spent_all }
+  for added in all { @is_kept[added.mark / 2] = true }
   @doubts.clear()
   @recorded = proof_only(open.path)
 }

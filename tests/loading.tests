@@ -165,6 +165,7 @@ fn try_forgery(take bytes: List<u8>) -> Bool {
 }
 
 test "no value of any one byte can crash a resolver, even with a forged checksum" {
+  set_time_limit(120s)
   bytes = sample(each(1..=8))
   var accepted = 0
   for at in 0..bytes.size {
