@@ -92,8 +92,6 @@ pub proof fn needs_only_enough(parts: Parts, seen: [List<u32>], whole: [List<u32
   } by {
     relevance.matches_alike(parts, seen, whole, node)
   }
-
-  prove every bid: Bid { applies(bid, parts, seen) == applies(bid, parts, whole) }
 }
 
 // A path has only one right appearance. So two resolvers of one sheet give it the same, whatever

@@ -128,7 +128,6 @@ pub fn Conditions.wanted_beside(self, node: u32, step: Int) -> List<u32> {
     }
 
     is_beside = @moves.at(other) % 2 == 0 and @stay_together(min(step, other), max(step, other))
-    prove is_beside == @is_beside(other, step)
     if is_beside { wanted.push(@names.at(other)) }
   }
 
@@ -308,17 +307,12 @@ proof fn end_alike(
   if end <= first { return }
   step = end - 1
   has_fitted(all, first, end, a, depth)
-  prove all.fits_beside(node, step, a, depth)
   prove every before in 0..a.size {
     if all.can_end_at(first, step, a, before)
         and matching.is_related(all.step(step).relation, before, depth) {
       all.can_end_at(first, step, b, before)
     }
   } by {
-    prove every later in step..all.first_step(node + 1) {
-      if all.is_beside(later, step - 1) { before == depth and all.is_beside(later, step) }
-    }
-
     end_alike(all, node, a, b, step, before)
   }
 }

@@ -118,8 +118,6 @@ pub inline fn Gates.cut(
 
   var size = value.size
   for gate in 0..@attributes.size {
-    invariant size == value.size or (0 <= size < value.size and @stop_at(text, attribute, size))
-
     if @attributes.at(gate) == attribute { size = min(size, @reach_on(sheet_names, gate, element)) }
   }
 
@@ -149,21 +147,6 @@ spec fn Gates.size_of(self, sheet_names: Names, gate: Int, mark: u32) -> Int {
   sheet_names.start(mark, sheet_names.attribute_of(@attributes.item(gate))).size
 }
 
-pub proof fn Gates.cut_off_the_rest(
-  self,
-  sheet_names: Names,
-  text: [u32],
-  attribute: u32,
-  size: Int,
-) {
-  require @stop_at(text, attribute, size)
-  claim every mark: u32 {
-    if sheet_names.start(mark, sheet_names.attribute_of(attribute)).size > size {
-      @cut_off(sheet_names, text, mark)
-    }
-  }
-}
-
 fn Gates.reach_on(self, sheet_names: Names, gate: Int, element: Element) -> u32 {
   proved require sheet_names.is_valid(),
     @is_whole(sheet_names.count()),
@@ -174,11 +157,7 @@ fn Gates.reach_on(self, sheet_names: Names, gate: Int, element: Element) -> u32 
 
   var its_names = List<u32>(), most = @reach(gate, names.universal)
   sheet_names.list(element.kind, element.classes, edit its_names)
-  for done, name in its_names {
-    invariant @stops_at(gate, its_names[..done], most)
-
-    most = max(most, @reach(gate, name))
-  }
+  for name in its_names { most = max(most, @reach(gate, name)) }
 
   most
 }
@@ -309,7 +288,6 @@ inline fn Gates.guards_all(
   claim result == @is_guarded(sheet_names, selectors, all, gate, mark)
 
   size = sheet_names.start_of(mark, sheet_names.attribute_named(@attributes.at(gate))).size
-  prove size == @size_of(sheet_names, gate, mark)
   if size == 0 or size <= @reach(gate, names.universal) { return true }
   if not all.lists(mark) { return false }
   (first, end) = all.of(proof_only(selectors), mark)

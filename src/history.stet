@@ -372,11 +372,7 @@ fn with_added(own: [u32], all: [Added]) -> List<u32> {
   }
 
   var found = copy own
-  for done, added in reverse all {
-    invariant every name: u32 {
-      found.has(name) == (own.has(name) or any i in done..all.size { all[i].mark == name })
-    }
-
+  for added in reverse all {
     if not found.has(added.mark) { found.insert(min(added.place, found.size), added.mark) }
   }
 

@@ -86,9 +86,7 @@ pub fn Marks.read(edit self, sheet_names: Names, all: Gates, elements: [Element]
   @starts.clear()
   @starts.push(0)
   @lists = proof_only([])
-  for done, element in elements {
-    invariant @are_of(elements[..done], sheet_names, all)
-
+  for element in elements {
     spec start = @found.size
     if not element.id.is_empty() {
       add(sheet_names.find_mark(names.id_qualifier, element.id), edit @found)
@@ -126,9 +124,6 @@ pub inline fn Marks.leave_out(
   @starts.push(0)
   @lists = proof_only([])
   for index in 0..all.starts.size - 1 {
-    invariant @lists.size == index
-    invariant every i, kept in @lists { lacks_only_listed(kept, all.lists[i], parts.uses) }
-
     spec start = @found.size
     add_kept(all.at(index), withheld, parts, edit @found)
     @starts.push(@found.size)
@@ -144,10 +139,7 @@ inline fn add_kept(own: [u32], withheld: Withheld, parts: Parts, edit found: Lis
   claim (old found).is_prefix_of(found)
     and lacks_only_listed(found[old found.size..], own, parts.uses)
 
-  for done, mark in own {
-    invariant (old found).is_prefix_of(found)
-      and lacks_only_listed(found[old found.size..], own[..done], parts.uses)
-
+  for mark in own {
     if own.size > most_left_out or not withheld.leaves_out(parts, mark) { found.push(mark) }
   }
 }
@@ -204,7 +196,6 @@ inline fn add_attributes(
 
   start = found.size
   for done, (name, value) in element.attributes {
-    invariant (old found).is_prefix_of(found)
     invariant are_among(
       found,
       start,
@@ -274,14 +265,6 @@ inline fn add_value(
       + sheet_names.prefixes_of(attribute, name, short)
   proof names.ignores_the_rest(sheet_names, attribute, name, short, value)
   proof names.needs_only_the_start(sheet_names, attribute, name, short, value)
-  proof if short.size < value.size {
-    all.cut_off_the_rest(
-      sheet_names,
-      sheet_names.of(element.kind, element.classes),
-      attribute,
-      short.size,
-    )
-  }
 }
 
 inline fn add(mark: u32?, edit found: List<u32>) {
@@ -357,8 +340,6 @@ proof fn add_up(
   require before.is_prefix_of(after), are_among(before, start, earlier, element, sheet_names, all)
   require are_among(after, before.size, later, element, sheet_names, all)
   claim are_among(after, start, earlier + later, element, sheet_names, all)
-
-  prove after[start..] == before[start..] + after[before.size..]
 }
 
 proof fn join(
@@ -382,9 +363,6 @@ proof fn join(
   require are_among(after, before.size, later, element, sheet_names, all)
 
   claim are_enough(after[start..], element, sheet_names, all)
-
-  add_up(before, after, start, earlier, later, element, sheet_names, all)
-  prove of(element, sheet_names) == earlier + later
 }
 
 // Two attributes have the same mark just when they have the same name.

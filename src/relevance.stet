@@ -31,12 +31,6 @@ pub proof fn fits_what_is_seen(parts: Parts, seen: [u32], whole: [u32]) {
     if parts.tree.is_end(end) and parts.uses.fits(parts.tree, end, whole) {
       parts.uses.fits(parts.tree, end, seen)
     }
-  } by {
-    prove every mark: u32 {
-      if parts.uses.asks(parts.tree, end, mark) and parts.uses.has_listed(mark) {
-        can_matter(parts, mark, end, whole)
-      }
-    }
   }
 }
 
@@ -75,7 +69,6 @@ pub proof fn matches_alike(parts: Parts, seen: [List<u32>], whole: [List<u32>], 
 
   if whole.is_empty() { return }
   last = whole.size - 1
-  is_within(parts, seen, whole)
   if matching.matches(parts.tree, seen, node) {
     matching.leads_alike(parts.tree, seen, whole, tree.root, last, node)
   }
@@ -148,11 +141,8 @@ proof fn leads_without(
       }
     }
   } by {
-    parts.uses.follow(selectors, node, child, whole[next])
     parts.uses.follow(selectors, node, child, seen[next])
-    prove has_fitted(parts, whole, child, next)
     leads_without(parts, seen, whole, child, next, target)
-    prove matching.can_step(selectors, seen, child, depth, next)
   }
 }
 
@@ -160,14 +150,6 @@ proof fn keeps_its_run(parts: Parts, seen: [List<u32>], whole: [List<u32>], end:
   require parts.uses.is_complete(parts.tree, parts.conditions), is_enough(parts, seen, whole)
   require seen.size == whole.size, parts.tree.is_end(end), has_fitted(parts, whole, end, depth)
   claim parts.uses.fits(parts.tree, end, seen[depth]) and is_subject(parts, end, whole)
-
-  prove is_subject(parts, end, whole)
-  prove every mark: u32 {
-    if parts.uses.asks(parts.tree, end, mark) { names.is_among(seen[depth], mark) }
-  } by {
-    prove names.is_among(whole[depth], mark)
-    prove if parts.uses.has_listed(mark) { can_matter(parts, mark, end, whole[depth]) }
-  }
 }
 
 proof fn allows_without(
@@ -194,7 +176,6 @@ proof fn allows_without(
   }
 
   conditions.allow_alike(all, node, seen, whole)
-  conditions.allow_alike(all, node, whole, seen)
 }
 
 proof fn keeps_a_step(

@@ -285,7 +285,6 @@ pub inline fn Uses.find_subject(self, selectors: Tree, end: u32) -> u32 {
         == if @subject(selectors, node) == node { found } else { @subject(selectors, node) }
     decreases node
 
-    proof @follow(selectors, @parents.item(node), node, [])
     parent = @parents.at(node)
     if selectors.branch_to(node).relation != :same { found = parent }
     node = parent
@@ -312,8 +311,6 @@ pub proof fn Uses.follow(self, selectors: Tree, node: Int, child: Int, its_names
   claim is_same or selectors.is_end(node)
 
   tree.has_one_parent(selectors, node)
-  prove @parents.item(child) == node
-  prove @asks(selectors, child, own)
 }
 
 // Unlike the sheet's other indexes, this one is checked when it's loaded, so that no bytes can make
@@ -439,7 +436,6 @@ fn Uses.lists_runs(self, selectors: Tree) -> Bool {
   // to see.
   var has_mark = List.filled(selectors.node_count(), false), run = List<u32>()
   for node in 1..selectors.node_count() {
-    invariant has_mark.size == selectors.node_count()
     invariant every i in 0..node { has_mark[i] or @has_no_mark(selectors, i) }
     invariant every end: u32 {
       if end < node and selectors.is_end(end) { @covers_run(selectors, end) }
@@ -449,7 +445,6 @@ fn Uses.lists_runs(self, selectors: Tree) -> Bool {
     branch = selectors.branch_to(node)
     has_mark[node] =
       @lists(u32(branch.name)) | ((branch.relation == :same) & has_mark[@parents.at(node)])
-    prove has_mark[node] or @has_no_mark(selectors, node)
     if has_mark[node]
         and selectors.ends_run(node)
         and not @lists_run(selectors, u32(node), edit run) {
@@ -471,10 +466,7 @@ inline fn Uses.lists_run(self, selectors: Tree, end: u32, edit run: List<u32>) -
   claim result == @covers_run(selectors, end)
 
   @list_run(selectors, end, edit run)
-  for done, mark in run {
-    invariant every i in 0..done { not @has_listed(run[i]) or @has_use(run[i], end) }
-
-    prove @asks(selectors, end, mark)
+  for mark in run {
     if @lists(mark) and not @lists_use(selectors, mark, end) { return false }
   }
 

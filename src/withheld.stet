@@ -75,7 +75,6 @@ pub inline fn Withheld.enter_plain(edit self, entered: ProofOnly<List<List<u32>>
   claim never panics
   claim @path == old @path + entered and @recorded == old @recorded + entered
 
-  proof plain_ones_need_none(@doubts, @parts, @recorded, @path, entered)
   @path = proof_only(@path + entered)
   @recorded = proof_only(@recorded + entered)
 }
@@ -133,20 +132,13 @@ fn add_doubts(
   }
 
   var place = 0
-  for done, mark in all {
-    invariant 0 <= place <= done and are_added(old doubts, doubts, parts, depth, whole)
-    invariant every i in 0..done {
-      kept.has(all[i]) or is_doubted(doubts, parts, depth, all[i], whole)
-    }
-
+  for mark in all {
     if kept.has(mark) {
       place += 1
       continue
     }
 
-    spec before = doubts
     weigh(parts, Added { depth, place, mark }, its_names, whole, edit doubts)
-    proof doubts_remain(before, doubts, parts)
   }
 }
 
@@ -165,11 +157,9 @@ inline fn weigh(
   claim are_added(old doubts, doubts, parts, added.depth, whole)
   claim is_doubted(doubts, parts, added.depth, added.mark, whole)
 
-  prove parts.uses.is_complete(parts.tree, parts.conditions)
   proof relevance.fits_what_is_seen(parts, its_names, whole)
   (first, end) = parts.uses.of(proof_only(parts.tree), added.mark)
   for index in first..end {
-    invariant are_added(old doubts, doubts, parts, added.depth, whole)
     invariant every i in first..index {
       if parts.uses.fits(parts.tree, parts.uses.node_of(i), its_names) {
         has_doubt(
@@ -195,12 +185,7 @@ pub inline fn Withheld.leave_to(edit self, depth: Size) {
   claim terminates
   claim @path == (old @path)[..depth] and @recorded == (old @recorded)[..depth]
 
-  while @doubts.size > 0 and @doubts[@doubts.size - 1].added.depth >= depth {
-    invariant @doubts.is_prefix_of(old @doubts)
-      and every i in @doubts.size..old @doubts.size { (old @doubts)[i].added.depth >= depth }
-
-    @doubts.pop()
-  }
+  while @doubts.size > 0 and @doubts[@doubts.size - 1].added.depth >= depth { @doubts.pop() }
 
   proof the_rest_are_accounted_for(old @doubts, @doubts, @parts, @recorded, @path, depth)
   @path = proof_only(@path[..depth])
@@ -232,22 +217,13 @@ fn Withheld.may_matter(edit self, parts: Parts, open: History) -> Bool {
   prove parts.uses.is_complete(parts.tree, parts.conditions)
   depth = open.depth() - 1
   open.list_names(open.current, edit @its_names)
-  for done, doubt in @doubts {
-    invariant every name in @recorded[depth] { @its_names.has(name) }
-    invariant every i in 0..done {
-      @doubts[i].added.depth != depth or @its_names.has(@doubts[i].added.mark)
-    }
-
+  for doubt in @doubts {
     if doubt.added.depth == depth { @its_names.push(doubt.added.mark) }
   }
 
   proof only_idle_ones_are_left(@doubts, parts, @recorded, @path, depth, @its_names)
   proof relevance.fits_what_is_seen(parts, @its_names, @path[depth])
-  for done, doubt in @doubts {
-    invariant every i in 0..done {
-      not parts.uses.fits(parts.tree, @doubts[i].subject, @its_names)
-    }
-
+  for doubt in @doubts {
     if parts.uses.is_met(parts.tree, doubt.subject, @its_names) { return true }
   }
 

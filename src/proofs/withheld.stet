@@ -56,49 +56,6 @@ spec fn account_for(doubts: [Doubt], parts: Parts, seen: [List<u32>], path: [Lis
     and every depth, whole in path { account_at(doubts, parts, depth, seen[depth], whole) }
 }
 
-proof fn doubts_remain(before: [Doubt], after: [Doubt], parts: Parts) {
-  require before.is_prefix_of(after)
-  claim every depth: Int, mark: u32, whole: List<u32> {
-    if is_doubted(before, parts, depth, mark, whole) {
-      is_doubted(after, parts, depth, mark, whole)
-    }
-  }
-}
-
-// Only the doubts at its own depth matter to an element.
-proof fn still_account(
-  before: [Doubt],
-  after: [Doubt],
-  parts: Parts,
-  depth: Int,
-  seen: [u32],
-  whole: [u32],
-) {
-  require account_at(before, parts, depth, seen, whole)
-  require every doubt in before { doubt.added.depth != depth or after.has(doubt) }
-  claim account_at(after, parts, depth, seen, whole)
-
-  prove every mark: u32 {
-    if is_doubted(before, parts, depth, mark, whole) {
-      is_doubted(after, parts, depth, mark, whole)
-    }
-  }
-}
-
-proof fn plain_ones_need_none(
-  doubts: [Doubt],
-  parts: Parts,
-  seen: [List<u32>],
-  path: [List<u32>],
-  entered: [List<u32>],
-) {
-  require are_about(doubts, parts, path), account_for(doubts, parts, seen, path)
-  claim are_about(doubts, parts, path + entered)
-  claim account_for(doubts, parts, seen + entered, path + entered)
-
-  prove every i, whole in entered { account_at(doubts, parts, path.size + i, whole, whole) }
-}
-
 // The starts that a gate cuts off are idle.
 proof fn reading_loses_only_idle(parts: Parts, element: Element, all: [u32], kept: [u32]) {
   spec text = parts.names.of(element.kind, element.classes)
@@ -140,13 +97,6 @@ proof fn one_more_is_accounted_for(
 
   claim are_about(after, parts, path + [whole])
   claim account_for(after, parts, seen + [own], path + [whole])
-
-  prove account_at(after, parts, path.size, own, whole)
-  prove every depth in 0..path.size {
-    account_at(after, parts, depth, seen[depth], path[depth])
-  } by {
-    still_account(before, after, parts, depth, seen[depth], path[depth])
-  }
 }
 
 proof fn the_rest_are_accounted_for(
@@ -162,10 +112,6 @@ proof fn the_rest_are_accounted_for(
   require every i in after.size..before.size { before[i].added.depth >= size }
   claim are_about(after, parts, path[..size])
   claim account_for(after, parts, seen[..size], path[..size])
-
-  prove every depth in 0..size { account_at(after, parts, depth, seen[depth], path[depth]) } by {
-    still_account(before, after, parts, depth, seen[depth], path[depth])
-  }
 }
 
 // Once an element has the marks that are in doubt, any that it still lacks are idle.
@@ -181,8 +127,6 @@ proof fn only_idle_ones_are_left(
   require every name in seen[depth] { more.has(name) }
   require every doubt in doubts { doubt.added.depth != depth or more.has(doubt.added.mark) }
   claim relevance.lacks_only_idle(parts, more, path[depth])
-
-  prove account_at(doubts, parts, depth, seen[depth], path[depth])
 }
 
 proof fn none_matter(doubts: [Doubt], parts: Parts, seen: [List<u32>], path: [List<u32>]) {
@@ -208,11 +152,6 @@ proof fn none_are_left(
   require all.size == doubts.size, every i, doubt in doubts { all[i] == doubt.added }
   require history.has_added(before, after, all, before.size), after.size == before.size
   claim account_for([], parts, after, path)
-
-  prove every depth in 0..path.size { account_at([], parts, depth, after[depth], path[depth]) } by {
-    prove account_at(doubts, parts, depth, before[depth], path[depth])
-    only_idle_ones_are_left(doubts, parts, before, path, depth, after[depth])
-  }
 }
 
 pub proof fn are_names(parts: Parts, element: Element, all: [u32], kept: [u32]) {
