@@ -64,8 +64,7 @@ type Finder {
 }
 
 fn Finder.add_runs(edit self) {
-  // Whether the run that leads to each node has a mark. Most don't, and that takes no branch to
-  // see.
+  // Whether the run that leads to each node has a mark. Most don't, and are passed over cheaply.
   var has_mark = List.filled(@parents.size, false), run = List<Int>()
   for end in 1..@parents.size {
     last = @written.branch_to(end)
