@@ -431,8 +431,7 @@ fn Uses.lists_runs(self, selectors: Tree) -> Bool {
   claim terminates
   claim result == @covers_runs(selectors)
 
-  // Whether the run that leads to each node has a listed mark. Most don't, and that takes no branch
-  // to see.
+  // Whether the run that leads to each node has a listed mark. Most don't, and are passed over.
   var has_mark = List.filled(selectors.node_count(), false), run = List<u32>()
   for node in 1..selectors.node_count() {
     invariant every i in 0..node { has_mark[i] or @has_no_mark(selectors, i) }
