@@ -122,8 +122,20 @@ fn sheet_of(selectors: [Text]) -> Sheet {
   }))
 }
 
+// A short walk is repeated and averaged. Alone, it would be timed at several times its cost
+// whenever a busy machine gave another program a turn in the middle of it.
 fn time_to_walk(sheet: Sheet, document: [Node]) -> Duration {
   start = Clock.monotonic()
+  var walks = 0
+  while walks == 0 or Clock.monotonic() - start < 25ms {
+    walk(sheet, document)
+    walks += 1
+  }
+
+  (Clock.monotonic() - start) / walks
+}
+
+fn walk(sheet: Sheet, document: [Node]) {
   var resolver = Resolver.new(sheet)
   for node in document {
     while resolver.depth() > node.depth { resolver.leave() }
@@ -136,8 +148,6 @@ fn time_to_walk(sheet: Sheet, document: [Node]) -> Duration {
 
     if node.is_asked and resolver.appearance() != [black] { panic("only rule 0 matches") }
   }
-
-  Clock.monotonic() - start
 }
 
 const black = Winner { property: "color", value: "black", rule: 0 }
