@@ -1,4 +1,4 @@
-import cursor
+import ./helpers { names_in }
 import ./names { Numbering }
 
 const mentioned: List<(Text, Text)> = [
@@ -15,8 +15,7 @@ fn marks_of(elements: [Element]) -> List<List<Int>> {
   var numbering = Numbering.new(), bytes = List<u8>()
   given = mentioned.map(((qualifier, text)) => u32(numbering.mark(qualifier, text)))
   _ = numbering.write(edit bytes)
-  var input = cursor.new(bytes)
-  sheet_names = Names.read(edit input) else panic("it was just written")
+  sheet_names = names_in(bytes)
   var marks = Marks.new(sheet_names.count())
   marks.read(sheet_names, Gates.empty(), [
     Element { kind: "earlier", id: "a", attributes: [("a", "1")] },

@@ -1,12 +1,9 @@
+import ./helpers { names_in }
+
 fn Numbering.packed(self) -> List<u8> {
   var bytes = List<u8>()
   _ = @write(edit bytes)
   bytes
-}
-
-fn names_in(bytes: [u8]) -> Names {
-  var input = cursor.new(bytes)
-  Names.read(edit input) else panic("it was just written")
 }
 
 test "a word is found under the number that it was given" (words: List<(Role, Text)>) {

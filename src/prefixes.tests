@@ -1,3 +1,4 @@
+import ./helpers { names_in }
 import ./names { Numbering }
 
 // With only two letters, starts often begin with one another.
@@ -16,16 +17,9 @@ fn packed(asked: [(Text, Text)]) -> (List<u8>, List<u32>) {
   (bytes, marks)
 }
 
-fn names_in(bytes: [u8]) -> Names {
-  var input = cursor.new(bytes)
-  sheet_names = Names.read(edit input, has_prefixes: true) else panic("it was just written")
-  expect input.is_at_end() and sheet_names.is_sound()
-  sheet_names
-}
-
 fn expect_found_plainly(asked: [(Text, Text)], values: [Text]) {
   (bytes, marks) = packed(asked)
-  sheet_names = names_in(bytes)
+  sheet_names = names_in(bytes, has_prefixes: true)
   for name in ["k", "kk"] {
     attribute = sheet_names.find_mark(names.attribute_qualifier, name)
     for value in values {

@@ -1,14 +1,22 @@
 import random
 import sim
 import ./styles { Rule }
+import ../tests/sheets { numbered, rules_of, sheet_of }
+
+const top: List<(Text, Text)> = [("top", "0")]
 
 // Resolves one element among rules that all nearly match it.
 fn branches_tried_among(near_misses: Int) -> Int {
-  var rules: List<Rule> = [Rule { selector: ".page .row > span.on", properties: [("top", "0")] }]
+  var rules = rules_of([".page .row > span.on"], top)
   for i in 0..near_misses {
-    for selector in [".c{i}", ".c{i} span", ".c{i} > span", "span.on.c{i}", ".c{i} .row > span"] {
-      rules.push(Rule { selector, properties: [("top", "1")] })
-    }
+    selectors: List<Text> = [
+      ".c{i}",
+      ".c{i} span",
+      ".c{i} > span",
+      "span.on.c{i}",
+      ".c{i} .row > span",
+    ]
+    rules += rules_of(selectors, [("top", "1")])
   }
 
   compiled = Sheet.compile(rules)
@@ -30,7 +38,7 @@ test "a hundred times as many rules that don't apply add no work" {
 
 // Every other rule asks the button or an ancestor for something of its own, beside its ":not".
 fn branches_tried_beside_negations(count: Int) -> Int {
-  var rules: List<Rule> = [Rule { selector: "button:not(.off)", properties: [("top", "0")] }]
+  var rules = rules_of(["button:not(.off)"], top)
   for i in 0..count {
     for shape in [
       ":not(.aN).bN",
@@ -69,7 +77,7 @@ test "nor do they if they have a :not, wherever it's written" {
 
 // Returns how many branches are tried for a paragraph, once one of its siblings has been styled.
 fn branches_tried_inside(outer: [Text], classes: Str, selectors: [Text]) -> Int {
-  compiled = Sheet.compile(selectors.map(selector => Rule { selector, properties: [] }))
+  compiled = sheet_of(selectors)
   var resolver = Resolver.new(compiled)
   for own in outer { resolver.enter(Element { kind: "div", classes: own }) }
   for own in ["{classes} first", "{classes} second"] {
@@ -89,7 +97,7 @@ test "what only its ancestors have adds no work for an element, wherever rules a
   outer = List.filled_by(depth, i => "a{i} b{i}")
   shapes = [".aN", "p.aN", ".own.aN", ".aN.bN", ".b0 .aN", ".bN > p.aN", ".aN:not(.b0)", ".xN p"]
   for shape in shapes.filter(_ => rng.chance(0.4)) {
-    for i in 0..rng.between(1, depth) { selectors.push(shape.replace("N", "{i}")) }
+    selectors += numbered(shape, rng.between(1, depth))
   }
 
   // It gets to five nodes at most, and may read the 24 children of each one that isn't wide.
@@ -98,7 +106,7 @@ test "what only its ancestors have adds no work for an element, wherever rules a
 
 test "nor do choices of its own classes, in rules that ask for one more thing" (seed: u64) {
   var rng = random.new(seed)
-  classes = List.filled_by(12, i => "u{i}")
+  classes = numbered("uN", 12)
   lacked = ["button", ".missing", ".missingN", "#missing", ":missingN", "[missing]"][rng.below(6)]
   shape = ["_", "div _", "_:not(.off)", "_ > p"][rng.below(4)]
   selectors = List.filled_by(300, i => {
@@ -113,14 +121,14 @@ test "nor do choices of its own classes, in rules that ask for one more thing" (
 }
 
 test "rules with the same :not are tested once" {
-  compiled = Sheet.compile(List.filled(2_000, Rule { selector: "p:not(.a)", properties: [] }))
+  compiled = sheet_of(List<Text>.filled(2_000, "p:not(.a)"))
   var resolver = Resolver.new(compiled)
   _ = resolver.resolve([Element { kind: "p" }])
   expect resolver.search.found.size == 1
 }
 
 test "an element that has been seen before needs no search" {
-  compiled = Sheet.compile([Rule { selector: "ul > li", properties: [("top", "0")] }])
+  compiled = sheet_of(["ul > li"], top)
   var resolver = Resolver.new(compiled)
   path = [Element { kind: "ul" }, Element { kind: "li", classes: "a-class-that-no-rule-mentions" }]
   first = resolver.resolve(path)
@@ -130,7 +138,7 @@ test "an element that has been seen before needs no search" {
 }
 
 test "however many elements go by, the cache stays near its size" {
-  compiled = Sheet.compile([Rule { selector: "ul > li", properties: [("top", "0")] }])
+  compiled = sheet_of(["ul > li"], top)
   var resolver = Resolver.new(compiled, cache_bytes: 2_000)
   resolver.enter(Element { kind: "ul" })
   for i in 0..1_000 {
@@ -142,8 +150,7 @@ test "however many elements go by, the cache stays near its size" {
 }
 
 test "ids, states, attributes and values that no rule mentions take no room, however long they are" {
-  compiled =
-    Sheet.compile([Rule { selector: "ul > li, #a, :b, [c=d]", properties: [("top", "0")] }])
+  compiled = sheet_of(["ul > li, #a, :b, [c=d]"], top)
   var resolver = Resolver.new(compiled)
   first =
     resolver.resolve([Element { kind: "ul", attributes: [("c", "")] }, Element { kind: "li" }])
@@ -158,8 +165,7 @@ test "ids, states, attributes and values that no rule mentions take no room, how
 }
 
 test "nor does the rest of a value, after the starts that rules mention" {
-  compiled =
-    Sheet.compile([Rule { selector: "[k^=ab] li, [k^=abcd], [k^='']", properties: [("top", "0")] }])
+  compiled = sheet_of(["[k^=ab] li, [k^=abcd], [k^='']"], top)
   var resolver = Resolver.new(compiled)
   first =
     resolver.resolve([Element { kind: "ul", attributes: [("k", "ab")] }, Element { kind: "li" }])
@@ -179,10 +185,10 @@ test "nor do those that rules mention, if the row or its cell lacks something el
     lacked = [".off", ".offN", "#offN", ":off", "[off]", "[key=off]"][rng.below(6)]
     shapes = ["b@", "@!", "tr!@", "@! > td", "@ b", "@ > td!", "b:not(@)", "@!:not(.x) td"]
     shape = shapes[rng.below(shapes.size)].replace("@", own).replace("!", lacked)
-    for i in 0..40 { selectors.push(shape.replace("N", "{i}")) }
+    selectors += numbered(shape, 40)
   }
 
-  compiled = Sheet.compile(selectors.map(selector => Rule { selector, properties: [] }))
+  compiled = sheet_of(selectors)
   var resolver = Resolver.new(compiled), sizes = List<Int>()
   is_walked = rng.chance(0.5)
   for i in 0..40 {
@@ -212,9 +218,9 @@ test "starts that begin with one another aren't listed for an element that their
   var rng = random.new(seed)
   lacked = [["b", "i"], [".off", "p.off"], ["b.on", "i.cN"], ["b", "b"]][rng.below(4)]
   shape = ["_", "div _", "_ > p", "_:not(.x)"][rng.below(4)]
-  compiled = Sheet.compile(List.filled_by(rng.between(70, 100), i => {
+  compiled = sheet_of(List.filled_by(rng.between(70, 100), i => {
     ask = "{lacked[rng.below(2)].replace("N", "{i}")}[k^={"a".repeat(i + 1)}]"
-    Rule { selector: shape.replace("_", ask), properties: [] }
+    shape.replace("_", ask)
   }))
 
   var resolver = Resolver.new(compiled)
@@ -223,7 +229,7 @@ test "starts that begin with one another aren't listed for an element that their
 }
 
 test "a mark that comes to matter is put where the next visit will look for it" {
-  compiled = Sheet.compile([Rule { selector: ":b #a:c[d] p, :e", properties: [("top", "0")] }])
+  compiled = sheet_of([":b #a:c[d] p, :e"], top)
   var resolver = Resolver.new(compiled)
   _ = resolver.resolve([Element { kind: "i", states: "e" }])
   path = [
@@ -239,7 +245,7 @@ test "a mark that comes to matter is put where the next visit will look for it" 
 }
 
 test "and is put back even on or above an element that's too long to remember" {
-  compiled = Sheet.compile([Rule { selector: "#a > #b.c > p", properties: [("top", "0")] }])
+  compiled = sheet_of(["#a > #b.c > p"], top)
   var resolver = Resolver.new(compiled)
   classes = "c {"x".repeat(70_000)}"
   path = [
@@ -251,7 +257,7 @@ test "and is put back even on or above an element that's too long to remember" {
 }
 
 test "a mark that comes to matter late in a walk doesn't make the next walk start over" {
-  compiled = Sheet.compile([Rule { selector: "#app b", properties: [] }])
+  compiled = sheet_of(["#app b"])
   var resolver = Resolver.new(compiled), sizes = List<Int>()
   for _ in 0..2 {
     resolver.enter(Element { kind: "body", id: "app" })
@@ -269,10 +275,7 @@ test "a mark that comes to matter late in a walk doesn't make the next walk star
 }
 
 test "a sibling's search skips the ancestors that led nowhere" {
-  compiled = Sheet.compile(List.filled_by(100, i => {
-    Rule { selector: if i == 0 { ".c0 p" } else { "nav .c{i} p" }, properties: [("top", "0")] }
-  }))
-
+  compiled = sheet_of([".c0 p"] + numbered("nav .cN p", 100)[1..], top)
   var resolver = Resolver.new(compiled)
   for i in 0..30 { resolver.enter(Element { kind: "div", classes: "c{i}" }) }
   tried = ["first", "second"].map(classes => {
@@ -306,7 +309,7 @@ fn most_remembered(rules: [Rule], cache_bytes: Size, check: fn(Resolver)) -> Int
   most
 }
 
-fn outer_classes() -> Text { List.filled_by(250, i => "u{i}").join(" ") }
+fn outer_classes() -> Text { numbered("uN", 250).join(" ") }
 
 fn class_choices() -> List<Text> {
   List.filled_by(300, i => {
@@ -314,9 +317,7 @@ fn class_choices() -> List<Text> {
   })
 }
 
-fn class_rules() -> List<Rule> {
-  List.filled_by(9, bit => Rule { selector: ".c{bit}", properties: [] })
-}
+fn class_rules() -> List<Rule> { rules_of(numbered(".cN", 9)) }
 
 test "the elements themselves count toward the cache's size" {
   // No rule matches, and each child takes 40 to 70 bytes.
@@ -325,10 +326,7 @@ test "the elements themselves count toward the cache's size" {
 
 test "so do their marks" {
   states = outer_classes()
-  compiled = Sheet.compile(
-    [Rule { selector: ":{states.replace(" ", ":")}", properties: [] }]
-      + List.filled_by(300, i => Rule { selector: "#r{i}", properties: [] })
-  )
+  compiled = sheet_of([":{states.replace(" ", ":")}"] + numbered("#rN", 300))
   var resolver = Resolver.new(compiled, cache_bytes: 10_000), most = 0
   for i in 0..300 {
     _ = resolver.resolve([Element { kind: "li", id: "r{i}", states }])
@@ -341,7 +339,7 @@ test "so do their marks" {
 
 test "so do their lists of matches, which are forgotten with them" {
   // Each child matches over 250 nodes, which take 4 bytes each.
-  rules = class_rules() + List.filled_by(250, i => Rule { selector: ".u{i} li", properties: [] })
+  rules = class_rules() + rules_of(numbered(".uN li", 250))
   most =
     most_remembered(rules, 20_000, resolver => { expect resolver.matches.bytes_used() < 22_000 })
 
@@ -379,7 +377,7 @@ fn Resolver.fill_cache(edit self, kind: Str, choices: [Text]) {
 test "whatever filled the cache, forgetting gives its memory back" (loads: Loads) {
   compiled = Sheet.compile(
     class_rules()
-      + List.filled_by(250, i => Rule { selector: ".u{i} matches", properties: [] })
+      + rules_of(numbered(".uN matches", 250))
       + [Rule { selector: "looks", properties: List.filled_by(200, i => ("p{i}", "0")) }]
   )
 
@@ -412,7 +410,7 @@ test "open elements that outgrow the cache aren't copied at every step" {
 }
 
 test "an element takes no more memory for coming after a deep path" {
-  compiled = Sheet.compile(List.filled_by(250, i => Rule { selector: ".u{i}", properties: [] }))
+  compiled = sheet_of(numbered(".uN", 250))
   classes = outer_classes()
   allocated = [1, 5_000].map(depth => {
     var resolver = Resolver.new(compiled)

@@ -1,17 +1,15 @@
 import random
 import ./routes
-import ./styles { Rule }
+import ../tests/sheets { rules_of }
 
 fn tree_in(bytes: [u8]) -> Tree {
   var input = cursor.new(bytes)
   Tree.read(edit input) else panic("it was just written")
 }
 
-fn routes_for(selectors: [Str]) -> routes.Selectors {
-  routes.of(selectors.map(selector => Rule { selector, properties: [] }))
-}
+fn routes_for(selectors: [Text]) -> routes.Selectors { routes.of(rules_of(selectors)) }
 
-fn node_count_for(selectors: [Str]) -> Int {
+fn node_count_for(selectors: [Text]) -> Int {
   var bytes = List<u8>()
   _ = write(routes_for(selectors).routes, edit bytes)
   tree_in(bytes).node_count()
@@ -106,7 +104,7 @@ test "forks part routes that are otherwise alike, and always fit" {
 // The proof that a search misses no match takes this as given, as `Tree.is_indexed`.
 fn expect_indexed(selectors: [Text]) -> Int {
   var bytes = List<u8>(), wide_count = 0
-  _ = write(routes_for(selectors.map(selector => selector[..])).routes, edit bytes)
+  _ = write(routes_for(selectors).routes, edit bytes)
   tree = tree_in(bytes)
   for node in 0..tree.node_count() {
     (first, end) = tree.children(node)

@@ -1,13 +1,9 @@
-import ./sheet { Sheet }
-import ./styles { Rule }
-
-fn sheet_for(selectors: [Text]) -> Sheet {
-  Sheet.compile(selectors.map(selector => Rule { selector, properties: [] }))
-}
+import ./sheet
+import ../tests/sheets { numbered, sheet_of }
 
 // How many uses are listed for "#a", if it's listed at all.
 fn use_count(selectors: [Text]) -> Int? {
-  compiled = sheet_for(selectors)
+  compiled = sheet_of(selectors)
   parts = sheet.parts_of(compiled)
   mark = try parts.names.find_mark(names.id_qualifier, "a")
   if not parts.uses.lists(mark) { return none }
@@ -22,19 +18,19 @@ test "a mark has a use for each run that it's in, and for each :not" {
 }
 
 test "one with too many uses, or in too long a selector, isn't listed" {
-  expect use_count(List.filled_by(most_uses, i => "#a.c{i}")) == most_uses
-  expect use_count(List.filled_by(most_uses + 1, i => "#a.c{i}")) is none
+  expect use_count(numbered("#a.cN", most_uses)) == most_uses
+  expect use_count(numbered("#a.cN", most_uses + 1)) is none
   expect use_count(["#a{" p".repeat(longest_route - 1)}"]) == 1
   expect use_count(["#a{" p".repeat(longest_route)}"]) is none
   expect use_count(["#a{".b".repeat(longest_route)}:not(p)"]) is none
 }
 
-test "a sheet that has no marks has no uses either" { expect sheet_for(["a.b > c"]).bytes[4] == 1 }
+test "a sheet that has no marks has no uses either" { expect sheet_of(["a.b > c"]).bytes[4] == 1 }
 
 fn column_of(column: Column) -> List<u32> { List.filled_by(column.size, i => column.at(i)) }
 
 test "a listing that lacks any one of its uses, or has a wrong parent, is refused" {
-  compiled = sheet_for(["#a.b p", "b:not(#a) > p", "[k=v]:hover", "i#a:not(.c) p"])
+  compiled = sheet_of(["#a.b p", "b:not(#a) > p", "[k=v]:hover", "i#a:not(.c) p"])
   parts = sheet.parts_of(compiled)
   Uses { is_listed, first_uses, nodes, parents } = parts.uses
   expect nodes.size == 5

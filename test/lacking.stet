@@ -1,7 +1,8 @@
 // Times documents beside rules that ask their elements for something that they lack, though they
 // mention things that those elements or their ancestors have.
 
-import styletree { Element, Resolver, Rule, Sheet, Winner }
+import styletree { Element, Resolver, Sheet, Winner }
+import ../tests/sheets { numbered, rules_of }
 
 data SlowedDown { what: Text, without: Duration, beside: Duration }
 
@@ -95,15 +96,10 @@ fn table_of(row_of: fn(Int) -> Node) -> List<Node> {
   nodes
 }
 
-// Puts each number below `count` in place of the N.
-fn numbered(shape: Str, count: Size) -> List<Text> {
-  List.filled_by(count, i => shape.replace("N", "{i}"))
-}
-
 // Both sheets begin with the shared selectors, and the first of those styles each element that's
 // asked about.
 fn compare(what: Str, document: [Node], shared: [Text], harmless: [Text], suspect: [Text]) {
-  (plain_sheet, suspect_sheet) = (sheet_of(shared + harmless), sheet_of(shared + suspect))
+  (plain_sheet, suspect_sheet) = (sheet_with(shared + harmless), sheet_with(shared + suspect))
 
   // The runs alternate and the best of each is kept, so a busy machine favors neither.
   var without = 1h, beside = 1h
@@ -116,10 +112,10 @@ fn compare(what: Str, document: [Node], shared: [Text], harmless: [Text], suspec
   Console.print("ok: {beside} beside {what}, and {without} without")
 }
 
-fn sheet_of(selectors: [Text]) -> Sheet {
-  Sheet.compile(List.filled_by(selectors.size, i => {
-    Rule { selector: selectors[i], properties: [("color", if i == 0 { "black" } else { "red" })] }
-  }))
+fn sheet_with(selectors: [Text]) -> Sheet {
+  Sheet.compile(
+    rules_of(selectors[..1], [("color", "black")]) + rules_of(selectors[1..], [("color", "red")])
+  )
 }
 
 // A short walk is repeated and averaged. Alone, it would be timed at several times its cost

@@ -4,6 +4,7 @@ import parallel
 import styletree { Element, Resolver, Rule, Sheet }
 import ../tests/interface
 import ../tests/plain { PlainSheet }
+import ../tests/sheets { matching, numbered }
 import ../tests/workload
 
 data Wrong { what: Text }
@@ -70,7 +71,7 @@ fn very_deep() {
 }
 
 fn very_many_classes() {
-  classes = List.filled_by(100_000, i => "c{i}")
+  classes = numbered("cN", 100_000)
   attribute = classes.join(" ")
   selectors: List<Text> = [".{classes.join(".")}", ".{classes.join(".")}.missing", ".c99999"]
   path = [Element { kind: "p", classes: attribute }]
@@ -78,7 +79,7 @@ fn very_many_classes() {
 }
 
 fn very_many_marks() {
-  words = List.filled_by(100_000, i => "m{i}")
+  words = numbered("mN", 100_000)
   (states, long) = (words.join(" "), "x".repeat(1_000_000))
   attributes = words.map(word => (word, word)) + words.map(word => (word, "again"))
   selectors: List<Text> = [
@@ -94,7 +95,7 @@ fn very_many_marks() {
 }
 
 fn very_many_starts() {
-  words = List.filled_by(100_000, i => "m{i}")
+  words = numbered("mN", 100_000)
   long = "x".repeat(20_000_000)
   attributes = words.map(word => (word, "{word}!")) + [("k", "{long}a!")]
   selectors: List<Text> = [
@@ -114,7 +115,7 @@ fn very_many_starts() {
 }
 
 fn very_many_negations() {
-  var selectors = List.filled_by(100_000, i => ":not(.c{i})")
+  var selectors = numbered(":not(.cN)", 100_000)
   selectors.push(selectors[1..].join(""))
   selectors.push(selectors[..100_000].join(""))
   found = matching(selectors, [Element { kind: "p", classes: "c0" }])
@@ -138,16 +139,6 @@ fn very_many_properties() {
   var resolver = Resolver.new(sheet)
   winners = resolver.resolve([Element { kind: "p" }])
   check(winners.map(w => (copy w.property, copy w.value)) == properties, "100,000 properties")
-}
-
-// Returns the indexes of the selectors that match a path's last element.
-fn matching(selectors: [Text], path: [Element]) -> List<Int> {
-  sheet = Sheet.compile(List.filled_by(selectors.size, i => {
-    Rule { selector: selectors[i], properties: [("p{i}", "")] }
-  }))
-
-  var resolver = Resolver.new(sheet)
-  resolver.resolve(path).map(winner => winner.rule)
 }
 
 fn check(is_right: Bool, what: Str) {

@@ -1,6 +1,7 @@
 // Times values beside a few "^=" rules that they don't match, and beside very many.
 
-import styletree { Element, Resolver, Rule, Sheet }
+import styletree { Element, Resolver, Sheet }
+import ../tests/sheets { rules_of }
 
 data SlowedDown { what: Text, beside_few: Duration, beside_many: Duration }
 type Link = List<(Text, Text)>
@@ -36,8 +37,8 @@ fn compare(what: Str, count: Size, start_of: fn(Int) -> Text) {
 
 fn sheet_with(starts: [Text]) -> Sheet {
   Sheet.compile(
-    [Rule { selector: "a[href^='/orders/']", properties: [("color", "green")] }]
-      + starts.map(start => Rule { selector: "a[href^='{start}']", properties: [("top", "0")] })
+    rules_of(["a[href^='/orders/']"], [("color", "green")])
+      + rules_of(starts.map(start => "a[href^='{start}']"), [("top", "0")])
   )
 }
 

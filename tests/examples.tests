@@ -1,6 +1,7 @@
 // The package as a user sees it, on cases that were worked by hand.
 
 import styletree { CompileError, Element, Resolver, Rule, Sheet, Winner }
+import ./sheets { sheet_of }
 
 // Reads a path such as "ul menu open/li", in which each element is a kind and then its classes.
 fn path_of(text: Str) -> List<Element> {
@@ -14,14 +15,13 @@ fn path_of(text: Str) -> List<Element> {
 }
 
 // Returns the index of the selector that wins, when all of them set the same property.
-fn winner(selectors: [Str], path: Str) -> Int? {
-  sheet =
-    Sheet.compile(selectors.map(selector => Rule { selector, properties: [("color", "red")] }))
+fn winner(selectors: [Text], path: Str) -> Int? {
+  sheet = sheet_of(selectors, [("color", "red")])
   var resolver = Resolver.new(sheet)
   resolver.resolve(path_of(path)).first()?.rule
 }
 
-fn matches(selector: Str, path: Str) -> Bool { winner([selector], path) is not none }
+fn matches(selector: Text, path: Str) -> Bool { winner([selector], path) is not none }
 
 test "each property comes from its own winning rule" {
   sheet = Sheet.compile([
@@ -96,7 +96,7 @@ test "a long selector that nearly matches a long path is no trouble" {
 }
 
 test "a document is walked by entering and leaving its elements" {
-  sheet = Sheet.compile([Rule { selector: ".open > li", properties: [("display", "block")] }])
+  sheet = sheet_of([".open > li"], [("display", "block")])
   var resolver = Resolver.new(sheet)
   for classes in ["open", "closed", "\topen\n"] {
     resolver.enter(Element { kind: "ul", classes })
@@ -108,7 +108,7 @@ test "a document is walked by entering and leaving its elements" {
 }
 
 test "an element isn't taken for an earlier one that's nearly the same" {
-  sheet = Sheet.compile([Rule { selector: "ul > ab.c", properties: [("top", "0")] }])
+  sheet = sheet_of(["ul > ab.c"], [("top", "0")])
   var resolver = Resolver.new(sheet)
   for _ in 0..2 {
     expect resolver.resolve(path_of("ul/ab c")).size == 1

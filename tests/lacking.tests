@@ -2,17 +2,9 @@
 // answers, and test/lacking.stet has the times.
 
 import styletree { Element, Resolver, Rule, Sheet }
+import ./sheets { numbered, rules_of }
 
-// Each rule sets only color, to the value that's given with its selector.
-fn sheet_of(rules: [(Text, Text)]) -> Sheet {
-  Sheet.compile(rules.map(((selector, color)) => Rule { selector, properties: [("color", color)] }))
-}
-
-fn numbered(shape: Str, count: Size) -> List<Text> {
-  List.filled_by(count, i => shape.replace("N", "{i}"))
-}
-
-fn in_red(selectors: [Text]) -> List<(Text, Text)> { selectors.map(selector => (selector, "red")) }
+fn in_color(color: Str, selectors: [Text]) -> List<Rule> { rules_of(selectors, [("color", color)]) }
 
 // Returns the color of a child of the current element, and the rule that it's from.
 fn color_of(element: Element, edit resolver: Resolver) -> Text {
@@ -43,10 +35,10 @@ test "rules for buttons that have the rows' keys" {
   set_time_limit(120s)
   button_rule = each("button[data-key^='N/']", "button[data-key='N/x']")
   has_cell_rule = each(false, true)
-  var rules: List<(Text, Text)> = [("tr[data-key] > td", "black")]
-  rules += in_red(numbered(button_rule, row_count))
-  if has_cell_rule { rules.push(("[data-key^='7/'] > .c2", "blue")) }
-  sheet = sheet_of(rules)
+  var rules = in_color("black", ["tr[data-key] > td"])
+  rules += in_color("red", numbered(button_rule, row_count))
+  if has_cell_rule { rules += in_color("blue", ["[data-key^='7/'] > .c2"]) }
+  sheet = Sheet.compile(rules)
   var resolver = Resolver.new(sheet)
   resolver.enter(Element { kind: "table" })
   for i in 0..row_count {
@@ -65,10 +57,10 @@ test "rules for buttons that have the rows' keys" {
 test "rules for rows that are selected" {
   set_time_limit(120s)
   has_cell_rule = each(false, true)
-  var rules: List<(Text, Text)> = [("tr > td", "black")]
-  rules += in_red(numbered("#rN.selected", row_count))
-  if has_cell_rule { rules.push(("#r7.selected > td", "blue")) }
-  sheet = sheet_of(rules)
+  var rules = in_color("black", ["tr > td"])
+  rules += in_color("red", numbered("#rN.selected", row_count))
+  if has_cell_rule { rules += in_color("blue", ["#r7.selected > td"]) }
+  sheet = Sheet.compile(rules)
   var resolver = Resolver.new(sheet)
   resolver.enter(Element { kind: "table" })
   for id in numbered("rN", row_count) {
@@ -84,10 +76,10 @@ test "rules for rows that are selected" {
 
 test "rules for the classes of 200 ancestors" {
   has_outer_rule = each(false, true)
-  var rules: List<(Text, Text)> = [("p", "black")]
-  rules += in_red(numbered(".aN", 1_200))
-  if has_outer_rule { rules.push((".a3 p", "blue")) }
-  sheet = sheet_of(rules)
+  var rules = in_color("black", ["p"])
+  rules += in_color("red", numbered(".aN", 1_200))
+  if has_outer_rule { rules += in_color("blue", [".a3 p"]) }
+  sheet = Sheet.compile(rules)
   var resolver = Resolver.new(sheet)
   for own in numbered("aN", 1_200).chunks(6) {
     resolver.enter(Element { kind: "div", classes: own.join(" ") })
@@ -105,16 +97,16 @@ test "rules for the classes of 200 ancestors" {
 
 test "rules for buttons with each choice of four classes" {
   classes = numbered("uN", 30)
-  var rules: List<(Text, Text)> = [("p", "black"), ("button.{classes.join(".")}", "green")]
+  var rules = in_color("black", ["p"]) + in_color("green", ["button.{classes.join(".")}"])
   for a in 0..30 {
     for b in a + 1..30 {
       for c in b + 1..30 {
-        for d in c + 1..30 { rules.push(("button.u{a}.u{b}.u{c}.u{d}", "red")) }
+        for d in c + 1..30 { rules += in_color("red", ["button.u{a}.u{b}.u{c}.u{d}"]) }
       }
     }
   }
 
-  sheet = sheet_of(rules)
+  sheet = Sheet.compile(rules)
   var resolver = Resolver.new(sheet)
   colors = [("p", 30), ("button", 4), ("button", 30), ("button", 3)].map(((kind, count)) => {
     color_of(Element { kind, classes: "{classes[..count].join(" ")} z0" }, edit resolver)
@@ -125,9 +117,9 @@ test "rules for buttons with each choice of four classes" {
 
 test "rules for buttons with 4,000 starts that begin with one another" {
   long = "a".repeat(4_000)
-  var rules: List<(Text, Text)> = [("p", "black")]
-  rules += in_red(List.filled_by(4_000, i => "button[k^={long[..i + 1]}]"))
-  sheet = sheet_of(rules)
+  var rules = in_color("black", ["p"])
+  rules += in_color("red", List.filled_by(4_000, i => "button[k^={long[..i + 1]}]"))
+  sheet = Sheet.compile(rules)
   var resolver = Resolver.new(sheet)
   colors = [("p", long[..]), ("button", long[..]), ("button", "aaab")].map(((kind, value)) => {
     attributes: List<(Text, Text)> = [("k", value)]

@@ -1,24 +1,14 @@
 // Ids, attributes, states and ":not", on cases that were worked by hand.
 
 import styletree { Element, Resolver, Rule, Sheet, Winner }
+import ./sheets { matching, sheet_of }
 
 // Returns the rule that gives each path its color, when every selector sets it. One resolver is
 // asked about all of them.
-fn winners(selectors: [Str], paths: [List<Element>]) -> List<Int?> {
-  sheet =
-    Sheet.compile(selectors.map(selector => Rule { selector, properties: [("color", "red")] }))
+fn winners(selectors: [Text], paths: [List<Element>]) -> List<Int?> {
+  sheet = sheet_of(selectors, [("color", "red")])
   var resolver = Resolver.new(sheet)
   paths.map(path => resolver.resolve(path).first()?.rule)
-}
-
-// Returns the indexes of the selectors that match a path's last element.
-fn matching(selectors: [Str], path: [Element]) -> List<Int> {
-  sheet = Sheet.compile(List.filled_by(selectors.size, i => {
-    Rule { selector: selectors[i], properties: [("p{i}", "")] }
-  }))
-
-  var resolver = Resolver.new(sheet)
-  resolver.resolve(path).map(winner => winner.rule)
 }
 
 test "an id beats any number of classes, and they beat a state" {
@@ -60,7 +50,7 @@ test "classes, states and attribute tests count alike" {
 }
 
 test "a quoted value may be empty, or look like a selector" {
-  selectors = [`[title="a, b > c]"]`, "[ title = '' ]", "[title]"]
+  selectors: List<Text> = [`[title="a, b > c]"]`, "[ title = '' ]", "[title]"]
   expect matching(selectors, [Element { kind: "p", attributes: [("title", "a, b > c]")] }])
     == [0, 2]
   expect matching(selectors, [Element { kind: "p", attributes: [("title", "")] }]) == [1, 2]
@@ -68,7 +58,7 @@ test "a quoted value may be empty, or look like a selector" {
 }
 
 test "kinds, classes, ids, states and attributes never stand for one another" {
-  selectors = ["#a", ".a", ":a", "[a]", "a", "[id=a]", "[id]", "[class]", "[a='b c']"]
+  selectors: List<Text> = ["#a", ".a", ":a", "[a]", "a", "[id=a]", "[id]", "[class]", "[a='b c']"]
   expect matching(selectors, [Element { kind: "div", id: "a" }]) == [0]
   expect matching(selectors, [Element { kind: "div", classes: "a" }]) == [1]
   expect matching(selectors, [Element { kind: "div", states: "a" }]) == [2]
@@ -84,7 +74,7 @@ test "an element has only one id" {
 }
 
 test "a :not is about one element, which has to be there" {
-  selectors = ["div:not(.dark) p", "div:not(.dark) > p", ":not(div) p"]
+  selectors: List<Text> = ["div:not(.dark) p", "div:not(.dark) > p", ":not(div) p"]
   (div, p) = (Element { kind: "div" }, Element { kind: "p" })
   dark = Element { ..div, classes: "dark" }
   expect matching(selectors, [div, dark, p]) == [0]
@@ -107,7 +97,7 @@ test "a :not counts as what it holds, and earlier elements make no difference" {
 }
 
 test "selectors that differ only in which element lacks something are told apart" {
-  selectors = [
+  selectors: List<Text> = [
     "a:not(.x) > b",
     "a > b:not(.x)",
     "a > b",
@@ -139,7 +129,7 @@ test "^= asks how a value starts, and case matters" {
 }
 
 test "a value matches every start that it begins with" {
-  selectors = ["[k^=a]", "[k^=abc]", "[k=abc]", "[k^=abd]"]
+  selectors: List<Text> = ["[k^=a]", "[k^=abc]", "[k=abc]", "[k^=abd]"]
   expect matching(selectors, [Element { kind: "p", attributes: [("k", "abc")] }]) == [0, 1, 2]
   expect matching(selectors, [Element { kind: "p", attributes: [("k", "abcd")] }]) == [0, 1]
   expect matching(selectors, [Element { kind: "p", attributes: [("k", "ab")] }]) == [0]
@@ -155,7 +145,7 @@ test "^= counts as one attribute test, however long its start is" {
 }
 
 test "^= goes on an ancestor, on a parent and in a :not" {
-  selectors = ["[lang^=de] p", "[lang^=de] > p", "p:not([lang^=de])"]
+  selectors: List<Text> = ["[lang^=de] p", "[lang^=de] > p", "p:not([lang^=de])"]
   swiss = Element { kind: "div", attributes: [("lang", "de-CH")] }
   expect matching(selectors, [swiss, Element { kind: "div" }, Element { kind: "p" }]) == [0, 2]
   expect matching(selectors, [swiss, Element { kind: "p", attributes: [("lang", "de")] }]) == [0, 1]
@@ -170,7 +160,7 @@ test "an empty start matches nothing, even beside one that matches" {
 }
 
 test "a start may be quoted, and only an attribute's first value counts" {
-  selectors = ["[ k ^= 'é ]' ]"]
+  selectors: List<Text> = ["[ k ^= 'é ]' ]"]
   expect matching(selectors, [Element { kind: "p", attributes: [("k", "é ]!")] }]) == [0]
   expect matching(selectors, [Element { kind: "p", attributes: [("k", "x"), ("k", "é ]!")] }])
     .is_empty()
@@ -184,10 +174,7 @@ test "nothing else stands for a start" {
 }
 
 fn refused_at(selector: Str) -> Int? {
-  _ = Sheet.compile([
-    Rule { selector: "a", properties: [] },
-    Rule { selector, properties: [] },
-  ]) catch e {
+  _ = sheet_of(["a", selector]) catch e {
     :bad_selector(1, offset) = e else panic("only rule 1 can be at fault")
     return offset
   }
