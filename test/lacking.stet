@@ -1,20 +1,10 @@
 // Times documents beside rules that ask their elements for something that they lack, though they
 // mention things that those elements or their ancestors have.
 
-import styletree { Element, Resolver, Sheet, Winner }
+import styletree { Resolver, Sheet, Winner }
+import ../tests/nodes { Node }
 import ../tests/sheets { numbered, rules_of }
-
-data SlowedDown { what: Text, without: Duration, beside: Duration }
-
-// The elements of a document are listed in the order that they're written.
-data Node {
-  depth: Int,
-  kind: Text,
-  classes: Text = "",
-  id: Text = "",
-  attributes: List<(Text, Text)> = [],
-  is_asked: Bool = true,
-}
+import ../tests/timing
 
 fn main() {
   styled_ancestors(depth: 200, classes_each: 6)
@@ -44,8 +34,7 @@ fn styled_ancestors(depth: Size, classes_each: Size) {
 
 fn shared_classes(lacked: Str, class_count: Size, chosen: Size) {
   classes = numbered("uN", class_count)
-  document = numbered("{classes.join(" ")} zN", 5_000)
-    .map(own => { Node { depth: 0, kind: "p", classes: own } })
+  document = numbered("{classes.join(" ")} zN", 5_000).map(own => Node { kind: "p", classes: own })
 
   rules = choices(classes, chosen).map(choice => "{lacked}{choice}")
   shared: List<Text> = ["p", "button.{classes.join(".")}"]
@@ -77,7 +66,7 @@ fn mentioned_rows() {
 }
 
 fn nested_starts(lacked: Str, count: Size) {
-  paragraph = Node { depth: 0, kind: "p", attributes: [("k", "a".repeat(count))] }
+  paragraph = Node { kind: "p", attributes: [("k", "a".repeat(count))] }
   rules = List.filled_by(count, i => "{lacked}[k^={"a".repeat(i + 1)}]")
   document = List.filled(1_000, paragraph)
   compare("{count} starts for {lacked}", document, ["p"], rules[..1], rules)
@@ -87,7 +76,7 @@ fn nested_starts(lacked: Str, count: Size) {
 const row_count = 50_000
 
 fn table_of(row_of: fn(Int) -> Node) -> List<Node> {
-  var nodes: List<Node> = [Node { depth: 0, kind: "table", is_asked: false }]
+  var nodes: List<Node> = [Node { kind: "table", is_asked: false }]
   for i in 0..row_count {
     nodes.push(Node { ..row_of(i), is_asked: false })
     for classes in numbered("cN", 5) { nodes.push(Node { depth: 2, kind: "td", classes }) }
@@ -100,16 +89,13 @@ fn table_of(row_of: fn(Int) -> Node) -> List<Node> {
 // asked about.
 fn compare(what: Str, document: [Node], shared: [Text], harmless: [Text], suspect: [Text]) {
   (plain_sheet, suspect_sheet) = (sheet_with(shared + harmless), sheet_with(shared + suspect))
-
-  // The runs alternate and the best of each is kept, so a busy machine favors neither.
-  var without = 1h, beside = 1h
-  for _ in 0..15 {
-    without = min(without, time_to_walk(plain_sheet, document))
-    beside = min(beside, time_to_walk(suspect_sheet, document))
-  }
-
-  if beside > without * 3 { fail SlowedDown { what, without, beside } }
-  Console.print("ok: {beside} beside {what}, and {without} without")
+  timing.compare(
+    what,
+    rounds: 15,
+    most_times: 3,
+    time_without: () => time_to_walk(plain_sheet, document),
+    time_beside: () => time_to_walk(suspect_sheet, document),
+  )
 }
 
 fn sheet_with(selectors: [Text]) -> Sheet {
@@ -134,14 +120,7 @@ fn time_to_walk(sheet: Sheet, document: [Node]) -> Duration {
 fn walk(sheet: Sheet, document: [Node]) {
   var resolver = Resolver.new(sheet)
   for node in document {
-    while resolver.depth() > node.depth { resolver.leave() }
-    resolver.enter(Element {
-      kind: node.kind,
-      classes: node.classes,
-      id: node.id,
-      attributes: node.attributes,
-    })
-
+    node.visit(edit resolver)
     if node.is_asked and resolver.appearance() != [black] { panic("only rule 0 matches") }
   }
 }

@@ -1,8 +1,8 @@
 // Times a table whose rows each have their own id and key, beside one whose rows are all alike.
 
 import styletree { Element, Resolver, Rule, Sheet, Winner }
+import ../tests/timing
 
-data SlowedDown { alike: Duration, distinct: Duration }
 data Row { id: Text, attributes: List<(Text, Text)> }
 
 const row_count = 100_000
@@ -16,16 +16,13 @@ fn main() {
 
   alike_rows = List.filled(row_count, row_of(99_999))
   distinct_rows = List.filled_by(row_count, row_of)
-
-  // The runs alternate and the best of each is kept, so a busy machine favors neither.
-  var alike = 1h, distinct = 1h
-  for _ in 0..15 {
-    alike = min(alike, time_to_walk(sheet, alike_rows))
-    distinct = min(distinct, time_to_walk(sheet, distinct_rows))
-  }
-
-  if distinct > alike * 2 { fail SlowedDown { alike, distinct } }
-  Console.print("ok: {alike} for rows that are alike, and {distinct} for distinct ones")
+  timing.compare(
+    "an id and a key for each row",
+    rounds: 15,
+    most_times: 2,
+    time_without: () => time_to_walk(sheet, alike_rows),
+    time_beside: () => time_to_walk(sheet, distinct_rows),
+  )
 }
 
 fn row_of(number: Int) -> Row {

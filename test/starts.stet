@@ -2,8 +2,8 @@
 
 import styletree { Element, Resolver, Sheet }
 import ../tests/sheets { rules_of }
+import ../tests/timing
 
-data SlowedDown { what: Text, beside_few: Duration, beside_many: Duration }
 type Link = List<(Text, Text)>
 
 fn main() {
@@ -20,17 +20,12 @@ fn compare(what: Str, count: Size, start_of: fn(Int) -> Text) {
   // Short values show the cost of each step, and long ones how many steps there are.
   for longest in [20, 2_000] {
     links = List<Link>.filled_by(5_000, i => [("href", "/orders/{"x".repeat(i % longest)}{i}-")])
-
-    // The runs alternate and the best of each is kept, so a busy machine favors neither.
-    var beside_few = 1h, beside_many = 1h
-    for _ in 0..10 {
-      beside_few = min(beside_few, best_time(few, links))
-      beside_many = min(beside_many, best_time(many, links))
-    }
-
-    if beside_many > beside_few * 3 { fail SlowedDown { what, beside_few, beside_many } }
-    Console.print(
-      "ok: {beside_few} beside 30 {what}, and {beside_many} beside {count.with_commas()}"
+    timing.compare(
+      "{(count - 30).with_commas()} more {what}",
+      rounds: 10,
+      most_times: 3,
+      time_without: () => best_time(few, links),
+      time_beside: () => best_time(many, links),
     )
   }
 }

@@ -2,8 +2,7 @@
 // count of steps only sees the work that it counts, and this sees all of it.
 
 import styletree { Element, Resolver, Rule, Sheet }
-
-data SlowedDown { beside_few: Duration, beside_many: Duration }
+import ../tests/timing
 
 const class_count = 200
 
@@ -16,16 +15,13 @@ fn main() {
 fn compare(is_plain: Bool) {
   few = sheet_with(unrelated: 100, is_plain: is_plain)
   many = sheet_with(unrelated: 500_000, is_plain: is_plain)
-
-  // The runs alternate and the best of each is kept, so a busy machine favors neither.
-  var beside_few = 1h, beside_many = 1h
-  for _ in 0..25 {
-    beside_few = min(beside_few, time_to_style(few))
-    beside_many = min(beside_many, time_to_style(many))
-  }
-
-  if beside_many > beside_few * 3 { fail SlowedDown { beside_few, beside_many } }
-  Console.print("ok: {beside_few} beside 100 unrelated rules, and {beside_many} beside 500,000")
+  timing.compare(
+    "499,900 more unrelated rules",
+    rounds: 25,
+    most_times: 3,
+    time_without: () => time_to_style(few),
+    time_beside: () => time_to_style(many),
+  )
 }
 
 // Each unrelated rule has a word, a property and a value of its own, and some nearly match.

@@ -1,7 +1,8 @@
 // The tree gives the same answers as testing every rule separately.
 
 import random { Rng }
-import styletree { Element, Resolver, Rule, Sheet }
+import styletree { Resolver, Rule, Sheet }
+import ./nodes { Node, elements }
 import ./plain { PlainSheet }
 
 // Kinds and classes are drawn from the same few words, so that rules often match and often tie.
@@ -69,18 +70,6 @@ fn random_rules(edit rng: Rng, count: Int, words: Int) -> List<Rule> {
   })
 }
 
-data Node {
-  kind: Text,
-  classes: Text,
-  id: Text = "",
-  attributes: List<(Text, Text)> = [],
-  states: Text = "",
-}
-
-fn Node.element(self) -> Element {
-  Element { kind: @kind, classes: @classes, id: @id, attributes: @attributes, states: @states }
-}
-
 // One word more than the rules use, which the sheet has never heard of.
 fn random_node(edit rng: Rng, words: Int) -> Node {
   var node = Node { kind: word(edit rng, words + 1), classes: random_words(edit rng, words + 1) }
@@ -96,13 +85,6 @@ fn random_node(edit rng: Rng, words: Int) -> Node {
 
 fn random_words(edit rng: Rng, words: Int) -> Text {
   List.filled_by(rng.below(4), _ => word(edit rng, words)).join(" ")
-}
-
-fn elements(nodes: [Node]) -> List<Element> {
-  var path = List<Element>()
-  for node in nodes { path.push(node.element()) }
-
-  path
 }
 
 // Wanders up and down a random document with one resolver, starting `depth` elements down.
@@ -298,7 +280,7 @@ test "many starts that begin with one another, beside whole values" (seed: u64) 
   for _ in 0..8 {
     attributes = List.filled_by(rng.below(4), _ => (word(edit rng, 3), random_letters(edit rng, 6)))
     nodes.truncate(rng.below(3))
-    nodes.push(Node { kind: "p", classes: "", attributes })
+    nodes.push(Node { kind: "p", attributes })
     expect resolver.resolve(elements(nodes)) == plain_sheet.resolve(elements(nodes))
   }
 }
@@ -353,11 +335,7 @@ test "every small selector on every small path" {
   sheet = Sheet.compile(rules)
   plain_sheet = PlainSheet.new(rules)
   var resolver = Resolver.new(sheet)
-  nodes = [
-    Node { kind: "a", classes: "" },
-    Node { kind: "a", classes: "x" },
-    Node { kind: "b", classes: "" },
-  ]
+  nodes = [Node { kind: "a" }, Node { kind: "a", classes: "x" }, Node { kind: "b" }]
   for path in sequences(nodes, 5) {
     expect resolver.resolve(elements(path)) == plain_sheet.resolve(elements(path))
   }
