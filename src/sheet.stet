@@ -29,7 +29,7 @@ const version_at = 4
 const header_size = 5
 const checksum_size = 4
 
-// A sheet has only the parts that it needs, so one that uses nothing new keeps its old version.
+// A sheet has only the optional parts that it needs, and its version says which those are.
 data Format { has_conditions: Bool, has_prefixes: Bool, has_uses: Bool }
 
 const latest_version = 8

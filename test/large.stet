@@ -12,7 +12,7 @@ data Wrong { what: Text }
 fn main() {
   compare_with_plain(rule_count: 50_000, max_depth: 24)
   compare_with_plain(rule_count: 50_000, max_depth: 200)
-  same_bytes_as_ever()
+  pinned_checksums()
   very_deep()
   very_many_classes()
   very_many_marks()
@@ -44,14 +44,14 @@ fn compare_with_plain(rule_count: Size, max_depth: Size) {
   check(mismatches.sum() == 0, "{rule_count} rules, up to {max_depth} deep")
 }
 
-// The checksums were taken on one core.
-fn same_bytes_as_ever() {
+// The checksums were taken on one core, so this also shows that threads make no difference.
+fn pinned_checksums() {
   checksums = [interface.rules(2_000), workload.rules(50_000)].map(rules => {
     bytes = Sheet.compile(rules).bytes
     bytes.load_le32(bytes.size - 4)
   })
 
-  check(checksums == [3076759136, 1448645150], "50,000 rules compile to the same bytes")
+  check(checksums == [3076759136, 1448645150], "50,000 rules compile to their pinned checksums")
 }
 
 fn very_deep() {

@@ -1,24 +1,30 @@
 // Saved bytes come back as the same sheet, and no other bytes can do harm.
 
-import codec
 import crc
 import styletree { Element, LoadError, Resolver, Rule, Sheet, Winner }
 import ./interface
 import ./plain { PlainSheet }
 import ./workload
 
-// These are the samples, as they were compiled when there were only four formats.
+// These are the samples for formats 1 to 4, as an earlier compiler wrote them. Today's never writes
+// formats 2 to 4 for them, since they have marks.
 const saved_1: [u8] = embed "saved/format1.sheet"
 const saved_2: [u8] = embed "saved/format2.sheet"
 const saved_3: [u8] = embed "saved/format3.sheet"
 const saved_4: [u8] = embed "saved/format4.sheet"
 
-// It has every part of that version of the format, including a wide node.
-fn sample(version: Int = 1) -> List<u8> {
-  if version is 2..=4 { return copy [saved_2, saved_3, saved_4][version - 2] }
-  Sheet.compile(sample_rules(version)).bytes
+// The rules are "ul > li.a", which sets top to 0, and "ul *", which sets it to 1.
+const saved_before_marks: [u8] = embed "saved/before_marks.sheet"
+
+fn saved_samples() -> List<List<u8>> { [copy saved_1, copy saved_2, copy saved_3, copy saved_4] }
+
+fn compiled_samples() -> List<List<u8>> {
+  [1, 5, 6, 7, 8].map(version => Sheet.compile(sample_rules(version)).bytes)
 }
 
+fn samples() -> List<List<u8>> { saved_samples() + compiled_samples() }
+
+// They need every part of that version of the format, including a wide node.
 fn sample_rules(version: Int) -> List<Rule> {
   var rules: List<Rule> = [
     Rule { selector: "ul > li.größe", properties: [("color", "grün"), ("top", "0")] },
@@ -56,8 +62,8 @@ const path = [
 ]
 
 test "saved bytes are loaded and used" {
-  version = each(1..=8)
-  sheet = Sheet.load(sample(version))
+  sheet = Sheet.load(each(samples()))
+  version = sheet.bytes[4]
   var resolver = Resolver.new(sheet)
   expect resolver.resolve(path)[1].value == if version % 2 == 1 { "0" } else { "1" }
   expect resolver.resolve(path).any(winner => winner.property == "width")
@@ -66,30 +72,28 @@ test "saved bytes are loaded and used" {
   expect Sheet.load(Sheet.compile([]).bytes) succeeds
 }
 
-// If this fails because the same bytes now mean something else, raise the version in sheet.stet.
-test "the format hasn't changed" {
-  bytes = sample()
-  expect (bytes[4], bytes.size, bytes.load_le32(bytes.size - 4)) == (1, 686, 2749902064)
-  later = [5, 6, 7, 8].map(version => {
-    saved = sample(version)
-    (Int(saved[4]), saved.size, Int(saved.load_le32(saved.size - 4)))
-  })
+fn size_and_checksum(bytes: [u8]) -> (Int, Int) { (bytes.size, bytes.load_le32(bytes.size - 4)) }
 
-  expect later
-    == [(5, 872, 2090075586), (6, 1092, 2504429483), (7, 1236, 3122021320), (8, 1423, 2256518944)]
+// The bytes may change on purpose. If the same bytes would then mean something else, add a version
+// in sheet.stet, and save a sheet of the old one here.
+test "each sample compiles to its pinned version, size and checksum" {
+  expect compiled_samples().map(bytes => (Int(bytes[4]), size_and_checksum(bytes))) == [
+    (1, (686, 2749902064)),
+    (5, (872, 2090075586)),
+    (6, (1092, 2504429483)),
+    (7, (1236, 3122021320)),
+    (8, (1423, 2256518944)),
+  ]
 }
 
-// The rules are "ul > li.a", which sets top to 0, and "ul *", which sets it to 1.
-const saved_before_marks = """
-  5354594c0105000000010001020406000000062a616c69756c08a9a7f5b9000000000800000001000102030000000000
-  0000060000000100000c1a10190000000700000001010304050506060000000700000001000000000101020000000000
-  000000010000000200000001000300000003746f70030000000100010200000002303103000000010001020000000200
-  000001000000000002000000010001000000020000000101000000000200000001000100000002000000010100000000
-  79a4a8a4
-  """
+test "larger sheets compile to their pinned sizes and checksums" {
+  expect size_and_checksum(Sheet.compile(interface.rules(8)).bytes) == (20_063, 3348189168)
+  expect size_and_checksum(Sheet.compile(interface.rules(40)).bytes) == (95_857, 3962486942)
+  expect size_and_checksum(Sheet.compile(workload.rules(1_000)).bytes) == (37_868, 3304265092)
+}
 
 test "a sheet that was saved before there were ids, attributes and states gives the same answers" {
-  sheet = Sheet.load(codec.from_hex(saved_before_marks.replace("\n", "")) else panic("it's hex"))
+  sheet = Sheet.load(saved_before_marks)
   var resolver = Resolver.new(sheet)
   expect resolver.resolve([path[0], Element { kind: "li", classes: "a" }])
     == [Winner { property: "top", value: "0", rule: 0 }]
@@ -100,8 +104,8 @@ test "a sheet that was saved before there were ids, attributes and states gives 
 }
 
 test "a sheet that was saved in each of the first four formats gives the same answers" {
-  (version, bytes) = each((1, saved_1), (2, saved_2), (3, saved_3), (4, saved_4))
-  sheet = Sheet.load(bytes)
+  version = each(1..=4)
+  sheet = Sheet.load(saved_samples()[version - 1])
   expect sheet.bytes[4] == version
   plain_sheet = PlainSheet.new(sample_rules(version))
   var resolver = Resolver.new(sheet)
@@ -116,21 +120,10 @@ test "a sheet that was saved in each of the first four formats gives the same an
   }
 }
 
-fn size_and_checksum(rules: [Rule]) -> (Int, Int) {
-  bytes = Sheet.compile(rules).bytes
-  (bytes.size, bytes.load_le32(bytes.size - 4))
-}
-
-test "larger sheets still compile to the same bytes" {
-  expect size_and_checksum(interface.rules(8)) == (20_063, 3348189168)
-  expect size_and_checksum(interface.rules(40)) == (95_857, 3962486942)
-  expect size_and_checksum(workload.rules(1_000)) == (37_868, 3304265092)
-}
-
 test "other files and other versions are named as such" {
   expect Sheet.load([]) fails :not_a_sheet
   expect Sheet.load(copy "a \{ color: red }".bytes) fails :not_a_sheet
-  var bytes = sample()
+  var bytes = Sheet.compile(sample_rules(1)).bytes
   version: u8 = each(0, 9, 255)
   bytes[4] = version
   expect Sheet.load(bytes) fails LoadError.unknown_version(version)
@@ -138,7 +131,7 @@ test "other files and other versions are named as such" {
 }
 
 test "a sheet that's cut short, has grown or has a flipped bit is refused" {
-  bytes = sample(each(1..=8))
+  bytes = each(samples())
   for size in 4..bytes.size { expect Sheet.load(bytes[..size]) fails :damaged }
   expect Sheet.load(bytes + [0]) fails :damaged
   for bit in 5 * 8..bytes.size * 8 {
@@ -166,7 +159,7 @@ fn try_forgery(take bytes: List<u8>) -> Bool {
 
 test "no value of any one byte can crash a resolver, even with a forged checksum" {
   set_time_limit(120s)
-  bytes = sample(each(1..=8))
+  bytes = each(samples())
   var accepted = 0
   for at in 0..bytes.size {
     for byte in 0..256 {
@@ -180,8 +173,8 @@ test "no value of any one byte can crash a resolver, even with a forged checksum
 }
 
 // Small numbers are the likeliest to get past the checks.
-test "nor can several forged bytes" (changes: List<(u16, u8)>) {
-  var bytes = sample(each(1..=8))
+test "several forged bytes together can't crash a resolver" (changes: List<(u16, u8)>) {
+  var bytes = each(samples())
   for (at, byte) in changes {
     spot = at % bytes.size
     before = replace(edit bytes[spot], byte % 16)
