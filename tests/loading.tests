@@ -4,6 +4,7 @@ import crc
 import styletree { Element, LoadError, Resolver, Rule, Sheet, Winner }
 import ./interface
 import ./plain { PlainSheet }
+import ./sheets { sheet_of }
 import ./workload
 
 // These are the samples for formats 1 to 4, as an earlier compiler wrote them. Today's never writes
@@ -118,6 +119,28 @@ test "a sheet that was saved in each of the first four formats gives the same an
       }
     }
   }
+}
+
+// Each was saved with one rule, which sets color to red.
+const one_rule_5: [u8] = embed "saved/one_rule5.sheet"
+const one_rule_6: [u8] = embed "saved/one_rule6.sheet"
+const one_rule_7: [u8] = embed "saved/one_rule7.sheet"
+const one_rule_8: [u8] = embed "saved/one_rule8.sheet"
+
+test "a sheet that was saved in each of formats 5 to 8 gives the same answers" {
+  (selector, version, bytes) = each(
+    ("#a", 5, one_rule_5),
+    ("#a:not(.b)", 6, one_rule_6),
+    ("[k^=a]", 7, one_rule_7),
+    ("[k^=a]:not(.b)", 8, one_rule_8),
+  )
+
+  expect bytes[4] == version and sheet_of([selector], [("color", "red")]).bytes == bytes
+  sheet = Sheet.load(bytes)
+  var resolver = Resolver.new(sheet)
+  expect resolver.resolve([Element { kind: "p", id: "a", attributes: [("k", "ab")] }])
+    == [Winner { property: "color", value: "red", rule: 0 }]
+  expect resolver.resolve([Element { kind: "p" }]).is_empty()
 }
 
 test "other files and other versions are named as such" {
