@@ -2,8 +2,8 @@
 // mention things that those elements or their ancestors have.
 
 import styletree { Resolver, Sheet, Winner }
-import ../tests/nodes { Node }
-import ../tests/sheets { numbered, rules_of }
+import ../tests/nodes { Node, paragraphs_inside, table_of }
+import ../tests/sheets { choices, numbered, rules_of }
 import ../tests/timing
 
 fn main() {
@@ -23,12 +23,7 @@ fn main() {
 }
 
 fn styled_ancestors(depth: Size, classes_each: Size) {
-  divs = List.filled_by(depth, level => {
-    classes = numbered("aN", classes_each * (level + 1)).last_items(classes_each).join(" ")
-    Node { depth: level, kind: "div", classes, is_asked: false }
-  })
-
-  document = divs + numbered("zN", 100_000).map(classes => Node { depth, kind: "p", classes })
+  document = paragraphs_inside(depth, classes_each)
   compare("rules for {depth} ancestors", document, ["p"], [], numbered(".aN", depth * classes_each))
 }
 
@@ -41,24 +36,14 @@ fn shared_classes(lacked: Str, class_count: Size, chosen: Size) {
   compare("{rules.size} rules like {rules[0]}", document, shared, [], rules)
 }
 
-// Every choice of that many of the classes, as a selector.
-fn choices(classes: [Text], count: Int) -> List<Text> {
-  max_depth 10
-
-  if count == 0 { return [""] }
-  List.filled_by(classes.size, i => i).flat_map(i => {
-    choices(classes[i + 1..], count - 1).map(rest => ".{classes[i]}{rest}")
-  })
-}
-
 fn mentioned_rows() {
-  keyed = table_of(i => Node { depth: 1, kind: "tr", attributes: [("data-key", "{i}/x")] })
+  keyed = table_of(row_count, i => Node { kind: "tr", attributes: [("data-key", "{i}/x")] })
   for shape in ["button[data-key^='N/']", "button[data-key='N/x']"] {
     harmless = numbered(shape.replace("/", "-"), row_count)
     compare(shape, keyed, ["tr[data-key] > td"], harmless, numbered(shape, row_count))
   }
 
-  with_ids = table_of(i => Node { depth: 1, kind: "tr", id: "r{i}" })
+  with_ids = table_of(row_count, i => Node { kind: "tr", id: "r{i}" })
   for shape in ["#rN.selected", "#rN.selected > td", "#rN button", "button:not(#rN)"] {
     harmless = numbered(shape.replace("#r", "#x"), row_count)
     compare(shape, with_ids, ["tr > td"], harmless, numbered(shape, row_count))
@@ -74,16 +59,6 @@ fn nested_starts(lacked: Str, count: Size) {
 }
 
 const row_count = 50_000
-
-fn table_of(row_of: fn(Int) -> Node) -> List<Node> {
-  var nodes: List<Node> = [Node { kind: "table", is_asked: false }]
-  for i in 0..row_count {
-    nodes.push(Node { ..row_of(i), is_asked: false })
-    for classes in numbered("cN", 5) { nodes.push(Node { depth: 2, kind: "td", classes }) }
-  }
-
-  nodes
-}
 
 // Both sheets begin with the shared selectors, and the first of those styles each element that's
 // asked about.

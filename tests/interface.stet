@@ -7,7 +7,7 @@ import styletree { Element, Rule }
 const kinds: List<Text> = "div span td a li button tr p label input ul svg img table section h2 form nav select header".words()
   .map(word => copy word)
 
-const states: List<Text> =
+pub const states: List<Text> =
   "active selected disabled open focused error hidden compact loading checked dark expanded".words()
     .map(word => copy word)
 
@@ -193,7 +193,7 @@ fn random_properties(edit rng: Rng) -> List<(Text, Text)> {
   })
 }
 
-fn name_of(component: Int) -> Text {
+pub fn name_of(component: Int) -> Text {
   "{areas[component % areas.size]}-{things[component % things.size]}{component}"
 }
 

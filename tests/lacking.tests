@@ -2,7 +2,7 @@
 // answers, and test/lacking.stet has the times.
 
 import styletree { Element, Resolver, Rule, Sheet }
-import ./sheets { numbered, rules_of }
+import ./sheets { choices, numbered, rules_of }
 
 fn in_color(color: Str, selectors: [Text]) -> List<Rule> { rules_of(selectors, [("color", color)]) }
 
@@ -98,14 +98,7 @@ test "rules for the classes of 200 ancestors" {
 test "rules for buttons with each choice of four classes" {
   classes = numbered("uN", 30)
   var rules = in_color("black", ["p"]) + in_color("green", ["button.{classes.join(".")}"])
-  for a in 0..30 {
-    for b in a + 1..30 {
-      for c in b + 1..30 {
-        for d in c + 1..30 { rules += in_color("red", ["button.u{a}.u{b}.u{c}.u{d}"]) }
-      }
-    }
-  }
-
+  rules += in_color("red", choices(classes, 4).map(choice => "button{choice}"))
   sheet = Sheet.compile(rules)
   var resolver = Resolver.new(sheet)
   colors = [("p", 30), ("button", 4), ("button", 30), ("button", 3)].map(((kind, count)) => {

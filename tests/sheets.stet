@@ -7,6 +7,16 @@ pub fn numbered(shape: Str, count: Size) -> List<Text> {
   List.filled_by(count, i => shape.replace("N", "{i}"))
 }
 
+// Every choice of that many of the classes, as a selector.
+pub fn choices(classes: [Text], count: Int) -> List<Text> {
+  max_depth 10
+
+  if count == 0 { return [""] }
+  List.filled_by(classes.size, i => i).flat_map(i => {
+    choices(classes[i + 1..], count - 1).map(rest => ".{classes[i]}{rest}")
+  })
+}
+
 // Makes a rule of each selector. They all set the same properties.
 pub fn rules_of(selectors: [Text], properties: [(Text, Text)] = []) -> List<Rule> {
   selectors.map(selector => Rule { selector, properties })
