@@ -269,62 +269,64 @@ pub spec fn Conditions.see_alike(self, node: Int, a: [List<u32>], b: [List<u32>]
   }
 }
 
-pub proof fn allow_alike(all: Conditions, node: Int, a: [List<u32>], b: [List<u32>]) {
-  spec first = all.first_step(node)
-  spec end = all.first_step(node + 1)
+pub proof fn allow_alike(conditions: Conditions, node: Int, a: [List<u32>], b: [List<u32>]) {
+  spec first = conditions.first_step(node)
+  spec end = conditions.first_step(node + 1)
 
-  require all.see_alike(node, a, b)
+  require conditions.see_alike(node, a, b)
 
-  claim if all.allow(node, a) { all.allow(node, b) }
+  claim if conditions.allow(node, a) { conditions.allow(node, b) }
 
   prove every depth: Int {
-    if all.can_end_at(first, end, a, depth) { all.can_end_at(first, end, b, depth) }
+    if conditions.can_end_at(first, end, a, depth) { conditions.can_end_at(first, end, b, depth) }
   } by {
-    end_alike(all, node, a, b, end, depth)
+    end_alike(conditions, node, a, b, end, depth)
   }
 }
 
 proof fn end_alike(
-  all: Conditions,
+  conditions: Conditions,
   node: Int,
   a: [List<u32>],
   b: [List<u32>],
   end: Int,
   depth: Int,
 ) {
-  spec first = all.first_step(node)
+  spec first = conditions.first_step(node)
 
-  require all.see_alike(node, a, b), end <= all.first_step(node + 1)
-  require all.can_end_at(first, end, a, depth)
-  require every later in end..all.first_step(node + 1) {
-    if all.is_beside(later, end - 1) { names.is_at(a, depth, all.name_of(later)) }
+  require conditions.see_alike(node, a, b), end <= conditions.first_step(node + 1)
+  require conditions.can_end_at(first, end, a, depth)
+  require every later in end..conditions.first_step(node + 1) {
+    if conditions.is_beside(later, end - 1) { names.is_at(a, depth, conditions.name_of(later)) }
   }
 
   decreases max(end - first, 0)
 
-  claim all.can_end_at(first, end, b, depth)
+  claim conditions.can_end_at(first, end, b, depth)
 
   if end <= first { return }
   step = end - 1
-  has_fitted(all, first, end, a, depth)
+  has_fitted(conditions, first, end, a, depth)
   prove every before in 0..a.size {
-    if all.can_end_at(first, step, a, before)
-        and matching.is_related(all.step(step).relation, before, depth) {
-      all.can_end_at(first, step, b, before)
+    if conditions.can_end_at(first, step, a, before)
+        and matching.is_related(conditions.step(step).relation, before, depth) {
+      conditions.can_end_at(first, step, b, before)
     }
   } by {
-    end_alike(all, node, a, b, step, before)
+    end_alike(conditions, node, a, b, step, before)
   }
 }
 
-proof fn has_fitted(all: Conditions, first: Int, end: Int, path: [List<u32>], depth: Int) {
-  require all.can_end_at(first, end, path, depth)
+proof fn has_fitted(conditions: Conditions, first: Int, end: Int, path: [List<u32>], depth: Int) {
+  require conditions.can_end_at(first, end, path, depth)
   decreases max(end - first, 0)
   claim every earlier in first..end {
-    if all.is_beside(earlier, end - 1) { names.is_at(path, depth, all.name_of(earlier)) }
+    if conditions.is_beside(earlier, end - 1) {
+      names.is_at(path, depth, conditions.name_of(earlier))
+    }
   }
 
-  if end > first and all.step(end - 1).relation == :same {
-    has_fitted(all, first, end - 1, path, depth)
+  if end > first and conditions.step(end - 1).relation == :same {
+    has_fitted(conditions, first, end - 1, path, depth)
   }
 }

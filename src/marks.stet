@@ -35,16 +35,16 @@ pub fn Marks.new(name_count: Size) -> Marks {
 
 pub spec fn Marks.name_count(self) -> Int { @is_seen.size }
 
-pub spec fn Marks.are_of(self, elements: [Element], sheet_names: Names, all: Gates) -> Bool {
+pub spec fn Marks.are_of(self, elements: [Element], sheet_names: Names, gates: Gates) -> Bool {
   @lists.size == elements.size
-    and every i, element in elements { are_enough(@lists[i], element, sheet_names, all) }
+    and every i, element in elements { are_enough(@lists[i], element, sheet_names, gates) }
 }
 
 // Whether these are an element's marks, apart from any that the gates cut off.
-pub spec fn are_enough(found: [u32], element: Element, sheet_names: Names, all: Gates) -> Bool {
+pub spec fn are_enough(found: [u32], element: Element, sheet_names: Names, gates: Gates) -> Bool {
   opaque
 
-  are_among(found, 0, of(element, sheet_names), element, sheet_names, all)
+  are_among(found, 0, of(element, sheet_names), element, sheet_names, gates)
 }
 
 // The same, for those from `start` on and some of the element's.
@@ -54,13 +54,13 @@ spec fn are_among(
   own: [u32],
   element: Element,
   sheet_names: Names,
-  all: Gates,
+  gates: Gates,
 ) -> Bool {
-  text = sheet_names.of(element.kind, element.classes)
+  kind_and_classes = sheet_names.of(element.kind, element.classes)
   0 <= start <= found.size
     and (every mark in found[start..] { own.has(mark) })
     and every mark in own {
-      found[start..].has(mark) or all.cut_off(sheet_names, text, mark)
+      found[start..].has(mark) or gates.cut_off(sheet_names, kind_and_classes, mark)
     }
 }
 
@@ -74,13 +74,13 @@ pub inline fn are_absent(element: Element) -> Bool {
 }
 
 // Replaces the marks with those of these elements.
-pub fn Marks.read(edit self, sheet_names: Names, all: Gates, elements: [Element]) {
+pub fn Marks.read(edit self, sheet_names: Names, gates: Gates, elements: [Element]) {
   proved require sheet_names.is_valid(), @name_count() == sheet_names.count()
-  proved require all.is_whole(sheet_names.count())
+  proved require gates.is_whole(sheet_names.count())
   claim never panics
   claim terminates
   claim @name_count() == sheet_names.count()
-  claim @are_of(elements, sheet_names, all)
+  claim @are_of(elements, sheet_names, gates)
 
   @found.clear()
   @starts.clear()
@@ -94,38 +94,38 @@ pub fn Marks.read(edit self, sheet_names: Names, all: Gates, elements: [Element]
 
     add_states(element.states, sheet_names, edit @found)
     spec middle = @found
-    add_attributes(element, sheet_names, all, edit @is_seen, edit @found)
-    proof join(middle, @found, start, element, sheet_names, all)
+    add_attributes(element, sheet_names, gates, edit @is_seen, edit @found)
+    proof join(middle, @found, start, element, sheet_names, gates)
     @starts.push(@found.size)
     @lists = proof_only(@lists + [@found[start..]])
   }
 }
 
-// If any of the marks should be withheld, moves them all to `all`, keeps the others, and returns
-// true.
+// If any of the marks should be withheld, moves them all to `unfiltered`, keeps the others, and
+// returns true.
 pub inline fn Marks.leave_out(
   edit self,
-  edit all: Marks,
+  edit unfiltered: Marks,
   withheld: Withheld,
   parts: Parts,
 ) -> Bool {
   proved require identical(parts, withheld.parts)
   claim never panics
   claim @name_count() == (old self).name_count() and @lists.size == old @lists.size
-  claim if result { all.lists == old @lists } else { @lists == old @lists }
+  claim if result { unfiltered.lists == old @lists } else { @lists == old @lists }
   claim every i, kept in @lists { lacks_only_listed(kept, (old @lists)[i], parts.uses) }
 
   if not @found.any(mark => withheld.leaves_out(parts, mark)) { return false }
-  swap(edit @found, edit all.found)
-  swap(edit @starts, edit all.starts)
-  all.lists = proof_only(@lists)
+  swap(edit @found, edit unfiltered.found)
+  swap(edit @starts, edit unfiltered.starts)
+  unfiltered.lists = proof_only(@lists)
   @found.clear()
   @starts.clear()
   @starts.push(0)
   @lists = proof_only([])
-  for index in 0..all.starts.size - 1 {
+  for index in 0..unfiltered.starts.size - 1 {
     spec start = @found.size
-    add_kept(all.at(index), withheld, parts, edit @found)
+    add_kept(unfiltered.at(index), withheld, parts, edit @found)
     @starts.push(@found.size)
     @lists = proof_only(@lists + [@found[start..]])
   }
@@ -144,9 +144,9 @@ inline fn add_kept(own: [u32], withheld: Withheld, parts: Parts, edit found: Lis
   }
 }
 
-pub spec fn lacks_only_listed(kept: [u32], own: [u32], all: Uses) -> Bool {
+pub spec fn lacks_only_listed(kept: [u32], own: [u32], uses: Uses) -> Bool {
   (every mark in kept { own.has(mark) })
-    and every mark in own { kept.has(mark) or all.has_listed(mark) }
+    and every mark in own { kept.has(mark) or uses.has_listed(mark) }
 }
 
 // Returns the marks of one of those elements.
@@ -175,13 +175,13 @@ inline fn add_states(states: [u8], sheet_names: Names, edit found: List<u32>) {
 inline fn add_attributes(
   element: Element,
   sheet_names: Names,
-  all: Gates,
+  gates: Gates,
   edit is_seen: [Bool],
   edit found: List<u32>,
 ) {
   spec attributes = element.attributes
   proved require sheet_names.is_valid(), is_seen.size == sheet_names.count()
-  proved require all.is_whole(sheet_names.count()), every seen in is_seen { not seen }
+  proved require gates.is_whole(sheet_names.count()), every seen in is_seen { not seen }
   claim never panics
   claim every seen in is_seen { not seen }
   claim (old found).is_prefix_of(found)
@@ -191,7 +191,7 @@ inline fn add_attributes(
     of_attributes(attributes, sheet_names),
     element,
     sheet_names,
-    all,
+    gates,
   )
 
   start = found.size
@@ -202,7 +202,7 @@ inline fn add_attributes(
       of_attributes(attributes[..done], sheet_names),
       element,
       sheet_names,
-      all,
+      gates,
     )
     invariant every mark, seen in is_seen {
       seen == is_among(attributes[..done], mark, sheet_names)
@@ -215,7 +215,7 @@ inline fn add_attributes(
     attribute = sheet_names.find_mark(names.attribute_qualifier, name) else continue
     if replace(edit is_seen[attribute], true) { continue }
     spec before = found
-    add_value(element, sheet_names, all, attribute, name, value, edit found)
+    add_value(element, sheet_names, gates, attribute, name, value, edit found)
     proof add_up(
       before,
       found,
@@ -224,7 +224,7 @@ inline fn add_attributes(
       [attribute] + of_value(attribute, name, value, sheet_names),
       element,
       sheet_names,
-      all,
+      gates,
     )
   }
 
@@ -241,23 +241,23 @@ inline fn add_attributes(
 inline fn add_value(
   element: Element,
   sheet_names: Names,
-  all: Gates,
+  gates: Gates,
   attribute: u32,
   name: [u8],
   value: [u8],
   edit found: List<u32>,
 ) {
   spec own = [attribute] + of_value(attribute, name, value, sheet_names)
-  proved require sheet_names.is_valid(), all.is_whole(sheet_names.count())
+  proved require sheet_names.is_valid(), gates.is_whole(sheet_names.count())
   proved require sheet_names.attribute_of(attribute) == name
   claim never panics
   claim terminates
   claim (old found + [attribute]).is_prefix_of(found)
-  claim are_among(found, old found.size, own, element, sheet_names, all)
+  claim are_among(found, old found.size, own, element, sheet_names, gates)
 
   found.push(attribute)
   add(sheet_names.find_mark(name, value), edit found)
-  short = all.cut(sheet_names, element, attribute, value)
+  short = gates.cut(sheet_names, element, attribute, value)
   sheet_names.list_prefixes(attribute, name, short, edit found)
   prove found[old found.size..]
     == [attribute]
@@ -335,11 +335,11 @@ proof fn add_up(
   later: [u32],
   element: Element,
   sheet_names: Names,
-  all: Gates,
+  gates: Gates,
 ) {
-  require before.is_prefix_of(after), are_among(before, start, earlier, element, sheet_names, all)
-  require are_among(after, before.size, later, element, sheet_names, all)
-  claim are_among(after, start, earlier + later, element, sheet_names, all)
+  require before.is_prefix_of(after), are_among(before, start, earlier, element, sheet_names, gates)
+  require are_among(after, before.size, later, element, sheet_names, gates)
+  claim are_among(after, start, earlier + later, element, sheet_names, gates)
 }
 
 proof fn join(
@@ -348,7 +348,7 @@ proof fn join(
   start: Int,
   element: Element,
   sheet_names: Names,
-  all: Gates,
+  gates: Gates,
 ) {
   spec id = if element.id.is_empty() {
     []
@@ -360,9 +360,9 @@ proof fn join(
   spec later = of_attributes(element.attributes, sheet_names)
 
   require before.is_prefix_of(after), 0 <= start <= before.size, before[start..] == earlier
-  require are_among(after, before.size, later, element, sheet_names, all)
+  require are_among(after, before.size, later, element, sheet_names, gates)
 
-  claim are_enough(after[start..], element, sheet_names, all)
+  claim are_enough(after[start..], element, sheet_names, gates)
 }
 
 // Two attributes have the same mark just when they have the same name.

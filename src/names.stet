@@ -83,12 +83,12 @@ pub fn Numbering.write(self, edit out: List<u8>) -> List<Nest> {
   strings.write(@words, edit out)
   hash_index.write(List.filled_by(@words.count(), i => (hash(@words.at(i)), i)), edit out)
   if not @has_prefixes() { return [] }
-  all = @attribute_of.map((mark, attribute) => {
+  numbered = @attribute_of.map((mark, attribute) => {
     word = @words.at(mark / 2)
     Prefix { attribute, start: word[word.find_or_end(' ') + 1..], mark }
   })
 
-  prefixes.write(all, edit out)
+  prefixes.write(numbered, edit out)
 }
 
 // Finds those numbers again in the packed bytes.
@@ -109,7 +109,7 @@ pub spec fn Names.is_valid(self) -> Bool {
   universal < @count() <= most_names
     and @words.is_valid()
     and @index.items.stays_below(@words.count())
-    and if @prefixes is some(all) { all.is_valid(@count()) }
+    and if @prefixes is some(sheet_prefixes) { sheet_prefixes.is_valid(@count()) }
 }
 
 pub fn Names.is_sound(self) -> Bool {
@@ -183,7 +183,9 @@ pub inline fn Names.list_prefixes(
   claim terminates
   claim found == old found + @prefixes_of(attribute, name, value)
 
-  if @prefixes is some(all) { all.list(self, attribute, name, value, edit found) }
+  if @prefixes is some(sheet_prefixes) {
+    sheet_prefixes.list(self, attribute, name, value, edit found)
+  }
 }
 
 pub spec fn Names.prefixes_of(self, attribute: u32, name: [u8], value: [u8]) -> [u32] {
@@ -193,7 +195,11 @@ pub spec fn Names.prefixes_of(self, attribute: u32, name: [u8], value: [u8]) -> 
     universal < mark < @count() and @is_start_of(mark, name, value)
   }
 
-  if @prefixes is some(all) { all.below(self, attribute, 0, name, value) } else { [] }
+  if @prefixes is some(sheet_prefixes) {
+    sheet_prefixes.below(self, attribute, 0, name, value)
+  } else {
+    []
+  }
 }
 
 // What's found for a start is found for every value that begins with it.
@@ -209,8 +215,8 @@ pub proof fn ignores_the_rest(
     sheet_names.prefixes_of(attribute, name, value).has(mark)
   }
 
-  if sheet_names.prefixes is some(all) {
-    prefixes.finds_more(all, sheet_names, attribute, 0, name, start, value)
+  if sheet_names.prefixes is some(sheet_prefixes) {
+    prefixes.finds_more(sheet_prefixes, sheet_names, attribute, 0, name, start, value)
   }
 }
 
@@ -228,8 +234,8 @@ pub proof fn needs_only_the_start(
       or sheet_names.prefixes_of(attribute, name, short).has(mark)
   }
 
-  if sheet_names.prefixes is some(all) {
-    prefixes.finds_the_short_ones(all, sheet_names, attribute, 0, name, short, value)
+  if sheet_names.prefixes is some(sheet_prefixes) {
+    prefixes.finds_the_short_ones(sheet_prefixes, sheet_names, attribute, 0, name, short, value)
   }
 }
 

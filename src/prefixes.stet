@@ -24,21 +24,21 @@ import ./names { Names }
 pub data Prefix { attribute: Int, start: [u8], mark: Int } where start.size > 0
 
 // What leads to a node.
-data Fork { parent: Int, offset: Int, byte: u8 }
+data Edge { parent: Int, offset: Int, byte: u8 }
 
-// The prefixes that a fork leads to, in order.
-data Subtree { fork: Fork, prefixes: [Prefix] } where prefixes.size > 0
+// The prefixes that an edge leads to, in order.
+data Subtree { edge: Edge, prefixes: [Prefix] } where prefixes.size > 0
 
-// An attribute whose value could have more than `few` prefixes, and the size and mark of each
-// start.
+// An attribute whose value could have many prefixes at once, and the size and mark of each start.
 pub data Nest { attribute: Int, starts: List<(Int, Int)> }
 
-const few = 4
+// A value that can't have more prefixes than this is searched in full, with no gate.
+const most_ungated = 4
 
 // No prefix may be given twice.
-pub fn write(take all: List<Prefix>, edit out: List<u8>) -> List<Nest> fails TooLarge {
-  all.sort_by(prefix => (prefix.attribute, prefix.start))
-  var nodes = all
+pub fn write(take given: List<Prefix>, edit out: List<u8>) -> List<Nest> fails TooLarge {
+  given.sort_by(prefix => (prefix.attribute, prefix.start))
+  var nodes = given
     .chunks_by(prefix => (prefix.attribute, prefix.start[0]))
     .map(run => subtree(run[0].attribute, 0, run))
 
@@ -59,15 +59,15 @@ pub fn write(take all: List<Prefix>, edit out: List<u8>) -> List<Nest> fails Too
     first_shorter.push(shorter.size)
   }
 
-  forks = nodes.map(node => node.fork)
+  edges = nodes.map(node => node.edge)
   column_writer.write(marks, edit out)
-  column_writer.write(forks.map(fork => fork.parent), edit out)
-  column_writer.write(forks.map(fork => fork.offset), edit out)
-  column_writer.write(forks.map(fork => Int(fork.byte)), edit out)
+  column_writer.write(edges.map(edge => edge.parent), edit out)
+  column_writer.write(edges.map(edge => edge.offset), edit out)
+  column_writer.write(edges.map(edge => Int(edge.byte)), edit out)
   column_writer.write(first_shorter, edit out)
   column_writer.write(shorter, edit out)
-  hash_index.write(List.filled_by(forks.size, node => (forks[node].hash(), node)), edit out)
-  all.chunks_by(prefix => prefix.attribute).filter(own => is_nested(own)).map(own => Nest {
+  hash_index.write(List.filled_by(edges.size, node => (edges[node].hash(), node)), edit out)
+  given.chunks_by(prefix => prefix.attribute).filter(own => is_nested(own)).map(own => Nest {
     attribute: own[0].attribute,
     starts: own.map(prefix => (prefix.start.size, prefix.mark)),
   })
@@ -80,14 +80,14 @@ fn is_nested(prefixes: [Prefix]) -> Bool {
   for prefix in prefixes {
     while open.last() is some(last) and not prefix.start.starts_with(last) { open.pop() }
     open.push(prefix.start)
-    if open.size > few { return true }
+    if open.size > most_ungated { return true }
   }
 
   false
 }
 
 fn subtree(parent: Int, offset: Int, prefixes: [Prefix]) -> Subtree {
-  Subtree { fork: Fork { parent, offset, byte: prefixes[0].start[offset] }, prefixes }
+  Subtree { edge: Edge { parent, offset, byte: prefixes[0].start[offset] }, prefixes }
 }
 
 // Returns the offset at which a start parts from another, and its byte there, unless it has ended.
@@ -96,7 +96,7 @@ fn parting(start: [u8], other: [u8]) -> (Int, u8?) {
   (offset, start.get(offset))
 }
 
-inline fn Fork.hash(self) -> u64 {
+inline fn Edge.hash(self) -> u64 {
   hash_index.mix((u64.wrap(@parent) <<% 32) ^ (u64.wrap(@offset) <<% 8) ^ u64(@byte))
 }
 
@@ -167,12 +167,12 @@ pub simd fn Prefixes.list(
       == old found + @below(sheet_names, attribute, 0, name, value)
     decreases value.size - offset
 
-    node = @child(Fork { parent, offset, byte: value[offset] }) else return
+    node = @child(Edge { parent, offset, byte: value[offset] }) else return
     mark = @marks.at(node)
     start = sheet_names.start_of(mark, name)
     shared = start.common_prefix(value).size
 
-    // Only a forged sheet leads to a start that lacks the fork's byte.
+    // Only a forged sheet leads to a start that lacks the edge's byte.
     if shared <= offset { return }
     @list_shorter(sheet_names, node, offset, name, value, edit found)
     if shared == start.size { found.push(mark) }
@@ -180,19 +180,19 @@ pub simd fn Prefixes.list(
   }
 }
 
-inline fn Prefixes.child(self, fork: Fork) -> u32? {
+inline fn Prefixes.child(self, edge: Edge) -> u32? {
   proved require @is_whole()
   claim never panics
   claim terminates
   claim if result is some(node) { node < @marks.size }
 
-  @children.find(fork.hash(), node => @is_led_to(node, fork))
+  @children.find(edge.hash(), node => @is_led_to(node, edge))
 }
 
-inline fn Prefixes.is_led_to(self, node: u32, fork: Fork) -> Bool {
-  @parents.at(node) == fork.parent
-    and @offsets.at(node) == fork.offset
-    and @bytes.at(node) == fork.byte
+inline fn Prefixes.is_led_to(self, node: u32, edge: Edge) -> Bool {
+  @parents.at(node) == edge.parent
+    and @offsets.at(node) == edge.offset
+    and @bytes.at(node) == edge.byte
 }
 
 // Each of a node's shorter prefixes begins with the one before, so none after a mismatch is read.
@@ -253,7 +253,7 @@ pub spec fn Prefixes.below(
     return []
   }
 
-  node = @child(Fork { parent, offset, byte: value[offset] }) else return []
+  node = @child(Edge { parent, offset, byte: value[offset] }) else return []
   mark = @marks.item(node)
   start = sheet_names.start(mark, name)
   shared = shared_size(start, value)
@@ -302,9 +302,9 @@ spec fn shared_size(a: [u8], b: [u8]) -> Int {
   if a.is_empty() or b.is_empty() or a[0] != b[0] { 0 } else { 1 + shared_size(a[1..], b[1..]) }
 }
 
-// A longer value takes the same forks, for as far as the shorter one goes.
+// A longer value takes the same edges, for as far as the shorter one goes.
 pub proof fn finds_more(
-  all: Prefixes,
+  prefixes: Prefixes,
   sheet_names: Names,
   parent: u32,
   offset: Int,
@@ -314,35 +314,35 @@ pub proof fn finds_more(
 ) {
   require short.is_prefix_of(long)
   decreases max(short.size - offset, 0)
-  claim every mark in all.below(sheet_names, parent, offset, name, short) {
-    all.below(sheet_names, parent, offset, name, long).has(mark)
+  claim every mark in prefixes.below(sheet_names, parent, offset, name, short) {
+    prefixes.below(sheet_names, parent, offset, name, long).has(mark)
   }
 
-  if not all.is_valid(sheet_names.count()) or not (0 <= offset < min(short.size, 1 << 48)) {
+  if not prefixes.is_valid(sheet_names.count()) or not (0 <= offset < min(short.size, 1 << 48)) {
     return
   }
 
-  node = all.child(Fork { parent, offset, byte: short[offset] }) else return
-  own = all.marks.item(node)
+  node = prefixes.child(Edge { parent, offset, byte: short[offset] }) else return
+  own = prefixes.marks.item(node)
   shared = shared_size(sheet_names.start(own, name), short)
   if shared <= offset { return }
   prove shared == min(shared_size(sheet_names.start(own, name), long), short.size)
   finds_more_shorter(
-    all,
+    prefixes,
     sheet_names,
     node,
-    all.first_shorter.item(node),
+    prefixes.first_shorter.item(node),
     offset,
     name,
     short,
     long,
   )
-  finds_more(all, sheet_names, own, shared, name, short, long)
+  finds_more(prefixes, sheet_names, own, shared, name, short, long)
 }
 
 // The shorter value misses only the starts that are longer than it is.
 pub proof fn finds_the_short_ones(
-  all: Prefixes,
+  prefixes: Prefixes,
   sheet_names: Names,
   parent: u32,
   offset: Int,
@@ -352,35 +352,35 @@ pub proof fn finds_the_short_ones(
 ) {
   require short.is_prefix_of(long)
   decreases max(short.size - offset, 0)
-  claim every mark in all.below(sheet_names, parent, offset, name, long) {
+  claim every mark in prefixes.below(sheet_names, parent, offset, name, long) {
     sheet_names.start(mark, name).size > short.size
-      or all.below(sheet_names, parent, offset, name, short).has(mark)
+      or prefixes.below(sheet_names, parent, offset, name, short).has(mark)
   }
 
-  if not all.is_valid(sheet_names.count()) or not (0 <= offset < min(short.size, 1 << 48)) {
+  if not prefixes.is_valid(sheet_names.count()) or not (0 <= offset < min(short.size, 1 << 48)) {
     return
   }
 
-  node = all.child(Fork { parent, offset, byte: short[offset] }) else return
-  own = all.marks.item(node)
+  node = prefixes.child(Edge { parent, offset, byte: short[offset] }) else return
+  own = prefixes.marks.item(node)
   shared = shared_size(sheet_names.start(own, name), short)
   prove shared == min(shared_size(sheet_names.start(own, name), long), short.size)
   if shared <= offset { return }
   finds_more_shorter(
-    all,
+    prefixes,
     sheet_names,
     node,
-    all.first_shorter.item(node),
+    prefixes.first_shorter.item(node),
     offset,
     name,
     short,
     long,
   )
-  finds_the_short_ones(all, sheet_names, own, shared, name, short, long)
+  finds_the_short_ones(prefixes, sheet_names, own, shared, name, short, long)
 }
 
 proof fn finds_more_shorter(
-  all: Prefixes,
+  prefixes: Prefixes,
   sheet_names: Names,
   node: u32,
   index: Int,
@@ -390,16 +390,16 @@ proof fn finds_more_shorter(
   long: [u8],
 ) {
   require short.is_prefix_of(long)
-  decreases max(all.first_shorter.item(node + 1) - index, 0)
-  claim all.shorter_from(sheet_names, node, index, previous, name, short)
-    .is_prefix_of(all.shorter_from(sheet_names, node, index, previous, name, long))
-  claim every mark in all.shorter_from(sheet_names, node, index, previous, name, long) {
+  decreases max(prefixes.first_shorter.item(node + 1) - index, 0)
+  claim prefixes.shorter_from(sheet_names, node, index, previous, name, short)
+    .is_prefix_of(prefixes.shorter_from(sheet_names, node, index, previous, name, long))
+  claim every mark in prefixes.shorter_from(sheet_names, node, index, previous, name, long) {
     sheet_names.start(mark, name).size > short.size
-      or all.shorter_from(sheet_names, node, index, previous, name, short).has(mark)
+      or prefixes.shorter_from(sheet_names, node, index, previous, name, short).has(mark)
   }
 
-  if index < all.first_shorter.item(node + 1) {
-    size = sheet_names.start(all.shorter.item(index), name).size
-    finds_more_shorter(all, sheet_names, node, index + 1, size, name, short, long)
+  if index < prefixes.first_shorter.item(node + 1) {
+    size = sheet_names.start(prefixes.shorter.item(index), name).size
+    finds_more_shorter(prefixes, sheet_names, node, index + 1, size, name, short, long)
   }
 }

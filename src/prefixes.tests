@@ -103,14 +103,14 @@ test "however the starts overlap, 1,000 of them make a tree no more than 10 deep
   expect depth_of.all((_, depth) => depth <= 10)
 }
 
-// Hashes seldom collide, so this asks for the comparison that would then tell two forks apart.
-test "only its own fork leads to a node" {
+// Hashes seldom collide, so this asks for the comparison that would then tell two edges apart.
+test "only its own edge leads to a node" {
   bytes = written(["a"])
   prefixes = prefixes_in(bytes)
-  fork = Fork { parent: 1, offset: 0, byte: 'a' }
-  expect prefixes.is_led_to(0, fork)
+  edge = Edge { parent: 1, offset: 0, byte: 'a' }
+  expect prefixes.is_led_to(0, edge)
   expect not prefixes.is_led_to(
     0,
-    each(Fork { ..fork, parent: 2 }, Fork { ..fork, offset: 1 }, Fork { ..fork, byte: 'b' }),
+    each(Edge { ..edge, parent: 2 }, Edge { ..edge, offset: 1 }, Edge { ..edge, byte: 'b' }),
   )
 }

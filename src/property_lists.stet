@@ -12,8 +12,8 @@ pub data PropertyLists { bytes: List<u8>, list_of_rule: List<u32> }
 // A setting is a property's number and then a value's, in 4 bytes each.
 const setting_size = 8
 
-// Most rules have no more settings than this.
-const few = 8
+// Most rules have no more settings than this, and those are put in order without a sort.
+const short_list_size = 8
 
 data Setting { property: u32, value: u32 }
 
@@ -73,14 +73,14 @@ pub fn Packer.finish(take self) -> PropertyLists { take @packed }
 // Writes a rule's settings in the order of their properties, and returns how many there are. If it
 // sets a property twice, the later value replaces the earlier.
 inline fn write_list(settings: [Setting], property_numbers: [u32], edit out: [u8]) -> Int {
-  if settings.size <= few {
+  if settings.size <= short_list_size {
     // A setting's place is the number of properties below its own, which takes no branches to
     // count.
-    var properties = [u32.max_value(); few], used_places = u32(0)
+    var properties = [u32.max_value(); short_list_size], used_places = u32(0)
     for i, setting in settings { properties[i] = property_numbers[setting.property] }
     for i, setting in settings {
       var place = 0
-      for k in 0..few { place += Int(properties[k] < properties[i]) }
+      for k in 0..short_list_size { place += Int(properties[k] < properties[i]) }
       put_setting(edit out, place, properties[i], setting.value)
       used_places |= u32(1) << place
     }

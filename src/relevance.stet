@@ -76,13 +76,13 @@ pub proof fn matches_alike(parts: Parts, seen: [List<u32>], whole: [List<u32>], 
   if not matching.matches(parts.tree, whole, node) { return }
   if parts.uses.is_complete(parts.tree, parts.conditions) {
     leads_without(parts, seen, whole, tree.root, last, node)
-    if parts.conditions is some(all) { allows_without(parts, all, seen, whole, node) }
+    if parts.conditions is some(steps) { allows_without(parts, steps, seen, whole, node) }
   } else {
     lacks_nothing(parts, seen, whole)
     matching.leads_alike(parts.tree, whole, seen, tree.root, last, node)
-    if parts.conditions is some(all) {
-      conditions.allow_alike(all, node, seen, whole)
-      conditions.allow_alike(all, node, whole, seen)
+    if parts.conditions is some(steps) {
+      conditions.allow_alike(steps, node, seen, whole)
+      conditions.allow_alike(steps, node, whole, seen)
     }
   }
 }
@@ -154,49 +154,49 @@ proof fn keeps_its_run(parts: Parts, seen: [List<u32>], whole: [List<u32>], end:
 
 proof fn allows_without(
   parts: Parts,
-  all: Conditions,
+  steps: Conditions,
   seen: [List<u32>],
   whole: [List<u32>],
   node: Int,
 ) {
-  require parts.uses.covers_steps(parts.tree, all), 0 <= node < parts.tree.node_count()
+  require parts.uses.covers_steps(parts.tree, steps), 0 <= node < parts.tree.node_count()
   require is_enough(parts, seen, whole), is_subject(parts, node, whole)
-  claim all.allow(node, seen) == all.allow(node, whole)
+  claim steps.allow(node, seen) == steps.allow(node, whole)
 
   is_within(parts, seen, whole)
-  prove every step in all.first_step(node)..all.first_step(node + 1) {
+  prove every step in steps.first_step(node)..steps.first_step(node + 1) {
     every depth in 0..whole.size {
-      if all.fits_beside(node, step, whole, depth)
-          and names.is_at(whole, depth, all.name_of(step)) {
-        names.is_at(seen, depth, all.name_of(step))
+      if steps.fits_beside(node, step, whole, depth)
+          and names.is_at(whole, depth, steps.name_of(step)) {
+        names.is_at(seen, depth, steps.name_of(step))
       }
     }
   } by {
-    keeps_a_step(parts, all, seen, whole, node, step, depth)
+    keeps_a_step(parts, steps, seen, whole, node, step, depth)
   }
 
-  conditions.allow_alike(all, node, seen, whole)
+  conditions.allow_alike(steps, node, seen, whole)
 }
 
 proof fn keeps_a_step(
   parts: Parts,
-  all: Conditions,
+  steps: Conditions,
   seen: [List<u32>],
   whole: [List<u32>],
   node: Int,
   step: Int,
   depth: Int,
 ) {
-  spec mark = all.name_of(step)
+  spec mark = steps.name_of(step)
 
-  require parts.uses.covers_step(parts.tree, all, node, step)
+  require parts.uses.covers_step(parts.tree, steps, node, step)
   require is_enough(parts, seen, whole), is_subject(parts, node, whole)
-  require all.fits_beside(node, step, whole, depth), names.is_at(whole, depth, mark)
+  require steps.fits_beside(node, step, whole, depth), names.is_at(whole, depth, mark)
 
   claim names.is_at(seen, depth, mark)
 
   prove every use: u32 {
-    if parts.uses.has_use(mark, use) and parts.uses.stands_for(parts.tree, all, use, node, step) {
+    if parts.uses.has_use(mark, use) and parts.uses.stands_for(parts.tree, steps, use, node, step) {
       can_matter(parts, mark, use, whole[depth]) and is_subject(parts, use, whole)
     }
   }

@@ -300,13 +300,13 @@ inline fn Resolver.test_conditions(edit self) {
   }
 
   @matched.clear()
-  all = @parts.conditions else {
+  conditions = @parts.conditions else {
     @matched.extend(@search.found)
     return
   }
 
   for node in @search.found {
-    if all.are_met(node, @lineage, @lineage_path, edit @spare_set) { @matched.push(node) }
+    if conditions.are_met(node, @lineage, @lineage_path, edit @spare_set) { @matched.push(node) }
   }
 }
 

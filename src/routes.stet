@@ -23,20 +23,20 @@ pub fn of(rules: [Rule]) -> Selectors fails BadSelector | TooLarge {
   divided = batches.of(rules.size)
   var parts = divided.map(batch => Selectors.new(2 * batch.room(rules.size)))
   parts.parallel_each((i, edit part) => part.read(rules, divided[i]))
-  var all = parts.remove(0)
+  var merged = parts.remove(0)
   for part in take parts {
-    numbers = all.numbering.merge(part.numbering)
-    all.routes.append(part.routes, name => names.renumbered(name, numbers))
+    numbers = merged.numbering.merge(part.numbering)
+    merged.routes.append(part.routes, name => names.renumbered(name, numbers))
     for route, steps in part.steps_of {
-      all.steps_of[all.entries.size + route] =
+      merged.steps_of[merged.entries.size + route] =
         steps.map(step => Step { ..step, name: names.renumbered(step.name, numbers) })
     }
 
-    all.entries.extend(part.entries)
+    merged.entries.extend(part.entries)
   }
 
-  all.routes.order_asks(all.numbering.count())
-  all
+  merged.routes.order_asks(merged.numbering.count())
+  merged
 }
 
 fn Selectors.new(room: Size) -> Selectors {

@@ -190,7 +190,7 @@ pub spec fn Parts.is_valid(self) -> Bool {
   @names.is_valid()
     and @styles.is_valid()
     and @tree.is_valid(@names.count(), @styles.entry_count())
-    and (if @conditions is some(all) { all.is_valid(@tree.node_count(), @names.count()) })
+    and (if @conditions is some(steps) { steps.is_valid(@tree.node_count(), @names.count()) })
     and @uses.is_valid(@tree, @conditions)
     and @gates.is_whole(@names.count())
     and @gates.are_guarded(@names, @tree, @uses)
@@ -209,7 +209,7 @@ fn Parts.is_sound(self) -> Bool {
 
 // Whether a path meets a node's conditions, if it has any.
 pub spec fn Parts.allows(self, node: Int, path: [List<u32>]) -> Bool {
-  if @conditions is some(all) { all.allow(node, path) }
+  if @conditions is some(steps) { steps.allow(node, path) }
 }
 
 // Whether one of the selectors that end at a node makes this bid.

@@ -314,14 +314,14 @@ pub proof fn Uses.follow(self, selectors: Tree, node: Int, child: Int, its_names
 
 // Unlike the sheet's other indexes, this one is checked when it's loaded, so that no bytes can make
 // a resolver overlook a mark that matters.
-pub spec fn Uses.is_valid(self, selectors: Tree, all: Conditions?) -> Bool {
-  @is_listed.size == 0 or @is_complete(selectors, all)
+pub spec fn Uses.is_valid(self, selectors: Tree, conditions: Conditions?) -> Bool {
+  @is_listed.size == 0 or @is_complete(selectors, conditions)
 }
 
-pub spec fn Uses.is_complete(self, selectors: Tree, all: Conditions?) -> Bool {
+pub spec fn Uses.is_complete(self, selectors: Tree, conditions: Conditions?) -> Bool {
   @is_whole(selectors)
     and @covers_runs(selectors)
-    and if all is some(steps) { @covers_steps(selectors, steps) }
+    and if conditions is some(steps) { @covers_steps(selectors, steps) }
 }
 
 pub spec fn Uses.is_whole(self, selectors: Tree) -> Bool {
@@ -394,19 +394,19 @@ pub spec fn Uses.stands_for(
     }
 }
 
-pub fn Uses.is_sound(self, selectors: Tree, all: Conditions?) -> Bool {
+pub fn Uses.is_sound(self, selectors: Tree, conditions: Conditions?) -> Bool {
   proved require selectors.is_whole(),
-    if all is some(steps) { steps.is_whole(selectors.node_count()) }
+    if conditions is some(steps) { steps.is_whole(selectors.node_count()) }
   claim never panics
   claim terminates
-  claim result == @is_valid(selectors, all)
+  claim result == @is_valid(selectors, conditions)
 
   @is_listed.size == 0
     or (@first_uses.is_partition(@is_listed.size, @nodes.size)
       and @nodes.is_below(selectors.node_count())
       and @are_parents(selectors)
       and @lists_runs(selectors)
-      and if all is some(steps) { @lists_steps(selectors, steps) } else { true })
+      and if conditions is some(steps) { @lists_steps(selectors, steps) } else { true })
 }
 
 fn Uses.are_parents(self, selectors: Tree) -> Bool {

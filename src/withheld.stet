@@ -90,13 +90,14 @@ pub inline fn Withheld.enter(
   kept: [u32],
   all: [u32]?,
 ) {
-  spec text = parts.names.of(element.kind, element.classes)
+  spec kind_and_classes = parts.names.of(element.kind, element.classes)
   spec whole = history.names_of(element, parts.names)
   proved require identical(parts, @parts), depth == @path.size, depth < open.depth()
-  proved require open.path[depth] == kept + text, are_read(parts, element, all else kept, kept)
+  proved require open.path[depth] == kept + kind_and_classes,
+    are_read(parts, element, all else kept, kept)
   claim never panics
   claim terminates
-  claim @path == old @path + [whole] and @recorded == old @recorded + [kept + text]
+  claim @path == old @path + [whole] and @recorded == old @recorded + [kept + kind_and_classes]
 
   proof reading_loses_only_idle(parts, element, all else kept, kept)
   if all is some(found) and found != kept {
@@ -106,9 +107,17 @@ pub inline fn Withheld.enter(
     add_doubts(parts, depth, kept, found, @its_names, proof_only(whole), edit @doubts)
   }
 
-  proof one_more_is_accounted_for(old @doubts, @doubts, parts, @recorded, @path, kept + text, whole)
+  proof one_more_is_accounted_for(
+    old @doubts,
+    @doubts,
+    parts,
+    @recorded,
+    @path,
+    kept + kind_and_classes,
+    whole,
+  )
   @path = proof_only(@path + [whole])
-  @recorded = proof_only(@recorded + [kept + text])
+  @recorded = proof_only(@recorded + [kept + kind_and_classes])
 }
 
 // Adds the doubts about the marks that have been left out of an element with these names.
@@ -238,10 +247,10 @@ fn Withheld.put_back(edit self, parts: Parts, edit open: History) {
   claim @recorded == open.path and open.fits(parts.names) and @doubts.is_empty()
   claim history.only_adds(old open.known, open.known)
 
-  all = @doubts.map(doubt => doubt.added)
-  open.add_marks(all, proof_only(parts.names))
-  proof none_are_left(@doubts, all, parts, @recorded, open.path, @path)
-  for added in all { @is_kept[added.mark / 2] = true }
+  in_doubt = @doubts.map(doubt => doubt.added)
+  open.add_marks(in_doubt, proof_only(parts.names))
+  proof none_are_left(@doubts, in_doubt, parts, @recorded, open.path, @path)
+  for added in in_doubt { @is_kept[added.mark / 2] = true }
   @doubts.clear()
   @recorded = proof_only(open.path)
 }

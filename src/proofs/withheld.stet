@@ -58,23 +58,25 @@ spec fn account_for(doubts: [Doubt], parts: Parts, seen: [List<u32>], path: [Lis
 
 // The starts that a gate cuts off are idle.
 proof fn reading_loses_only_idle(parts: Parts, element: Element, all: [u32], kept: [u32]) {
-  spec text = parts.names.of(element.kind, element.classes)
+  spec kind_and_classes = parts.names.of(element.kind, element.classes)
   spec own = marks.of(element, parts.names)
   spec whole = history.names_of(element, parts.names)
 
   require parts.is_valid(), are_read(parts, element, all, kept)
 
   claim every mark in whole {
-    all.has(mark) or text.has(mark) or relevance.is_idle(parts, mark, whole)
+    all.has(mark) or kind_and_classes.has(mark) or relevance.is_idle(parts, mark, whole)
   }
 
   claim every mark in all { kept.has(mark) or can_be_doubted(parts, mark, whole) }
-  claim every name in kept + text { whole.has(name) }
+  claim every name in kept + kind_and_classes { whole.has(name) }
 
   prove every mark in own {
-    if parts.gates.cut_off(parts.names, text, mark) { relevance.is_idle(parts, mark, whole) }
+    if parts.gates.cut_off(parts.names, kind_and_classes, mark) {
+      relevance.is_idle(parts, mark, whole)
+    }
   } by {
-    parts.gates.rule_out(parts.names, parts.tree, parts.uses, own, text, mark)
+    parts.gates.rule_out(parts.names, parts.tree, parts.uses, own, kind_and_classes, mark)
   }
 }
 
@@ -142,15 +144,15 @@ proof fn none_matter(doubts: [Doubt], parts: Parts, seen: [List<u32>], path: [Li
 
 proof fn none_are_left(
   doubts: [Doubt],
-  all: [Added],
+  in_doubt: [Added],
   parts: Parts,
   before: [List<u32>],
   after: [List<u32>],
   path: [List<u32>],
 ) {
   require are_about(doubts, parts, path), account_for(doubts, parts, before, path)
-  require all.size == doubts.size, every i, doubt in doubts { all[i] == doubt.added }
-  require history.has_added(before, after, all, before.size), after.size == before.size
+  require in_doubt.size == doubts.size, every i, doubt in doubts { in_doubt[i] == doubt.added }
+  require history.has_added(before, after, in_doubt, before.size), after.size == before.size
   claim account_for([], parts, after, path)
 }
 
