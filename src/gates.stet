@@ -10,6 +10,8 @@
 //   guards,       a column each, with every guard's name and allowance
 //   allowances
 
+part proofs/gates
+
 import cursor { Cursor }
 import ./column { Column }
 import ./column_writer { TooLarge }
@@ -324,36 +326,4 @@ inline fn Gates.allows_any(self, sheet_names: Names, gate: Int, run: [u32], size
   }
 
   false
-}
-
-// An element fits none of the uses of a start that's cut off, whatever marks it has.
-pub proof fn Gates.rule_out(
-  self,
-  sheet_names: Names,
-  selectors: Tree,
-  uses: Uses,
-  marks: [u32],
-  kind_and_classes: [u32],
-  mark: u32,
-) {
-  spec is_ruled_out = uses.has_listed(mark) and every use: u32 {
-    if uses.has_use(mark, use) { not uses.fits(selectors, use, marks + kind_and_classes) }
-  }
-
-  require @are_guarded(sheet_names, selectors, uses), @cut_off(sheet_names, kind_and_classes, mark)
-  require mark < sheet_names.count(), every name in marks { sheet_names.names_a_mark(name) }
-
-  claim is_ruled_out
-
-  prove every gate in 0..@attributes.size {
-    if @stops_at(gate, kind_and_classes, @size_of(sheet_names, gate, mark) - 1) { is_ruled_out }
-  } by {
-    prove @is_guarded(sheet_names, selectors, uses, gate, mark)
-    prove every name: u32 {
-      if @allowance_of(gate, name) >= @size_of(sheet_names, gate, mark)
-          and not sheet_names.names_a_mark(name) {
-        not names.is_among(marks + kind_and_classes, name)
-      }
-    }
-  }
 }

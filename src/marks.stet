@@ -1,6 +1,8 @@
 // The marks of some elements: the names that their ids, states and attributes have in a sheet.
 // Whatever no selector mentions has no name, so nothing that comes after this can be slowed by it.
 
+part proofs/marks
+
 import ./gates { Gates }
 import ./history { Element }
 import ./names { Names }
@@ -318,75 +320,6 @@ spec fn of_text(qualifier: [u8], text: [u8], sheet_names: Names) -> [u32] {
   if sheet_names.find_mark(qualifier, text) is some(name) { [name] } else { [] }
 }
 
-// Whether a mark is that of one of these attributes.
-spec fn is_among(attributes: [(Text, Text)], mark: Int, sheet_names: Names) -> Bool {
-  opaque
-
-  any pair in attributes {
-    of_text(names.attribute_qualifier, pair.0, sheet_names).first() is some(own) and own == mark
-  }
-}
-
-proof fn add_up(
-  before: [u32],
-  after: [u32],
-  start: Int,
-  earlier: [u32],
-  later: [u32],
-  element: Element,
-  sheet_names: Names,
-  gates: Gates,
-) {
-  require before.is_prefix_of(after), are_among(before, start, earlier, element, sheet_names, gates)
-  require are_among(after, before.size, later, element, sheet_names, gates)
-  claim are_among(after, start, earlier + later, element, sheet_names, gates)
-}
-
-proof fn join(
-  before: [u32],
-  after: [u32],
-  start: Int,
-  element: Element,
-  sheet_names: Names,
-  gates: Gates,
-) {
-  spec id = if element.id.is_empty() {
-    []
-  } else {
-    of_text(names.id_qualifier, element.id, sheet_names)
-  }
-
-  spec earlier = id + of_states(element.states, sheet_names)
-  spec later = of_attributes(element.attributes, sheet_names)
-
-  require before.is_prefix_of(after), 0 <= start <= before.size, before[start..] == earlier
-  require are_among(after, before.size, later, element, sheet_names, gates)
-
-  claim are_enough(after[start..], element, sheet_names, gates)
-}
-
-// Two attributes have the same mark just when they have the same name.
-proof fn one_more(attributes: [(Text, Text)], done: Int, sheet_names: Names) {
-  require 0 <= done < attributes.size, sheet_names.is_valid()
-
-  spec name = attributes[done].0
-  spec value = attributes[done].1
-  spec own = of_text(names.attribute_qualifier, name, sheet_names)
-  claim every mark: Int {
-    is_among(attributes[..done + 1], mark, sheet_names)
-      == (is_among(attributes[..done], mark, sheet_names) or (own.size > 0 and own[0] == mark))
-  }
-
-  claim of_attributes(attributes[..done + 1], sheet_names)
-    == if own.is_empty() or is_among(attributes[..done], own[0], sheet_names) {
-      of_attributes(attributes[..done], sheet_names)
-    } else {
-      of_attributes(attributes[..done], sheet_names)
-        + own
-        + of_value(own[0], name, value, sheet_names)
-    }
-}
-
 // An element has the mark of "[name^=start]" exactly when the start isn't empty and the attribute's
 // value begins with it. To miss none, the index only has to find the start itself.
 pub proof fn has_prefix(element: Element, name: [u8], start: [u8], mark: u32, sheet_names: Names) {
@@ -413,28 +346,4 @@ spec fn begins(attributes: [(Text, Text)], name: [u8], start: [u8]) -> Bool {
 spec fn is_indexed(mark: u32, name: [u8], start: [u8], sheet_names: Names) -> Bool {
   of_text(names.attribute_qualifier, name, sheet_names).first() is some(attribute)
     and sheet_names.prefixes_of(attribute, name, start).has(mark)
-}
-
-proof fn is_among_attributes(
-  attributes: [(Text, Text)],
-  name: [u8],
-  start: [u8],
-  mark: u32,
-  sheet_names: Names,
-) {
-  require sheet_names.is_prefix(mark, name, start)
-  claim if of_attributes(attributes, sheet_names).has(mark) {
-    not start.is_empty() and begins(attributes, name, start)
-  }
-
-  claim if is_indexed(mark, name, start, sheet_names) and begins(attributes, name, start) {
-    of_attributes(attributes, sheet_names).has(mark)
-  }
-
-  (own, value) = attributes.last() else return
-  is_among_attributes(attributes[..attributes.size - 1], name, start, mark, sheet_names)
-  attribute = of_text(names.attribute_qualifier, own, sheet_names).first() else return
-  if start.is_prefix_of(value.bytes) {
-    names.ignores_the_rest(sheet_names, attribute, name, start, value)
-  }
 }
