@@ -7,7 +7,7 @@
 pub module
 
 import ./src/cascade
-import ./src/history
+import ./src/element
 import ./src/resolver
 import ./src/sheet
 import ./src/styles
@@ -16,6 +16,6 @@ pub type Rule = styles.Rule
 pub type Sheet = sheet.Sheet
 pub type CompileError = sheet.CompileError
 pub type LoadError = sheet.LoadError
-pub type Element = history.Element
+pub type Element = element.Element
 pub type Resolver = resolver.Resolver
 pub type Winner = cascade.Winner

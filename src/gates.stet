@@ -15,7 +15,7 @@ part proofs/gates
 import cursor { Cursor }
 import ./column { Column }
 import ./column_writer { TooLarge }
-import ./history { Element }
+import ./element { Element }
 import ./names { Names, Numbering, Role }
 import ./prefixes { Nest }
 import ./tree { Tree, Written }

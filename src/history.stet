@@ -17,22 +17,12 @@
 
 part proofs/history
 
+import ./element { Element }
 import ./looks
 import ./marks { Marks }
 import ./names { Names }
 import ./short_text
 import ./slots { Slots }
-
-// The classes are separated by spaces, as in HTML's class attribute, and so are the states. An
-// empty id means none. Each attribute is a name and a value, and if a name is given twice, the
-// first counts.
-pub data Element {
-  kind: Str,
-  classes: Str = "",
-  id: Str = "",
-  attributes: [(Text, Text)] = [],
-  states: Str = "",
-}
 
 const parent_at = 0
 const kind_size_at = 4
@@ -115,14 +105,6 @@ pub spec fn History.is_named_by(self, sheet_names: Names) -> Bool {
 
 pub spec fn History.fits(self, sheet_names: Names) -> Bool {
   @is_named_by(sheet_names) and @has_wide_names == (sheet_names.count() > u16.max_value())
-}
-
-pub spec fn names_along(path: [Element], sheet_names: Names) -> List<List<u32>> {
-  path.map(element => names_of(element, sheet_names))
-}
-
-pub spec fn names_of(element: Element, sheet_names: Names) -> [u32] {
-  marks.of(element, sheet_names) + sheet_names.of(element.kind, element.classes)
 }
 
 pub fn History.new(name_count: Int) -> History {

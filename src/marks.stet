@@ -3,8 +3,8 @@
 
 part proofs/marks
 
+import ./element { Element }
 import ./gates { Gates }
-import ./history { Element }
 import ./names { Names }
 import ./sheet { Parts }
 import ./uses { Uses }
@@ -271,6 +271,15 @@ inline fn add_value(
 
 inline fn add(mark: u32?, edit found: List<u32>) {
   if mark is some(name) { found.push(name) }
+}
+
+pub spec fn names_along(path: [Element], sheet_names: Names) -> List<List<u32>> {
+  path.map(element => names_of(element, sheet_names))
+}
+
+// All of an element's names, apart from the universal one.
+pub spec fn names_of(element: Element, sheet_names: Names) -> [u32] {
+  of(element, sheet_names) + sheet_names.of(element.kind, element.classes)
 }
 
 pub spec fn of(element: Element, sheet_names: Names) -> [u32] {

@@ -3,7 +3,8 @@
 
 import ./appearance
 import ./cascade { Cascade, Winner }
-import ./history { Element, History }
+import ./element { Element }
+import ./history { History }
 import ./lineage { Lineage }
 import ./looks { Looks }
 import ./marks { Marks }
@@ -103,7 +104,7 @@ pub fn Resolver.new(compiled: Sheet, cache_bytes: Size = default_cache_bytes) ->
 pub fn Resolver.resolve(edit self, path: [Element]) -> List<Winner> {
   claim never panics except [room.exhausted]
   claim terminates
-  claim @withheld.path == history.names_along(path, @parts.names)
+  claim @withheld.path == marks.names_along(path, @parts.names)
   claim appearance.is_right(result, @parts, @withheld.path)
 
   // The copy for a path with no ids, states or attributes has no loops over marks.
@@ -121,12 +122,12 @@ pub fn Resolver.resolve(edit self, path: [Element]) -> List<Winner> {
 pub inline fn Resolver.enter(edit self, element: Element) {
   claim never panics
   claim terminates
-  claim @withheld.path == old @withheld.path + [history.names_of(element, @parts.names)]
+  claim @withheld.path == old @withheld.path + [marks.names_of(element, @parts.names)]
 
   if not marks.are_absent(element) {
     @enter_by_marks(element)
   } else if @history.enter_known(element, []) {
-    @withheld.enter_plain(proof_only([history.names_of(element, @parts.names)]))
+    @withheld.enter_plain(proof_only([marks.names_of(element, @parts.names)]))
   } else {
     @enter_new_plain(element)
   }
@@ -164,14 +165,14 @@ inline fn Resolver.enter_plain_path(edit self, path: [Element]) {
   proved require every element in path { marks.of(element, @parts.names).is_empty() }
   claim never panics
   claim terminates
-  claim @withheld.path == history.names_along(path, @parts.names)
+  claim @withheld.path == marks.names_along(path, @parts.names)
 
   @history.enter_known_path(path, none, look => @looks.prefetch(look))
-  prove @history.path == history.names_along(path[..@history.depth()], @parts.names)
+  prove @history.path == marks.names_along(path[..@history.depth()], @parts.names)
   @withheld.leave_to(0)
   @withheld.enter_plain(proof_only(@history.path))
   for depth in @depth()..path.size {
-    invariant @withheld.path == history.names_along(path[..depth], @parts.names)
+    invariant @withheld.path == marks.names_along(path[..depth], @parts.names)
 
     @enter_new_plain(path[depth])
   }
@@ -180,13 +181,13 @@ inline fn Resolver.enter_plain_path(edit self, path: [Element]) {
 inline fn Resolver.enter_path(edit self, path: [Element]) {
   claim never panics
   claim terminates
-  claim @withheld.path == history.names_along(path, @parts.names)
+  claim @withheld.path == marks.names_along(path, @parts.names)
 
   has_left_out = @read_marks(path)
   @history.enter_known_path(path, @marks, look => @looks.prefetch(look))
   @withheld.leave_to(0)
   for depth in 0..@history.depth() {
-    invariant @withheld.path == history.names_along(path[..depth], @parts.names)
+    invariant @withheld.path == marks.names_along(path[..depth], @parts.names)
     invariant @withheld.recorded == @history.path[..depth] and identical(@withheld.parts, @parts)
 
     all = if has_left_out { some(@all_marks.at(depth)) } else { none }
@@ -194,7 +195,7 @@ inline fn Resolver.enter_path(edit self, path: [Element]) {
   }
 
   for depth in @depth()..path.size {
-    invariant @withheld.path == history.names_along(path[..depth], @parts.names)
+    invariant @withheld.path == marks.names_along(path[..depth], @parts.names)
 
     @enter_new(path[depth], depth, has_left_out)
   }
@@ -203,7 +204,7 @@ inline fn Resolver.enter_path(edit self, path: [Element]) {
 fn Resolver.enter_by_marks(edit self, element: Element) {
   claim never panics
   claim terminates
-  claim @withheld.path == old @withheld.path + [history.names_of(element, @parts.names)]
+  claim @withheld.path == old @withheld.path + [marks.names_of(element, @parts.names)]
 
   has_left_out = @read_marks([element])
   if @history.enter_known(element, @marks.at(0)) {
@@ -236,7 +237,7 @@ fn Resolver.enter_new(edit self, element: Element, index: Int, has_left_out: Boo
   proved require @has_read(element, index, has_left_out)
   claim never panics
   claim terminates
-  claim @withheld.path == old @withheld.path + [history.names_of(element, @parts.names)]
+  claim @withheld.path == old @withheld.path + [marks.names_of(element, @parts.names)]
 
   @make_room()
   kept = @marks.at(index)
@@ -258,7 +259,7 @@ fn Resolver.enter_new_plain(edit self, element: Element) {
   proved require marks.of(element, @parts.names).is_empty()
   claim never panics
   claim terminates
-  claim @withheld.path == old @withheld.path + [history.names_of(element, @parts.names)]
+  claim @withheld.path == old @withheld.path + [marks.names_of(element, @parts.names)]
 
   @make_room()
   @new_names.clear()

@@ -7,7 +7,8 @@
 
 part proofs/withheld
 
-import ./history { Added, Element, History }
+import ./element { Element }
+import ./history { Added, History }
 import ./marks
 import ./names
 import ./relevance
@@ -91,7 +92,7 @@ pub inline fn Withheld.enter(
   all: [u32]?,
 ) {
   spec kind_and_classes = parts.names.of(element.kind, element.classes)
-  spec whole = history.names_of(element, parts.names)
+  spec whole = marks.names_of(element, parts.names)
   proved require identical(parts, @parts), depth == @path.size, depth < open.depth()
   proved require open.path[depth] == kept + kind_and_classes,
     are_read(parts, element, all else kept, kept)

@@ -60,7 +60,7 @@ spec fn account_for(doubts: [Doubt], parts: Parts, seen: [List<u32>], path: [Lis
 proof fn reading_loses_only_idle(parts: Parts, element: Element, all: [u32], kept: [u32]) {
   spec kind_and_classes = parts.names.of(element.kind, element.classes)
   spec own = marks.of(element, parts.names)
-  spec whole = history.names_of(element, parts.names)
+  spec whole = marks.names_of(element, parts.names)
 
   require parts.is_valid(), are_read(parts, element, all, kept)
 
