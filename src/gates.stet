@@ -19,7 +19,8 @@ import ./element { Element }
 import ./names { Names, Numbering, Role }
 import ./prefixes { Nest }
 import ./tree { Tree, Written }
-import ./uses { Listing, Uses }
+import ./uses { Uses }
+import ./uses_writer { Listing }
 
 // A resolver reads every gate for each attribute, and every guard of those that are for it.
 const most_gates = 16

@@ -23,6 +23,7 @@ import ./routes { BadSelector, Selectors }
 import ./styles { Bid, Entry, Rule, Styles }
 import ./tree { Tree }
 import ./uses { Uses }
+import ./uses_writer
 
 const signature = "STYL"
 const version_at = 4
@@ -112,7 +113,7 @@ fn write_selectors(rules: [Rule], edit out: List<u8>) -> List<Entry> {
   out.push(0)  // The version isn't known until the tree is.
   nests = numbering.write(edit out)
   written = tree.write(found, edit out)
-  listing = uses.list(numbering, written, steps_of)
+  listing = uses_writer.list(numbering, written, steps_of)
   format = Format {
     has_conditions: not steps_of.is_empty(),
     has_prefixes: numbering.has_prefixes(),

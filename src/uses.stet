@@ -12,128 +12,17 @@
 //   parents     a column with each node's parent
 //
 // A mark in a ":not" is in no run. Its use is the run that's about the same element.
+//
+// This file reads the uses and says what has to be true of them. uses_writer.stet finds them for
+// the compiler, and uses_check.stet checks them for `load`.
+
+part uses_check
 
 import cursor { Cursor }
 import ./column { Column }
-import ./column_writer { TooLarge }
-import ./conditions { Conditions, Step }
-import ./names { Numbering }
-import ./tree { Tree, Written }
-
-// A resolver reads all of a mark's uses, and their routes, each time that it meets the mark. One
-// that has more than these, or longer, isn't listed, and is taken to matter wherever it's found.
-const most_uses = 8
-const longest_route = 64
-
-// The columns, before they're packed.
-pub data Listing {
-  is_listed: List<u32>,
-  first_uses: List<u32>,
-  nodes: List<u32>,
-  parents: List<u32>,
-}
-
-// Returns none if there's no mark to list.
-pub fn list(numbering: Numbering, written: Written, steps_of: Map<Int, List<Step>>) -> Listing? {
-  is_listed = List.filled_by(numbering.count() / 2, word => u32(numbering.is_mark(word)))
-  if not is_listed.has(1) { return none }
-
-  counts = List.filled(is_listed.size, u32(0))
-  var finder = Finder { written, parents: written.parents(), is_listed, counts, found: [] }
-  finder.add_runs()
-  if not steps_of.is_empty() {
-    for node in 0..written.labels.size {
-      if written.first_route(node) is some(route) and steps_of.get(route) is some(steps) {
-        finder.add_negations(node, steps)
-      }
-    }
-  }
-
-  finder.finish()
-}
-
-data Use { word: u32, node: u32 }
-
-type Finder {
-  written: read Written,
-  parents: List<u32>,
-  // For each word, whether it can still be listed, and how many uses have been found.
-  is_listed: List<u32>,
-  counts: List<u32>,
-  found: List<Use>,
-}
-
-fn Finder.add_runs(edit self) {
-  // Whether the run that leads to each node has a mark. Most don't, and are passed over cheaply.
-  var has_mark = List.filled(@parents.size, false), run = List<Int>()
-  for end in 1..@parents.size {
-    last = @written.branch_to(end)
-    has_mark[end] =
-      (@is_listed[last.name / 2] == 1) | ((last.relation == :same) & has_mark[@parents[end]])
-    if not has_mark[end] or not @written.ends_run(end) { continue }
-    is_short = @is_short(end)
-    @written.list_run(@parents, end, edit run)
-    for name in run { @add(name, end, is_short) }
-  }
-}
-
-// Takes the steps of the route that ends at a node.
-fn Finder.add_negations(edit self, last: Int, steps: [Step]) {
-  is_short = steps.size <= longest_route and @is_short(last)
-  var end = last
-  for step in reverse steps {
-    if step.is_negated or not is_short { @add(step.name, end, is_short) }
-    if step.relation != :same {
-      while @written.branch_to(end).relation == :same { end = @parents[end] }
-      end = @parents[end]
-    }
-  }
-}
-
-inline fn Finder.is_short(self, end: Int) -> Bool {
-  var node = end
-  for _ in 0..longest_route {
-    node = @parents[node]
-    if node == tree.root { return true }
-  }
-
-  false
-}
-
-inline fn Finder.add(edit self, name: Int, end: Int, is_short: Bool) {
-  word = name / 2
-  if @counts[word] == most_uses or not is_short { @is_listed[word] = 0 }
-  if @is_listed[word] == 0 { return }
-  @counts[word] += 1
-  @found.push(Use { word: u32(word), node: u32(end) })
-}
-
-fn Finder.finish(take self) -> Listing? {
-  if not @is_listed.has(1) { return none }
-  var first_uses: List<u32> = [0]
-  for word, count in @counts { first_uses.push(first_uses[word] + count * @is_listed[word]) }
-  var nodes = List.filled(first_uses[@counts.size], u32(0)), next = copy first_uses
-  for use in @found {
-    if @is_listed[use.word] == 0 { continue }
-    nodes[next[use.word]] = use.node
-    next[use.word] += 1
-  }
-
-  Listing { is_listed: take @is_listed, first_uses, nodes, parents: take @parents }
-}
-
-// Returns none for a mark that isn't listed.
-pub fn Listing.uses_of(self, mark: Int) -> [u32]? {
-  if @is_listed[mark / 2] == 0 { return none }
-  @nodes[@first_uses[mark / 2]..@first_uses[mark / 2 + 1]]
-}
-
-pub fn Listing.write(self, edit out: List<u8>) fails TooLarge {
-  column_writer.write_u32s(@is_listed, edit out)
-  column_writer.write_u32s(@first_uses, edit out)
-  column_writer.write_u32s(@nodes, edit out)
-  column_writer.write_u32s(@parents, edit out)
-}
+import ./conditions { Conditions }
+import ./names
+import ./tree { Tree }
 
 pub type Uses { is_listed: Column, first_uses: Column, nodes: Column, parents: Column }
 
@@ -392,138 +281,4 @@ pub spec fn Uses.stands_for(
         name == names.universal or steps.wants_beside(node, step, name)
       }
     }
-}
-
-pub fn Uses.is_sound(self, selectors: Tree, conditions: Conditions?) -> Bool {
-  proved require selectors.is_whole(),
-    if conditions is some(steps) { steps.is_whole(selectors.node_count()) }
-  claim never panics
-  claim terminates
-  claim result == @is_valid(selectors, conditions)
-
-  @is_listed.size == 0
-    or (@first_uses.is_partition(@is_listed.size, @nodes.size)
-      and @nodes.is_below(selectors.node_count())
-      and @are_parents(selectors)
-      and @lists_runs(selectors)
-      and if conditions is some(steps) { @lists_steps(selectors, steps) } else { true })
-}
-
-fn Uses.are_parents(self, selectors: Tree) -> Bool {
-  proved require selectors.is_whole()
-  claim never panics
-  claim result == @has_parents(selectors)
-
-  if @parents.size != selectors.node_count() { return false }
-  for node in 1..@parents.size {
-    parent = @parents.at(node)
-    if parent >= node { return false }
-    (first, end) = selectors.children(parent)
-    if not (first <= node < end) { return false }
-  }
-
-  true
-}
-
-fn Uses.lists_runs(self, selectors: Tree) -> Bool {
-  proved require @is_whole(selectors)
-  claim never panics
-  claim terminates
-  claim result == @covers_runs(selectors)
-
-  // Whether the run that leads to each node has a listed mark. Most don't, and are passed over.
-  var has_mark = List.filled(selectors.node_count(), false), run = List<u32>()
-  for node in 1..selectors.node_count() {
-    invariant every i in 0..node { has_mark[i] or @has_no_mark(selectors, i) }
-    invariant every end: u32 {
-      if end < node and selectors.is_end(end) { @covers_run(selectors, end) }
-    }
-
-    proof @follow(selectors, @parents.item(node), node, [])
-    branch = selectors.branch_to(node)
-    has_mark[node] =
-      @lists(u32(branch.name)) | ((branch.relation == :same) & has_mark[@parents.at(node)])
-    if has_mark[node]
-        and selectors.ends_run(node)
-        and not @lists_run(selectors, u32(node), edit run) {
-      return false
-    }
-  }
-
-  true
-}
-
-spec fn Uses.has_no_mark(self, selectors: Tree, node: Int) -> Bool {
-  every mark: u32 { not (@asks(selectors, node, mark) and @has_listed(mark)) }
-}
-
-inline fn Uses.lists_run(self, selectors: Tree, end: u32, edit run: List<u32>) -> Bool {
-  proved require @is_whole(selectors), end < selectors.node_count()
-  claim never panics
-  claim terminates
-  claim result == @covers_run(selectors, end)
-
-  @list_run(selectors, end, edit run)
-  for mark in run {
-    if @lists(mark) and not @lists_use(selectors, mark, end) { return false }
-  }
-
-  true
-}
-
-inline fn Uses.lists_use(self, selectors: Tree, mark: u32, node: u32) -> Bool {
-  proved require @is_whole(selectors), @has_listed(mark)
-  claim never panics
-  claim result == @has_use(mark, node)
-
-  (first, end) = @of(proof_only(selectors), mark)
-  for index in first..end {
-    if @node(index) == node { return true }
-  }
-
-  false
-}
-
-fn Uses.lists_steps(self, selectors: Tree, steps: Conditions) -> Bool {
-  proved require @is_whole(selectors), steps.is_whole(selectors.node_count())
-  claim never panics
-  claim terminates
-  claim result == @covers_steps(selectors, steps)
-
-  for node in 0..selectors.node_count() {
-    (first, end) = steps.range(node)
-    for step in first..end {
-      if not @lists_step(selectors, steps, u32(node), step) { return false }
-    }
-  }
-
-  true
-}
-
-inline fn Uses.lists_step(self, selectors: Tree, steps: Conditions, node: u32, step: Int) -> Bool {
-  proved require @is_whole(selectors), steps.is_whole(selectors.node_count())
-  proved require node < selectors.node_count(),
-    steps.first_step(node) <= step < steps.first_step(node + 1)
-  claim never panics
-  claim terminates
-  claim result == @covers_step(selectors, steps, node, step)
-
-  mark = steps.name(step)
-  if not @lists(mark) { return true }
-  wanted = steps.wanted_beside(node, step)
-  subject = @find_subject(selectors, node)
-  (first, end) = @of(proof_only(selectors), mark)
-  for index in first..end {
-    invariant every i in first..index { not @stands_for(selectors, steps, @node_of(i), node, step) }
-
-    use = @node(index)
-    is_right = selectors.ends_run(use)
-      and @find_subject(selectors, use) == subject
-      and @is_met(selectors, use, wanted)
-    prove is_right == @stands_for(selectors, steps, use, node, step)
-    prove @has_use(mark, use)
-    if is_right { return true }
-  }
-
-  false
 }
