@@ -4,9 +4,10 @@ import ./batches { Batch }
 import ./column_writer { TooLarge }
 import ./conditions { Step }
 import ./names { Numbering }
+import ./route_keys
 import ./selector { Reader, Simple, Term }
 import ./styles { Entry, Rule }
-import ./tree { Branch, Routes }
+import ./tree { Branch }
 
 pub data BadSelector { rule: Int, offset: Int }
 
@@ -141,4 +142,116 @@ inline fn Selectors.name_of(edit self, text: [u8], simple: Simple) -> Int fails 
     }
     :prefix => @numbering.prefix(word, text[simple.value.start..simple.value.end])
   }
+}
+
+// The branches that lead from the root to each selector's node. Each route in turn has a key for
+// each of its branches and forks, and then one for its end.
+pub type Routes { pub readonly keys: List<u32>, pub readonly count: Size }
+
+// Has room for that many routes of the usual length.
+pub fn Routes.new(room: Size = 0) -> Routes {
+  var keys = List<u32>()
+  keys.reserve_exact(4 * room)
+  Routes { keys, count: 0 }
+}
+
+pub inline fn Routes.add_branch(edit self, branch: Branch) fails TooLarge {
+  @keys.push(route_keys.of_branch(branch))
+}
+
+// Routes share a fork if they give it the same name. Only forks may come after one. A route's first
+// fork has to have the universal name, so that a node with other children has just one.
+pub fn Routes.add_fork(edit self, name: Int) fails TooLarge { @keys.push(route_keys.of_fork(name)) }
+
+pub inline fn Routes.end_route(edit self) {
+  @keys.push(route_keys.end)
+  @count += 1
+}
+
+// Adds routes whose names were numbered separately.
+pub inline fn Routes.append(edit self, other: Routes, rename: fn(Int) -> Int) fails TooLarge {
+  for key in other.keys { @keys.push(route_keys.renamed(key, rename)) }
+  @count += other.count
+}
+
+// Returns the index of each route's first key.
+pub fn Routes.starts(self) -> List<Int> {
+  var starts = List.filled(@count + 1, 0), route = 0
+  for i, key in @keys {
+    starts[route + 1] = i + 1
+    route += Int(key == route_keys.end)
+  }
+
+  starts
+}
+
+// Puts what's asked of each element in the order that's likeliest to rule it out soon, and drops
+// repeats, so ".a.b" and ".b.a" share a node. An element's kind has to have been added last.
+fn Routes.order_asks(edit self, name_count: Size) {
+  mentions = @count_mentions(name_count)
+  var at = 0, kept = 0
+  while at < @keys.size {
+    first = @keys[at]
+    var end = at + 1
+    while end < @keys.size and route_keys.is_branch(first) & route_keys.is_about_same(@keys[end]) {
+      end += 1
+    }
+
+    if end - at == 1 {
+      @keys[kept] = first
+      kept += 1
+    } else {
+      count = order_run(edit @keys[at..end], mentions)
+      for i in 0..count { @keys[kept + i] = @keys[at + i] }
+      kept += count
+    }
+
+    at = end
+  }
+
+  @keys.truncate(kept)
+}
+
+// Returns how many branches ask for each name.
+inline fn Routes.count_mentions(self, name_count: Size) -> List<Int> {
+  // Forks and ends add 0, which is quicker than skipping them, and needs one more place.
+  var mentions = List.filled(name_count + 1, 0)
+  for key in @keys {
+    mentions[route_keys.name_of(key)] += Int(route_keys.is_branch(key))
+  }
+
+  mentions
+}
+
+// Orders the branches that are about one element, and returns how many are left. Marks count as
+// classes.
+//
+// The rarest class leads to the fewest rules. The commonest comes next, since lacking that one
+// rules out the most. The element being styled is asked for its kind before either. An ancestor is
+// asked for it between them, since nearly any kind can be found somewhere above.
+inline fn order_run(edit run: [u32], mentions: [Int]) -> Size {
+  // The relation that leads to the element is set aside, for whichever branch ends up first.
+  relation = route_keys.relation_of(run[0])
+  run[0] = route_keys.with_relation(run[0], :same)
+
+  last = run[run.size - 1]
+  has_kind = not names.is_class(route_keys.name_of(last))
+  class_count = run.size - Int(has_kind)
+  run[..class_count].sort_by(key => (-mentions[route_keys.name_of(key)], key))
+  var count = 1
+  for i in 1..class_count {
+    run[count] = run[i]
+    count += Int(run[count] != run[count - 1])
+  }
+
+  run[..count].rotate_right(1)
+  if has_kind {
+    run[count] = last
+    count += 1
+    is_ancestor = relation != :same
+    run[Int(is_ancestor)..count].rotate_right(1)
+  }
+
+  run[0] = route_keys.with_relation(run[0], relation)
+  count
 }

@@ -20,6 +20,8 @@ import ./column { Column }
 import ./column_writer { TooLarge }
 import ./hash_index { HashIndex }
 import ./names
+import ./route_keys
+import ./routes { Routes }
 import ./selector { Relation }
 
 pub const root = 0
@@ -29,137 +31,6 @@ pub const root = 0
 const most_narrow_children = 24
 
 pub data Branch { relation: Relation, name: Int }
-
-// The branches that lead from the root to each selector's node. Each route in turn has a key for
-// each of its branches, and then `route_end`.
-pub type Routes { keys: List<u32>, count: Size }
-
-// It's less than any branch's key.
-const route_end: u32 = 0
-
-// Until the tree is written, a fork's label has this in place of a relation.
-const fork_relation = 3
-
-// Has room for that many routes of the usual length.
-pub fn Routes.new(room: Size = 0) -> Routes {
-  var keys = List<u32>()
-  keys.reserve_exact(4 * room)
-  Routes { keys, count: 0 }
-}
-
-pub inline fn Routes.add_branch(edit self, branch: Branch) fails TooLarge {
-  @keys.push(checked_key_of(branch.label()))
-}
-
-// Routes share a fork if they give it the same name. Only forks may come after one. A route's first
-// fork has to have the universal name, so that a node with other children has just one.
-pub fn Routes.add_fork(edit self, name: Int) fails TooLarge {
-  @keys.push(checked_key_of(4 * name + fork_relation))
-}
-
-pub inline fn Routes.end_route(edit self) {
-  @keys.push(route_end)
-  @count += 1
-}
-
-// Adds routes whose names were numbered separately.
-pub inline fn Routes.append(edit self, other: Routes, rename: fn(Int) -> Int) fails TooLarge {
-  for key in other.keys {
-    // The end of a route goes through the same steps, to save a branch that can't be predicted.
-    label = Int(label_of(max(key, route_end + 1)))
-    @keys.push(checked_key_of(4 * rename(label / 4) + label % 4) * u32(key != route_end))
-  }
-
-  @count += other.count
-}
-
-// Puts what's asked of each element in the order that's likeliest to rule it out soon, and drops
-// repeats, so ".a.b" and ".b.a" share a node. An element's kind has to have been added last.
-pub fn Routes.order_asks(edit self, name_count: Size) {
-  var mentions = List.filled(name_count + 1, 0)
-  for key in @keys { mentions[key & name_mask] += Int(is_branch(key)) }
-
-  var at = 0, kept = 0
-  while at < @keys.size {
-    first = @keys[at]
-    var end = at + 1
-    while end < @keys.size and is_branch(first) & is_about_same(@keys[end]) { end += 1 }
-    if end - at == 1 {
-      @keys[kept] = first
-      kept += 1
-    } else {
-      for edit key in @keys[at..end] { key &= name_mask }
-      count = put_in_order(edit @keys[at..end], mentions, is_styled: is_about_same(first))
-
-      // The relation that leads to the element stays with whichever name is first.
-      @keys[kept] = @keys[at] | (first & ~name_mask)
-      for i in 1..count { @keys[kept + i] = @keys[at + i] | key_of(0) }
-      kept += count
-    }
-
-    at = end
-  }
-
-  @keys.truncate(kept)
-}
-
-// Orders one element's names, and returns how many are left. Marks count as classes.
-//
-// The rarest class leads to the fewest rules. The commonest comes next, since lacking that one
-// rules out the most. The element being styled is asked for its kind before either. An ancestor is
-// asked for it between them, since nearly any kind can be found somewhere above.
-inline fn put_in_order(edit asked: [u32], mentions: [Int], is_styled: Bool) -> Size {
-  last = asked[asked.size - 1]
-  has_kind = not names.is_class(last)
-  class_count = asked.size - Int(has_kind)
-  asked[..class_count].sort_by(name => (-mentions[name], name))
-  var count = 1
-  for i in 1..class_count {
-    asked[count] = asked[i]
-    count += Int(asked[count] != asked[count - 1])
-  }
-
-  asked[..count].rotate_right(1)
-  if not has_kind { return count }
-  asked[count] = last
-  asked[Int(not is_styled)..count + 1].rotate_right(1)
-  count + 1
-}
-
-// Returns the index of each route's first key.
-fn Routes.starts(self) -> List<Int> {
-  var starts = List.filled(@count + 1, 0), route = 0
-  for i, key in @keys {
-    starts[route + 1] = i + 1
-    route += Int(key == route_end)
-  }
-
-  starts
-}
-
-// A key has a branch's name, below 1 more than its relation. So keys sort as a node's children do,
-// with any forks first, and none is 0.
-inline fn key_of(label: u32) -> u32 { (label + 1).rotate_right(2) }
-
-inline fn checked_key_of(label: Int) -> u32 fails TooLarge {
-  if label >= u32.max_value() { fail TooLarge {} }
-  key_of(u32(label))
-}
-
-inline fn label_of(key: u32) -> u32 { key.rotate_left(2) - 1 }
-
-inline fn written_label_of(key: u32) -> u32 {
-  label = label_of(key)
-  if label % 4 == fork_relation { 4 * names.universal + u32(Int(Relation.same)) } else { label }
-}
-
-const name_mask: u32 = (1 << 30) - 1
-
-// Whether it's neither a fork nor the end of a route.
-inline fn is_branch(key: u32) -> Bool { key > name_mask }
-
-// Whether it asks about the same element as the branch before.
-inline fn is_about_same(key: u32) -> Bool { key & ~name_mask == key_of(0) }
 
 // A tree's columns, and the index of the route of each of its entries.
 pub data Written {
@@ -206,7 +77,7 @@ pub inline fn Written.ends_run(self, node: Int) -> Bool {
 // Merges the routes into a tree.
 pub fn write(take routes: Routes, edit out: List<u8>) -> Written fails TooLarge {
   Merged { keys, first_children, first_entries, entries } = merge(routes)
-  labels = keys.map(key => written_label_of(key))
+  labels = keys.map(key => u32(route_keys.branch_of(key).label()))
   column_writer.write_u32s(labels, edit out)
   column_writer.write_u32s(first_children, edit out)
   column_writer.write_u32s(first_entries, edit out)
@@ -230,7 +101,7 @@ fn merge(take routes: Routes) -> Merged fails TooLarge {
   room = routes.keys.size - route_count + 2
   var keys = zeros(room), first_children = zeros(room), first_entries = zeros(room)
   var entries = zeros(route_count + 1)
-  keys[root] = key_of(0)
+  keys[root] = route_keys.of_branch(Branch { relation: :same, name: names.universal })
   var node = root, node_count = 1, entry_count = 0, depth = 0
 
   // The tree grows a level at a time. These are the routes that get to the level, grouped by node,
@@ -252,15 +123,15 @@ fn merge(take routes: Routes) -> Merged fails TooLarge {
 
       // Whether a route ends, starts a child or joins one can't be predicted. So this stores what
       // each case needs, and the counts decide which of the stores are kept.
-      var previous = route_end
+      var previous = route_keys.end
       for i in start..end {
         (key, route) = (u32(passing[i] >> 32), u32.wrap(passing[i]))
         entries[entry_count] = route
         keys[node_count] = key
         next_groups[node_count - level_end] = u32(kept)
         passing[kept] = route
-        entry_count += Int(key == route_end)
-        kept += Int(key != route_end)
+        entry_count += Int(key == route_keys.end)
+        kept += Int(key != route_keys.end)
         node_count += Int(key != previous)
         previous = key
       }

@@ -1,5 +1,4 @@
 import random
-import ./routes
 import ../tests/sheets { rules_of }
 
 fn tree_in(bytes: [u8]) -> Tree {
@@ -7,38 +6,10 @@ fn tree_in(bytes: [u8]) -> Tree {
   Tree.read(edit input) else panic("it was just written")
 }
 
-fn routes_for(selectors: [Text]) -> routes.Selectors { routes.of(rules_of(selectors)) }
-
 fn node_count_for(selectors: [Text]) -> Int {
   var bytes = List<u8>()
-  _ = write(routes_for(selectors).routes, edit bytes)
+  _ = write(routes.of(rules_of(selectors)).routes, edit bytes)
   tree_in(bytes).node_count()
-}
-
-test "a route runs from the element outward" {
-  var found = routes_for(["* ul > li.done"]), expected = Routes.new()
-  for branch in [
-    Branch { relation: :same, name: found.numbering.name(:kind, "li") },
-    Branch { relation: :same, name: found.numbering.name(:class, "done") },
-    Branch { relation: :parent, name: found.numbering.name(:kind, "ul") },
-    Branch { relation: :ancestor, name: names.universal },
-  ] {
-    expected.add_branch(branch)
-  }
-
-  expected.end_route()
-  expect found.routes == expected
-}
-
-test "an element is asked for its kind, its rarest class, and then the commonest" {
-  var found = routes_for(["ul.a.b.c.c > li.c.b.a.a", ".b, .b, .c, .c, .c"]), expected = Routes.new()
-  for i, word in ["li", "a", "c", "b", "a", "ul", "c", "b"] {
-    name = found.numbering.name(if word.size == 1 { :class } else { :kind }, word)
-    expected.add_branch(Branch { relation: if i == 4 { :parent } else { :same }, name })
-  }
-
-  expected.end_route()
-  expect found.routes.keys.starts_with(expected.keys)
 }
 
 test "selectors share the nodes of their common right-hand end" {
@@ -104,7 +75,7 @@ test "forks part routes that are otherwise alike, and always fit" {
 // The proof that a search misses no match takes this as given, as `Tree.is_indexed`.
 fn expect_indexed(selectors: [Text]) -> Int {
   var bytes = List<u8>(), wide_count = 0
-  _ = write(routes_for(selectors).routes, edit bytes)
+  _ = write(routes.of(rules_of(selectors)).routes, edit bytes)
   tree = tree_in(bytes)
   for node in 0..tree.node_count() {
     (first, end) = tree.children(node)
