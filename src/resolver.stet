@@ -9,6 +9,7 @@ import ./lineage { Lineage }
 import ./looks { Looks }
 import ./marks { Marks }
 import ./matches { Matches }
+import ./records { Spelling }
 import ./room
 import ./search { Search }
 import ./sheet { Parts, Sheet }
@@ -53,13 +54,13 @@ pub type Resolver {
   claim @lineage_records.size == @lineage_path.size and every depth, record in @lineage_records {
     @history.stands_for(record, @lineage_path[..depth + 1])
   }
-  claim @history.has_wide_names == (@parts.names.count() > u16.max_value())
+  claim @history.records.has_wide_names == (@parts.names.count() > u16.max_value())
   claim @cascade.property_count() == @parts.styles.properties.count() and @cascade.bids.is_empty()
   claim @search.is_idle() and identical(@search.tree, @parts.tree)
   claim @lineage.follows(@search.lineage)
   claim identical(@looks.styles(), @parts.styles)
   // No look that's remembered is ever wrong, whether it's an element's or a list of matches'.
-  claim every _, known in @history.known {
+  claim every _, known in @history.records.known {
     known.look == looks.unknown
       or (@looks.added.get(known.look) is some(bids) and appearance.win(bids, @parts, known.path))
   }
@@ -126,7 +127,7 @@ pub inline fn Resolver.enter(edit self, element: Element) {
 
   if not marks.are_absent(element) {
     @enter_by_marks(element)
-  } else if @history.enter_known(element, []) {
+  } else if @history.enter_known(Spelling.of(element)) {
     @withheld.enter_plain(proof_only([marks.names_of(element, @parts.names)]))
   } else {
     @enter_new_plain(element)
@@ -207,7 +208,7 @@ fn Resolver.enter_by_marks(edit self, element: Element) {
   claim @withheld.path == old @withheld.path + [marks.names_of(element, @parts.names)]
 
   has_left_out = @read_marks([element])
-  if @history.enter_known(element, @marks.at(0)) {
+  if @history.enter_known(Spelling.of(element, @marks.at(0))) {
     all = if has_left_out { some(@all_marks.at(0)) } else { none }
     @withheld.enter(@parts, @history, @history.depth() - 1, proof_only(element), @marks.at(0), all)
   } else {
@@ -250,7 +251,7 @@ fn Resolver.enter_new(edit self, element: Element, index: Int, has_left_out: Boo
   @new_names.clear()
   @new_names.extend(kept)
   @parts.names.list(element.kind, element.classes, edit @new_names)
-  @history.enter_new(element, @new_names, kept.size)
+  @history.enter_new(Spelling.of(element, kept), @new_names)
   all = if has_left_out { some(@all_marks.at(index)) } else { none }
   @withheld.enter(@parts, @history, @history.depth() - 1, proof_only(element), kept, all)
 }
@@ -264,7 +265,7 @@ fn Resolver.enter_new_plain(edit self, element: Element) {
   @make_room()
   @new_names.clear()
   @parts.names.list(element.kind, element.classes, edit @new_names)
-  @history.enter_new(element, @new_names)
+  @history.enter_new(Spelling.of(element), @new_names)
   @withheld.enter_plain(proof_only([@new_names]))
 }
 
@@ -345,12 +346,12 @@ fn Resolver.update_lineage(edit self) {
 }
 
 inline fn Resolver.enter_lineage(edit self, record: Int) {
-  proved require @history.known.get(record) is some(known)
+  proved require @history.records.known.get(record) is some(known)
     and known.path.size == @lineage_path.size + 1
     and @lineage_path.is_prefix_of(known.path)
   claim @history.stands_for(record, @lineage_path)
 
-  @history.list_names(record, edit @new_names)
+  @history.records.list_names(record, edit @new_names)
   @lineage.enter(@new_names)
   @lineage_records.push(record)
   @lineage_path = proof_only(@lineage_path + [@new_names])

@@ -11,6 +11,7 @@ import ./element { Element }
 import ./history { Added, History }
 import ./marks
 import ./names
+import ./records
 import ./relevance
 import ./sheet { Parts }
 
@@ -103,7 +104,7 @@ pub inline fn Withheld.enter(
   proof reading_loses_only_idle(parts, element, all else kept, kept)
   if all is some(found) and found != kept {
     if @doubts.is_empty() { @checks = 0 }
-    open.list_names(open.record_at(depth), edit @its_names)
+    open.records.list_names(open.record_at(depth), edit @its_names)
     @its_names.extend(found)
     add_doubts(parts, depth, kept, found, @its_names, proof_only(whole), edit @doubts)
   }
@@ -208,7 +209,7 @@ pub inline fn Withheld.settle(edit self, parts: Parts, edit open: History) {
   claim never panics
   claim terminates
   claim @recorded == open.path and open.fits(parts.names)
-  claim history.only_adds(old open.known, open.known)
+  claim records.only_adds(old open.records.known, open.records.known)
   claim relevance.is_enough(parts, @recorded, @path)
 
   if not @doubts.is_empty() and @may_matter(parts, open) { @put_back(parts, edit open) }
@@ -226,7 +227,7 @@ fn Withheld.may_matter(edit self, parts: Parts, open: History) -> Bool {
   prove parts.uses.has_listed(@doubts[0].added.mark)
   prove parts.uses.is_complete(parts.tree, parts.conditions)
   depth = open.depth() - 1
-  open.list_names(open.current, edit @its_names)
+  open.records.list_names(open.current, edit @its_names)
   for doubt in @doubts {
     if doubt.added.depth == depth { @its_names.push(doubt.added.mark) }
   }
@@ -246,7 +247,7 @@ fn Withheld.put_back(edit self, parts: Parts, edit open: History) {
   claim never panics
   claim terminates
   claim @recorded == open.path and open.fits(parts.names) and @doubts.is_empty()
-  claim history.only_adds(old open.known, open.known)
+  claim records.only_adds(old open.records.known, open.records.known)
 
   in_doubt = @doubts.map(doubt => doubt.added)
   open.add_marks(in_doubt, proof_only(parts.names))
