@@ -18,9 +18,6 @@ pub const most_bytes = alignment * slots.item_limit
 // An element's hash, and the first record that seems to have it, or else the outside.
 data Guess { hash: u32, record: Int }
 
-// A mark for the open element at a depth, and how many of that element's marks come before it.
-pub data Added { depth: Size, place: Size, mark: u32 }
-
 pub type History {
   pub readonly records: Records,
   slots: Slots,
@@ -159,7 +156,7 @@ pub inline fn History.enter_known_path(
   path_marks: read Marks?,
   prepare: fn(u32),
 ) {
-  proved require if path_marks is some(all) { all.lists.size == path.size }
+  proved require if path_marks is some(given) { given.lists.size == path.size }
   claim never panics
   claim @depth() <= path.size and every sheet_names: Names {
     if @is_named_by(sheet_names) { are_named(@path, path, path_marks, sheet_names) }
@@ -212,109 +209,6 @@ pub fn History.enter_new(edit self, spelling: Spelling?, its_names: [u32]) {
   }
 }
 
-// Gives the open elements more marks. From the first that gets any, they're left and entered again.
-pub fn History.add_marks(edit self, all: [Added], sheet_names: ProofOnly<Names>) {
-  proved require @fits(sheet_names),
-    every added in all {
-      added.depth < @depth() and names.universal < added.mark < sheet_names.count()
-    }
-
-  proved require every j in 0..all.size {
-    every i in 0..j { all[i].depth <= all[j].depth }
-  }
-
-  claim never panics
-  claim terminates
-  claim @fits(sheet_names) and records.only_adds(old @records.known, @records.known)
-  claim @path.size == old @path.size and has_added(old @path, @path, all, @path.size)
-
-  first = all.first()?.depth else return
-  open = List.filled_by(@depth() - first, i => @record_at(first + i))
-  prove every i, record in open { (old self).stands_for(record, (old @path)[..first + i + 1]) }
-  while @depth() > first {
-    invariant first <= @path.size and @path.is_prefix_of(old @path)
-
-    @leave()
-  }
-
-  var end = 0
-  for i, record in open {
-    invariant @fits(sheet_names) and records.only_adds(old @records.known, @records.known)
-    invariant @path.size == first + i and has_added(old @path, @path, all, first + i)
-    invariant 0 <= end <= all.size
-      and every k, added in all { (k < end) == (added.depth < first + i) }
-
-    start = end
-    while end < all.size and all[end].depth == first + i {
-      invariant start <= end <= all.size and every k in start..end { all[k].depth == first + i }
-
-      end += 1
-    }
-
-    prove every name: u32 {
-      is_added(all, first + i, name) == any added in all[start..end] { added.mark == name }
-    }
-
-    prove @records.known[record].names == (old @path)[first + i]
-    @enter_again(record, all[start..end], sheet_names)
-  }
-}
-
-// Enters an element that has a record's text and names, and some more marks.
-fn History.enter_again(edit self, record: Int, all: [Added], sheet_names: ProofOnly<Names>) {
-  spec known = (old @records.known)[record]
-  proved require @records.known.get(record) is some(found) and found.path.size > 0
-  proved require @fits(sheet_names),
-    every added in all { names.universal < added.mark < sheet_names.count() }
-  claim never panics
-  claim terminates
-  claim @fits(sheet_names) and records.only_adds(old @records.known, @records.known)
-  claim @path.size == old @path.size + 1 and (old @path).is_prefix_of(@path)
-  claim every name: u32 {
-    @path[old @path.size].has(name)
-      == (known.names.has(name) or any added in all { added.mark == name })
-  }
-
-  var before = List<u32>()
-  @records.list_names(record, edit before)
-
-  // A record that was too long to be found again kept no spelling, so its new one has none either.
-  spelling = @records.spelling_of(record, before) else {
-    @enter_new(none, with_added(before, all))
-    return
-  }
-
-  // The records may move as one is added, so the text is copied out of them.
-  (kind, classes) = (copy spelling.kind, copy spelling.classes)
-  its_marks = with_added(spelling.marks, all)
-  its_names = its_marks + before[spelling.marks.size..]
-  prove before == spelling.marks + before[spelling.marks.size..]
-  prove every name: u32 {
-    its_names.has(name) == (before.has(name) or any added in all { added.mark == name })
-  }
-
-  prove every name in its_names { names.universal < name < sheet_names.count() }
-  prove before[spelling.marks.size..] == sheet_names.of(kind, classes)
-  fuller = Spelling { kind, classes, marks: its_marks }
-  if not @enter_known(fuller) { @enter_new(fuller, its_names) }
-  prove @path == old @path + [its_names]
-}
-
-// Each goes where it would have been if it had never been left out, so the record is found again.
-fn with_added(own: [u32], all: [Added]) -> List<u32> {
-  claim never panics
-  claim every name: u32 {
-    result.has(name) == (own.has(name) or any added in all { added.mark == name })
-  }
-
-  var found = copy own
-  for added in reverse all {
-    if not found.has(added.mark) { found.insert(min(added.place, found.size), added.mark) }
-  }
-
-  found
-}
-
 // Forgets every look, and every element that isn't open.
 pub fn History.forget_closed(edit self) {
   claim never panics
@@ -347,7 +241,7 @@ pub fn History.forget_closed(edit self) {
 // Most of a path's time would go on waiting for memory: for each element's text, then for its slot
 // and then for its record. So each of those is requested for the whole path before any is needed.
 inline fn History.guess_path(edit self, path: [Element], path_marks: read Marks?) {
-  proved require if path_marks is some(all) { all.lists.size == path.size }
+  proved require if path_marks is some(given) { given.lists.size == path.size }
   claim never panics
   claim @guesses.size == path.size and every guess in @guesses { @records.known.has(guess.record) }
 
@@ -371,7 +265,7 @@ inline fn History.guess_path(edit self, path: [Element], path_marks: read Marks?
 }
 
 inline fn marks_at(path_marks: read Marks?, depth: Int) -> [u32] {
-  if path_marks is some(all) { all.at(depth) } else { [] }
+  if path_marks is some(given) { given.at(depth) } else { [] }
 }
 
 inline fn History.find_child(self, hash: u32, spelling: Spelling) -> Int? {
@@ -420,20 +314,7 @@ pub spec fn are_named(
 ) -> Bool {
   entered.size <= path.size and every depth, own in entered {
     own
-      == (if path_marks is some(all) { all.lists.get(depth) else [] } else { [] })
+      == (if path_marks is some(given) { given.lists.get(depth) else [] } else { [] })
         + sheet_names.of(path[depth].kind, path[depth].classes)
   }
-}
-
-// Whether each of the first elements has just the names that it had, and those added at its depth.
-pub spec fn has_added(before: [List<u32>], after: [List<u32>], all: [Added], count: Int) -> Bool {
-  count <= min(before.size, after.size) and every depth in 0..count {
-    every name: u32 {
-      after[depth].has(name) == (before[depth].has(name) or is_added(all, depth, name))
-    }
-  }
-}
-
-spec fn is_added(all: [Added], depth: Int, name: u32) -> Bool {
-  any added in all { added.depth == depth and added.mark == name }
 }

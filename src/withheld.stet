@@ -8,9 +8,10 @@
 part proofs/withheld
 
 import ./element { Element }
-import ./history { Added, History }
+import ./history { History }
 import ./marks
 import ./names
+import ./putting_back { Added }
 import ./records
 import ./relevance
 import ./sheet { Parts }
@@ -250,7 +251,7 @@ fn Withheld.put_back(edit self, parts: Parts, edit open: History) {
   claim records.only_adds(old open.records.known, open.records.known)
 
   in_doubt = @doubts.map(doubt => doubt.added)
-  open.add_marks(in_doubt, proof_only(parts.names))
+  putting_back.add_marks(edit open, in_doubt, proof_only(parts.names))
   proof none_are_left(@doubts, in_doubt, parts, @recorded, open.path, @path)
   for added in in_doubt { @is_kept[added.mark / 2] = true }
   @doubts.clear()

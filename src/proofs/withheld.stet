@@ -152,7 +152,7 @@ proof fn none_are_left(
 ) {
   require are_about(doubts, parts, path), account_for(doubts, parts, before, path)
   require in_doubt.size == doubts.size, every i, doubt in doubts { in_doubt[i] == doubt.added }
-  require history.has_added(before, after, in_doubt, before.size), after.size == before.size
+  require putting_back.has_added(before, after, in_doubt, before.size), after.size == before.size
   claim account_for([], parts, after, path)
 }
 
