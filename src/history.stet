@@ -156,7 +156,7 @@ pub inline fn History.enter_known_path(
   path_marks: read Marks?,
   prepare: fn(u32),
 ) {
-  proved require if path_marks is some(given) { given.lists.size == path.size }
+  proved require if path_marks is some(given) { given.kept_lists.size == path.size }
   claim never panics
   claim @depth() <= path.size and every sheet_names: Names {
     if @is_named_by(sheet_names) { are_named(@path, path, path_marks, sheet_names) }
@@ -241,7 +241,7 @@ pub fn History.forget_closed(edit self) {
 // Most of a path's time would go on waiting for memory: for each element's text, then for its slot
 // and then for its record. So each of those is requested for the whole path before any is needed.
 inline fn History.guess_path(edit self, path: [Element], path_marks: read Marks?) {
-  proved require if path_marks is some(given) { given.lists.size == path.size }
+  proved require if path_marks is some(given) { given.kept_lists.size == path.size }
   claim never panics
   claim @guesses.size == path.size and every guess in @guesses { @records.known.has(guess.record) }
 
@@ -265,7 +265,7 @@ inline fn History.guess_path(edit self, path: [Element], path_marks: read Marks?
 }
 
 inline fn marks_at(path_marks: read Marks?, depth: Int) -> [u32] {
-  if path_marks is some(given) { given.at(depth) } else { [] }
+  if path_marks is some(given) { given.kept_at(depth) } else { [] }
 }
 
 inline fn History.find_child(self, hash: u32, spelling: Spelling) -> Int? {
@@ -314,7 +314,7 @@ pub spec fn are_named(
 ) -> Bool {
   entered.size <= path.size and every depth, own in entered {
     own
-      == (if path_marks is some(given) { given.lists.get(depth) else [] } else { [] })
+      == (if path_marks is some(given) { given.kept_lists.get(depth) else [] } else { [] })
         + sheet_names.of(path[depth].kind, path[depth].classes)
   }
 }

@@ -1,5 +1,8 @@
 // The marks of some elements: the names that their ids, states and attributes have in a sheet.
 // Whatever no selector mentions has no name, so nothing that comes after this can be slowed by it.
+//
+// Each element's marks are divided into those that go in its record, and those that are left out in
+// case they don't matter. withheld.stet keeps track of the second sort.
 
 part proofs/marks
 
@@ -7,49 +10,78 @@ import ./element { Element }
 import ./gates { Gates }
 import ./names { Names }
 import ./sheet { Parts }
-import ./uses { Uses }
-import ./withheld { Withheld }
 
 // Each mark that's left out is weighed against its element's others, so an element that has more
 // than this many keeps them all.
 const most_left_out = 64
 
+// A mark that stays out of its element's record for now, and how many kept ones come before it.
+pub data LeftOut { mark: u32, place: Size }
+
+// One element's marks. Only the kept ones go in its record.
+pub data Divided { kept: [u32] = [], left_out: [LeftOut] = [] }
+
+// Where an element's marks start in each list.
+data Start { kept: Size = 0, left_out: Size = 0 }
+
 pub type Marks {
-  // The marks of each element in turn, and where each element's start, followed by their total.
-  found: List<u32>,
-  starts: List<Int>,
+  // The marks of each element in turn, and where each element's start, followed by their totals.
+  kept: List<u32> = [],
+  left_out: List<LeftOut> = [],
+  starts: List<Start> = [Start {}],
+  // The marks of the element that's being read, before they're divided.
+  found: List<u32> = [],
   // Whether each of the sheet's names is that of an attribute that has been read. They're all false
   // between elements.
   is_seen: List<Bool>,
-  pub readonly lists: ProofOnly<List<List<u32>>>,
+  pub readonly kept_lists: ProofOnly<List<List<u32>>> = proof_only([]),
+  pub readonly left_out_lists: ProofOnly<List<List<LeftOut>>> = proof_only([]),
 }
   claim every is_seen in @is_seen { not is_seen }
-  claim @starts.size == @lists.size + 1 and @starts.last() == @found.size
-  claim every i, list in @lists {
-    0 <= @starts[i] <= @starts[i + 1] <= @found.size and @found[@starts[i]..@starts[i + 1]] == list
+  claim @starts.size == @kept_lists.size + 1 and @left_out_lists.size == @kept_lists.size
+  claim @starts.last() == Start { kept: @kept.size, left_out: @left_out.size }
+  claim every i, list in @kept_lists {
+    @starts[i].kept <= @starts[i + 1].kept <= @kept.size
+      and @kept[@starts[i].kept..@starts[i + 1].kept] == list
+  }
+  claim every i, list in @left_out_lists {
+    @starts[i].left_out <= @starts[i + 1].left_out <= @left_out.size
+      and @left_out[@starts[i].left_out..@starts[i + 1].left_out] == list
   }
 
 pub fn Marks.new(name_count: Size) -> Marks {
   claim result.name_count() == name_count
 
-  Marks { found: [], starts: [0], is_seen: List.filled(name_count, false), lists: proof_only([]) }
+  Marks { is_seen: List.filled(name_count, false) }
 }
 
 pub spec fn Marks.name_count(self) -> Int { @is_seen.size }
 
-pub spec fn Marks.are_of(self, elements: [Element], sheet_names: Names, gates: Gates) -> Bool {
-  @lists.size == elements.size
-    and every i, element in elements { are_enough(@lists[i], element, sheet_names, gates) }
-}
-
-// Whether these are an element's marks, apart from any that the gates cut off.
-pub spec fn are_enough(found: [u32], element: Element, sheet_names: Names, gates: Gates) -> Bool {
+// Whether these are an element's marks, apart from any that the gates cut off, and only those whose
+// uses are listed are left out.
+pub spec fn are_read(parts: Parts, element: Element, kept: [u32], left_out: [LeftOut]) -> Bool {
   opaque
 
-  are_among(found, 0, of(element, sheet_names), element, sheet_names, gates)
+  claim if result {
+    every mark in kept { names.universal < mark < parts.names.count() }
+  }
+
+  own = of(element, parts.names)
+  kind_and_classes = parts.names.of(element.kind, element.classes)
+  (every mark in kept { own.has(mark) })
+    and (every other in left_out { own.has(other.mark) and parts.uses.has_listed(other.mark) })
+    and every mark in own {
+      kept.has(mark)
+        or is_left_out(left_out, mark)
+        or parts.gates.cut_off(parts.names, kind_and_classes, mark)
+    }
 }
 
-// The same, for those from `start` on and some of the element's.
+pub spec fn is_left_out(left_out: [LeftOut], mark: u32) -> Bool {
+  any other in left_out { other.mark == mark }
+}
+
+// Whether the marks from `start` on are those in `own`, apart from any that the gates cut off.
 spec fn are_among(
   found: [u32],
   start: Int,
@@ -75,89 +107,131 @@ pub inline fn are_absent(element: Element) -> Bool {
   element.id.is_empty() & element.states.is_empty() & element.attributes.is_empty()
 }
 
-// Replaces the marks with those of these elements.
-pub fn Marks.read(edit self, sheet_names: Names, gates: Gates, elements: [Element]) {
-  proved require sheet_names.is_valid(), @name_count() == sheet_names.count()
-  proved require gates.is_whole(sheet_names.count())
+// Replaces the marks with those of these elements. A mark is left out if the sheet lists its uses,
+// unless it has ever been put back.
+pub fn Marks.read(edit self, parts: Parts, is_put_back: [Bool], elements: [Element]) {
+  proved require parts.is_valid(), @name_count() == parts.names.count()
+  proved require is_put_back.size == parts.uses.word_count()
   claim never panics
   claim terminates
-  claim @name_count() == sheet_names.count()
-  claim @are_of(elements, sheet_names, gates)
+  claim @name_count() == parts.names.count() and @kept_lists.size == elements.size
+  claim every i, element in elements { @has_read(parts, element, i) }
 
-  @found.clear()
-  @starts.clear()
-  @starts.push(0)
-  @lists = proof_only([])
-  for element in elements {
-    spec start = @found.size
-    if not element.id.is_empty() {
-      add(sheet_names.find_mark(names.id_qualifier, element.id), edit @found)
+  @clear()
+  for done, element in elements {
+    invariant @kept_lists.size == done and every i in 0..done { @has_read(parts, elements[i], i) }
+
+    spec start = Start { kept: @kept.size, left_out: @left_out.size }
+    if not are_absent(element) {
+      list(element, parts.names, parts.gates, edit @is_seen, edit @found)
+      divide(@found, parts, is_put_back, edit @kept, edit @left_out)
     }
 
-    add_states(element.states, sheet_names, edit @found)
-    spec middle = @found
-    add_attributes(element, sheet_names, gates, edit @is_seen, edit @found)
-    proof join(middle, @found, start, element, sheet_names, gates)
-    @starts.push(@found.size)
-    @lists = proof_only(@lists + [@found[start..]])
+    @starts.push(Start { kept: @kept.size, left_out: @left_out.size })
+    @kept_lists = proof_only(@kept_lists + [@kept[start.kept..]])
+    @left_out_lists = proof_only(@left_out_lists + [@left_out[start.left_out..]])
+    proof dividing_loses_none(
+      parts,
+      element,
+      if are_absent(element) { [] } else { @found },
+      @kept_lists[done],
+      @left_out_lists[done],
+    )
   }
 }
 
-// If any of the marks should be withheld, moves them all to `unfiltered`, keeps the others, and
-// returns true.
-pub inline fn Marks.leave_out(
-  edit self,
-  edit unfiltered: Marks,
-  withheld: Withheld,
-  parts: Parts,
-) -> Bool {
-  proved require identical(parts, withheld.parts)
-  claim never panics
-  claim @name_count() == (old self).name_count() and @lists.size == old @lists.size
-  claim if result { unfiltered.lists == old @lists } else { @lists == old @lists }
-  claim every i, kept in @lists { lacks_only_listed(kept, (old @lists)[i], parts.uses) }
+pub spec fn Marks.has_read(self, parts: Parts, element: Element, index: Int) -> Bool {
+  @kept_lists.get(index) is some(kept)
+    and @left_out_lists.get(index) is some(left_out)
+    and are_read(parts, element, kept, left_out)
+}
 
-  if not @found.any(mark => withheld.leaves_out(parts, mark)) { return false }
-  swap(edit @found, edit unfiltered.found)
-  swap(edit @starts, edit unfiltered.starts)
-  unfiltered.lists = proof_only(@lists)
-  @found.clear()
+inline fn Marks.clear(edit self) {
+  claim @kept_lists.is_empty()
+
+  @kept.clear()
+  @left_out.clear()
   @starts.clear()
-  @starts.push(0)
-  @lists = proof_only([])
-  for index in 0..unfiltered.starts.size - 1 {
-    spec start = @found.size
-    add_kept(unfiltered.at(index), withheld, parts, edit @found)
-    @starts.push(@found.size)
-    @lists = proof_only(@lists + [@found[start..]])
+  @starts.push(Start {})
+  (@kept_lists, @left_out_lists) = (proof_only([]), proof_only([]))
+}
+
+// Adds each of an element's marks to one list or the other.
+inline fn divide(
+  found: [u32],
+  parts: Parts,
+  is_put_back: [Bool],
+  edit kept: List<u32>,
+  edit left_out: List<LeftOut>,
+) {
+  proved require is_put_back.size == parts.uses.word_count()
+  claim never panics
+  claim (old kept).is_prefix_of(kept) and (old left_out).is_prefix_of(left_out)
+  claim are_parts_of(found, kept[old kept.size..], left_out[old left_out.size..])
+  claim every other in left_out[old left_out.size..] { parts.uses.has_listed(other.mark) }
+
+  start = kept.size
+  for done, mark in found {
+    invariant (old kept).is_prefix_of(kept) and (old left_out).is_prefix_of(left_out)
+    invariant are_parts_of(found[..done], kept[start..], left_out[old left_out.size..])
+    invariant every other in left_out[old left_out.size..] { parts.uses.has_listed(other.mark) }
+
+    if found.size <= most_left_out and parts.uses.lists(mark) and not is_put_back[mark / 2] {
+      left_out.push(LeftOut { mark, place: kept.size - start })
+    } else {
+      kept.push(mark)
+    }
+  }
+}
+
+spec fn are_parts_of(found: [u32], kept: [u32], left_out: [LeftOut]) -> Bool {
+  (every mark in kept { found.has(mark) })
+    and (every other in left_out { found.has(other.mark) })
+    and every mark in found { kept.has(mark) or is_left_out(left_out, mark) }
+}
+
+// Returns the marks of one of the elements that were read.
+pub inline fn Marks.at(self, index: Int) -> Divided {
+  proved require 0 <= index < @kept_lists.size
+  claim never panics
+  claim result.kept == @kept_lists[index] and result.left_out == @left_out_lists[index]
+
+  left_out = @left_out[@starts[index].left_out..@starts[index + 1].left_out]
+  Divided { kept: @kept_at(index), left_out }
+}
+
+pub inline fn Marks.kept_at(self, index: Int) -> [u32] {
+  proved require 0 <= index < @kept_lists.size
+  claim never panics
+  claim result == @kept_lists[index]
+
+  @kept[@starts[index].kept..@starts[index + 1].kept]
+}
+
+// Replaces `found` with an element's marks, apart from any that the gates cut off.
+inline fn list(
+  element: Element,
+  sheet_names: Names,
+  gates: Gates,
+  edit is_seen: [Bool],
+  edit found: List<u32>,
+) {
+  proved require sheet_names.is_valid(), is_seen.size == sheet_names.count()
+  proved require gates.is_whole(sheet_names.count()), every seen in is_seen { not seen }
+  claim never panics
+  claim terminates
+  claim every seen in is_seen { not seen }
+  claim are_among(found, 0, of(element, sheet_names), element, sheet_names, gates)
+
+  found.clear()
+  if not element.id.is_empty() {
+    add(sheet_names.find_mark(names.id_qualifier, element.id), edit found)
   }
 
-  true
-}
-
-inline fn add_kept(own: [u32], withheld: Withheld, parts: Parts, edit found: List<u32>) {
-  proved require identical(parts, withheld.parts)
-  claim never panics
-  claim (old found).is_prefix_of(found)
-    and lacks_only_listed(found[old found.size..], own, parts.uses)
-
-  for mark in own {
-    if own.size > most_left_out or not withheld.leaves_out(parts, mark) { found.push(mark) }
-  }
-}
-
-pub spec fn lacks_only_listed(kept: [u32], own: [u32], uses: Uses) -> Bool {
-  (every mark in kept { own.has(mark) })
-    and every mark in own { kept.has(mark) or uses.has_listed(mark) }
-}
-
-// Returns the marks of one of those elements.
-pub inline fn Marks.at(self, index: Int) -> [u32] {
-  proved require 0 <= index < @lists.size
-  claim never panics
-  claim result == @lists[index]
-
-  @found[@starts[index]..@starts[index + 1]]
+  add_states(element.states, sheet_names, edit found)
+  spec middle = found
+  add_attributes(element, sheet_names, gates, edit is_seen, edit found)
+  proof join(middle, found, element, sheet_names, gates)
 }
 
 inline fn add_states(states: [u8], sheet_names: Names, edit found: List<u32>) {

@@ -1,5 +1,5 @@
-import ./helpers { names_in }
-import ./names { Numbering }
+import ./sheet
+import ../tests/sheets { numbered, sheet_of }
 
 const mentioned: List<(Text, Text)> = [
   (names.id_qualifier, "a"),
@@ -12,17 +12,17 @@ const mentioned: List<(Text, Text)> = [
 
 // Returns each element's marks, as indexes in `mentioned`.
 fn marks_of(elements: [Element]) -> List<List<Int>> {
-  var numbering = Numbering.new(), bytes = List<u8>()
-  given = mentioned.map(((qualifier, text)) => u32(numbering.mark(qualifier, text)))
-  _ = numbering.write(edit bytes)
-  sheet_names = names_in(bytes)
-  var marks = Marks.new(sheet_names.count())
-  marks.read(sheet_names, Gates.empty(), [
-    Element { kind: "earlier", id: "a", attributes: [("a", "1")] },
-  ])
-  marks.read(sheet_names, Gates.empty(), elements)
+  compiled = sheet_of(["#a", ":a", ":b", "[a]", "[a=1]", "[a=2]"])
+  parts = sheet.parts_of(compiled)
+  given = mentioned.filter_map(((qualifier, text)) => parts.names.find_mark(qualifier, text))
+
+  // Once they've all been put back, none is left out.
+  is_put_back = List.filled(parts.uses.word_count(), true)
+  var marks = Marks.new(parts.names.count())
+  marks.read(parts, is_put_back, [Element { kind: "earlier", id: "a", attributes: [("a", "1")] }])
+  marks.read(parts, is_put_back, elements)
   List.filled_by(elements.size, i => {
-    marks.at(i).map(mark => given.find(mark) else panic("only those were numbered"))
+    marks.at(i).kept.map(mark => given.find(mark) else panic("only those were numbered"))
   })
 }
 
@@ -46,4 +46,22 @@ test "the first of an attribute's values counts, even if no selector mentions it
     Element { kind: "p", attributes: [("a", "2"), ("b", ""), ("a", "1")] },
     Element { kind: "p", attributes: [("a", "3"), ("a", "1")] },
   ]) == [[3, 5], [3]]
+}
+
+test "a mark that's left out knows its place, and an element with too many leaves none out" {
+  compiled = sheet_of(numbered(":sN", most_left_out + 1))
+  parts = sheet.parts_of(compiled)
+  states = numbered("sN", most_left_out + 1)
+  given = states.filter_map(state => parts.names.find_mark(names.state_qualifier, state))
+  texts = [3, most_left_out, most_left_out + 1].map(count => states[..count].join(" "))
+  var marks = Marks.new(parts.names.count()), elements = List<Element>()
+  for text in texts { elements.push(Element { kind: "p", states: text }) }
+  is_put_back = List.filled_by(parts.uses.word_count(), word => word != given[1] / 2)
+  marks.read(parts, is_put_back, elements)
+  expect marks.at(0).kept == [given[0], given[2]]
+  for i in 0..2 {
+    expect marks.at(i).left_out == [LeftOut { mark: given[1], place: 1 }]
+  }
+
+  expect marks.at(2).kept == given and marks.at(2).left_out.is_empty()
 }

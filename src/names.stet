@@ -138,8 +138,9 @@ pub fn Names.find(self, role: Role, word: [u8]) -> Int? {
   name_of(role, try @index.find(hash(word), number => @words.at(number) == word))
 }
 
-// Returns none for a mark that no selector mentions.
-pub fn Names.find_mark(self, qualifier: [u8], text: [u8]) -> u32? {
+// Returns none for a mark that no selector mentions. It's inline so that a constant qualifier is
+// hashed when the program is built.
+pub inline fn Names.find_mark(self, qualifier: [u8], text: [u8]) -> u32? {
   proved require @is_valid()
   claim never panics
   claim terminates

@@ -7,7 +7,7 @@ import ./element { Element }
 import ./history { History }
 import ./lineage { Lineage }
 import ./looks { Looks }
-import ./marks { Marks }
+import ./marks { Divided, Marks }
 import ./matches { Matches }
 import ./records { Spelling }
 import ./room
@@ -22,6 +22,9 @@ const default_cache_bytes = 128 << 20
 // so make one for many elements. Each thread needs its own.
 pub type Resolver {
   parts: Parts,
+  // The names of each element that has been entered and not left, outermost first. The history's
+  // own path is the same, but for the marks that are left out of its records.
+  path: ProofOnly<List<List<u32>>>,
   history: History,
   matches: Matches,
   looks: Looks,
@@ -39,16 +42,14 @@ pub type Resolver {
   spare_set: List<u64>,
   cascade: Cascade,
   winning_bids: List<Bid>,
-  // The marks of the element or the path that's being entered, apart from any that are withheld. If
-  // some are, `all_marks` has those too.
+  // The marks of the element or the path that's being entered.
   marks: Marks,
-  all_marks: Marks,
   withheld: Withheld,
   // The names of the element that's being entered.
   new_names: List<u32>,
 }
   claim @parts.is_valid() and @history.is_named_by(@parts.names)
-  claim identical(@withheld.parts, @parts) and @withheld.recorded == @history.path
+  claim @withheld.accounts_for(@parts, @history.path, @path)
   claim @marks.name_count() == @parts.names.count()
   claim @lineage.name_count() == @parts.names.count() and @lineage.shows(@lineage_path)
   claim @lineage_records.size == @lineage_path.size and every depth, record in @lineage_records {
@@ -73,13 +74,14 @@ pub type Resolver {
 pub fn Resolver.new(compiled: Sheet, cache_bytes: Size = default_cache_bytes) -> Resolver {
   claim never panics
   claim terminates
-  claim identical(result.parts, sheet.parts_of(compiled)) and result.withheld.path.is_empty()
+  claim identical(result.parts, sheet.parts_of(compiled)) and result.path.is_empty()
 
   parts = sheet.parts_of(compiled)
   empty = Lineage.new(parts.names.count())
   search = Search.new(parts.tree, empty)
   Resolver {
     parts,
+    path: proof_only([]),
     history: History.new(parts.names.count()),
     matches: Matches.new(),
     looks: Looks.new(parts.styles),
@@ -94,7 +96,6 @@ pub fn Resolver.new(compiled: Sheet, cache_bytes: Size = default_cache_bytes) ->
     cascade: Cascade.new(parts.styles),
     winning_bids: [],
     marks: Marks.new(parts.names.count()),
-    all_marks: Marks.new(0),
     withheld: Withheld.new(parts),
     new_names: [],
   }
@@ -105,14 +106,14 @@ pub fn Resolver.new(compiled: Sheet, cache_bytes: Size = default_cache_bytes) ->
 pub fn Resolver.resolve(edit self, path: [Element]) -> List<Winner> {
   claim never panics except [room.exhausted]
   claim terminates
-  claim @withheld.path == marks.names_along(path, @parts.names)
-  claim appearance.is_right(result, @parts, @withheld.path)
+  claim @path == marks.names_along(path, @parts.names)
+  claim appearance.is_right(result, @parts, @path)
 
   // The copy for a path with no ids, states or attributes has no loops over marks.
   if path.all(element => marks.are_absent(element)) {
     @enter_plain_path(path)
   } else {
-    @enter_path(path)
+    @enter_marked_path(path)
   }
 
   @appearance()
@@ -123,14 +124,16 @@ pub fn Resolver.resolve(edit self, path: [Element]) -> List<Winner> {
 pub inline fn Resolver.enter(edit self, element: Element) {
   claim never panics
   claim terminates
-  claim @withheld.path == old @withheld.path + [marks.names_of(element, @parts.names)]
+  claim @path == old @path + [marks.names_of(element, @parts.names)]
 
   if not marks.are_absent(element) {
-    @enter_by_marks(element)
+    @enter_marked(element)
   } else if @history.enter_known(Spelling.of(element)) {
-    @withheld.enter_plain(proof_only([marks.names_of(element, @parts.names)]))
+    spec entered = [marks.names_of(element, @parts.names)]
+    proof @withheld.needs_no_doubts(@parts, old @history.path, @path, entered)
+    @path = proof_only(@path + entered)
   } else {
-    @enter_new_plain(element)
+    @enter_new(element, none)
   }
 }
 
@@ -138,10 +141,10 @@ pub inline fn Resolver.enter(edit self, element: Element) {
 pub fn Resolver.leave(edit self) {
   require @depth() > 0
   claim never panics
-  claim @withheld.path == (old @withheld.path)[..(old self).depth() - 1]
+  claim @path == (old @path)[..(old self).depth() - 1]
 
+  @withheld.leave_to(proof_only(@parts), @history.path, @depth() - 1, edit @path)
   @history.leave()
-  @withheld.leave_to(@history.depth())
 }
 
 // How many elements have been entered and not left.
@@ -152,13 +155,13 @@ pub fn Resolver.depth(self) -> Size { @history.depth() }
 pub inline fn Resolver.appearance(edit self) -> List<Winner> {
   claim never panics except [room.exhausted]
   claim terminates
-  claim @withheld.path == old @withheld.path
-  claim appearance.is_right(result, @parts, @withheld.path)
+  claim @path == old @path
+  claim appearance.is_right(result, @parts, @path)
 
-  @withheld.settle(@parts, edit @history)
+  @withheld.settle(@parts, edit @history, @path)
   if @history.look() == looks.unknown { @work_out_look() }
-  proof appearance.needs_only_enough(@parts, @history.path, @withheld.path)
-  prove appearance.win(@looks.added[@history.look()], @parts, @withheld.path)
+  proof appearance.needs_only_enough(@parts, @history.path, @path)
+  prove appearance.win(@looks.added[@history.look()], @parts, @path)
   @looks.winners(@history.look())
 }
 
@@ -166,107 +169,76 @@ inline fn Resolver.enter_plain_path(edit self, path: [Element]) {
   proved require every element in path { marks.of(element, @parts.names).is_empty() }
   claim never panics
   claim terminates
-  claim @withheld.path == marks.names_along(path, @parts.names)
+  claim @path == marks.names_along(path, @parts.names)
 
+  @withheld.leave_to(proof_only(@parts), @history.path, 0, edit @path)
   @history.enter_known_path(path, none, look => @looks.prefetch(look))
-  prove @history.path == marks.names_along(path[..@history.depth()], @parts.names)
-  @withheld.leave_to(0)
-  @withheld.enter_plain(proof_only(@history.path))
+  proof @withheld.needs_no_doubts(@parts, [], [], @history.path)
+  @path = @history.path
   for depth in @depth()..path.size {
-    invariant @withheld.path == marks.names_along(path[..depth], @parts.names)
+    invariant @path == marks.names_along(path[..depth], @parts.names)
 
-    @enter_new_plain(path[depth])
+    @enter_new(path[depth], none)
   }
 }
 
-inline fn Resolver.enter_path(edit self, path: [Element]) {
+inline fn Resolver.enter_marked_path(edit self, path: [Element]) {
   claim never panics
   claim terminates
-  claim @withheld.path == marks.names_along(path, @parts.names)
+  claim @path == marks.names_along(path, @parts.names)
 
-  has_left_out = @read_marks(path)
+  @marks.read(@parts, @withheld.is_put_back, path)
+  @withheld.leave_to(proof_only(@parts), @history.path, 0, edit @path)
   @history.enter_known_path(path, @marks, look => @looks.prefetch(look))
-  @withheld.leave_to(0)
   for depth in 0..@history.depth() {
-    invariant @withheld.path == marks.names_along(path[..depth], @parts.names)
-    invariant @withheld.recorded == @history.path[..depth] and identical(@withheld.parts, @parts)
+    invariant @path == marks.names_along(path[..depth], @parts.names)
+    invariant @withheld.accounts_for(@parts, @history.path[..depth], @path)
 
-    all = if has_left_out { some(@all_marks.at(depth)) } else { none }
-    @withheld.enter(@parts, @history, depth, proof_only(path[depth]), @marks.at(depth), all)
+    @withheld.enter(@parts, @history, depth, proof_only(path[depth]), @marks.at(depth), edit @path)
   }
 
   for depth in @depth()..path.size {
-    invariant @withheld.path == marks.names_along(path[..depth], @parts.names)
+    invariant @path == marks.names_along(path[..depth], @parts.names)
 
-    @enter_new(path[depth], depth, has_left_out)
+    @enter_new(path[depth], depth)
   }
 }
 
-fn Resolver.enter_by_marks(edit self, element: Element) {
+fn Resolver.enter_marked(edit self, element: Element) {
   claim never panics
   claim terminates
-  claim @withheld.path == old @withheld.path + [marks.names_of(element, @parts.names)]
+  claim @path == old @path + [marks.names_of(element, @parts.names)]
 
-  has_left_out = @read_marks([element])
-  if @history.enter_known(Spelling.of(element, @marks.at(0))) {
-    all = if has_left_out { some(@all_marks.at(0)) } else { none }
-    @withheld.enter(@parts, @history, @history.depth() - 1, proof_only(element), @marks.at(0), all)
+  @marks.read(@parts, @withheld.is_put_back, [element])
+  (depth, its_marks) = (@depth(), @marks.at(0))
+  if @history.enter_known(Spelling.of(element, its_marks.kept)) {
+    @withheld.enter(@parts, @history, depth, proof_only(element), its_marks, edit @path)
   } else {
-    @enter_new(element, 0, has_left_out)
+    @enter_new(element, 0)
   }
 }
 
-// Returns whether any were left out.
-inline fn Resolver.read_marks(edit self, elements: [Element]) -> Bool {
+// Enters an element that has no record. It takes the element's index in `marks`, unless it has no
+// id, states or attributes.
+fn Resolver.enter_new(edit self, element: Element, index: Int?) {
+  proved require if index is some(at) {
+    @marks.has_read(@parts, element, at)
+  } else {
+    marks.of(element, @parts.names).is_empty()
+  }
+
   claim never panics
   claim terminates
-  claim @marks.lists.size == elements.size
-  claim every index, element in elements { @has_read(element, index, result) }
-
-  @marks.read(@parts.names, @parts.gates, elements)
-  @marks.leave_out(edit @all_marks, @withheld, @parts)
-}
-
-spec fn Resolver.has_read(self, element: Element, index: Int, has_left_out: Bool) -> Bool {
-  @marks.lists.get(index) is some(kept)
-    and (if has_left_out { @all_marks.lists.get(index) } else { some(kept) }) is some(all)
-    and withheld.are_read(@parts, element, all, kept)
-}
-
-// Enters an element that has no record, and whose marks are among those that have been read.
-fn Resolver.enter_new(edit self, element: Element, index: Int, has_left_out: Bool) {
-  proved require @has_read(element, index, has_left_out)
-  claim never panics
-  claim terminates
-  claim @withheld.path == old @withheld.path + [marks.names_of(element, @parts.names)]
+  claim @path == old @path + [marks.names_of(element, @parts.names)]
 
   @make_room()
-  kept = @marks.at(index)
-  proof withheld.are_names(
-    @parts,
-    element,
-    if has_left_out { @all_marks.lists[index] } else { kept },
-    kept,
-  )
+  depth = @depth()
+  its_marks = if index is some(at) { @marks.at(at) } else { Divided {} }
   @new_names.clear()
-  @new_names.extend(kept)
+  @new_names.extend(its_marks.kept)
   @parts.names.list(element.kind, element.classes, edit @new_names)
-  @history.enter_new(Spelling.of(element, kept), @new_names)
-  all = if has_left_out { some(@all_marks.at(index)) } else { none }
-  @withheld.enter(@parts, @history, @history.depth() - 1, proof_only(element), kept, all)
-}
-
-fn Resolver.enter_new_plain(edit self, element: Element) {
-  proved require marks.of(element, @parts.names).is_empty()
-  claim never panics
-  claim terminates
-  claim @withheld.path == old @withheld.path + [marks.names_of(element, @parts.names)]
-
-  @make_room()
-  @new_names.clear()
-  @parts.names.list(element.kind, element.classes, edit @new_names)
-  @history.enter_new(Spelling.of(element), @new_names)
-  @withheld.enter_plain(proof_only([@new_names]))
+  @history.enter_new(Spelling.of(element, its_marks.kept), @new_names)
+  @withheld.enter(@parts, @history, depth, proof_only(element), its_marks, edit @path)
 }
 
 fn Resolver.work_out_look(edit self) {

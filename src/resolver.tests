@@ -225,7 +225,7 @@ test "starts that begin with one another aren't listed for an element that their
 
   var resolver = Resolver.new(compiled)
   resolver.enter(Element { kind: "p", classes: "on", attributes: [("k", "a".repeat(100))] })
-  expect resolver.marks.at(0).size <= 1 and resolver.all_marks.at(0).size <= 1
+  expect resolver.marks.at(0).kept.size + resolver.marks.at(0).left_out.size <= 1
 }
 
 test "a mark that comes to matter is put where the next visit will look for it" {

@@ -9,7 +9,7 @@ part proofs/withheld
 
 import ./element { Element }
 import ./history { History }
-import ./marks
+import ./marks { Divided, LeftOut }
 import ./names
 import ./putting_back { Added }
 import ./records
@@ -31,126 +31,102 @@ pub type Withheld {
   // How many elements have been styled since there were last none.
   checks: Size,
   // Whether each word's mark has ever been put back.
-  is_kept: List<Bool>,
+  pub readonly is_put_back: List<Bool>,
   // The names of the element that's being looked at.
   its_names: List<u32>,
-  pub readonly parts: ProofOnly<Parts>,
-  // The names of each open element, outermost first, and those of them that are in its record.
-  pub readonly path: ProofOnly<List<List<u32>>>,
-  pub readonly recorded: ProofOnly<List<List<u32>>>,
 }
-  claim @parts.is_valid() and @is_kept.size == @parts.uses.word_count()
-  claim are_about(@doubts, @parts, @path)
-  claim account_for(@doubts, @parts, @recorded, @path)
+
+// Whether there's a doubt for each mark that a record lacks and that could matter. The path has the
+// names of each open element, outermost first, and `recorded` has those that are in its record.
+pub spec fn Withheld.accounts_for(
+  self,
+  parts: Parts,
+  recorded: [List<u32>],
+  path: [List<u32>],
+) -> Bool {
+  @is_put_back.size == parts.uses.word_count()
+    and recorded.size == path.size
+    and are_about(@doubts, parts, path)
+    and account_for(@doubts, parts, recorded, path)
+}
 
 pub fn Withheld.new(parts: Parts) -> Withheld {
-  proved require parts.is_valid()
   claim never panics
-  claim identical(result.parts, parts) and result.path.is_empty() and result.recorded.is_empty()
+  claim result.accounts_for(parts, [], [])
 
   Withheld {
     doubts: [],
     checks: 0,
-    is_kept: List.filled(parts.uses.word_count(), false),
+    is_put_back: List.filled(parts.uses.word_count(), false),
     its_names: [],
-    parts: proof_only(parts),
-    path: proof_only([]),
-    recorded: proof_only([]),
   }
 }
 
-pub inline fn Withheld.leaves_out(self, parts: Parts, mark: u32) -> Bool {
-  proved require identical(parts, @parts)
-  claim never panics
-  claim if result { parts.uses.has_listed(mark) }
-
-  parts.uses.lists(mark) and not @is_kept[mark / 2]
-}
-
-// Whether `all` are the marks that were read for an element, and `kept` lacks only listed ones.
-pub spec fn are_read(parts: Parts, element: Element, all: [u32], kept: [u32]) -> Bool {
-  marks.are_enough(all, element, parts.names, parts.gates)
-    and marks.lacks_only_listed(kept, all, parts.uses)
-}
-
-// Follows the history into elements that have no marks. There's nothing to do but for the proof.
-pub inline fn Withheld.enter_plain(edit self, entered: ProofOnly<List<List<u32>>>) {
-  claim never panics
-  claim @path == old @path + entered and @recorded == old @recorded + entered
-
-  @path = proof_only(@path + entered)
-  @recorded = proof_only(@recorded + entered)
-}
-
-// Follows the history into the element at a depth, whose record has the marks `kept`. If it was
-// read with others too, they're all in `all`.
+// Follows the history into the element at a depth, and adds that element to the path.
 pub inline fn Withheld.enter(
   edit self,
   parts: Parts,
   open: History,
   depth: Size,
   element: ProofOnly<Element>,
-  kept: [u32],
-  all: [u32]?,
+  its_marks: Divided,
+  edit path: ProofOnly<List<List<u32>>>,
 ) {
-  spec kind_and_classes = parts.names.of(element.kind, element.classes)
   spec whole = marks.names_of(element, parts.names)
-  proved require identical(parts, @parts), depth == @path.size, depth < open.depth()
-  proved require open.path[depth] == kept + kind_and_classes,
-    are_read(parts, element, all else kept, kept)
+  proved require parts.is_valid(), depth < open.depth()
+  proved require @accounts_for(parts, open.path[..depth], path)
+  proved require open.path[depth] == its_marks.kept + parts.names.of(element.kind, element.classes)
+  proved require marks.are_read(parts, element, its_marks.kept, its_marks.left_out)
   claim never panics
   claim terminates
-  claim @path == old @path + [whole] and @recorded == old @recorded + [kept + kind_and_classes]
+  claim path == old path + [whole] and @accounts_for(parts, open.path[..depth + 1], path)
 
-  proof reading_loses_only_idle(parts, element, all else kept, kept)
-  if all is some(found) and found != kept {
-    if @doubts.is_empty() { @checks = 0 }
-    open.records.list_names(open.record_at(depth), edit @its_names)
-    @its_names.extend(found)
-    add_doubts(parts, depth, kept, found, @its_names, proof_only(whole), edit @doubts)
+  proof reading_loses_only_idle(parts, element, its_marks.kept, its_marks.left_out)
+  if not its_marks.left_out.is_empty() {
+    @add_doubts(parts, open, depth, its_marks.left_out, proof_only(whole))
   }
 
   proof one_more_is_accounted_for(
     old @doubts,
     @doubts,
     parts,
-    @recorded,
-    @path,
-    kept + kind_and_classes,
+    open.path[..depth],
+    path,
+    open.path[depth],
     whole,
   )
-  @path = proof_only(@path + [whole])
-  @recorded = proof_only(@recorded + [kept + kind_and_classes])
+  prove open.path[..depth + 1] == open.path[..depth] + [open.path[depth]]
+  path = proof_only(path + [whole])
 }
 
-// Adds the doubts about the marks that have been left out of an element with these names.
-fn add_doubts(
+// Adds the doubts about the marks that have been left out of the element at a depth.
+fn Withheld.add_doubts(
+  edit self,
   parts: Parts,
+  open: History,
   depth: Size,
-  kept: [u32],
-  all: [u32],
-  its_names: [u32],
+  left_out: [LeftOut],
   whole: ProofOnly<List<u32>>,
-  edit doubts: List<Doubt>,
 ) {
-  proved require parts.is_valid()
-  proved require relevance.lacks_only_idle(parts, its_names, whole)
-  proved require every mark in all { kept.has(mark) or can_be_doubted(parts, mark, whole) }
-  claim never panics
-  claim terminates
-  claim are_added(old doubts, doubts, parts, depth, whole)
-  claim every mark in all {
-    kept.has(mark) or is_doubted(doubts, parts, depth, mark, whole)
+  proved require parts.is_valid(), depth < open.depth()
+  proved require every mark in whole {
+    open.path[depth].has(mark)
+      or marks.is_left_out(left_out, mark)
+      or relevance.is_idle(parts, mark, whole)
   }
 
-  var place = 0
-  for mark in all {
-    if kept.has(mark) {
-      place += 1
-      continue
-    }
+  proved require every other in left_out { can_be_doubted(parts, other.mark, whole) }
+  claim never panics
+  claim terminates
+  claim are_added(old @doubts, @doubts, parts, depth, whole)
+  claim every other in left_out { is_doubted(@doubts, parts, depth, other.mark, whole) }
 
-    weigh(parts, Added { depth, place, mark }, its_names, whole, edit doubts)
+  if @doubts.is_empty() { @checks = 0 }
+  open.records.list_names(open.record_at(depth), edit @its_names)
+  for other in left_out { @its_names.push(other.mark) }
+  for other in left_out {
+    added = Added { depth, place: other.place, mark: other.mark }
+    weigh(parts, added, @its_names, whole, edit @doubts)
   }
 }
 
@@ -190,38 +166,53 @@ inline fn weigh(
   }
 }
 
-// Follows the history out to a depth.
-pub inline fn Withheld.leave_to(edit self, depth: Size) {
-  proved require depth <= @path.size
+// Drops the doubts about the elements from a depth on, just before the history leaves them.
+pub inline fn Withheld.leave_to(
+  edit self,
+  parts: ProofOnly<Parts>,
+  recorded: ProofOnly<List<List<u32>>>,
+  depth: Size,
+  edit path: ProofOnly<List<List<u32>>>,
+) {
+  proved require @accounts_for(parts, recorded, path), depth <= path.size
   claim never panics
   claim terminates
-  claim @path == (old @path)[..depth] and @recorded == (old @recorded)[..depth]
+  claim path == (old path)[..depth] and @accounts_for(parts, recorded[..depth], path)
 
   while @doubts.size > 0 and @doubts[@doubts.size - 1].added.depth >= depth { @doubts.pop() }
 
-  proof the_rest_are_accounted_for(old @doubts, @doubts, @parts, @recorded, @path, depth)
-  @path = proof_only(@path[..depth])
-  @recorded = proof_only(@recorded[..depth])
+  proof the_rest_are_accounted_for(old @doubts, @doubts, parts, recorded, path, depth)
+  path = proof_only(path[..depth])
 }
 
 // Puts the marks in doubt back into the history, if any of them may matter to its current element.
-pub inline fn Withheld.settle(edit self, parts: Parts, edit open: History) {
-  proved require identical(parts, @parts), @recorded == open.path, open.fits(parts.names)
+pub inline fn Withheld.settle(
+  edit self,
+  parts: Parts,
+  edit open: History,
+  path: ProofOnly<List<List<u32>>>,
+) {
+  proved require parts.is_valid(), @accounts_for(parts, open.path, path), open.fits(parts.names)
   claim never panics
   claim terminates
-  claim @recorded == open.path and open.fits(parts.names)
+  claim @accounts_for(parts, open.path, path) and open.fits(parts.names)
   claim records.only_adds(old open.records.known, open.records.known)
-  claim relevance.is_enough(parts, @recorded, @path)
+  claim relevance.is_enough(parts, open.path, path)
 
-  if not @doubts.is_empty() and @may_matter(parts, open) { @put_back(parts, edit open) }
-  proof if @doubts.is_empty() { none_matter(@doubts, parts, @recorded, @path) }
+  if not @doubts.is_empty() and @may_matter(parts, open, path) { @put_back(parts, edit open, path) }
+  proof if @doubts.is_empty() { none_matter(@doubts, parts, open.path, path) }
 }
 
-fn Withheld.may_matter(edit self, parts: Parts, open: History) -> Bool {
-  proved require identical(parts, @parts), @recorded == open.path, @doubts.size > 0
+fn Withheld.may_matter(
+  edit self,
+  parts: Parts,
+  open: History,
+  path: ProofOnly<List<List<u32>>>,
+) -> Bool {
+  proved require parts.is_valid(), @accounts_for(parts, open.path, path), @doubts.size > 0
   claim never panics
   claim terminates
-  claim result or relevance.is_enough(parts, @recorded, @path)
+  claim result or relevance.is_enough(parts, open.path, path)
 
   if @doubts.size > most_doubts or @checks >= most_checks { return true }
   @checks += 1
@@ -233,27 +224,31 @@ fn Withheld.may_matter(edit self, parts: Parts, open: History) -> Bool {
     if doubt.added.depth == depth { @its_names.push(doubt.added.mark) }
   }
 
-  proof only_idle_ones_are_left(@doubts, parts, @recorded, @path, depth, @its_names)
-  proof relevance.fits_what_is_seen(parts, @its_names, @path[depth])
+  proof only_idle_ones_are_left(@doubts, parts, open.path, path, depth, @its_names)
+  proof relevance.fits_what_is_seen(parts, @its_names, path[depth])
   for doubt in @doubts {
     if parts.uses.is_met(parts.tree, doubt.subject, @its_names) { return true }
   }
 
-  proof none_matter(@doubts, parts, @recorded, @path)
+  proof none_matter(@doubts, parts, open.path, path)
   false
 }
 
-fn Withheld.put_back(edit self, parts: Parts, edit open: History) {
-  proved require identical(parts, @parts), @recorded == open.path, open.fits(parts.names)
+fn Withheld.put_back(
+  edit self,
+  parts: Parts,
+  edit open: History,
+  path: ProofOnly<List<List<u32>>>,
+) {
+  proved require parts.is_valid(), @accounts_for(parts, open.path, path), open.fits(parts.names)
   claim never panics
   claim terminates
-  claim @recorded == open.path and open.fits(parts.names) and @doubts.is_empty()
+  claim @accounts_for(parts, open.path, path) and open.fits(parts.names) and @doubts.is_empty()
   claim records.only_adds(old open.records.known, open.records.known)
 
   in_doubt = @doubts.map(doubt => doubt.added)
   putting_back.add_marks(edit open, in_doubt, proof_only(parts.names))
-  proof none_are_left(@doubts, in_doubt, parts, @recorded, open.path, @path)
-  for added in in_doubt { @is_kept[added.mark / 2] = true }
+  proof none_are_left(@doubts, in_doubt, parts, old open.path, open.path, path)
+  for added in in_doubt { @is_put_back[added.mark / 2] = true }
   @doubts.clear()
-  @recorded = proof_only(open.path)
 }

@@ -26,14 +26,7 @@ proof fn add_up(
   claim are_among(after, start, earlier + later, element, sheet_names, gates)
 }
 
-proof fn join(
-  before: [u32],
-  after: [u32],
-  start: Int,
-  element: Element,
-  sheet_names: Names,
-  gates: Gates,
-) {
+proof fn join(before: [u32], after: [u32], element: Element, sheet_names: Names, gates: Gates) {
   spec id = if element.id.is_empty() {
     []
   } else {
@@ -43,10 +36,10 @@ proof fn join(
   spec earlier = id + of_states(element.states, sheet_names)
   spec later = of_attributes(element.attributes, sheet_names)
 
-  require before.is_prefix_of(after), 0 <= start <= before.size, before[start..] == earlier
+  require before.is_prefix_of(after), before == earlier
   require are_among(after, before.size, later, element, sheet_names, gates)
 
-  claim are_enough(after[start..], element, sheet_names, gates)
+  claim are_among(after, 0, of(element, sheet_names), element, sheet_names, gates)
 }
 
 // Two attributes have the same mark just when they have the same name.
@@ -93,4 +86,17 @@ proof fn is_among_attributes(
   if start.is_prefix_of(value.bytes) {
     names.ignores_the_rest(sheet_names, attribute, name, start, value)
   }
+}
+
+proof fn dividing_loses_none(
+  parts: Parts,
+  element: Element,
+  found: [u32],
+  kept: [u32],
+  left_out: [LeftOut],
+) {
+  require are_among(found, 0, of(element, parts.names), element, parts.names, parts.gates)
+  require are_parts_of(found, kept, left_out)
+  require every other in left_out { parts.uses.has_listed(other.mark) }
+  claim are_read(parts, element, kept, left_out)
 }

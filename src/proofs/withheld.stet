@@ -57,18 +57,21 @@ spec fn account_for(doubts: [Doubt], parts: Parts, seen: [List<u32>], path: [Lis
 }
 
 // The starts that a gate cuts off are idle.
-proof fn reading_loses_only_idle(parts: Parts, element: Element, all: [u32], kept: [u32]) {
+proof fn reading_loses_only_idle(parts: Parts, element: Element, kept: [u32], left_out: [LeftOut]) {
   spec kind_and_classes = parts.names.of(element.kind, element.classes)
   spec own = marks.of(element, parts.names)
   spec whole = marks.names_of(element, parts.names)
 
-  require parts.is_valid(), are_read(parts, element, all, kept)
+  require parts.is_valid(), marks.are_read(parts, element, kept, left_out)
 
   claim every mark in whole {
-    all.has(mark) or kind_and_classes.has(mark) or relevance.is_idle(parts, mark, whole)
+    kept.has(mark)
+      or marks.is_left_out(left_out, mark)
+      or kind_and_classes.has(mark)
+      or relevance.is_idle(parts, mark, whole)
   }
 
-  claim every mark in all { kept.has(mark) or can_be_doubted(parts, mark, whole) }
+  claim every other in left_out { can_be_doubted(parts, other.mark, whole) }
   claim every name in kept + kind_and_classes { whole.has(name) }
 
   prove every mark in own {
@@ -156,7 +159,14 @@ proof fn none_are_left(
   claim account_for([], parts, after, path)
 }
 
-pub proof fn are_names(parts: Parts, element: Element, all: [u32], kept: [u32]) {
-  require are_read(parts, element, all, kept)
-  claim every mark in kept { names.universal < mark < parts.names.count() }
+// Elements whose records have all of their names can be entered with nothing to do.
+pub proof fn Withheld.needs_no_doubts(
+  self,
+  parts: Parts,
+  recorded: [List<u32>],
+  path: [List<u32>],
+  entered: [List<u32>],
+) {
+  require @accounts_for(parts, recorded, path)
+  claim @accounts_for(parts, recorded + entered, path + entered)
 }
