@@ -16,7 +16,7 @@
 import cursor { Cursor }
 import ./hash_index { HashIndex }
 import ./prefixes { Nest, Prefix, Prefixes }
-import ./strings { Words }
+import ./strings { Strings }
 import ./vocabulary { Vocabulary }
 
 // Every element has this name, which "*" asks for.
@@ -92,11 +92,11 @@ pub fn Numbering.write(self, edit out: List<u8>) -> List<Nest> {
 }
 
 // Finds those numbers again in the packed bytes.
-pub type Names { words: Words, index: HashIndex, prefixes: Prefixes? }
+pub type Names { words: Strings, index: HashIndex, prefixes: Prefixes? }
 
 pub fn Names.read(edit input: Cursor, has_prefixes: Bool = false) -> Names? {
   Names {
-    words: try Words.read(edit input),
+    words: try Strings.read(edit input),
     index: try HashIndex.read(edit input),
     prefixes: if has_prefixes { some(try Prefixes.read(edit input)) } else { none },
   }

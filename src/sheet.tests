@@ -7,7 +7,7 @@ test "a compiled sheet has its names, its tree and its styles" {
   parts = parts_of(sheet)
   expect parts.names.find(:class, "done") is not none
   expect parts.tree.node_count() == 4
-  expect parts.styles.values.count() == 1 and parts.styles.values.at(0) == "red"
+  expect parts.styles.values.count() == 1 and parts.styles.values.text_at(0) == "red"
 }
 
 test "no rules make a sheet too" { expect parts_of(Sheet.compile([])).tree.node_count() == 1 }

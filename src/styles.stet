@@ -165,8 +165,8 @@ pub fn Styles.read(edit input: Cursor) -> Styles? {
 // Whether every number in it refers to something that's there.
 pub spec fn Styles.is_valid(self) -> Bool {
   @list_starts.size > 0
-    and @properties.is_valid()
-    and @values.is_valid()
+    and @properties.is_valid_text()
+    and @values.is_valid_text()
     and @list_starts.divides(@list_starts.size - 1, @setting_properties.size)
     and @setting_values.size == @setting_properties.size
     and @setting_properties.stays_below(@properties.count())
@@ -180,8 +180,8 @@ pub fn Styles.is_sound(self) -> Bool {
   claim result == @is_valid()
 
   list_count = Size.of(Int(@list_starts.size) - 1) else return false
-  @properties.is_sound()
-    and @values.is_sound()
+  @properties.is_sound_text()
+    and @values.is_sound_text()
     and @list_starts.is_partition(list_count, @setting_properties.size)
     and @setting_values.size == @setting_properties.size
     and @setting_properties.is_below(@properties.count())

@@ -54,7 +54,7 @@ inline fn place_of(
   edit items: List<Str>,
 ) -> u32 {
   from strings
-  proved require strings.is_valid(), number < strings.count()
+  proved require strings.is_valid_text(), number < strings.count()
   proved require are_placed(strings, places, items), items.size > 0
   claim never panics except [room.exhausted]
   claim are_placed(strings, places, items) and (old items).is_prefix_of(items)
@@ -62,7 +62,7 @@ inline fn place_of(
 
   if places[number] == 0 {
     places[number] = room.to_u32(items.size)
-    items.push(strings.at(number))
+    items.push(strings.text_at(number))
   }
 
   places[number]
