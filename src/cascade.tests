@@ -54,7 +54,7 @@ test "a rule that sets a property twice keeps the later value" {
   expect winners_among(bytes, [0]) == [Winner { property: "top", value: "1", rule: 0 }]
 }
 
-test "however many settings it has" (drawn: List<u8>) {
+test "a rule keeps each property's last value, however many settings it has" (drawn: List<u8>) {
   settings = List.filled_by(drawn.size, i => ("p{drawn[i] % 10}", "{i}"))
   bytes = packed([(0, 0, settings)])
   expect winners_among(bytes, [0]).map(winner => (copy winner.property, copy winner.value))

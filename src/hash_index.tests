@@ -15,7 +15,9 @@ fn expect_all_found(hashes: [u64]) {
 
 test "every item is found under its hash" (hashes: List<u64>) { expect_all_found(hashes) }
 
-test "a large table" { expect_all_found(List.filled_by(3000, i => mix(u64(i)))) }
+test "every item of a large table is found" {
+  expect_all_found(List.filled_by(3000, i => mix(u64(i))))
+}
 
 test "items with one hash overflow their group, and wrap around the end of the table" {
   expect_all_found(List.filled(each(0, 8, 9, 50), each(0, u64.max_value())))

@@ -17,7 +17,7 @@ test "a record is only that of its own text, under its own parent" {
   expect not history.is_child(outside, spelled(""))
 }
 
-test "and of its own marks, even after the rest are forgotten" {
+test "a record is only that of its own marks, even after the rest are forgotten" {
   largest: u32 = each(9, 65_536)
   var history = History.new(name_count: largest + 1)
   own = [3, largest]

@@ -6,7 +6,7 @@ type Name = Int where 0 <= it < name_count
 type Step = enter(List<Name>) | enter_run(Name, u8) | leave | leave_run(u8)
 type Steps = List<Step> where it.size <= 10
 
-test "it agrees with a plain list of elements" (steps: Steps) {
+test "a lineage agrees with a plain list of elements" (steps: Steps) {
   var lineage = Lineage.new(name_count), model = List<List<Name>>()
   for step in steps {
     (entered, left): (List<List<Name>>, Int) = match step {

@@ -54,7 +54,7 @@ test "a value has each prefix that it begins with once, and no other" (
   expect_found_plainly(asked, all_texts(7))
 }
 
-test "that holds for every set of short starts" {
+test "a value has just its own prefixes, for every set of short starts" {
   (starts, values) = (all_texts(3)[1..11], all_texts(4))
   for choice in 0..1 << starts.size {
     var asked = List<(Text, Text)>()
@@ -66,7 +66,7 @@ test "that holds for every set of short starts" {
   }
 }
 
-test "and for starts that have spaces or zeros, or part inside a character" {
+test "starts are found that have spaces or zeros, or that part inside a character" {
   texts: List<Text> = ["é", "è", "éè", "日", "旧", " ", "  ", "a b", "\u{0}", "a\u{0}", "a", "^k a"]
   expect_found_plainly(texts.map(text => ("k", text)), texts + texts.map(text => text + " a"))
 }

@@ -70,7 +70,7 @@ fn branches_tried_beside_negations(count: Int) -> Int {
   resolver.search.branches_tried
 }
 
-test "nor do they if they have a :not, wherever it's written" {
+test "rules that don't apply add no work if they have a :not, wherever it's written" {
   tried = branches_tried_beside_negations(30)
   expect tried < 40 and branches_tried_beside_negations(3000) == tried
 }
@@ -104,7 +104,7 @@ test "what only its ancestors have adds no work for an element, wherever rules a
   expect branches_tried_inside(outer, "own", selectors) <= 5 * 24
 }
 
-test "nor do choices of its own classes, in rules that ask for one more thing" (seed: u64) {
+test "rules for choices of an element's classes and one thing more add no work" (seed: u64) {
   var rng = random.new(seed)
   classes = numbered("uN", 12)
   lacked = ["button", ".missing", ".missingN", "#missing", ":missingN", "[missing]"][rng.below(6)]
@@ -164,7 +164,7 @@ test "ids, states, attributes and values that no rule mentions take no room, how
   }
 }
 
-test "nor does the rest of a value, after the starts that rules mention" {
+test "the rest of a value takes no room, after the starts that rules mention" {
   compiled = sheet_of(["[k^=ab] li, [k^=abcd], [k^='']"], top)
   var resolver = Resolver.new(compiled)
   first =
@@ -178,7 +178,9 @@ test "nor does the rest of a value, after the starts that rules mention" {
 }
 
 // Each row has an id, a state, a key and an attribute of its own, and none has what's lacked.
-test "nor do those that rules mention, if the row or its cell lacks something else" (seed: u64) {
+test "marks that rules mention take no room, if the row or its cell lacks something else" (
+  seed: u64,
+) {
   var rng = random.new(seed), selectors: List<Text> = ["tr[key] > td", "#r0 td"]
   for _ in 0..rng.between(1, 4) {
     own = ["#rN", ":sN", "[key='N/x']", "[key^='N/']", "[aN]", "[aN=v]"][rng.below(6)]
@@ -244,7 +246,7 @@ test "a mark that comes to matter is put where the next visit will look for it" 
   expect resolver.history.current == record and resolver.bytes_used() == used
 }
 
-test "and is put back even on or above an element that's too long to remember" {
+test "a mark is put back even on or above an element that's too long to remember" {
   compiled = sheet_of(["#a > #b.c > p"], top)
   var resolver = Resolver.new(compiled)
   classes = "c {"x".repeat(70_000)}"
@@ -324,7 +326,7 @@ test "the elements themselves count toward the cache's size" {
   expect 100 <= most_remembered([], 7_000, _ => {}) <= 175
 }
 
-test "so do their marks" {
+test "elements' marks count toward the cache's size" {
   states = outer_classes()
   compiled = sheet_of([":{states.replace(" ", ":")}"] + numbered("#rN", 300))
   var resolver = Resolver.new(compiled, cache_bytes: 10_000), most = 0
@@ -337,7 +339,7 @@ test "so do their marks" {
   expect 8_000 < most < 11_000
 }
 
-test "so do their lists of matches, which are forgotten with them" {
+test "lists of matches count toward the cache's size, and are forgotten with the elements" {
   // Each child matches over 250 nodes, which take 4 bytes each.
   rules = class_rules() + rules_of(numbered(".uN li", 250))
   most =
@@ -346,7 +348,7 @@ test "so do their lists of matches, which are forgotten with them" {
   expect 15 <= most <= 21
 }
 
-test "and so do their looks" {
+test "looks count toward the cache's size" {
   // Each child has 200 winners, which take 6 bytes each.
   properties = List.filled_by(200, i => ("p{i}", "{i}"))
   rules = class_rules() + [Rule { selector: "li", properties }]

@@ -172,7 +172,7 @@ test "every short text is read, or refused, as the plain parser would" {
   }
 }
 
-test "so is every ASCII byte, early and late in a long name" {
+test "every ASCII byte in a long name is read, or refused, as the plain parser would" {
   for byte in 0..128 {
     for before in [0, 1, 15, 16, 40] {
       expect_read_plainly("{"a".repeat(before)}{Char(u8(byte))}{"é".repeat(before / 2)}")
@@ -199,7 +199,7 @@ test "so is every ASCII byte, early and late in a long name" {
   }
 }
 
-test "and so are longer texts" (choices: List<u8>) {
+test "longer texts are read, or refused, as the plain parser would" (choices: List<u8>) {
   pieces: List<Text> = [
     "a",
     ".b",

@@ -97,7 +97,7 @@ test "a node's children are in the index as soon as it's wide" {
   expect expect_indexed(selectors) == Int(count > 24)
 }
 
-test "so are those of every wide node, whatever their relations" (seed: u64) {
+test "every wide node's children are in the index, whatever their relations" (seed: u64) {
   var rng = random.new(seed)
   selectors = List.filled_by(600, _ => {
     ending = ["a", "b", "a > .a", "b .a"][rng.below(4)]

@@ -10,7 +10,7 @@ fn expect_like_a_map(words: [List<u8>]) {
 
 test "words are numbered as a map would" (words: List<List<u8>>) { expect_like_a_map(words) }
 
-test "so are many similar words, and words of only zeros" {
+test "many similar words, and words of only zeros, are numbered as a map would" {
   expect_like_a_map(List.filled_by(2000, i => copy "a-long-shared-prefix-{i}".bytes))
   expect_like_a_map(List.filled_by(40, size => List.filled(size, u8(0))))
 }

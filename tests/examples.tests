@@ -42,7 +42,7 @@ test "each property comes from its own winning rule" {
   expect resolver.resolve([]).is_empty()
 }
 
-test "kinds and classes" {
+test "a kind or a class matches only an element that has it" {
   expect matches("a.x.y", "a z y x x") and matches(".x", "unheard-of x") and matches("*", "")
   expect not matches("a.x.y", "a x") and not matches("a.x", "b x") and not matches("a", "A")
   expect not matches(".a", "a") and not matches("a", "b a") and not matches(".a", ".a")
@@ -60,7 +60,7 @@ test "an ancestor that's nearest but doesn't fit gives way to one further out" {
   expect matches("b.x c", "b x/b/a x/c") and not matches("b.x c", "b/a x/c")
 }
 
-test "those hold at any depth" {
+test "parents and ancestors are told apart at any depth" {
   above = "x/".repeat(each(0, 61, 62, 63, 64, 126, 127, 1000))
   expect matches("a > b > c", "{above}a/b/c") and not matches("a > c", "{above}a/b/c")
   expect matches("a > b c", "a/b/{above}b/c") and not matches("a > b c", "a/x/{above}b/c")
@@ -74,7 +74,7 @@ test "the more specific rule wins, and the later rule wins a tie" {
   expect winner([".x.x", ".x"], "a x") == 0
 }
 
-test "that holds for selectors of any length" {
+test "the more specific rule wins, however long its selector is" {
   count = each(63, 64, 65, 127, 128, 129, 255, 256, 257)
   path = "{"a/".repeat(count)}a x"
   expect winner([".x", "a ".repeat(count)], path) == 0

@@ -28,7 +28,7 @@ test "an id beats any number of classes, and they beat a state" {
     == [Winner { property: "color", value: "blue", rule: 1 }, margin]
 }
 
-test "that holds for selectors of any length" {
+test "more ids win, however long the selectors are" {
   count = each(2, 7, 8, 9, 63, 64, 65)
   path = [Element { kind: "a", classes: "x", id: "x" }]
   expect winners(["#x", "a{".x".repeat(count)}"], [path]) == [0]
