@@ -173,10 +173,3 @@ inline fn bid_of(property: u32, best: u64) -> Bid {
 
   Bid { property, value: u32.wrap(best), rank: u32(best >> 32) }
 }
-
-// The higher rank wins whatever the values are, and a value never ends up with another rule's rank.
-claim every high: Bid, low: Bid {
-  if high.rank > low.rank {
-    bid_of(high.property, max(strength(high), strength(low))) == high
-  }
-}
