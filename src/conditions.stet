@@ -231,8 +231,6 @@ inline fn follow(relation: Relation, edit set: [u64]) {
 
       prove every depth in 0..64 * set.size {
         depths.holds(set, depth) == depths.holds(old set, depth + 1)
-      } by {
-        depths.parents_are_one_up(old set, depth)
       }
     }
     :ancestor => {

@@ -307,7 +307,6 @@ inline fn Gates.guards_uses(
     use = uses.node(index)
     uses.list_run(selectors, use, edit run)
     is_guarded = @allows_any(sheet_names, gate, run, size)
-    prove uses.has_use(mark, use)
     prove is_guarded == @has_guard(sheet_names, selectors, uses, gate, use, size)
     if not is_guarded { return false }
   }

@@ -171,11 +171,7 @@ inline fn divide(
   claim every other in left_out[old left_out.size..] { parts.uses.has_listed(other.mark) }
 
   start = kept.size
-  for done, mark in found {
-    invariant (old kept).is_prefix_of(kept) and (old left_out).is_prefix_of(left_out)
-    invariant are_parts_of(found[..done], kept[start..], left_out[old left_out.size..])
-    invariant every other in left_out[old left_out.size..] { parts.uses.has_listed(other.mark) }
-
+  for mark in found {
     if found.size <= most_left_out and parts.uses.lists(mark) and not is_put_back[mark / 2] {
       left_out.push(LeftOut { mark, place: kept.size - start })
     } else {

@@ -92,7 +92,6 @@ fn enter_again(edit open: History, record: Int, additions: [Added], sheet_names:
   (kind, classes) = (copy spelling.kind, copy spelling.classes)
   its_marks = with_added(spelling.marks, additions)
   its_names = its_marks + before[spelling.marks.size..]
-  prove before == spelling.marks + before[spelling.marks.size..]
   prove every name: u32 {
     its_names.has(name) == (before.has(name) or any added in additions { added.mark == name })
   }
@@ -101,7 +100,6 @@ fn enter_again(edit open: History, record: Int, additions: [Added], sheet_names:
   prove before[spelling.marks.size..] == sheet_names.of(kind, classes)
   fuller = Spelling { kind, classes, marks: its_marks }
   if not open.enter_known(fuller) { open.enter_new(fuller, its_names) }
-  prove open.path == old open.path + [its_names]
 }
 
 // Each goes where it would have been if it had never been left out, so the record is found again.

@@ -178,7 +178,6 @@ pub inline fn Records.spelling_of(self, record: Int, its_names: [u32]) -> Spelli
       and spelling.marks.is_prefix_of(its_names)
   }
 
-  proof is_stored(@known, @bytes, @has_wide_names, record)
   if @bytes.load_le32(record + parent_at) == no_parent { return none }
   text = @bytes[record + header_size..]
   kind = text[..@bytes.load_le16(record + kind_size_at)]
@@ -196,7 +195,6 @@ pub inline fn Records.look(self, record: Int) -> u32 {
   claim never panics
   claim result == @known[record].look
 
-  proof is_stored(@known, @bytes, @has_wide_names, record)
   @bytes.load_le32(record + look_at)
 }
 
@@ -205,7 +203,6 @@ pub inline fn Records.set_look(edit self, record: Int, look: u32) {
   claim never panics
   claim @known == (old @known).with_entry(record, Known { ..(old @known)[record], look })
 
-  proof is_stored(@known, @bytes, @has_wide_names, record)
   @bytes.store_le32(record + look_at, look)
   proof look_is_stored(@known, old @bytes, @bytes, @has_wide_names, record, look)
   @known = proof_only(@known.with_entry(record, Known { ..@known[record], look }))
@@ -217,7 +214,6 @@ pub inline fn Records.followers(self, record: Int) -> u64 {
   claim never panics
   claim are_known(result, @known)
 
-  proof is_stored(@known, @bytes, @has_wide_names, record)
   @bytes.load_le64(record + followers_at)
 }
 

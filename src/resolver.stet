@@ -192,7 +192,6 @@ inline fn Resolver.enter_marked_path(edit self, path: [Element]) {
   @history.enter_known_path(path, @marks, look => @looks.prefetch(look))
   for depth in 0..@history.depth() {
     invariant @path == marks.names_along(path[..depth], @parts.names)
-    invariant @withheld.accounts_for(@parts, @history.path[..depth], @path)
 
     @withheld.enter(@parts, @history, depth, proof_only(path[depth]), @marks.at(depth), edit @path)
   }

@@ -95,7 +95,6 @@ pub inline fn Withheld.enter(
     open.path[depth],
     whole,
   )
-  prove open.path[..depth + 1] == open.path[..depth] + [open.path[depth]]
   path = proof_only(path + [whole])
 }
 
