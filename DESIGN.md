@@ -8,7 +8,7 @@ Take the rule `tr#r7.open > td`, and a cell in a row whose id is `r7`.
 - A **word** is a piece of text that some selector mentions, such as `tr` or `open`. A sheet numbers its words.
 - A **name** is the number that stands for a word in one role. Each word has one name as a kind and another as a class. From here on, only names are compared. Every element has the **universal** name, which `*` asks for.
 - A **mark** is the name of an id, a state, an attribute, a value, or the **start** that a `^=` asks for. The mark of a start is a **prefix**. What no selector mentions has no name, so it leaves no mark.
-- A **route** is a selector as a list of **branches**, from the element being styled outward. Each asks for one name, on the same element, its parent or an ancestor. This rule's route asks for `td`, and then asks the parent for `#r7`, `tr` and `.open`. Routes that begin alike share the **nodes** of the tree.
+- A **route** is a selector as a list of **branches**, from the element being styled outward. Each asks for one name, on the same element, its parent or an ancestor. This rule's route asks for `td`, and then asks the parent for `tr`, `#r7` and `.open`, in an order that the compiler chooses. Routes that begin alike share the **nodes** of the tree.
 - A **run** is the branches of a route that are about one element. This route has two.
 - A route leaves out what a `:not` asks. It ends in **forks**, which keep selectors with different `:not`s apart, and its node has the whole selector as a list of **steps**. Those are the sheet's **conditions**.
 
@@ -40,7 +40,7 @@ When a document is styled again, only the elements at or below a change are sear
 | Working out a look | search, visits and lineage find the nodes that match. cascade picks the winners, and matches, looks and texts remember them. |
 | What the claims mean | matching and conditions define a match, marks defines an element's marks, relevance says which of those can't matter, and appearance defines the winners. |
 
-A module with more than a few lemmas keeps them in src/proofs/. A sheet's parts are checked by each one's `is_sound`, which shares no code with the compiler. The uses and the gates are checked in full, so that no bytes can make a resolver overlook a mark that matters.
+A module with more than a few lemmas keeps them in src/proofs/. A sheet's parts are checked by each one's `is_sound`, which stays apart from the compiler. The uses and the gates are checked in full, so that no bytes can make a resolver overlook a mark that matters.
 
 ## Formats
 A sheet has only the optional parts that it needs. Its version is 1, plus 1 if it has conditions, 2 if it has prefixes, and 4 if it lists any uses. tests/saved has sheets of every version, as earlier compilers wrote them. Never write those again.

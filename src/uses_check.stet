@@ -1,5 +1,5 @@
-// Checks a sheet's uses when it's loaded. This shares no code with uses_writer.stet, so that one
-// slip can't get past both.
+// Checks a sheet's uses when it's loaded. This stays apart from uses_writer.stet, so that one slip
+// can't get past both.
 
 part of uses
 

@@ -20,15 +20,25 @@ release() {
   out/main
 }
 
-printed=$(awk '/^```/ { if (++fences == 2) exit; next } fences == 1' "$package/README.md" | release)
-test "$printed" = "color: black, from rule 1
-margin: 0, from rule 0"
-echo "ok: README.md's first example is released"
+# Prints one of README.md's blocks of a language, counting from 1.
+block() {
+  awk -v fence="\`\`\`$1" -v wanted="$2" '
+    /^```/ { is_inside = $0 == fence && ++count == wanted; next }
+    is_inside' "$package/README.md"
+}
+
+# Its whole programs come before its other code, and each is followed by what it prints.
+for number in $(seq "$(grep -c '^fn main' "$package/README.md")"); do
+  printed=$(block stet "$number" | release)
+  test -n "$printed"
+  test "$printed" = "$(block text "$number")"
+  echo "ok: README.md's program $number is released, and prints what's shown"
+done
 
 # A release proves only what its program reaches, so each way of using the package is tried.
 printed=$(sed 's|^import styletree|import ui/styletree|' "$package/demo/main.stet" | release)
 test -n "$printed"
-echo "ok: so is the demo, which compiles, saves, loads and walks"
+echo "ok: the demo is released, which compiles, saves, loads and walks"
 
 # Releases a program that has these statements, and expects it to print that.
 try_calls() {
